@@ -1,0 +1,85 @@
+// The routed board. Only this module can make or change one, so it alone keeps wires in tolerance.
+import ./geometry { Coordinate, Extent, Micrometres, Millimetres, Position, distance, micrometres }
+
+pub data Peg { x: Coordinate, y: Coordinate }
+
+// The names of the pegs that a wire runs through, in order.
+pub type Route = List<Text> where it.size >= 2, "needs at least two pegs"
+
+pub data Wire { cut: Extent, tolerance: Extent, path: Route }
+
+pub type Board { pub readonly pegs: Map<Text, Peg>, pub readonly wires: Map<Text, Wire> }
+  // Every wire runs through pegs that exist, and is within its cut tolerance.
+  claim every _, wire in @wires { fits(wire, wire.path, @pegs) }
+
+// Why a wire can't take a path.
+pub data Fault { wire: Text, reason: Reason }
+
+pub type Reason =
+  | unknown_peg(Text)
+  | too_short(length: Micrometres, limit: Millimetres)
+  | too_long(length: Micrometres, limit: Millimetres)
+
+pub data Faults { all: List<Fault> }
+
+// SPEC.md's rule, for the claims.
+pub spec fn fits(wire: Wire, path: [Text], pegs: Map<Text, Peg>) -> Bool {
+  (every name in path { pegs.has(name) })
+    and F64(wire.cut.units - wire.tolerance.units)
+      <= sum_of_segments(path, pegs)
+      <= F64(wire.cut.units + wire.tolerance.units)
+}
+
+spec fn sum_of_segments(path: [Text], pegs: Map<Text, Peg>) -> Micrometres {
+  if path.size < 2 { return 0.0 }
+  from = pegs.get(path[path.size - 2]) else return 0.0
+  to = pegs.get(path[path.size - 1]) else return 0.0
+  across = F64(to.x.units) - F64(from.x.units)
+  up = F64(to.y.units) - F64(from.y.units)
+  sum_of_segments(path[..path.size - 1], pegs) + (across * across + up * up).sqrt()
+}
+
+fn Peg.position(self) -> Position { Position { x: micrometres(@x), y: micrometres(@y) } }
+
+pub fn Wire.shortest(self) -> Millimetres { @cut - @tolerance }
+
+pub fn Wire.longest(self) -> Millimetres { @cut + @tolerance }
+
+pub fn path_length(path: Route, pegs: Map<Text, Peg>) -> Micrometres {
+  require every name in path { pegs.has(name) }
+  claim identical(result, sum_of_segments(path, pegs))
+
+  var length = 0.0
+  for at in 1..path.size {
+    invariant identical(length, sum_of_segments(path[..at], pegs))
+
+    length += distance(pegs[path[at - 1]].position(), pegs[path[at]].position())
+  }
+
+  length
+}
+
+// Returns why the wire can't take this path, or none if it can.
+fn Wire.misfit(self, path: Route, pegs: Map<Text, Peg>) -> Reason? {
+  claim (result is none) == fits(self, path, pegs)
+
+  if path.first_where(name => not pegs.has(name)) is some(name) { return :unknown_peg(name) }
+  length = path_length(path, pegs)
+  if length < micrometres(@shortest()) { return :too_short(length, @shortest()) }
+  if length <= micrometres(@longest()) { none } else { :too_long(length, @longest()) }
+}
+
+pub fn Board.new(take pegs: Map<Text, Peg>, take wires: Map<Text, Wire>) -> Board {
+  claim succeeds == every _, wire in old wires { fits(wire, wire.path, old pegs) }
+  claim if succeeds {
+    identical(result.pegs, old pegs) and identical(result.wires, old wires)
+  }
+
+  var faults = List<Fault>()
+  for name, wire in wires {
+    if wire.misfit(wire.path, pegs) is some(reason) { faults.push(Fault { wire: name, reason }) }
+  }
+
+  if not faults.is_empty() { fail Faults { all: faults } }
+  Board { pegs, wires }
+}

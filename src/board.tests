@@ -1,0 +1,38 @@
+import ./samples { route, sample_board, sample_pegs }
+
+expect path_length(route("A B C"), sample_pegs()) == 700_000
+expect path_length(route("A C A A"), sample_pegs()) == 1_000_000
+expect sample_board().wires.size == 2
+
+test "both ends of the tolerance are allowed, and a micrometre more isn't" {
+  path = route("A C")
+  expect (Wire { cut: 499.9, tolerance: 0.1, path }).misfit(path, sample_pegs()) is none
+  expect (Wire { cut: 500.1, tolerance: 0.1, path }).misfit(path, sample_pegs()) is none
+  expect (Wire { cut: 499.9, tolerance: 0.099, path }).misfit(path, sample_pegs())
+    == :too_long(500_000, 499.999)
+  expect (Wire { cut: 500.1, tolerance: 0.099, path }).misfit(path, sample_pegs())
+    == :too_short(500_000, 500.001)
+}
+
+test "a wire that's over by less than a micrometre is too long" {
+  pegs: Map<Text, Peg> = Map.of_pairs([("A", Peg { x: 0, y: 0 }), ("B", Peg { x: 500, y: 0.001 })])
+  wire = Wire { cut: 500, tolerance: 0, path: route("A B") }
+  expect wire.misfit(wire.path, pegs) is some(:too_long(_, _))
+}
+
+test "a board is refused with every wire that doesn't fit" {
+  wires: Map<Text, Wire> = Map.of_pairs([
+    ("W1", Wire { cut: 100, tolerance: 5, path: route("A B") }),
+    ("W2", Wire { cut: 400, tolerance: 5, path: route("A B") }),
+    ("W3", Wire { cut: 400, tolerance: 5, path: route("A Z") }),
+  ])
+  _ = Board(sample_pegs(), wires) catch faults {
+    expect faults.all == [
+      Fault { wire: "W1", reason: :too_long(400_000, 105) },
+      Fault { wire: "W3", reason: :unknown_peg("Z") },
+    ]
+    return
+  }
+
+  panic("the board was accepted")
+}
