@@ -12,10 +12,14 @@ pub type Board { pub readonly pegs: Map<Text, Peg>, pub readonly wires: Map<Text
   // Every wire runs through pegs that exist, and is within its cut tolerance.
   claim every _, wire in @wires { fits(wire, wire.path, @pegs) }
 
+// What one notice asks for: a new path for each wire that it names.
+pub type Reroutes = Map<Text, Route>
+
 // Why a wire can't take a path.
 pub data Fault { wire: Text, reason: Reason }
 
 pub type Reason =
+  | unknown_wire
   | unknown_peg(Text)
   | too_short(length: Micrometres, limit: Millimetres)
   | too_long(length: Micrometres, limit: Millimetres)
@@ -82,4 +86,52 @@ pub fn Board.new(take pegs: Map<Text, Peg>, take wires: Map<Text, Wire>) -> Boar
 
   if not faults.is_empty() { fail Faults { all: faults } }
   Board { pegs, wires }
+}
+
+pub spec fn Board.allows(self, name: Text, path: [Text]) -> Bool {
+  @wires.get(name) is some(wire) and fits(wire, path, @pegs)
+}
+
+fn Board.faults(self, reroutes: Reroutes) -> List<Fault> {
+  claim result.is_empty() == every name, path in reroutes { @allows(name, path) }
+  claim every name, path in reroutes {
+    @allows(name, path) or any fault in result { fault.wire == name }
+  }
+
+  var faults = List<Fault>()
+  for name, path in reroutes {
+    misfit = if @wires.get(name) is some(wire) { wire.misfit(path, @pegs) } else { :unknown_wire }
+    if misfit is some(reason) { faults.push(Fault { wire: name, reason }) }
+  }
+
+  faults
+}
+
+// Makes all of the reroutes or none. Returns a fault for each wire that can't take its new path.
+pub fn Board.reroute(edit self, reroutes: Reroutes) -> List<Fault> {
+  // A notice is accepted exactly when all its wires fit, and each one that doesn't is named.
+  claim result.is_empty() == every name, path in reroutes { (old self).allows(name, path) }
+  claim every name, path in reroutes {
+    (old self).allows(name, path) or any fault in result { fault.wire == name }
+  }
+
+  // A rejected notice leaves the board exactly as it was.
+  claim result.is_empty() or identical(self, old self)
+
+  // An accepted one is applied in full, and changes only the paths of its own wires.
+  claim identical(@pegs, old @pegs)
+  claim every name: Text {
+    if result.is_empty() and reroutes.get(name) is some(path) {
+      (old @wires).get(name) is some(wire) and @wires.get(name) == Wire { ..wire, path }
+    } else {
+      @wires.get(name) == (old @wires).get(name)
+    }
+  }
+
+  faults = @faults(reroutes)
+  if faults.is_empty() {
+    for name, path in reroutes { @wires[name].path = path }
+  }
+
+  faults
 }

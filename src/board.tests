@@ -1,4 +1,4 @@
-import ./samples { route, sample_board, sample_pegs }
+import ./samples { reroutes, route, sample_board, sample_pegs }
 
 expect path_length(route("A B C"), sample_pegs()) == 700_000
 expect path_length(route("A C A A"), sample_pegs()) == 1_000_000
@@ -35,4 +35,31 @@ test "a board is refused with every wire that doesn't fit" {
   }
 
   panic("the board was accepted")
+}
+
+test "a good notice moves all of its wires" {
+  var board = sample_board()
+  expect board.reroute(reroutes([("W2", "A M C"), ("W1", "A D C")])).is_empty()
+  expect board.wires.entry_list().map(entry => entry.value) == [
+    Wire { cut: 700, tolerance: 50, path: route("A D C") },
+    Wire { cut: 400, tolerance: 100, path: route("A M C") },
+  ]
+}
+
+test "one bad wire keeps the notice's other wires where they were" {
+  var board = sample_board()
+  bad = each(("W2", "A B C"), ("W2", "A M"), ("W2", "A Z"), ("W9", "A B"))
+  good = ("W1", "A D C")
+  faults = board.reroute(reroutes(each([good, bad], [bad, good])))
+  expect faults.map(fault => fault.wire) == [Text(bad.0)]
+  expect board == sample_board()
+}
+
+test "every wire at fault is reported, with its length" {
+  var board = sample_board()
+  expect board.reroute(reroutes([("W1", "A C"), ("W2", "A B C"), ("W9", "A B")])) == [
+    Fault { wire: "W1", reason: :too_short(500_000, 650) },
+    Fault { wire: "W2", reason: :too_long(700_000, 500) },
+    Fault { wire: "W9", reason: :unknown_wire },
+  ]
 }

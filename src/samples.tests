@@ -4,9 +4,13 @@
 //   |    M    |   300 mm
 //   A ------- B
 //     400 mm
-import ./board { Board, Peg, Route, Wire }
+import ./board { Board, Peg, Reroutes, Route, Wire }
 
 pub fn route(names: Str) -> Route { names.words().map(name => Text(name)) }
+
+pub fn reroutes(paths: [(Str, Str)]) -> Reroutes {
+  Map.of(paths, ((wire, names)) => (Text(wire), route(names)))
+}
 
 pub fn sample_pegs() -> Map<Text, Peg> {
   Map.of_pairs([
