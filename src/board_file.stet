@@ -1,0 +1,18 @@
+// Reads and writes the board as JSON.
+import json { Json }
+import ./board { Board, Peg, Wire }
+
+// What a file says, before its wires have been measured.
+data BoardFile { pegs: Map<Text, Peg>, wires: Map<Text, Wire> }
+
+BoardFile is Json { is_saved = true }
+
+// An unknown field is refused, since `encode` would drop it.
+pub fn decode(source: [u8]) -> Board {
+  BoardFile { pegs, wires } = take json.decode_strict<BoardFile>(source)
+  Board(pegs, wires)
+}
+
+pub fn encode(board: Board) -> Text {
+  json.pretty(json.encode(BoardFile { pegs: board.pegs, wires: board.wires })) + "\n"
+}
