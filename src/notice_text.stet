@@ -1,0 +1,80 @@
+// Finds the reroutes in the text of a notice, among the prose around them.
+//
+//     Reroute W1: A B C
+//     Reroute W2: A, M,
+//     C
+//
+// Mail programs wrap long lines, so a path runs on to a blank line, a quote, a signature or the
+// next reroute. Whatever is in doubt fails, since half of a notice must never be applied.
+import unicode
+import ./board { Reroutes, Route }
+
+pub type Mistake = malformed(line_number: Int) | too_few_pegs(Text) | repeated_wire(Text)
+
+// A reroute whose path may go on in the next line.
+type Draft { wire: Text, pegs: List<Text> }
+
+// HTML editors leave no-break spaces in the plain text, so any of Unicode's spaces ends a word.
+fn words_of(line: Str) -> List<Text> {
+  var spaced = ""
+  for char in line.chars {
+    spaced.push_char(if char.is_space() or char == ',' { ' ' } else { char })
+  }
+
+  spaced.words().map(word => Text(word))
+}
+
+fn is_keyword(word: Str) -> Bool { word.trim_suffix(":").equals_no_case_ascii("reroute") }
+
+// Whether a reroute begins in the middle of a line, as in "1. Reroute W1: A B".
+fn hides_reroute(words: [Text]) -> Bool {
+  for at in 1..words.size - 2 {
+    if is_keyword(words[at]) and words[at + 1].ends_with(":") { return true }
+  }
+
+  false
+}
+
+fn ends_path(line: Str) -> Bool { line.is_empty() or line == "--" or line.starts_with(">") }
+
+// Outlook's replies, and most forwards, repeat the earlier message below its header, with no ">".
+fn starts_earlier_message(lines: [Str]) -> Bool {
+  [first, second, ..] = lines else return false
+  first.starts_with("From:")
+    and ["Sent:", "Date:", "Subject:"].any(name => second.starts_with(name))
+}
+
+fn find_drafts(text: Str) -> List<Draft> {
+  lines = text.trim_prefix("\u{feff}").lines().map(line => unicode.trim(line))
+  var drafts = List<Draft>(), is_in_path = false
+  for at, line in lines {
+    if starts_earlier_message(lines[at..]) { break }
+    if ends_path(line) {
+      is_in_path = false
+      continue
+    }
+
+    words = words_of(line)
+    if words.first() is some(first) and is_keyword(first) {
+      wire = words.get(1)?.strip_suffix(":") else fail Mistake.malformed(at + 1)
+      drafts.push(Draft { wire, pegs: copy words[2..] })
+      is_in_path = true
+    } else if hides_reroute(words) {
+      fail Mistake.malformed(at + 1)
+    } else if is_in_path {
+      drafts[drafts.size - 1].pegs.append(words)
+    }
+  }
+
+  drafts
+}
+
+pub fn parse(text: Str) -> Reroutes {
+  var reroutes: Reroutes = Map()
+  for draft in find_drafts(text) {
+    if reroutes.has(draft.wire) { fail Mistake.repeated_wire(draft.wire) }
+    reroutes[draft.wire] = Route.of(draft.pegs) else fail Mistake.too_few_pegs(draft.wire)
+  }
+
+  reroutes
+}

@@ -1,0 +1,41 @@
+import ./samples { reroutes }
+
+expect parse("") == reroutes([])
+expect parse("Thanks, I'll reroute it tomorrow.\nHere's the reroute plan:\n") == reroutes([])
+
+expect parse("Hi,\n\nReroute W1: A B C\n  REROUTE W2: A, M\n\nAnn\n")
+  == reroutes([("W1", "A B C"), ("W2", "A M")])
+
+expect parse("\u{feff}reroute\u{a0}J1:W1: J1:3\tÄ\r\n") == reroutes([("J1:W1", "J1:3 Ä")])
+
+test "a wrapped path is read to its end" {
+  ending = each("", "\nAnn", "\u{a0}\nAnn", "-- \nAnn", "> A quote\nAnn")
+  expect parse("Reroute W1: A B \nC\nD\n{ending}") == reroutes([("W1", "A B C D")])
+}
+
+test "a reply doesn't repeat the reroutes that it quotes" {
+  quote = each(
+    "On Monday, Ann wrote:\n> Reroute W1: A B\n>> Reroute W2: A C",
+    "-----Original Message-----\nFrom: Ann\nSent: Monday\n\nReroute W1: A B",
+    "---------- Forwarded message ---------\nFrom: Ann\nDate: Monday\n\nReroute W1: A B",
+    "Begin forwarded message:\n\nFrom: Ann\nSubject: ECN 1\n\nReroute W1: A B",
+  )
+  expect parse("Reroute W2: A M\n\n{quote}") == reroutes([("W2", "A M")])
+}
+
+expect parse("> Reroute W1: A B\nReroute W1: A D") == reroutes([("W1", "A D")])
+
+test "a garbled reroute fails the whole notice, and isn't taken for prose" {
+  line = each(
+    "Reroute W2 A B",
+    "Reroute",
+    "Reroute: W2 A B",
+    "1. Reroute W2: A B",
+    "Please reroute W2: A",
+  )
+  expect parse("Reroute W1: A B\n\n{line}") fails :malformed(3)
+}
+
+expect parse("Reroute W1: A") fails :too_few_pegs("W1")
+expect parse("Reroute W1:\n\nA B") fails :too_few_pegs("W1")
+expect parse("Reroute W1: A B\nReroute W1: A C") fails :repeated_wire("W1")
