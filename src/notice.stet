@@ -1,0 +1,81 @@
+// Reads one email as a change notice.
+import zone
+import extra/mime
+import ./board { Reroutes }
+import ./notice_text
+
+pub data Notice {
+  number: Int,  // its place in the archive, from 1
+  id: Text?,
+  parent_ids: List<Text>,
+  sent: Moment?,
+  sender: Text,
+  subject: Text,
+  content: Content,
+}
+
+pub type Content = reroutes(Reroutes) | no_reroutes | unusable(Flaw)
+
+pub type Flaw = damaged(Text) | not_plain_text | no_date | mistake(notice_text.Mistake)
+
+fn ids_in(headers: mime.Headers, field: Str) -> List<Text> {
+  headers.get_all(field).flat_map(value => mime.parse_message_ids(value))
+}
+
+// Some programs leave the angle brackets off an id.
+fn bare_id_in(headers: mime.Headers, field: Str) -> Text? {
+  value = try headers.get(field)
+  if value.is_empty() { none } else { value.utf8_lossy() }
+}
+
+fn own_id(headers: mime.Headers) -> Text? {
+  ids_in(headers, "message-id").first() else bare_id_in(headers, "message-id")
+}
+
+// A header that makes no sense still marks a reply, which mustn't pass for the start of a thread.
+fn parent_ids(headers: mime.Headers) -> List<Text> {
+  answered = ids_in(headers, "in-reply-to")
+  if not answered.is_empty() { return answered }
+  parent = ids_in(headers, "references").last()
+    else bare_id_in(headers, "in-reply-to")
+    else bare_id_in(headers, "references")
+  if parent is some(id) { [id] } else { [] }
+}
+
+// A time with no known zone could be hours out, which is enough to swap two notices.
+fn sent_at(headers: mime.Headers) -> Moment? {
+  zone.parse_email_date(try headers.get_text("date"))?.moment()
+}
+
+fn body_text(message: mime.Part) -> Text {
+  message.body_parts("text/plain")
+    .map(part => {
+      if part.headers.content_type() != "text/plain" { fail Flaw.not_plain_text }
+      part.text_strict() catch e { fail Flaw.damaged("{e}") }
+    })
+    .join("\n\n")
+}
+
+fn content_of(message: mime.Part, problems: [mime.RecoverableError], sent: Moment?) -> Content {
+  if problems.first() is some(problem) { return :unusable(:damaged("{problem}")) }
+  text = body_text(message) catch flaw { return :unusable(flaw) }
+  reroutes = notice_text.parse(text) catch mistake { return :unusable(:mistake(mistake)) }
+  if reroutes.is_empty() { return :no_reroutes }
+  if sent is none { :unusable(:no_date) } else { :reroutes(reroutes) }
+}
+
+// A message that can't be used is still a Notice, since it has to be listed and may have replies.
+pub fn Notice.parse(number: Int, email: [u8]) -> Notice {
+  (message, problems) = mime.parse(email, mime.Limits {})
+  headers = message.headers
+  sent = sent_at(headers)
+  Notice {
+    number,
+    id: own_id(headers),
+    parent_ids: parent_ids(headers),
+    sent,
+    sender: headers.get_text("from") else "",
+    subject: headers.get_text("subject") else "",
+    content: content_of(message, problems, sent),
+  }
+}

@@ -1,0 +1,70 @@
+import time
+import ./samples { reroutes }
+
+fn with_header(header: Str) -> Notice { Notice.parse(1, "{header}\n\nReroute W1: A B\n") }
+
+fn dated_content(rest: Str) -> Content {
+  Notice.parse(1, "Date: Mon, 4 Jan 2027 09:00:00 +0000\n{rest}").content
+}
+
+test "a multipart reply is read from its plain text" {
+  email = """
+    From: =?utf-8?Q?Zo=C3=AB?= <zoe@shop.example>
+    Date: Mon, 4 Jan 2027 09:00:00 +0100
+    Subject: Re: ECN 1
+    Message-ID: <2@shop.example>
+    In-Reply-To: <1@shop.example>
+    Content-Type: multipart/alternative; boundary=cut
+
+    --cut
+    Content-Type: text/plain; charset=iso-8859-1
+    Content-Transfer-Encoding: quoted-printable
+
+    Rerou=
+    te W1: A =C4
+    --cut
+    Content-Type: text/html
+
+    <p>Reroute W2: A B</p>
+    --cut--
+    """
+  expect Notice.parse(7, email.replace("\n", each("\n", "\r\n"))) == Notice {
+    number: 7,
+    id: "2@shop.example",
+    parent_ids: ["1@shop.example"],
+    sent: time.parse("2027-01-04T08:00:00Z"),
+    sender: "Zoë <zoe@shop.example>",
+    subject: "Re: ECN 1",
+    content: :reroutes(reroutes([("W1", "A Ä")])),
+  }
+}
+
+expect with_header("Subject: Re: ECN 1\nIn-Reply-To: ").parent_ids == []
+expect with_header("In-Reply-To: <a> <b>\nReferences: <c>").parent_ids == ["a", "b"]
+expect with_header("In-Reply-To: your note\nReferences: <a>\n <b>").parent_ids == ["b"]
+expect with_header("In-Reply-To: a@b").parent_ids == ["a@b"]
+expect with_header("References: a@b").parent_ids == ["a@b"]
+expect with_header("Message-ID: a@b").id == "a@b"
+expect with_header("Subject: ECN 1").id is none
+
+test "a notice that can't be placed in time is unusable" {
+  header =
+    each("Subject: ECN 1", "Date: soon", "Date: 4 Jan 2027 09:00", "Date: 4 Jan 2027 09:00 IST")
+  expect with_header(header).content == :unusable(:no_date)
+}
+
+expect dated_content("\nThanks!") == :no_reroutes
+expect dated_content("\nReroute W1 A B") == :unusable(:mistake(:malformed(1)))
+expect dated_content("Content-Type: text/html\n\n<p>Reroute W1: A B") == :unusable(:not_plain_text)
+
+expect dated_content("Content-Transfer-Encoding: base64\n\nUmVyb3V0ZSBXMTogQSBC")
+  == :reroutes(reroutes([("W1", "A B")]))
+
+test "a notice that may have lost some of its text is unusable" {
+  rest = each(
+    "Content-Type: multipart/mixed; boundary=cut\n\n--cut\n\nReroute W1: A B",
+    "Content-Transfer-Encoding: base64\n\nUmVyb3V0ZSBX*TogQSBC",
+    "Content-Type: text/plain; charset=martian\n\nReroute W1: A Ä",
+  )
+  expect dated_content(rest) is :unusable(:damaged(_))
+}
