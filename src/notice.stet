@@ -16,7 +16,12 @@ pub data Notice {
 
 pub type Content = reroutes(Reroutes) | no_reroutes | unusable(Flaw)
 
-pub type Flaw = damaged(Text) | not_plain_text | no_date | mistake(notice_text.Mistake)
+pub type Flaw =
+  | damaged(Text)
+  | not_plain_text
+  | no_date
+  | mistake(notice_text.Mistake)
+  | reused_id(first_number: Int)
 
 fn ids_in(headers: mime.Headers, field: Str) -> List<Text> {
   headers.get_all(field).flat_map(value => mime.parse_message_ids(value))

@@ -32,3 +32,9 @@ pub fn sample_board() -> Board {
     ]),
   )
 }
+
+// One message of an mbox file, sent on a day of January 2027. `header` has any further fields.
+pub fn email(id: Str, day: Int, body: Str, header: Str = "") -> Text {
+  "From ann@shop.example Mon Jan  4 09:00:00 2027\nFrom: ann@shop.example\nSubject: ECN {id}\n"
+    + "Date: {day} Jan 2027 09:00 +0000\nMessage-ID: <{id}>\n{header}\n{body}\n\n"
+}

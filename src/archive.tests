@@ -1,0 +1,36 @@
+import ./samples { email }
+
+fn notices_in(file: [u8]) -> List<Notice> {
+  var chunks = file.chunks(7).map(chunk => copy chunk).reversed()
+  read_notices(() => chunks.pop())
+}
+
+fn numbered_ids(file: Str) -> List<Text> {
+  notices_in(file).map(notice => "{notice.number} {notice.id else "-"}")
+}
+
+expect notices_in("").is_empty()
+expect notices_in("Reroute W1: A B\n") fails mbox.FormatError {}
+expect numbered_ids(email("b", 2, "Reroute W1: A B") + email("a", 1, "Thanks")) == ["1 b", "2 a"]
+
+test "a notice that was archived twice is read once" {
+  first = email("a", 1, "Reroute W1: A B")
+  second = email("a", 1, "Reroute W1: A B\n\nA mailing list's footer", "Status: RO\n")
+  expect numbered_ids(first + second + email("b", 2, "Thanks")) == ["1 a", "3 b"]
+}
+
+test "another notice with the same id is unusable, and can't be a reply's parent" {
+  other = each(
+    email("a", 1, "Reroute W1: A C"),
+    email("a", 2, "Reroute W1: A B"),
+    email("a", 1, "Reroute W1: A B", "In-Reply-To: <z>\n"),
+  )
+  notices = notices_in(email("a", 1, "Reroute W1: A B") + other)
+  expect notices[0].content is :reroutes(_)
+  expect notices[1].content == :unusable(:reused_id(1)) and notices[1].id is none
+}
+
+test "deleted messages and drafts aren't part of the archive" {
+  flag = each("X-Status: D\n", "X-Status: T\n", "X-Mozilla-Status: 0009\n")
+  expect numbered_ids(email("a", 1, "Reroute W1: A B", flag) + email("b", 2, "Thanks")) == ["1 b"]
+}
