@@ -1,21 +1,44 @@
 // What people read after a run.
 import csv
+import printf
 import ./board { Board, Fault, path_length }
 import ./geometry { Micrometres }
+import ./notice { Flaw, Notice }
+import ./replay { Verdict }
 
 // The limits are whole micrometres, so a length within them is still within them once it's rounded.
 fn length_text(length: Micrometres) -> Text { (length.round() / 1000).to_fixed(3) }
 
 // A length at fault is rounded away from its limit, so that it never reads as equal to it.
+fn length_at_fault(fault: Fault) -> Text {
+  match fault.reason {
+    :too_short(length, _) => length_text(length.floor())
+    :too_long(length, _) => length_text(length.ceil())
+    :unknown_wire | :unknown_peg(_) => ""
+  }
+}
+
 pub fn describe(fault: Fault) -> Text {
   problem = match fault.reason {
     :unknown_wire => "isn't on the board"
     :unknown_peg(peg) => "runs through peg {peg}, which isn't on the board"
-    :too_short(length, limit) => "is {length_text(length.floor())} mm, under its minimum of {limit}"
-    :too_long(length, limit) => "is {length_text(length.ceil())} mm, over its maximum of {limit}"
+    :too_short(_, limit) => "is {length_at_fault(fault)} mm, under its minimum of {limit}"
+    :too_long(_, limit) => "is {length_at_fault(fault)} mm, over its maximum of {limit}"
   }
 
   "wire {fault.wire} {problem}"
+}
+
+fn describe_flaw(flaw: Flaw) -> Text {
+  match flaw {
+    :damaged(problem) => "the message is damaged: {problem}"
+    :not_plain_text => "the message isn't in plain text"
+    :no_date => "the message has no date with a known time zone"
+    :reused_id(first) => "message {first} has the same Message-ID, but isn't the same notice"
+    :mistake(:malformed(line)) => "line {line} isn't in the form Reroute WIRE: PEG PEG ..."
+    :mistake(:too_few_pegs(wire)) => "wire {wire} needs at least two pegs"
+    :mistake(:repeated_wire(wire)) => "wire {wire} is rerouted twice"
+  }
 }
 
 fn new_sheet(heading: [Text]) -> csv.Writer {
@@ -36,3 +59,64 @@ pub fn cut_sheet(board: Board) -> Text {
 
   sheet_text(sheet)
 }
+
+// The cells of a rejection's row that say what was wrong.
+data Complaint { wire: Text = "", length: Text = "", reason: Text }
+
+fn complaints(verdict: Verdict) -> List<Complaint> {
+  :rejected(rejection) = verdict.outcome else return []
+  match rejection {
+    :faults(faults) => faults.map(fault => {
+      Complaint { wire: fault.wire, length: length_at_fault(fault), reason: describe(fault) }
+    })
+    :unusable(flaw) => [Complaint { reason: describe_flaw(flaw) }]
+    :missing_parent(id) => [Complaint { reason: "it answers <{id}>, which isn't in the archive" }]
+    :broken_thread => [
+      Complaint { reason: "its thread lacks an earlier notice or runs in a circle" },
+    ]
+  }
+}
+
+// A rejected notice has a row for each wire at fault, or one row if the fault is the message's.
+pub fn rejections(verdicts: [Verdict], notices: [Notice]) -> Text {
+  var sheet =
+    new_sheet(["message", "message_id", "sent", "from", "subject", "wire", "length_mm", "reason"])
+  for verdict in verdicts {
+    notice = notices[verdict.index]
+    sent = notice.sent.map(moment => "{moment}") else ""
+    about: List<Text> = ["{notice.number}", notice.id else "", sent, notice.sender, notice.subject]
+    for complaint in complaints(verdict) {
+      for cell in about { sheet.write_cell(cell) }
+      for cell in [complaint.wire, complaint.length, complaint.reason] { sheet.write_cell(cell) }
+      sheet.end_row()
+    }
+  }
+
+  sheet_text(sheet)
+}
+
+// Messages with no reroutes are shown too, in case one of them was meant to have some.
+pub fn summary(verdicts: [Verdict], notices: [Notice]) -> Text {
+  var text = ""
+  for verdict in verdicts {
+    notice = notices[verdict.index]
+    label = match verdict.outcome {
+      :applied => "applied"
+      :rejected(_) => "REJECTED"
+      :no_reroutes => "no reroutes"
+    }
+
+    text.add(screen_line("{label.pad_end(11)}  #{notice.number} {notice.subject}"))
+    for complaint in complaints(verdict) {
+      text.add(screen_line(" ".repeat(15) + complaint.reason))
+    }
+  }
+
+  applied = verdicts.count(verdict => verdict.outcome is :applied)
+  rejected = verdicts.count(verdict => verdict.outcome is :rejected(_))
+  text
+    + "{applied} applied, {rejected} rejected, {verdicts.size - applied - rejected} with no reroutes\n"
+}
+
+// A sender chooses the subject, and mustn't be able to forge a line or drive the terminal with it.
+fn screen_line(line: Str) -> Text { printf.replace_control_chars(line.replace("\n", " ")) + "\n" }
