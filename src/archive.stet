@@ -24,7 +24,7 @@ pub fn read_notices<E>(
 
   var notices = List<Notice>(), index_by_id = Map<Text, Size>(), number = 0
   while reader.next(next_chunk) is some(message) {
-    if is_hidden(message) { continue }
+    if is_hidden(copy message) { continue }
     number += 1
     notice = Notice.parse(number, message.bytes)
     if notice.id is some(id) {

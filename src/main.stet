@@ -4,17 +4,23 @@ import file_trees
 import io
 import json
 import system
+import ./archive
 import ./board { Board, Faults }
 import ./board_file
+import ./notice { Notice }
+import ./replay { replay }
 import ./reports
 
-// Writes a board and its cut sheet.
+// Replays emailed change notices onto a routed board. Exits with 1 if any notice is rejected.
 data Options {
-  board: cli.File,  // the current board, as JSON
-  out: cli.File,    // a new folder for the results
+  board: cli.File,    // the current board, as JSON
+  archive: cli.File,  // the notices, as an mbox file
+  out: cli.File,      // a new folder for board.json, cut-sheet.csv and rejected.csv
 }
 
-Options is cli.Cli { board as "BOARD", out as "-o --out FOLDER" }
+Options is cli.Cli {
+  board as "BOARD", archive as "ARCHIVE", out as "-o --out FOLDER"
+}
 
 // Each holds the message for the user.
 type Failure = bad_input(Text) | not_saved(Text)
@@ -26,6 +32,15 @@ fn read_board(path: Path) -> Board {
       json.Error(reason) => "the board is malformed: {reason}"
       Faults(faults) => "the board is already wrong: {faults.all.map(reports.describe).join("; ")}"
     })
+  }
+}
+
+fn read_archive(path: Path) -> List<Notice> {
+  {
+    var file = io.reader(path)
+    archive.read_notices(() => file.next())
+  } catch e {
+    fail Failure.bad_input("can't read the archive: {e}")
   }
 }
 
@@ -45,12 +60,16 @@ fn save_results(folder: Path, files: [(Str, Text)]) {
 }
 
 fn run(options: Options) -> u8 {
-  board = read_board(options.board.path())
+  var board = read_board(options.board.path())
+  notices = read_archive(options.archive.path())
+  verdicts = replay(edit board, notices)
   save_results(options.out.path(), [
     ("board.json", board_file.encode(board)),
     ("cut-sheet.csv", reports.cut_sheet(board)),
+    ("rejected.csv", reports.rejections(verdicts, notices)),
   ])
-  0
+  Console.print(reports.summary(verdicts, notices).trim_end())
+  if verdicts.any(verdict => verdict.outcome is :rejected(_)) { 1 } else { 0 }
 }
 
 fn report_error(exit_code: u8, message: Str) -> u8 {

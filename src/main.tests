@@ -2,24 +2,74 @@
 import server/scenarios {
   CommandResult, check_all_or_nothing, check_concurrent, read_file, run_command, write_file,
 }
-import ./samples { sample_board }
+import csv
+import ./samples { email, route, sample_board }
+
+const example_board: [u8] = embed "../example/board.json"
+const example_archive: [u8] = embed "../example/notices.mbox"
+const command = "board.json notices.mbox --out new"
 
 fn with_tool(scene: fn()) {
+  board = board_file.encode(sample_board())
+  notices = email("a", 1, "Reroute W1: A D C")
   scenarios.run(
     main,
     autostart: false,
-    files: [("board.json", board_file.encode(sample_board()))],
+    files: [("board.json", board), ("notices.mbox", notices)],
     scene,
   )
 }
 
-const command = "board.json --out new"
+fn saved_text(name: Str) -> Text { read_file("new/{name}") else panic("{name} wasn't saved") }
 
-test "the board and its cut sheet are written" with scenarios {
+fn saved_rows(name: Str) -> List<Text> {
+  csv.rows(saved_text(name), ',')[1..].map(row => row.join("|"))
+}
+
+test "the example" with scenarios {
   with_tool(() => {
-    expect run_command(command) == CommandResult {}
-    expect read_file("new/board.json") == read_file("board.json")
-    expect read_file("new/cut-sheet.csv") == reports.cut_sheet(sample_board())
+    write_file("board.json", example_board)
+    write_file("notices.mbox", example_archive)
+    stdout = """
+      applied      #2 ECN 101: clear the bracket
+      applied      #1 Re: ECN 101: clear the bracket
+      REJECTED     #3 ECN 102: bundle through P3
+                     wire POWER is 503.592 mm, under its minimum of 695.000
+      no reroutes  #4 Re: ECN 102: bundle through P3
+      2 applied, 1 rejected, 1 with no reroutes
+
+      """
+    expect run_command(command) == CommandResult { exit_code: 1, stdout }
+    expect saved_rows("cut-sheet.csv") == [
+      "POWER|700.000|5.000|700.000|J1 P2 J2",
+      "GROUND|700.000|5.000|700.000|J1 P1 J2",
+      "SENSE|502.500|2.500|500.000|J1 J2",
+    ]
+    expect saved_rows("rejected.csv") == [
+      "3|102@shop.example|2027-01-06T09:00:00.000Z|Cy <cy@shop.example>|ECN 102: bundle through P3"
+        + "|POWER|503.592|wire POWER is 503.592 mm, under its minimum of 695.000",
+    ]
+    expect board_file.decode(saved_text("board.json")).wires["POWER"].path == route("J1 P2 J2")
+  })
+}
+
+test "a run that rejects nothing exits with 0, and leaves its input alone" with scenarios {
+  with_tool(() => {
+    expect run_command(command) == CommandResult {
+      stdout: "applied      #1 ECN a\n1 applied, 0 rejected, 0 with no reroutes\n",
+    }
+
+    expect saved_rows("rejected.csv").is_empty()
+    expect read_file("board.json") == board_file.encode(sample_board())
+  })
+}
+
+test "an archive that can't be read stops the run, and nothing is written" with scenarios {
+  with_tool(() => {
+    result = run_command("board.json {each("board.json", "missing")} --out new")
+    expect result.exit_code == 2
+    expect result.stderr.starts_with("replay-notices: can't read the archive: ")
+    expect read_file("new/board.json") is none
   })
 }
 

@@ -19,10 +19,20 @@ expect_text() {
 }
 
 echo '{"pegs": {}, "wires": {}}' > board.json
-expect_exit 0 "$PROGRAM" board.json --out new
+: > empty.mbox
+expect_exit 0 "$PROGRAM" board.json empty.mbox --out new
 expect_text new/cut-sheet.csv routed_mm
 
-expect_exit 2 "$PROGRAM" missing --out other
+# Results never replace a folder that has anything in it, least of all the one with the inputs.
+expect_exit 3 "$PROGRAM" board.json empty.mbox --out new
+expect_exit 3 "$PROGRAM" board.json empty.mbox --out "$PWD"
+expect_text board.json pegs
+
+mkdir empty
+expect_exit 0 "$PROGRAM" board.json empty.mbox --out empty/
+expect_text empty/rejected.csv length_mm
+
+expect_exit 2 "$PROGRAM" missing empty.mbox --out other
 expect_text err 'no such file or folder'
 
 expect_exit 0 "$PROGRAM" --help
