@@ -3,6 +3,7 @@ import server/scenarios {
   CommandResult, check_all_or_nothing, check_concurrent, read_file, run_command, write_file,
 }
 import csv
+import ./model
 import ./samples { email, route, sample_board }
 
 const example_board: [u8] = embed "../example/board.json"
@@ -105,4 +106,27 @@ test "whatever fails, the results appear together or not at all" with scenarios 
 
 test "two runs into one folder act as if one ran after the other" with scenarios {
   with_tool(() => check_concurrent(command, command, busy: ["busy"]))
+}
+
+test "matches a simple model, and a second replay changes nothing" (mails: List<model.Mail>)
+    with scenarios {
+  var file = ""
+  for index, mail in mails {
+    header = if mail.parent is some(id) { "In-Reply-To: <{id}>\n" } else { "" }
+    file.add(email("{index + 1}", mail.day, mail.body(), header))
+  }
+
+  expected = model.expected(mails)
+  with_tool(() => {
+    write_file("notices.mbox", file)
+    expect run_command(command).exit_code == if expected.rejected.is_empty() { 0 } else { 1 }
+    cuts = csv.rows(saved_text("cut-sheet.csv"), ',')[1..].map(row => row[4])
+    expect cuts == [expected.w1, expected.w2]
+    rejected =
+      csv.rows(saved_text("rejected.csv"), ',')[1..].map(row => "{row[1]}|{row[5]}|{row[6]}")
+    expect rejected == expected.rejected
+
+    _ = run_command("new/board.json notices.mbox --out again")
+    expect read_file("again/board.json") == saved_text("board.json")
+  })
 }
