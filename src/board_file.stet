@@ -14,5 +14,7 @@ pub fn decode(source: [u8]) -> Board {
 }
 
 pub fn encode(board: Board) -> Text {
+  claim json.try_decode<BoardFile>(result) == BoardFile { pegs: board.pegs, wires: board.wires }
+
   json.pretty(json.encode(BoardFile { pegs: board.pegs, wires: board.wires })) + "\n"
 }

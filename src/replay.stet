@@ -14,6 +14,13 @@ pub type Rejection =
   | missing_parent(Text)
   | broken_thread  // It answers a notice that couldn't have a turn either.
 
+pub spec fn moves(verdict: Verdict, wire: Text, notices: [Notice]) -> Bool {
+  verdict.outcome is :applied
+    and notices.get(verdict.index) is some(notice)
+    and notice.content is :reroutes(reroutes)
+    and reroutes.has(wire)
+}
+
 fn take_turn(edit board: Board, notice: Notice) -> Outcome {
   claim result is :applied or identical(board, old board)
 
@@ -35,15 +42,51 @@ fn outcome_without_turn(notice: Notice, archived_ids: Set<Text>) -> Outcome {
 
 // Returns a verdict for each notice, in the order of their turns. Those that got none come last.
 pub fn replay(edit board: Board, notices: [Notice]) -> List<Verdict> {
+  // No notice goes missing.
+  claim every index in 0..notices.size {
+    any verdict in result { verdict.index == index }
+  }
+
+  // A reply is never applied before its parent has been judged.
+  claim every turn, verdict in result {
+    if verdict.outcome is :applied {
+      verdict.index < notices.size and every parent in notices[verdict.index].parent_ids {
+        any earlier in result[..turn] {
+          earlier.index < notices.size and notices[earlier.index].id == parent
+        }
+      }
+    }
+  }
+
+  // A wire never changes unless a notice that was applied names it.
+  claim every name: Text {
+    board.wires.get(name) == (old board).wires.get(name)
+      or any verdict in result { moves(verdict, name, notices) }
+  }
+
   turns = replay_order(notices)
   var verdicts = List<Verdict>()
-  for index in turns {
+  for turn, index in turns {
+    invariant verdicts.size == turn
+    invariant every at in 0..turn { verdicts[at].index == turns[at] }
+    invariant every name: Text {
+      board.wires.get(name) == (old board).wires.get(name)
+        or any verdict in verdicts { moves(verdict, name, notices) }
+    }
+
     verdicts.push(Verdict { index, outcome: take_turn(edit board, notices[index]) })
   }
 
   replayed = Set.of(turns)
   archived_ids = Set.of(notices.filter_map(notice => notice.id))
+  spec judged = verdicts
   for index, notice in notices {
+    invariant judged.is_prefix_of(verdicts)
+    invariant every at in judged.size..verdicts.size { verdicts[at].outcome is not :applied }
+    invariant every done in 0..index {
+      any verdict in verdicts { verdict.index == done }
+    }
+
     if not replayed.has(index) {
       verdicts.push(Verdict { index, outcome: outcome_without_turn(notice, archived_ids) })
     }
