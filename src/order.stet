@@ -13,6 +13,25 @@ pub spec fn parents_come_first(turns: [Size], notices: [Notice]) -> Bool {
   }
 }
 
+// Whether a notice may have the next turn after these.
+pub spec fn is_ready(index: Size, turns: [Size], notices: [Notice]) -> Bool {
+  index < notices.size
+    and not turns.has(index)
+    and every parent in notices[index].parent_ids { had_turn(parent, turns, notices) }
+}
+
+pub spec fn goes_by_date(turns: [Size], notices: [Notice]) -> Bool {
+  every turn, index in turns {
+    index < notices.size and every other in 0..notices.size {
+      if is_ready(other, turns[..turn], notices)
+          and notices[other].sent is some(other_date)
+          and notices[index].sent is some(date) {
+        date <= other_date
+      }
+    }
+  }
+}
+
 // The archive's order settles a tie. A notice with no date is never applied, so any date will do
 // for it.
 fn is_earlier(notices: [Notice], a: Size, b: Size) -> Bool {
@@ -24,15 +43,63 @@ fn is_earlier(notices: [Notice], a: Size, b: Size) -> Bool {
 pub fn replay_order(notices: [Notice]) -> List<Size> {
   claim every index in result { index < notices.size }
   claim parents_come_first(result, notices)
+  claim goes_by_date(result, notices)
+
+  // No notice has two turns, and none that could have one is left out.
+  claim every index in 0..notices.size { result.count_of(index) <= 1 }
+  claim every index in 0..notices.size { not is_ready(index, result, notices) }
 
   var order = List<Size>(), done = Set<Text>()
   var queue = Heap<Size>(), waiting_for = Map<Text, List<Size>>()
-  for index in 0..notices.size { queue.push(index, (a, b) => is_earlier(notices, a, b)) }
+  for index in 0..notices.size {
+    invariant every queued in queue.items() { queued < notices.size }
+    invariant is_heap(queue.items(), (a, b) => is_earlier(notices, a, b))
+    invariant every i in 0..notices.size {
+      queue.items().count_of(i) == if i < index { 1 } else { 0 }
+    }
 
-  while queue.pop((a, b) => is_earlier(notices, a, b)) is some(index) {
+    queue.push(index, (a, b) => is_earlier(notices, a, b))
+  }
+
+  loop {
     invariant every listed in order { listed < notices.size }
     invariant every id in done { had_turn(id, order, notices) }
     invariant parents_come_first(order, notices)
+    invariant every listed in order {
+      if notices[listed].id is some(id) { done.has(id) }
+    }
+
+    invariant every queued in queue.items() { queued < notices.size }
+    invariant every id, replies in waiting_for {
+      not done.has(id)
+        and every reply in replies { reply < notices.size and notices[reply].parent_ids.has(id) }
+    }
+
+    invariant is_heap(queue.items(), (a, b) => is_earlier(notices, a, b))
+    invariant every i in 0..notices.size {
+      order.count_of(i)
+          + queue.items().count_of(i)
+          + waiting_for.values().sum(replies => replies.count_of(i))
+        == 1
+    }
+
+    invariant goes_by_date(order, notices)
+
+    prove every i in 0..notices.size {
+      if is_ready(i, order, notices) { queue.items().has(i) }
+    } by {
+      prove every parent in notices[i].parent_ids { done.has(parent) }
+      prove every _, replies in waiting_for { not replies.has(i) }
+      prove every _, replies in waiting_for { replies.count_of(i) == 0 }
+      prove waiting_for.values().sum(replies => replies.count_of(i)) == 0
+      count_of_positive(order, i)
+      count_of_positive(queue.items(), i)
+    }
+
+    index = queue.pop((a, b) => is_earlier(notices, a, b)) else break
+    prove every i in 0..notices.size {
+      if is_ready(i, order, notices) { not is_earlier(notices, i, index) }
+    }
 
     notice = notices[index]
     if notice.parent_ids.first_where(id => not done.has(id)) is some(parent) {
@@ -43,7 +110,15 @@ pub fn replay_order(notices: [Notice]) -> List<Size> {
     order.push(index)
     id = notice.id else continue
     done.add(id)
-    for reply in waiting_for.swap_remove(id) else [] {
+    released = waiting_for.swap_remove(id) else []
+    spec before = queue.items()
+    for at, reply in released {
+      invariant every queued in queue.items() { queued < notices.size }
+      invariant is_heap(queue.items(), (a, b) => is_earlier(notices, a, b))
+      invariant every i in 0..notices.size {
+        queue.items().count_of(i) == before.count_of(i) + released[..at].count_of(i)
+      }
+
       queue.push(reply, (a, b) => is_earlier(notices, a, b))
     }
   }

@@ -23,6 +23,9 @@ pub spec fn moves(verdict: Verdict, wire: Text, notices: [Notice]) -> Bool {
 
 fn take_turn(edit board: Board, notice: Notice) -> Outcome {
   claim result is :applied or identical(board, old board)
+  claim (result is :applied)
+    == (notice.content is :reroutes(reroutes)
+      and every name, path in reroutes { (old board).allows(name, path) })
 
   match notice.content {
     :no_reroutes => :no_reroutes
@@ -42,6 +45,8 @@ fn outcome_without_turn(notice: Notice, archived_ids: Set<Text>) -> Outcome {
 
 // Returns a verdict for each notice, in the order of their turns. Those that got none come last.
 pub fn replay(edit board: Board, notices: [Notice]) -> List<Verdict> {
+  claim every turn, index in replay_order(notices) { result.get(turn)?.index == index }
+
   // No notice goes missing.
   claim every index in 0..notices.size {
     any verdict in result { verdict.index == index }
