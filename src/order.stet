@@ -62,40 +62,14 @@ pub fn replay_order(notices: [Notice]) -> List<Size> {
   }
 
   loop {
-    invariant every listed in order { listed < notices.size }
-    invariant every id in done { had_turn(id, order, notices) }
-    invariant parents_come_first(order, notices)
-    invariant every listed in order {
-      if notices[listed].id is some(id) { done.has(id) }
-    }
-
+    // The turns so far keep both rules.
+    invariant parents_come_first(order, notices), goes_by_date(order, notices)
+    invariant lists_done_ids(done, order, notices), all_wait_for_parents(waiting_for, done, notices)
     invariant every queued in queue.items() { queued < notices.size }
-    invariant every id, replies in waiting_for {
-      not done.has(id)
-        and every reply in replies { reply < notices.size and notices[reply].parent_ids.has(id) }
-    }
-
     invariant is_heap(queue.items(), (a, b) => is_earlier(notices, a, b))
-    invariant every i in 0..notices.size {
-      order.count_of(i)
-          + queue.items().count_of(i)
-          + waiting_for.values().sum(replies => replies.count_of(i))
-        == 1
-    }
+    invariant every i in 0..notices.size { places_of(i, order, queue.items(), waiting_for) == 1 }
 
-    invariant goes_by_date(order, notices)
-
-    prove every i in 0..notices.size {
-      if is_ready(i, order, notices) { queue.items().has(i) }
-    } by {
-      prove every parent in notices[i].parent_ids { done.has(parent) }
-      prove every _, replies in waiting_for { not replies.has(i) }
-      prove every _, replies in waiting_for { replies.count_of(i) == 0 }
-      prove waiting_for.values().sum(replies => replies.count_of(i)) == 0
-      count_of_positive(order, i)
-      count_of_positive(queue.items(), i)
-    }
-
+    proof ready_notices_are_queued(order, done, queue.items(), waiting_for, notices)
     index = queue.pop((a, b) => is_earlier(notices, a, b)) else break
     prove every i in 0..notices.size {
       if is_ready(i, order, notices) { not is_earlier(notices, i, index) }
@@ -124,4 +98,56 @@ pub fn replay_order(notices: [Notice]) -> List<Size> {
   }
 
   order
+}
+
+// The rest of this file is for the proof of `replay_order`.
+
+spec fn lists_done_ids(done: Set<Text>, order: [Size], notices: [Notice]) -> Bool {
+  (every id in done { had_turn(id, order, notices) }) and every index in order {
+    index < notices.size and if notices[index].id is some(id) { done.has(id) } else { true }
+  }
+}
+
+spec fn all_wait_for_parents(
+  waiting_for: Map<Text, List<Size>>,
+  done: Set<Text>,
+  notices: [Notice],
+) -> Bool {
+  every id, replies in waiting_for {
+    not done.has(id)
+      and every reply in replies { reply < notices.size and notices[reply].parent_ids.has(id) }
+  }
+}
+
+// A notice has had its turn, is queued or is waiting.
+spec fn places_of(
+  index: Size,
+  order: [Size],
+  queue: [Size],
+  waiting_for: Map<Text, List<Size>>,
+) -> Int {
+  order.count_of(index)
+    + queue.count_of(index)
+    + waiting_for.values().sum(replies => replies.count_of(index))
+}
+
+proof fn ready_notices_are_queued(
+  order: [Size],
+  done: Set<Text>,
+  queue: [Size],
+  waiting_for: Map<Text, List<Size>>,
+  notices: [Notice],
+) {
+  require notices.size <= Size.largest()
+  require lists_done_ids(done, order, notices), all_wait_for_parents(waiting_for, done, notices)
+  require every i in 0..notices.size { places_of(i, order, queue, waiting_for) == 1 }
+  claim every i in 0..notices.size {
+    if is_ready(i, order, notices) { queue.has(i) }
+  } by {
+    prove every parent in notices[i].parent_ids { done.has(parent) }
+    prove every _, replies in waiting_for { not replies.has(i) }
+    prove waiting_for.values().sum(replies => replies.count_of(i)) == 0
+    count_of_positive(order, i)
+    count_of_positive(queue, i)
+  }
 }
