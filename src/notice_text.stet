@@ -37,9 +37,13 @@ fn hides_reroute(words: [Text]) -> Bool {
 
 fn ends_path(line: Str) -> Bool { line.is_empty() or line == "--" or line.starts_with(">") }
 
+// Outlook draws this in any language.
+const outlook_divider = "________________________________"
+
 // Outlook's replies, and most forwards, repeat the earlier message below its header, with no ">".
 fn starts_earlier_message(lines: [Str]) -> Bool {
   [first, second, ..] = lines else return false
+  if first == "-----Original Message-----" or first == outlook_divider { return true }
   first.starts_with("From:")
     and ["Sent:", "Date:", "Subject:"].any(name => second.starts_with(name))
 }

@@ -18,6 +18,8 @@ test "a reply doesn't repeat the reroutes that it quotes" {
     "On Monday, Ann wrote:\n> Reroute W1: A B\n>> Reroute W2: A C",
     "-----Original Message-----\nFrom: Ann\nSent: Monday\n\nReroute W1: A B",
     "---------- Forwarded message ---------\nFrom: Ann\nDate: Monday\n\nReroute W1: A B",
+    "-----Original Message-----\nFrom: Ann\n<ann@shop.example>\nSent: Monday\n\nReroute W1: A B",
+    "{"_".repeat(32)}\nVon: Ann\nGesendet: Montag\n\nReroute W1: A B",
     "Begin forwarded message:\n\nFrom: Ann\nSubject: ECN 1\n\nReroute W1: A B",
   )
   expect parse("Reroute W2: A M\n\n{quote}") == reroutes([("W2", "A M")])
