@@ -41,8 +41,11 @@ fn describe_flaw(flaw: Flaw) -> Text {
   }
 }
 
+// Only lengths are numbers. A spreadsheet mustn't turn a wire named 3-4 into a date, or 007 into 7.
 fn new_sheet(heading: [Text]) -> csv.Writer {
-  var sheet = csv.Writer.for_people(',')
+  formats: List<csv.ColumnFormat> =
+    heading.map(name => if name.ends_with("_mm") { :general } else { :words })
+  var sheet = csv.Writer.for_people(',', formats)
   sheet.write_row(heading)
   sheet
 }

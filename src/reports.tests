@@ -14,10 +14,11 @@ expect describe(Fault { wire: "W1", reason: :too_long(500_000.001, 500) })
 expect describe(Fault { wire: "W1", reason: :too_short(499_999.999, 500) })
   == "wire W1 is 499.999 mm, under its minimum of 500.000"
 
-test "a spreadsheet can't run a wire's name as a formula" {
+test "a spreadsheet can't run a wire's name as a formula, or change it as a number" {
+  name = each("=1+1", "3-4", "007")
   wire = Wire { cut: 400, tolerance: 0, path: route("A B") }
-  board = Board(sample_pegs(), Map.of_pairs([("=1+1", wire)]))
-  expect csv.rows(cut_sheet(board), ',')[1][0] == "'=1+1"
+  board = Board(sample_pegs(), Map.of_pairs([(Text(name), wire)]))
+  expect csv.rows(cut_sheet(board), ',')[1][0] == "'{name}"
 }
 
 fn sample_notice(subject: Str) -> Notice {
