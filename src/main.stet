@@ -23,7 +23,7 @@ Options is cli.Cli {
 }
 
 // Each holds the message for the user.
-type Failure = bad_input(Text) | not_saved(Text)
+type Failure = bad_input(Text) | write_failed(Text)
 
 fn read_board(path: Path) -> Board {
   board_file.decode(io.read(path)) catch e {
@@ -55,7 +55,7 @@ fn save_results(folder: Path, files: [(Str, Text)]) {
   file_trees.save_tree_with(folder, options, tree => {
     for (name, contents) in files { tree.add_file(name, fill: add => add(contents)) }
   }) catch e {
-    fail Failure.not_saved("can't save the results: {e.operator_message()}")
+    fail Failure.write_failed("can't save the results: {e.operator_message()}")
   }
 }
 
@@ -68,7 +68,10 @@ fn run(options: Options) -> u8 {
     ("cut-sheet.csv", reports.cut_sheet(board)),
     ("rejected.csv", reports.rejections(verdicts, notices)),
   ])
-  Console.print(reports.summary(verdicts, notices).trim_end())
+  io.with_stdout(add => add(reports.summary(verdicts, notices))) catch e {
+    fail Failure.write_failed("the results are saved, but the summary was lost: {e}")
+  }
+
   if verdicts.any(verdict => verdict.outcome is :rejected(_)) { 1 } else { 0 }
 }
 
@@ -81,7 +84,7 @@ fn main() -> u8 {
   run(options) catch failure {
     match failure {
       :bad_input(message) => report_error(2, message)
-      :not_saved(message) => report_error(3, message)
+      :write_failed(message) => report_error(3, message)
     }
   }
 }

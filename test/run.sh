@@ -32,6 +32,12 @@ mkdir empty
 expect_exit 0 "$PROGRAM" board.json empty.mbox --out empty/
 expect_text empty/rejected.csv length_mm
 
+if [ -w /dev/full ]; then
+  expect_exit 3 sh -c '"$PROGRAM" board.json empty.mbox --out unseen > /dev/full'
+  expect_text err 'the results are saved, but the summary was lost'
+  expect_text unseen/board.json pegs
+fi
+
 expect_exit 2 "$PROGRAM" missing empty.mbox --out other
 expect_text err 'no such file or folder'
 
