@@ -21,3 +21,33 @@ SPEC.md leaves these open. Each has the answer that the program gives today.
 6. No notice goes missing: each one that's rejected is listed, with the wire and length at fault.
 7. The board, the cut sheet and the list of rejections come from one run. They appear together or
    not at all, and never overwrite anything.
+
+## Other rules
+The board
+- Both ends of a tolerance are allowed. A notice changes only paths, including their first and last
+  pegs, and never a cut length, a tolerance or a peg.
+- A path has at least two pegs, and may visit one twice.
+- A board is refused if it has an unknown field, a repeated name, or a number beyond 1,000,000,000
+  mm, which keeps lengths accurate to well under a micrometre.
+- The cut sheet rounds a routed length to the nearest micrometre. A length at fault is rounded away
+  from its limit, so it never reads as equal to it.
+- In the CSV files, a name that a spreadsheet would run or change, such as 3-4, has a ' before it.
+
+Order
+- The date is the Date header's. Notices with the same date go in the archive's order.
+- A reply that's dated before its parent comes straight after it.
+- A reply's parents are the ids in In-Reply-To, or else the last in References. "Re:" in a subject
+  doesn't make a reply. Replies that answer each other in a circle are rejected, with all below them.
+- A second copy of a notice, with the same Message-ID, date, parents and reroutes, is dropped. A
+  different notice with the same Message-ID is rejected.
+- Messages that the mail program has marked as deleted or as drafts are left out, and not numbered.
+
+A notice's text
+- A line whose first word is "reroute", in any case, has to be a reroute, even if it was meant as
+  prose. If it's garbled, or a reroute starts in the middle of a line, the notice is rejected.
+- Names are case-sensitive, and a notice can only use those with no spaces or commas.
+- A notice is also rejected if it names a wire twice, has no date with a known time zone, is only in
+  HTML, or is damaged. Attachments aren't read.
+- Lines that start with ">" are skipped. So is everything below Outlook's divider, or below a "From:"
+  line that's followed by "Sent:", "Date:" or "Subject:", so forwarding a notice doesn't repeat it.
+- A readable message with no reroutes isn't a rejection. It's only shown in the summary.
