@@ -5,7 +5,7 @@ after the notice that it answers. A notice that would put any wire outside its c
 rejected whole.
 
     stet release -o out/replay-notices
-    out/replay-notices example/board.json example/notices.mbox --out tmp/results
+    out/replay-notices example/board.json example/notices.mbox --out results
 
 ```
 applied      #2 ECN 101: clear the bracket
@@ -53,9 +53,9 @@ skipped, so a reply changes only the wires that it names itself. NOTES.md has th
 ## What's proved
 - Every wire on a board is within its cut tolerance, where its length is the sum of its straight
   segments. That sum is in floating point, in micrometres, and is compared with no allowance.
-- A notice's reroutes are accepted exactly when every wire and peg exists and every length fits.
-  Then they're all made, and nothing else changes. Otherwise the board is exactly as it was, and
-  every wire at fault is named.
+- When a readable notice has its turn, it's accepted exactly if all its wires and pegs exist and
+  every length fits. Then all its reroutes are made, and nothing else changes. Otherwise the board
+  is exactly as it was, and every wire at fault is named.
 - A reply is never applied before its parent has been judged.
 - Each turn goes to the earliest notice whose parents have had theirs. No notice has two turns, and
   every notice gets a verdict.
