@@ -64,6 +64,8 @@ pub fn replay_order(notices: [Notice]) -> List<Size> {
   loop {
     // The turns so far keep both rules.
     invariant parents_come_first(order, notices), goes_by_date(order, notices)
+
+    // A reply only waits for a parent that hasn't had its turn.
     invariant lists_done_ids(done, order, notices), all_wait_for_parents(waiting_for, done, notices)
     invariant every queued in queue.items() { queued < notices.size }
     invariant is_heap(queue.items(), (a, b) => is_earlier(notices, a, b))
@@ -88,7 +90,6 @@ pub fn replay_order(notices: [Notice]) -> List<Size> {
     spec before = queue.items()
     for at, reply in released {
       invariant every queued in queue.items() { queued < notices.size }
-      invariant is_heap(queue.items(), (a, b) => is_earlier(notices, a, b))
       invariant every i in 0..notices.size {
         queue.items().count_of(i) == before.count_of(i) + released[..at].count_of(i)
       }
@@ -145,9 +146,5 @@ proof fn ready_notices_are_queued(
     if is_ready(i, order, notices) { queue.has(i) }
   } by {
     prove every parent in notices[i].parent_ids { done.has(parent) }
-    prove every _, replies in waiting_for { not replies.has(i) }
-    prove waiting_for.values().sum(replies => replies.count_of(i)) == 0
-    count_of_positive(order, i)
-    count_of_positive(queue, i)
   }
 }
