@@ -65,6 +65,62 @@ test "a run that rejects nothing exits with 0, and leaves its input alone" with 
   })
 }
 
+// Replays an archive onto the example's board, where POWER and GROUND start on J1 P1 J2.
+fn run_on_example(emails: [Text]) -> CommandResult {
+  write_file("board.json", example_board)
+  write_file("notices.mbox", emails.join(""))
+  run_command(command)
+}
+
+fn saved_path(wire: Str) -> Text {
+  board_file.decode(saved_text("board.json")).wires[wire].path.join(" ")
+}
+
+fn expect_rejected_whole(body: Str, reason: Str) {
+  expect run_on_example([email("1", 4, body)]) == CommandResult {
+    exit_code: 1,
+    stdout: "REJECTED     #1 ECN 1\n               {reason}\n"
+      + "0 applied, 1 rejected, 0 with no reroutes\n",
+  }
+
+  expect saved_rows("rejected.csv")
+    == ["1|1|2027-01-04T09:00:00.000Z|ann@shop.example|ECN 1|||{reason}"]
+  expect saved_text("board.json") == board_file.encode(board_file.decode(example_board))
+}
+
+test "a reroute with a mark beside it gets the notice rejected" with scenarios {
+  (body, line) = each(
+    ("*Reroute POWER:* J1 P2 J2\n\nReroute GROUND: J1 P2 J2", 1),
+    ("Reroute GROUND: J1 P2 J2\n\n-Reroute POWER: J1 P2 J2", 3),
+    ("Hello,\n\nRe-route POWER: J1 P2 J2\n\nReroute GROUND: J1 P2 J2", 3),
+    ("Please reroute POWER : J1 P2 J2\n\nReroute GROUND: J1 P2 J2", 1),
+    ("Two changes.\n1.Reroute POWER:\nJ1 P2 J2\n\nReroute GROUND: J1 P2 J2", 2),
+    ("•_REROUTE_ *POWER*: J1 P2 J2", 1),
+  )
+  with_tool(() => {
+    expect_rejected_whole(body, "line {line} isn't in the form Reroute WIRE: PEG PEG ...")
+  })
+}
+
+test "prose about reroutes doesn't get a notice rejected" with scenarios {
+  body = """
+    *Here's the reroute plan:*
+
+    Reroute POWER: J1 P2 J2
+
+    I rerouted GROUND: that was last week.
+    We may re-route the rest later.
+    > *Reroute GROUND:* J1 P2 J2
+    """
+  with_tool(() => {
+    expect run_on_example([email("1", 4, body)]) == CommandResult {
+      stdout: "applied      #1 ECN 1\n1 applied, 0 rejected, 0 with no reroutes\n",
+    }
+
+    expect saved_path("POWER") == "J1 P2 J2" and saved_path("GROUND") == "J1 P1 J2"
+  })
+}
+
 test "an archive that can't be read stops the run, and nothing is written" with scenarios {
   with_tool(() => {
     result = run_command("board.json {each("board.json", "missing")} --out new")
