@@ -1,4 +1,5 @@
 import ./samples { reroutes }
+import ./written { RerouteLine }
 
 expect parse("") == reroutes([])
 expect parse("Thanks, I'll reroute it tomorrow.\nHere's the reroute plan:\n") == reroutes([])
@@ -36,6 +37,16 @@ test "a garbled reroute fails the whole notice, and isn't taken for prose" {
     "Please reroute W2: A",
   )
   expect parse("Reroute W1: A B\n\n{line}") fails :malformed(3)
+}
+
+test "a line that looks like a reroute is read as one, or fails the notice" (drawn: RerouteLine) {
+  above = each("\n", "C\n")
+  found = parse("Reroute W1: A B\n{above}{drawn.line()}\nC D") catch mistake {
+    expect mistake == :malformed(3)
+    return
+  }
+
+  expect found.size == 2
 }
 
 expect parse("Reroute W1: A") fails :too_few_pegs("W1")
