@@ -21,6 +21,7 @@ SPEC.md leaves these open. Each has the answer that the program gives today.
 6. No notice goes missing: each one that's rejected is listed, with the wire and length at fault.
 7. The board, the cut sheet and the list of rejections come from one run. They appear together or
    not at all, and never overwrite anything.
+8. A notice is never applied while a line of its own that looks like a reroute is left out.
 
 ## Other rules
 The board
@@ -45,6 +46,12 @@ Order
 A notice's text
 - A line whose first word is "reroute", in any case, has to be a reroute, even if it was meant as
   prose. If it's garbled, or a reroute starts in the middle of a line, the notice is rejected.
+- A line that looks like a reroute has to be one too. Such a line has these in a row: "reroute" or
+  "re-route" in any case, with no letter or digit touching it; after a space, one name; and a colon.
+  Either no letter comes before them, or a letter or digit comes after them, so "Here's the reroute
+  plan:" is prose. Spaces and marks around the parts make no difference.
+- In that rule, letters and digits may be in any script, and all else but spaces is a mark. A name is
+  anything without a space, even "+" or "W1,W2".
 - Names are case-sensitive, and a notice can only use those with no spaces or commas.
 - A notice is also rejected if it names a wire twice, has no date with a known time zone, is only in
   HTML, or is damaged. Attachments aren't read.

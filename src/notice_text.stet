@@ -26,10 +26,52 @@ fn words_of(line: Str) -> List<Text> {
 
 fn is_keyword(word: Str) -> Bool { word.trim_suffix(":").equals_no_case_ascii("reroute") }
 
-// Whether a reroute begins in the middle of a line, as in "1. Reroute W1: A B".
+// Whether a reroute begins in the middle of a line, as in "1. Reroute W1: A B". This also takes in
+// a few lines that `looks_like_reroute` doesn't, such as one that has lost its wire's name.
 fn hides_reroute(words: [Text]) -> Bool {
   for at in 1..words.size - 2 {
     if is_keyword(words[at]) and words[at + 1].ends_with(":") { return true }
+  }
+
+  false
+}
+
+fn is_letter_or_digit(char: Char) -> Bool { unicode.is_letter(char) or unicode.is_digit(char) }
+
+fn is_mark(char: Char) -> Bool { not is_letter_or_digit(char) and not char.is_space() }
+
+fn skip(text: Str, is_skipped: fn(Char) -> Bool) -> Str {
+  unicode.split_prefix_where(text, is_skipped).1
+}
+
+// If the text begins with a reroute's three parts, returns what follows the colon.
+fn after_parts(lower: Str) -> Str? {
+  after_keyword = try (lower.strip_prefix("reroute") else lower.strip_prefix("re-route"))
+  (space, rest) = unicode.split_prefix_where(skip(after_keyword, is_mark), char => char.is_space())
+  if space.is_empty() { return none }
+
+  // A name may hold marks and colons, or be nothing else. So any colon will do that comes after the
+  // first character, and before a second name's first letter or digit.
+  name = skip(rest, char => not is_letter_or_digit(char))
+  second_name = skip(skip(name, char => not char.is_space()), char => not is_letter_or_digit(char))
+  after_colon = try rest.trim_prefix(":").cut(':').1
+  if after_colon.size >= second_name.size { after_colon } else { none }
+}
+
+// Whether a line has "reroute" or "re-route", one name and a colon in a row, whatever marks are
+// around them. It doesn't count if they only end a sentence, as in "Here's the reroute plan:".
+fn looks_like_reroute(line: Str) -> Bool {
+  if not line.has(':') { return false }
+  lower = line.lower_ascii()
+  var previous = ' '
+  for (at, char) in unicode.char_indices(lower) {
+    if not is_letter_or_digit(previous)
+        and after_parts(lower[at..]) is some(after)
+        and (after.chars.any(is_letter_or_digit) or not lower[..at].chars.any(unicode.is_letter)) {
+      return true
+    }
+
+    previous = char
   }
 
   false
@@ -63,7 +105,7 @@ fn find_drafts(text: Str) -> List<Draft> {
       wire = words.get(1)?.strip_suffix(":") else fail Mistake.malformed(at + 1)
       drafts.push(Draft { wire, pegs: copy words[2..] })
       is_in_path = true
-    } else if hides_reroute(words) {
+    } else if hides_reroute(words) or looks_like_reroute(line) {
       fail Mistake.malformed(at + 1)
     } else if is_in_path {
       drafts[drafts.size - 1].pegs.append(words)

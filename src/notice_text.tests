@@ -35,6 +35,12 @@ test "a garbled reroute fails the whole notice, and isn't taken for prose" {
     "Reroute: W2 A B",
     "1. Reroute W2: A B",
     "Please reroute W2: A",
+    "Please reroute : A B",
+    "Please reroute,W2: A B",
+    "Please reroute W2: ?",
+    "*Reroute:* W2: A B",
+    "*Reroute* W1,W2: A B",
+    "Reroute)\t3-4:",
   )
   expect parse("Reroute W1: A B\n\n{line}") fails :malformed(3)
 }
@@ -47,6 +53,26 @@ test "a line that looks like a reroute is read as one, or fails the notice" (dra
   }
 
   expect found.size == 2
+}
+
+test "a line that lacks a part of a reroute, or only leads up to one, is prose" {
+  line = each(
+    "Rerouted W2: A B",
+    "Reroute2 W2: A B",
+    "Pre-route W2: A B",
+    "2reroute W2: A B",
+    "Äreroute W2: A B",
+    "Re route W2: A B",
+    "*Reroute*W2: A B",
+    "*Reroute* : A B",
+    "*Reroute* wire W2: A B",
+    "*Reroute* W2 *A*: B",
+    "*Reroute* W2 A B",
+    "Note: we may re-route",
+    "*Here's the reroute plan:*",
+    "Ä re-route plan : ...",
+  )
+  expect parse("Reroute W1: A B\n\n{line}") == reroutes([("W1", "A B")])
 }
 
 expect parse("Reroute W1: A") fails :too_few_pegs("W1")

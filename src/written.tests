@@ -24,6 +24,12 @@ table Keyword | chars: Str {
   mixed       | "rE-RouTe"
 }
 
+table Space | chars: Str {
+  plain     | " "
+  no_break  | "\u{a0}"
+  tab       | "\t"
+}
+
 table Name   | chars: Str {
   usual      | "W2"
   number     | "3-4"
@@ -34,7 +40,7 @@ table Name   | chars: Str {
 
 // Either no letter comes before the parts, or a letter or digit comes after them.
 table Setting | before: Str             | after: Str {
-  usual       | ""                      | "A B"
+  usual       | ""                      | " A B"
   alone       | ""                      | ""
   numbered    | "1."                    | ""
   in_prose    | "Please "               | "A B"
@@ -42,22 +48,19 @@ table Setting | before: Str             | after: Str {
   second_try  | "To reroute it, we'll " | "Ä"
 }
 
+type Gap = Int where 0 <= it <= 4
+
 pub data RerouteLine {
   setting: Setting,
   keyword: Keyword,
   name: Name,
   space: Space,
-  gaps: [List<Filler>; 5],
-}
-
-table Space | chars: Str {
-  plain     | " "
-  no_break  | "\u{a0}"
-  tab       | "\t"
+  fillers: List<(Gap, Filler)>,
 }
 
 pub fn RerouteLine.line(self) -> Text {
-  gap = @gaps.map(fillers => fillers.map(filler => filler.chars).join(""))
+  var gap = List.filled(5, Text(""))
+  for (at, filler) in @fillers { gap[at].add(filler.chars) }
   "{@setting.before}{gap[0]}{@keyword.chars}{gap[1]}{@space.chars}{gap[2]}{@name.chars}{gap[3]}:"
     + "{gap[4]}{@setting.after}"
 }
