@@ -1,12 +1,25 @@
 // A slow and obvious replay on the sample board, written from SPEC.md and NOTES.md. It calls none
 // of the program's code, and takes its distances from a table.
+import ./written { RerouteLine }
 
 pub type Peg = a | b | c | d | m
 pub type Few = Int where 1 <= it <= 6
 
 // A message's id is its place in the archive, from 1.
-pub data Mail { day: Few, parent: Few?, w1: Run?, w2: Run? }
+pub data Mail { day: Few, parent: Few?, w1: Run?, w2: Run?, stray: Stray? }
 pub data Run { from: Peg, via: Peg?, to: Peg }
+
+// A line that looks like a reroute, in a place where it can't be applied.
+pub data Stray { place: Place, drawn: RerouteLine }
+
+pub table Place | before: Str {
+  quoted        | "> "
+  quoted_below  | "________________________________\n> "
+  after_mark    | "*"
+  below_ruled   | "________________________________\n"
+  below_divider | "-----Original Message-----\nSome prose\n\n"
+  below_heading | "From: Ann\nDate: Monday\n\n"
+}
 
 // `rejected` has a message's id, and a wire and its length if there's one at fault.
 pub data Expected { w1: Text = "A B C", w2: Text = "A B", rejected: List<Text> = [] }
@@ -41,10 +54,26 @@ pub fn Mail.body(self) -> Text {
   var body = "Hello,\n\n"
   if @w1 is some(path) { body.add("Reroute W1: {path.names()}\n") }
   if @w2 is some(path) { body.add("Reroute W2: {path.names()}\n") }
-  body + "\n> Reroute W2: D C"
+  body.add("\n> Reroute W2: D C")
+  if @stray is some(stray) { body.add("\n{stray.place.before}{stray.drawn.line()}") }
+  body
+}
+
+fn Mail.is_unreadable(self) -> Bool {
+  stray = @stray else return false
+  match stray.place {
+    :quoted | :quoted_below => false
+    :after_mark => true
+    :below_ruled | :below_divider | :below_heading => @parent is none
+  }
 }
 
 fn Expected.judge(edit self, id: Int, mail: Mail) {
+  if mail.is_unreadable() {
+    @rejected.push("{id}||")
+    return
+  }
+
   before = @rejected.size
   if mail.w1 is some(path) and not (650 <= path.length() <= 750) {
     @rejected.push("{id}|W1|{path.length()}.000")
@@ -74,7 +103,7 @@ pub fn expected(mails: [Mail]) -> Expected {
   }
 
   for index, mail in mails {
-    has_reroutes = mail.w1 is not none or mail.w2 is not none
+    has_reroutes = mail.w1 is not none or mail.w2 is not none or mail.is_unreadable()
     if has_reroutes and not done.has(index + 1) { result.rejected.push("{index + 1}||") }
   }
 

@@ -61,10 +61,15 @@ fn body_text(message: mime.Part) -> Text {
     .join("\n\n")
 }
 
-fn content_of(message: mime.Part, problems: [mime.RecoverableError], sent: Moment?) -> Content {
+fn content_of(
+  message: mime.Part,
+  problems: [mime.RecoverableError],
+  sent: Moment?,
+  is_reply: Bool,
+) -> Content {
   if problems.first() is some(problem) { return :unusable(:damaged("{problem}")) }
   text = body_text(message) catch flaw { return :unusable(flaw) }
-  reroutes = notice_text.parse(text) catch mistake { return :unusable(:mistake(mistake)) }
+  reroutes = notice_text.parse(text, is_reply) catch mistake { return :unusable(:mistake(mistake)) }
   if reroutes.is_empty() { return :no_reroutes }
   if sent is none { :unusable(:no_date) } else { :reroutes(reroutes) }
 }
@@ -74,13 +79,14 @@ pub fn Notice.parse(number: Int, email: [u8]) -> Notice {
   (message, problems) = mime.parse(email, mime.Limits {})
   headers = message.headers
   sent = sent_at(headers)
+  parents = parent_ids(headers)
   Notice {
     number,
     id: own_id(headers),
-    parent_ids: parent_ids(headers),
+    parent_ids: parents,
     sent,
     sender: headers.get_text("from") else "",
     subject: headers.get_text("subject") else "",
-    content: content_of(message, problems, sent),
+    content: content_of(message, problems, sent, is_reply: not parents.is_empty()),
   }
 }

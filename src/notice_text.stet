@@ -90,11 +90,42 @@ fn starts_earlier_message(lines: [Str]) -> Bool {
     and ["Sent:", "Date:", "Subject:"].any(name => second.starts_with(name))
 }
 
-fn find_drafts(text: Str) -> List<Draft> {
-  lines = text.trim_prefix("\u{feff}").lines().map(line => unicode.trim(line))
+fn lines_of(text: Str) -> List<Str> {
+  text.trim_prefix("\u{feff}").lines().map(line => unicode.trim(line))
+}
+
+// Counts the lines above any earlier message.
+fn own_line_count(lines: [Str]) -> Size {
+  claim result == lines.size or (result < lines.size and starts_earlier_message(lines[result..]))
+
+  for at in 0..lines.size {
+    if starts_earlier_message(lines[at..]) { return at }
+  }
+
+  lines.size
+}
+
+fn is_unquoted_reroute(line: Str) -> Bool { not line.starts_with(">") and looks_like_reroute(line) }
+
+fn wire_named(words: [Text]) -> Str? { words.get(1)?.strip_suffix(":") }
+
+fn find_drafts(lines: [Str]) -> List<Draft> {
+  claim if succeeds {
+    every line in lines {
+      if is_unquoted_reroute(line) {
+        any draft in result { wire_named(words_of(line)) == draft.wire }
+      }
+    }
+  }
+
   var drafts = List<Draft>(), is_in_path = false
   for at, line in lines {
-    if starts_earlier_message(lines[at..]) { break }
+    invariant every done in lines[..at] {
+      if is_unquoted_reroute(done) {
+        any draft in drafts { wire_named(words_of(done)) == draft.wire }
+      }
+    }
+
     if ends_path(line) {
       is_in_path = false
       continue
@@ -102,7 +133,7 @@ fn find_drafts(text: Str) -> List<Draft> {
 
     words = words_of(line)
     if words.first() is some(first) and is_keyword(first) {
-      wire = words.get(1)?.strip_suffix(":") else fail Mistake.malformed(at + 1)
+      wire = wire_named(words) else fail Mistake.malformed(at + 1)
       drafts.push(Draft { wire, pegs: copy words[2..] })
       is_in_path = true
     } else if hides_reroute(words) or looks_like_reroute(line) {
@@ -115,9 +146,29 @@ fn find_drafts(text: Str) -> List<Draft> {
   drafts
 }
 
-pub fn parse(text: Str) -> Reroutes {
+spec fn is_in_earlier_message(at: Int, lines: [Str]) -> Bool {
+  any start in 0..lines.size { start <= at and starts_earlier_message(lines[start..]) }
+}
+
+pub fn parse(text: Str, is_reply: Bool) -> Reroutes {
+  // No line that looks like a reroute is left out, unless it's quoted or in the earlier message
+  // that a reply repeats.
+  claim if succeeds {
+    every at, line in lines_of(text) {
+      if is_unquoted_reroute(line)
+          and not (is_reply and is_in_earlier_message(at, lines_of(text))) {
+        wire_named(words_of(line)) is some(wire) and result.has(wire)
+      }
+    }
+  }
+
+  lines = lines_of(text)
+  own_count = own_line_count(lines)
   var reroutes: Reroutes = Map()
-  for draft in find_drafts(text) {
+  drafts = find_drafts(lines[..own_count])
+  for at, draft in drafts {
+    invariant every done in drafts[..at] { reroutes.has(done.wire) }
+
     if reroutes.has(draft.wire) { fail Mistake.repeated_wire(draft.wire) }
     reroutes[draft.wire] = Route.of(draft.pegs) else fail Mistake.too_few_pegs(draft.wire)
   }

@@ -1,17 +1,19 @@
 import ./samples { reroutes }
 import ./written { RerouteLine }
 
-expect parse("") == reroutes([])
-expect parse("Thanks, I'll reroute it tomorrow.\nHere's the reroute plan:\n") == reroutes([])
+fn parse_new(text: Str) -> Reroutes { parse(text, is_reply: false) }
 
-expect parse("Hi,\n\nReroute W1: A B C\n  REROUTE W2: A, M\n\nAnn\n")
+expect parse_new("") == reroutes([])
+expect parse_new("Thanks, I'll reroute it tomorrow.\nHere's the reroute plan:\n") == reroutes([])
+
+expect parse_new("Hi,\n\nReroute W1: A B C\n  REROUTE W2: A, M\n\nAnn\n")
   == reroutes([("W1", "A B C"), ("W2", "A M")])
 
-expect parse("\u{feff}reroute\u{a0}J1:W1: J1:3\tÄ\r\n") == reroutes([("J1:W1", "J1:3 Ä")])
+expect parse_new("\u{feff}reroute\u{a0}J1:W1: J1:3\tÄ\r\n") == reroutes([("J1:W1", "J1:3 Ä")])
 
 test "a wrapped path is read to its end" {
   ending = each("", "\nAnn", "\u{a0}\nAnn", "-- \nAnn", "> A quote\nAnn")
-  expect parse("Reroute W1: A B \nC\nD\n{ending}") == reroutes([("W1", "A B C D")])
+  expect parse_new("Reroute W1: A B \nC\nD\n{ending}") == reroutes([("W1", "A B C D")])
 }
 
 test "a reply doesn't repeat the reroutes that it quotes" {
@@ -23,10 +25,10 @@ test "a reply doesn't repeat the reroutes that it quotes" {
     "{"_".repeat(32)}\nVon: Ann\nGesendet: Montag\n\nReroute W1: A B",
     "Begin forwarded message:\n\nFrom: Ann\nSubject: ECN 1\n\nReroute W1: A B",
   )
-  expect parse("Reroute W2: A M\n\n{quote}") == reroutes([("W2", "A M")])
+  expect parse("Reroute W2: A M\n\n{quote}", is_reply: true) == reroutes([("W2", "A M")])
 }
 
-expect parse("> Reroute W1: A B\nReroute W1: A D") == reroutes([("W1", "A D")])
+expect parse_new("> Reroute W1: A B\nReroute W1: A D") == reroutes([("W1", "A D")])
 
 test "a garbled reroute fails the whole notice, and isn't taken for prose" {
   line = each(
@@ -42,12 +44,12 @@ test "a garbled reroute fails the whole notice, and isn't taken for prose" {
     "*Reroute* W1,W2: A B",
     "Reroute)\t3-4:",
   )
-  expect parse("Reroute W1: A B\n\n{line}") fails :malformed(3)
+  expect parse_new("Reroute W1: A B\n\n{line}") fails :malformed(3)
 }
 
 test "a line that looks like a reroute is read as one, or fails the notice" (drawn: RerouteLine) {
   above = each("\n", "C\n")
-  found = parse("Reroute W1: A B\n{above}{drawn.line()}\nC D") catch mistake {
+  found = parse_new("Reroute W1: A B\n{above}{drawn.line()}\nC D") catch mistake {
     expect mistake == :malformed(3)
     return
   }
@@ -72,9 +74,9 @@ test "a line that lacks a part of a reroute, or only leads up to one, is prose" 
     "*Here's the reroute plan:*",
     "Ä re-route plan : ...",
   )
-  expect parse("Reroute W1: A B\n\n{line}") == reroutes([("W1", "A B")])
+  expect parse_new("Reroute W1: A B\n\n{line}") == reroutes([("W1", "A B")])
 }
 
-expect parse("Reroute W1: A") fails :too_few_pegs("W1")
-expect parse("Reroute W1:\n\nA B") fails :too_few_pegs("W1")
-expect parse("Reroute W1: A B\nReroute W1: A C") fails :repeated_wire("W1")
+expect parse_new("Reroute W1: A") fails :too_few_pegs("W1")
+expect parse_new("Reroute W1:\n\nA B") fails :too_few_pegs("W1")
+expect parse_new("Reroute W1: A B\nReroute W1: A C") fails :repeated_wire("W1")
