@@ -22,6 +22,7 @@ SPEC.md leaves these open. Each has the answer that the program gives today.
 7. The board, the cut sheet and the list of rejections come from one run. They appear together or
    not at all, and never overwrite anything.
 8. A notice is never applied while a line of its own that looks like a reroute is left out.
+9. A message that isn't a reply, and has such a line with no ">", is never shown as "no reroutes".
 
 ## Other rules
 The board
@@ -55,6 +56,10 @@ A notice's text
 - Names are case-sensitive, and a notice can only use those with no spaces or commas.
 - A notice is also rejected if it names a wire twice, has no date with a known time zone, is only in
   HTML, or is damaged. Attachments aren't read.
-- Lines that start with ">" are skipped. So is everything below Outlook's divider, or below a "From:"
-  line that's followed by "Sent:", "Date:" or "Subject:", so forwarding a notice doesn't repeat it.
+- Lines that start with ">" are skipped. So is an earlier message, which runs to the end from
+  "-----Original Message-----", a line of 32 underscores, or a "From:" line that's followed by
+  "Sent:", "Date:" or "Subject:".
+- But a message that isn't a reply is rejected if a line there has no ">" and looks like a reroute,
+  so a forwarded notice is rejected too. The reason gives the first such line. A mistake in the text
+  above is given instead, but a missing date, an unknown name or a bad length isn't.
 - A readable message with no reroutes isn't a rejection. It's only shown in the summary.

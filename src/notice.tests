@@ -60,6 +60,13 @@ expect dated_content("Content-Type: text/html\n\n<p>Reroute W1: A B") == :unusab
 expect dated_content("Content-Transfer-Encoding: base64\n\nUmVyb3V0ZSBXMTogQSBC")
   == :reroutes(reroutes([("W1", "A B")]))
 
+test "only a message with a parent skips an earlier message" {
+  body = "From: Ann\nDate: Monday\n\nReroute W1: A B"
+  expect dated_content("{each("In-Reply-To", "References")}: <a>\n\n{body}") == :no_reroutes
+  expect dated_content("Subject: Re: ECN 1\n\n{body}")
+    == :unusable(:mistake(:below_earlier_message(4)))
+}
+
 test "a notice that may have lost some of its text is unusable" {
   rest = each(
     "Content-Type: multipart/mixed; boundary=cut\n\n--cut\n\nReroute W1: A B",

@@ -9,7 +9,11 @@
 import unicode
 import ./board { Reroutes, Route }
 
-pub type Mistake = malformed(line_number: Int) | too_few_pegs(Text) | repeated_wire(Text)
+pub type Mistake =
+  | malformed(line_number: Int)
+  | too_few_pegs(Text)
+  | repeated_wire(Text)
+  | below_earlier_message(line_number: Int)
 
 // A reroute whose path may go on in the next line.
 type Draft { wire: Text, pegs: List<Text> }
@@ -171,6 +175,11 @@ pub fn parse(text: Str, is_reply: Bool) -> Reroutes {
 
     if reroutes.has(draft.wire) { fail Mistake.repeated_wire(draft.wire) }
     reroutes[draft.wire] = Route.of(draft.pegs) else fail Mistake.too_few_pegs(draft.wire)
+  }
+
+  // Nobody can tell a forward from a notice that has a heading or a ruled line of its own.
+  if not is_reply and lines[own_count..].find_where(is_unquoted_reroute) is some(at) {
+    fail Mistake.below_earlier_message(own_count + at + 1)
   }
 
   reroutes

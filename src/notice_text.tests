@@ -28,6 +28,10 @@ test "a reply doesn't repeat the reroutes that it quotes" {
   expect parse("Reroute W2: A M\n\n{quote}", is_reply: true) == reroutes([("W2", "A M")])
 }
 
+expect parse_new("From: Ann\nSubject: Reroute W1: A B") fails :below_earlier_message(2)
+expect parse_new("From: reroute W1: A B\nDate: Monday") fails :below_earlier_message(1)
+expect parse_new("From: Ann\nDate: Monday\n > Reroute W1: A B\nThe reroute plan:") == reroutes([])
+
 expect parse_new("> Reroute W1: A B\nReroute W1: A D") == reroutes([("W1", "A D")])
 
 test "a garbled reroute fails the whole notice, and isn't taken for prose" {

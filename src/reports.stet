@@ -38,6 +38,8 @@ fn describe_flaw(flaw: Flaw) -> Text {
     :mistake(:malformed(line)) => "line {line} isn't in the form Reroute WIRE: PEG PEG ..."
     :mistake(:too_few_pegs(wire)) => "wire {wire} needs at least two pegs"
     :mistake(:repeated_wire(wire)) => "wire {wire} is rerouted twice"
+    :mistake(:below_earlier_message(line)) =>
+      "line {line} has a reroute below what looks like an earlier message"
   }
 }
 
