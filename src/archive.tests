@@ -30,6 +30,13 @@ test "another notice with the same id is unusable, and can't be a reply's parent
   expect notices[1].content == :unusable(:reused_id(1)) and notices[1].id is none
 }
 
+test "two notices with one id are both listed, though they have a mistake on the same line" {
+  mistake = each("*Reroute W2:* A C", "From: Ann\nDate: Monday\nReroute W2: A C", "Reroute W2 A C")
+  first = email("a", 1, "Reroute W1: A B C\n\n{mistake}")
+  second = email("a", 1, "Reroute W1: A D C\n\n{mistake}")
+  expect numbered_ids(first + second) == ["1 a", "2 -"]
+}
+
 test "deleted messages and drafts aren't part of the archive" {
   flag = each("X-Status: D\n", "X-Status: T\n", "X-Mozilla-Status: 0009\n")
   expect numbered_ids(email("a", 1, "Reroute W1: A B", flag) + email("b", 2, "Thanks")) == ["1 b"]
