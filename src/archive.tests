@@ -37,6 +37,25 @@ test "two notices with one id are both listed, though they have a mistake on the
   expect numbered_ids(first + second) == ["1 a", "2 -"]
 }
 
+table Form | before_path: Str {
+  plain    | "Reroute W2:"
+  no_colon | "Reroute W2"
+  bold     | "*Reroute W2:*"
+  mid_line | "Please reroute W2:"
+  repeated | "Reroute W1:"
+  below    | "From: Ann\nDate: Monday\nReroute W2:"
+}
+
+test "a second notice with one id is dropped exactly if its reroutes are the same" {
+  form = each(Form.all)
+  (w1, w2) = (each("A B C", "A D C"), each("A\nC", "A C", "A\nD", "D C"))
+  footer = each("", "\n\nA list's footer", "\n{"_".repeat(32)}\nA list's footer")
+  first = email("a", 1, "Reroute W1: A B C\n\n{form.before_path} A\nC")
+  second = email("a", 1, "Reroute W1: {w1}\n\n{form.before_path} {w2}{footer}")
+  is_same = w1 == "A B C" and w2.replace("\n", " ") == "A C"
+  expect numbered_ids(first + second).size == if is_same { 1 } else { 2 }
+}
+
 test "deleted messages and drafts aren't part of the archive" {
   flag = each("X-Status: D\n", "X-Status: T\n", "X-Mozilla-Status: 0009\n")
   expect numbered_ids(email("a", 1, "Reroute W1: A B", flag) + email("b", 2, "Thanks")) == ["1 b"]
