@@ -41,7 +41,8 @@ Order
 - A reply's parents are the ids in In-Reply-To, or else the last in References. "Re:" in a subject
   doesn't make a reply. Replies that answer each other in a circle are rejected, with all below them.
 - A second copy of a notice, with the same Message-ID, date, parents and reroutes, is dropped. A
-  different notice with the same Message-ID is rejected.
+  different notice with the same Message-ID is rejected. Reroutes that can't be read are compared
+  word for word.
 - Messages that the mail program has marked as deleted or as drafts are left out, and not numbered.
 
 A notice's text

@@ -20,7 +20,7 @@ pub type Flaw =
   | damaged(Text)
   | not_plain_text
   | no_date
-  | mistake(notice_text.Mistake)
+  | mistake(notice_text.Mistake, wording: List<Text>)  // which tells a copy from another notice
   | reused_id(first_number: Int)
 
 fn ids_in(headers: mime.Headers, field: Str) -> List<Text> {
@@ -69,7 +69,10 @@ fn content_of(
 ) -> Content {
   if problems.first() is some(problem) { return :unusable(:damaged("{problem}")) }
   text = body_text(message) catch flaw { return :unusable(flaw) }
-  reroutes = notice_text.parse(text, is_reply) catch mistake { return :unusable(:mistake(mistake)) }
+  reroutes = notice_text.parse(text, is_reply) catch mistake {
+    return :unusable(:mistake(mistake, notice_text.wording(text)))
+  }
+
   if reroutes.is_empty() { return :no_reroutes }
   if sent is none { :unusable(:no_date) } else { :reroutes(reroutes) }
 }

@@ -54,7 +54,10 @@ test "a notice that can't be placed in time is unusable" {
 }
 
 expect dated_content("\nThanks!") == :no_reroutes
-expect dated_content("\nReroute W1 A B") == :unusable(:mistake(:malformed(1)))
+
+expect dated_content("\nReroute W1 A B")
+  == :unusable(:mistake(:malformed(1), ["Reroute", "W1", "A", "B"]))
+
 expect dated_content("Content-Type: text/html\n\n<p>Reroute W1: A B") == :unusable(:not_plain_text)
 
 expect dated_content("Content-Transfer-Encoding: base64\n\nUmVyb3V0ZSBXMTogQSBC")
@@ -64,7 +67,7 @@ test "only a message with a parent skips an earlier message" {
   body = "From: Ann\nDate: Monday\n\nReroute W1: A B"
   expect dated_content("{each("In-Reply-To", "References")}: <a>\n\n{body}") == :no_reroutes
   expect dated_content("Subject: Re: ECN 1\n\n{body}")
-    == :unusable(:mistake(:below_earlier_message(4)))
+    == :unusable(:mistake(:below_earlier_message(4), ["Reroute", "W1:", "A", "B"]))
 }
 
 test "a notice that may have lost some of its text is unusable" {

@@ -81,6 +81,12 @@ fn looks_like_reroute(line: Str) -> Bool {
   false
 }
 
+fn starts_reroute(words: [Text]) -> Bool { words.first() is some(first) and is_keyword(first) }
+
+fn is_meant_as_reroute(line: Str, words: [Text]) -> Bool {
+  starts_reroute(words) or hides_reroute(words) or looks_like_reroute(line)
+}
+
 fn ends_path(line: Str) -> Bool { line.is_empty() or line == "--" or line.starts_with(">") }
 
 // Outlook draws this in any language.
@@ -136,11 +142,11 @@ fn find_drafts(lines: [Str]) -> List<Draft> {
     }
 
     words = words_of(line)
-    if words.first() is some(first) and is_keyword(first) {
+    if starts_reroute(words) {
       wire = wire_named(words) else fail Mistake.malformed(at + 1)
       drafts.push(Draft { wire, pegs: copy words[2..] })
       is_in_path = true
-    } else if hides_reroute(words) or looks_like_reroute(line) {
+    } else if is_meant_as_reroute(line, words) {
       fail Mistake.malformed(at + 1)
     } else if is_in_path {
       drafts[drafts.size - 1].pegs.append(words)
@@ -183,4 +189,21 @@ pub fn parse(text: Str, is_reply: Bool) -> Reroutes {
   }
 
   reroutes
+}
+
+// The words of all that's meant as a reroute, even in a text that `parse` refuses.
+pub fn wording(text: Str) -> List<Text> {
+  lines = lines_of(text)
+  var kept = List<Text>(), is_in_path = false
+  for at, line in lines {
+    words = words_of(line)
+    if ends_path(line) or starts_earlier_message(lines[at..]) {
+      is_in_path = false
+    } else if is_in_path or is_meant_as_reroute(line, words) {
+      kept.append(words)
+      is_in_path = true
+    }
+  }
+
+  kept
 }

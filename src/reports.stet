@@ -35,10 +35,10 @@ fn describe_flaw(flaw: Flaw) -> Text {
     :not_plain_text => "the message isn't in plain text"
     :no_date => "the message has no date with a known time zone"
     :reused_id(first) => "message {first} has the same Message-ID, but isn't the same notice"
-    :mistake(:malformed(line)) => "line {line} isn't in the form Reroute WIRE: PEG PEG ..."
-    :mistake(:too_few_pegs(wire)) => "wire {wire} needs at least two pegs"
-    :mistake(:repeated_wire(wire)) => "wire {wire} is rerouted twice"
-    :mistake(:below_earlier_message(line)) =>
+    :mistake(:malformed(line), _) => "line {line} isn't in the form Reroute WIRE: PEG PEG ..."
+    :mistake(:too_few_pegs(wire), _) => "wire {wire} needs at least two pegs"
+    :mistake(:repeated_wire(wire), _) => "wire {wire} is rerouted twice"
+    :mistake(:below_earlier_message(line), _) =>
       "line {line} has a reroute below what looks like an earlier message"
   }
 }
