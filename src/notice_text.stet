@@ -58,8 +58,9 @@ fn after_parts(lower: Str) -> Str? {
   // first character, and before a second name's first letter or digit.
   name = skip(rest, char => not is_letter_or_digit(char))
   second_name = skip(skip(name, char => not char.is_space()), char => not is_letter_or_digit(char))
-  after_colon = try rest.trim_prefix(":").cut(':').1
-  if after_colon.size >= second_name.size { after_colon } else { none }
+  end = rest.size - second_name.size
+  after_colon = try rest[..end].trim_prefix(":").cut(':').1
+  rest[end - after_colon.size..]
 }
 
 // Whether a line has "reroute" or "re-route", one name and a colon in a row, whatever marks are
