@@ -1,15 +1,7 @@
 # Notes
 
 ## Open questions
-SPEC.md leaves these open. Each has the answer that the program gives today.
-
-- **Does a reply count if its parent was rejected?** Yes. It's judged on its own, after its parent
-  has had its turn, since a reply is how an engineer corrects a bad notice. It doesn't bring back
-  the parent's other reroutes, so a correction has to repeat them.
-- **What if a reply's parent isn't in the archive?** Nobody can tell whether the parent was ever
-  applied, so the reply is rejected, and so is the rest of the thread below it.
-- **What if the board is out of tolerance before any notice?** The run stops, names the wires and
-  writes nothing, even if a notice would have mended them.
+None.
 
 ## Rules that must always hold
 1. Every wire on the board that comes out is within its cut tolerance, where its length is the sum
@@ -28,6 +20,8 @@ SPEC.md leaves these open. Each has the answer that the program gives today.
 The board
 - Both ends of a tolerance are allowed. A notice changes only paths, including their first and last
   pegs, and never a cut length, a tolerance or a peg.
+- A board that's already out of tolerance stops the run, which names the wires and writes nothing,
+  even if a notice would have mended them.
 - A path has at least two pegs, and may visit one twice.
 - A board is refused if it has an unknown field, a repeated name, or a number beyond 1,000,000,000
   mm, which keeps lengths accurate to well under a micrometre.
@@ -38,6 +32,9 @@ The board
 Order
 - The date is the Date header's. Notices with the same date go in the archive's order.
 - A reply that's dated before its parent comes straight after it.
+- A reply to a rejected notice is judged on its own, after its parent's turn. It doesn't bring back
+  the parent's other reroutes, so a correction has to repeat them.
+- A reply whose parent isn't in the archive is rejected, and so is the thread below it.
 - A reply's parents are the ids in In-Reply-To, or else the last in References. "Re:" in a subject
   doesn't make a reply. Replies that answer each other in a circle are rejected, with all below them.
 - A second copy of a notice, with the same Message-ID, date, parents and reroutes, is dropped. A
@@ -61,6 +58,6 @@ A notice's text
   "-----Original Message-----", a line of 32 underscores, or a "From:" line that's followed by
   "Sent:", "Date:" or "Subject:".
 - But a message that isn't a reply is rejected if a line there has no ">" and looks like a reroute,
-  so a forwarded notice is rejected too. The reason gives the first such line. A mistake in the text
-  above is given instead, but a missing date, an unknown name or a bad length isn't.
+  even if it really is a forward. The reason gives the first such line. A mistake in the text above
+  is given instead, but a missing date, an unknown name or a bad length isn't.
 - A readable message with no reroutes isn't a rejection. It's only shown in the summary.
