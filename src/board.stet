@@ -43,6 +43,23 @@ spec fn sum_of_segments(path: [Text], pegs: Map<Text, Peg>) -> Micrometres {
   sum_of_segments(path[..path.size - 1], pegs) + (across * across + up * up).sqrt()
 }
 
+// Whether a reason is true of the wire on this path, with its own length and limit.
+pub spec fn explains(reason: Reason, wire: Wire, path: [Text], pegs: Map<Text, Peg>) -> Bool {
+  has_pegs = every name in path { pegs.has(name) }
+  match reason {
+    :unknown_wire => false
+    :unknown_peg(name) => path.has(name) and not pegs.has(name)
+    :too_short(length, limit) => has_pegs
+      and identical(length, sum_of_segments(path, pegs))
+      and limit.units == wire.cut.units - wire.tolerance.units
+      and length < F64(limit.units)
+    :too_long(length, limit) => has_pegs
+      and identical(length, sum_of_segments(path, pegs))
+      and limit.units == wire.cut.units + wire.tolerance.units
+      and length > F64(limit.units)
+  }
+}
+
 fn Peg.position(self) -> Position { Position { x: micrometres(@x), y: micrometres(@y) } }
 
 pub fn Wire.shortest(self) -> Millimetres { @cut - @tolerance }
@@ -51,11 +68,11 @@ pub fn Wire.longest(self) -> Millimetres { @cut + @tolerance }
 
 pub fn path_length(path: Route, pegs: Map<Text, Peg>) -> Micrometres {
   require every name in path { pegs.has(name) }
-  claim identical(result, sum_of_segments(path, pegs))
+  claim identical(result, sum_of_segments(path, pegs)), result >= 0
 
   var length = 0.0
   for at in 1..path.size {
-    invariant identical(length, sum_of_segments(path[..at], pegs))
+    invariant identical(length, sum_of_segments(path[..at], pegs)), length >= 0
 
     length += distance(pegs[path[at - 1]].position(), pegs[path[at]].position())
   }
@@ -66,6 +83,7 @@ pub fn path_length(path: Route, pegs: Map<Text, Peg>) -> Micrometres {
 // Returns why the wire can't take this path, or none if it can.
 fn Wire.misfit(self, path: Route, pegs: Map<Text, Peg>) -> Reason? {
   claim (result is none) == fits(self, path, pegs)
+  claim if result is some(reason) { explains(reason, self, path, pegs) }
 
   if path.first_where(name => not pegs.has(name)) is some(name) { return :unknown_peg(name) }
   length = path_length(path, pegs)
@@ -79,8 +97,29 @@ pub fn Board.new(take pegs: Map<Text, Peg>, take wires: Map<Text, Wire>) -> Boar
     identical(result.pegs, old pegs) and identical(result.wires, old wires)
   }
 
+  // A board that's refused has just its bad wires named, each with a true reason.
+  claim if fails Faults { all } {
+    (every fault in all {
+      (old wires).get(fault.wire) is some(wire)
+        and explains(fault.reason, wire, wire.path, old pegs)
+    })
+      and every name, wire in old wires {
+        fits(wire, wire.path, old pegs) != any fault in all { fault.wire == name }
+      }
+  }
+
   var faults = List<Fault>()
   for name, wire in wires {
+    invariant every other, done in wires {
+      _rest.has(other) or fits(done, done.path, pegs) or any fault in faults { fault.wire == other }
+    }
+
+    invariant every fault in faults {
+      wires.get(fault.wire) is some(bad)
+        and not fits(bad, bad.path, pegs)
+        and explains(fault.reason, bad, bad.path, pegs)
+    }
+
     if wire.misfit(wire.path, pegs) is some(reason) { faults.push(Fault { wire: name, reason }) }
   }
 
@@ -92,14 +131,34 @@ pub spec fn Board.allows(self, name: Text, path: [Text]) -> Bool {
   @wires.get(name) is some(wire) and fits(wire, path, @pegs)
 }
 
-fn Board.faults(self, reroutes: Reroutes) -> List<Fault> {
-  claim result.is_empty() == every name, path in reroutes { @allows(name, path) }
-  claim every name, path in reroutes {
-    @allows(name, path) or any fault in result { fault.wire == name }
+pub spec fn Board.allows_all(self, reroutes: Reroutes) -> Bool {
+  every name, path in reroutes { @allows(name, path) }
+}
+
+pub spec fn Board.is_true_fault(self, fault: Fault, reroutes: Reroutes) -> Bool {
+  path = reroutes.get(fault.wire) else return false
+  wire = @wires.get(fault.wire) else return fault.reason is :unknown_wire
+  not fits(wire, path, @pegs) and explains(fault.reason, wire, path, @pegs)
+}
+
+// Each wire that can't take its new path is listed once, with a true reason, and no other wire is.
+pub spec fn Board.has_faults(self, faults: [Fault], reroutes: Reroutes) -> Bool {
+  (every fault in faults { @is_true_fault(fault, reroutes) }) and every name, path in reroutes {
+    faults.count(fault => fault.wire == name) == if @allows(name, path) { 0 } else { 1 }
   }
+}
+
+fn Board.faults(self, reroutes: Reroutes) -> List<Fault> {
+  claim result.is_empty() == @allows_all(reroutes)
+  claim @has_faults(result, reroutes)
 
   var faults = List<Fault>()
   for name, path in reroutes {
+    invariant every other, other_path in reroutes {
+      faults.count(fault => fault.wire == other)
+        == if _rest.has(other) or @allows(other, other_path) { 0 } else { 1 }
+    }
+
     misfit = if @wires.get(name) is some(wire) { wire.misfit(path, @pegs) } else { :unknown_wire }
     if misfit is some(reason) { faults.push(Fault { wire: name, reason }) }
   }
@@ -110,16 +169,14 @@ fn Board.faults(self, reroutes: Reroutes) -> List<Fault> {
 // Makes all of the reroutes or none. Returns a fault for each wire that can't take its new path.
 pub fn Board.reroute(edit self, reroutes: Reroutes) -> List<Fault> {
   // A notice is accepted exactly when all its wires fit, and each one that doesn't is named.
-  claim result.is_empty() == every name, path in reroutes { (old self).allows(name, path) }
-  claim every name, path in reroutes {
-    (old self).allows(name, path) or any fault in result { fault.wire == name }
-  }
+  claim result.is_empty() == (old self).allows_all(reroutes)
+  claim (old self).has_faults(result, reroutes)
 
   // A rejected notice leaves the board exactly as it was.
   claim result.is_empty() or identical(self, old self)
 
   // An accepted one is applied in full, and changes only the paths of its own wires.
-  claim identical(@pegs, old @pegs)
+  claim identical(@pegs, old @pegs), @wires.keys() == (old @wires).keys()
   claim every name: Text {
     if result.is_empty() and reroutes.get(name) is some(path) {
       (old @wires).get(name) is some(wire) and @wires.get(name) == Wire { ..wire, path }
