@@ -166,6 +166,17 @@ fn Board.faults(self, reroutes: Reroutes) -> List<Fault> {
   faults
 }
 
+// Whether this is `before` with all of these reroutes made, and nothing else changed.
+pub spec fn Board.is_rerouted(self, before: Board, reroutes: Reroutes) -> Bool {
+  identical(@pegs, before.pegs) and @wires.keys() == before.wires.keys() and every name: Text {
+    if reroutes.get(name) is some(path) {
+      before.wires.get(name) is some(wire) and @wires.get(name) == Wire { ..wire, path }
+    } else {
+      @wires.get(name) == before.wires.get(name)
+    }
+  }
+}
+
 // Makes all of the reroutes or none. Returns a fault for each wire that can't take its new path.
 pub fn Board.reroute(edit self, reroutes: Reroutes) -> List<Fault> {
   // A notice is accepted exactly when all its wires fit, and each one that doesn't is named.
@@ -176,14 +187,7 @@ pub fn Board.reroute(edit self, reroutes: Reroutes) -> List<Fault> {
   claim result.is_empty() or identical(self, old self)
 
   // An accepted one is applied in full, and changes only the paths of its own wires.
-  claim identical(@pegs, old @pegs), @wires.keys() == (old @wires).keys()
-  claim every name: Text {
-    if result.is_empty() and reroutes.get(name) is some(path) {
-      (old @wires).get(name) is some(wire) and @wires.get(name) == Wire { ..wire, path }
-    } else {
-      @wires.get(name) == (old @wires).get(name)
-    }
-  }
+  claim if result.is_empty() { @is_rerouted(old self, reroutes) }
 
   faults = @faults(reroutes)
   if faults.is_empty() {

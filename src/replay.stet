@@ -21,11 +21,28 @@ pub spec fn moves(verdict: Verdict, wire: Text, notices: [Notice]) -> Bool {
     and reroutes.has(wire)
 }
 
+// What has to become of a notice that has its turn on this board.
+pub spec fn is_due(outcome: Outcome, notice: Notice, board: Board) -> Bool {
+  match notice.content {
+    :no_reroutes => outcome is :no_reroutes
+    :unusable(flaw) => outcome is :rejected(:unusable(given)) and given == flaw
+    :reroutes(reroutes) => if board.allows_all(reroutes) {
+      outcome is :applied
+    } else {
+      outcome is :rejected(:faults(faults))
+        and not faults.is_empty()
+        and board.has_faults(faults, reroutes)
+    }
+  }
+}
+
 fn take_turn(edit board: Board, notice: Notice) -> Outcome {
-  claim result is :applied or identical(board, old board)
-  claim (result is :applied)
-    == (notice.content is :reroutes(reroutes)
-      and every name, path in reroutes { (old board).allows(name, path) })
+  claim is_due(result, notice, old board)
+  claim if result is :applied and notice.content is :reroutes(reroutes) {
+    board.is_rerouted(old board, reroutes)
+  } else {
+    identical(board, old board)
+  }
 
   match notice.content {
     :no_reroutes => :no_reroutes
