@@ -196,3 +196,18 @@ pub fn Board.reroute(edit self, reroutes: Reroutes) -> List<Fault> {
 
   faults
 }
+
+// Whether the boards differ in nothing but their wires' paths.
+pub spec fn Board.is_cut_like(self, other: Board) -> Bool {
+  identical(@pegs, other.pegs) and @wires.keys() == other.wires.keys() and every name: Text {
+    @wires.get(name)?.cut == other.wires.get(name)?.cut
+      and @wires.get(name)?.tolerance == other.wires.get(name)?.tolerance
+  }
+}
+
+// A notice gives whole paths, so where the wires run now makes no difference to its verdict.
+pub proof fn paths_decide_nothing(a: Board, b: Board, reroutes: Reroutes, faults: [Fault]) {
+  require a.is_cut_like(b)
+  claim a.allows_all(reroutes) == b.allows_all(reroutes)
+  claim a.has_faults(faults, reroutes) == b.has_faults(faults, reroutes)
+}
