@@ -31,6 +31,7 @@ The board
 
 Order
 - The date is the Date header's. Notices with the same date go in the archive's order.
+- A message with no date has its turn as early as it can, so it never holds up a reply.
 - A reply that's dated before its parent comes straight after it.
 - A reply to a rejected notice is judged on its own, after its parent's turn. It doesn't bring back
   the parent's other reroutes, so a correction has to repeat them.

@@ -20,22 +20,32 @@ pub spec fn is_ready(index: Size, turns: [Size], notices: [Notice]) -> Bool {
     and every parent in notices[index].parent_ids { had_turn(parent, turns, notices) }
 }
 
+// Whether one notice has to go ahead of another when both are ready.
+pub spec fn has_priority(a: Size, b: Size, notices: [Notice]) -> Bool {
+  a < notices.size and b < notices.size and match (notices[a].sent, notices[b].sent) {
+    (some(a_date), some(b_date)) => a_date < b_date or (a_date == b_date and a < b)
+    (some(_), none) => false
+    (none, some(_)) => true
+    (none, none) => a < b
+  }
+}
+
 pub spec fn goes_by_date(turns: [Size], notices: [Notice]) -> Bool {
   every turn, index in turns {
-    index < notices.size and every other in 0..notices.size {
-      if is_ready(other, turns[..turn], notices)
-          and notices[other].sent is some(other_date)
-          and notices[index].sent is some(date) {
-        date <= other_date
+    every other in 0..notices.size {
+      if other != index and is_ready(other, turns[..turn], notices) {
+        has_priority(index, other, notices)
       }
     }
   }
 }
 
-// The archive's order settles a tie. A notice with no date is never applied, so any date will do
-// for it.
+// A notice with no date is never applied. It goes first, so that it can't hold up its replies.
+fn rank(notice: Notice) -> Int { notice.sent?.micros() else Int.min_value() }
+
+// The archive's order settles a tie.
 fn is_earlier(notices: [Notice], a: Size, b: Size) -> Bool {
-  (notices[a].sent else Moment.epoch(), a) < (notices[b].sent else Moment.epoch(), b)
+  (rank(notices[a]), a) < (rank(notices[b]), b)
 }
 
 // Returns indexes into `notices`. Each turn goes to the earliest notice whose parents have all had
