@@ -95,9 +95,10 @@ const outlook_divider = "________________________________"
 
 // Outlook's replies, and most forwards, repeat the earlier message below its header, with no ">".
 fn starts_earlier_message(lines: [Str]) -> Bool {
-  [first, second, ..] = lines else return false
+  first = lines.first() else return false
   if first == "-----Original Message-----" or first == outlook_divider { return true }
   first.starts_with("From:")
+    and lines.get(1) is some(second)
     and ["Sent:", "Date:", "Subject:"].any(name => second.starts_with(name))
 }
 

@@ -16,6 +16,12 @@ test "a wrapped path is read to its end" {
   expect parse_new("Reroute W1: A B \nC\nD\n{ending}") == reroutes([("W1", "A B C D")])
 }
 
+test "a divider ends a path, even on the last line" {
+  divider = each("-----Original Message-----", outlook_divider)
+  expect parse_new("Reroute W1: A B\n{divider}{each("", "\n", "\nAnn")}")
+    == reroutes([("W1", "A B")])
+}
+
 test "a reply doesn't repeat the reroutes that it quotes" {
   quote = each(
     "On Monday, Ann wrote:\n> Reroute W1: A B\n>> Reroute W2: A C",
