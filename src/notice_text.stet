@@ -16,10 +16,12 @@ pub type Mistake =
   | below_earlier_message(line_number: Int)
 
 // A reroute whose path may go on in the next line.
-type Draft { wire: Text, pegs: List<Text> }
+type Draft { start: Size, wire: Text, pegs: List<Text> }
 
 // HTML editors leave no-break spaces in the plain text, so any of Unicode's spaces ends a word.
 fn words_of(line: Str) -> List<Text> {
+  claim never panics
+
   var spaced = ""
   for char in line.chars {
     spaced.push_char(if char.is_space() or char == ',' { ' ' } else { char })
@@ -109,6 +111,7 @@ fn lines_of(text: Str) -> List<Str> {
 // Counts the lines above any earlier message.
 fn own_line_count(lines: [Str]) -> Size {
   claim result == lines.size or (result < lines.size and starts_earlier_message(lines[result..]))
+  claim every at in 0..result { not starts_earlier_message(lines[at..]) }
 
   for at in 0..lines.size {
     if starts_earlier_message(lines[at..]) { return at }
@@ -121,11 +124,43 @@ fn is_unquoted_reroute(line: Str) -> Bool { not line.starts_with(">") and looks_
 
 fn wire_named(words: [Text]) -> Str? { words.get(1)?.strip_suffix(":") }
 
+spec fn is_first_line(line: Str) -> Bool { not ends_path(line) and starts_reroute(words_of(line)) }
+
+// The words that these lines add to a path that has wrapped onto them.
+spec fn wrapped_pegs(lines: [Str]) -> [Text] {
+  line = lines.first() else return []
+  if ends_path(line) or is_first_line(line) {
+    []
+  } else {
+    words_of(line) + wrapped_pegs(lines[1..])
+  }
+}
+
+// Whether a reroute of this wire starts on this line, and has exactly these pegs.
+spec fn is_written_at(at: Int, lines: [Str], wire: Text, pegs: [Text]) -> Bool {
+  line = lines.get(at) else return false
+  words = words_of(line)
+  is_first_line(line)
+    and words.size >= 2
+    and wire_named(words) == wire
+    and pegs == words[2..] + wrapped_pegs(lines[at + 1..])
+}
+
 fn find_drafts(lines: [Str]) -> List<Draft> {
   claim if succeeds {
     every line in lines {
-      if is_unquoted_reroute(line) {
-        any draft in result { wire_named(words_of(line)) == draft.wire }
+      if is_unquoted_reroute(line) { is_first_line(line) }
+    }
+  }
+
+  claim if succeeds {
+    every draft in result { is_written_at(draft.start, lines, draft.wire, draft.pegs) }
+  }
+
+  claim if succeeds {
+    every at, line in lines {
+      if is_first_line(line) {
+        any draft in result { draft.start == at }
       }
     }
   }
@@ -133,8 +168,21 @@ fn find_drafts(lines: [Str]) -> List<Draft> {
   var drafts = List<Draft>(), is_in_path = false
   for at, line in lines {
     invariant every done in lines[..at] {
-      if is_unquoted_reroute(done) {
-        any draft in drafts { wire_named(words_of(done)) == draft.wire }
+      if is_unquoted_reroute(done) { is_first_line(done) }
+    }
+
+    invariant every done in 0..at {
+      if is_first_line(lines[done]) {
+        any draft in drafts { draft.start == done }
+      }
+    }
+
+    invariant if is_in_path { drafts.size > 0 }
+    invariant every i, draft in drafts {
+      if is_in_path and i == drafts.size - 1 {
+        is_written_at(draft.start, lines, draft.wire, draft.pegs + wrapped_pegs(lines[at..]))
+      } else {
+        is_written_at(draft.start, lines, draft.wire, draft.pegs)
       }
     }
 
@@ -146,7 +194,7 @@ fn find_drafts(lines: [Str]) -> List<Draft> {
     words = words_of(line)
     if starts_reroute(words) {
       wire = wire_named(words) else fail Mistake.malformed(at + 1)
-      drafts.push(Draft { wire, pegs: copy words[2..] })
+      drafts.push(Draft { start: at, wire, pegs: copy words[2..] })
       is_in_path = true
     } else if is_meant_as_reroute(line, words) {
       fail Mistake.malformed(at + 1)
@@ -162,6 +210,22 @@ spec fn is_in_earlier_message(at: Int, lines: [Str]) -> Bool {
   any start in 0..lines.size { start <= at and starts_earlier_message(lines[start..]) }
 }
 
+fn own_lines(text: Str) -> List<Str> {
+  lines = lines_of(text)
+  copy lines[..own_line_count(lines)]
+}
+
+spec fn are_written_in(lines: [Str], reroutes: Reroutes) -> Bool {
+  (every wire, path in reroutes {
+    any at in 0..lines.size { is_written_at(at, lines, wire, path) }
+  })
+    and every at, line in lines {
+      if is_first_line(line) {
+        any wire, path in reroutes { is_written_at(at, lines, wire, path) }
+      }
+    }
+}
+
 pub fn parse(text: Str, is_reply: Bool) -> Reroutes {
   // No line that looks like a reroute is left out, unless it's quoted or in the earlier message
   // that a reply repeats.
@@ -174,12 +238,18 @@ pub fn parse(text: Str, is_reply: Bool) -> Reroutes {
     }
   }
 
+  // Each reroute above any earlier message is kept with exactly its pegs, and there are no others.
+  claim if succeeds { are_written_in(own_lines(text), result) }
+
   lines = lines_of(text)
   own_count = own_line_count(lines)
   var reroutes: Reroutes = Map()
   drafts = find_drafts(lines[..own_count])
   for at, draft in drafts {
-    invariant every done in drafts[..at] { reroutes.has(done.wire) }
+    invariant every done in drafts[..at] { reroutes.get(done.wire) == done.pegs }
+    invariant every wire, path in reroutes {
+      any done in drafts[..at] { done.wire == wire and done.pegs == path }
+    }
 
     if reroutes.has(draft.wire) { fail Mistake.repeated_wire(draft.wire) }
     reroutes[draft.wire] = Route.of(draft.pegs) else fail Mistake.too_few_pegs(draft.wire)

@@ -90,3 +90,38 @@ test "a line that lacks a part of a reroute, or only leads up to one, is prose" 
 expect parse_new("Reroute W1: A") fails :too_few_pegs("W1")
 expect parse_new("Reroute W1:\n\nA B") fails :too_few_pegs("W1")
 expect parse_new("Reroute W1: A B\nReroute W1: A C") fails :repeated_wire("W1")
+
+type Label = a | b | c
+
+table Separator | chars: Str {
+  space         | " "
+  comma         | ","
+  both          | ", "
+  no_break      | "\u{a0}"
+  wrap          | "\n"
+  indented      | ",\r\n\t"
+}
+
+table Between | chars: Str {
+  nothing     | "\n"
+  prose       | "\n\nThat clears the bracket.\n"
+  quote       | "\n> Reroute W9: A B\nAs you said:\n"
+  signature   | "\n-- \nAnn\n"
+}
+
+data Written { wire: Label, pegs: List<(Separator, Label)>, after: Between }
+
+test "reroutes are read back as they were written" (all: List<Written>) {
+  var text = "", expected = List<(Text, List<Text>)>()
+  for written in all {
+    wire = Text(written.wire.name)
+    if written.pegs.size < 2 or expected.any(earlier => earlier.0 == wire) { continue }
+    text.add("Reroute {wire}:")
+    for (separator, peg) in written.pegs { text.add("{separator.chars}{peg.name}") }
+    text.add(written.after.chars)
+    expected.push((wire, written.pegs.map(((_, peg)) => Text(peg.name))))
+  }
+
+  expect parse(text, is_reply: each(false, true)).map((wire, path) => (wire, copy path[..]))
+    == expected
+}
