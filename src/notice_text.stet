@@ -15,7 +15,7 @@ pub type Mistake =
   | repeated_wire(Text)
   | below_earlier_message(line_number: Int)
 
-// A reroute whose path may go on in the next line.
+// A reroute whose path may go on in the next line. `start` is the index of its first line.
 type Draft { start: Size, wire: Text, pegs: List<Text> }
 
 // HTML editors leave no-break spaces in the plain text, so any of Unicode's spaces ends a word.
@@ -124,29 +124,17 @@ fn is_unquoted_reroute(line: Str) -> Bool { not line.starts_with(">") and looks_
 
 fn wire_named(words: [Text]) -> Str? { words.get(1)?.strip_suffix(":") }
 
-spec fn is_first_line(line: Str) -> Bool { not ends_path(line) and starts_reroute(words_of(line)) }
-
-// The words that these lines add to a path that has wrapped onto them.
-spec fn wrapped_pegs(lines: [Str]) -> [Text] {
-  line = lines.first() else return []
-  if ends_path(line) or is_first_line(line) {
-    []
-  } else {
-    words_of(line) + wrapped_pegs(lines[1..])
-  }
-}
-
-// Whether a reroute of this wire starts on this line, and has exactly these pegs.
-spec fn is_written_at(at: Int, lines: [Str], wire: Text, pegs: [Text]) -> Bool {
-  line = lines.get(at) else return false
-  words = words_of(line)
-  is_first_line(line)
-    and words.size >= 2
-    and wire_named(words) == wire
-    and pegs == words[2..] + wrapped_pegs(lines[at + 1..])
-}
-
 fn find_drafts(lines: [Str]) -> List<Draft> {
+  claim if fails mistake {
+    mistake is :malformed(number) and lines.get(number - 1) is some(line) and is_malformed(line)
+  }
+
+  claim if succeeds {
+    every i, draft in result {
+      every earlier in result[..i] { earlier.start < draft.start }
+    }
+  }
+
   claim if succeeds {
     every line in lines {
       if is_unquoted_reroute(line) { is_first_line(line) }
@@ -175,6 +163,10 @@ fn find_drafts(lines: [Str]) -> List<Draft> {
       if is_first_line(lines[done]) {
         any draft in drafts { draft.start == done }
       }
+    }
+
+    invariant every i, draft in drafts {
+      draft.start < at and every earlier in drafts[..i] { earlier.start < draft.start }
     }
 
     invariant if is_in_path { drafts.size > 0 }
@@ -206,26 +198,6 @@ fn find_drafts(lines: [Str]) -> List<Draft> {
   drafts
 }
 
-spec fn is_in_earlier_message(at: Int, lines: [Str]) -> Bool {
-  any start in 0..lines.size { start <= at and starts_earlier_message(lines[start..]) }
-}
-
-fn own_lines(text: Str) -> List<Str> {
-  lines = lines_of(text)
-  copy lines[..own_line_count(lines)]
-}
-
-spec fn are_written_in(lines: [Str], reroutes: Reroutes) -> Bool {
-  (every wire, path in reroutes {
-    any at in 0..lines.size { is_written_at(at, lines, wire, path) }
-  })
-    and every at, line in lines {
-      if is_first_line(line) {
-        any wire, path in reroutes { is_written_at(at, lines, wire, path) }
-      }
-    }
-}
-
 pub fn parse(text: Str, is_reply: Bool) -> Reroutes {
   // No line that looks like a reroute is left out, unless it's quoted or in the earlier message
   // that a reply repeats.
@@ -239,7 +211,10 @@ pub fn parse(text: Str, is_reply: Bool) -> Reroutes {
   }
 
   // Each reroute above any earlier message is kept with exactly its pegs, and there are no others.
-  claim if succeeds { are_written_in(own_lines(text), result) }
+  claim if succeeds { are_written_in(own_lines(lines_of(text)), result) }
+
+  // A text is only refused for a mistake that it really has.
+  claim if fails mistake { has_mistake(lines_of(text), mistake, is_reply) }
 
   lines = lines_of(text)
   own_count = own_line_count(lines)
@@ -278,4 +253,81 @@ pub fn wording(text: Str) -> List<Text> {
   }
 
   kept
+}
+
+// The rest of this file defines the terms that the claims use.
+
+// A quote, a blank line or a signature's dashes. None of its words is ever a wire or a peg.
+spec fn is_skipped_line(line: Str) -> Bool { line.starts_with(">") or line == "" or line == "--" }
+
+// Whether a reroute starts on this line.
+spec fn is_first_line(line: Str) -> Bool {
+  not is_skipped_line(line) and starts_reroute(words_of(line))
+}
+
+// The words that these lines add to a path that has wrapped onto them.
+spec fn wrapped_pegs(lines: [Str]) -> [Text] {
+  line = lines.first() else return []
+  if is_skipped_line(line) or is_first_line(line) {
+    []
+  } else {
+    words_of(line) + wrapped_pegs(lines[1..])
+  }
+}
+
+// Whether a reroute of this wire starts on this line, and has exactly these pegs.
+spec fn is_written_at(at: Int, lines: [Str], wire: Text, pegs: [Text]) -> Bool {
+  line = lines.get(at) else return false
+  words = words_of(line)
+  is_first_line(line)
+    and words.size >= 2
+    and wire_named(words) == wire
+    and pegs == words[2..] + wrapped_pegs(lines[at + 1..])
+}
+
+spec fn is_malformed(line: Str) -> Bool {
+  words = words_of(line)
+  if is_first_line(line) {
+    wire_named(words) is none
+  } else {
+    not is_skipped_line(line) and is_meant_as_reroute(line, words)
+  }
+}
+
+spec fn is_in_earlier_message(at: Int, lines: [Str]) -> Bool {
+  any start in 0..lines.size { start <= at and starts_earlier_message(lines[start..]) }
+}
+
+spec fn own_lines(lines: [Str]) -> [Str] { lines[..own_line_count(lines)] }
+
+spec fn are_written_in(lines: [Str], reroutes: Reroutes) -> Bool {
+  (every wire, path in reroutes {
+    any at in 0..lines.size { is_written_at(at, lines, wire, path) }
+  })
+    and every at, line in lines {
+      if is_first_line(line) {
+        any wire, path in reroutes { is_written_at(at, lines, wire, path) }
+      }
+    }
+}
+
+spec fn names_wire(line: Str, wire: Text) -> Bool {
+  is_first_line(line) and wire_named(words_of(line)) == wire
+}
+
+spec fn has_mistake(lines: [Str], mistake: Mistake, is_reply: Bool) -> Bool {
+  own = own_lines(lines)
+  match mistake {
+    :malformed(number) => own.get(number - 1) is some(line) and is_malformed(line)
+    :too_few_pegs(wire) => any at, line in own {
+      names_wire(line, wire) and words_of(line).size - 2 + wrapped_pegs(own[at + 1..]).size < 2
+    }
+    :repeated_wire(wire) => any at, line in own {
+      names_wire(line, wire) and any earlier in own[..at] { names_wire(earlier, wire) }
+    }
+    :below_earlier_message(number) => not is_reply
+      and number > own.size
+      and lines.get(number - 1) is some(line)
+      and is_unquoted_reroute(line)
+  }
 }
