@@ -40,7 +40,7 @@ Order
   doesn't make a reply. Replies that answer each other in a circle are rejected, with all below them.
 - A second copy of a notice, with the same Message-ID, date, parents and reroutes, is dropped. A
   different notice with the same Message-ID is rejected. Reroutes that can't be read are compared
-  word for word.
+  word for word, and so is the whole body of a message that's damaged or only in HTML.
 - Messages that the mail program has marked as deleted or as drafts are left out, and not numbered.
 
 A notice's text

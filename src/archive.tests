@@ -56,6 +56,30 @@ test "a second notice with one id is dropped exactly if its reroutes are the sam
   expect numbered_ids(first + second).size == if is_same { 1 } else { 2 }
 }
 
+table Unusable | zone: Str | before_path: Str {
+  undated      | "IST"     | "\nReroute W1:"
+  html         | "GMT"     | "Content-Type: text/html\n\n<b>Reroute</b> W1:"
+  bad_charset  | "GMT"     | "Content-Type: text/plain; charset=martian\n\nReroute Ä:"
+  cut_short    | "GMT"     | "Content-Type: multipart/mixed; boundary=x\n\n--x\n\nReroute W1:"
+  in_header    | "GMT"     | "Reroute W1:"
+  in_heading   | "GMT"     | "\nFrom: reroute W1:"
+}
+
+fn Unusable.email(self, path: Str) -> Text {
+  "From ann@shop.example Mon Jan  4 09:00:00 2027\nMessage-ID: <a>\n"
+    + "Date: 4 Jan 2027 09:00 {@zone}\n{@before_path} {path}\nSent: today\n\nAnn\n\n"
+}
+
+test "two unusable notices with one id are both listed, unless one is a copy" {
+  form = each(Unusable.all)
+  first = form.email("A B C")
+  expect notices_in(first)[0].content is :unusable(_)
+  expect numbered_ids(first + form.email("A D C")) == ["1 a", "2 -"]
+  expect numbered_ids(
+    first + first.replace("Message-ID", "Status: RO\nMessage-ID").replace("\n", "\r\n")
+  ) == ["1 a"]
+}
+
 test "deleted messages and drafts aren't part of the archive" {
   flag = each("X-Status: D\n", "X-Status: T\n", "X-Mozilla-Status: 0009\n")
   expect numbered_ids(email("a", 1, "Reroute W1: A B", flag) + email("b", 2, "Thanks")) == ["1 b"]

@@ -1,7 +1,8 @@
 // Reads one email as a change notice.
+import sha256
 import zone
 import extra/mime
-import ./board { Reroutes }
+import ./board { Reroutes, Route }
 import ./notice_text
 
 pub data Notice {
@@ -16,12 +17,34 @@ pub data Notice {
 
 pub type Content = reroutes(Reroutes) | no_reroutes | unusable(Flaw)
 
+// Each flaw in a message keeps enough of it to tell a copy from another notice with the same id.
 pub type Flaw =
-  | damaged(Text)
-  | not_plain_text
-  | no_date
-  | mistake(notice_text.Mistake, wording: List<Text>)  // which tells a copy from another notice
+  | damaged(Text, words: Digest)
+  | not_plain_text(words: Digest)
+  | no_date(Paths)
+  | mistake(notice_text.Mistake, wording: List<Text>)
   | reused_id(first_number: Int)
+
+pub type Digest = [u8; 32]
+
+// Reroutes in the order of their wires' names.
+pub type Paths = List<(Text, Route)>
+
+pub fn sorted_paths(reroutes: Reroutes) -> Paths {
+  reroutes.map((wire, path) => (copy wire, copy path)).sorted_by(((wire, _)) => wire[..])
+}
+
+// There's no telling where the reroutes are in a body that can't be read, so all of its words
+// count. They aren't kept, since it may hold large attachments.
+fn digest_of(body: [u8]) -> Digest {
+  var hash = sha256.Sha256.new()
+  for word in body.words() {
+    hash.add(word)
+    hash.add(" ")
+  }
+
+  hash.digest()
+}
 
 fn ids_in(headers: mime.Headers, field: Str) -> List<Text> {
   headers.get_all(field).flat_map(value => mime.parse_message_ids(value))
@@ -55,8 +78,11 @@ fn sent_at(headers: mime.Headers) -> Moment? {
 fn body_text(message: mime.Part) -> Text {
   message.body_parts("text/plain")
     .map(part => {
-      if part.headers.content_type() != "text/plain" { fail Flaw.not_plain_text }
-      part.text_strict() catch e { fail Flaw.damaged("{e}") }
+      if part.headers.content_type() != "text/plain" {
+        fail Flaw.not_plain_text(digest_of(message.body))
+      }
+
+      part.text_strict() catch e { fail Flaw.damaged("{e}", digest_of(message.body)) }
     })
     .join("\n\n")
 }
@@ -67,14 +93,19 @@ fn content_of(
   sent: Moment?,
   is_reply: Bool,
 ) -> Content {
-  if problems.first() is some(problem) { return :unusable(:damaged("{problem}")) }
+  if problems.first() is some(problem) {
+    // With no blank line above them, the first reroutes may have been taken for part of the header.
+    strays = notice_text.wording(message.headers.raw.utf8_lossy()).join(" ")
+    return :unusable(:damaged("{problem}", digest_of(concat([strays, " ", message.body]))))
+  }
+
   text = body_text(message) catch flaw { return :unusable(flaw) }
   reroutes = notice_text.parse(text, is_reply) catch mistake {
     return :unusable(:mistake(mistake, notice_text.wording(text)))
   }
 
   if reroutes.is_empty() { return :no_reroutes }
-  if sent is none { :unusable(:no_date) } else { :reroutes(reroutes) }
+  if sent is none { :unusable(:no_date(sorted_paths(reroutes))) } else { :reroutes(reroutes) }
 }
 
 // A message that can't be used is still a Notice, since it has to be listed and may have replies.

@@ -1,5 +1,5 @@
 import time
-import ./samples { reroutes }
+import ./samples { reroutes, route }
 
 fn with_header(header: Str) -> Notice { Notice.parse(1, "{header}\n\nReroute W1: A B\n") }
 
@@ -50,7 +50,7 @@ expect with_header("Subject: ECN 1").id is none
 test "a notice that can't be placed in time is unusable" {
   header =
     each("Subject: ECN 1", "Date: soon", "Date: 4 Jan 2027 09:00", "Date: 4 Jan 2027 09:00 IST")
-  expect with_header(header).content == :unusable(:no_date)
+  expect with_header(header).content == :unusable(:no_date([("W1", route("A B"))]))
 }
 
 expect dated_content("\nThanks!") == :no_reroutes
@@ -58,7 +58,8 @@ expect dated_content("\nThanks!") == :no_reroutes
 expect dated_content("\nReroute W1 A B")
   == :unusable(:mistake(:malformed(1), ["Reroute", "W1", "A", "B"]))
 
-expect dated_content("Content-Type: text/html\n\n<p>Reroute W1: A B") == :unusable(:not_plain_text)
+expect dated_content("Content-Type: text/html\n\n<p>Reroute W1: A B")
+  is :unusable(:not_plain_text(_))
 
 expect dated_content("Content-Transfer-Encoding: base64\n\nUmVyb3V0ZSBXMTogQSBC")
   == :reroutes(reroutes([("W1", "A B")]))
@@ -76,5 +77,5 @@ test "a notice that may have lost some of its text is unusable" {
     "Content-Transfer-Encoding: base64\n\nUmVyb3V0ZSBX*TogQSBC",
     "Content-Type: text/plain; charset=martian\n\nReroute W1: A Ä",
   )
-  expect dated_content(rest) is :unusable(:damaged(_))
+  expect dated_content(rest) is :unusable(:damaged(_, _))
 }

@@ -244,7 +244,8 @@ pub fn wording(text: Str) -> List<Text> {
   var kept = List<Text>(), is_in_path = false
   for at, line in lines {
     words = words_of(line)
-    if ends_path(line) or starts_earlier_message(lines[at..]) {
+    if starts_earlier_message(lines[at..]) { is_in_path = false }
+    if ends_path(line) {
       is_in_path = false
     } else if is_in_path or is_meant_as_reroute(line, words) {
       kept.append(words)
