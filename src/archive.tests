@@ -30,6 +30,18 @@ test "another notice with the same id is unusable, and can't be a reply's parent
   expect notices[1].content == :unusable(:reused_id(1)) and notices[1].id is none
 }
 
+test "a copy of a notice that reused an id is dropped too" {
+  first = email("a", 1, "Reroute W1: A B")
+  second = email("a", 1, "Reroute W1: A C\nReroute W2: A D")
+  again = email("a", 1, "Reroute W2: A D\nReroute W1: A C")
+  third = each(
+    email("a", 1, "Reroute W1: A C\nReroute W2: A M"),
+    email("a", 2, "Reroute W1: A C\nReroute W2: A D"),
+    email("a", 1, "Reroute W1: A C\nReroute W2: A D", "In-Reply-To: <z>\n"),
+  )
+  expect numbered_ids(first + second + again + third + second) == ["1 a", "2 -", "4 -"]
+}
+
 test "two notices with one id are both listed, though they have a mistake on the same line" {
   mistake = each("*Reroute W2:* A C", "From: Ann\nDate: Monday\nReroute W2: A C", "Reroute W2 A C")
   first = email("a", 1, "Reroute W1: A B C\n\n{mistake}")
