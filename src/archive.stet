@@ -15,14 +15,16 @@ fn is_copy(first: Notice, second: Notice) -> Bool {
 }
 
 // What a notice has in common with its copies, in a form that can be looked up.
-data Gist { id: Text?, sent: Moment?, parent_ids: List<Text>, paths: Paths, flaw: Flaw? }
+data Gist { id: Text?, sent: Moment?, parent_ids: List<Text>, paths: Paths?, flaw: Flaw? }
 
 fn gist_of(notice: Notice) -> Gist {
+  claim describes(result, notice)
+
   Gist {
     id: notice.id,
     sent: notice.sent,
     parent_ids: notice.parent_ids,
-    paths: if notice.content is :reroutes(reroutes) { sorted_paths(reroutes) } else { [] },
+    paths: if notice.content is :reroutes(reroutes) { sorted_paths(reroutes) } else { none },
     flaw: if notice.content is :unusable(flaw) { flaw } else { none },
   }
 }
@@ -33,8 +35,22 @@ type Archive {
   index_by_id: Map<Text, Size> = Map(),
   reusers: Set<Gist> = Set(),
 }
+  claim every id, index in @index_by_id { @notices.get(index)?.id == id }
+  claim every index, notice in @notices {
+    if notice.id is some(id) { @index_by_id.get(id) == index }
+  }
 
 fn Archive.add(edit self, take notice: Notice) {
+  claim if (old @notices).first_where(first => has_same_id(first, old notice)) is some(first) {
+    if is_same_notice(first, old notice) or (old @reusers).has(gist_of(old notice)) {
+      identical(self, old self)
+    } else {
+      identical(@notices, old @notices + [as_reuser(old notice, first)])
+    }
+  } else {
+    identical(@notices, old @notices + [old notice])
+  }
+
   if notice.id is some(id) {
     if @index_by_id.get(id) is some(index) {
       if not is_copy(@notices[index], notice) and @reusers.add(gist_of(notice)) {
@@ -56,15 +72,115 @@ fn Archive.add(edit self, take notice: Notice) {
 pub fn read_notices<E>(
   next_chunk: fn() -> List<u8>? fails E | mbox.FormatError | mbox.TooLargeError,
 ) -> List<Notice> {
+  claim if succeeds {
+    every at, notice in result {
+      every earlier in result[..at] {
+        earlier.number < notice.number and not has_same_id(earlier, notice)
+      }
+    }
+  }
+
+  // Each is a message just as it was parsed, or that message rejected for reusing an id.
+  claim if succeeds {
+    every notice in result {
+      any Notice.parse(_, _) returned message { stands_for(notice, message, result) }
+    }
+  }
+
+  // No message goes missing, unless it's a copy of an earlier one that's listed.
+  claim if succeeds {
+    every Notice.parse(_, _) returned message {
+      is_listed(message, result)
+        or any Notice.parse(_, _) returned original {
+          original.number < message.number
+            and is_same_notice(original, message)
+            and is_listed(original, result)
+        }
+    }
+  }
+
   var reader = mbox.Reader.new()
   reader.max_message_bytes = system.no_limit
 
   var archive = Archive {}, number = 0
   while reader.next(next_chunk) is some(message) {
+    invariant every at, notice in archive.notices {
+      notice.number <= number
+        and every earlier in archive.notices[..at] { earlier.number < notice.number }
+    }
+
+    invariant every notice in archive.notices {
+      any Notice.parse(_, _) returned parsed { stands_for(notice, parsed, archive.notices) }
+    }
+
+    invariant every Notice.parse(_, _) returned parsed {
+      is_listed(parsed, archive.notices)
+        or any Notice.parse(_, _) returned original {
+          original.number < parsed.number
+            and is_same_notice(original, parsed)
+            and is_listed(original, archive.notices)
+        }
+    }
+
+    invariant every gist in archive.reusers {
+      any Notice.parse(_, _) returned original {
+        original.number <= number
+          and describes(gist, original)
+          and is_listed(original, archive.notices)
+      }
+    }
+
     if is_hidden(copy message) { continue }
     number += 1
     archive.add(Notice.parse(number, message.bytes))
   }
 
   archive.notices
+}
+
+// The rest of this file defines the terms that the claims use.
+
+spec fn has_same_id(a: Notice, b: Notice) -> Bool { a.id is not none and a.id == b.id }
+
+spec fn is_same_notice(a: Notice, b: Notice) -> Bool {
+  has_same_id(a, b) and a.sent == b.sent and a.parent_ids == b.parent_ids and a.content == b.content
+}
+
+spec fn as_reuser(message: Notice, first: Notice) -> Notice {
+  Notice { ..message, id: none, content: :unusable(:reused_id(first.number)) }
+}
+
+// Whether a notice is this message, or is its rejection for having the id of a different notice.
+spec fn stands_for(notice: Notice, message: Notice, notices: [Notice]) -> Bool {
+  identical(notice, message) or any first in notices {
+    first.number < message.number
+      and has_same_id(first, message)
+      and not is_same_notice(first, message)
+      and identical(notice, as_reuser(message, first))
+  }
+}
+
+spec fn is_listed(message: Notice, notices: [Notice]) -> Bool {
+  any notice in notices { stands_for(notice, message, notices) }
+}
+
+spec fn describes(gist: Gist, notice: Notice) -> Bool {
+  gist.id == notice.id
+    and gist.sent == notice.sent
+    and gist.parent_ids == notice.parent_ids
+    and match notice.content {
+      :no_reroutes => gist.flaw is none and gist.paths is none
+      :unusable(flaw) => gist.flaw == flaw
+      :reroutes(reroutes) => gist.flaw is none
+        and gist.paths is some(paths)
+        and (every wire, path in reroutes { paths.has((wire, path)) })
+        and every (wire, path) in paths { reroutes.get(wire) == path }
+    }
+}
+
+proof fn one_gist_is_one_notice(gist: Gist, a: Notice, b: Notice) {
+  require gist.id is not none, describes(gist, a), describes(gist, b)
+
+  about describes(gist, a), describes(gist, b)
+  claim is_same_notice(a, b)
 }

@@ -31,6 +31,9 @@ pub type Digest = [u8; 32]
 pub type Paths = List<(Text, Route)>
 
 pub fn sorted_paths(reroutes: Reroutes) -> Paths {
+  claim every wire, path in reroutes { result.has((wire, path)) }
+  claim every (wire, path) in result { reroutes.get(wire) == path }
+
   reroutes.map((wire, path) => (copy wire, copy path)).sorted_by(((wire, _)) => wire[..])
 }
 
@@ -93,6 +96,21 @@ fn content_of(
   sent: Moment?,
   is_reply: Bool,
 ) -> Content {
+  // A message that's whole and dated has just the reroutes in its text. No other has any.
+  claim if problems.is_empty()
+      and body_text(message) returns text
+      and notice_text.parse(text, is_reply) returns written {
+    if written.is_empty() {
+      result is :no_reroutes
+    } else if sent is none {
+      result is :unusable(:no_date(_))
+    } else {
+      result is :reroutes(reroutes) and identical(reroutes, written)
+    }
+  } else {
+    result is :unusable(_)
+  }
+
   if problems.first() is some(problem) {
     // With no blank line above them, the first reroutes may have been taken for part of the header.
     strays = notice_text.wording(message.headers.raw.utf8_lossy()).join(" ")
@@ -110,6 +128,17 @@ fn content_of(
 
 // A message that can't be used is still a Notice, since it has to be listed and may have replies.
 pub fn Notice.parse(number: Int, email: [u8]) -> Notice {
+  claim result.number == number
+  claim if mime.parse(email, mime.Limits {}) returns (message, problems) {
+    result.id == own_id(message.headers)
+      and result.parent_ids == parent_ids(message.headers)
+      and result.sent == sent_at(message.headers)
+      and identical(
+        result.content,
+        content_of(message, problems, result.sent, not result.parent_ids.is_empty()),
+      )
+  }
+
   (message, problems) = mime.parse(email, mime.Limits {})
   headers = message.headers
   sent = sent_at(headers)
