@@ -9,6 +9,12 @@ BoardFile is Json { is_saved = true }
 
 // An unknown field is refused, since `encode` would drop it.
 pub fn decode(source: [u8]) -> Board {
+  claim if succeeds {
+    json.decode_strict<BoardFile>(source) returns file
+      and identical(result.pegs, file.pegs)
+      and identical(result.wires, file.wires)
+  }
+
   BoardFile { pegs, wires } = take json.decode_strict<BoardFile>(source)
   Board(pegs, wires)
 }

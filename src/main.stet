@@ -8,7 +8,7 @@ import ./archive
 import ./board { Board, Faults }
 import ./board_file
 import ./notice { Notice }
-import ./replay { replay }
+import ./replay { is_replayed, replay }
 import ./reports
 
 // Replays emailed change notices onto a routed board. Exits with 1 if any notice is rejected.
@@ -25,7 +25,15 @@ Options is cli.Cli {
 // Each holds the message for the user.
 type Failure = bad_input(Text) | write_failed(Text)
 
+// Nothing is written but the results, and `run` says what goes in them.
+claim never uses files except [io.read, io.reader, io.Reader.next, save_results]
+claim never uses save_results except [run]
+
 fn read_board(path: Path) -> Board {
+  claim if succeeds {
+    last board_file.decode returned board and identical(result, board)
+  }
+
   board_file.decode(io.read(path)) catch e {
     fail Failure.bad_input(match e {
       io.Error(reason) => "can't read the board: {reason}"
@@ -36,6 +44,10 @@ fn read_board(path: Path) -> Board {
 }
 
 fn read_archive(path: Path) -> List<Notice> {
+  claim if succeeds {
+    last archive.read_notices returned notices and identical(result, notices)
+  }
+
   {
     var file = io.reader(path)
     archive.read_notices(() => file.next())
@@ -60,6 +72,44 @@ fn save_results(folder: Path, files: [(Str, Text)]) {
 }
 
 fn run(options: Options) -> u8 {
+  // What was read is replayed once, and the three files are made from what that leaves.
+  claim before replay(board, notices) {
+    replay never called
+      and (last read_board returned first and identical(board, first))
+      and (last read_archive returned archived and identical(notices, archived))
+  }
+
+  claim before board_file.encode(board) {
+    last read_board returned first
+      and last read_archive returned notices
+      and last replay returned verdicts
+      and is_replayed(board, first, verdicts, notices)
+  }
+
+  claim before reports.cut_sheet(board) {
+    any board_file.encode(saved) returned _ { identical(board, saved) }
+  }
+
+  claim before reports.rejections(verdicts, notices) {
+    (last replay returned given and identical(verdicts, given))
+      and (last read_archive returned archived and identical(notices, archived))
+  }
+
+  claim before save_results(_, files) {
+    last board_file.encode returned board
+      and last reports.cut_sheet returned cut_sheet
+      and last reports.rejections returned rejections
+      and files
+        == [("board.json", board), ("cut-sheet.csv", cut_sheet), ("rejected.csv", rejections)]
+  }
+
+  // The exit code says whether anything was rejected.
+  claim if succeeds {
+    save_results returned _
+      and last replay returned verdicts
+      and result == if any verdict in verdicts { verdict.outcome is :rejected(_) } { 1 } else { 0 }
+  }
+
   var board = read_board(options.board.path())
   notices = read_archive(options.archive.path())
   verdicts = replay(edit board, notices)
