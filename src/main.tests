@@ -3,6 +3,7 @@ import server/scenarios {
   CommandResult, check_all_or_nothing, check_concurrent, read_file, run_command, write_file,
 }
 import csv
+import ./drawn { Mail, Peg, Run }
 import ./model
 import ./samples { email, route, sample_board }
 
@@ -229,25 +230,41 @@ test "two runs into one folder act as if one ran after the other" with scenarios
   with_tool(() => check_concurrent(command, command, busy: ["busy"]))
 }
 
-test "matches a simple model, and a second replay changes nothing" (mails: List<model.Mail>)
-    with scenarios {
-  var file = ""
-  for index, mail in mails {
-    header = if mail.parent is some(id) { "In-Reply-To: <{id}>\n" } else { "" }
-    file.add(email("{index + 1}", mail.day, mail.body(), header))
-  }
-
+fn expect_like_model(mails: [Mail]) {
   expected = model.expected(mails)
   with_tool(() => {
-    write_file("notices.mbox", file)
-    expect run_command(command).exit_code == if expected.rejected.is_empty() { 0 } else { 1 }
-    cuts = csv.rows(saved_text("cut-sheet.csv"), ',')[1..].map(row => row[4])
-    expect cuts == [expected.w1, expected.w2]
-    rejected =
-      csv.rows(saved_text("rejected.csv"), ',')[1..].map(row => "{row[1]}|{row[5]}|{row[6]}")
-    expect rejected == expected.rejected
+    write_file("board.json", drawn.board_json())
+    write_file("notices.mbox", drawn.mbox(mails))
+    exit_code: u8 = if expected.rejected.is_empty() { 0 } else { 1 }
+    expect run_command(command) == CommandResult { exit_code, stdout: expected.summary }
+    expect saved_rows("cut-sheet.csv") == expected.cut_sheet
+    expect saved_rows("rejected.csv") == expected.rejected
+
+    // The board that was saved is the one on the cut sheet.
+    write_file("empty.mbox", "")
+    _ = run_command("new/board.json empty.mbox --out same")
+    expect read_file("same/cut-sheet.csv") == saved_text("cut-sheet.csv")
 
     _ = run_command("new/board.json notices.mbox --out again")
     expect read_file("again/board.json") == saved_text("board.json")
   })
+}
+
+test "matches a simple model, and a second replay changes nothing" (mails: List<Mail>)
+    with scenarios {
+  expect_like_model(mails)
+}
+
+test "matches the model on every path of two or three pegs" with scenarios {
+  from = each(Peg.all)
+  var mails = List<Mail>()
+  for to in Peg.all {
+    for via in [none] + Peg.all.map(peg => some(peg)) {
+      run = Run { from, via, to }
+      mails.push(Mail { day: 1, parent: none, w1: run, w2: none, stray: none })
+      mails.push(Mail { day: 1, parent: none, w1: none, w2: run, stray: none })
+    }
+  }
+
+  expect_like_model(mails)
 }

@@ -1,95 +1,123 @@
-// A slow and obvious replay on the sample board, written from SPEC.md and NOTES.md. It calls none
-// of the program's code, and takes its distances from a table.
-import ./written { RerouteLine }
+// A slow and obvious replay, written from SPEC.md, README.md and NOTES.md. It calls none of the
+// program's code, and measures with integers.
+import ./drawn { Mail, Peg, Wire, millimetres }
 
-pub type Peg = a | b | c | d | m
-pub type Few = Int where 1 <= it <= 6
+// Lengths are in millionths of a micrometre, with each segment rounded down.
+const micrometre = 1_000_000
 
-// A message's id is its place in the archive, from 1.
-pub data Mail { day: Few, parent: Few?, w1: Run?, w2: Run?, stray: Stray? }
-pub data Run { from: Peg, via: Peg?, to: Peg }
+fn square_root(square: i128) -> Int {
+  var root = 0
+  for bit in reverse 0..48 {
+    larger = root + (1 << bit)
+    if i128(larger) * larger <= square { root = larger }
+  }
 
-// A line that looks like a reroute, in a place where it can't be applied.
-pub data Stray { place: Place, drawn: RerouteLine }
-
-pub table Place | before: Str {
-  quoted        | "> "
-  quoted_below  | "________________________________\n> "
-  after_mark    | "*"
-  below_ruled   | "________________________________\n"
-  below_divider | "-----Original Message-----\nSome prose\n\n"
-  below_heading | "From: Ann\nDate: Monday\n\n"
+  root
 }
 
-// `rejected` has a message's id, and a wire and its length if there's one at fault.
-pub data Expected { w1: Text = "A B C", w2: Text = "A B", rejected: List<Text> = [] }
-
-table span(from: Peg, to: Peg) -> Int {
-  :a or :b | :a or :b => 400
-  :c or :d | :c or :d => 400
-  :a or :d | :a or :d => 300
-  :b or :c | :b or :c => 300
-  :m       | _        => 250
-  _        | :m       => 250
-  _        | _        => 500
-}
-
-fn Run.pegs(self) -> List<Peg> {
-  if @via is some(via) { [@from, via, @to] } else { [@from, @to] }
-}
-
-fn Run.names(self) -> Text { @pegs().map(peg => peg.name.upper_ascii()).join(" ") }
-
-fn Run.length(self) -> Int {
-  pegs = @pegs()
+fn length_of(pegs: [Peg]) -> Int {
   var length = 0
   for at in 1..pegs.size {
-    if pegs[at - 1] != pegs[at] { length += span(pegs[at - 1], pegs[at]) }
+    across = i128(pegs[at].x - pegs[at - 1].x) * micrometre
+    up = i128(pegs[at].y - pegs[at - 1].y) * micrometre
+    length += square_root(across * across + up * up)
   }
 
   length
 }
 
-pub fn Mail.body(self) -> Text {
-  var body = "Hello,\n\n"
-  if @w1 is some(path) { body.add("Reroute W1: {path.names()}\n") }
-  if @w2 is some(path) { body.add("Reroute W2: {path.names()}\n") }
-  body.add("\n> Reroute W2: D C")
-  if @stray is some(stray) { body.add("\n{stray.place.before}{stray.drawn.line()}") }
-  body
+data Complaint { wire: Text = "", length: Text = "", reason: Text }
+
+fn complaint_about(wire: Wire, pegs: [Peg]) -> Complaint? {
+  length = length_of(pegs)
+  (least, most) = (wire.cut - wire.tolerance, wire.cut + wire.tolerance)
+  if least * micrometre <= length <= most * micrometre { return none }
+  (shown, limit) = if length < least * micrometre {
+    (millimetres(length / micrometre), "under its minimum of {millimetres(least)}")
+  } else {
+    (millimetres(length.ceil_div(micrometre)), "over its maximum of {millimetres(most)}")
+  }
+
+  Complaint { wire: wire.name, length: shown, reason: "wire {wire.name} is {shown} mm, {limit}" }
 }
 
-fn Mail.is_unreadable(self) -> Bool {
-  stray = @stray else return false
+// Why a message can't be used, whatever its reroutes are.
+fn flaw_in(mail: Mail) -> Text? {
+  stray = try mail.stray
+  line = mail.body().lines().size
   match stray.place {
-    :quoted | :quoted_below => false
-    :after_mark => true
-    :below_ruled | :below_divider | :below_heading => @parent is none
+    :quoted | :quoted_below => none
+    :after_mark => "line {line} isn't in the form Reroute WIRE: PEG PEG ..."
+    :below_ruled | :below_divider | :below_heading => if mail.parent is none {
+      "line {line} has a reroute below what looks like an earlier message"
+    } else {
+      none
+    }
   }
 }
 
-fn Expected.judge(edit self, id: Int, mail: Mail) {
-  if mail.is_unreadable() {
-    @rejected.push("{id}||")
-    return
+// What a run prints, and the rows of its sheets, with "|" between the cells.
+pub data Expected { summary: Text, cut_sheet: List<Text>, rejected: List<Text> }
+
+type Replay {
+  paths: List<List<Peg>>,
+  summary: Text = "",
+  rejected: List<Text> = [],
+  labels: List<Text> = [],
+}
+
+fn Replay.judge(edit self, number: Int, mail: Mail, broken_thread: Text?) {
+  is_empty = mail.reroutes().is_empty() and flaw_in(mail) is none
+  complaints: List<Complaint> = if is_empty {
+    []
+  } else if (broken_thread else flaw_in(mail)) is some(reason) {
+    [Complaint { reason }]
+  } else {
+    mail.reroutes().filter_map(((wire, run)) => complaint_about(wire, run.pegs()))
   }
 
-  before = @rejected.size
-  if mail.w1 is some(path) and not (650 <= path.length() <= 750) {
-    @rejected.push("{id}|W1|{path.length()}.000")
+  if complaints.is_empty() {
+    for (wire, run) in mail.reroutes() { @paths[Int(wire)] = run.pegs() }
   }
 
-  if mail.w2 is some(path) and not (300 <= path.length() <= 500) {
-    @rejected.push("{id}|W2|{path.length()}.000")
+  label = if is_empty {
+    "no reroutes"
+  } else if complaints.is_empty() {
+    "applied"
+  } else {
+    "REJECTED"
   }
 
-  if @rejected.size > before { return }
-  if mail.w1 is some(path) { @w1 = path.names() }
-  if mail.w2 is some(path) { @w2 = path.names() }
+  @labels.push(label)
+  @summary.add("{label.pad_end(13)}#{number} ECN\n")
+  about = "{number}|{number}@shop|2027-01-0{mail.day}T09:00:00.000Z|Ann|ECN"
+  for complaint in complaints {
+    @summary.add("               {complaint.reason}\n")
+    @rejected.push("{about}|{complaint.wire}|{complaint.length}|{complaint.reason}")
+  }
+}
+
+fn Replay.expected(self) -> Expected {
+  counts =
+    ["applied", "REJECTED", "no reroutes"].map(label => @labels.count(given => given == label))
+  Expected {
+    summary: "{@summary}{counts[0]} applied, {counts[1]} rejected, {counts[2]} with no reroutes\n",
+    cut_sheet: Wire.all.map(wire => {
+      pegs = @paths[Int(wire)]
+      routed = (length_of(pegs) + micrometre / 2) / micrometre
+      sizes = [wire.cut, wire.tolerance, routed].map(millimetres).join("|")
+      "{wire.name}|{sizes}|{pegs.map(peg => peg.name).join(" ")}"
+    }),
+    rejected: @rejected,
+  }
 }
 
 pub fn expected(mails: [Mail]) -> Expected {
-  var result = Expected {}, done = List<Int>()
+  var replay = Replay {
+    paths: Wire.all.map(wire => wire.path.words().filter_map(name => Peg.from_name(name))),
+  }
+
+  var done = List<Int>()
   loop {
     var next: Int? = none
     for index, mail in mails {
@@ -99,13 +127,19 @@ pub fn expected(mails: [Mail]) -> Expected {
 
     index = next else break
     done.push(index + 1)
-    result.judge(index + 1, mails[index])
+    replay.judge(index + 1, mails[index], none)
   }
 
   for index, mail in mails {
-    has_reroutes = mail.w1 is not none or mail.w2 is not none or mail.is_unreadable()
-    if has_reroutes and not done.has(index + 1) { result.rejected.push("{index + 1}||") }
+    if done.has(index + 1) { continue }
+    reason = if mail.parent is some(id) and id > mails.size {
+      "it answers <{id}@shop>, which isn't in the archive"
+    } else {
+      "its thread lacks an earlier notice or runs in a circle"
+    }
+
+    replay.judge(index + 1, mail, reason)
   }
 
-  result
+  replay.expected()
 }

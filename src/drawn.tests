@@ -1,0 +1,86 @@
+// Draws a board and an archive for whole runs. It calls none of the program's code.
+import ./written { RerouteLine }
+
+// In micrometres. From A, the last three are just over 500 mm, and just under or over 300 mm.
+pub table Peg | x: Int  | y: Int {
+  a           | 0       | 0
+  b           | 400_000 | 0
+  c           | 400_000 | 300_000
+  d           | 0       | 300_000
+  m           | 200_000 | 150_000
+  n           | -33_333 | 123_457
+  over        | 400_001 | 299_999
+  under       | 600     | 299_999
+  within      | -1      | 300_000
+}
+
+pub table Wire | cut: Int | tolerance: Int | path: Str {
+  w1           | 700_000  | 50_000         | "a b c"
+  w2           | 400_000  | 100_000        | "a b"
+  w3           | 127_878  | 1              | "a n"
+}
+
+pub fn millimetres(micrometres: Int) -> Text {
+  sign = if micrometres < 0 { "-" } else { "" }
+  "{sign}{micrometres.abs() / 1000}.{(micrometres.abs() % 1000).zero_pad(3)}"
+}
+
+pub fn board_json() -> Text {
+  pegs = Peg.all.map(
+    peg => "\"{peg.name}\": \{\"x\": {millimetres(peg.x)}, \"y\": {millimetres(peg.y)}}"
+  )
+  wires = Wire.all.map(
+    wire => "\"{wire.name}\": \{\"cut\": {millimetres(wire.cut)}, "
+      + "\"tolerance\": {millimetres(wire.tolerance)}, \"path\": [\"{wire.path.replace(" ", `", "`)}\"]}"
+  )
+  "\{\"pegs\": \{{pegs.join(", ")}}, \"wires\": \{{wires.join(", ")}}}"
+}
+
+pub data Run { from: Peg, via: Peg?, to: Peg }
+
+pub fn Run.pegs(self) -> List<Peg> {
+  if @via is some(via) { [@from, via, @to] } else { [@from, @to] }
+}
+
+pub fn Run.names(self) -> Text { @pegs().map(peg => peg.name).join(" ") }
+
+// A line that looks like a reroute, in a place where it can't be applied.
+pub data Stray { place: Place, drawn: RerouteLine }
+
+pub table Place | before: Str {
+  quoted        | "> "
+  quoted_below  | "________________________________\n> "
+  after_mark    | "*"
+  below_ruled   | "________________________________\n"
+  below_divider | "-----Original Message-----\nSome prose\n\n"
+  below_heading | "From: Ann\nDate: Monday\n\n"
+}
+
+pub type Few = Int where 1 <= it <= 6
+
+// A message's id is its place in the archive, from 1.
+pub data Mail { day: Few, parent: Few?, w1: Run?, w2: Run?, stray: Stray? }
+
+pub fn Mail.reroutes(self) -> List<(Wire, Run)> {
+  [(Wire.w1, @w1), (Wire.w2, @w2)].filter_map(((wire, run)) => run.map(path => (wire, path)))
+}
+
+pub fn Mail.body(self) -> Text {
+  var body = "Hello,\n\n"
+  for (wire, run) in @reroutes() { body.add("Reroute {wire.name}: {run.names()}\n") }
+  body.add("\n> Reroute w2: d c")
+  if @stray is some(stray) { body.add("\n{stray.place.before}{stray.drawn.line()}") }
+  body
+}
+
+pub fn mbox(mails: [Mail]) -> Text {
+  var file = ""
+  for index, mail in mails {
+    file.add("From ann@shop.example Mon Jan  4 09:00:00 2027\nFrom: Ann\nSubject: ECN\n")
+    file.add("Date: {mail.day} Jan 2027 09:00 +0000\nMessage-ID: <{index + 1}@shop>\n")
+    if mail.parent is some(id) { file.add("In-Reply-To: <{id}@shop>\n") }
+    file.add("\n{mail.body()}\n\n")
+  }
+
+  file
+}
