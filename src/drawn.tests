@@ -58,8 +58,40 @@ pub table Place | before: Str {
 
 pub type Few = Int where 1 <= it <= 6
 
-// A message's id is its place in the archive, from 1.
-pub data Mail { day: Few, parent: Few?, w1: Run?, w2: Run?, stray: Stray? }
+// The same moment is written differently in each, and often on another day.
+pub table Zone | written: Str  | minutes_east: Int {
+  utc          | "+0000"       | 0
+  india        | "+0530"       | 330
+  pacific      | "-0800 (PST)" | -480
+  eastern      | "EST"         | -300
+  kiribati     | "+1400"       | 840
+}
+
+pub table Undated | header: Str {
+  missing         | ""
+  garbled         | "Date: soon\n"
+  no_zone         | "Date: 10 Jan 2027 09:00\n"
+  unknown_zone    | "Date: 10 Jan 2027 09:00 IST\n"
+}
+
+// The ids that a reply's header has.
+pub type Thread =
+  | answers(Few)
+  | answers_both(Few, Few)
+  | refers_to(older: Few, Few)
+  | answers_despite(reference: Few, Few)
+
+pub type Oddity = stray(Stray) | undated(Undated)
+
+// A message's id is its place in the archive, from 1. It's sent at an hour of 10 January, in UTC.
+pub data Mail {
+  hour: Few = 1,
+  zone: Zone = :utc,
+  thread: Thread? = none,
+  w1: Run? = none,
+  w2: Run? = none,
+  oddity: Oddity? = none,
+}
 
 pub fn Mail.reroutes(self) -> List<(Wire, Run)> {
   [(Wire.w1, @w1), (Wire.w2, @w2)].filter_map(((wire, run)) => run.map(path => (wire, path)))
@@ -69,16 +101,32 @@ pub fn Mail.body(self) -> Text {
   var body = "Hello,\n\n"
   for (wire, run) in @reroutes() { body.add("Reroute {wire.name}: {run.names()}\n") }
   body.add("\n> Reroute w2: d c")
-  if @stray is some(stray) { body.add("\n{stray.place.before}{stray.drawn.line()}") }
+  if @oddity is some(:stray(stray)) { body.add("\n{stray.place.before}{stray.drawn.line()}") }
   body
+}
+
+fn Mail.date_header(self) -> Text {
+  if @oddity is some(:undated(undated)) { return undated.header }
+  minutes = (10 * 24 + @hour) * 60 + @zone.minutes_east
+  time = "{(minutes / 60 % 24).zero_pad(2)}:{(minutes % 60).zero_pad(2)}"
+  "Date: {minutes / 60 / 24} Jan 2027 {time} {@zone.written}\n"
+}
+
+fn Thread.header(self) -> Text {
+  match self {
+    :answers(id) => "In-Reply-To: <{id}@shop>\n"
+    :answers_both(id, other) => "In-Reply-To: <{id}@shop> <{other}@shop>\n"
+    :refers_to(older, id) => "References: <{older}@shop>\n <{id}@shop>\n"
+    :answers_despite(reference, id) => "References: <{reference}@shop>\nIn-Reply-To: <{id}@shop>\n"
+  }
 }
 
 pub fn mbox(mails: [Mail]) -> Text {
   var file = ""
   for index, mail in mails {
     file.add("From ann@shop.example Mon Jan  4 09:00:00 2027\nFrom: Ann\nSubject: ECN\n")
-    file.add("Date: {mail.day} Jan 2027 09:00 +0000\nMessage-ID: <{index + 1}@shop>\n")
-    if mail.parent is some(id) { file.add("In-Reply-To: <{id}@shop>\n") }
+    file.add("{mail.date_header()}Message-ID: <{index + 1}@shop>\n")
+    if mail.thread is some(thread) { file.add(thread.header()) }
     file.add("\n{mail.body()}\n\n")
   }
 

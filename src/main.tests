@@ -261,8 +261,8 @@ test "matches the model on every path of two or three pegs" with scenarios {
   for to in Peg.all {
     for via in [none] + Peg.all.map(peg => some(peg)) {
       run = Run { from, via, to }
-      mails.push(Mail { day: 1, parent: none, w1: run, w2: none, stray: none })
-      mails.push(Mail { day: 1, parent: none, w1: none, w2: run, stray: none })
+      mails.push(Mail { w1: run })
+      mails.push(Mail { w2: run })
     }
   }
 

@@ -41,14 +41,30 @@ fn complaint_about(wire: Wire, pegs: [Peg]) -> Complaint? {
   Complaint { wire: wire.name, length: shown, reason: "wire {wire.name} is {shown} mm, {limit}" }
 }
 
+fn hour_of(mail: Mail) -> Int? {
+  if mail.oddity is some(:undated(_)) { none } else { mail.hour }
+}
+
+fn parents_of(mail: Mail) -> List<Int> {
+  thread = mail.thread else return []
+  match thread {
+    :answers(id) | :refers_to(_, id) | :answers_despite(_, id) => [id]
+    :answers_both(id, other) => [id, other]
+  }
+}
+
 // Why a message can't be used, whatever its reroutes are.
 fn flaw_in(mail: Mail) -> Text? {
-  stray = try mail.stray
+  if hour_of(mail) is none and not mail.reroutes().is_empty() {
+    return "the message has no date with a known time zone"
+  }
+
+  some(:stray(stray)) = mail.oddity else return none
   line = mail.body().lines().size
   match stray.place {
     :quoted | :quoted_below => none
     :after_mark => "line {line} isn't in the form Reroute WIRE: PEG PEG ..."
-    :below_ruled | :below_divider | :below_heading => if mail.parent is none {
+    :below_ruled | :below_divider | :below_heading => if mail.thread is none {
       "line {line} has a reroute below what looks like an earlier message"
     } else {
       none
@@ -90,7 +106,8 @@ fn Replay.judge(edit self, number: Int, mail: Mail, broken_thread: Text?) {
 
   @labels.push(label)
   @summary.add("{label.pad_end(13)}#{number} ECN\n")
-  about = "{number}|{number}@shop|2027-01-0{mail.day}T09:00:00.000Z|Ann|ECN"
+  sent = hour_of(mail).map(hour => "2027-01-10T0{hour}:00:00.000Z") else ""
+  about = "{number}|{number}@shop|{sent}|Ann|ECN"
   for complaint in complaints {
     @summary.add("               {complaint.reason}\n")
     @rejected.push("{about}|{complaint.wire}|{complaint.length}|{complaint.reason}")
@@ -121,8 +138,10 @@ pub fn expected(mails: [Mail]) -> Expected {
   loop {
     var next: Int? = none
     for index, mail in mails {
-      if done.has(index + 1) or (mail.parent is some(id) and not done.has(id)) { continue }
-      if not (next is some(other) and mails[other].day <= mail.day) { next = index }
+      if done.has(index + 1) or not parents_of(mail).all(id => done.has(id)) { continue }
+      if not (next is some(other) and (hour_of(mails[other]) else 0) <= (hour_of(mail) else 0)) {
+        next = index
+      }
     }
 
     index = next else break
@@ -132,7 +151,7 @@ pub fn expected(mails: [Mail]) -> Expected {
 
   for index, mail in mails {
     if done.has(index + 1) { continue }
-    reason = if mail.parent is some(id) and id > mails.size {
+    reason = if parents_of(mail).first_where(id => id > mails.size) is some(id) {
       "it answers <{id}@shop>, which isn't in the archive"
     } else {
       "its thread lacks an earlier notice or runs in a circle"
