@@ -81,9 +81,26 @@ pub type Thread =
   | refers_to(older: Few, Few)
   | answers_despite(reference: Few, Few)
 
-pub type Oddity = stray(Stray) | undated(Undated)
+// What comes between the other fields and the text.
+pub table Unreadable | lead: Str {
+  html               | "Content-Type: text/html\n\n<p>"
+  cut_short          | "Content-Type: multipart/mixed; boundary=cut\n\n--cut\n\n"
+  bad_encoding       | "Content-Transfer-Encoding: base64\n\n*"
+}
 
-// A message's id is its place in the archive, from 1. It's sent at an hour of 10 January, in UTC.
+pub type Oddity =
+  | stray(Stray)
+  | undated(Undated)
+  | unreadable(Unreadable)
+  | unknown_names  // It also reroutes a wire that doesn't exist, and w3 through a peg that doesn't.
+  | deleted
+  | no_id
+  | takes_id(Few)
+  // It's an earlier message again, with its date in this one's zone.
+  | copy_of(Few, via_list: Bool)
+  | revision_of(Few)  // It's an earlier message again, but with this one's reroutes.
+
+// A mail is sent at an hour of 10 January, in UTC.
 pub data Mail {
   hour: Few = 1,
   zone: Zone = :utc,
@@ -100,6 +117,7 @@ pub fn Mail.reroutes(self) -> List<(Wire, Run)> {
 pub fn Mail.body(self) -> Text {
   var body = "Hello,\n\n"
   for (wire, run) in @reroutes() { body.add("Reroute {wire.name}: {run.names()}\n") }
+  if @oddity is some(:unknown_names) { body.add("Reroute w9: a b\nReroute w3: a z\n") }
   body.add("\n> Reroute w2: d c")
   if @oddity is some(:stray(stray)) { body.add("\n{stray.place.before}{stray.drawn.line()}") }
   body
@@ -121,14 +139,47 @@ fn Thread.header(self) -> Text {
   }
 }
 
-pub fn mbox(mails: [Mail]) -> Text {
-  var file = ""
+// A mailing list adds a header and a footer, and changes the line endings.
+pub data Message { id: Int?, mail: Mail, via_list: Bool = false }
+
+// Unless it's odd, a message's id is its place in the file, from 1.
+pub fn messages(mails: [Mail]) -> List<Message> {
+  var all = List<Message>()
   for index, mail in mails {
-    file.add("From ann@shop.example Mon Jan  4 09:00:00 2027\nFrom: Ann\nSubject: ECN\n")
-    file.add("{mail.date_header()}Message-ID: <{index + 1}@shop>\n")
-    if mail.thread is some(thread) { file.add(thread.header()) }
-    file.add("\n{mail.body()}\n\n")
+    message = match mail.oddity {
+      some(:no_id) => Message { id: none, mail }
+      some(:takes_id(id)) => Message { id, mail }
+      some(:copy_of(place, via_list)) if index > 0 => {
+        earlier = all[place % index]
+        Message { id: earlier.id, mail: Mail { ..earlier.mail, zone: mail.zone }, via_list }
+      }
+      some(:revision_of(place)) if index > 0 => {
+        earlier = all[place % index]
+        Message { id: earlier.id, mail: Mail { ..earlier.mail, w1: mail.w1, w2: mail.w2 } }
+      }
+      else => Message { id: index + 1, mail }
+    }
+
+    all.push(message)
   }
 
-  file
+  all
+}
+
+fn Message.text(self) -> Text {
+  var text = "From: Ann\nSubject: ECN\n{@mail.date_header()}"
+  if @id is some(id) { text.add("Message-ID: <{id}@shop>\n") }
+  if @mail.thread is some(thread) { text.add(thread.header()) }
+  if @mail.oddity is some(:deleted) { text.add("X-Status: D\n") }
+  text.add(if @mail.oddity is some(:unreadable(form)) { form.lead } else { "\n" })
+  text.add("{@mail.body()}\n")
+  if @via_list {
+    "List-Id: <shop>\n{text}\nA list's footer\n".replace("\n", "\r\n")
+  } else {
+    text
+  }
+}
+
+pub fn mbox(all: [Message]) -> Text {
+  all.map(message => "From ann@shop.example Mon Jan  4 09:00:00 2027\n{message.text()}\n").join("")
 }

@@ -231,10 +231,11 @@ test "two runs into one folder act as if one ran after the other" with scenarios
 }
 
 fn expect_like_model(mails: [Mail]) {
-  expected = model.expected(mails)
+  messages = drawn.messages(mails)
+  expected = model.expected(messages)
   with_tool(() => {
     write_file("board.json", drawn.board_json())
-    write_file("notices.mbox", drawn.mbox(mails))
+    write_file("notices.mbox", drawn.mbox(messages))
     exit_code: u8 = if expected.rejected.is_empty() { 0 } else { 1 }
     expect run_command(command) == CommandResult { exit_code, stdout: expected.summary }
     expect saved_rows("cut-sheet.csv") == expected.cut_sheet

@@ -1,6 +1,7 @@
 // A slow and obvious replay, written from SPEC.md, README.md and NOTES.md. It calls none of the
 // program's code, and measures with integers.
-import ./drawn { Mail, Peg, Wire, millimetres }
+import extra/mime
+import ./drawn { Mail, Message, Peg, Unreadable, Wire, millimetres }
 
 // Lengths are in millionths of a micrometre, with each segment rounded down.
 const micrometre = 1_000_000
@@ -53,8 +54,32 @@ fn parents_of(mail: Mail) -> List<Int> {
   }
 }
 
+fn has_unknown_names(mail: Mail) -> Bool { mail.oddity is some(:unknown_names) }
+
+fn faults_in(mail: Mail) -> List<Complaint> {
+  var faults = mail.reroutes().filter_map(((wire, run)) => complaint_about(wire, run.pegs()))
+  if has_unknown_names(mail) {
+    faults.push(Complaint { wire: "w9", reason: "wire w9 isn't on the board" })
+    faults.push(Complaint {
+      wire: "w3",
+      reason: "wire w3 runs through peg z, which isn't on the board",
+    })
+  }
+
+  faults
+}
+
+fn describe(form: Unreadable) -> Text {
+  match form {
+    :html => "the message isn't in plain text"
+    :cut_short => "the message is damaged: {mime.RecoverableError.missing_final_boundary}"
+    :bad_encoding => "the message is damaged: {mime.DecodeError.damaged}"
+  }
+}
+
 // Why a message can't be used, whatever its reroutes are.
 fn flaw_in(mail: Mail) -> Text? {
+  if mail.oddity is some(:unreadable(form)) { return describe(form) }
   if hour_of(mail) is none and not mail.reroutes().is_empty() {
     return "the message has no date with a known time zone"
   }
@@ -72,6 +97,44 @@ fn flaw_in(mail: Mail) -> Text? {
   }
 }
 
+// Whether two messages with one id are the same notice.
+fn are_copies(a: Message, b: Message) -> Bool {
+  hour_of(a.mail) == hour_of(b.mail)
+    and parents_of(a.mail) == parents_of(b.mail)
+    and a.mail.reroutes() == b.mail.reroutes()
+    and has_unknown_names(a.mail) == has_unknown_names(b.mail)
+    and flaw_in(a.mail) == flaw_in(b.mail)
+    and (a.via_list == b.via_list or a.mail.oddity is not some(:unreadable(_)))
+}
+
+data Notice { number: Int, id: Int?, mail: Mail, flaw: Text? }
+
+fn notices_in(messages: [Message]) -> List<Notice> {
+  shown = messages.filter(message => message.mail.oddity is not some(:deleted))
+  var notices = List<Notice>()
+  for index, message in shown {
+    namesakes =
+      shown[..index].filter(earlier => earlier.id is not none and earlier.id == message.id)
+    if namesakes.any(earlier => are_copies(earlier, message)) { continue }
+    var notice = Notice {
+      number: index + 1,
+      id: message.id,
+      mail: message.mail,
+      flaw: flaw_in(message.mail),
+    }
+
+    if not namesakes.is_empty() {
+      first = shown.find_where(earlier => earlier.id == message.id) else panic("it has namesakes")
+      notice.id = none
+      notice.flaw = "message {first + 1} has the same Message-ID, but isn't the same notice"
+    }
+
+    notices.push(notice)
+  }
+
+  notices
+}
+
 // What a run prints, and the rows of its sheets, with "|" between the cells.
 pub data Expected { summary: Text, cut_sheet: List<Text>, rejected: List<Text> }
 
@@ -82,14 +145,15 @@ type Replay {
   labels: List<Text> = [],
 }
 
-fn Replay.judge(edit self, number: Int, mail: Mail, broken_thread: Text?) {
-  is_empty = mail.reroutes().is_empty() and flaw_in(mail) is none
+fn Replay.judge(edit self, notice: Notice, broken_thread: Text?) {
+  Notice { number, id, mail, flaw } = notice
+  is_empty = mail.reroutes().is_empty() and not has_unknown_names(mail) and flaw is none
   complaints: List<Complaint> = if is_empty {
     []
-  } else if (broken_thread else flaw_in(mail)) is some(reason) {
+  } else if (broken_thread else flaw) is some(reason) {
     [Complaint { reason }]
   } else {
-    mail.reroutes().filter_map(((wire, run)) => complaint_about(wire, run.pegs()))
+    faults_in(mail)
   }
 
   if complaints.is_empty() {
@@ -107,7 +171,7 @@ fn Replay.judge(edit self, number: Int, mail: Mail, broken_thread: Text?) {
   @labels.push(label)
   @summary.add("{label.pad_end(13)}#{number} ECN\n")
   sent = hour_of(mail).map(hour => "2027-01-10T0{hour}:00:00.000Z") else ""
-  about = "{number}|{number}@shop|{sent}|Ann|ECN"
+  about = "{number}|{id.map(own => "{own}@shop") else ""}|{sent}|Ann|ECN"
   for complaint in complaints {
     @summary.add("               {complaint.reason}\n")
     @rejected.push("{about}|{complaint.wire}|{complaint.length}|{complaint.reason}")
@@ -129,35 +193,31 @@ fn Replay.expected(self) -> Expected {
   }
 }
 
-pub fn expected(mails: [Mail]) -> Expected {
+pub fn expected(messages: [Message]) -> Expected {
   var replay = Replay {
     paths: Wire.all.map(wire => wire.path.words().filter_map(name => Peg.from_name(name))),
   }
 
-  var done = List<Int>()
+  notices = notices_in(messages)
+  var waiting = copy notices, done = List<Int?>()
   loop {
-    var next: Int? = none
-    for index, mail in mails {
-      if done.has(index + 1) or not parents_of(mail).all(id => done.has(id)) { continue }
-      if not (next is some(other) and (hour_of(mails[other]) else 0) <= (hour_of(mail) else 0)) {
-        next = index
-      }
-    }
-
-    index = next else break
-    done.push(index + 1)
-    replay.judge(index + 1, mails[index], none)
+    ready = waiting.filter(notice => parents_of(notice.mail).all(id => done.has(id)))
+    next = ready.min_by(notice => (hour_of(notice.mail) else 0, notice.number)) else break
+    replay.judge(next, none)
+    done.push(next.id)
+    waiting.retain(notice => notice.number != next.number)
   }
 
-  for index, mail in mails {
-    if done.has(index + 1) { continue }
-    reason = if parents_of(mail).first_where(id => id > mails.size) is some(id) {
-      "it answers <{id}@shop>, which isn't in the archive"
-    } else {
-      "its thread lacks an earlier notice or runs in a circle"
-    }
-
-    replay.judge(index + 1, mail, reason)
+  for notice in waiting {
+    missing = parents_of(notice.mail).filter(id => not notices.any(other => other.id == id))
+    replay.judge(
+      notice,
+      if missing.first() is some(id) {
+        "it answers <{id}@shop>, which isn't in the archive"
+      } else {
+        "its thread lacks an earlier notice or runs in a circle"
+      },
+    )
   }
 
   replay.expected()
