@@ -84,9 +84,9 @@ fn Unusable.email(self, path: Str) -> Text {
 
 test "two unusable notices with one id are both listed, unless one is a copy" {
   form = each(Unusable.all)
-  first = form.email("A B C")
+  first = form.email("A P1 2C")
   expect notices_in(first)[0].content is :unusable(_)
-  expect numbered_ids(first + form.email("A D C")) == ["1 a", "2 -"]
+  expect numbered_ids(first + form.email(each("A D C", "A P2 2C", "A P12 C"))) == ["1 a", "2 -"]
   expect numbered_ids(
     first + first.replace("Message-ID", "Status: RO\nMessage-ID").replace("\n", "\r\n")
   ) == ["1 a"]
@@ -95,4 +95,10 @@ test "two unusable notices with one id are both listed, unless one is a copy" {
 test "deleted messages and drafts aren't part of the archive" {
   flag = each("X-Status: D\n", "X-Status: T\n", "X-Mozilla-Status: 0009\n")
   expect numbered_ids(email("a", 1, "Reroute W1: A B", flag) + email("b", 2, "Thanks")) == ["1 b"]
+}
+
+test "the message in which a mail server keeps its own data isn't part of the archive" {
+  own_data =
+    email("a", 1, "This text is part of the internal format", "X-IMAP: 1798000000 0000000002\n")
+  expect numbered_ids(own_data + email("b", 2, "Thanks")) == ["1 b"]
 }

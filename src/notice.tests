@@ -41,6 +41,7 @@ test "a multipart reply is read from its plain text" {
 
 expect with_header("Subject: Re: ECN 1\nIn-Reply-To: ").parent_ids == []
 expect with_header("In-Reply-To: <a> <b>\nReferences: <c>").parent_ids == ["a", "b"]
+expect with_header("In-Reply-To: <a>\nIn-Reply-To: <b>").parent_ids == ["a", "b"]
 expect with_header("In-Reply-To: your note\nReferences: <a>\n <b>").parent_ids == ["b"]
 expect with_header("In-Reply-To: a@b").parent_ids == ["a@b"]
 expect with_header("References: a@b").parent_ids == ["a@b"]
@@ -63,6 +64,13 @@ expect dated_content("Content-Type: text/html\n\n<p>Reroute W1: A B")
 
 expect dated_content("Content-Transfer-Encoding: base64\n\nUmVyb3V0ZSBXMTogQSBC")
   == :reroutes(reroutes([("W1", "A B")]))
+
+test "the text on both sides of a picture is read, and a path doesn't run on past it" {
+  rest = "Content-Type: multipart/mixed; boundary=cut\n\n--cut\n\nReroute W1: A B\n"
+    + "--cut\nContent-Type: image/png\n\nReroute W3: A D\n"
+    + "--cut\n\nAnd also:\nReroute W2: A C\n--cut--\n"
+  expect dated_content(rest) == :reroutes(reroutes([("W1", "A B"), ("W2", "A C")]))
+}
 
 test "only a message with a parent skips an earlier message" {
   body = "From: Ann\nDate: Monday\n\nReroute W1: A B"

@@ -34,6 +34,18 @@ test "a reply doesn't repeat the reroutes that it quotes" {
   expect parse("Reroute W2: A M\n\n{quote}", is_reply: true) == reroutes([("W2", "A M")])
 }
 
+test "a From: line starts an earlier message only if another of its fields comes next" {
+  (next, is_field) = each(
+    ("Sent: Monday", true),
+    ("Date: Monday", true),
+    ("Subject: ECN 1", true),
+    ("To: the left edge", false),
+    ("\nDate: Monday", false),
+  )
+  expect parse("From: Ann\n{next}\n\nReroute W1: A B", is_reply: true)
+    == reroutes(if is_field { [] } else { [("W1", "A B")] })
+}
+
 expect parse_new("From: Ann\nSubject: Reroute W1: A B") fails :below_earlier_message(2)
 expect parse_new("From: reroute W1: A B\nDate: Monday") fails :below_earlier_message(1)
 expect parse_new("From: Ann\nDate: Monday\n > Reroute W1: A B\nThe reroute plan:") == reroutes([])
