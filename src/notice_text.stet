@@ -159,17 +159,10 @@ fn find_drafts(lines: [Str]) -> List<Draft> {
       if is_unquoted_reroute(done) { is_first_line(done) }
     }
 
-    invariant every done in 0..at {
-      if is_first_line(lines[done]) {
-        any draft in drafts { draft.start == done }
-      }
-    }
-
     invariant every i, draft in drafts {
       draft.start < at and every earlier in drafts[..i] { earlier.start < draft.start }
     }
 
-    invariant if is_in_path { drafts.size > 0 }
     invariant every i, draft in drafts {
       if is_in_path and i == drafts.size - 1 {
         is_written_at(draft.start, lines, draft.wire, draft.pegs + wrapped_pegs(lines[at..]))

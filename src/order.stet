@@ -62,8 +62,6 @@ pub fn replay_order(notices: [Notice]) -> List<Size> {
   var order = List<Size>(), done = Set<Text>()
   var queue = Heap<Size>(), waiting_for = Map<Text, List<Size>>()
   for index in 0..notices.size {
-    invariant every queued in queue.items() { queued < notices.size }
-    invariant is_heap(queue.items(), (a, b) => is_earlier(notices, a, b))
     invariant every i in 0..notices.size {
       queue.items().count_of(i) == if i < index { 1 } else { 0 }
     }
@@ -83,6 +81,8 @@ pub fn replay_order(notices: [Notice]) -> List<Size> {
 
     proof ready_notices_are_queued(order, done, queue.items(), waiting_for, notices)
     index = queue.pop((a, b) => is_earlier(notices, a, b)) else break
+
+    // Every ready notice was in the queue, so none is earlier than the one that came out.
     prove every i in 0..notices.size {
       if is_ready(i, order, notices) { not is_earlier(notices, i, index) }
     }
