@@ -41,6 +41,10 @@ Order
 - A second copy of a notice, with the same Message-ID, date, parents and reroutes, is dropped. A
   different notice with the same Message-ID is rejected. Reroutes that can't be read are compared
   word for word, and so is the whole body of a message that's damaged or only in HTML.
+- A message that reuses a Message-ID is listed with no id. A reply to that id answers the first
+  message that had it.
+- A message with no Message-ID is never taken for a copy.
+- If a notice gets no turn, the reason that's given is its thread, whatever else is wrong with it.
 - Messages that the mail program has marked as deleted or as drafts are left out, and not numbered.
 
 A notice's text
@@ -61,4 +65,5 @@ A notice's text
 - But a message that isn't a reply is rejected if a line there has no ">" and looks like a reroute,
   even if it really is a forward. The reason gives the first such line. A mistake in the text above
   is given instead, but a missing date, an unknown name or a bad length isn't.
-- A readable message with no reroutes isn't a rejection. It's only shown in the summary.
+- A readable message with no reroutes isn't a rejection, unless it reuses a Message-ID. It's only
+  shown in the summary.

@@ -67,21 +67,54 @@ NOTES.md has the finer rules.
   headings.
 
 ## What's proved
+The proofs cover runs that finish. That the tool never crashes or hangs is only tested.
+
+The board
 - Every wire on a board is within its cut tolerance, where its length is the sum of its straight
   segments. That sum is in floating point, in micrometres, and is compared with no allowance.
-- When a readable notice has its turn, it's accepted exactly if all its wires and pegs exist and
-  every length fits. Then all its reroutes are made, and nothing else changes. Otherwise the board
-  is exactly as it was, and every wire at fault is named.
-- A notice that's rejected for any other reason leaves the board exactly as it was too.
-- If a notice's text is accepted, each line that was found to look like a reroute has its wire among
-  the reroutes. The only exceptions are lines that start with ">", and a reply's earlier message.
-- A reply is never applied before its parent has been judged.
-- Each turn goes to the earliest notice whose parents have had theirs. No notice has two turns, and
-  every notice gets a verdict.
-- The JSON that's made for a board holds exactly its pegs and wires.
+- When a readable notice has its turn, it's applied exactly if all its wires and pegs exist and
+  every length fits. Then all its reroutes are made, and nothing else changes. Any other turn leaves
+  the board exactly as it was.
+- The final board is the first one with the applied notices made in turn. Each wire has the path
+  from the last of them that names it, or else its first path, and no peg, cut or tolerance changes.
+- A notice whose reroutes don't fit is rejected with each bad wire named once, and no good one. Each
+  reason is true: the wire or peg is missing, or the length is the wire's own on its new path, and
+  is beyond that wire's limit. A board that starts out wrong has just its bad wires named too.
 
-Reading the mail is only tested: its dates, ids and text, whether it's a reply, which lines look like
-a reroute or start an earlier message, and the names in a line. So are dropping duplicate messages,
-the order of notices with the same date, the lengths and rows in the CSV files, and that the three
-files appear together or not at all after a crash. Whole runs are compared with a simple model. A run
-of 200,000 notices on 20,000 wires is tested too, and takes about a second and 150 MB.
+Order
+- A reply is never applied before its parent has been judged.
+- Each turn goes to the earliest notice whose parents have had theirs. Undated messages go first,
+  and the archive's order settles a tie. No notice has two turns, and none that's ready is left out.
+- Every notice gets exactly one verdict. One that gets no turn is rejected, unless it has no
+  reroutes, and a parent is only reported missing if no notice has its id.
+
+From a notice's text to the files
+- If a text is accepted, its reroutes are exactly those written above any earlier message, each with
+  all of its pegs in order, even if the path wraps. No wire or peg comes from a line that starts
+  with ">".
+- Each line of it that was found to look like a reroute has its wire among them. The only exceptions
+  are lines that start with ">", and a reply's earlier message.
+- A text is only refused for a mistake that was found in it: a garbled reroute, too few pegs, a
+  repeated wire, or a reroute below an earlier message when it isn't a reply.
+- A dated message whose text is read and accepted has just those reroutes. No other message has any.
+- Each message that's read goes to the replay unchanged, with two exceptions. It's rejected if an
+  earlier, different notice has its id, and it may be dropped if it's a copy of an earlier one that
+  gets a verdict. No two notices in a replay have the same id.
+- The three files are made from one replay of the notices that were read onto the board that was
+  read, and exit code 0 means that it rejected nothing. The JSON that's made for a board holds
+  exactly its pegs and wires.
+
+## What's only tested
+- Reading the mail: where a message starts and ends, whether it's deleted, its date, ids and text,
+  and whether it's a reply or is damaged.
+- Splitting a text into lines and words, and telling which lines start a reroute, look like one or
+  start an earlier message, and which wire a line names. The proofs above take those as given.
+- That every copy is dropped, and that two messages that can't be used are told apart.
+- The reason that's given for a message that can't be used.
+- The rows of the CSV files and the summary, and how their lengths are rounded.
+- Saving: that the files appear together or not at all after a crash, and never overwrite anything.
+
+Whole runs are compared with a simple model, on the summary and every cell of both sheets. It has
+lengths within a micrometre of a limit, time zones, replies to two notices, copies, reused ids, and
+undated, deleted and damaged mail. A run of 200,000 notices on 20,000 wires is tested too, and takes
+about a second and 150 MB.
