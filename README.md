@@ -101,8 +101,8 @@ From a notice's text to the files
   earlier, different notice has its id, and it may be dropped if it's a copy of an earlier one that
   gets a verdict. No two notices in a replay have the same id.
 - The three files are made from one replay of the notices that were read onto the board that was
-  read, and exit code 0 means that it rejected nothing. The JSON that's made for a board holds
-  exactly its pegs and wires.
+  read. A replay only ends with exit code 0 if it rejected nothing. The JSON that's made for a board
+  holds exactly its pegs and wires.
 
 ## What's only tested
 - Reading the mail: where a message starts and ends, whether it's deleted, its date, ids and text,

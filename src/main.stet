@@ -130,6 +130,8 @@ fn report_error(exit_code: u8, message: Str) -> u8 {
 }
 
 fn main() -> u8 {
+  claim if run called { (result == 0) == (run returned 0) }
+
   options = cli.read<Options>("replay-notices") catch e { return cli.report(e) }
   run(options) catch failure {
     match failure {
