@@ -187,6 +187,26 @@ test "a notice that was taken for a forward can be sent again in a reply" with s
   })
 }
 
+test "a reply waits for a parent whose id has no angle brackets" with scenarios {
+  parent = email("2@shop", 6, "Reroute POWER: J1 P2 J2", "In-Reply-To: <1@shop>\n")
+  thread = "In-Reply-To: 2@shop\nReferences: <1@shop> 2@shop\n"
+  with_tool(() => {
+    stdout = """
+      no reroutes  #1 ECN 1@shop
+      applied      #2 ECN 2@shop
+      applied      #3 ECN 3@shop
+      2 applied, 0 rejected, 1 with no reroutes
+
+      """
+    expect run_on_example([
+      email("1@shop", 4, "Who can clear the bracket?"),
+      parent.replace("<2@shop>", "2@shop"),
+      email("3@shop", 5, "Reroute POWER: J1 P1 J2", thread),
+    ]) == CommandResult { stdout }
+    expect saved_path("POWER") == "J1 P1 J2"
+  })
+}
+
 test "an archive that can't be read stops the run, and nothing is written" with scenarios {
   with_tool(() => {
     result = run_command("board.json {each("board.json", "missing")} --out new")
