@@ -48,6 +48,43 @@ expect with_header("References: a@b").parent_ids == ["a@b"]
 expect with_header("Message-ID: a@b").id == "a@b"
 expect with_header("Subject: ECN 1").id is none
 
+table Id | chars: Str {
+  first  | "1@shop.example"
+  second | "ann.b@shop"
+  ticket | "ECN-101"
+}
+
+table IdForm | before: Str | after: Str {
+  usual      | "<"         | ">"
+  bare       | ""          | ""
+  cut_short  | "<"         | ""
+  folded     | "<\n "      | ">"
+}
+
+table IdGap | chars: Str {
+  space     | " "
+  fold      | "\n\t"
+  comma     | ","
+  comment   | " (via relay@shop (port 25)) "
+}
+
+data WrittenId { id: Id, form: IdForm, gap: IdGap }
+
+fn WrittenId.text(self) -> Text { "{@form.before}{@id.chars}{@form.after}{@gap.chars}" }
+
+test "each id is read as it was meant, whatever form it and the others are in" (
+  older: List<WrittenId>,
+  newest: WrittenId,
+) {
+  thread = older + [newest]
+  field = thread.map(written => written.text()).join("")
+  references = "References: <0@shop> {field}"
+  expect with_header("Message-ID: {newest.text()}\nTo: bo").id == newest.id.chars
+  expect with_header("{references}\nTo: bo").parent_ids == [newest.id.chars]
+  expect with_header("In-Reply-To: {field}\nReferences: <0@shop>").parent_ids
+    == thread.map(written => Text(written.id.chars))
+}
+
 test "a notice that can't be placed in time is unusable" {
   header =
     each("Subject: ECN 1", "Date: soon", "Date: 4 Jan 2027 09:00", "Date: 4 Jan 2027 09:00 IST")
