@@ -38,6 +38,8 @@ Order
 - A reply whose parent isn't in the archive is rejected, and so is the thread below it.
 - A reply's parents are the ids in In-Reply-To, or else the last in References. "Re:" in a subject
   doesn't make a reply. Replies that answer each other in a circle are rejected, with all below them.
+- An id needs no angle brackets if it has an @ or a digit. But in a header that has other words too,
+  only the ids in brackets count.
 - A second copy of a notice, with the same Message-ID, date, parents and reroutes, is dropped. A
   different notice with the same Message-ID is rejected. Reroutes that can't be read are compared
   word for word, and so is the whole body of a message that's damaged or only in HTML.

@@ -4,6 +4,7 @@ import zone
 import extra/mime
 import ./board { Reroutes, Route }
 import ./notice_text
+import ./thread { own_id, parent_ids }
 
 pub data Notice {
   number: Int,  // its place in the archive, from 1
@@ -47,30 +48,6 @@ fn digest_of(body: [u8]) -> Digest {
   }
 
   hash.digest()
-}
-
-fn ids_in(headers: mime.Headers, field: Str) -> List<Text> {
-  headers.get_all(field).flat_map(value => mime.parse_message_ids(value))
-}
-
-// Some programs leave the angle brackets off an id.
-fn bare_id_in(headers: mime.Headers, field: Str) -> Text? {
-  value = try headers.get(field)
-  if value.is_empty() { none } else { value.utf8_lossy() }
-}
-
-fn own_id(headers: mime.Headers) -> Text? {
-  ids_in(headers, "message-id").first() else bare_id_in(headers, "message-id")
-}
-
-// A header that makes no sense still marks a reply, which mustn't pass for the start of a thread.
-fn parent_ids(headers: mime.Headers) -> List<Text> {
-  answered = ids_in(headers, "in-reply-to")
-  if not answered.is_empty() { return answered }
-  parent = ids_in(headers, "references").last()
-    else bare_id_in(headers, "in-reply-to")
-    else bare_id_in(headers, "references")
-  if parent is some(id) { [id] } else { [] }
 }
 
 // A time with no known zone could be hours out, which is enough to swap two notices.

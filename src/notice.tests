@@ -45,6 +45,8 @@ expect with_header("In-Reply-To: <a>\nIn-Reply-To: <b>").parent_ids == ["a", "b"
 expect with_header("In-Reply-To: your note\nReferences: <a>\n <b>").parent_ids == ["b"]
 expect with_header("In-Reply-To: a@b").parent_ids == ["a@b"]
 expect with_header("References: a@b").parent_ids == ["a@b"]
+expect with_header("In-Reply-To: <a>; from ann@shop on 4 Jan").parent_ids == ["a"]
+expect with_header("In-Reply-To: your note").parent_ids == ["your note"]
 expect with_header("Message-ID: a@b").id == "a@b"
 expect with_header("Subject: ECN 1").id is none
 

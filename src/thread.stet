@@ -1,0 +1,68 @@
+// Reads the header fields that give a message its place in a thread.
+import unicode
+import extra/mime
+
+const brackets = ascii_set("<>")
+
+// Splits a field into words, and leaves out its comments. An id in angle brackets is one word, even
+// if it was folded. Returns none if a comment never ends.
+fn words_of(value: Str) -> List<Text>? {
+  var spaced = "", comment_depth = 0, is_in_brackets = false
+  for (at, char) in unicode.char_indices(value) {
+    if is_in_brackets {
+      is_in_brackets = char != '>'
+      if not char.is_space() { spaced.push_char(char) }
+      if not is_in_brackets { spaced.push(' ') }
+    } else if char == '(' {
+      comment_depth += 1
+      spaced.push(' ')
+    } else if comment_depth > 0 {
+      if char == ')' { comment_depth -= 1 }
+    } else if char == '<' {
+      is_in_brackets = value[at + 1..].cut('<').0.has('>')
+      spaced.add(if is_in_brackets { " <" } else { " " })
+    } else {
+      spaced.push_char(if char == ',' { ' ' } else { char })
+    }
+  }
+
+  if comment_depth > 0 { none } else { spaced.words().map(word => Text(word)) }
+}
+
+fn looks_like_id(word: Str) -> Bool {
+  word.starts_with("<") or word.has('@') or word.bytes.any(byte => byte.is_digit())
+}
+
+// Some programs leave the angle brackets off an id, and a reply repeats it that way among others
+// that have them. But in a field with prose, as in "<1@shop>; from ann@shop", only brackets count.
+fn ids_of(value: [u8]) -> List<Text> {
+  if words_of(value.utf8_lossy()) is some(words) and words.all(word => looks_like_id(word)) {
+    return words.flat_map(word => mime.parse_message_ids("<{word.trim_chars(brackets)}>"))
+  }
+
+  mime.parse_message_ids(value)
+}
+
+fn ids_in(headers: mime.Headers, field: Str) -> List<Text> {
+  headers.get_all(field).flat_map(value => ids_of(value))
+}
+
+// A field that has no id in it stands for one as a whole.
+fn whole_field(headers: mime.Headers, field: Str) -> Text? {
+  value = try headers.get(field)
+  if value.is_empty() { none } else { value.utf8_lossy() }
+}
+
+pub fn own_id(headers: mime.Headers) -> Text? {
+  ids_in(headers, "message-id").first() else whole_field(headers, "message-id")
+}
+
+// A header that makes no sense still marks a reply, which mustn't pass for the start of a thread.
+pub fn parent_ids(headers: mime.Headers) -> List<Text> {
+  answered = ids_in(headers, "in-reply-to")
+  if not answered.is_empty() { return answered }
+  parent = ids_in(headers, "references").last()
+    else whole_field(headers, "in-reply-to")
+    else whole_field(headers, "references")
+  if parent is some(id) { [id] } else { [] }
+}
