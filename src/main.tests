@@ -207,6 +207,27 @@ test "a reply waits for a parent whose id has no angle brackets" with scenarios 
   })
 }
 
+test "a notice that has no plain text is rejected, and isn't taken for an empty one"
+    with scenarios {
+  power = "Reroute POWER: J1 P2 J2"
+  (content_type, body) = each(
+    ("application/pkcs7-mime; smime-type=signed-data", power),
+    ("text/enriched", power),
+    (
+      "multipart/alternative; boundary=cut",
+      "--cut\nContent-Type: text/plain\n\n\n--cut\nContent-Type: text/html\n\n<p>{power}\n--cut--",
+    ),
+  )
+  with_tool(() => {
+    expect run_on_example([email("1", 4, body, "Content-Type: {content_type}\n")])
+      == CommandResult {
+        exit_code: 1,
+        stdout: "REJECTED     #1 ECN 1\n               the message isn't in plain text\n"
+          + "0 applied, 1 rejected, 0 with no reroutes\n",
+      }
+  })
+}
+
 test "an archive that can't be read stops the run, and nothing is written" with scenarios {
   with_tool(() => {
     result = run_command("board.json {each("board.json", "missing")} --out new")
