@@ -111,6 +111,50 @@ test "the text on both sides of a picture is read, and a path doesn't run on pas
   expect dated_content(rest) == :reroutes(reroutes([("W1", "A B"), ("W2", "A C")]))
 }
 
+// A part of a message that says something, in a form that isn't read.
+table Unread | header: Str {
+  html       | "Content-Type: text/html"
+  rich_text  | "Content-Type: text/enriched"
+  signed     | "Content-Type: application/pkcs7-mime"
+  outlook    | "Content-Type: application/ms-tnef"
+  scan       | "Content-Type: image/png"
+  text_file  | "Content-Disposition: attachment; filename=ecn.txt"
+  forward    | "Content-Type: message/rfc822\n\nSubject: ECN 1"
+}
+
+table Blank | part: Str {
+  empty     | "Content-Type: text/plain\n\n"
+  no_break  | "Content-Type: text/plain\n\n\u{a0}\n"
+  encoded   | "Content-Transfer-Encoding: quoted-printable\n\n=20"
+}
+
+type Multipart = mixed | alternative | related | signed | encrypted
+data Wrapper { kind: Multipart, before: Blank?, after: Blank? }
+
+fn wrapped(part: Str, wrappers: [Wrapper]) -> Text {
+  var whole = Text(part)
+  for depth, Wrapper { kind, before, after } in wrappers {
+    parts = [before?.part, whole[..], after?.part].filter_map(inner => inner)
+    whole = "Content-Type: multipart/{kind.name}; boundary=cut{depth}x\n\n"
+      + parts.map(inner => "--cut{depth}x\n{inner}\n").join("")
+      + "--cut{depth}x--\n"
+  }
+
+  whole
+}
+
+type Wrappers = List<Wrapper> where it.size <= 5
+
+test "a message whose plain text is blank or missing is only empty if it holds nothing else" (
+  unread: Unread,
+  blank: Blank,
+  wrappers: Wrappers,
+) {
+  expect dated_content(wrapped("{unread.header}\n\nReroute W1: A B", wrappers))
+    is :unusable(:not_plain_text(_))
+  expect dated_content(wrapped(blank.part, wrappers)) == :no_reroutes
+}
+
 test "only a message with a parent skips an earlier message" {
   body = "From: Ann\nDate: Monday\n\nReroute W1: A B"
   expect dated_content("{each("In-Reply-To", "References")}: <a>\n\n{body}") == :no_reroutes
