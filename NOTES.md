@@ -42,7 +42,7 @@ Order
   only the ids in brackets count.
 - A second copy of a notice, with the same Message-ID, date, parents and reroutes, is dropped. A
   different notice with the same Message-ID is rejected. Reroutes that can't be read are compared
-  word for word, and so is the whole body of a message that's damaged or only in HTML.
+  word for word, and so is the whole body of a message that's damaged or not in plain text.
 - A message that reuses a Message-ID is listed with no id. A reply to that id answers the first
   message that had it.
 - A message with no Message-ID is never taken for a copy.
@@ -61,6 +61,8 @@ A notice's text
 - Names are case-sensitive, and a notice can only use those with no spaces or commas.
 - A notice is also rejected if it names a wire twice, has no date with a known time zone, is only in
   HTML, or is damaged. Attachments aren't read.
+- A message whose plain text is missing or blank is rejected if it holds anything else, such as rich
+  text, an encrypted body or an attachment.
 - Lines that start with ">" are skipped. So is an earlier message, which runs to the end from
   "-----Original Message-----", a line of 32 underscores, or a "From:" line that's followed by
   "Sent:", "Date:" or "Subject:".

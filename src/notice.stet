@@ -1,5 +1,6 @@
 // Reads one email as a change notice.
 import sha256
+import unicode
 import zone
 import extra/mime
 import ./board { Reroutes, Route }
@@ -55,8 +56,15 @@ fn sent_at(headers: mime.Headers) -> Moment? {
   zone.parse_email_date(try headers.get_text("date"))?.moment()
 }
 
+fn is_blank(text: Str) -> Bool { unicode.trim(text).is_empty() }
+
+fn holds_anything(part: mime.Part) -> Bool {
+  if part.is_multipart { return part.parts.any(inner => holds_anything(inner)) }
+  not is_blank(part.text_lossy())
+}
+
 fn body_text(message: mime.Part) -> Text {
-  message.body_parts("text/plain")
+  text = message.body_parts("text/plain")
     .map(part => {
       if part.headers.content_type() != "text/plain" {
         fail Flaw.not_plain_text(digest_of(message.body))
@@ -65,6 +73,13 @@ fn body_text(message: mime.Part) -> Text {
       part.text_strict() catch e { fail Flaw.damaged("{e}", digest_of(message.body)) }
     })
     .join("\n\n")
+
+  // All that it says is then in a form that isn't read, as when it's encrypted or in rich text.
+  if is_blank(text) and holds_anything(message) {
+    fail Flaw.not_plain_text(digest_of(message.body))
+  }
+
+  text
 }
 
 fn content_of(
