@@ -228,6 +228,22 @@ test "a notice that has no plain text is rejected, and isn't taken for an empty 
   })
 }
 
+test "a forwarded notice is rejected, though its header names the original" with scenarios {
+  body = "For the board.\n\n---------- Forwarded message ---------\nFrom: Bo\nDate: Monday\n\n"
+    + "Reroute POWER: J1 P2 J2"
+  forward = email("2", 5, body, "References: <1>\nIn-Reply-To: <1>\n")
+  with_tool(() => {
+    stdout = """
+      REJECTED     #1 Fwd: ECN 2
+                     it answers <1>, which isn't in the archive
+      0 applied, 1 rejected, 0 with no reroutes
+
+      """
+    expect run_on_example([forward.replace("Subject:", "Subject: Fwd:")])
+      == CommandResult { exit_code: 1, stdout }
+  })
+}
+
 test "an archive that can't be read stops the run, and nothing is written" with scenarios {
   with_tool(() => {
     result = run_command("board.json {each("board.json", "missing")} --out new")
