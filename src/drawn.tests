@@ -74,12 +74,13 @@ pub table Undated | header: Str {
   unknown_zone    | "Date: 10 Jan 2027 09:00 IST\n"
 }
 
-// The ids that a reply's header has.
+// The ids that the header of a reply or a forward has.
 pub type Thread =
   | answers(Few)
   | answers_both(Few, Few)
   | refers_to(older: Few, Few)
   | answers_despite(reference: Few, Few)
+  | forwards(Few)
 
 // What comes between the other fields and the text.
 pub table Unreadable | lead: Str {
@@ -136,6 +137,7 @@ fn Thread.header(self) -> Text {
     :answers_both(id, other) => "In-Reply-To: <{id}@shop> <{other}@shop>\n"
     :refers_to(older, id) => "References: <{older}@shop>\n <{id}@shop>\n"
     :answers_despite(reference, id) => "References: <{reference}@shop>\nIn-Reply-To: <{id}@shop>\n"
+    :forwards(id) => "References: <{id}@shop>\nX-Forwarded-Message-Id: <{id}@shop>\n"
   }
 }
 

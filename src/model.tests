@@ -49,7 +49,7 @@ fn hour_of(mail: Mail) -> Int? {
 fn parents_of(mail: Mail) -> List<Int> {
   thread = mail.thread else return []
   match thread {
-    :answers(id) | :refers_to(_, id) | :answers_despite(_, id) => [id]
+    :answers(id) | :refers_to(_, id) | :answers_despite(_, id) | :forwards(id) => [id]
     :answers_both(id, other) => [id, other]
   }
 }
@@ -89,7 +89,7 @@ fn flaw_in(mail: Mail) -> Text? {
   match stray.place {
     :quoted | :quoted_below => none
     :after_mark => "line {line} isn't in the form Reroute WIRE: PEG PEG ..."
-    :below_ruled | :below_divider | :below_heading => if mail.thread is none {
+    :below_ruled | :below_divider | :below_heading => if mail.thread is none | some(:forwards(_)) {
       "line {line} has a reroute below what looks like an earlier message"
     } else {
       none

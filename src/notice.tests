@@ -162,6 +162,29 @@ test "only a message with a parent skips an earlier message" {
     == :unusable(:mistake(:below_earlier_message(4), ["Reroute", "W1:", "A", "B"]))
 }
 
+test "a forward never skips its reroutes, and a reply to one does" {
+  parent = "{each("In-Reply-To", "References")}: <a>"
+  tag = each("", "[shop] ", "[EXTERNAL][shop]")
+  (subject, is_forward) = each(
+    ("Fwd: ECN 1", true),
+    ("FW: Re: ECN 1", true),
+    ("Fw : ECN 1", true),
+    ("[Fwd: ECN 1]", true),
+    ("=?utf-8?Q?Fwd=3A_=C3=84?=", true),
+    ("WG: ECN 1\nX-Forwarded-Message-Id: <a>", true),
+    ("Re: Fwd: ECN 1", false),
+    ("Main FW: ECN 1", false),
+    ("FW", false),
+  )
+  content =
+    dated_content("{parent}\nSubject: {tag}{subject}\n\nFrom: Ann\nDate: Monday\nReroute W1: A B")
+  if is_forward {
+    expect content is :unusable(:mistake(:below_earlier_message(3), _))
+  } else {
+    expect content == :no_reroutes
+  }
+}
+
 test "a notice that may have lost some of its text is unusable" {
   rest = each(
     "Content-Type: multipart/mixed; boundary=cut\n\n--cut\n\nReroute W1: A B",
