@@ -69,5 +69,8 @@ A notice's text
 - But a message that isn't a reply is rejected if a line there has no ">" and looks like a reroute,
   even if it really is a forward. The reason gives the first such line. A mistake in the text above
   is given instead, but a missing date, an unknown name or a bad length isn't.
+- A forward isn't a reply in that rule, though it still waits for any parent that it names. It's a
+  message whose subject starts with "Fwd:" or "FW:", after any [tags], or that has an
+  X-Forwarded-Message-Id header.
 - A readable message with no reroutes isn't a rejection, unless it reuses a Message-ID. It's only
   shown in the summary.

@@ -5,7 +5,7 @@ import zone
 import extra/mime
 import ./board { Reroutes, Route }
 import ./notice_text
-import ./thread { own_id, parent_ids }
+import ./thread { is_forward, own_id, parent_ids }
 
 pub data Notice {
   number: Int,  // its place in the archive, from 1
@@ -127,7 +127,12 @@ pub fn Notice.parse(number: Int, email: [u8]) -> Notice {
       and result.sent == sent_at(message.headers)
       and identical(
         result.content,
-        content_of(message, problems, result.sent, not result.parent_ids.is_empty()),
+        content_of(
+          message,
+          problems,
+          result.sent,
+          not result.parent_ids.is_empty() and not is_forward(message.headers),
+        ),
       )
   }
 
@@ -135,6 +140,7 @@ pub fn Notice.parse(number: Int, email: [u8]) -> Notice {
   headers = message.headers
   sent = sent_at(headers)
   parents = parent_ids(headers)
+  is_reply = not parents.is_empty() and not is_forward(headers)
   Notice {
     number,
     id: own_id(headers),
@@ -142,6 +148,6 @@ pub fn Notice.parse(number: Int, email: [u8]) -> Notice {
     sent,
     sender: headers.get_text("from") else "",
     subject: headers.get_text("subject") else "",
-    content: content_of(message, problems, sent, is_reply: not parents.is_empty()),
+    content: content_of(message, problems, sent, is_reply),
   }
 }

@@ -66,3 +66,12 @@ pub fn parent_ids(headers: mime.Headers) -> List<Text> {
     else whole_field(headers, "references")
   if parent is some(id) { [id] } else { [] }
 }
+
+// A forward often names a parent, just as a reply does. Its subject may begin with a list's [tag].
+pub fn is_forward(headers: mime.Headers) -> Bool {
+  if headers.get("x-forwarded-message-id") is not none { return true }
+  subject = headers.get_text("subject") else return false
+  (lead, some(_)) = subject.cut(':') else return false
+  prefix = (lead.cut_last(']').1 else lead).trim().trim_prefix("[")
+  prefix.equals_no_case_ascii("fwd") or prefix.equals_no_case_ascii("fw")
+}
