@@ -244,6 +244,23 @@ test "a forwarded notice is rejected, though its header names the original" with
   })
 }
 
+test "a line that the mail program wrapped is read as it was typed" with scenarios {
+  body = each(
+    "Reroute GROUND: J1 P2 J2\n\nIt's in the way of both, so please also reroute \nPOWER: J1 P2 J2",
+    "Reroute GROUND: J1 P2 J2\n\nWhatever the drawing says, do not \nreroute POWER: J1 P2 J2",
+  )
+  with_tool(() => {
+    stdout = """
+      REJECTED     #1 ECN 1
+                     line 3 isn't in the form Reroute WIRE: PEG PEG ...
+      0 applied, 1 rejected, 0 with no reroutes
+
+      """
+    expect run_on_example([email("1", 4, body, "Content-Type: text/plain; format=flowed\n")])
+      == CommandResult { exit_code: 1, stdout }
+  })
+}
+
 test "an archive that can't be read stops the run, and nothing is written" with scenarios {
   with_tool(() => {
     result = run_command("board.json {each("board.json", "missing")} --out new")
