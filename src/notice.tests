@@ -1,5 +1,7 @@
 import time
+import unicode
 import ./samples { reroutes, route }
+import ./written { RerouteLine }
 
 fn with_header(header: Str) -> Notice { Notice.parse(1, "{header}\n\nReroute W1: A B\n") }
 
@@ -109,6 +111,50 @@ test "the text on both sides of a picture is read, and a path doesn't run on pas
     + "--cut\nContent-Type: image/png\n\nReroute W3: A D\n"
     + "--cut\n\nAnd also:\nReroute W2: A C\n--cut--\n"
   expect dated_content(rest) == :reroutes(reroutes([("W1", "A B"), ("W2", "A C")]))
+}
+
+table Typed | line: Str {
+  blank     | ""
+  reroute   | "Reroute W1: A B1 C"
+  more_pegs | "D, E"
+  prose     | "Here's the reroute plan:"
+  refusal   | "Do not reroute W3: A B"
+  greater   | "If it's > 5 mm, reroute W3: A B"
+  quote     | "> Reroute W4: A B"
+  signature | "-- "
+  heading   | "From: Ann Lee"
+  date      | "Date: 4 January"
+}
+
+// Breaks a line as RFC 3676 says, at each place where it may and `breaks` says to.
+fn flowed(line: Str, breaks: u64, deletes_space: Bool) -> Text {
+  if line.starts_with(">") { return line.replace(" W", " \n> W") }
+  var sent = "", previous = ' '
+  for (at, char) in unicode.char_indices(line) {
+    may_break = at > 0 and not char.is_space() and (deletes_space or previous == ' ')
+    if may_break and line != "-- " and (breaks >> (at % 64)) & 1 == 1 {
+      sent.add(if deletes_space { " \n" } else { "\n" })
+      if char == '>' { sent.push(' ') }
+    }
+
+    sent.push_char(char)
+    previous = char
+  }
+
+  sent
+}
+
+test "where a mail program wraps a line makes no difference" (
+  typed: List<(Typed, u64)>,
+  last: (RerouteLine, u64)?,
+  deletes_space: Bool,
+) {
+  var lines = typed.map(((kind, breaks)) => (Text(kind.line), breaks))
+  if last is some((drawn, breaks)) { lines.push((Text(unicode.trim(drawn.line())), breaks)) }
+  header = "Content-Type: text/plain; format=Flowed{if deletes_space { "; DelSp=Yes" } else { "" }}"
+  sent = lines.map(((line, breaks)) => flowed(line, breaks, deletes_space)).join("\n")
+  whole = lines.map(((line, _)) => flowed(line, 0, deletes_space)).join("\n")
+  expect dated_content("{header}\n\n{sent}") == dated_content("\n{whole}")
 }
 
 // A part of a message that says something, in a form that isn't read.
