@@ -50,6 +50,8 @@ Order
 - Messages that the mail program has marked as deleted or as drafts are left out, and not numbered.
 
 A notice's text
+- In a message that's sent as format=flowed, lines are read and numbered as they were typed, before
+  the mail program wrapped them. But a divider or a heading is never joined to its neighbours.
 - A line whose first word is "reroute", in any case, has to be a reroute, even if it was meant as
   prose. If it's garbled, or a reroute starts in the middle of a line, the notice is rejected.
 - A line that looks like a reroute has to be one too. Such a line has these in a row: "reroute" or

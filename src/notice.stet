@@ -63,6 +63,17 @@ fn holds_anything(part: mime.Part) -> Bool {
   not is_blank(part.text_lossy())
 }
 
+fn has_setting(part: mime.Part, name: Str, value: Str) -> Bool {
+  part.headers.param_lossy("content-type", name) is some(given)
+    and given.equals_no_case_ascii(value)
+}
+
+fn typed_text(part: mime.Part) -> Text {
+  text = part.text_strict()
+  if not has_setting(part, "format", "flowed") { return text }
+  notice_text.unwrap(text, deletes_space: has_setting(part, "delsp", "yes"))
+}
+
 fn body_text(message: mime.Part) -> Text {
   text = message.body_parts("text/plain")
     .map(part => {
@@ -70,7 +81,7 @@ fn body_text(message: mime.Part) -> Text {
         fail Flaw.not_plain_text(digest_of(message.body))
       }
 
-      part.text_strict() catch e { fail Flaw.damaged("{e}", digest_of(message.body)) }
+      typed_text(part) catch e { fail Flaw.damaged("{e}", digest_of(message.body)) }
     })
     .join("\n\n")
 

@@ -128,11 +128,12 @@ table Typed | line: Str {
 
 // Breaks a line as RFC 3676 says, at each place where it may and `breaks` says to.
 fn flowed(line: Str, breaks: u64, deletes_space: Bool) -> Text {
+  if line == "-- " { return line }
   if line.starts_with(">") { return line.replace(" W", " \n> W") }
   var sent = "", previous = ' '
   for (at, char) in unicode.char_indices(line) {
     may_break = at > 0 and not char.is_space() and (deletes_space or previous == ' ')
-    if may_break and line != "-- " and (breaks >> (at % 64)) & 1 == 1 {
+    if may_break and (breaks >> (at % 64)) & 1 == 1 {
       sent.add(if deletes_space { " \n" } else { "\n" })
       if char == '>' { sent.push(' ') }
     }
@@ -141,7 +142,9 @@ fn flowed(line: Str, breaks: u64, deletes_space: Bool) -> Text {
     previous = char
   }
 
-  sent
+  // Nobody could tell such a piece from a real signature or divider.
+  is_in_doubt = sent.lines().any(piece => piece == "-- " or unicode.trim(piece) == "_".repeat(32))
+  if is_in_doubt { line } else { sent }
 }
 
 test "where a mail program wraps a line makes no difference" (
@@ -156,6 +159,22 @@ test "where a mail program wraps a line makes no difference" (
   whole = lines.map(((line, _)) => flowed(line, 0, deletes_space)).join("\n")
   expect dated_content("{header}\n\n{sent}") == dated_content("\n{whole}")
 }
+
+test "a stray space in flowed text doesn't hide a path's end or an earlier message" {
+  ending = each(
+    "\nAnn",
+    "-- \nAnn",
+    "> A quote \nAnn",
+    "-----Original Message----- \nAnn wrote \n\nReroute W2: A C",
+    "{"_".repeat(32)}\nReroute W2: A C",
+    "From: Ann \nSent: Monday \n\nReroute W2: A C",
+  )
+  rest = "In-Reply-To: <a>\nContent-Type: text/plain; format=flowed\n\nReroute W1: A \nB \n{ending}"
+  expect dated_content(rest.replace("\n", each("\n", "\r\n")))
+    == :reroutes(reroutes([("W1", "A B")]))
+}
+
+expect dated_content("\nHello, \nReroute W1: A B") == :reroutes(reroutes([("W1", "A B")]))
 
 // A part of a message that says something, in a form that isn't read.
 table Unread | header: Str {

@@ -108,6 +108,35 @@ fn lines_of(text: Str) -> List<Str> {
   text.trim_prefix("\u{feff}").lines().map(line => unicode.trim(line))
 }
 
+// Joins the lines that a mail program broke, in format=flowed (RFC 3676). It ends each with a
+// space, which is part of the text unless `deletes_space` is set.
+pub fn unwrap(text: Str, deletes_space: Bool) -> Text {
+  sent = text.split('\n').map(line => line.trim_suffix("\r"))
+  trimmed = sent.map(line => unicode.trim(line))
+
+  // Quotes are skipped anyway, and some programs leave a space after a divider or a heading.
+  stands_alone = List.filled_by(sent.size, at => {
+    sent[at].starts_with(">")
+      or sent[at] == "-- "
+      or trimmed[at].is_empty()
+      or starts_earlier_message(trimmed[at..])
+  })
+
+  var whole = ""
+  for at, stuffed in sent {
+    line = stuffed.trim_prefix(" ")
+    if at + 1 == sent.size {
+      whole.add(line)
+    } else if line.ends_with(" ") and not stands_alone[at] and not stands_alone[at + 1] {
+      whole.add(if deletes_space { line.trim_suffix(" ") } else { line })
+    } else {
+      whole.add("{line}\n")
+    }
+  }
+
+  whole
+}
+
 // Counts the lines above any earlier message.
 fn own_line_count(lines: [Str]) -> Size {
   claim result == lines.size or (result < lines.size and starts_earlier_message(lines[result..]))
