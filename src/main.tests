@@ -261,6 +261,22 @@ test "a line that the mail program wrapped is read as it was typed" with scenari
   })
 }
 
+test "a notice with a status of its sender's own isn't taken for a deleted one" with scenarios {
+  with_tool(() => {
+    expect run_on_example([email("1", 4, "Reroute POWER: J1 P2 J2", "X-Status: APPROVED\n")])
+      == CommandResult {
+        stdout: "applied      #1 ECN 1\n1 applied, 0 rejected, 0 with no reroutes\n",
+      }
+  })
+}
+
+test "a draft in an export from Gmail isn't applied" with scenarios {
+  with_tool(() => {
+    expect run_on_example([email("1", 4, "Reroute POWER: J1 P2 J2", "X-Gmail-Labels: Drafts\n")])
+      == CommandResult { stdout: "0 applied, 0 rejected, 0 with no reroutes\n" }
+  })
+}
+
 test "an archive that can't be read stops the run, and nothing is written" with scenarios {
   with_tool(() => {
     result = run_command("board.json {each("board.json", "missing")} --out new")
