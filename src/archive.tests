@@ -97,6 +97,33 @@ test "deleted messages and drafts aren't part of the archive" {
   expect numbered_ids(email("a", 1, "Reroute W1: A B", flag) + email("b", 2, "Thanks")) == ["1 b"]
 }
 
+table Mark        | field: Str                             | hides: Bool {
+  seen            | "Status: RO"                           | false
+  answered        | "X-Status: AF"                         | false
+  deleted         | "x-status: AD"                         | true
+  draft           | "X-Status: $$$T"                       | true
+  approved        | "X-Status: APPROVED"                   | false
+  sent            | "x-status: SENT"                       | false
+  delivered       | "X-Status: Delivered"                  | false
+  called_draft    | "X-Status: Draft"                      | true
+  called_deleted  | "X-Status: DELETED"                    | true
+  mozilla_read    | "X-Mozilla-Status: 0001"               | false
+  mozilla_deleted | "X-Mozilla-Status: 0009"               | true
+  gmail_inbox     | "X-Gmail-Labels: Inbox,Drafting,Sent"  | false
+  gmail_own_label | "X-Gmail-Labels: ECN/Drafts,Trash bin" | false
+  gmail_draft     | "X-Gmail-Labels: Archived,Drafts"      | true
+  gmail_trash     | "X-Gmail-Labels: Opened,\n Trash,ECN"  | true
+}
+
+test "a message is left out exactly if its header marks it as deleted or a draft" (
+  marks: List<Mark>,
+  in_body: Mark,
+) {
+  header = marks.map(mark => "{mark.field}\n").join("")
+  expect notices_in(email("a", 1, in_body.field, header)).is_empty()
+    == marks.any(mark => mark.hides)
+}
+
 test "the message in which a mail server keeps its own data isn't part of the archive" {
   own_data =
     email("a", 1, "This text is part of the internal format", "X-IMAP: 1798000000 0000000002\n")
