@@ -48,6 +48,9 @@ Order
 - A message with no Message-ID is never taken for a copy.
 - If a notice gets no turn, the reason that's given is its thread, whatever else is wrong with it.
 - Messages that the mail program has marked as deleted or as drafts are left out, and not numbered.
+  The marks are Thunderbird's X-Mozilla-Status, Gmail's labels "Drafts" and "Trash", and an X-Status
+  that's the word "deleted" or "draft", or has a D or T and only the flags A, D, F and T.
+- So is a mail server's own message, which has an X-IMAP header.
 
 A notice's text
 - In a message that's sent as format=flowed, lines are read and numbered as they were typed, before

@@ -1,11 +1,33 @@
 // Reads the notices in an mbox file.
 import system
 import extra/mbox
+import extra/mime
 import ./notice { Flaw, Notice, Paths, sorted_paths }
 
+// Some servers write a $ for each flag that isn't set.
+const flag_letters = ascii_set("ADFT$ ")
+
+fn marks_deleted_or_draft(field: mime.Field) -> Bool {
+  name = field.name.lower_ascii()
+  if not name.starts_with("x-") { return false }
+  value = field.unfolded_value().utf8_lossy()
+  if name == "x-gmail-labels" {
+    return value.split(',').any(label => label.trim() is "Drafts" | "Trash")
+  }
+
+  // A sender may put a word here, and the D of APPROVED isn't a flag.
+  if name == "x-status" and not value.bytes.all(byte => flag_letters.has(byte)) {
+    return value.lower_ascii() is "deleted" | "draft"
+  }
+
+  var alone = mbox.Message { bytes: copy field.raw }
+  alone.take_flags().standard.any(flag => flag is :deleted | :draft)
+}
+
 // A mail program leaves these in its file without showing them as mail that was sent.
-fn is_hidden(take message: mbox.Message) -> Bool {
-  message.is_folder_data() or message.take_flags().standard.any(flag => flag is :deleted | :draft)
+fn is_hidden(message: mbox.Message) -> Bool {
+  message.is_folder_data()
+    or mime.Headers.parse(message.bytes).fields().any(field => marks_deleted_or_draft(field))
 }
 
 fn is_copy(first: Notice, second: Notice) -> Bool {
@@ -130,7 +152,7 @@ pub fn read_notices<E>(
       }
     }
 
-    if is_hidden(copy message) { continue }
+    if is_hidden(message) { continue }
     number += 1
     archive.add(Notice.parse(number, message.bytes))
   }
