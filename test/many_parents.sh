@@ -1,0 +1,19 @@
+#!/bin/sh
+# Replies answer 100,000 notices each, which is about all that a header can hold. Looking over a
+# reply's parents again as each one has its turn would take many minutes.
+set -eu
+
+echo '{"pegs": {}, "wires": {}}' > board.json
+awk 'BEGIN {
+  start = "From ann@shop.example Mon Jan  4 09:00:00 2027\nDate: 4 Jan 2027 09:00 +0000\n"
+  for (reply = 0; reply < 4; reply++) {
+    printf "%sSubject: Re: all\nIn-Reply-To:", start
+    for (n = 0; n < 100000; n++) printf " <%d>", n
+    printf "\n\nAgreed\n\n"
+  }
+  for (n = 0; n < 100000; n++) printf "%sMessage-ID: <%d>\n\nHello\n\n", start, n
+}' > notices.mbox
+
+timeout 60 "$PROGRAM" board.json notices.mbox --out new > out
+test "$(tail -n 2 out)" = 'no reroutes  #4 Re: all
+0 applied, 0 rejected, 100004 with no reroutes'
