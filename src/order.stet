@@ -69,12 +69,15 @@ pub fn replay_order(notices: [Notice]) -> List<Size> {
     queue.push(index, (a, b) => is_earlier(notices, a, b))
   }
 
+  // How many of each notice's parents, from its first on, are known to have had their turns.
+  var passed = List.filled(notices.size, Size(0))
   loop {
     // The turns so far keep both rules.
     invariant parents_come_first(order, notices), goes_by_date(order, notices)
 
     // A reply only waits for a parent that hasn't had its turn.
     invariant lists_done_ids(done, order, notices), all_wait_for_parents(waiting_for, done, notices)
+    invariant counts_done_parents(passed, done, notices)
     invariant every queued in queue.items() { queued < notices.size }
     invariant is_heap(queue.items(), (a, b) => is_earlier(notices, a, b))
     invariant every i in 0..notices.size { places_of(i, order, queue.items(), waiting_for) == 1 }
@@ -88,8 +91,9 @@ pub fn replay_order(notices: [Notice]) -> List<Size> {
     }
 
     notice = notices[index]
-    if notice.parent_ids.first_where(id => not done.has(id)) is some(parent) {
-      waiting_for.get_or_insert(parent, []).push(index)
+    if notice.parent_ids[passed[index]..].find_where(id => not done.has(id)) is some(ahead) {
+      passed[index] += ahead
+      waiting_for.get_or_insert(notice.parent_ids[passed[index]], []).push(index)
       continue
     }
 
@@ -127,6 +131,13 @@ spec fn all_wait_for_parents(
   every id, replies in waiting_for {
     not done.has(id)
       and every reply in replies { reply < notices.size and notices[reply].parent_ids.has(id) }
+  }
+}
+
+spec fn counts_done_parents(passed: [Size], done: Set<Text>, notices: [Notice]) -> Bool {
+  passed.size == notices.size and every index, notice in notices {
+    passed[index] <= notice.parent_ids.size
+      and every at in 0..passed[index] { done.has(notice.parent_ids[at]) }
   }
 }
 
