@@ -121,6 +121,12 @@ pub fn read_notices<E>(
     }
   }
 
+  // The file is read to its end, and every message in it is parsed, unless it's hidden.
+  claim if succeeds { last mbox.Reader.next returned none }
+  claim after mbox.Reader.next returned some(message) {
+    is_hidden(message) or Notice.parse(email: message.bytes) called
+  }
+
   var reader = mbox.Reader.new()
   reader.max_message_bytes = system.no_limit
 
