@@ -52,7 +52,8 @@ skipped, so a reply changes only the wires that it names itself.
 
 A line that looks like a reroute but isn't in that form, such as `*Reroute POWER:* J1 P2 J2` or
 `Re-route POWER: J1 P2 J2`, gets the whole notice rejected. So does a reroute below what looks like
-an earlier message, unless the notice is a reply. An earlier message starts at one of these:
+an earlier message, unless the notice is a reply, which a forward isn't. An earlier message starts at
+one of these:
 
 - `-----Original Message-----`
 - a line of exactly 32 underscores
@@ -65,6 +66,8 @@ NOTES.md has the finer rules.
 - A reply's own reroutes are skipped if they're below an earlier message, so write them above it.
 - Earlier text with no ">" is read as the reply's own, unless it follows one of those dividers or
   headings.
+- If a message has plain text, its attachments, its HTML version and its subject aren't searched for
+  reroutes.
 
 ## What's proved
 The proofs cover runs that finish. That the tool never crashes or hangs is only tested.
@@ -82,7 +85,7 @@ The board
   is beyond that wire's limit. A board that starts out wrong has just its bad wires named too.
 
 Order
-- A reply is never applied before its parent has been judged.
+- A reply is never applied before the parents that were found in its header have been judged.
 - Each turn goes to the earliest notice whose parents have had theirs. Undated messages go first,
   and the archive's order settles a tie. No notice has two turns, and none that's ready is left out.
 - Every notice gets exactly one verdict. One that gets no turn is rejected, unless it has no
@@ -97,24 +100,27 @@ From a notice's text to the files
 - A text is only refused for a mistake that was found in it: a garbled reroute, too few pegs, a
   repeated wire, or a reroute below an earlier message when it isn't a reply.
 - A dated message whose text is read and accepted has just those reroutes. No other message has any.
-- Each message that's read goes to the replay unchanged, with two exceptions. It's rejected if an
-  earlier, different notice has its id, and it may be dropped if it's a copy of an earlier one that
-  gets a verdict. No two notices in a replay have the same id.
+- The archive is read to its end. Each message that's found in it is read as a notice, unless it was
+  taken for deleted, a draft or a mail server's own.
+- Each of those goes to the replay unchanged, with two exceptions. It's rejected if an earlier,
+  different notice has its id, and it may be dropped if it's a copy of an earlier one that gets a
+  verdict. No two notices in a replay have the same id.
 - The three files are made from one replay of the notices that were read onto the board that was
   read. A replay only ends with exit code 0 if it rejected nothing. The JSON that's made for a board
   holds exactly its pegs and wires.
 
 ## What's only tested
 - Reading the mail: where a message starts and ends, whether it's deleted, its date, ids and text,
-  and whether it's a reply or is damaged.
-- Splitting a text into lines and words, and telling which lines start a reroute, look like one or
-  start an earlier message, and which wire a line names. The proofs above take those as given.
+  and whether it's a reply, a forward, damaged or not in plain text.
+- Joining the lines that a mail program wrapped, splitting a text into lines and words, and telling
+  which lines start a reroute, look like one or start an earlier message, and which wire a line
+  names. The proofs above take those as given.
 - That every copy is dropped, and that two messages that can't be used are told apart.
 - The reason that's given for a message that can't be used.
 - The rows of the CSV files and the summary, and how their lengths are rounded.
 - Saving: that the files appear together or not at all after a crash, and never overwrite anything.
 
 Whole runs are compared with a simple model, on the summary and every cell of both sheets. It has
-lengths within a micrometre of a limit, time zones, replies to two notices, copies, reused ids, and
-undated, deleted and damaged mail. A run of 200,000 notices on 20,000 wires is tested too, and takes
-about a second and 150 MB.
+lengths within a micrometre of a limit, time zones, replies to two notices, forwards, copies, reused
+ids, and undated, deleted and damaged mail. A run of 200,000 notices on 20,000 wires is tested too,
+and takes about a second and 150 MB.

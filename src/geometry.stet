@@ -2,7 +2,8 @@
 //
 // The files give millimetres to three places. The arithmetic is done in micrometres, where those
 // are whole numbers and a float holds them exactly. So 0.1 mm and 0.2 mm add up to 0.3 mm, and a
-// wire that's exactly on the limit of its tolerance isn't pushed over it by rounding.
+// wire that's exactly on the limit of its tolerance isn't pushed over it by rounding, so long as
+// each segment is under 94 metres, beyond which its square no longer fits a float exactly.
 
 pub type Millimetres = Decimal(3)
 
