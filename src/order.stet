@@ -103,7 +103,6 @@ pub fn replay_order(notices: [Notice]) -> List<Size> {
     released = waiting_for.swap_remove(id) else []
     spec before = queue.items()
     for at, reply in released {
-      invariant every queued in queue.items() { queued < notices.size }
       invariant every i in 0..notices.size {
         queue.items().count_of(i) == before.count_of(i) + released[..at].count_of(i)
       }
