@@ -52,8 +52,8 @@ skipped, so a reply changes only the wires that it names itself.
 
 A line that looks like a reroute but isn't in that form, such as `*Reroute POWER:* J1 P2 J2` or
 `Re-route POWER: J1 P2 J2`, gets the whole notice rejected. So does a reroute below what looks like
-an earlier message, unless the notice is a reply, which a forward isn't. An earlier message starts at
-one of these:
+an earlier message, unless the notice is a reply, which a forward isn't. An earlier message starts
+at one of these:
 
 - `-----Original Message-----`
 - a line of exactly 32 underscores
