@@ -5,7 +5,10 @@ import server/scenarios {
 import csv
 import ./drawn { Mail, Peg, Run }
 import ./model
-import ./samples { email, route, sample_board }
+import ./samples {
+  attached_email, covered, email, file, mime_email, multipart, plain, route, sample_board,
+  text_file,
+}
 
 const example_board: [u8] = embed "../example/board.json"
 const example_archive: [u8] = embed "../example/notices.mbox"
@@ -77,8 +80,10 @@ fn saved_path(wire: Str) -> Text {
   board_file.decode(saved_text("board.json")).wires[wire].path.join(" ")
 }
 
-fn expect_rejected_whole(body: Str, reason: Str) {
-  expect run_on_example([email("1", 4, body)]) == CommandResult {
+fn expect_rejected_whole(body: Str, reason: Str) { expect_rejected(email("1", 4, body), reason) }
+
+fn expect_rejected(message: Text, reason: Str) {
+  expect run_on_example([message]) == CommandResult {
     exit_code: 1,
     stdout: "REJECTED     #1 ECN 1\n               {reason}\n"
       + "0 applied, 1 rejected, 0 with no reroutes\n",
@@ -274,6 +279,53 @@ test "a draft in an export from Gmail isn't applied" with scenarios {
   with_tool(() => {
     expect run_on_example([email("1", 4, "Reroute POWER: J1 P2 J2", "X-Gmail-Labels: Drafts\n")])
       == CommandResult { stdout: "0 applied, 0 rejected, 0 with no reroutes\n" }
+  })
+}
+
+const reroute_power = "Reroute POWER: J1 P2 J2"
+const reroute_ground = "Reroute GROUND: J1 P2 J2"
+
+test "a message is rejected whole if an attachment has a reroute" with scenarios {
+  notice = attached_email(plain(reroute_power))
+  content = each(
+    covered("FYI", [notice]),
+    covered(reroute_ground, [text_file("Second half\n\n{reroute_power}\n")]),
+    covered("See below.", [
+      attached_email(covered("FYI", [attached_email(plain("Agreed.\n\n> {reroute_power}"))])),
+    ]),
+    multipart("digest", [plain("Today's topics"), "\nSubject: ECN 104\n\n{reroute_power}"]),
+    covered("Reroute GROUND: J1 J2", [notice]),  // GROUND would be too short.
+  )
+  with_tool(() => expect_rejected(mime_email("1", 4, content), "an attachment has a reroute"))
+}
+
+test "other attachments make no difference, and nor do a reply's" with scenarios {
+  harmless = [
+    attached_email(plain("The power wire rubs on the bracket.")),
+    file("application/pdf", "drawing.pdf", "%PDF-1.4\n"),
+    text_file(concat(["Gr", [0xf6, 0xdf], "e 22\n"])),  // This isn't UTF-8.
+  ]
+  notice = attached_email(plain(reroute_power))
+  with_tool(() => {
+    stdout = """
+      applied      #1 ECN 1
+      no reroutes  #2 ECN 2
+      applied      #3 ECN 3
+      no reroutes  #4 ECN 4
+      2 applied, 0 rejected, 2 with no reroutes
+
+      """
+    expect run_on_example([
+      mime_email("1", 4, covered(reroute_power, harmless)),
+      mime_email("2", 5, covered("Approved.", [notice]), "In-Reply-To: <1>\n"),
+      mime_email(
+        "3",
+        6,
+        covered("{reroute_ground}\n\n> {reroute_power}", [notice]),
+        "In-Reply-To: <1>\n",
+      ),
+      email("4", 7, "Thanks.\n\n> {reroute_ground}", "In-Reply-To: <3>\n"),
+    ]) == CommandResult { stdout }
   })
 }
 
