@@ -1,4 +1,6 @@
 // Draws a board and an archive for whole runs. It calls none of the program's code.
+import ./enclosed { Attachment }
+import ./samples { covered }
 import ./written { RerouteLine }
 
 // In micrometres. From A, the last three are just over 500 mm, and just under or over 300 mm.
@@ -99,7 +101,7 @@ pub type Oddity =
   | takes_id(Few)
   // It's an earlier message again, with its date in this one's zone.
   | copy_of(Few, via_list: Bool)
-  | revision_of(Few)  // It's an earlier message again, but with this one's reroutes.
+  | revision_of(Few)  // It's an earlier message again, but with all of this one's reroutes.
 
 // A mail is sent at an hour of 10 January, in UTC.
 pub data Mail {
@@ -108,6 +110,7 @@ pub data Mail {
   thread: Thread? = none,
   w1: Run? = none,
   w2: Run? = none,
+  attached: (Attachment, Run)? = none,  // a reroute of w1
   oddity: Oddity? = none,
 }
 
@@ -122,6 +125,13 @@ pub fn Mail.body(self) -> Text {
   body.add("\n> Reroute w2: d c")
   if @oddity is some(:stray(stray)) { body.add("\n{stray.place.before}{stray.drawn.line()}") }
   body
+}
+
+// A message that's unreadable is sent without its attachment.
+fn Mail.content(self) -> Text {
+  if @oddity is some(:unreadable(form)) { return "{form.lead}{@body()}" }
+  (attachment, run) = @attached else return "\n{@body()}"
+  covered(@body(), [attachment.holding("Reroute w1: {run.names()}")])
 }
 
 fn Mail.date_header(self) -> Text {
@@ -157,7 +167,8 @@ pub fn messages(mails: [Mail]) -> List<Message> {
       }
       some(:revision_of(place)) if index > 0 => {
         earlier = all[place % index]
-        Message { id: earlier.id, mail: Mail { ..earlier.mail, w1: mail.w1, w2: mail.w2 } }
+        revised = Mail { ..earlier.mail, w1: mail.w1, w2: mail.w2, attached: mail.attached }
+        Message { id: earlier.id, mail: revised }
       }
       else => Message { id: index + 1, mail }
     }
@@ -173,8 +184,7 @@ fn Message.text(self) -> Text {
   if @id is some(id) { text.add("Message-ID: <{id}@shop>\n") }
   if @mail.thread is some(thread) { text.add(thread.header()) }
   if @mail.oddity is some(:deleted) { text.add("X-Status: D\n") }
-  text.add(if @mail.oddity is some(:unreadable(form)) { form.lead } else { "\n" })
-  text.add("{@mail.body()}\n")
+  text.add("{@mail.content()}\n")
   if @via_list {
     "List-Id: <shop>\n{text}\nA list's footer\n".replace("\n", "\r\n")
   } else {

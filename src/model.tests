@@ -77,24 +77,42 @@ fn describe(form: Unreadable) -> Text {
   }
 }
 
-// Why a message can't be used, whatever its reroutes are.
-fn flaw_in(mail: Mail) -> Text? {
-  if mail.oddity is some(:unreadable(form)) { return describe(form) }
-  if hour_of(mail) is none and not mail.reroutes().is_empty() {
-    return "the message has no date with a known time zone"
-  }
+fn is_reply(mail: Mail) -> Bool {
+  mail.thread is not none and mail.thread is not some(:forwards(_))
+}
 
+// The path in an attachment that's searched.
+fn attached_path(mail: Mail) -> Text? {
+  (attachment, run) = try mail.attached
+  if attachment.form.is_searched { run.names() } else { none }
+}
+
+fn flaw_in_text(mail: Mail) -> Text? {
+  if mail.oddity is some(:unreadable(form)) { return describe(form) }
   some(:stray(stray)) = mail.oddity else return none
   line = mail.body().lines().size
   match stray.place {
     :quoted | :quoted_below => none
     :after_mark => "line {line} isn't in the form Reroute WIRE: PEG PEG ..."
-    :below_ruled | :below_divider | :below_heading => if mail.thread is none | some(:forwards(_)) {
+    :below_ruled | :below_divider | :below_heading => if not is_reply(mail) {
       "line {line} has a reroute below what looks like an earlier message"
     } else {
       none
     }
   }
+}
+
+// Why a message is rejected for a reroute that isn't its own.
+fn passed_on_reroute(mail: Mail) -> Text? {
+  if is_reply(mail) or flaw_in_text(mail) is not none { return none }
+  attached_path(mail).map(_ => "an attachment has a reroute")
+}
+
+// Why a message can't be used, whatever its reroutes are.
+fn flaw_in(mail: Mail) -> Text? {
+  if (flaw_in_text(mail) else passed_on_reroute(mail)) is some(reason) { return reason }
+  if hour_of(mail) is not none or mail.reroutes().is_empty() { return none }
+  "the message has no date with a known time zone"
 }
 
 // Whether two messages with one id are the same notice.
@@ -104,6 +122,7 @@ fn are_copies(a: Message, b: Message) -> Bool {
     and a.mail.reroutes() == b.mail.reroutes()
     and has_unknown_names(a.mail) == has_unknown_names(b.mail)
     and flaw_in(a.mail) == flaw_in(b.mail)
+    and (passed_on_reroute(a.mail) is none or attached_path(a.mail) == attached_path(b.mail))
     and (a.via_list == b.via_list or a.mail.oddity is not some(:unreadable(_)))
 }
 

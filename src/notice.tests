@@ -1,6 +1,7 @@
 import time
 import unicode
-import ./samples { reroutes, route }
+import ./enclosed { Attachment }
+import ./samples { multipart, plain, reroutes, route }
 import ./written { RerouteLine }
 
 fn with_header(header: Str) -> Notice { Notice.parse(1, "{header}\n\nReroute W1: A B\n") }
@@ -257,4 +258,23 @@ test "a notice that may have lost some of its text is unusable" {
     "Content-Type: text/plain; charset=martian\n\nReroute W1: A Ä",
   )
   expect dated_content(rest) is :unusable(:damaged(_, _))
+}
+
+test "an attachment only makes a difference if it has a reroute, and the message isn't a reply" (
+  attachment: Attachment,
+  drawn: RerouteLine?,
+  comes_first: Bool,
+) {
+  (thread, is_reply) =
+    each(("", false), ("References: <a>\nSubject: Fwd: ECN\n", false), ("References: <a>\n", true))
+  text = plain(each("FYI", "Reroute W1: A B"))
+  part = attachment.holding(drawn.map(reroute => reroute.line()) else "Here's the reroute plan:")
+  content = dated_content(
+    thread + multipart("mixed", if comes_first { [part, text] } else { [text, part] })
+  )
+  if drawn is not none and attachment.form.is_searched and not is_reply {
+    expect content is :unusable(_)
+  } else {
+    expect content == dated_content(thread + text)
+  }
 }
