@@ -91,7 +91,7 @@ A notice's text
   anything without a space, even "+" or "W1,W2".
 - Names are case-sensitive, and a notice can only use those with no spaces or commas.
 - A notice is also rejected if it names a wire twice, has no date with a known time zone, is only in
-  HTML, or is damaged. Attachments aren't read.
+  HTML, or is damaged.
 - A message whose plain text is missing or blank is rejected if it holds anything else, such as rich
   text, an encrypted body or an attachment.
 - Lines that start with ">" are skipped. So is an earlier message, which runs to the end from
@@ -105,3 +105,10 @@ A notice's text
   X-Forwarded-Message-Id header.
 - A readable message with no reroutes isn't a rejection, unless it reuses a Message-ID. It's only
   shown in the summary.
+
+Attachments
+- A plain-text file is one that's sent as text/plain. A file of no stated type
+  (application/octet-stream) counts as one if its name ends in .txt, and as an email if in .eml.
+- Text that has a file name is an attachment, unless it's the only text that the message shows.
+- An attachment is searched as far as it can be decoded. An attached email that can't be taken
+  apart, because it's malformed or over 100 emails deep, is searched as it stands, header and all.

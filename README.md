@@ -59,6 +59,10 @@ at one of these:
 - a line of exactly 32 underscores
 - a `From:` line that's followed by a `Sent:`, `Date:` or `Subject:` line
 
+Nothing is ever applied from an attachment. A message that isn't a reply is rejected whole if a line
+looks like a reroute, quoted or not, in an attached plain-text file, or in the plain text of an
+attached email or its own attachments.
+
 NOTES.md has the finer rules.
 
 ### Limits
@@ -66,8 +70,8 @@ NOTES.md has the finer rules.
 - A reply's own reroutes are skipped if they're below an earlier message, so write them above it.
 - Earlier text with no ">" is read as the reply's own, unless it follows one of those dividers or
   headings.
-- If a message has plain text, its attachments, its HTML version and its subject aren't searched for
-  reroutes.
+- A reroute isn't noticed if a line break splits its three parts, or it's only in the subject, an
+  HTML version or an attachment of another kind.
 
 ## What's proved
 The proofs cover runs that finish. That the tool never crashes or hangs is only tested.

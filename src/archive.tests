@@ -1,4 +1,4 @@
-import ./samples { email }
+import ./samples { covered, email, mime_email, text_file }
 
 fn notices_in(file: [u8]) -> List<Notice> {
   var chunks = file.chunks(7).map(chunk => copy chunk).reversed()
@@ -90,6 +90,16 @@ test "two unusable notices with one id are both listed, unless one is a copy" {
   expect numbered_ids(
     first + first.replace("Message-ID", "Status: RO\nMessage-ID").replace("\n", "\r\n")
   ) == ["1 a"]
+}
+
+test "a second message with an attached reroute is dropped exactly if all its reroutes are the same" {
+  (own, attached) = (each("A B", "A C"), each("A D", "A M"))
+  quote = each("", "> ")
+  first = covered("Reroute W1: A B", [text_file("{quote}Reroute W2: A D")])
+  second =
+    covered("Reroute W1: {own}\n\nA list's footer", [text_file("{quote}Reroute W2: {attached}")])
+  expect numbered_ids(mime_email("a", 1, first) + mime_email("a", 1, second))
+    == if own == "A B" and attached == "A D" { ["1 a"] } else { ["1 a", "2 -"] }
 }
 
 test "deleted messages and drafts aren't part of the archive" {

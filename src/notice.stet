@@ -4,7 +4,8 @@ import unicode
 import zone
 import extra/mime
 import ./board { Reroutes, Route }
-import ./notice_text
+import ./message_parts { as_typed, attached_texts, own_parts }
+import ./notice_text { shows_reroute }
 import ./thread { is_forward, own_id, parent_ids }
 
 pub data Notice {
@@ -25,6 +26,7 @@ pub type Flaw =
   | not_plain_text(words: Digest)
   | no_date(Paths)
   | mistake(notice_text.Mistake, wording: List<Text>)
+  | attached_reroute(wording: List<Text>)
   | reused_id(first_number: Int)
 
 pub type Digest = [u8; 32]
@@ -63,25 +65,16 @@ fn holds_anything(part: mime.Part) -> Bool {
   not is_blank(part.text_lossy())
 }
 
-fn has_setting(part: mime.Part, name: Str, value: Str) -> Bool {
-  part.headers.param_lossy("content-type", name) is some(given)
-    and given.equals_no_case_ascii(value)
-}
-
-fn typed_text(part: mime.Part) -> Text {
-  text = part.text_strict()
-  if not has_setting(part, "format", "flowed") { return text }
-  notice_text.unwrap(text, deletes_space: has_setting(part, "delsp", "yes"))
-}
-
 fn body_text(message: mime.Part) -> Text {
-  text = message.body_parts("text/plain")
+  text = own_parts(message)
     .map(part => {
       if part.headers.content_type() != "text/plain" {
         fail Flaw.not_plain_text(digest_of(message.body))
       }
 
-      typed_text(part) catch e { fail Flaw.damaged("{e}", digest_of(message.body)) }
+      as_typed(part, part.text_strict()) catch e {
+        fail Flaw.damaged("{e}", digest_of(message.body))
+      }
     })
     .join("\n\n")
 
@@ -93,17 +86,31 @@ fn body_text(message: mime.Part) -> Text {
   text
 }
 
+// The words of all that's meant as a reroute, even in a quote or an attachment.
+fn whole_wording(text: Text, message: mime.Part) -> List<Text> {
+  ([text] + attached_texts(message)).flat_map(
+    each_text => notice_text.wording_with_quotes(each_text)
+  )
+}
+
+fn attaches_reroute(message: mime.Part) -> Bool {
+  attached_texts(message).any(text => shows_reroute(text))
+}
+
 fn content_of(
   message: mime.Part,
   problems: [mime.RecoverableError],
   sent: Moment?,
   is_reply: Bool,
 ) -> Content {
-  // A message that's whole and dated has just the reroutes in its text. No other has any.
+  // A message that's whole and dated has just the reroutes in its text, unless it has attached
+  // others and isn't a reply. No other has any.
   claim if problems.is_empty()
       and body_text(message) returns text
       and notice_text.parse(text, is_reply) returns written {
-    if written.is_empty() {
+    if not is_reply and attaches_reroute(message) {
+      result is :unusable(:attached_reroute(_))
+    } else if written.is_empty() {
       result is :no_reroutes
     } else if sent is none {
       result is :unusable(:no_date(_))
@@ -123,6 +130,10 @@ fn content_of(
   text = body_text(message) catch flaw { return :unusable(flaw) }
   reroutes = notice_text.parse(text, is_reply) catch mistake {
     return :unusable(:mistake(mistake, notice_text.wording(text)))
+  }
+
+  if not is_reply and attaches_reroute(message) {
+    return :unusable(:attached_reroute(whole_wording(text, message)))
   }
 
   if reroutes.is_empty() { return :no_reroutes }

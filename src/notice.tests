@@ -1,7 +1,7 @@
 import time
 import unicode
 import ./enclosed { Attachment }
-import ./samples { multipart, plain, reroutes, route }
+import ./samples { covered, file, multipart, plain, reroutes, route }
 import ./written { RerouteLine }
 
 fn with_header(header: Str) -> Notice { Notice.parse(1, "{header}\n\nReroute W1: A B\n") }
@@ -273,8 +273,23 @@ test "an attachment only makes a difference if it has a reroute, and the message
     thread + multipart("mixed", if comes_first { [part, text] } else { [text, part] })
   )
   if drawn is not none and attachment.form.is_searched and not is_reply {
-    expect content is :unusable(_)
+    expect content is :unusable(:attached_reroute(_))
   } else {
     expect content == dated_content(thread + text)
   }
+}
+
+test "text that has a file name is the message's own if there's no other" {
+  named = "Content-Type: text/plain; name=body.txt\n\nReroute W1: A B"
+  drawing = file("application/pdf", "drawing.pdf", "%PDF-1.4")
+  expect dated_content(each(named, multipart("mixed", [named, drawing])))
+    == :reroutes(reroutes([("W1", "A B")]))
+}
+
+test "an attached email is searched, though it's malformed or very deep" {
+  encoded = "Content-Type: message/rfc822\nContent-Transfer-Encoding: quoted-printable\n\n"
+  (before, after) = each(("Subject: ECN 1\n", "\nTo: bo\n\nHello"), (encoded.repeat(500), ""))
+  expect dated_content(covered("FYI", ["{encoded}{before}Reroute W1: A B{after}"]))
+    is :unusable(:attached_reroute(_))
+  expect dated_content(covered("FYI", ["{encoded}{before}It rubs.{after}"])) == :no_reroutes
 }

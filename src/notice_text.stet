@@ -260,9 +260,17 @@ pub fn parse(text: Str, is_reply: Bool) -> Reroutes {
   reroutes
 }
 
+// Whether any line looks like a reroute, even in a quote or an earlier message.
+pub fn shows_reroute(text: Str) -> Bool { lines_of(text).any(line => looks_like_reroute(line)) }
+
 // The words of all that's meant as a reroute, even in a text that `parse` refuses.
-pub fn wording(text: Str) -> List<Text> {
-  lines = lines_of(text)
+pub fn wording(text: Str) -> List<Text> { wording_of(lines_of(text)) }
+
+pub fn wording_with_quotes(text: Str) -> List<Text> {
+  wording_of(lines_of(text).map(line => skip(line, char => char == '>' or char.is_space())))
+}
+
+fn wording_of(lines: [Str]) -> List<Text> {
   var kept = List<Text>(), is_in_path = false
   for at, line in lines {
     words = words_of(line)

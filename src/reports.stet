@@ -34,6 +34,7 @@ fn describe_flaw(flaw: Flaw) -> Text {
     :damaged(problem, _) => "the message is damaged: {problem}"
     :not_plain_text(_) => "the message isn't in plain text"
     :no_date(_) => "the message has no date with a known time zone"
+    :attached_reroute(_) => "an attachment has a reroute"
     :reused_id(first) => "message {first} has the same Message-ID, but isn't the same notice"
     :mistake(:malformed(line), _) => "line {line} isn't in the form Reroute WIRE: PEG PEG ..."
     :mistake(:too_few_pegs(wire), _) => "wire {wire} needs at least two pegs"
