@@ -329,6 +329,63 @@ test "other attachments make no difference, and nor do a reply's" with scenarios
   })
 }
 
+fn as_forward(message: Str) -> Text { message.replace("Subject: ECN", "Subject: Fwd: ECN") }
+
+test "a quoted reroute gets a forward rejected, and any other new message that has none of its own"
+    with scenarios {
+  quoted = "Begin forwarded message:\n\n> From: Ann\n>\n> {reroute_power}"
+  with_tool(() => {
+    stdout = """
+      REJECTED     #1 Fwd: ECN 1
+                     line 7 has a quoted reroute, but the message isn't a reply
+      REJECTED     #2 Fwd: ECN 2
+                     line 7 has a quoted reroute, but the message isn't a reply
+      REJECTED     #3 ECN 3
+                     line 2 has a quoted reroute, but the message isn't a reply
+      applied      #4 ECN 4
+      no reroutes  #5 Fwd: ECN 5
+      1 applied, 3 rejected, 1 with no reroutes
+
+      """
+    expect run_on_example([
+      as_forward(email("1", 4, "Please do this one too.\n\n{quoted}")),
+      as_forward(
+        email("2", 5, "{reroute_ground}\n\n{quoted}\n> {reroute_ground}", "In-Reply-To: <1>\n")
+      ),
+      email("3", 6, "Is this done?\n>> {reroute_power}"),
+      email("4", 7, "{reroute_ground}\n\nIt matches last week's:\n> {reroute_power}"),
+      as_forward(email("5", 8, "> Here's the reroute plan:\n> none yet")),
+    ]) == CommandResult { exit_code: 1, stdout }
+    expect saved_path("POWER") == "J1 P1 J2" and saved_path("GROUND") == "J1 P2 J2"
+  })
+}
+
+test "a mistake is given before a quote, a quote before an attachment, and a copy is listed once"
+    with scenarios {
+  notice = [text_file(reroute_power)]
+  too_short = mime_email("3", 6, covered("Reroute GROUND: J1 J2", notice))
+  with_tool(() => {
+    stdout = """
+      REJECTED     #1 Fwd: ECN 1
+                     line 3 isn't in the form Reroute WIRE: PEG PEG ...
+      REJECTED     #2 Fwd: ECN 2
+                     line 2 has a quoted reroute, but the message isn't a reply
+      REJECTED     #3 ECN 3
+                     an attachment has a reroute
+      0 applied, 3 rejected, 0 with no reroutes
+
+      """
+    expect run_on_example([
+      as_forward(
+        mime_email("1", 4, covered("> {reroute_power}\n\n*Reroute GROUND:* J1 P2 J2", notice))
+      ),
+      as_forward(mime_email("2", 5, covered("FYI\n> {reroute_power}", notice))),
+      too_short,
+      too_short,
+    ]) == CommandResult { exit_code: 1, stdout }
+  })
+}
+
 test "an archive that can't be read stops the run, and nothing is written" with scenarios {
   with_tool(() => {
     result = run_command("board.json {each("board.json", "missing")} --out new")
