@@ -110,6 +110,7 @@ pub data Mail {
   thread: Thread? = none,
   w1: Run? = none,
   w2: Run? = none,
+  quoted: Run? = none,                  // a reroute of w2
   attached: (Attachment, Run)? = none,  // a reroute of w1
   oddity: Oddity? = none,
 }
@@ -122,7 +123,7 @@ pub fn Mail.body(self) -> Text {
   var body = "Hello,\n\n"
   for (wire, run) in @reroutes() { body.add("Reroute {wire.name}: {run.names()}\n") }
   if @oddity is some(:unknown_names) { body.add("Reroute w9: a b\nReroute w3: a z\n") }
-  body.add("\n> Reroute w2: d c")
+  body.add("\n> {@quoted.map(run => "Reroute w2: {run.names()}") else "Here's the reroute plan:"}")
   if @oddity is some(:stray(stray)) { body.add("\n{stray.place.before}{stray.drawn.line()}") }
   body
 }
@@ -167,8 +168,8 @@ pub fn messages(mails: [Mail]) -> List<Message> {
       }
       some(:revision_of(place)) if index > 0 => {
         earlier = all[place % index]
-        revised = Mail { ..earlier.mail, w1: mail.w1, w2: mail.w2, attached: mail.attached }
-        Message { id: earlier.id, mail: revised }
+        Mail { w1, w2, quoted, attached, .. } = mail
+        Message { id: earlier.id, mail: Mail { ..earlier.mail, w1, w2, quoted, attached } }
       }
       else => Message { id: index + 1, mail }
     }

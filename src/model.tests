@@ -87,6 +87,25 @@ fn attached_path(mail: Mail) -> Text? {
   if attachment.form.is_searched { run.names() } else { none }
 }
 
+// The lines with a ">" that look like a reroute, and their numbers.
+fn quoted_reroutes(mail: Mail) -> List<(Int, Text)> {
+  lines = mail.body().lines().map(line => Text(line))
+  var found = List<(Int, Text)>()
+  if lines.find_where(line => line.starts_with(">")) is some(at) and mail.quoted is not none {
+    found.push((at + 1, lines[at]))
+  }
+
+  if mail.oddity is some(:stray(stray)) and stray.place is :quoted | :quoted_below {
+    found.push((lines.size, stray.drawn.line()))
+  }
+
+  found
+}
+
+fn has_own_reroutes(mail: Mail) -> Bool {
+  not mail.reroutes().is_empty() or has_unknown_names(mail)
+}
+
 fn flaw_in_text(mail: Mail) -> Text? {
   if mail.oddity is some(:unreadable(form)) { return describe(form) }
   some(:stray(stray)) = mail.oddity else return none
@@ -105,6 +124,11 @@ fn flaw_in_text(mail: Mail) -> Text? {
 // Why a message is rejected for a reroute that isn't its own.
 fn passed_on_reroute(mail: Mail) -> Text? {
   if is_reply(mail) or flaw_in_text(mail) is not none { return none }
+  if quoted_reroutes(mail).first() is some((line, _))
+      and (mail.thread is some(:forwards(_)) or not has_own_reroutes(mail)) {
+    return "line {line} has a quoted reroute, but the message isn't a reply"
+  }
+
   attached_path(mail).map(_ => "an attachment has a reroute")
 }
 
@@ -115,6 +139,10 @@ fn flaw_in(mail: Mail) -> Text? {
   "the message has no date with a known time zone"
 }
 
+fn passes_on_same(a: Mail, b: Mail) -> Bool {
+  quoted_reroutes(a) == quoted_reroutes(b) and attached_path(a) == attached_path(b)
+}
+
 // Whether two messages with one id are the same notice.
 fn are_copies(a: Message, b: Message) -> Bool {
   hour_of(a.mail) == hour_of(b.mail)
@@ -122,7 +150,7 @@ fn are_copies(a: Message, b: Message) -> Bool {
     and a.mail.reroutes() == b.mail.reroutes()
     and has_unknown_names(a.mail) == has_unknown_names(b.mail)
     and flaw_in(a.mail) == flaw_in(b.mail)
-    and (passed_on_reroute(a.mail) is none or attached_path(a.mail) == attached_path(b.mail))
+    and (passed_on_reroute(a.mail) is none or passes_on_same(a.mail, b.mail))
     and (a.via_list == b.via_list or a.mail.oddity is not some(:unreadable(_)))
 }
 
@@ -166,7 +194,7 @@ type Replay {
 
 fn Replay.judge(edit self, notice: Notice, broken_thread: Text?) {
   Notice { number, id, mail, flaw } = notice
-  is_empty = mail.reroutes().is_empty() and not has_unknown_names(mail) and flaw is none
+  is_empty = not has_own_reroutes(mail) and flaw is none
   complaints: List<Complaint> = if is_empty {
     []
   } else if (broken_thread else flaw) is some(reason) {

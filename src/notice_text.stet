@@ -232,6 +232,11 @@ pub fn parse(text: Str, is_reply: Bool) -> Reroutes {
     }
   }
 
+  // Only a reply can pass for having no reroutes when a line looks like one.
+  claim if succeeds {
+    if result.is_empty() and not is_reply { not shows_reroute(text) }
+  }
+
   // Each reroute above any earlier message is kept with exactly its pegs, and there are no others.
   claim if succeeds { are_written_in(own_lines(lines_of(text)), result) }
 
