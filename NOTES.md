@@ -100,9 +100,13 @@ A notice's text
 - But a message that isn't a reply is rejected if a line there has no ">" and looks like a reroute,
   even if it really is a forward. The reason gives the first such line. A mistake in the text above
   is given instead, but a missing date, an unknown name or a bad length isn't.
-- A forward isn't a reply in that rule, though it still waits for any parent that it names. It's a
+- A line that starts with ">" and looks like a reroute gets a forward rejected, and any other
+  message that isn't a reply and has no reroutes of its own. The reason gives the first such line.
+- A forward isn't a reply in any rule here, though it still waits for any parent that it names. It's a
   message whose subject starts with "Fwd:" or "FW:", after any [tags], or that has an
   X-Forwarded-Message-Id header.
+- The first of these is the reason that's given: the thread, a reused id, a text that can't be read
+  or has a mistake, a quoted reroute, an attached one, a missing date, and then names and lengths.
 - A readable message with no reroutes isn't a rejection, unless it reuses a Message-ID. It's only
   shown in the summary.
 

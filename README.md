@@ -59,9 +59,12 @@ at one of these:
 - a line of exactly 32 underscores
 - a `From:` line that's followed by a `Sent:`, `Date:` or `Subject:` line
 
-Nothing is ever applied from an attachment. A message that isn't a reply is rejected whole if a line
-looks like a reroute, quoted or not, in an attached plain-text file, or in the plain text of an
-attached email or its own attachments.
+Nothing is ever applied from a quote or an attachment. So that a notice there isn't lost, a message
+that isn't a reply is rejected whole if a line looks like a reroute in either of these places:
+
+- after a ">", if the message is a forward or has no reroutes of its own
+- quoted or not, in an attached plain-text file, or in the plain text of an attached email or its
+  own attachments
 
 NOTES.md has the finer rules.
 

@@ -102,6 +102,14 @@ test "a second message with an attached reroute is dropped exactly if all its re
     == if own == "A B" and attached == "A D" { ["1 a"] } else { ["1 a", "2 -"] }
 }
 
+test "a second forward with one id is dropped exactly if it quotes the same reroutes" {
+  path = each("A B", "A\n> B", "A C", "A B\n> C")
+  forward = "X-Forwarded-Message-Id: <z>\n"
+  first = email("a", 1, "FYI\n> Reroute W1: A B", forward)
+  second = email("a", 1, "FYI\n> Reroute W1: {path}\n\nA list's footer", forward)
+  expect numbered_ids(first + second) == if path.has('C') { ["1 a", "2 -"] } else { ["1 a"] }
+}
+
 test "deleted messages and drafts aren't part of the archive" {
   flag = each("X-Status: D\n", "X-Status: T\n", "X-Mozilla-Status: 0009\n")
   expect numbered_ids(email("a", 1, "Reroute W1: A B", flag) + email("b", 2, "Thanks")) == ["1 b"]

@@ -6,7 +6,7 @@ import extra/mime
 import ./board { Reroutes, Route }
 import ./message_parts { as_typed, attached_texts, own_parts }
 import ./notice_text { shows_reroute }
-import ./thread { is_forward, own_id, parent_ids }
+import ./thread { Role, own_id, parent_ids, role_of }
 
 pub data Notice {
   number: Int,  // its place in the archive, from 1
@@ -101,14 +101,14 @@ fn content_of(
   message: mime.Part,
   problems: [mime.RecoverableError],
   sent: Moment?,
-  is_reply: Bool,
+  role: Role,
 ) -> Content {
   // A message that's whole and dated has just the reroutes in its text, unless it has attached
   // others and isn't a reply. No other has any.
   claim if problems.is_empty()
       and body_text(message) returns text
-      and notice_text.parse(text, is_reply) returns written {
-    if not is_reply and attaches_reroute(message) {
+      and notice_text.parse(text, role) returns written {
+    if role is not :reply and attaches_reroute(message) {
       result is :unusable(:attached_reroute(_))
     } else if written.is_empty() {
       result is :no_reroutes
@@ -128,11 +128,17 @@ fn content_of(
   }
 
   text = body_text(message) catch flaw { return :unusable(flaw) }
-  reroutes = notice_text.parse(text, is_reply) catch mistake {
-    return :unusable(:mistake(mistake, notice_text.wording(text)))
+  reroutes = notice_text.parse(text, role) catch mistake {
+    wording = if mistake is :quoted_reroute(_) {
+      whole_wording(text, message)
+    } else {
+      notice_text.wording(text)
+    }
+
+    return :unusable(:mistake(mistake, wording))
   }
 
-  if not is_reply and attaches_reroute(message) {
+  if role is not :reply and attaches_reroute(message) {
     return :unusable(:attached_reroute(whole_wording(text, message)))
   }
 
@@ -149,12 +155,7 @@ pub fn Notice.parse(number: Int, email: [u8]) -> Notice {
       and result.sent == sent_at(message.headers)
       and identical(
         result.content,
-        content_of(
-          message,
-          problems,
-          result.sent,
-          not result.parent_ids.is_empty() and not is_forward(message.headers),
-        ),
+        content_of(message, problems, result.sent, role_of(message.headers, result.parent_ids)),
       )
   }
 
@@ -162,7 +163,6 @@ pub fn Notice.parse(number: Int, email: [u8]) -> Notice {
   headers = message.headers
   sent = sent_at(headers)
   parents = parent_ids(headers)
-  is_reply = not parents.is_empty() and not is_forward(headers)
   Notice {
     number,
     id: own_id(headers),
@@ -170,6 +170,6 @@ pub fn Notice.parse(number: Int, email: [u8]) -> Notice {
     sent,
     sender: headers.get_text("from") else "",
     subject: headers.get_text("subject") else "",
-    content: content_of(message, problems, sent, is_reply),
+    content: content_of(message, problems, sent, role_of(headers, parents)),
   }
 }

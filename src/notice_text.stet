@@ -8,12 +8,14 @@
 // next reroute. Whatever is in doubt fails, since half of a notice must never be applied.
 import unicode
 import ./board { Reroutes, Route }
+import ./thread { Role }
 
 pub type Mistake =
   | malformed(line_number: Int)
   | too_few_pegs(Text)
   | repeated_wire(Text)
   | below_earlier_message(line_number: Int)
+  | quoted_reroute(line_number: Int)
 
 // A reroute whose path may go on in the next line. `start` is the index of its first line.
 type Draft { start: Size, wire: Text, pegs: List<Text> }
@@ -151,6 +153,8 @@ fn own_line_count(lines: [Str]) -> Size {
 
 fn is_unquoted_reroute(line: Str) -> Bool { not line.starts_with(">") and looks_like_reroute(line) }
 
+fn is_quoted_reroute(line: Str) -> Bool { line.starts_with(">") and looks_like_reroute(line) }
+
 fn wire_named(words: [Text]) -> Str? { words.get(1)?.strip_suffix(":") }
 
 fn find_drafts(lines: [Str]) -> List<Draft> {
@@ -220,13 +224,13 @@ fn find_drafts(lines: [Str]) -> List<Draft> {
   drafts
 }
 
-pub fn parse(text: Str, is_reply: Bool) -> Reroutes {
+pub fn parse(text: Str, role: Role) -> Reroutes {
   // No line that looks like a reroute is left out, unless it's quoted or in the earlier message
   // that a reply repeats.
   claim if succeeds {
     every at, line in lines_of(text) {
       if is_unquoted_reroute(line)
-          and not (is_reply and is_in_earlier_message(at, lines_of(text))) {
+          and not (role is :reply and is_in_earlier_message(at, lines_of(text))) {
         wire_named(words_of(line)) is some(wire) and result.has(wire)
       }
     }
@@ -234,14 +238,19 @@ pub fn parse(text: Str, is_reply: Bool) -> Reroutes {
 
   // Only a reply can pass for having no reroutes when a line looks like one.
   claim if succeeds {
-    if result.is_empty() and not is_reply { not shows_reroute(text) }
+    if result.is_empty() and role is not :reply { not shows_reroute(text) }
+  }
+
+  // A forward is never accepted without the reroutes that it quotes.
+  claim if succeeds and role is :forward {
+    every line in lines_of(text) { not is_quoted_reroute(line) }
   }
 
   // Each reroute above any earlier message is kept with exactly its pegs, and there are no others.
   claim if succeeds { are_written_in(own_lines(lines_of(text)), result) }
 
   // A text is only refused for a mistake that it really has.
-  claim if fails mistake { has_mistake(lines_of(text), mistake, is_reply) }
+  claim if fails mistake { has_mistake(lines_of(text), mistake, role) }
 
   lines = lines_of(text)
   own_count = own_line_count(lines)
@@ -258,8 +267,13 @@ pub fn parse(text: Str, is_reply: Bool) -> Reroutes {
   }
 
   // Nobody can tell a forward from a notice that has a heading or a ruled line of its own.
-  if not is_reply and lines[own_count..].find_where(is_unquoted_reroute) is some(at) {
+  if role is not :reply and lines[own_count..].find_where(is_unquoted_reroute) is some(at) {
     fail Mistake.below_earlier_message(own_count + at + 1)
+  }
+
+  may_quote = role is :reply or (role is :fresh and not reroutes.is_empty())
+  if not may_quote and lines.find_where(is_quoted_reroute) is some(at) {
+    fail Mistake.quoted_reroute(at + 1)
   }
 
   reroutes
@@ -351,7 +365,7 @@ spec fn names_wire(line: Str, wire: Text) -> Bool {
   is_first_line(line) and wire_named(words_of(line)) == wire
 }
 
-spec fn has_mistake(lines: [Str], mistake: Mistake, is_reply: Bool) -> Bool {
+spec fn has_mistake(lines: [Str], mistake: Mistake, role: Role) -> Bool {
   own = own_lines(lines)
   match mistake {
     :malformed(number) => own.get(number - 1) is some(line) and is_malformed(line)
@@ -361,9 +375,13 @@ spec fn has_mistake(lines: [Str], mistake: Mistake, is_reply: Bool) -> Bool {
     :repeated_wire(wire) => any at, line in own {
       names_wire(line, wire) and any earlier in own[..at] { names_wire(earlier, wire) }
     }
-    :below_earlier_message(number) => not is_reply
+    :below_earlier_message(number) => role is not :reply
       and number > own.size
       and lines.get(number - 1) is some(line)
       and is_unquoted_reroute(line)
+    :quoted_reroute(number) => lines.get(number - 1) is some(line)
+      and is_quoted_reroute(line)
+      and (every earlier in lines[..number - 1] { not is_quoted_reroute(earlier) })
+      and (role is :forward or (role is :fresh and every above in own { not is_first_line(above) }))
   }
 }

@@ -1,7 +1,7 @@
 import ./samples { reroutes }
 import ./written { RerouteLine }
 
-fn parse_new(text: Str) -> Reroutes { parse(text, is_reply: false) }
+fn parse_new(text: Str) -> Reroutes { parse(text, :fresh) }
 
 expect parse_new("") == reroutes([])
 expect parse_new("Thanks, I'll reroute it tomorrow.\nHere's the reroute plan:\n") == reroutes([])
@@ -31,7 +31,7 @@ test "a reply doesn't repeat the reroutes that it quotes" {
     "{"_".repeat(32)}\nVon: Ann\nGesendet: Montag\n\nReroute W1: A B",
     "Begin forwarded message:\n\nFrom: Ann\nSubject: ECN 1\n\nReroute W1: A B",
   )
-  expect parse("Reroute W2: A M\n\n{quote}", is_reply: true) == reroutes([("W2", "A M")])
+  expect parse("Reroute W2: A M\n\n{quote}", :reply) == reroutes([("W2", "A M")])
 }
 
 test "a From: line starts an earlier message only if another of its fields comes next" {
@@ -42,13 +42,21 @@ test "a From: line starts an earlier message only if another of its fields comes
     ("To: the left edge", false),
     ("\nDate: Monday", false),
   )
-  expect parse("From: Ann\n{next}\n\nReroute W1: A B", is_reply: true)
+  expect parse("From: Ann\n{next}\n\nReroute W1: A B", :reply)
     == reroutes(if is_field { [] } else { [("W1", "A B")] })
 }
 
 expect parse_new("From: Ann\nSubject: Reroute W1: A B") fails :below_earlier_message(2)
 expect parse_new("From: reroute W1: A B\nDate: Monday") fails :below_earlier_message(1)
-expect parse_new("From: Ann\nDate: Monday\n > Reroute W1: A B\nThe reroute plan:") == reroutes([])
+expect parse_new("From: Ann\nDate: Monday\nThe reroute plan:") == reroutes([])
+
+expect parse_new(
+  "From: Ann\nDate: Monday\n > Reroute W1: A B\nThe reroute plan:"
+) fails :quoted_reroute(3)
+
+expect parse_new(
+  "> Reroute W1: A B\nFrom: Ann\nDate: Monday\nReroute W1: A B"
+) fails :below_earlier_message(4)
 
 expect parse_new("> Reroute W1: A B\nReroute W1: A D") == reroutes([("W1", "A D")])
 
@@ -134,6 +142,6 @@ test "reroutes are read back as they were written" (all: List<Written>) {
     expected.push((wire, written.pegs.map(((_, peg)) => Text(peg.name))))
   }
 
-  expect parse(text, is_reply: each(false, true)).map((wire, path) => (wire, copy path[..]))
+  expect parse(text, each(Role.fresh, Role.reply)).map((wire, path) => (wire, copy path[..]))
     == expected
 }

@@ -41,6 +41,8 @@ fn describe_flaw(flaw: Flaw) -> Text {
     :mistake(:repeated_wire(wire), _) => "wire {wire} is rerouted twice"
     :mistake(:below_earlier_message(line), _) =>
       "line {line} has a reroute below what looks like an earlier message"
+    :mistake(:quoted_reroute(line), _) =>
+      "line {line} has a quoted reroute, but the message isn't a reply"
   }
 }
 

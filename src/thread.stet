@@ -68,10 +68,17 @@ pub fn parent_ids(headers: mime.Headers) -> List<Text> {
 }
 
 // A forward often names a parent, just as a reply does. Its subject may begin with a list's [tag].
-pub fn is_forward(headers: mime.Headers) -> Bool {
+fn is_forward(headers: mime.Headers) -> Bool {
   if headers.get("x-forwarded-message-id") is not none { return true }
   subject = headers.get_text("subject") else return false
   (lead, some(_)) = subject.cut(':') else return false
   prefix = (lead.cut_last(']').1 else lead).trim().trim_prefix("[")
   prefix.equals_no_case_ascii("fwd") or prefix.equals_no_case_ascii("fw")
+}
+
+// Only a reply repeats what's already in the archive. A forward passes on what may not be.
+pub type Role = fresh | forward | reply
+
+pub fn role_of(headers: mime.Headers, parents: [Text]) -> Role {
+  if is_forward(headers) { :forward } else if parents.is_empty() { :fresh } else { :reply }
 }
