@@ -386,6 +386,59 @@ test "a mistake is given before a quote, a quote before an attachment, and a cop
   })
 }
 
+test "a message that shows the reroutes of a missing notice is rejected" with scenarios {
+  earlier = "Noted.\n\n-----Original Message-----\nFrom: Ann\nSent: Monday\n\n{reroute_power}"
+  attaching = covered("Approved.", [attached_email(plain(reroute_ground))])
+  quoted = "Begin forwarded message:\n\n> From: Ann\n>\n> {reroute_power}"
+  with_tool(() => {
+    stdout = """
+      REJECTED     #1 ECN 1
+                     it answers <104>, which isn't in the archive
+      no reroutes  #2 ECN 2
+      REJECTED     #3 ECN 3
+                     its thread lacks an earlier notice or runs in a circle
+      REJECTED     #4 ECN 4
+                     it answers <105>, which isn't in the archive
+      REJECTED     #5 Fwd: ECN 5
+                     it answers <106>, which isn't in the archive
+      0 applied, 4 rejected, 1 with no reroutes
+
+      """
+    expect run_on_example([
+      email("1", 4, "Approved.\n\n> {reroute_power}", "In-Reply-To: <104>\n"),
+      email("2", 5, "Thanks", "In-Reply-To: <104>\n"),
+      email("3", 6, earlier, "In-Reply-To: <2>\n"),
+      mime_email("4", 7, attaching, "In-Reply-To: <105>\n"),
+      as_forward(email("5", 8, quoted, "References: <106>\n")),
+    ]) == CommandResult { exit_code: 1, stdout }
+    expect saved_rows("rejected.csv").size == 4
+    expect saved_text("board.json") == board_file.encode(board_file.decode(example_board))
+  })
+}
+
+test "a reply is listed once and shows the loss, though one of its copies has no attachment"
+    with scenarios {
+  whole = mime_email("2", 5, covered("Approved.", [text_file(reroute_power)]), "In-Reply-To: <1>\n")
+  stripped = email("2", 5, "Approved.", "In-Reply-To: <1>\n")
+  copies = each(whole + stripped, stripped + whole)
+  (parent, exit_code, stdout) = each(
+    (
+      Text(""),
+      u8(1),
+      "REJECTED     #1 ECN 2\n               it answers <1>, which isn't in the archive\n"
+        + "0 applied, 1 rejected, 0 with no reroutes\n",
+    ),
+    (
+      email("1", 4, reroute_power),
+      u8(0),
+      "applied      #3 ECN 1\nno reroutes  #1 ECN 2\n1 applied, 0 rejected, 1 with no reroutes\n",
+    ),
+  )
+  with_tool(() => {
+    expect run_on_example([copies, parent]) == CommandResult { exit_code, stdout }
+  })
+}
+
 test "an archive that can't be read stops the run, and nothing is written" with scenarios {
   with_tool(() => {
     result = run_command("board.json {each("board.json", "missing")} --out new")
