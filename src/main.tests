@@ -3,12 +3,14 @@ import server/scenarios {
   CommandResult, check_all_or_nothing, check_concurrent, read_file, run_command, write_file,
 }
 import csv
-import ./drawn { Mail, Peg, Run }
+import ./drawn { Mail, Peg, Place, Run }
+import ./enclosed { Attachment }
 import ./model
 import ./samples {
   attached_email, covered, email, file, mime_email, multipart, plain, route, sample_board,
   text_file,
 }
+import ./written { RerouteLine }
 
 const example_board: [u8] = embed "../example/board.json"
 const example_archive: [u8] = embed "../example/notices.mbox"
@@ -506,6 +508,32 @@ fn expect_like_model(mails: [Mail]) {
 test "matches a simple model, and a second replay changes nothing" (mails: List<Mail>)
     with scenarios {
   expect_like_model(mails)
+}
+
+test "a message that shows a reroute only passes as empty if it's a reply with a turn" (
+  attachment: Attachment?,
+  place: Place,
+  reroute: RerouteLine,
+) with scenarios {
+  content = if attachment is some(attached) and attached.form.is_searched {
+    covered("FYI", [attached.holding(reroute.line())])
+  } else {
+    plain("FYI\n{place.before}{reroute.line()}")
+  }
+
+  // It's new, forwards a notice that's there, answers a missing one, or answers itself.
+  header = each(
+    "",
+    "References: <1>\nX-Forwarded-Message-Id: <1>\n",
+    "In-Reply-To: <9>\n",
+    "In-Reply-To: <2>\n",
+  )
+  with_tool(() => {
+    result = run_on_example([email("1", 4, "Hello"), mime_email("2", 5, content, header)])
+    expect result.exit_code == 1 and result.stdout.contains("REJECTED     #2")
+    expect saved_rows("rejected.csv").size == 1
+    expect saved_text("board.json") == board_file.encode(board_file.decode(example_board))
+  })
 }
 
 test "matches the model on every path of two or three pegs" with scenarios {

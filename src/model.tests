@@ -154,7 +154,12 @@ fn are_copies(a: Message, b: Message) -> Bool {
     and (a.via_list == b.via_list or a.mail.oddity is not some(:unreadable(_)))
 }
 
-data Notice { number: Int, id: Int?, mail: Mail, flaw: Text? }
+// Whether a line that isn't one of its own reroutes looks like one, wherever it is.
+fn shows_other_reroute(mail: Mail) -> Bool {
+  mail.quoted is not none or mail.oddity is some(:stray(_)) or attached_path(mail) is not none
+}
+
+data Notice { number: Int, id: Int?, mail: Mail, flaw: Text?, shows_reroute: Bool }
 
 fn notices_in(messages: [Message]) -> List<Notice> {
   shown = messages.filter(message => message.mail.oddity is not some(:deleted))
@@ -168,6 +173,12 @@ fn notices_in(messages: [Message]) -> List<Notice> {
       id: message.id,
       mail: message.mail,
       flaw: flaw_in(message.mail),
+      shows_reroute: shows_other_reroute(message.mail) or shown.any(other => {
+        other.id is not none
+          and other.id == message.id
+          and are_copies(message, other)
+          and shows_other_reroute(other.mail)
+      }),
     }
 
     if not namesakes.is_empty() {
@@ -193,8 +204,10 @@ type Replay {
 }
 
 fn Replay.judge(edit self, notice: Notice, broken_thread: Text?) {
-  Notice { number, id, mail, flaw } = notice
-  is_empty = not has_own_reroutes(mail) and flaw is none
+  Notice { number, id, mail, flaw, shows_reroute } = notice
+  is_empty = not has_own_reroutes(mail)
+    and flaw is none
+    and not (shows_reroute and broken_thread is not none)
   complaints: List<Complaint> = if is_empty {
     []
   } else if (broken_thread else flaw) is some(reason) {
