@@ -61,14 +61,19 @@ Order
 - A reply that's dated before its parent comes straight after it.
 - A reply to a rejected notice is judged on its own, after its parent's turn. It doesn't bring back
   the parent's other reroutes, so a correction has to repeat them.
-- A reply whose parent isn't in the archive is rejected, and so is the thread below it.
+- A reply whose parent isn't in the archive gets no turn, and nor does the thread below it. Such a
+  message is rejected, unless it's readable, has no reroutes, and no line looks like one anywhere in
+  its plain text or a searched attachment.
 - A reply's parents are the ids in In-Reply-To, or else the last in References. "Re:" in a subject
-  doesn't make a reply. Replies that answer each other in a circle are rejected, with all below them.
+  doesn't make a reply. Replies that answer each other in a circle get no turn, nor do any below.
 - An id needs no angle brackets if it has an @ or a digit. But in a header that has other words too,
   only the ids in brackets count.
 - A second copy of a notice, with the same Message-ID, date, parents and reroutes, is dropped. A
   different notice with the same Message-ID is rejected. Reroutes that can't be read are compared
   word for word, and so is the whole body of a message that's damaged or not in plain text.
+- What a reply quotes or attaches doesn't make it a different notice. If it gets no turn, it's
+  rejected when any of its copies shows a reroute. But if a message is rejected for a quoted or
+  attached reroute, those reroutes are compared too.
 - A message that reuses a Message-ID is listed with no id. A reply to that id answers the first
   message that had it.
 - A message with no Message-ID is never taken for a copy.
@@ -107,8 +112,8 @@ A notice's text
   X-Forwarded-Message-Id header.
 - The first of these is the reason that's given: the thread, a reused id, a text that can't be read
   or has a mistake, a quoted reroute, an attached one, a missing date, and then names and lengths.
-- A readable message with no reroutes isn't a rejection, unless it reuses a Message-ID. It's only
-  shown in the summary.
+- Otherwise, a readable message with no reroutes isn't a rejection, unless it reuses a Message-ID.
+  It's only shown in the summary.
 
 Attachments
 - A plain-text file is one that's sent as text/plain. A file of no stated type

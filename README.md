@@ -66,6 +66,9 @@ that isn't a reply is rejected whole if a line looks like a reroute in either of
 - quoted or not, in an attached plain-text file, or in the plain text of an attached email or its
   own attachments
 
+A reply may quote or attach what it likes. But if its thread lacks an earlier notice, any line that
+looks like a reroute gets it rejected, since that may be the only sign of the loss.
+
 NOTES.md has the finer rules.
 
 ### Limits

@@ -2,7 +2,7 @@
 import system
 import extra/mbox
 import extra/mime
-import ./notice { Flaw, Notice, Paths, sorted_paths }
+import ./notice { Content, Flaw, Notice, Paths, sorted_paths }
 
 // Some servers write a $ for each flag that isn't set.
 const flag_letters = ascii_set("ADFT$ ")
@@ -30,10 +30,13 @@ fn is_hidden(message: mbox.Message) -> Bool {
     or mime.Headers.parse(message.bytes).fields().any(field => marks_deleted_or_draft(field))
 }
 
+fn is_empty(content: Content) -> Bool { content is :no_reroutes | :skipped_reroutes }
+
+// What a reply quotes or attaches doesn't count, since a mailing list may have removed it.
 fn is_copy(first: Notice, second: Notice) -> Bool {
   first.sent == second.sent
     and first.parent_ids == second.parent_ids
-    and first.content == second.content
+    and (first.content == second.content or (is_empty(first.content) and is_empty(second.content)))
 }
 
 // What a notice has in common with its copies, in a form that can be looked up.
@@ -64,7 +67,13 @@ type Archive {
 
 fn Archive.add(edit self, take notice: Notice) {
   claim if (old @notices).first_where(first => has_same_id(first, old notice)) is some(first) {
-    if is_same_notice(first, old notice) or (old @reusers).has(gist_of(old notice)) {
+    if is_same_notice(first, old notice) and (old notice).content is :skipped_reroutes {
+      identical(@reusers, old @reusers)
+        and @notices.size == (old @notices).size
+        and every at, kept in old @notices {
+          identical(@notices[at], if kept.id == first.id { as_skipping(kept) } else { kept })
+        }
+    } else if is_same_notice(first, old notice) or (old @reusers).has(gist_of(old notice)) {
       identical(self, old self)
     } else {
       identical(@notices, old @notices + [as_reuser(old notice, first)])
@@ -73,9 +82,16 @@ fn Archive.add(edit self, take notice: Notice) {
     identical(@notices, old @notices + [old notice])
   }
 
+  claim every message: Notice {
+    if is_listed(message, old @notices) { is_listed(message, @notices) }
+  }
+
   if notice.id is some(id) {
     if @index_by_id.get(id) is some(index) {
-      if not is_copy(@notices[index], notice) and @reusers.add(gist_of(notice)) {
+      if is_copy(@notices[index], notice) {
+        // The copy may hold the only sign that a notice is missing.
+        if notice.content is :skipped_reroutes { @notices[index].content = :skipped_reroutes }
+      } else if @reusers.add(gist_of(notice)) {
         flaw = Flaw.reused_id(@notices[index].number)
         @notices.push(Notice { ..notice, id: none, content: :unusable(flaw) })
       }
@@ -102,7 +118,7 @@ pub fn read_notices<E>(
     }
   }
 
-  // Each is a message just as it was parsed, or that message rejected for reusing an id.
+  // Each is a message as it was parsed, but for a copy's mark, or is rejected for reusing an id.
   claim if succeeds {
     every notice in result {
       any Notice.parse(_, _) returned message { stands_for(notice, message, result) }
@@ -118,6 +134,16 @@ pub fn read_notices<E>(
             and is_same_notice(original, message)
             and is_listed(original, result)
         }
+    }
+  }
+
+  // A notice with no reroutes is marked as skipping some exactly if it or one of its copies does.
+  claim if succeeds {
+    every notice in result {
+      if notice.content is :no_reroutes | :skipped_reroutes {
+        (notice.content is :skipped_reroutes)
+          == any Notice.parse(_, _) returned message { skips_for(notice, message) }
+      }
     }
   }
 
@@ -150,6 +176,18 @@ pub fn read_notices<E>(
         }
     }
 
+    invariant every notice in archive.notices {
+      if notice.content is :no_reroutes | :skipped_reroutes {
+        (notice.content is :skipped_reroutes)
+          == any Notice.parse(_, _) returned parsed { skips_for(notice, parsed) }
+      }
+    }
+
+    invariant every Notice.parse(_, _) returned parsed {
+      parsed.number <= number
+        and if parsed.id is some(id) { archive.index_by_id.has(id) } else { true }
+    }
+
     invariant every gist in archive.reusers {
       any Notice.parse(_, _) returned original {
         original.number <= number
@@ -160,7 +198,13 @@ pub fn read_notices<E>(
 
     if is_hidden(message) { continue }
     number += 1
-    archive.add(Notice.parse(number, message.bytes))
+    notice = Notice.parse(number, message.bytes)
+    spec before = archive
+    spec added = notice
+    archive.add(notice)
+    prove every gist in archive.reusers {
+      before.reusers.has(gist) or (describes(gist, added) and is_listed(added, archive.notices))
+    }
   }
 
   archive.notices
@@ -171,21 +215,34 @@ pub fn read_notices<E>(
 spec fn has_same_id(a: Notice, b: Notice) -> Bool { a.id is not none and a.id == b.id }
 
 spec fn is_same_notice(a: Notice, b: Notice) -> Bool {
-  has_same_id(a, b) and a.sent == b.sent and a.parent_ids == b.parent_ids and a.content == b.content
+  has_same_id(a, b) and a.sent == b.sent and a.parent_ids == b.parent_ids and match a.content {
+    :no_reroutes | :skipped_reroutes => b.content is :no_reroutes | :skipped_reroutes
+    else => a.content == b.content
+  }
 }
+
+spec fn as_skipping(message: Notice) -> Notice { Notice { ..message, content: :skipped_reroutes } }
 
 spec fn as_reuser(message: Notice, first: Notice) -> Notice {
   Notice { ..message, id: none, content: :unusable(:reused_id(first.number)) }
 }
 
-// Whether a notice is this message, or is its rejection for having the id of a different notice.
+// Whether a notice is this message, which may have been marked for what a copy skips, or is its
+// rejection for having the id of a different notice.
 spec fn stands_for(notice: Notice, message: Notice, notices: [Notice]) -> Bool {
-  identical(notice, message) or any first in notices {
-    first.number < message.number
-      and has_same_id(first, message)
-      and not is_same_notice(first, message)
-      and identical(notice, as_reuser(message, first))
-  }
+  identical(notice, message)
+    or (message.content is :no_reroutes and identical(notice, as_skipping(message)))
+    or any first in notices {
+      first.number < message.number
+        and has_same_id(first, message)
+        and not is_same_notice(first, message)
+        and identical(notice, as_reuser(message, first))
+    }
+}
+
+spec fn skips_for(notice: Notice, message: Notice) -> Bool {
+  message.content is :skipped_reroutes
+    and (message.number == notice.number or is_same_notice(notice, message))
 }
 
 spec fn is_listed(message: Notice, notices: [Notice]) -> Bool {
@@ -197,7 +254,7 @@ spec fn describes(gist: Gist, notice: Notice) -> Bool {
     and gist.sent == notice.sent
     and gist.parent_ids == notice.parent_ids
     and match notice.content {
-      :no_reroutes => gist.flaw is none and gist.paths is none
+      :no_reroutes | :skipped_reroutes => gist.flaw is none and gist.paths is none
       :unusable(flaw) => gist.flaw == flaw
       :reroutes(reroutes) => gist.flaw is none
         and gist.paths is some(paths)

@@ -18,7 +18,11 @@ pub data Notice {
   content: Content,
 }
 
-pub type Content = reroutes(Reroutes) | no_reroutes | unusable(Flaw)
+pub type Content =
+  | reroutes(Reroutes)
+  | no_reroutes
+  | skipped_reroutes  // It's a reply with none of its own, but it quotes or attaches some.
+  | unusable(Flaw)
 
 // Each flaw in a message keeps enough of it to tell a copy from another notice with the same id.
 pub type Flaw =
@@ -111,7 +115,7 @@ fn content_of(
     if role is not :reply and attaches_reroute(message) {
       result is :unusable(:attached_reroute(_))
     } else if written.is_empty() {
-      result is :no_reroutes
+      result is :no_reroutes | :skipped_reroutes
     } else if sent is none {
       result is :unusable(:no_date(_))
     } else {
@@ -120,6 +124,14 @@ fn content_of(
   } else {
     result is :unusable(_)
   }
+
+  // Whether it's a reply or not, a message only passes for empty if no line looks like a reroute.
+  claim if result is :no_reroutes | :skipped_reroutes {
+    body_text(message) returns text
+      and (result is :skipped_reroutes) == (shows_reroute(text) or attaches_reroute(message))
+  }
+
+  claim if result is :skipped_reroutes { role is :reply }
 
   if problems.first() is some(problem) {
     // With no blank line above them, the first reroutes may have been taken for part of the header.
@@ -142,7 +154,11 @@ fn content_of(
     return :unusable(:attached_reroute(whole_wording(text, message)))
   }
 
-  if reroutes.is_empty() { return :no_reroutes }
+  if reroutes.is_empty() {
+    has_skipped = role is :reply and (shows_reroute(text) or attaches_reroute(message))
+    return if has_skipped { :skipped_reroutes } else { :no_reroutes }
+  }
+
   if sent is none { :unusable(:no_date(sorted_paths(reroutes))) } else { :reroutes(reroutes) }
 }
 

@@ -223,7 +223,7 @@ test "a message whose plain text is blank or missing is only empty if it holds n
 
 test "only a message with a parent skips an earlier message" {
   body = "From: Ann\nDate: Monday\n\nReroute W1: A B"
-  expect dated_content("{each("In-Reply-To", "References")}: <a>\n\n{body}") == :no_reroutes
+  expect dated_content("{each("In-Reply-To", "References")}: <a>\n\n{body}") == :skipped_reroutes
   expect dated_content("Subject: Re: ECN 1\n\n{body}")
     == :unusable(:mistake(:below_earlier_message(4), ["Reroute", "W1:", "A", "B"]))
 }
@@ -247,7 +247,7 @@ test "a forward never skips its reroutes, and a reply to one does" {
   if is_forward {
     expect content is :unusable(:mistake(:below_earlier_message(3), _))
   } else {
-    expect content == :no_reroutes
+    expect content == :skipped_reroutes
   }
 }
 
@@ -260,20 +260,24 @@ test "a notice that may have lost some of its text is unusable" {
   expect dated_content(rest) is :unusable(:damaged(_, _))
 }
 
-test "an attachment only makes a difference if it has a reroute, and the message isn't a reply" (
+test "an attachment only counts if it has a reroute, and never gets a reply refused" (
   attachment: Attachment,
   drawn: RerouteLine?,
   comes_first: Bool,
 ) {
   (thread, is_reply) =
     each(("", false), ("References: <a>\nSubject: Fwd: ECN\n", false), ("References: <a>\n", true))
-  text = plain(each("FYI", "Reroute W1: A B"))
+  has_own = each(false, true)
+  text = plain(if has_own { "Reroute W1: A B" } else { "FYI" })
   part = attachment.holding(drawn.map(reroute => reroute.line()) else "Here's the reroute plan:")
   content = dated_content(
     thread + multipart("mixed", if comes_first { [part, text] } else { [text, part] })
   )
-  if drawn is not none and attachment.form.is_searched and not is_reply {
+  is_found = drawn is not none and attachment.form.is_searched
+  if is_found and not is_reply {
     expect content is :unusable(:attached_reroute(_))
+  } else if is_found and not has_own {
+    expect content == :skipped_reroutes
   } else {
     expect content == dated_content(thread + text)
   }

@@ -42,7 +42,7 @@ pub spec fn is_replayed(
 // What has to become of a notice that has its turn on this board.
 pub spec fn is_due(outcome: Outcome, notice: Notice, board: Board) -> Bool {
   match notice.content {
-    :no_reroutes => outcome is :no_reroutes
+    :no_reroutes | :skipped_reroutes => outcome is :no_reroutes
     :unusable(flaw) => outcome is :rejected(:unusable(given)) and given == flaw
     :reroutes(reroutes) => if board.allows_all(reroutes) {
       outcome is :applied
@@ -77,7 +77,7 @@ fn take_turn(edit board: Board, notice: Notice) -> Outcome {
   }
 
   match notice.content {
-    :no_reroutes => :no_reroutes
+    :no_reroutes | :skipped_reroutes => :no_reroutes
     :unusable(flaw) => :rejected(:unusable(flaw))
     :reroutes(reroutes) => {
       faults = board.reroute(reroutes)
