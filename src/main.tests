@@ -362,6 +362,16 @@ test "a quoted reroute gets a forward rejected, and any other new message that h
   })
 }
 
+test "a quoted reroute is noticed though the mail program wrapped it" with scenarios {
+  body = "FYI\n\n> It's in the way of the bracket, so please reroute \n> POWER: J1 P2 J2"
+  with_tool(() => {
+    expect_rejected(
+      email("1", 4, body, "Content-Type: text/plain; format=flowed\n"),
+      "line 3 has a quoted reroute, but the message isn't a reply",
+    )
+  })
+}
+
 test "a mistake is given before a quote, a quote before an attachment, and a copy is listed once"
     with scenarios {
   notice = [text_file(reroute_power)]
