@@ -161,6 +161,29 @@ test "where a mail program wraps a line makes no difference" (
   expect dated_content("{header}\n\n{sent}") == dated_content("\n{whole}")
 }
 
+test "a wrapped quote is read as it was typed, and each piece counts as a line" (
+  drawn: RerouteLine?,
+  breaks: u64,
+  deletes_space: Bool,
+) {
+  marks = each(">", ">>")
+  line = drawn.map(reroute => Text(unicode.trim(reroute.line()))) else "Here's the reroute plan:"
+  pieces = flowed(line, breaks, deletes_space).lines().map(piece => "{marks} {piece}")
+  header = "Content-Type: text/plain; format=flowed{if deletes_space { "; delsp=yes" } else { "" }}"
+
+  // A blank line, or a quote of another depth, is never joined to its neighbour.
+  above = each("{marks} ", ">>> It said ")
+  sent = "{header}\n\n{above}\n{pieces.join("\n")}\n"
+  if drawn is none {
+    expect dated_content(sent) == :no_reroutes
+  } else {
+    expect dated_content(sent) is :unusable(:mistake(:quoted_reroute(2), _))
+  }
+
+  expect dated_content("{sent}Reroute W1") is :unusable(:mistake(:malformed(number), _))
+    and number == pieces.size + 2
+}
+
 test "a stray space in flowed text doesn't hide a path's end or an earlier message" {
   ending = each(
     "\nAnn",
