@@ -86,6 +86,7 @@ Order
 A notice's text
 - In a message that's sent as format=flowed, lines are read and numbered as they were typed, before
   the mail program wrapped them. But a divider or a heading is never joined to its neighbours.
+  A wrapped quote is read whole and has its first piece's number, but each piece counts as a line.
 - A line whose first word is "reroute", in any case, has to be a reroute, even if it was meant as
   prose. If it's garbled, or a reroute starts in the middle of a line, the notice is rejected.
 - A line that looks like a reroute has to be one too. Such a line has these in a row: "reroute" or

@@ -130,7 +130,10 @@ table Typed | line: Str {
 // Breaks a line as RFC 3676 says, at each place where it may and `breaks` says to.
 fn flowed(line: Str, breaks: u64, deletes_space: Bool) -> Text {
   if line == "-- " { return line }
-  if line.starts_with(">") { return line.replace(" W", " \n> W") }
+  if line.starts_with(">") {
+    return line.replace(" W", if deletes_space { "  \n> W" } else { " \n> W" })
+  }
+
   var sent = "", previous = ' '
   for (at, char) in unicode.char_indices(line) {
     may_break = at > 0 and not char.is_space() and (deletes_space or previous == ' ')
@@ -157,7 +160,10 @@ test "where a mail program wraps a line makes no difference" (
   if last is some((drawn, breaks)) { lines.push((Text(unicode.trim(drawn.line())), breaks)) }
   header = "Content-Type: text/plain; format=Flowed{if deletes_space { "; DelSp=Yes" } else { "" }}"
   sent = lines.map(((line, breaks)) => flowed(line, breaks, deletes_space)).join("\n")
-  whole = lines.map(((line, _)) => flowed(line, 0, deletes_space)).join("\n")
+
+  // A quote's second piece still counts as a line.
+  whole =
+    lines.map(((line, _)) => if line.starts_with(">") { "{line}\n>" } else { line }).join("\n")
   expect dated_content("{header}\n\n{sent}") == dated_content("\n{whole}")
 }
 
