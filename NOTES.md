@@ -122,3 +122,5 @@ Attachments
 - Text that has a file name is an attachment, unless it's the only text that the message shows.
 - An attachment is searched as far as it can be decoded. An attached email that can't be taken
   apart, because it's malformed or over 100 emails deep, is searched as it stands, header and all.
+- A malformed email that's attached doesn't make a message damaged, unless the message is a reply or
+  has over 10,000 parts in all.

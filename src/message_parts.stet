@@ -47,12 +47,17 @@ fn texts_in(part: mime.Part, depth: Int) -> List<Text> {
     :email => {
       limits = mime.Limits {}
       if depth >= limits.max_depth { return [part.text_lossy()] }
-      if part.parts.first() is some(email) { return texts_in_email(email, depth + 1) }
+
+      // The outermost is parsed again, to find its own problems and those of the emails in it.
+      if depth > 0 and part.parts.first() is some(email) { return texts_in_email(email, depth + 1) }
 
       bytes = part.decoded_body_lossy()
       (email, problems) = mime.parse(bytes, limits)
       var texts = texts_in_email(email, depth + 1)
-      if not problems.is_empty() { texts.push(bytes.utf8_lossy()) }
+      if problems.any(problem => problem is not :missing_final_boundary | :boundary_not_found) {
+        texts.push(bytes.utf8_lossy())
+      }
+
       texts
     }
   }
@@ -71,4 +76,24 @@ pub fn attached_texts(message: mime.Part) -> List<Text> {
   attachments
     .filter(part => not (own_start is some(start) and part.start <= start < part.end))
     .flat_map(part => texts_in(part, 0))
+}
+
+// Whether a message that has these problems would have none if its attached emails were empty.
+pub fn is_whole_but_for_emails(
+  email: [u8],
+  message: mime.Part,
+  problems: [mime.RecoverableError],
+) -> Bool {
+  // Some attachments would then be missing from the tree, and couldn't be searched.
+  if problems.has(:too_many_parts) { return false }
+
+  var emptied = List<u8>(), from = 0
+  for part in message.attachments() {
+    if part.parts.is_empty() { continue }
+    emptied.extend(email[from..part.body_start])
+    from = part.end
+  }
+
+  emptied.extend(email[from..])
+  mime.parse(emptied, mime.Limits {}).1.is_empty()
 }

@@ -4,7 +4,7 @@ import unicode
 import zone
 import extra/mime
 import ./board { Reroutes, Route }
-import ./message_parts { as_typed, attached_texts, own_parts }
+import ./message_parts { as_typed, attached_texts, is_whole_but_for_emails, own_parts }
 import ./notice_text { shows_reroute }
 import ./thread { Role, own_id, parent_ids, role_of }
 
@@ -101,6 +101,20 @@ fn attaches_reroute(message: mime.Part) -> Bool {
   attached_texts(message).any(text => shows_reroute(text))
 }
 
+// A malformed email that's attached is searched, and isn't held against a message that isn't a
+// reply.
+fn own_problems(
+  email: [u8],
+  message: mime.Part,
+  problems: [mime.RecoverableError],
+  role: Role,
+) -> List<mime.RecoverableError> {
+  is_excused = not problems.is_empty()
+    and role is not :reply
+    and is_whole_but_for_emails(email, message, problems)
+  if is_excused { [] } else { copy problems }
+}
+
 fn content_of(
   message: mime.Part,
   problems: [mime.RecoverableError],
@@ -171,7 +185,12 @@ pub fn Notice.parse(number: Int, email: [u8]) -> Notice {
       and result.sent == sent_at(message.headers)
       and identical(
         result.content,
-        content_of(message, problems, result.sent, role_of(message.headers, result.parent_ids)),
+        content_of(
+          message,
+          own_problems(email, message, problems, role_of(message.headers, result.parent_ids)),
+          result.sent,
+          role_of(message.headers, result.parent_ids),
+        ),
       )
   }
 
@@ -179,6 +198,7 @@ pub fn Notice.parse(number: Int, email: [u8]) -> Notice {
   headers = message.headers
   sent = sent_at(headers)
   parents = parent_ids(headers)
+  role = role_of(headers, parents)
   Notice {
     number,
     id: own_id(headers),
@@ -186,6 +206,6 @@ pub fn Notice.parse(number: Int, email: [u8]) -> Notice {
     sent,
     sender: headers.get_text("from") else "",
     subject: headers.get_text("subject") else "",
-    content: content_of(message, problems, sent, role_of(headers, parents)),
+    content: content_of(message, own_problems(email, message, problems, role), sent, role),
   }
 }

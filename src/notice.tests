@@ -1,7 +1,7 @@
 import time
 import unicode
 import ./enclosed { Attachment }
-import ./samples { covered, file, multipart, plain, reroutes, route }
+import ./samples { attached_email, covered, file, multipart, plain, reroutes, route }
 import ./written { RerouteLine }
 
 fn with_header(header: Str) -> Notice { Notice.parse(1, "{header}\n\nReroute W1: A B\n") }
@@ -325,4 +325,50 @@ test "an attached email is searched, though it's malformed or very deep" {
   expect dated_content(covered("FYI", ["{encoded}{before}Reroute W1: A B{after}"]))
     is :unusable(:attached_reroute(_))
   expect dated_content(covered("FYI", ["{encoded}{before}It rubs.{after}"])) == :no_reroutes
+}
+
+test "a malformed email that's attached only makes a difference if it has a reroute" {
+  (before, after) = each(
+    ("", "\nTo: bo\n\nHello"),
+    ("Content-Type: multipart/mixed; boundary=y\n\n--y\n\nHello\n--y--\n--y\n\n", "\n--y--"),
+  )
+  harmless = attached_email("{before}It rubs.{after}")
+  notice = attached_email("{before}Reroute W2: A C{after}")
+  is_nested = each(false, true)
+  both = [harmless, notice].map(part => {
+    covered("Reroute W1: A B", [
+      if is_nested { attached_email(covered("FYI", [part])) } else { part },
+    ])
+  })
+
+  (without, with_reroute) = (both[0], both[1])
+
+  expect dated_content(without) == :reroutes(reroutes([("W1", "A B")]))
+  expect dated_content(with_reroute) is :unusable(:attached_reroute(_))
+
+  // It's no excuse for the message's own damage, and a reply is held to account for both.
+  expect dated_content("A stray line\n{without}") is :unusable(:damaged(_, _))
+  expect dated_content(without.trim_suffix("--")) is :unusable(:damaged(_, _))
+  expect dated_content("In-Reply-To: <a>\n{without}") is :unusable(:damaged(_, _))
+}
+
+test "an attached email with too many parts can't hide the attachment after it" {
+  crowded = attached_email(multipart("mixed", List.filled(10_000, Text("\nHello"))))
+  expect dated_content(covered("FYI", [crowded, attached_email(plain("Reroute W1: A B"))]))
+    is :unusable(:damaged(_, _))
+}
+
+test "whichever lines of its attachment are lost, a message gains no reroute from it" (
+  attachment: Attachment,
+  lost: List<u8>,
+) {
+  (header, body) =
+    attached_email(covered("FYI", [attachment.holding("Reroute W1: A B")])).cut_text("\n\n")
+  var lines = (body else "").lines()
+  for at in lost {
+    if at < lines.size { _ = lines.remove(at) }
+  }
+
+  expect dated_content(covered("FYI", ["{header}\n\n{lines.join("\n")}"])) is :no_reroutes
+    | :unusable(:attached_reroute(_))
 }
