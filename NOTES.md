@@ -1,34 +1,5 @@
 # Notes
 
-## Open questions
-Each has what the program does today, and the alternative. In the first four, a reroute can be lost
-while the exit code is 0.
-
-1. **Should a reroute be looked for across a line break?** Mail that's wrapped without format=flowed
-   can end a line at "so please reroute" and begin the next with "POWER: J1 P2 J2". The rule is
-   about one line, so both are prose, and the rest of the notice is applied. Looking at pairs of
-   lines would reject that notice, and some harmless prose too.
-2. **Should a message be rejected for what it has beside its plain text?** A notice that's attached
-   under "FYI", or is in HTML beside "View this in HTML", is shown as "no reroutes". So is a reroute
-   in the subject. Those could be searched, or any attached message could get it rejected.
-3. **Should a reply with no reroutes of its own be rejected if its parent is missing?** It's shown
-   as "no reroutes", even if it repeats the reroutes of that lost notice. So is a forward that names
-   a parent and has only another language's mark, such as "WG:". Rejecting them would list every
-   stray "Thanks" too, unless it's only done when they repeat a reroute.
-4. **Should an archive be refused if its messages' ends are in doubt?** A message is taken as part
-   of the one before if its separator has no date or address, as in "From root", or if that one's
-   Content-Length covers it. And a line of text such as "From 10:00 on 4 Jan 2027" cuts a notice in
-   two if the mail program didn't quote it. Refusing would stop the run for some pasted emails too.
-5. **Are two equal messages with no Message-ID one notice?** Both are replayed, so the second undoes
-   a notice between them that has the very same date. Taking it for a copy would lose a real resend.
-6. **Which notice does a reply answer if two have its parent's id?** The first. So it may be applied
-   before the second is rejected, though it meant that one. It could be rejected instead.
-7. **Should a copy of an unreadable message be listed if it has gained a footer?** It is, as a
-   second rejection. Dropping it would take a guess at where the footer begins.
-8. **Can a straight segment be over 94 metres?** If so, rounding may refuse a wire that's exactly on
-   its limit, as it does one of 379,626.125 mm to (338275.707, 172294.924). Lengths could be summed
-   in integers instead.
-
 ## Rules that must always hold
 1. Every wire on the board that comes out is within its cut tolerance, where its length is the sum
    of the straight segments between consecutive pegs on its path.
@@ -40,7 +11,9 @@ while the exit code is 0.
 7. The board, the cut sheet and the list of rejections come from one run. They appear together or
    not at all, and never overwrite anything.
 8. A notice is never applied while a line of its own that looks like a reroute is left out.
-9. A message that isn't a reply, and has such a line with no ">", is never shown as "no reroutes".
+9. A message with such a line anywhere in its plain text, or in a searched attachment, is only shown
+   as "no reroutes" if it's a reply that got its turn.
+10. No path on the board ever comes from an attachment or a quoted line.
 
 ## Other rules
 The board

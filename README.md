@@ -78,6 +78,9 @@ NOTES.md has the finer rules.
   headings.
 - A reroute isn't noticed if a line break splits its three parts, or it's only in the subject, an
   HTML version or an attachment of another kind.
+- An archive's separators and Content-Length are trusted, so a wrong one can merge two messages or
+  split one.
+- Rounding may refuse a wire that's exactly on its limit, if a segment is over 94 metres.
 
 ## What's proved
 The proofs cover runs that finish. That the tool never crashes or hangs is only tested.
@@ -99,7 +102,8 @@ Order
 - Each turn goes to the earliest notice whose parents have had theirs. Undated messages go first,
   and the archive's order settles a tie. No notice has two turns, and none that's ready is left out.
 - Every notice gets exactly one verdict. One that gets no turn is rejected, unless it has no
-  reroutes, and a parent is only reported missing if no notice has its id.
+  reroutes and was found to quote or attach none. A parent is only reported missing if no notice has
+  its id.
 
 From a notice's text to the files
 - If a text is accepted, its reroutes are exactly those written above any earlier message, each with
@@ -108,13 +112,19 @@ From a notice's text to the files
 - Each line of it that was found to look like a reroute has its wire among them. The only exceptions
   are lines that start with ">", and a reply's earlier message.
 - A text is only refused for a mistake that was found in it: a garbled reroute, too few pegs, a
-  repeated wire, or a reroute below an earlier message when it isn't a reply.
-- A dated message whose text is read and accepted has just those reroutes. No other message has any.
+  repeated wire, a reroute below an earlier message when it isn't a reply, or a quoted one. That's
+  the first that's quoted, in a forward or in a new message with no reroutes of its own.
+- A forward is never accepted if a quoted line of its text was found to look like a reroute.
+- A dated message whose text is read and accepted has just those reroutes, unless it isn't a reply
+  and a reroute was found in an attachment, which gets it rejected. No other message has any.
+- If any line of a message's text, or of the text that was found in its attachments, was found to
+  look like a reroute, it only passes as "no reroutes" if it's a reply that gets its turn.
 - The archive is read to its end. Each message that's found in it is read as a notice, unless it was
   taken for deleted, a draft or a mail server's own.
-- Each of those goes to the replay unchanged, with two exceptions. It's rejected if an earlier,
-  different notice has its id, and it may be dropped if it's a copy of an earlier one that gets a
-  verdict. No two notices in a replay have the same id.
+- Each of those goes to the replay unchanged, with three exceptions. It's rejected if an earlier,
+  different notice has its id. It may be dropped if it's a copy of an earlier one that gets a
+  verdict. And one with no reroutes counts as quoting or attaching some if any of its copies does.
+  No two notices in a replay have the same id.
 - The three files are made from one replay of the notices that were read onto the board that was
   read. A replay only ends with exit code 0 if it rejected nothing. The JSON that's made for a board
   holds exactly its pegs and wires.
@@ -122,6 +132,8 @@ From a notice's text to the files
 ## What's only tested
 - Reading the mail: where a message starts and ends, whether it's deleted, its date, ids and text,
   and whether it's a reply, a forward, damaged or not in plain text.
+- Telling a message's own text from its attachments, and finding the plain text in those. So it's
+  only tested that no path comes from an attachment.
 - Joining the lines that a mail program wrapped, splitting a text into lines and words, and telling
   which lines start a reroute, look like one or start an earlier message, and which wire a line
   names. The proofs above take those as given.
@@ -131,6 +143,6 @@ From a notice's text to the files
 - Saving: that the files appear together or not at all after a crash, and never overwrite anything.
 
 Whole runs are compared with a simple model, on the summary and every cell of both sheets. It has
-lengths within a micrometre of a limit, time zones, replies to two notices, forwards, copies, reused
-ids, and undated, deleted and damaged mail. A run of 200,000 notices on 20,000 wires is tested too,
-and takes about a second and 150 MB.
+lengths within a micrometre of a limit, time zones, replies to two notices, forwards, quotes, nested
+attachments, copies, reused ids, and undated, deleted and damaged mail. A run of 200,000 notices on
+20,000 wires is tested too, and takes about a second and 150 MB.
