@@ -81,7 +81,7 @@ A notice's text
   is given instead, but a missing date, an unknown name or a bad length isn't.
 - A line that starts with ">" and looks like a reroute gets a forward rejected, and any other
   message that isn't a reply and has no reroutes of its own. The reason gives the first such line.
-- A forward isn't a reply in any rule here, though it still waits for any parent that it names. It's a
+- A forward isn't a reply in these rules, though it still waits for any parent that it names. It's a
   message whose subject starts with "Fwd:" or "FW:", after any [tags], or that has an
   X-Forwarded-Message-Id header.
 - The first of these is the reason that's given: the thread, a reused id, a text that can't be read

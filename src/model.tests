@@ -151,7 +151,8 @@ fn are_copies(a: Message, b: Message) -> Bool {
     and has_unknown_names(a.mail) == has_unknown_names(b.mail)
     and flaw_in(a.mail) == flaw_in(b.mail)
     and (passed_on_reroute(a.mail) is none or passes_on_same(a.mail, b.mail))
-    and (a.via_list == b.via_list or a.mail.oddity is not some(:unreadable(_)))
+    and (a.mail.oddity is not some(:unreadable(_))
+      or (a.via_list == b.via_list and a.mail.body() == b.mail.body()))
 }
 
 // Whether a line that isn't one of its own reroutes looks like one, wherever it is.

@@ -56,9 +56,10 @@ pub fn attached_email(content: Str) -> Text {
     + "From: Bo <bo@shop.example>\nSubject: ECN 104\n{content}"
 }
 
-// It's longer than any multipart inside it, so its boundary is never one of theirs.
 pub fn multipart(kind: Str, parts: [Text]) -> Text {
-  boundary = "cut{parts.sum(part => part.size)}x"
+  var number = 0
+  while parts.any(part => part.contains("cut{number}x")) { number += 1 }
+  boundary = "cut{number}x"
   "Content-Type: multipart/{kind}; boundary={boundary}\n\n"
     + parts.map(part => "--{boundary}\n{part}\n").join("")
     + "--{boundary}--"
