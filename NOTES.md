@@ -1,24 +1,30 @@
 # Notes
 
 ## Rules that must always hold
-1. Every wire on the board that comes out is within its cut tolerance, where its length is the sum
-   of the straight segments between consecutive pegs on its path.
-2. A rejected notice leaves the board exactly as it was, including the other wires that it touched.
+1. Every wire on the board that comes out is within the tolerance of its cut on the new cut sheet,
+   where its length is the sum of the straight segments between consecutive pegs on its path.
+2. A rejected notice changes no cut, tolerance or path, even of the other wires that it touched.
 3. A reply is never applied before the notice that it answers.
 4. Otherwise, notices are replayed by date, and none is replayed twice.
-5. A good notice is applied in full, and changes nothing but the paths of the wires that it names.
+5. A good notice is applied in full. A path only changes by an applied notice's reroute, and a cut
+   or tolerance by its recut, whether that's its own or taken over. No peg ever changes.
 6. No notice goes missing: each one that's rejected is listed, with the wire and length at fault.
 7. The board, the cut sheet and the list of rejections come from one run. They appear together or
    not at all, and never overwrite anything.
-8. A notice is never applied while a line of its own that looks like a reroute is left out.
+8. A notice is never applied while a line of its own that looks like a reroute or recut is left out.
 9. A message with such a line anywhere in its plain text, or in a searched attachment, is only shown
    as "no reroutes" if it's a reply that got its turn.
-10. No path on the board ever comes from an attachment or a quoted line.
+10. No path, cut or tolerance on the board ever comes from an attachment or a quoted line.
+11. The cut sheet marks exactly the wires that differ from the board that was given.
 
 ## Other rules
+Each rule for a line that starts, or looks like, a reroute covers "recut" and "re-cut" likewise. A
+message with a recut or a `Resubmit:` line of its own counts as having reroutes.
+
 The board
-- Both ends of a tolerance are allowed. A notice changes only paths, including their first and last
-  pegs, and never a cut length, a tolerance or a peg.
+- Both ends of a tolerance are allowed. A reroute may change a path's first and last pegs.
+- A notice's recuts and reroutes are judged together, on the board as earlier notices left it. A
+  wire at fault is listed once, in the order first named, with the limit that would have applied.
 - A board that's already out of tolerance stops the run, which names the wires and writes nothing,
   even if a notice would have mended them.
 - A path has at least two pegs, and may visit one twice.
@@ -32,8 +38,8 @@ Order
 - The date is the Date header's. Notices with the same date go in the archive's order.
 - A message with no date has its turn as early as it can, so it never holds up a reply.
 - A reply that's dated before its parent comes straight after it.
-- A reply to a rejected notice is judged on its own, after its parent's turn. It doesn't bring back
-  the parent's other reroutes, so a correction has to repeat them.
+- A reply to a rejected notice is judged on its own, after its parent's turn. It only brings back
+  the parent's other changes if it has a `Resubmit:` line.
 - A reply whose parent isn't in the archive gets no turn, and nor does the thread below it. Such a
   message is rejected, unless it's readable, has no reroutes, and no line looks like one anywhere in
   its plain text or a searched attachment.
@@ -44,6 +50,8 @@ Order
 - A second copy of a notice, with the same Message-ID, date, parents and reroutes, is dropped. A
   different notice with the same Message-ID is rejected. Reroutes that can't be read are compared
   word for word, and so is the whole body of a message that's damaged or not in plain text.
+- Recuts are compared by their numbers, so 504 is the same as 504.0 mm. One that gives a tolerance
+  differs from one that doesn't, and a message with `Resubmit:` differs from one without.
 - What a reply quotes or attaches doesn't make it a different notice. If it gets no turn, it's
   rejected when any of its copies shows a reroute. But if a message is rejected for a quoted or
   attached reroute, those reroutes are compared too.
@@ -69,8 +77,8 @@ A notice's text
 - In that rule, letters and digits may be in any script, and all else but spaces is a mark. A name is
   anything without a space, even "+" or "W1,W2".
 - Names are case-sensitive, and a notice can only use those with no spaces or commas.
-- A notice is also rejected if it names a wire twice, has no date with a known time zone, is only in
-  HTML, or is damaged.
+- A notice is also rejected if it reroutes or recuts a wire twice, has no date with a known time
+  zone, is only in HTML, or is damaged.
 - A message whose plain text is missing or blank is rejected if it holds anything else, such as rich
   text, an encrypted body or an attachment.
 - Lines that start with ">" are skipped. So is an earlier message, which runs to the end from
@@ -85,9 +93,29 @@ A notice's text
   message whose subject starts with "Fwd:" or "FW:", after any [tags], or that has an
   X-Forwarded-Message-Id header.
 - The first of these is the reason that's given: the thread, a reused id, a text that can't be read
-  or has a mistake, a quoted reroute, an attached one, a missing date, and then names and lengths.
+  or has a mistake, a quoted reroute, an attached one, a missing date, nothing to resubmit, and then
+  names and lengths.
 - Otherwise, a readable message with no reroutes isn't a rejection, unless it reuses a Message-ID.
   It's only shown in the summary.
+
+Recuts
+- A recut needs a space after its colon, as a reroute does, and nothing may follow its last number
+  or "mm", which is in lower case. A number has no sign or comma, and a point needs a digit on each
+  side.
+- A line can't hold both a reroute and a recut. If it starts as a good reroute, the recut is at fault.
+- A reason that gives a line says "recut" if only a recut is at fault on that line. The reason for
+  an attachment says so if no attachment has a reroute.
+- A recut to the cut and tolerance that a wire already has is shown in the summary, but doesn't alter
+  the wire, so the cut sheet doesn't name that notice. Nor does a reroute to the path that it has.
+
+Resubmitting
+- `Resubmit:` may have spaces around it, and may come twice. It's prose in a quote, an attachment or
+  an earlier message.
+- A notice that was applied can be resubmitted too, and any notice by several replies.
+- A recut that's taken over with no tolerance keeps the one that the wire has at the reply's turn.
+- A wire whose reroute or recut is replaced keeps its place in the order.
+- A forward can't resubmit. But it can be resubmitted, or passed over on the way to its parent.
+- A message that names one parent twice doesn't answer several.
 
 Attachments
 - A plain-text file is one that's sent as text/plain. A file of no stated type
