@@ -2,7 +2,7 @@
 import system
 import extra/mbox
 import extra/mime
-import ./notice { Content, Flaw, Notice, Paths, sorted_paths }
+import ./notice { Content, Flaw, Notice, SortedChanges, sorted_changes }
 
 // Some servers write a $ for each flag that isn't set.
 const flag_letters = ascii_set("ADFT$ ")
@@ -40,7 +40,7 @@ fn is_copy(first: Notice, second: Notice) -> Bool {
 }
 
 // What a notice has in common with its copies, in a form that can be looked up.
-data Gist { id: Text?, sent: Moment?, parent_ids: List<Text>, paths: Paths?, flaw: Flaw? }
+data Gist { id: Text?, sent: Moment?, parent_ids: List<Text>, changes: SortedChanges?, flaw: Flaw? }
 
 fn gist_of(notice: Notice) -> Gist {
   claim describes(result, notice)
@@ -49,7 +49,7 @@ fn gist_of(notice: Notice) -> Gist {
     id: notice.id,
     sent: notice.sent,
     parent_ids: notice.parent_ids,
-    paths: if notice.content is :reroutes(reroutes) { sorted_paths(reroutes) } else { none },
+    changes: if notice.content is :changes(changes) { sorted_changes(changes) } else { none },
     flaw: if notice.content is :unusable(flaw) { flaw } else { none },
   }
 }
@@ -254,12 +254,12 @@ spec fn describes(gist: Gist, notice: Notice) -> Bool {
     and gist.sent == notice.sent
     and gist.parent_ids == notice.parent_ids
     and match notice.content {
-      :no_reroutes | :skipped_reroutes => gist.flaw is none and gist.paths is none
+      :no_reroutes | :skipped_reroutes => gist.flaw is none and gist.changes is none
       :unusable(flaw) => gist.flaw == flaw
-      :reroutes(reroutes) => gist.flaw is none
-        and gist.paths is some(paths)
-        and (every wire, path in reroutes { paths.has((wire, path)) })
-        and every (wire, path) in paths { reroutes.get(wire) == path }
+      :changes(changes) => gist.flaw is none
+        and gist.changes is some(sorted)
+        and (every wire, change in changes { sorted.has((wire, change)) })
+        and every (wire, change) in sorted { changes.get(wire) == change }
     }
 }
 

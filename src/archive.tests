@@ -26,7 +26,7 @@ test "another notice with the same id is unusable, and can't be a reply's parent
     email("a", 1, "Reroute W1: A B", "In-Reply-To: <z>\n"),
   )
   notices = notices_in(email("a", 1, "Reroute W1: A B") + other)
-  expect notices[0].content is :reroutes(_)
+  expect notices[0].content is :changes(_)
   expect notices[1].content == :unusable(:reused_id(1)) and notices[1].id is none
 }
 

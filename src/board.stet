@@ -10,12 +10,17 @@ pub data Wire { cut: Extent, tolerance: Extent, path: Route }
 
 pub type Board { pub readonly pegs: Map<Text, Peg>, pub readonly wires: Map<Text, Wire> }
   // Every wire runs through pegs that exist, and is within its cut tolerance.
-  claim every _, wire in @wires { fits(wire, wire.path, @pegs) }
+  claim every _, wire in @wires { fits(wire, @pegs) }
 
-// What one notice asks for: a new path for each wire that it names.
-pub type Reroutes = Map<Text, Route>
+// With no tolerance, the wire keeps the one that it has.
+pub data Recut { cut: Extent, tolerance: Extent? = none }
 
-// Why a wire can't take a path.
+pub data Change { path: Route? = none, recut: Recut? = none }
+
+// What one notice asks for each wire that it names, in the order that they're first named.
+pub type Changes = Map<Text, Change>
+
+// Why a wire doesn't fit.
 pub data Fault { wire: Text, reason: Reason }
 
 pub type Reason =
@@ -27,10 +32,10 @@ pub type Reason =
 pub data Faults { all: List<Fault> }
 
 // SPEC.md's rule, for the claims.
-pub spec fn fits(wire: Wire, path: [Text], pegs: Map<Text, Peg>) -> Bool {
-  (every name in path { pegs.has(name) })
+pub spec fn fits(wire: Wire, pegs: Map<Text, Peg>) -> Bool {
+  (every name in wire.path { pegs.has(name) })
     and F64(wire.cut.units - wire.tolerance.units)
-      <= sum_of_segments(path, pegs)
+      <= sum_of_segments(wire.path, pegs)
       <= F64(wire.cut.units + wire.tolerance.units)
 }
 
@@ -43,8 +48,9 @@ spec fn sum_of_segments(path: [Text], pegs: Map<Text, Peg>) -> Micrometres {
   sum_of_segments(path[..path.size - 1], pegs) + (across * across + up * up).sqrt()
 }
 
-// Whether a reason is true of the wire on this path, with its own length and limit.
-pub spec fn explains(reason: Reason, wire: Wire, path: [Text], pegs: Map<Text, Peg>) -> Bool {
+// Whether a reason is true of the wire, with its own length and limit.
+pub spec fn explains(reason: Reason, wire: Wire, pegs: Map<Text, Peg>) -> Bool {
+  path = wire.path
   has_pegs = every name in path { pegs.has(name) }
   match reason {
     :unknown_wire => false
@@ -80,19 +86,19 @@ pub fn path_length(path: Route, pegs: Map<Text, Peg>) -> Micrometres {
   length
 }
 
-// Returns why the wire can't take this path, or none if it can.
-fn Wire.misfit(self, path: Route, pegs: Map<Text, Peg>) -> Reason? {
-  claim (result is none) == fits(self, path, pegs)
-  claim if result is some(reason) { explains(reason, self, path, pegs) }
+// Returns why the wire doesn't fit, or none if it does.
+fn Wire.misfit(self, pegs: Map<Text, Peg>) -> Reason? {
+  claim (result is none) == fits(self, pegs)
+  claim if result is some(reason) { explains(reason, self, pegs) }
 
-  if path.first_where(name => not pegs.has(name)) is some(name) { return :unknown_peg(name) }
-  length = path_length(path, pegs)
+  if @path.first_where(name => not pegs.has(name)) is some(name) { return :unknown_peg(name) }
+  length = path_length(@path, pegs)
   if length < micrometres(@shortest()) { return :too_short(length, @shortest()) }
   if length <= micrometres(@longest()) { none } else { :too_long(length, @longest()) }
 }
 
 pub fn Board.new(take pegs: Map<Text, Peg>, take wires: Map<Text, Wire>) -> Board {
-  claim succeeds == every _, wire in old wires { fits(wire, wire.path, old pegs) }
+  claim succeeds == every _, wire in old wires { fits(wire, old pegs) }
   claim if succeeds {
     identical(result.pegs, old pegs) and identical(result.wires, old wires)
   }
@@ -100,114 +106,123 @@ pub fn Board.new(take pegs: Map<Text, Peg>, take wires: Map<Text, Wire>) -> Boar
   // A board that's refused has just its bad wires named, each with a true reason.
   claim if fails Faults { all } {
     (every fault in all {
-      (old wires).get(fault.wire) is some(wire)
-        and explains(fault.reason, wire, wire.path, old pegs)
+      (old wires).get(fault.wire) is some(wire) and explains(fault.reason, wire, old pegs)
     })
       and every name, wire in old wires {
-        fits(wire, wire.path, old pegs) != any fault in all { fault.wire == name }
+        fits(wire, old pegs) != any fault in all { fault.wire == name }
       }
   }
 
   var faults = List<Fault>()
   for name, wire in wires {
     invariant every other, done in wires {
-      _rest.has(other) or fits(done, done.path, pegs) or any fault in faults { fault.wire == other }
+      _rest.has(other) or fits(done, pegs) or any fault in faults { fault.wire == other }
     }
 
     invariant every fault in faults {
       wires.get(fault.wire) is some(bad)
-        and not fits(bad, bad.path, pegs)
-        and explains(fault.reason, bad, bad.path, pegs)
+        and not fits(bad, pegs)
+        and explains(fault.reason, bad, pegs)
     }
 
-    if wire.misfit(wire.path, pegs) is some(reason) { faults.push(Fault { wire: name, reason }) }
+    if wire.misfit(pegs) is some(reason) { faults.push(Fault { wire: name, reason }) }
   }
 
   if not faults.is_empty() { fail Faults { all: faults } }
   Board { pegs, wires }
 }
 
-pub spec fn Board.allows(self, name: Text, path: [Text]) -> Bool {
-  @wires.get(name) is some(wire) and fits(wire, path, @pegs)
-}
-
-pub spec fn Board.allows_all(self, reroutes: Reroutes) -> Bool {
-  every name, path in reroutes { @allows(name, path) }
-}
-
-pub spec fn Board.is_true_fault(self, fault: Fault, reroutes: Reroutes) -> Bool {
-  path = reroutes.get(fault.wire) else return false
-  wire = @wires.get(fault.wire) else return fault.reason is :unknown_wire
-  not fits(wire, path, @pegs) and explains(fault.reason, wire, path, @pegs)
-}
-
-// Each wire that can't take its new path is listed once, with a true reason, and no other wire is.
-pub spec fn Board.has_faults(self, faults: [Fault], reroutes: Reroutes) -> Bool {
-  (every fault in faults { @is_true_fault(fault, reroutes) }) and every name, path in reroutes {
-    faults.count(fault => fault.wire == name) == if @allows(name, path) { 0 } else { 1 }
+// What a change has to make of a wire, for the claims.
+pub spec fn changed(wire: Wire, change: Change) -> Wire {
+  rerouted = if change.path is some(path) { Wire { ..wire, path } } else { wire }
+  match change.recut {
+    none => rerouted
+    some(Recut { cut, tolerance: none }) => Wire { ..rerouted, cut }
+    some(Recut { cut, tolerance: some(tolerance) }) => Wire { ..rerouted, cut, tolerance }
   }
 }
 
-fn Board.faults(self, reroutes: Reroutes) -> List<Fault> {
-  claim result.is_empty() == @allows_all(reroutes)
-  claim @has_faults(result, reroutes)
+fn Wire.after(self, change: Change) -> Wire {
+  claim result == changed(self, change)
+
+  Wire {
+    cut: change.recut?.cut else @cut,
+    tolerance: change.recut?.tolerance else @tolerance,
+    path: change.path else @path,
+  }
+}
+
+pub spec fn Board.allows(self, name: Text, change: Change) -> Bool {
+  @wires.get(name) is some(wire) and fits(changed(wire, change), @pegs)
+}
+
+pub spec fn Board.allows_all(self, changes: Changes) -> Bool {
+  every name, change in changes { @allows(name, change) }
+}
+
+pub spec fn Board.is_true_fault(self, fault: Fault, changes: Changes) -> Bool {
+  change = changes.get(fault.wire) else return false
+  wire = @wires.get(fault.wire) else return fault.reason is :unknown_wire
+  not fits(changed(wire, change), @pegs) and explains(fault.reason, changed(wire, change), @pegs)
+}
+
+// Each wire that wouldn't fit after its change is listed once, with a true reason, and no other is.
+pub spec fn Board.has_faults(self, faults: [Fault], changes: Changes) -> Bool {
+  (every fault in faults { @is_true_fault(fault, changes) }) and every name, change in changes {
+    faults.count(fault => fault.wire == name) == if @allows(name, change) { 0 } else { 1 }
+  }
+}
+
+fn Board.faults(self, changes: Changes) -> List<Fault> {
+  claim result.is_empty() == @allows_all(changes)
+  claim @has_faults(result, changes)
 
   var faults = List<Fault>()
-  for name, path in reroutes {
-    invariant every other, other_path in reroutes {
+  for name, change in changes {
+    invariant every other, other_change in changes {
       faults.count(fault => fault.wire == other)
-        == if _rest.has(other) or @allows(other, other_path) { 0 } else { 1 }
+        == if _rest.has(other) or @allows(other, other_change) { 0 } else { 1 }
     }
 
-    misfit = if @wires.get(name) is some(wire) { wire.misfit(path, @pegs) } else { :unknown_wire }
+    misfit = if @wires.get(name) is some(wire) {
+      wire.after(change).misfit(@pegs)
+    } else {
+      :unknown_wire
+    }
+
     if misfit is some(reason) { faults.push(Fault { wire: name, reason }) }
   }
 
   faults
 }
 
-// Whether this is `before` with all of these reroutes made, and nothing else changed.
-pub spec fn Board.is_rerouted(self, before: Board, reroutes: Reroutes) -> Bool {
+// Whether this is `before` with all of these changes made, and no others.
+pub spec fn Board.is_changed(self, before: Board, changes: Changes) -> Bool {
   identical(@pegs, before.pegs) and @wires.keys() == before.wires.keys() and every name: Text {
-    if reroutes.get(name) is some(path) {
-      before.wires.get(name) is some(wire) and @wires.get(name) == Wire { ..wire, path }
+    if changes.get(name) is some(change) {
+      before.wires.get(name) is some(wire) and @wires.get(name) == changed(wire, change)
     } else {
       @wires.get(name) == before.wires.get(name)
     }
   }
 }
 
-// Makes all of the reroutes or none. Returns a fault for each wire that can't take its new path.
-pub fn Board.reroute(edit self, reroutes: Reroutes) -> List<Fault> {
+// Makes all of the changes or none. Returns a fault for each wire that wouldn't fit afterwards.
+pub fn Board.apply(edit self, changes: Changes) -> List<Fault> {
   // A notice is accepted exactly when all its wires fit, and each one that doesn't is named.
-  claim result.is_empty() == (old self).allows_all(reroutes)
-  claim (old self).has_faults(result, reroutes)
+  claim result.is_empty() == (old self).allows_all(changes)
+  claim (old self).has_faults(result, changes)
 
   // A rejected notice leaves the board exactly as it was.
   claim result.is_empty() or identical(self, old self)
 
-  // An accepted one is applied in full, and changes only the paths of its own wires.
-  claim if result.is_empty() { @is_rerouted(old self, reroutes) }
+  // An accepted one is applied in full, and changes only what it asks to.
+  claim if result.is_empty() { @is_changed(old self, changes) }
 
-  faults = @faults(reroutes)
+  faults = @faults(changes)
   if faults.is_empty() {
-    for name, path in reroutes { @wires[name].path = path }
+    for name, change in changes { @wires[name] = @wires[name].after(change) }
   }
 
   faults
-}
-
-// Whether the boards differ in nothing but their wires' paths.
-pub spec fn Board.is_cut_like(self, other: Board) -> Bool {
-  identical(@pegs, other.pegs) and @wires.keys() == other.wires.keys() and every name: Text {
-    @wires.get(name)?.cut == other.wires.get(name)?.cut
-      and @wires.get(name)?.tolerance == other.wires.get(name)?.tolerance
-  }
-}
-
-// A notice gives whole paths, so where the wires run now makes no difference to its verdict.
-pub proof fn paths_decide_nothing(a: Board, b: Board, reroutes: Reroutes, faults: [Fault]) {
-  require a.is_cut_like(b)
-  claim a.allows_all(reroutes) == b.allows_all(reroutes)
-  claim a.has_faults(faults, reroutes) == b.has_faults(faults, reroutes)
 }

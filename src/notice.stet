@@ -3,7 +3,7 @@ import sha256
 import unicode
 import zone
 import extra/mime
-import ./board { Reroutes, Route }
+import ./board { Change, Changes }
 import ./message_parts { as_typed, attached_texts, is_whole_but_for_emails, own_parts }
 import ./notice_text { shows_reroute }
 import ./thread { Role, own_id, parent_ids, role_of }
@@ -19,7 +19,7 @@ pub data Notice {
 }
 
 pub type Content =
-  | reroutes(Reroutes)
+  | changes(Changes)
   | no_reroutes
   | skipped_reroutes  // It's a reply with none of its own, but it quotes or attaches some.
   | unusable(Flaw)
@@ -28,21 +28,21 @@ pub type Content =
 pub type Flaw =
   | damaged(Text, words: Digest)
   | not_plain_text(words: Digest)
-  | no_date(Paths)
+  | no_date(SortedChanges)
   | mistake(notice_text.Mistake, wording: List<Text>)
   | attached_reroute(wording: List<Text>)
   | reused_id(first_number: Int)
 
 pub type Digest = [u8; 32]
 
-// Reroutes in the order of their wires' names.
-pub type Paths = List<(Text, Route)>
+// Changes in the order of their wires' names.
+pub type SortedChanges = List<(Text, Change)>
 
-pub fn sorted_paths(reroutes: Reroutes) -> Paths {
-  claim every wire, path in reroutes { result.has((wire, path)) }
-  claim every (wire, path) in result { reroutes.get(wire) == path }
+pub fn sorted_changes(changes: Changes) -> SortedChanges {
+  claim every wire, change in changes { result.has((wire, change)) }
+  claim every (wire, change) in result { changes.get(wire) == change }
 
-  reroutes.map((wire, path) => (copy wire, copy path)).sorted_by(((wire, _)) => wire[..])
+  changes.map((wire, change) => (copy wire, copy change)).sorted_by(((wire, _)) => wire[..])
 }
 
 // There's no telling where the reroutes are in a body that can't be read, so all of its words
@@ -133,7 +133,7 @@ fn content_of(
     } else if sent is none {
       result is :unusable(:no_date(_))
     } else {
-      result is :reroutes(reroutes) and identical(reroutes, written)
+      result is :changes(changes) and identical(changes, written)
     }
   } else {
     result is :unusable(_)
@@ -154,7 +154,7 @@ fn content_of(
   }
 
   text = body_text(message) catch flaw { return :unusable(flaw) }
-  reroutes = notice_text.parse(text, role) catch mistake {
+  changes = notice_text.parse(text, role) catch mistake {
     wording = if mistake is :quoted_reroute(_) {
       whole_wording(text, message)
     } else {
@@ -168,12 +168,12 @@ fn content_of(
     return :unusable(:attached_reroute(whole_wording(text, message)))
   }
 
-  if reroutes.is_empty() {
+  if changes.is_empty() {
     has_skipped = role is :reply and (shows_reroute(text) or attaches_reroute(message))
     return if has_skipped { :skipped_reroutes } else { :no_reroutes }
   }
 
-  if sent is none { :unusable(:no_date(sorted_paths(reroutes))) } else { :reroutes(reroutes) }
+  if sent is none { :unusable(:no_date(sorted_changes(changes))) } else { :changes(changes) }
 }
 
 // A message that can't be used is still a Notice, since it has to be listed and may have replies.

@@ -7,7 +7,7 @@
 // Mail programs wrap long lines, so a path runs on to a blank line, a quote, a signature or the
 // next reroute. Whatever is in doubt fails, since half of a notice must never be applied.
 import unicode
-import ./board { Reroutes, Route }
+import ./board { Change, Changes, Route }
 import ./thread { Role }
 
 pub type Mistake =
@@ -236,7 +236,7 @@ fn find_drafts(lines: [Str]) -> List<Draft> {
   drafts
 }
 
-pub fn parse(text: Str, role: Role) -> Reroutes {
+pub fn parse(text: Str, role: Role) -> Changes {
   // No line that looks like a reroute is left out, unless it's quoted or in the earlier message
   // that a reply repeats.
   claim if succeeds {
@@ -266,16 +266,17 @@ pub fn parse(text: Str, role: Role) -> Reroutes {
 
   lines = lines_of(text)
   own_count = own_line_count(lines)
-  var reroutes: Reroutes = Map()
+  var changes: Changes = Map()
   drafts = find_drafts(lines[..own_count])
   for at, draft in drafts {
-    invariant every done in drafts[..at] { reroutes.get(done.wire) == done.pegs }
-    invariant every wire, path in reroutes {
-      any done in drafts[..at] { done.wire == wire and done.pegs == path }
+    invariant every done in drafts[..at] { changes.get(done.wire)?.path == done.pegs }
+    invariant every wire, change in changes {
+      any done in drafts[..at] { done.wire == wire and change == Change { path: done.pegs } }
     }
 
-    if reroutes.has(draft.wire) { fail Mistake.repeated_wire(draft.wire) }
-    reroutes[draft.wire] = Route.of(draft.pegs) else fail Mistake.too_few_pegs(draft.wire)
+    if changes.has(draft.wire) { fail Mistake.repeated_wire(draft.wire) }
+    path = Route.of(draft.pegs) else fail Mistake.too_few_pegs(draft.wire)
+    changes[draft.wire] = Change { path }
   }
 
   // Nobody can tell a forward from a notice that has a heading or a ruled line of its own.
@@ -283,12 +284,12 @@ pub fn parse(text: Str, role: Role) -> Reroutes {
     fail Mistake.below_earlier_message(own_count + at + 1)
   }
 
-  may_quote = role is :reply or (role is :fresh and not reroutes.is_empty())
+  may_quote = role is :reply or (role is :fresh and not changes.is_empty())
   if not may_quote and lines.find_where(is_quoted_reroute) is some(at) {
     fail Mistake.quoted_reroute(at + 1)
   }
 
-  reroutes
+  changes
 }
 
 // Whether any line looks like a reroute, even in a quote or an earlier message.
@@ -362,13 +363,17 @@ spec fn is_in_earlier_message(at: Int, lines: [Str]) -> Bool {
 
 spec fn own_lines(lines: [Str]) -> [Str] { lines[..own_line_count(lines)] }
 
-spec fn are_written_in(lines: [Str], reroutes: Reroutes) -> Bool {
-  (every wire, path in reroutes {
-    any at in 0..lines.size { is_written_at(at, lines, wire, path) }
+spec fn are_written_in(lines: [Str], changes: Changes) -> Bool {
+  (every wire, change in changes {
+    change.recut is none
+      and change.path is some(path)
+      and any at in 0..lines.size { is_written_at(at, lines, wire, path) }
   })
     and every at, line in lines {
       if is_first_line(line) {
-        any wire, path in reroutes { is_written_at(at, lines, wire, path) }
+        any wire, change in changes {
+          change.path is some(path) and is_written_at(at, lines, wire, path)
+        }
       }
     }
 }

@@ -1,7 +1,7 @@
 import ./samples { reroutes }
 import ./written { RerouteLine }
 
-fn parse_new(text: Str) -> Reroutes { parse(text, :fresh) }
+fn parse_new(text: Str) -> Changes { parse(text, :fresh) }
 
 expect parse_new("") == reroutes([])
 expect parse_new("Thanks, I'll reroute it tomorrow.\nHere's the reroute plan:\n") == reroutes([])
@@ -132,16 +132,15 @@ table Between | chars: Str {
 data Written { wire: Label, pegs: List<(Separator, Label)>, after: Between }
 
 test "reroutes are read back as they were written" (all: List<Written>) {
-  var text = "", expected = List<(Text, List<Text>)>()
+  var text = "", expected = List<(Text, Change)>()
   for written in all {
     wire = Text(written.wire.name)
     if written.pegs.size < 2 or expected.any(earlier => earlier.0 == wire) { continue }
     text.add("Reroute {wire}:")
     for (separator, peg) in written.pegs { text.add("{separator.chars}{peg.name}") }
     text.add(written.after.chars)
-    expected.push((wire, written.pegs.map(((_, peg)) => Text(peg.name))))
+    expected.push((wire, Change { path: Route.of(written.pegs.map(((_, peg)) => Text(peg.name))) }))
   }
 
-  expect parse(text, each(Role.fresh, Role.reply)).map((wire, path) => (wire, copy path[..]))
-    == expected
+  expect parse(text, each(Role.fresh, Role.reply)).into_list() == expected
 }

@@ -1,5 +1,5 @@
 // Replays notices onto a board, and says what became of each.
-import ./board { Board, Fault, Route, Wire, paths_decide_nothing }
+import ./board { Board, Fault, Wire, changed }
 import ./notice { Flaw, Notice }
 import ./order { replay_order }
 
@@ -14,17 +14,18 @@ pub type Rejection =
   | missing_parent(Text)
   | broken_thread  // It answers a notice that couldn't have a turn either.
 
-// The path that a wire was given by the last applied notice that names it.
-pub spec fn last_path(wire: Text, verdicts: [Verdict], notices: [Notice]) -> Route? {
-  verdict = try verdicts.last()
+// What the applied notices make of a wire that starts as `first`.
+pub spec fn wire_after(name: Text, first: Wire, verdicts: [Verdict], notices: [Notice]) -> Wire {
+  verdict = verdicts.last() else return first
+  wire = wire_after(name, first, verdicts[..verdicts.size - 1], notices)
   if verdict.outcome is :applied
       and notices.get(verdict.index) is some(notice)
-      and notice.content is :reroutes(reroutes)
-      and reroutes.get(wire) is some(path) {
-    return path
+      and notice.content is :changes(changes)
+      and changes.get(name) is some(change) {
+    return changed(wire, change)
   }
 
-  last_path(wire, verdicts[..verdicts.size - 1], notices)
+  wire
 }
 
 // Whether `board` is `first` with the applied notices made in turn, and nothing else changed.
@@ -34,9 +35,11 @@ pub spec fn is_replayed(
   verdicts: [Verdict],
   notices: [Notice],
 ) -> Bool {
-  board.is_cut_like(first) and every name, wire in first.wires {
-    board.wires.get(name)?.path == (last_path(name, verdicts, notices) else wire.path)
-  }
+  identical(board.pegs, first.pegs)
+    and board.wires.keys() == first.wires.keys()
+    and every name, wire in first.wires {
+      board.wires.get(name) == wire_after(name, wire, verdicts, notices)
+    }
 }
 
 // What has to become of a notice that has its turn on this board.
@@ -44,13 +47,25 @@ pub spec fn is_due(outcome: Outcome, notice: Notice, board: Board) -> Bool {
   match notice.content {
     :no_reroutes | :skipped_reroutes => outcome is :no_reroutes
     :unusable(flaw) => outcome is :rejected(:unusable(given)) and given == flaw
-    :reroutes(reroutes) => if board.allows_all(reroutes) {
+    :changes(changes) => if board.allows_all(changes) {
       outcome is :applied
     } else {
       outcome is :rejected(:faults(faults))
         and not faults.is_empty()
-        and board.has_faults(faults, reroutes)
+        and board.has_faults(faults, changes)
     }
+  }
+}
+
+// Whether a verdict is right for the turn that follows `earlier`.
+pub spec fn is_due_after(
+  earlier: [Verdict],
+  verdict: Verdict,
+  first: Board,
+  notices: [Notice],
+) -> Bool {
+  notices.get(verdict.index) is some(notice) and any board: Board {
+    is_replayed(board, first, earlier, notices) and is_due(verdict.outcome, notice, board)
   }
 }
 
@@ -70,8 +85,8 @@ pub spec fn is_due_without_turn(outcome: Outcome, notice: Notice, notices: [Noti
 
 fn take_turn(edit board: Board, notice: Notice) -> Outcome {
   claim is_due(result, notice, old board)
-  claim if result is :applied and notice.content is :reroutes(reroutes) {
-    board.is_rerouted(old board, reroutes)
+  claim if result is :applied and notice.content is :changes(changes) {
+    board.is_changed(old board, changes)
   } else {
     identical(board, old board)
   }
@@ -79,8 +94,8 @@ fn take_turn(edit board: Board, notice: Notice) -> Outcome {
   match notice.content {
     :no_reroutes | :skipped_reroutes => :no_reroutes
     :unusable(flaw) => :rejected(:unusable(flaw))
-    :reroutes(reroutes) => {
-      faults = board.reroute(reroutes)
+    :changes(changes) => {
+      faults = board.apply(changes)
       if faults.is_empty() { :applied } else { :rejected(:faults(faults)) }
     }
   }
@@ -100,10 +115,10 @@ pub fn replay(edit board: Board, notices: [Notice]) -> List<Verdict> {
   claim every verdict in result { verdict.index < notices.size }
   claim every index in 0..notices.size { result.count(verdict => verdict.index == index) == 1 }
 
-  // Each gets the right one. It's judged by the board's pegs and cuts, which no turn changes.
+  // Each gets the right one, on the board as the turns before it left it.
   claim every turn, verdict in result {
     if turn < replay_order(notices).size {
-      is_due(verdict.outcome, notices[verdict.index], old board)
+      is_due_after(result[..turn], verdict, old board, notices)
     } else {
       is_due_without_turn(verdict.outcome, notices[verdict.index], notices)
     }
@@ -120,7 +135,7 @@ pub fn replay(edit board: Board, notices: [Notice]) -> List<Verdict> {
     }
   }
 
-  // Only the applied notices change the board, and each wire ends where the last of them put it.
+  // Only the applied notices change the board, and they do so in turn.
   claim is_replayed(board, old board, result, notices)
 
   turns = replay_order(notices)
@@ -128,17 +143,17 @@ pub fn replay(edit board: Board, notices: [Notice]) -> List<Verdict> {
   for turn, index in turns {
     invariant verdicts.size == turn
     invariant every at in 0..turn { verdicts[at].index == turns[at] }
-    invariant every at in 0..turn { is_due(verdicts[at].outcome, notices[turns[at]], old board) }
+    invariant every at in 0..turn {
+      is_due_after(verdicts[..at], verdicts[at], old board, notices)
+    }
+
     invariant every i in 0..notices.size {
       verdicts.count(verdict => verdict.index == i) == turns[..turn].count_of(i)
     }
 
     invariant is_replayed(board, old board, verdicts, notices)
 
-    spec before = board
-    outcome = take_turn(edit board, notices[index])
-    proof same_is_due(outcome, notices[index], before, old board)
-    verdicts.push(Verdict { index, outcome })
+    verdicts.push(Verdict { index, outcome: take_turn(edit board, notices[index]) })
   }
 
   replayed = Set.of(turns)
@@ -164,18 +179,4 @@ pub fn replay(edit board: Board, notices: [Notice]) -> List<Verdict> {
   }
 
   verdicts
-}
-
-proof fn same_is_due(outcome: Outcome, notice: Notice, board: Board, first: Board) {
-  require board.is_cut_like(first), is_due(outcome, notice, board)
-  claim is_due(outcome, notice, first)
-
-  if notice.content is :reroutes(reroutes) {
-    paths_decide_nothing(
-      board,
-      first,
-      reroutes,
-      if outcome is :rejected(:faults(faults)) { faults } else { [] },
-    )
-  }
 }

@@ -9,7 +9,7 @@ fn notice_of(number: Int, day: Int, parent: Int?, paths: [(Str, Str)]) -> Notice
     sent: Moment.epoch() + 24h * day,
     sender: "",
     subject: "",
-    content: if paths.is_empty() { :no_reroutes } else { :reroutes(reroutes(paths)) },
+    content: if paths.is_empty() { :no_reroutes } else { :changes(reroutes(paths)) },
   }
 }
 

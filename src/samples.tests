@@ -5,12 +5,12 @@
 //   A ------- B
 //     400 mm
 import codec
-import ./board { Board, Peg, Reroutes, Route, Wire }
+import ./board { Board, Change, Changes, Peg, Route, Wire }
 
 pub fn route(names: Str) -> Route { names.words().map(name => Text(name)) }
 
-pub fn reroutes(paths: [(Str, Str)]) -> Reroutes {
-  Map.of(paths, ((wire, names)) => (Text(wire), route(names)))
+pub fn reroutes(paths: [(Str, Str)]) -> Changes {
+  Map.of(paths, ((wire, names)) => (Text(wire), Change { path: route(names) }))
 }
 
 pub fn sample_pegs() -> Map<Text, Peg> {
