@@ -147,3 +147,26 @@ test "the message in which a mail server keeps its own data isn't part of the ar
     email("a", 1, "This text is part of the internal format", "X-IMAP: 1798000000 0000000002\n")
   expect numbered_ids(own_data + email("b", 2, "Thanks")) == ["1 b"]
 }
+
+test "a second notice with one id is dropped exactly if its recuts are the same" {
+  (recut, is_same) = each(
+    ("Recut W1: 504", true),
+    ("RECUT W1: 504.0 mm\nA list's footer", true),
+    ("Recut W1: 504.001", false),
+    ("Recut W1: 504 +/- 50", false),
+    ("Recut W2: 504", false),
+    ("", false),
+  )
+  zone = each("+0000", "IST")  // The second leaves them with no date.
+  lead = each(Text(""), email("a", 1, "It has the id first."))
+  both = email("a", 1, "Reroute W1: A C\nRecut W1: 504") + email("a", 1, "Reroute W1: A C\n{recut}")
+  expect notices_in(lead + both.replace("+0000", zone)).size - notices_in(lead).size
+    == if is_same { 1 } else { 2 }
+}
+
+test "recuts that can't be used are compared word for word, up to the end of their line" {
+  before = each("*Recut W1:*", "> Recut W1:", "From: Ann\nDate: Monday\nRecut W1:")
+  length = each("504", "505")
+  expect numbered_ids(email("a", 1, "{before} 504") + email("a", 1, "{before} {length}\nA footer"))
+    == if length == "504" { ["1 a"] } else { ["1 a", "2 -"] }
+}

@@ -5,7 +5,7 @@ import zone
 import extra/mime
 import ./board { Change, Changes }
 import ./message_parts { as_typed, attached_texts, is_whole_but_for_emails, own_parts }
-import ./notice_text { shows_reroute }
+import ./notice_text { Kind, shows, shows_change }
 import ./thread { Role, own_id, parent_ids, role_of }
 
 pub data Notice {
@@ -30,7 +30,7 @@ pub type Flaw =
   | not_plain_text(words: Digest)
   | no_date(SortedChanges)
   | mistake(notice_text.Mistake, wording: List<Text>)
-  | attached_reroute(wording: List<Text>)
+  | attached(Kind, wording: List<Text>)
   | reused_id(first_number: Int)
 
 pub type Digest = [u8; 32]
@@ -90,15 +90,18 @@ fn body_text(message: mime.Part) -> Text {
   text
 }
 
-// The words of all that's meant as a reroute, even in a quote or an attachment.
+// The words of all that's meant as a change, even in a quote or an attachment.
 fn whole_wording(text: Text, message: mime.Part) -> List<Text> {
   ([text] + attached_texts(message)).flat_map(
     each_text => notice_text.wording_with_quotes(each_text)
   )
 }
 
-fn attaches_reroute(message: mime.Part) -> Bool {
-  attached_texts(message).any(text => shows_reroute(text))
+// A reason only says "recut" if no reroute is at fault.
+fn kind_attached(message: mime.Part) -> Kind? {
+  texts = attached_texts(message)
+  if texts.any(text => shows(:reroute, text)) { return :reroute }
+  if texts.any(text => shows(:recut, text)) { :recut } else { none }
 }
 
 // A malformed email that's attached is searched, and isn't held against a message that isn't a
@@ -121,13 +124,13 @@ fn content_of(
   sent: Moment?,
   role: Role,
 ) -> Content {
-  // A message that's whole and dated has just the reroutes in its text, unless it has attached
+  // A message that's whole and dated has just the changes in its text, unless it has attached
   // others and isn't a reply. No other has any.
   claim if problems.is_empty()
       and body_text(message) returns text
       and notice_text.parse(text, role) returns written {
-    if role is not :reply and attaches_reroute(message) {
-      result is :unusable(:attached_reroute(_))
+    if role is not :reply and kind_attached(message) is some(kind) {
+      result is :unusable(:attached(given, _)) and given == kind
     } else if written.is_empty() {
       result is :no_reroutes | :skipped_reroutes
     } else if sent is none {
@@ -139,10 +142,11 @@ fn content_of(
     result is :unusable(_)
   }
 
-  // Whether it's a reply or not, a message only passes for empty if no line looks like a reroute.
+  // Whether it's a reply or not, a message only passes for empty if no line looks like a change.
   claim if result is :no_reroutes | :skipped_reroutes {
     body_text(message) returns text
-      and (result is :skipped_reroutes) == (shows_reroute(text) or attaches_reroute(message))
+      and (result is :skipped_reroutes)
+        == (shows_change(text) or kind_attached(message) is not none)
   }
 
   claim if result is :skipped_reroutes { role is :reply }
@@ -155,7 +159,7 @@ fn content_of(
 
   text = body_text(message) catch flaw { return :unusable(flaw) }
   changes = notice_text.parse(text, role) catch mistake {
-    wording = if mistake is :quoted_reroute(_) {
+    wording = if mistake is :quoted(_, _) {
       whole_wording(text, message)
     } else {
       notice_text.wording(text)
@@ -164,12 +168,12 @@ fn content_of(
     return :unusable(:mistake(mistake, wording))
   }
 
-  if role is not :reply and attaches_reroute(message) {
-    return :unusable(:attached_reroute(whole_wording(text, message)))
+  if role is not :reply and kind_attached(message) is some(kind) {
+    return :unusable(:attached(kind, whole_wording(text, message)))
   }
 
   if changes.is_empty() {
-    has_skipped = role is :reply and (shows_reroute(text) or attaches_reroute(message))
+    has_skipped = role is :reply and (shows_change(text) or kind_attached(message) is not none)
     return if has_skipped { :skipped_reroutes } else { :no_reroutes }
   }
 

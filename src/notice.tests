@@ -99,7 +99,7 @@ test "a notice that can't be placed in time is unusable" {
 expect dated_content("\nThanks!") == :no_reroutes
 
 expect dated_content("\nReroute W1 A B")
-  == :unusable(:mistake(:malformed(1), ["Reroute", "W1", "A", "B"]))
+  == :unusable(:mistake(:malformed(:reroute, 1), ["Reroute", "W1", "A", "B"]))
 
 expect dated_content("Content-Type: text/html\n\n<p>Reroute W1: A B")
   is :unusable(:not_plain_text(_))
@@ -183,10 +183,10 @@ test "a wrapped quote is read as it was typed, and each piece counts as a line" 
   if drawn is none {
     expect dated_content(sent) == :no_reroutes
   } else {
-    expect dated_content(sent) is :unusable(:mistake(:quoted_reroute(2), _))
+    expect dated_content(sent) is :unusable(:mistake(:quoted(:reroute, 2), _))
   }
 
-  expect dated_content("{sent}Reroute W1") is :unusable(:mistake(:malformed(number), _))
+  expect dated_content("{sent}Reroute W1") is :unusable(:mistake(:malformed(:reroute, number), _))
     and number == pieces.size + 2
 }
 
@@ -254,7 +254,7 @@ test "only a message with a parent skips an earlier message" {
   body = "From: Ann\nDate: Monday\n\nReroute W1: A B"
   expect dated_content("{each("In-Reply-To", "References")}: <a>\n\n{body}") == :skipped_reroutes
   expect dated_content("Subject: Re: ECN 1\n\n{body}")
-    == :unusable(:mistake(:below_earlier_message(4), ["Reroute", "W1:", "A", "B"]))
+    == :unusable(:mistake(:below_earlier_message(:reroute, 4), ["Reroute", "W1:", "A", "B"]))
 }
 
 test "a forward never skips its reroutes, and a reply to one does" {
@@ -274,7 +274,7 @@ test "a forward never skips its reroutes, and a reply to one does" {
   content =
     dated_content("{parent}\nSubject: {tag}{subject}\n\nFrom: Ann\nDate: Monday\nReroute W1: A B")
   if is_forward {
-    expect content is :unusable(:mistake(:below_earlier_message(3), _))
+    expect content is :unusable(:mistake(:below_earlier_message(:reroute, 3), _))
   } else {
     expect content == :skipped_reroutes
   }
@@ -304,7 +304,7 @@ test "an attachment only counts if it has a reroute, and never gets a reply refu
   )
   is_found = drawn is not none and attachment.form.is_searched
   if is_found and not is_reply {
-    expect content is :unusable(:attached_reroute(_))
+    expect content is :unusable(:attached(:reroute, _))
   } else if is_found and not has_own {
     expect content == :skipped_reroutes
   } else {
@@ -323,7 +323,7 @@ test "an attached email is searched, though it's malformed or very deep" {
   encoded = "Content-Type: message/rfc822\nContent-Transfer-Encoding: quoted-printable\n\n"
   (before, after) = each(("Subject: ECN 1\n", "\nTo: bo\n\nHello"), (encoded.repeat(500), ""))
   expect dated_content(covered("FYI", ["{encoded}{before}Reroute W1: A B{after}"]))
-    is :unusable(:attached_reroute(_))
+    is :unusable(:attached(:reroute, _))
   expect dated_content(covered("FYI", ["{encoded}{before}It rubs.{after}"])) == :no_reroutes
 }
 
@@ -344,7 +344,7 @@ test "a malformed email that's attached only makes a difference if it has a rero
   (without, with_reroute) = (both[0], both[1])
 
   expect dated_content(without) == :changes(reroutes([("W1", "A B")]))
-  expect dated_content(with_reroute) is :unusable(:attached_reroute(_))
+  expect dated_content(with_reroute) is :unusable(:attached(:reroute, _))
 
   // It's no excuse for the message's own damage, and a reply is held to account for both.
   expect dated_content("A stray line\n{without}") is :unusable(:damaged(_, _))
@@ -370,5 +370,24 @@ test "whichever lines of its attachment are lost, a message gains no reroute fro
   }
 
   expect dated_content(covered("FYI", ["{header}\n\n{lines.join("\n")}"])) is :no_reroutes
-    | :unusable(:attached_reroute(_))
+    | :unusable(:attached(:reroute, _))
 }
+
+test "an attached recut counts as a reroute does, and is only named if there's no reroute" (
+  attachment: Attachment,
+  drawn: RerouteLine,
+) {
+  recut = attachment.holding(drawn.as_recut())
+  alone = covered("FYI", [recut])
+  if attachment.form.is_searched {
+    expect dated_content(alone) is :unusable(:attached(:recut, _))
+    expect dated_content("References: <a>\n{alone}") == :skipped_reroutes
+  } else {
+    expect dated_content(alone) == :no_reroutes
+  }
+
+  expect dated_content(covered("FYI", [recut, attached_email(plain("Reroute W1: A B"))]))
+    is :unusable(:attached(:reroute, _))
+}
+
+expect Notice.parse(1, "Subject: ECN 1\n\nRecut W1: 5").content is :unusable(:no_date(_))

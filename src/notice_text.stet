@@ -1,24 +1,33 @@
-// Finds the reroutes in the text of a notice, among the prose around them.
+// Finds the reroutes and recuts in the text of a notice, among the prose around them.
 //
 //     Reroute W1: A B C
 //     Reroute W2: A, M,
 //     C
+//     Recut W2: 503.5 mm +/- 2 mm
 //
 // Mail programs wrap long lines, so a path runs on to a blank line, a quote, a signature or the
-// next reroute. Whatever is in doubt fails, since half of a notice must never be applied.
+// next change. Whatever is in doubt fails, since half of a notice must never be applied.
 import unicode
-import ./board { Change, Changes, Route }
+import ./board { Change, Changes, Recut, Route }
+import ./geometry { Extent, Millimetres }
 import ./thread { Role }
 
-pub type Mistake =
-  | malformed(line_number: Int)
-  | too_few_pegs(Text)
-  | repeated_wire(Text)
-  | below_earlier_message(line_number: Int)
-  | quoted_reroute(line_number: Int)
+// A case's name is its keyword. Both spellings have the stem in them.
+pub table Kind | hyphenated: Str | stem: Str {
+  reroute      | "re-route"      | "route"
+  recut        | "re-cut"        | "cut"
+}
 
-// A reroute whose path may go on in the next line. `start` is the index of its first line.
-type Draft { start: Size, wire: Text, pegs: List<Text> }
+pub type Mistake =
+  | malformed(Kind, line_number: Int)
+  | too_few_pegs(Text)
+  | repeated_wire(Kind, Text)
+  | below_earlier_message(Kind, line_number: Int)
+  | quoted(Kind, line_number: Int)
+
+// A recut, or else a reroute whose path may go on in the next line. `start` is the index of its
+// first line.
+type Draft { start: Size, wire: Text, pegs: List<Text> = [], recut: Recut? = none }
 
 // HTML editors leave no-break spaces in the plain text, so any of Unicode's spaces ends a word.
 fn words_of(line: Str) -> List<Text> {
@@ -32,13 +41,15 @@ fn words_of(line: Str) -> List<Text> {
   spaced.words().map(word => Text(word))
 }
 
-fn is_keyword(word: Str) -> Bool { word.trim_suffix(":").equals_no_case_ascii("reroute") }
+fn is_keyword(kind: Kind, word: Str) -> Bool {
+  word.trim_suffix(":").equals_no_case_ascii(kind.name)
+}
 
-// Whether a reroute begins in the middle of a line, as in "1. Reroute W1: A B". This also takes in
-// a few lines that `looks_like_reroute` doesn't, such as one that has lost its wire's name.
-fn hides_reroute(words: [Text]) -> Bool {
+// Whether a change begins in the middle of a line, as in "1. Reroute W1: A B". This also takes in a
+// few lines that `looks_like` doesn't, such as one that has lost its wire's name.
+fn hides(kind: Kind, words: [Text]) -> Bool {
   for at in 1..words.size - 2 {
-    if is_keyword(words[at]) and words[at + 1].ends_with(":") { return true }
+    if is_keyword(kind, words[at]) and words[at + 1].ends_with(":") { return true }
   }
 
   false
@@ -52,9 +63,9 @@ fn skip(text: Str, is_skipped: fn(Char) -> Bool) -> Str {
   unicode.split_prefix_where(text, is_skipped).1
 }
 
-// If the text begins with a reroute's three parts, returns what follows the colon.
-fn after_parts(lower: Str) -> Str? {
-  after_keyword = try (lower.strip_prefix("reroute") else lower.strip_prefix("re-route"))
+// If the text begins with a change's three parts, returns what follows the colon.
+fn after_parts(kind: Kind, lower: Str) -> Str? {
+  after_keyword = try (lower.strip_prefix(kind.name) else lower.strip_prefix(kind.hyphenated))
   (space, rest) = unicode.split_prefix_where(skip(after_keyword, is_mark), char => char.is_space())
   if space.is_empty() { return none }
 
@@ -67,15 +78,16 @@ fn after_parts(lower: Str) -> Str? {
   rest[end - after_colon.size..]
 }
 
-// Whether a line has "reroute" or "re-route", one name and a colon in a row, whatever marks are
-// around them. It doesn't count if they only end a sentence, as in "Here's the reroute plan:".
-fn looks_like_reroute(line: Str) -> Bool {
+// Whether a line has the keyword, one name and a colon in a row, whatever marks are around them. It
+// doesn't count if they only end a sentence, as in "Here's the reroute plan:".
+fn looks_like(kind: Kind, line: Str) -> Bool {
   if not line.has(':') { return false }
   lower = line.lower_ascii()
+  if not lower.contains(kind.stem) { return false }
   var previous = ' '
   for (at, char) in unicode.char_indices(lower) {
     if not is_letter_or_digit(previous)
-        and after_parts(lower[at..]) is some(after)
+        and after_parts(kind, lower[at..]) is some(after)
         and (after.chars.any(is_letter_or_digit) or not lower[..at].chars.any(unicode.is_letter)) {
       return true
     }
@@ -86,10 +98,47 @@ fn looks_like_reroute(line: Str) -> Bool {
   false
 }
 
-fn starts_reroute(words: [Text]) -> Bool { words.first() is some(first) and is_keyword(first) }
+// A reason only says "recut" if no reroute is at fault.
+fn kind_shown(line: Str) -> Kind? {
+  if looks_like(:reroute, line) {
+    :reroute
+  } else if looks_like(:recut, line) {
+    :recut
+  } else {
+    none
+  }
+}
 
-fn is_meant_as_reroute(line: Str, words: [Text]) -> Bool {
-  starts_reroute(words) or hides_reroute(words) or looks_like_reroute(line)
+fn starts(kind: Kind, words: [Text]) -> Bool {
+  words.first() is some(first) and is_keyword(kind, first)
+}
+
+fn is_meant_as(kind: Kind, line: Str, words: [Text]) -> Bool {
+  starts(kind, words) or hides(kind, words) or looks_like(kind, line)
+}
+
+fn is_digits(text: Str) -> Bool {
+  not text.is_empty() and text.bytes.all(byte => byte.is_digit())
+}
+
+// Reads "503.5" or "503.5 mm". A Decimal alone would also accept a sign, an exponent or "5.".
+fn extent_in(text: Str) -> Extent? {
+  number = text.trim().trim_suffix("mm").trim()
+  (whole, places) = number.cut('.')
+  if not is_digits(whole) { return none }
+  if places is some(digits) and not (is_digits(digits) and digits.size <= 3) { return none }
+  Extent.of(try Millimetres.read(number))
+}
+
+// Reads what follows the wire's name in a recut.
+fn recut_in(line: Str, words: [Text]) -> Recut? {
+  // The words have lost their commas, and ",5" mustn't be read as 5.
+  if words.size < 2 or (try line.cut_last(':').1).has(',') { return none }
+  numbers = words[2..].join(" ").replace("±", "+/-")
+  (length, given) = numbers.cut_text("+/-")
+  cut = try extent_in(length)
+  tolerance = given else return Recut { cut }
+  Recut { cut, tolerance: try extent_in(tolerance) }
 }
 
 fn ends_path(line: Str) -> Bool { line.is_empty() or line == "--" or line.starts_with(">") }
@@ -163,15 +212,38 @@ fn own_line_count(lines: [Str]) -> Size {
   lines.size
 }
 
-fn is_unquoted_reroute(line: Str) -> Bool { not line.starts_with(">") and looks_like_reroute(line) }
+fn is_unquoted_change(line: Str) -> Bool {
+  not line.starts_with(">") and kind_shown(line) is not none
+}
 
-fn is_quoted_reroute(line: Str) -> Bool { line.starts_with(">") and looks_like_reroute(line) }
+fn is_quoted_change(line: Str) -> Bool { line.starts_with(">") and kind_shown(line) is not none }
 
 fn wire_named(words: [Text]) -> Str? { words.get(1)?.strip_suffix(":") }
 
+// Returns the change that starts on a line, or none if the line is prose or more of a path.
+fn draft_at(at: Size, line: Str, words: [Text]) -> Draft? {
+  var draft: Draft? = none
+  if is_meant_as(:reroute, line, words) {
+    if not starts(:reroute, words) { fail Mistake.malformed(:reroute, at + 1) }
+    wire = wire_named(words) else fail Mistake.malformed(:reroute, at + 1)
+    draft = Draft { start: at, wire, pegs: copy words[2..] }
+  }
+
+  if is_meant_as(:recut, line, words) {
+    if not starts(:recut, words) { fail Mistake.malformed(:recut, at + 1) }
+    wire = wire_named(words) else fail Mistake.malformed(:recut, at + 1)
+    recut = recut_in(line, words) else fail Mistake.malformed(:recut, at + 1)
+    draft = Draft { start: at, wire, recut }
+  }
+
+  draft
+}
+
 fn find_drafts(lines: [Str]) -> List<Draft> {
   claim if fails mistake {
-    mistake is :malformed(number) and lines.get(number - 1) is some(line) and is_malformed(line)
+    mistake is :malformed(kind, number)
+      and lines.get(number - 1) is some(line)
+      and is_malformed(kind, line)
   }
 
   claim if succeeds {
@@ -182,17 +254,17 @@ fn find_drafts(lines: [Str]) -> List<Draft> {
 
   claim if succeeds {
     every line in lines {
-      if is_unquoted_reroute(line) { is_first_line(line) }
+      not is_malformed(:reroute, line) and not is_malformed(:recut, line)
     }
   }
 
   claim if succeeds {
-    every draft in result { is_written_at(draft.start, lines, draft.wire, draft.pegs) }
+    every draft in result { is_drafted(draft, lines) }
   }
 
   claim if succeeds {
     every at, line in lines {
-      if is_first_line(line) {
+      if is_first_line(:reroute, line) or is_first_line(:recut, line) {
         any draft in result { draft.start == at }
       }
     }
@@ -201,7 +273,7 @@ fn find_drafts(lines: [Str]) -> List<Draft> {
   var drafts = List<Draft>(), is_in_path = false
   for at, line in lines {
     invariant every done in lines[..at] {
-      if is_unquoted_reroute(done) { is_first_line(done) }
+      not is_malformed(:reroute, done) and not is_malformed(:recut, done)
     }
 
     invariant every i, draft in drafts {
@@ -210,9 +282,10 @@ fn find_drafts(lines: [Str]) -> List<Draft> {
 
     invariant every i, draft in drafts {
       if is_in_path and i == drafts.size - 1 {
-        is_written_at(draft.start, lines, draft.wire, draft.pegs + wrapped_pegs(lines[at..]))
+        draft.recut is none
+          and is_written_at(draft.start, lines, draft.wire, draft.pegs + wrapped_pegs(lines[at..]))
       } else {
-        is_written_at(draft.start, lines, draft.wire, draft.pegs)
+        is_drafted(draft, lines)
       }
     }
 
@@ -222,12 +295,9 @@ fn find_drafts(lines: [Str]) -> List<Draft> {
     }
 
     words = words_of(line)
-    if starts_reroute(words) {
-      wire = wire_named(words) else fail Mistake.malformed(at + 1)
-      drafts.push(Draft { start: at, wire, pegs: copy words[2..] })
-      is_in_path = true
-    } else if is_meant_as_reroute(line, words) {
-      fail Mistake.malformed(at + 1)
+    if draft_at(at, line, words) is some(draft) {
+      is_in_path = draft.recut is none
+      drafts.push(draft)
     } else if is_in_path {
       drafts[drafts.size - 1].pegs.append(words)
     }
@@ -236,29 +306,56 @@ fn find_drafts(lines: [Str]) -> List<Draft> {
   drafts
 }
 
+// Puts each wire's reroute and recut together.
+fn changes_in(lines: [Str]) -> Changes {
+  claim if succeeds { are_written_in(lines, result) }
+  claim if succeeds {
+    every line in lines {
+      not is_malformed(:reroute, line) and not is_malformed(:recut, line)
+    }
+  }
+
+  claim if fails mistake { has_own_mistake(lines, mistake) }
+
+  var changes: Changes = Map()
+  drafts = find_drafts(lines)
+  for draft in drafts {
+    edit change = changes.get_or_insert(draft.wire, Change {})
+    if draft.recut is some(recut) {
+      if change.recut is not none { fail Mistake.repeated_wire(:recut, draft.wire) }
+      change.recut = recut
+    } else {
+      if change.path is not none { fail Mistake.repeated_wire(:reroute, draft.wire) }
+      change.path = Route.of(draft.pegs) else fail Mistake.too_few_pegs(draft.wire)
+    }
+  }
+
+  changes
+}
+
 pub fn parse(text: Str, role: Role) -> Changes {
-  // No line that looks like a reroute is left out, unless it's quoted or in the earlier message
-  // that a reply repeats.
+  // No line that looks like a change is left out, unless it's quoted or in the earlier message that
+  // a reply repeats.
   claim if succeeds {
     every at, line in lines_of(text) {
-      if is_unquoted_reroute(line)
+      if not line.starts_with(">")
           and not (role is :reply and is_in_earlier_message(at, lines_of(text))) {
-        wire_named(words_of(line)) is some(wire) and result.has(wire)
+        is_kept(line, result)
       }
     }
   }
 
-  // Only a reply can pass for having no reroutes when a line looks like one.
+  // Only a reply can pass for having no reroutes when a line looks like a change.
   claim if succeeds {
-    if result.is_empty() and role is not :reply { not shows_reroute(text) }
+    if result.is_empty() and role is not :reply { not shows_change(text) }
   }
 
-  // A forward is never accepted without the reroutes that it quotes.
+  // A forward is never accepted without the changes that it quotes.
   claim if succeeds and role is :forward {
-    every line in lines_of(text) { not is_quoted_reroute(line) }
+    every line in lines_of(text) { not is_quoted_change(line) }
   }
 
-  // Each reroute above any earlier message is kept with exactly its pegs, and there are no others.
+  // Each change above any earlier message is kept exactly as it's written, and there are no others.
   claim if succeeds { are_written_in(own_lines(lines_of(text)), result) }
 
   // A text is only refused for a mistake that it really has.
@@ -266,36 +363,31 @@ pub fn parse(text: Str, role: Role) -> Changes {
 
   lines = lines_of(text)
   own_count = own_line_count(lines)
-  var changes: Changes = Map()
-  drafts = find_drafts(lines[..own_count])
-  for at, draft in drafts {
-    invariant every done in drafts[..at] { changes.get(done.wire)?.path == done.pegs }
-    invariant every wire, change in changes {
-      any done in drafts[..at] { done.wire == wire and change == Change { path: done.pegs } }
-    }
-
-    if changes.has(draft.wire) { fail Mistake.repeated_wire(draft.wire) }
-    path = Route.of(draft.pegs) else fail Mistake.too_few_pegs(draft.wire)
-    changes[draft.wire] = Change { path }
-  }
+  changes = changes_in(lines[..own_count])
 
   // Nobody can tell a forward from a notice that has a heading or a ruled line of its own.
-  if role is not :reply and lines[own_count..].find_where(is_unquoted_reroute) is some(at) {
-    fail Mistake.below_earlier_message(own_count + at + 1)
+  if role is not :reply
+      and lines[own_count..].find_where(is_unquoted_change) is some(at)
+      and kind_shown(lines[own_count + at]) is some(kind) {
+    fail Mistake.below_earlier_message(kind, own_count + at + 1)
   }
 
   may_quote = role is :reply or (role is :fresh and not changes.is_empty())
-  if not may_quote and lines.find_where(is_quoted_reroute) is some(at) {
-    fail Mistake.quoted_reroute(at + 1)
+  if not may_quote
+      and lines.find_where(is_quoted_change) is some(at)
+      and kind_shown(lines[at]) is some(kind) {
+    fail Mistake.quoted(kind, at + 1)
   }
 
   changes
 }
 
-// Whether any line looks like a reroute, even in a quote or an earlier message.
-pub fn shows_reroute(text: Str) -> Bool { lines_of(text).any(line => looks_like_reroute(line)) }
+// Whether any line looks like this kind of change, even in a quote or an earlier message.
+pub fn shows(kind: Kind, text: Str) -> Bool { lines_of(text).any(line => looks_like(kind, line)) }
 
-// The words of all that's meant as a reroute, even in a text that `parse` refuses.
+pub fn shows_change(text: Str) -> Bool { lines_of(text).any(line => kind_shown(line) is not none) }
+
+// The words of all that's meant as a change, even in a text that `parse` refuses.
 pub fn wording(text: Str) -> List<Text> { wording_of(lines_of(text)) }
 
 pub fn wording_with_quotes(text: Str) -> List<Text> {
@@ -309,9 +401,14 @@ fn wording_of(lines: [Str]) -> List<Text> {
     if starts_earlier_message(lines[at..]) { is_in_path = false }
     if ends_path(line) {
       is_in_path = false
-    } else if is_in_path or is_meant_as_reroute(line, words) {
+    } else if is_meant_as(:reroute, line, words) {
       kept.append(words)
       is_in_path = true
+    } else if is_meant_as(:recut, line, words) {
+      kept.append(words)
+      is_in_path = false
+    } else if is_in_path {
+      kept.append(words)
     }
   }
 
@@ -320,18 +417,22 @@ fn wording_of(lines: [Str]) -> List<Text> {
 
 // The rest of this file defines the terms that the claims use.
 
-// A quote, a blank line or a signature's dashes. None of its words is ever a wire or a peg.
+// A quote, a blank line or a signature's dashes. None of its words is ever part of a change.
 spec fn is_skipped_line(line: Str) -> Bool { line.starts_with(">") or line == "" or line == "--" }
 
-// Whether a reroute starts on this line.
-spec fn is_first_line(line: Str) -> Bool {
-  not is_skipped_line(line) and starts_reroute(words_of(line))
+// Whether a change of this kind starts on this line.
+spec fn is_first_line(kind: Kind, line: Str) -> Bool {
+  not is_skipped_line(line) and starts(kind, words_of(line))
+}
+
+spec fn names_wire(kind: Kind, line: Str, wire: Text) -> Bool {
+  is_first_line(kind, line) and wire_named(words_of(line)) == wire
 }
 
 // The words that these lines add to a path that has wrapped onto them.
 spec fn wrapped_pegs(lines: [Str]) -> [Text] {
   line = lines.first() else return []
-  if is_skipped_line(line) or is_first_line(line) {
+  if is_skipped_line(line) or is_request_line(line) {
     []
   } else {
     words_of(line) + wrapped_pegs(lines[1..])
@@ -342,18 +443,30 @@ spec fn wrapped_pegs(lines: [Str]) -> [Text] {
 spec fn is_written_at(at: Int, lines: [Str], wire: Text, pegs: [Text]) -> Bool {
   line = lines.get(at) else return false
   words = words_of(line)
-  is_first_line(line)
+  names_wire(:reroute, line, wire)
     and words.size >= 2
-    and wire_named(words) == wire
     and pegs == words[2..] + wrapped_pegs(lines[at + 1..])
 }
 
-spec fn is_malformed(line: Str) -> Bool {
-  words = words_of(line)
-  if is_first_line(line) {
-    wire_named(words) is none
+spec fn is_recut_at(at: Int, lines: [Str], wire: Text, recut: Recut) -> Bool {
+  line = lines.get(at) else return false
+  names_wire(:recut, line, wire) and recut_in(line, words_of(line)) == recut
+}
+
+spec fn is_drafted(draft: Draft, lines: [Str]) -> Bool {
+  if draft.recut is some(recut) {
+    is_recut_at(draft.start, lines, draft.wire, recut)
   } else {
-    not is_skipped_line(line) and is_meant_as_reroute(line, words)
+    is_written_at(draft.start, lines, draft.wire, draft.pegs)
+  }
+}
+
+spec fn is_malformed(kind: Kind, line: Str) -> Bool {
+  words = words_of(line)
+  if is_first_line(kind, line) {
+    wire_named(words) is none or (kind is :recut and recut_in(line, words) is none)
+  } else {
+    not is_skipped_line(line) and is_meant_as(kind, line, words)
   }
 }
 
@@ -363,42 +476,79 @@ spec fn is_in_earlier_message(at: Int, lines: [Str]) -> Bool {
 
 spec fn own_lines(lines: [Str]) -> [Str] { lines[..own_line_count(lines)] }
 
-spec fn are_written_in(lines: [Str], changes: Changes) -> Bool {
-  (every wire, change in changes {
-    change.recut is none
-      and change.path is some(path)
-      and any at in 0..lines.size { is_written_at(at, lines, wire, path) }
-  })
-    and every at, line in lines {
-      if is_first_line(line) {
-        any wire, change in changes {
-          change.path is some(path) and is_written_at(at, lines, wire, path)
-        }
-      }
+// Whether the wire that a line names has each kind of change that the line looks like.
+spec fn is_kept(line: Str, changes: Changes) -> Bool {
+  (not looks_like(:reroute, line)
+      or (wire_named(words_of(line)) is some(wire) and changes.get(wire)?.path is not none))
+    and (not looks_like(:recut, line)
+      or (wire_named(words_of(line)) is some(wire) and changes.get(wire)?.recut is not none))
+}
+
+// Whether each part of a wire's change is written in these lines.
+spec fn is_written_in(lines: [Str], wire: Text, change: Change) -> Bool {
+  (change.path is not none or change.recut is not none)
+    and (if change.path is some(path) {
+      any at in 0..lines.size { is_written_at(at, lines, wire, path) }
+    } else {
+      true
+    })
+    and if change.recut is some(recut) {
+      any at in 0..lines.size { is_recut_at(at, lines, wire, recut) }
+    } else {
+      true
     }
 }
 
-spec fn names_wire(line: Str, wire: Text) -> Bool {
-  is_first_line(line) and wire_named(words_of(line)) == wire
+// Whether the change that starts on this line, if any does, is among these just as it's written.
+spec fn is_read_at(at: Int, lines: [Str], changes: Changes) -> Bool {
+  line = lines.get(at) else return false
+  if not is_first_line(:reroute, line) and not is_first_line(:recut, line) { return true }
+  wire = wire_named(words_of(line)) else return false
+  change = changes.get(wire) else return false
+  if is_first_line(:reroute, line) {
+    change.path is some(path) and is_written_at(at, lines, wire, path)
+  } else {
+    change.recut is some(recut) and is_recut_at(at, lines, wire, recut)
+  }
+}
+
+spec fn are_written_in(lines: [Str], changes: Changes) -> Bool {
+  (every wire, change in changes { is_written_in(lines, wire, change) })
+    and every at in 0..lines.size { is_read_at(at, lines, changes) }
+}
+
+spec fn has_own_mistake(own: [Str], mistake: Mistake) -> Bool {
+  match mistake {
+    :malformed(kind, number) => own.get(number - 1) is some(line) and is_malformed(kind, line)
+    :too_few_pegs(wire) => any at, line in own {
+      names_wire(:reroute, line, wire)
+        and words_of(line).size - 2 + wrapped_pegs(own[at + 1..]).size < 2
+    }
+    :repeated_wire(kind, wire) => any at, line in own {
+      names_wire(kind, line, wire) and any earlier in own[..at] { names_wire(kind, earlier, wire) }
+    }
+    :below_earlier_message(_, _) | :quoted(_, _) => false
+  }
 }
 
 spec fn has_mistake(lines: [Str], mistake: Mistake, role: Role) -> Bool {
   own = own_lines(lines)
   match mistake {
-    :malformed(number) => own.get(number - 1) is some(line) and is_malformed(line)
-    :too_few_pegs(wire) => any at, line in own {
-      names_wire(line, wire) and words_of(line).size - 2 + wrapped_pegs(own[at + 1..]).size < 2
-    }
-    :repeated_wire(wire) => any at, line in own {
-      names_wire(line, wire) and any earlier in own[..at] { names_wire(earlier, wire) }
-    }
-    :below_earlier_message(number) => role is not :reply
+    :below_earlier_message(kind, number) => role is not :reply
       and number > own.size
       and lines.get(number - 1) is some(line)
-      and is_unquoted_reroute(line)
-    :quoted_reroute(number) => lines.get(number - 1) is some(line)
-      and is_quoted_reroute(line)
-      and (every earlier in lines[..number - 1] { not is_quoted_reroute(earlier) })
-      and (role is :forward or (role is :fresh and every above in own { not is_first_line(above) }))
+      and not line.starts_with(">")
+      and looks_like(kind, line)
+    :quoted(kind, number) => lines.get(number - 1) is some(line)
+      and line.starts_with(">")
+      and looks_like(kind, line)
+      and (every earlier in lines[..number - 1] { not is_quoted_change(earlier) })
+      and (role is :forward
+        or (role is :fresh and every above in own { not is_request_line(above) }))
+    else => has_own_mistake(own, mistake)
   }
+}
+
+spec fn is_request_line(line: Str) -> Bool {
+  is_first_line(:reroute, line) or is_first_line(:recut, line)
 }

@@ -1,4 +1,4 @@
-import ./samples { reroutes }
+import ./samples { reroutes, route }
 import ./written { RerouteLine }
 
 fn parse_new(text: Str) -> Changes { parse(text, :fresh) }
@@ -46,17 +46,18 @@ test "a From: line starts an earlier message only if another of its fields comes
     == reroutes(if is_field { [] } else { [("W1", "A B")] })
 }
 
-expect parse_new("From: Ann\nSubject: Reroute W1: A B") fails :below_earlier_message(2)
-expect parse_new("From: reroute W1: A B\nDate: Monday") fails :below_earlier_message(1)
+expect parse_new("From: Ann\nSubject: Reroute W1: A B") fails :below_earlier_message(:reroute, 2)
+expect parse_new("From: reroute W1: A B\nDate: Monday") fails :below_earlier_message(:reroute, 1)
 expect parse_new("From: Ann\nDate: Monday\nThe reroute plan:") == reroutes([])
 
-expect parse_new(
-  "From: Ann\nDate: Monday\n > Reroute W1: A B\nThe reroute plan:"
-) fails :quoted_reroute(3)
+expect parse_new("From: Ann\nDate: Monday\n > Reroute W1: A B\nThe reroute plan:") fails :quoted(
+  :reroute,
+  3,
+)
 
 expect parse_new(
   "> Reroute W1: A B\nFrom: Ann\nDate: Monday\nReroute W1: A B"
-) fails :below_earlier_message(4)
+) fails :below_earlier_message(:reroute, 4)
 
 expect parse_new("> Reroute W1: A B\nReroute W1: A D") == reroutes([("W1", "A D")])
 
@@ -74,13 +75,13 @@ test "a garbled reroute fails the whole notice, and isn't taken for prose" {
     "*Reroute* W1,W2: A B",
     "Reroute)\t3-4:",
   )
-  expect parse_new("Reroute W1: A B\n\n{line}") fails :malformed(3)
+  expect parse_new("Reroute W1: A B\n\n{line}") fails :malformed(:reroute, 3)
 }
 
 test "a line that looks like a reroute is read as one, or fails the notice" (drawn: RerouteLine) {
   above = each("\n", "C\n")
   found = parse_new("Reroute W1: A B\n{above}{drawn.line()}\nC D") catch mistake {
-    expect mistake == :malformed(3)
+    expect mistake == :malformed(:reroute, 3)
     return
   }
 
@@ -109,7 +110,7 @@ test "a line that lacks a part of a reroute, or only leads up to one, is prose" 
 
 expect parse_new("Reroute W1: A") fails :too_few_pegs("W1")
 expect parse_new("Reroute W1:\n\nA B") fails :too_few_pegs("W1")
-expect parse_new("Reroute W1: A B\nReroute W1: A C") fails :repeated_wire("W1")
+expect parse_new("Reroute W1: A B\nReroute W1: A C") fails :repeated_wire(:reroute, "W1")
 
 type Label = a | b | c
 
@@ -143,4 +144,114 @@ test "reroutes are read back as they were written" (all: List<Written>) {
   }
 
   expect parse(text, each(Role.fresh, Role.reply)).into_list() == expected
+}
+
+fn recut_of(wire: Str, recut: Recut) -> Changes { Map.of_pairs([(Text(wire), Change { recut })]) }
+
+expect parse_new("Recut W1: 504") == recut_of("W1", Recut { cut: 504 })
+expect parse_new("RECUT\u{a0}J1:W1:\t{"0".repeat(50)}7") == recut_of("J1:W1", Recut { cut: 7 })
+
+expect parse_new("Recut W1: 1000000000.000±0")
+  == recut_of("W1", Recut { cut: 1_000_000_000, tolerance: 0 })
+
+expect parse_new("Recut W1: 5\nRecut W1: 5") fails :repeated_wire(:recut, "W1")
+expect parse_new("Here's the recut plan:\nPrecut W1: 5\nRecuts: 2") == reroutes([])
+
+table Unit | chars: Str {
+  bare     | ""
+  tight    | "mm"
+  spaced   | " mm"
+  no_break | "\u{a0} mm"
+}
+
+test "a recut is read back as it was written" (
+  cut: Extent,
+  tolerance: Extent?,
+  units: (Unit, Unit),
+) {
+  sign = "{each("", " ")}{each("+/-", "±")}{each("", " ")}"
+  length = each(cut.text(), cut.text().without_trailing_zeros())
+  rest = tolerance.map(given => "{sign}{given}{units.1.chars}") else ""
+  expect parse_new("Recut W1: {length}{units.0.chars}{rest}")
+    == recut_of("W1", Recut { cut, tolerance })
+}
+
+test "a number in any other form fails the notice, as a length or as a tolerance" {
+  number = each(
+    "",
+    "mm",
+    "702,5",
+    "1,000",
+    ",5",
+    "5,",
+    "5 04",
+    "702.0001",
+    "702.0000",
+    "5.",
+    ".5",
+    "5.5.5",
+    "-5",
+    "+5",
+    "5e2",
+    "0x10",
+    "５",
+    "70.2 cm",
+    "5 MM",
+    "5 m m",
+    "5mmmm",
+    "5 mm.",
+    "5 please",
+    "W2: 5",
+    ": 5",
+    "1000000000.001",
+    "99999999999999999999999",
+    "5 +/- 1 +/- 1",
+    "5 +- 1",
+    "5 + / - 1",
+  )
+  line = each("Recut W1: {number}", "Recut W1: {number} +/- 1", "Recut W1: 5 ± {number}")
+  expect parse_new("Reroute W1: A B\n{line}\n5") fails :malformed(:recut, 2)
+}
+
+test "a recut ends the path above it, and a wire keeps the place where it was first named" {
+  expect parse_new("Recut W2: 5\nReroute W1: A\nB\nRecut W1: 6\nThanks, Ann\nReroute W2: A C")
+      .into_list()
+    == [
+      ("W2", Change { path: route("A C"), recut: Recut { cut: 5 } }),
+      ("W1", Change { path: route("A B"), recut: Recut { cut: 6 } }),
+    ]
+  expect parse_new("Reroute W1: A\nRecut W1: 5\nB") fails :too_few_pegs("W1")
+}
+
+test "a line is only blamed on a recut if no reroute is at fault" {
+  (line, kind) = each(
+    ("Recut W1 5", Kind.recut),
+    ("Recut W1:5", Kind.recut),
+    ("Re-cut W1: 5", Kind.recut),
+    ("Recut them all", Kind.recut),
+    ("Please recut : 5 mm", Kind.recut),
+    ("Reroute W1: A B Recut W1: 5", Kind.recut),
+    ("Reroute W1 A B Recut W1: 5", Kind.reroute),
+    ("Recut W1: 5 Reroute W1: A B", Kind.reroute),
+  )
+  expect parse_new(line) fails :malformed(given, 1) and given == kind
+}
+
+expect parse_new("> Recut W1: 5\n> Reroute W1: A B") fails :quoted(:recut, 1)
+expect parse_new("> Recut W1: 5, reroute W1: A B") fails :quoted(:reroute, 1)
+expect parse_new("Recut W1: 5\n> Reroute W1: A B") == recut_of("W1", Recut { cut: 5 })
+expect parse_new("Reroute W1: A B\n> Recut W1: 5") == reroutes([("W1", "A B")])
+
+test "a line that only looks like a recut fails the notice" (drawn: RerouteLine) {
+  expect parse_new("Reroute W1: A B\n{drawn.as_recut()}") fails :malformed(:recut, 2)
+}
+
+test "a recut in a quote or an earlier message is only skipped by a reply" (drawn: RerouteLine) {
+  (above, mistake) = each(
+    ("FYI\n> ", Mistake.quoted(:recut, 2)),
+    ("{outlook_divider}\n", Mistake.below_earlier_message(:recut, 2)),
+  )
+  text = "{above}{drawn.as_recut()}"
+  expect parse(text, each(Role.fresh, Role.forward)) fails given and given == mistake
+  expect parse(text, :reply) == reroutes([])
 }

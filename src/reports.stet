@@ -34,15 +34,19 @@ fn describe_flaw(flaw: Flaw) -> Text {
     :damaged(problem, _) => "the message is damaged: {problem}"
     :not_plain_text(_) => "the message isn't in plain text"
     :no_date(_) => "the message has no date with a known time zone"
-    :attached_reroute(_) => "an attachment has a reroute"
+    :attached(kind, _) => "an attachment has a {kind.name}"
     :reused_id(first) => "message {first} has the same Message-ID, but isn't the same notice"
-    :mistake(:malformed(line), _) => "line {line} isn't in the form Reroute WIRE: PEG PEG ..."
+    :mistake(:malformed(:reroute, line), _) =>
+      "line {line} isn't in the form Reroute WIRE: PEG PEG ..."
+    :mistake(:malformed(:recut, line), _) =>
+      "line {line} isn't in the form Recut WIRE: LENGTH +/- TOLERANCE"
     :mistake(:too_few_pegs(wire), _) => "wire {wire} needs at least two pegs"
-    :mistake(:repeated_wire(wire), _) => "wire {wire} is rerouted twice"
-    :mistake(:below_earlier_message(line), _) =>
-      "line {line} has a reroute below what looks like an earlier message"
-    :mistake(:quoted_reroute(line), _) =>
-      "line {line} has a quoted reroute, but the message isn't a reply"
+    :mistake(:repeated_wire(:reroute, wire), _) => "wire {wire} is rerouted twice"
+    :mistake(:repeated_wire(:recut, wire), _) => "wire {wire} is recut twice"
+    :mistake(:below_earlier_message(kind, line), _) =>
+      "line {line} has a {kind.name} below what looks like an earlier message"
+    :mistake(:quoted(kind, line), _) =>
+      "line {line} has a quoted {kind.name}, but the message isn't a reply"
   }
 }
 

@@ -64,3 +64,8 @@ pub fn RerouteLine.line(self) -> Text {
   "{@setting.before}{gap[0]}{@keyword.chars}{gap[1]}{@space.chars}{gap[2]}{@name.chars}{gap[3]}:"
     + "{gap[4]}{@setting.after}"
 }
+
+// The same line, with "recut" for each "reroute".
+pub fn RerouteLine.as_recut(self) -> Text {
+  @line().replace("route", "cut").replace("ROUTE", "CUT").replace("RouTe", "CuT")
+}
