@@ -142,7 +142,7 @@ pub spec fn changed(wire: Wire, change: Change) -> Wire {
   }
 }
 
-fn Wire.after(self, change: Change) -> Wire {
+pub fn Wire.after(self, change: Change) -> Wire {
   claim result == changed(self, change)
 
   Wire {

@@ -3,6 +3,7 @@ import server/scenarios {
   CommandResult, check_all_or_nothing, check_concurrent, read_file, run_command, write_file,
 }
 import csv
+import ./board { Wire }
 import ./drawn { Mail, Peg, Place, Run }
 import ./enclosed { Attachment }
 import ./model
@@ -448,6 +449,153 @@ test "a reply is listed once and shows the loss, though one of its copies has no
   )
   with_tool(() => {
     expect run_on_example([copies, parent]) == CommandResult { exit_code, stdout }
+  })
+}
+
+const two_wires = """
+  \{"pegs": \{"J1": \{"x": 0, "y": 0}, "P1": \{"x": 400, "y": 0}, "P2": \{"x": 0, "y": 300},
+    "J2": \{"x": 400, "y": 300}},
+  "wires": \{"POWER": \{"cut": 700, "tolerance": 5, "path": ["J1", "P1", "J2"]},
+    "GROUND": \{"cut": 700, "tolerance": 5, "path": ["J1", "P1", "J2"]}}}
+  """
+
+fn run_on_two_wires(emails: [Text]) -> CommandResult {
+  write_file("board.json", two_wires)
+  write_file("notices.mbox", emails.join(""))
+  run_command(command)
+}
+
+fn mail(id: Int, day: Int?, subject: Str, content: Str, answers: [Int] = []) -> Text {
+  date = day.map(number => "Date: {number} Jan 2027 09:00 +0000\n") else ""
+  parents = answers.map(parent => " <{parent}@shop.example>").join("")
+  "From ann@shop.example Mon Jan  4 09:00:00 2027\n{date}Subject: {subject}\n"
+    + "Message-ID: <{id}@shop.example>\nIn-Reply-To:{parents}\n{content}\n\n"
+}
+
+test "a recut may be written in several ways, and keeps a tolerance that it doesn't give"
+    with scenarios {
+  with_tool(() => {
+    stdout = """
+      applied      #1 ECN 1
+                     wire POWER is now cut to 502.500 +/- 2.500
+      applied      #2 ECN 2
+                     wire GROUND is now cut to 700.125 +/- 0.125
+                     wire POWER is now cut to 497.500 +/- 2.500
+      REJECTED     #3 ECN 3
+                     wire POWER is 500.000 mm, over its maximum of 499.999
+      applied      #4 ECN 4
+                     wire GROUND is now cut to 900.000 +/- 0.000
+      3 applied, 1 rejected, 0 with no reroutes
+
+      """
+    expect run_on_two_wires([
+      mail(
+        1,
+        1,
+        "ECN 1",
+        plain("Reroute POWER: J1\nJ2\nRECUT POWER: 502.5 mm +/- 2.5 mm\nThanks, Ann"),
+      ),
+      mail(2, 2, "ECN 2", plain("recut GROUND: 700.125mm±0.125\nRecut POWER: 497.5")),
+      mail(3, 3, "ECN 3", plain("Recut POWER: 497.499")),
+      mail(4, 4, "ECN 4", plain("Recut GROUND: 900 +/-0\nReroute GROUND: J1, P1, P2")),
+    ]) == CommandResult { exit_code: 1, stdout }
+    expect board_file.decode(saved_text("board.json")).wires.values() == [
+      Wire { cut: 497.5, tolerance: 2.5, path: route("J1 J2") },
+      Wire { cut: 900, tolerance: 0, path: route("J1 P1 P2") },
+    ]
+    expect saved_rows("rejected.csv").size == 1
+  })
+}
+
+test "a notice is judged whole, by the cuts that earlier notices left" with scenarios {
+  with_tool(() => {
+    stdout = """
+      REJECTED     #1 ECN 1
+                     wire GROUND is 700.000 mm, under its minimum of 705.000
+                     wire SENSE isn't on the board
+      REJECTED     #3 ECN 2
+                     wire POWER is 500.000 mm, under its minimum of 695.000
+      applied      #4 ECN 4
+                     wire POWER is now cut to 600.000 +/- 100.000
+      applied      #2 ECN 3
+      2 applied, 2 rejected, 0 with no reroutes
+
+      """
+    expect run_on_two_wires([
+      mail(
+        1,
+        1,
+        "ECN 1",
+        plain("Recut POWER: 500\nReroute POWER: J1 J2\nRecut GROUND: 710\nRecut SENSE: 500"),
+      ),
+      mail(2, 6, "ECN 3", plain("Reroute POWER: J2 J1")),
+      mail(3, 2, "ECN 2", plain("Reroute POWER: J1 J2")),
+      mail(4, 5, "ECN 4", plain("Recut POWER: 600 +/- 100")),
+    ]) == CommandResult { exit_code: 1, stdout }
+  })
+}
+
+test "a recut that's garbled or repeated gets the notice rejected" with scenarios {
+  with_tool(() => {
+    stdout = """
+      REJECTED     #1 ECN 1
+                     line 3 isn't in the form Recut WIRE: LENGTH +/- TOLERANCE
+      REJECTED     #2 ECN 2
+                     line 1 isn't in the form Recut WIRE: LENGTH +/- TOLERANCE
+      REJECTED     #3 ECN 3
+                     line 1 isn't in the form Recut WIRE: LENGTH +/- TOLERANCE
+      REJECTED     #4 ECN 4
+                     line 2 isn't in the form Recut WIRE: LENGTH +/- TOLERANCE
+      REJECTED     #5 ECN 5
+                     line 1 isn't in the form Recut WIRE: LENGTH +/- TOLERANCE
+      REJECTED     #6 ECN 6
+                     wire POWER is recut twice
+      applied      #7 ECN 7
+                     wire POWER is now cut to 702.000 +/- 5.000
+      1 applied, 6 rejected, 0 with no reroutes
+
+      """
+    expect run_on_two_wires([
+      mail(1, 1, "ECN 1", plain("Reroute GROUND: J1 P2 J2\n\n*Recut POWER:* 702")),
+      mail(2, 2, "ECN 2", plain("Recut POWER: 702,5")),
+      mail(3, 3, "ECN 3", plain("Recut POWER: 702.0001")),
+      mail(4, 4, "ECN 4", plain("Hello,\nPlease re-cut POWER: 702")),
+      mail(5, 5, "ECN 5", plain("Recut POWER: 70.2 cm")),
+      mail(6, 6, "ECN 6", plain("Recut POWER: 702\nRecut POWER: 702")),
+      mail(7, 7, "ECN 7", plain("Here's the recut plan:\n\nRecut POWER: 702")),
+    ]) == CommandResult { exit_code: 1, stdout }
+  })
+}
+
+test "a recut counts as a reroute does in quotes, attachments and copies" with scenarios {
+  with_tool(() => {
+    stdout = """
+      applied      #1 ECN 1
+                     wire POWER is now cut to 702.000 +/- 5.000
+      REJECTED     #6 ECN 1
+                     message 1 has the same Message-ID, but isn't the same notice
+      no reroutes  #2 Re: ECN 1
+      REJECTED     #3 Fwd: ECN 2
+                     line 3 has a quoted recut, but the message isn't a reply
+      REJECTED     #4 ECN 3
+                     an attachment has a recut
+      REJECTED     #5 ECN 4
+                     line 3 has a recut below what looks like an earlier message
+      REJECTED     #8 Re: ECN 5
+                     it answers <99@shop.example>, which isn't in the archive
+      1 applied, 5 rejected, 1 with no reroutes
+
+      """
+    expect run_on_two_wires([
+      mail(1, 1, "ECN 1", plain("Recut POWER: 702")),
+      mail(2, 2, "Re: ECN 1", plain("Approved.\n\n> Resubmit:\n> Recut POWER: 702"), answers: [1]),
+      mail(3, 3, "Fwd: ECN 2", plain("FYI\n\n> Recut GROUND: 702")),
+      mail(4, 4, "ECN 3", covered("See the file.", [text_file("Recut GROUND: 702")])),
+      mail(5, 5, "ECN 4", plain("-----Original Message-----\n\nRecut GROUND: 702")),
+      mail(1, 1, "ECN 1", plain("Recut POWER: 703")),
+      mail(1, 1, "ECN 1", plain("Recut POWER: 702")),
+      mail(8, 8, "Re: ECN 5", plain("Approved.\n\n> Recut GROUND: 702"), answers: [99]),
+    ]) == CommandResult { exit_code: 1, stdout }
   })
 }
 

@@ -1,12 +1,18 @@
 // Replays notices onto a board, and says what became of each.
-import ./board { Board, Fault, Wire, changed }
+import ./board { Board, Changes, Fault, Wire, changed }
+import ./geometry { Extent }
 import ./notice { Flaw, Notice }
 import ./order { replay_order }
 
 // `index` is the notice's place in the list that was replayed.
 pub data Verdict { index: Size, outcome: Outcome }
 
-pub type Outcome = applied | no_reroutes | rejected(Rejection)
+pub type Outcome = applied(Effects) | no_reroutes | rejected(Rejection)
+
+// What an applied notice did to the board.
+pub data Effects { new_cuts: List<NewCut> = [] }
+
+pub data NewCut { wire: Text, cut: Extent, tolerance: Extent }
 
 pub type Rejection =
   | faults(List<Fault>)
@@ -18,7 +24,7 @@ pub type Rejection =
 pub spec fn wire_after(name: Text, first: Wire, verdicts: [Verdict], notices: [Notice]) -> Wire {
   verdict = verdicts.last() else return first
   wire = wire_after(name, first, verdicts[..verdicts.size - 1], notices)
-  if verdict.outcome is :applied
+  if verdict.outcome is :applied(_)
       and notices.get(verdict.index) is some(notice)
       and notice.content is :changes(changes)
       and changes.get(name) is some(change) {
@@ -48,7 +54,7 @@ pub spec fn is_due(outcome: Outcome, notice: Notice, board: Board) -> Bool {
     :no_reroutes | :skipped_reroutes => outcome is :no_reroutes
     :unusable(flaw) => outcome is :rejected(:unusable(given)) and given == flaw
     :changes(changes) => if board.allows_all(changes) {
-      outcome is :applied
+      outcome is :applied(_)
     } else {
       outcome is :rejected(:faults(faults))
         and not faults.is_empty()
@@ -83,9 +89,23 @@ pub spec fn is_due_without_turn(outcome: Outcome, notice: Notice, notices: [Noti
   }
 }
 
+// What these changes would do to the board, if they fit.
+fn effects_of(changes: Changes, board: Board) -> Effects {
+  var effects = Effects {}
+  for name, change in changes {
+    wire = board.wires.get(name) else continue
+    after = wire.after(change)
+    if change.recut is not none {
+      effects.new_cuts.push(NewCut { wire: name, cut: after.cut, tolerance: after.tolerance })
+    }
+  }
+
+  effects
+}
+
 fn take_turn(edit board: Board, notice: Notice) -> Outcome {
   claim is_due(result, notice, old board)
-  claim if result is :applied and notice.content is :changes(changes) {
+  claim if result is :applied(_) and notice.content is :changes(changes) {
     board.is_changed(old board, changes)
   } else {
     identical(board, old board)
@@ -95,8 +115,9 @@ fn take_turn(edit board: Board, notice: Notice) -> Outcome {
     :no_reroutes | :skipped_reroutes => :no_reroutes
     :unusable(flaw) => :rejected(:unusable(flaw))
     :changes(changes) => {
+      effects = effects_of(changes, board)
       faults = board.apply(changes)
-      if faults.is_empty() { :applied } else { :rejected(:faults(faults)) }
+      if faults.is_empty() { :applied(effects) } else { :rejected(:faults(faults)) }
     }
   }
 }
@@ -126,7 +147,7 @@ pub fn replay(edit board: Board, notices: [Notice]) -> List<Verdict> {
 
   // A reply is never applied before its parent has been judged.
   claim every turn, verdict in result {
-    if verdict.outcome is :applied {
+    if verdict.outcome is :applied(_) {
       verdict.index < notices.size and every parent in notices[verdict.index].parent_ids {
         any earlier in result[..turn] {
           earlier.index < notices.size and notices[earlier.index].id == parent

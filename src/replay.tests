@@ -21,7 +21,7 @@ test "an amendment wins, though its sender's clock was behind, and prose comes b
     notice_of(3, 5, none, [("W1", "A D C"), ("W2", "A C")]),
   ])
   expect verdicts.map(verdict => (verdict.index, verdict.outcome))
-    == [(2, :applied), (1, :no_reroutes), (0, :applied)]
+    == [(2, :applied(Effects {})), (1, :no_reroutes), (0, :applied(Effects {}))]
   expect board.wires["W1"].path == route("A D C") and board.wires["W2"].path == route("D C")
 }
 
@@ -31,7 +31,7 @@ test "a correction is applied without the rest of the notice that was rejected" 
     notice_of(1, 1, none, [("W1", "A D C"), ("W2", "A B C")]),
     notice_of(2, 2, 1, [("W2", "A C")]),
   ])
-  expect verdicts[0].outcome is :rejected(:faults(_)) and verdicts[1].outcome is :applied
+  expect verdicts[0].outcome is :rejected(:faults(_)) and verdicts[1].outcome is :applied(_)
   expect board.wires["W1"].path == route("A B C") and board.wires["W2"].path == route("A C")
 }
 

@@ -107,24 +107,31 @@ pub fn rejections(verdicts: [Verdict], notices: [Notice]) -> Text {
   sheet_text(sheet)
 }
 
+// The lines below a message's own in the summary.
+fn details(verdict: Verdict) -> List<Text> {
+  if verdict.outcome is :applied(effects) {
+    effects.new_cuts.map(new => "wire {new.wire} is now cut to {new.cut} +/- {new.tolerance}")
+  } else {
+    complaints(verdict).map(complaint => complaint.reason)
+  }
+}
+
 // Messages with no reroutes are shown too, in case one of them was meant to have some.
 pub fn summary(verdicts: [Verdict], notices: [Notice]) -> Text {
   var text = ""
   for verdict in verdicts {
     notice = notices[verdict.index]
     label = match verdict.outcome {
-      :applied => "applied"
+      :applied(_) => "applied"
       :rejected(_) => "REJECTED"
       :no_reroutes => "no reroutes"
     }
 
     text.add(screen_line("{label.pad_end(11)}  #{notice.number} {notice.subject}"))
-    for complaint in complaints(verdict) {
-      text.add(screen_line(" ".repeat(15) + complaint.reason))
-    }
+    for detail in details(verdict) { text.add(screen_line(" ".repeat(15) + detail)) }
   }
 
-  applied = verdicts.count(verdict => verdict.outcome is :applied)
+  applied = verdicts.count(verdict => verdict.outcome is :applied(_))
   rejected = verdicts.count(verdict => verdict.outcome is :rejected(_))
   text
     + "{applied} applied, {rejected} rejected, {verdicts.size - applied - rejected} with no reroutes\n"

@@ -1,5 +1,5 @@
 import ./board { Wire }
-import ./replay { Rejection }
+import ./replay { Effects, Rejection }
 import ./samples { route, sample_board, sample_pegs }
 
 expect csv.rows(cut_sheet(sample_board()), ',') == [
@@ -39,7 +39,7 @@ test "a rejected notice has a row for each wire at fault" {
     Fault { wire: "W2", reason: :unknown_peg("Z") },
   ]
   verdicts = [
-    Verdict { index: 0, outcome: :applied },
+    Verdict { index: 0, outcome: :applied(Effects {}) },
     Verdict { index: 1, outcome: :rejected(:faults(faults)) },
   ]
   rows = csv.rows(rejections(verdicts, [sample_notice("Good"), sample_notice("Bad")]), ',')
@@ -58,6 +58,9 @@ test "any rejection is listed, whatever its subject holds" (rejection: Rejection
 }
 
 test "a subject can't forge a line or drive the terminal" {
-  text = summary([Verdict { index: 0, outcome: :applied }], [sample_notice("a\nb\r\u{1b}[2J")])
+  text = summary(
+    [Verdict { index: 0, outcome: :applied(Effects {}) }],
+    [sample_notice("a\nb\r\u{1b}[2J")],
+  )
   expect text.count("\n") == 2 and not text.contains("\r") and not text.contains("\u{1b}")
 }
