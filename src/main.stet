@@ -86,8 +86,11 @@ fn run(options: Options) -> u8 {
       and is_replayed(board, first, verdicts, notices)
   }
 
-  claim before reports.cut_sheet(board) {
-    any board_file.encode(saved) returned _ { identical(board, saved) }
+  claim before reports.cut_sheet(board, given, verdicts, notices) {
+    (any board_file.encode(saved) returned _ { identical(board, saved) })
+      and (last read_board returned first and identical(given, first))
+      and (last replay returned judged and identical(verdicts, judged))
+      and (last read_archive returned archived and identical(notices, archived))
   }
 
   claim before reports.rejections(verdicts, notices) {
@@ -110,12 +113,13 @@ fn run(options: Options) -> u8 {
       and result == if any verdict in verdicts { verdict.outcome is :rejected(_) } { 1 } else { 0 }
   }
 
-  var board = read_board(options.board.path())
+  given_board = read_board(options.board.path())
   notices = read_archive(options.archive.path())
+  var board = copy given_board
   verdicts = replay(edit board, notices)
   save_results(options.out.path(), [
     ("board.json", board_file.encode(board)),
-    ("cut-sheet.csv", reports.cut_sheet(board)),
+    ("cut-sheet.csv", reports.cut_sheet(board, given_board, verdicts, notices)),
     ("rejected.csv", reports.rejections(verdicts, notices)),
   ])
   io.with_stdout(add => add(reports.summary(verdicts, notices))) catch e {

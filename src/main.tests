@@ -49,9 +49,9 @@ test "the example" with scenarios {
       """
     expect run_command(command) == CommandResult { exit_code: 1, stdout }
     expect saved_rows("cut-sheet.csv") == [
-      "POWER|700.000|5.000|700.000|J1 P2 J2",
-      "GROUND|700.000|5.000|700.000|J1 P1 J2",
-      "SENSE|502.500|2.500|500.000|J1 J2",
+      "POWER|700.000|5.000|700.000|J1 P2 J2|rerouted|700.000|#2 ECN 101: clear the bracket",
+      "GROUND|700.000|5.000|700.000|J1 P1 J2|||",
+      "SENSE|502.500|2.500|500.000|J1 J2|||",
     ]
     expect saved_rows("rejected.csv") == [
       "3|102@shop.example|2027-01-06T09:00:00.000Z|Cy <cy@shop.example>|ECN 102: bundle through P3"
@@ -599,6 +599,28 @@ test "a recut counts as a reroute does in quotes, attachments and copies" with s
   })
 }
 
+test "the cut sheet marks how a wire ends, and names the last notice that really altered it"
+    with scenarios {
+  (first, second, row) = each(
+    (
+      "Recut POWER: 702",
+      "Recut POWER: 703",
+      "703.000|5.000|700.000|J1 P1 J2|recut|700.000|#2 ECN 2",
+    ),
+    ("Recut POWER: 700 +/- 6", "Thanks", "700.000|6.000|700.000|J1 P1 J2|recut|700.000|#1 ECN 1"),
+    (reroute_power, "Recut POWER: 702", "702.000|5.000|700.000|J1 P2 J2|both|700.000|#2 ECN 2"),
+    (reroute_power, "Recut POWER: 700", "700.000|5.000|700.000|J1 P2 J2|rerouted|700.000|#1 ECN 1"),
+    (reroute_power, reroute_power, "700.000|5.000|700.000|J1 P2 J2|rerouted|700.000|#1 ECN 1"),
+    (reroute_power, "Recut POWER: 1", "700.000|5.000|700.000|J1 P2 J2|rerouted|700.000|#1 ECN 1"),
+    ("Recut POWER: 702", "Recut POWER: 700", "700.000|5.000|700.000|J1 P1 J2|||"),
+  )
+  with_tool(() => {
+    _ = run_on_two_wires([email("1", 4, first), email("2", 5, second)])
+    expect saved_rows("cut-sheet.csv")
+      == ["POWER|{row}", "GROUND|700.000|5.000|700.000|J1 P1 J2|||"]
+  })
+}
+
 test "an archive that can't be read stops the run, and nothing is written" with scenarios {
   with_tool(() => {
     result = run_command("board.json {each("board.json", "missing")} --out new")
@@ -656,7 +678,8 @@ fn expect_like_model(mails: [Mail]) {
     // The board that was saved is the one on the cut sheet.
     write_file("empty.mbox", "")
     _ = run_command("new/board.json empty.mbox --out same")
-    expect read_file("same/cut-sheet.csv") == saved_text("cut-sheet.csv")
+    expect csv.rows(read_file("same/cut-sheet.csv") else "", ',')[1..].map(row => row.join("|"))
+      == csv.rows(saved_text("cut-sheet.csv"), ',')[1..].map(row => row[..5].join("|") + "|||")
 
     _ = run_command("new/board.json notices.mbox --out again")
     expect read_file("again/board.json") == saved_text("board.json")

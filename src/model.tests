@@ -199,6 +199,7 @@ pub data Expected { summary: Text, cut_sheet: List<Text>, rejected: List<Text> }
 
 type Replay {
   paths: List<List<Peg>>,
+  altered_by: Map<Wire, Int> = Map(),
   summary: Text = "",
   rejected: List<Text> = [],
   labels: List<Text> = [],
@@ -218,7 +219,10 @@ fn Replay.judge(edit self, notice: Notice, broken_thread: Text?) {
   }
 
   if complaints.is_empty() {
-    for (wire, run) in mail.reroutes() { @paths[Int(wire)] = run.pegs() }
+    for (wire, run) in mail.reroutes() {
+      if @paths[Int(wire)] != run.pegs() { @altered_by[wire] = number }
+      @paths[Int(wire)] = run.pegs()
+    }
   }
 
   label = if is_empty {
@@ -248,7 +252,14 @@ fn Replay.expected(self) -> Expected {
       pegs = @paths[Int(wire)]
       routed = (length_of(pegs) + micrometre / 2) / micrometre
       sizes = [wire.cut, wire.tolerance, routed].map(millimetres).join("|")
-      "{wire.name}|{sizes}|{pegs.map(peg => peg.name).join(" ")}"
+      path = pegs.map(peg => peg.name).join(" ")
+      mark = if path == wire.path {
+        "||"
+      } else {
+        "rerouted|{millimetres(wire.cut)}|#{@altered_by[wire]} ECN"
+      }
+
+      "{wire.name}|{sizes}|{path}|{mark}"
     }),
     rejected: @rejected,
   }

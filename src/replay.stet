@@ -10,7 +10,10 @@ pub data Verdict { index: Size, outcome: Outcome }
 pub type Outcome = applied(Effects) | no_reroutes | rejected(Rejection)
 
 // What an applied notice did to the board.
-pub data Effects { new_cuts: List<NewCut> = [] }
+pub data Effects {
+  new_cuts: List<NewCut> = [],
+  altered: List<Text> = [],  // the wires that it didn't leave just as they were
+}
 
 pub data NewCut { wire: Text, cut: Extent, tolerance: Extent }
 
@@ -95,6 +98,7 @@ fn effects_of(changes: Changes, board: Board) -> Effects {
   for name, change in changes {
     wire = board.wires.get(name) else continue
     after = wire.after(change)
+    if after != wire { effects.altered.push(name) }
     if change.recut is not none {
       effects.new_cuts.push(NewCut { wire: name, cut: after.cut, tolerance: after.tolerance })
     }

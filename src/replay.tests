@@ -20,8 +20,11 @@ test "an amendment wins, though its sender's clock was behind, and prose comes b
     notice_of(2, 6, 3, []),
     notice_of(3, 5, none, [("W1", "A D C"), ("W2", "A C")]),
   ])
-  expect verdicts.map(verdict => (verdict.index, verdict.outcome))
-    == [(2, :applied(Effects {})), (1, :no_reroutes), (0, :applied(Effects {}))]
+  expect verdicts.map(verdict => (verdict.index, verdict.outcome)) == [
+    (2, :applied(Effects { altered: ["W1", "W2"] })),
+    (1, :no_reroutes),
+    (0, :applied(Effects { altered: ["W2"] })),
+  ]
   expect board.wires["W1"].path == route("A D C") and board.wires["W2"].path == route("D C")
 }
 

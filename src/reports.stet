@@ -1,7 +1,7 @@
 // What people read after a run.
 import csv
 import printf
-import ./board { Board, Fault, path_length }
+import ./board { Board, Fault, Wire, path_length }
 import ./geometry { Micrometres }
 import ./notice { Flaw, Notice }
 import ./replay { Verdict }
@@ -62,11 +62,58 @@ fn new_sheet(heading: [Text]) -> csv.Writer {
 // Excel needs the byte-order mark to read the file as UTF-8.
 fn sheet_text(take sheet: csv.Writer) -> Text { "\u{feff}{sheet.take_text()}" }
 
-pub fn cut_sheet(board: Board) -> Text {
-  var sheet = new_sheet(["wire", "cut_mm", "tolerance_mm", "routed_mm", "path"])
+fn title(notice: Notice) -> Text { "#{notice.number} {notice.subject}" }
+
+type Mark = recut | rerouted | both
+
+fn mark_of(wire: Wire, given: Wire) -> Mark? {
+  claim (result is none) == (wire == given)
+  claim (result is some(:rerouted | :both)) == (wire.path != given.path)
+  claim (result is some(:recut | :both)) == (Wire { ..wire, path: given.path } != given)
+
+  is_recut = wire.cut != given.cut or wire.tolerance != given.tolerance
+  if wire.path != given.path {
+    return if is_recut { :both } else { :rerouted }
+  }
+
+  if is_recut { :recut } else { none }
+}
+
+// For each wire that a notice altered, the index of the last that did.
+fn last_alterations(verdicts: [Verdict]) -> Map<Text, Size> {
+  var last = Map<Text, Size>()
+  for verdict in verdicts {
+    :applied(effects) = verdict.outcome else continue
+    for wire in effects.altered { last[wire] = verdict.index }
+  }
+
+  last
+}
+
+// `board` is what the verdicts made of `given`.
+pub fn cut_sheet(board: Board, given: Board, verdicts: [Verdict], notices: [Notice]) -> Text {
+  altered_by = last_alterations(verdicts)
+  var sheet = new_sheet([
+    "wire", "cut_mm", "tolerance_mm", "routed_mm", "path", "change", "old_cut_mm", "notice",
+  ])
   for name, wire in board.wires {
     routed = length_text(path_length(wire.path, board.pegs))
-    sheet.write_row([name, "{wire.cut}", "{wire.tolerance}", routed, wire.path.join(" ")])
+    before = given.wires[name]
+    (change, old_cut, notice) = match mark_of(wire, before) {
+      some(mark) => (Text(mark.name), "{before.cut}", title(notices[altered_by[name]]))
+      none => (Text(""), Text(""), Text(""))
+    }
+
+    sheet.write_row([
+      name,
+      "{wire.cut}",
+      "{wire.tolerance}",
+      routed,
+      wire.path.join(" "),
+      change,
+      old_cut,
+      notice,
+    ])
   }
 
   sheet_text(sheet)
@@ -127,7 +174,7 @@ pub fn summary(verdicts: [Verdict], notices: [Notice]) -> Text {
       :no_reroutes => "no reroutes"
     }
 
-    text.add(screen_line("{label.pad_end(11)}  #{notice.number} {notice.subject}"))
+    text.add(screen_line("{label.pad_end(11)}  {title(notice)}"))
     for detail in details(verdict) { text.add(screen_line(" ".repeat(15) + detail)) }
   }
 

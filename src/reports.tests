@@ -2,10 +2,10 @@ import ./board { Wire }
 import ./replay { Effects, Rejection }
 import ./samples { route, sample_board, sample_pegs }
 
-expect csv.rows(cut_sheet(sample_board()), ',') == [
-  ["wire", "cut_mm", "tolerance_mm", "routed_mm", "path"],
-  ["W1", "700.000", "50.000", "700.000", "A B C"],
-  ["W2", "400.000", "100.000", "400.000", "A B"],
+expect csv.rows(cut_sheet(sample_board(), sample_board(), [], []), ',') == [
+  ["wire", "cut_mm", "tolerance_mm", "routed_mm", "path", "change", "old_cut_mm", "notice"],
+  ["W1", "700.000", "50.000", "700.000", "A B C", "", "", ""],
+  ["W2", "400.000", "100.000", "400.000", "A B", "", "", ""],
 ]
 
 expect describe(Fault { wire: "W1", reason: :too_long(500_000.001, 500) })
@@ -18,7 +18,7 @@ test "a spreadsheet can't run a wire's name as a formula, or change it as a numb
   name = each("=1+1", "3-4", "007")
   wire = Wire { cut: 400, tolerance: 0, path: route("A B") }
   board = Board(sample_pegs(), Map.of_pairs([(Text(name), wire)]))
-  expect csv.rows(cut_sheet(board), ',')[1][0] == "'{name}"
+  expect csv.rows(cut_sheet(board, board, [], []), ',')[1][0] == "'{name}"
 }
 
 fn sample_notice(subject: Str) -> Notice {
