@@ -46,8 +46,57 @@ pub fn Run.pegs(self) -> List<Peg> {
 
 pub fn Run.names(self) -> Text { @pegs().map(peg => peg.name).join(" ") }
 
-// A line that looks like a reroute, in a place where it can't be applied.
-pub data Stray { place: Place, drawn: RerouteLine }
+// These are near the lengths of many runs, and include the wires' first cuts and tolerances.
+pub table Cut | micrometres: Int {
+  short       | 127_878
+  side        | 400_000
+  diagonal    | 500_000
+  corner      | 700_000
+}
+
+pub table Tolerance | micrometres: Int {
+  exact             | 0
+  fine              | 1
+  usual             | 50_000
+  wide              | 100_000
+  loose             | 600_000
+}
+
+pub data Recut { wire: Wire, cut: Cut, tolerance: Tolerance? }
+
+// A line of a message's own.
+pub type Ask = reroute(Wire, Run) | recut(Recut) | unknown_wire | unknown_peg
+
+pub fn Ask.wire_name(self) -> Str {
+  match self {
+    :reroute(wire, _) => wire.name
+    :recut(recut) => recut.wire.name
+    :unknown_wire => "w9"
+    :unknown_peg => "w3"
+  }
+}
+
+fn Ask.line(self) -> Text {
+  match self {
+    :reroute(wire, run) => "Reroute {wire.name}: {run.names()}"
+    :recut(Recut { wire, cut, tolerance }) => "Recut {wire.name}: {millimetres(cut.micrometres)}"
+      + (tolerance.map(given => " +/- {millimetres(given.micrometres)} mm") else "")
+    :unknown_wire => "Reroute w9: a b"
+    :unknown_peg => "Reroute w3: a z"
+  }
+}
+
+pub table Keyword | form: Str {
+  reroute         | "Reroute WIRE: PEG PEG ..."
+  recut           | "Recut WIRE: LENGTH +/- TOLERANCE"
+}
+
+// A line that looks like a reroute or a recut, in a place where it can't be applied.
+pub data Stray { place: Place, keyword: Keyword, drawn: RerouteLine }
+
+pub fn Stray.line(self) -> Text {
+  if @keyword is :recut { @drawn.as_recut() } else { @drawn.line() }
+}
 
 pub table Place | before: Str {
   quoted        | "> "
@@ -101,7 +150,7 @@ pub type Oddity =
   | takes_id(Few)
   // It's an earlier message again, with its date in this one's zone.
   | copy_of(Few, via_list: Bool)
-  | revision_of(Few)  // It's an earlier message again, but with all of this one's reroutes.
+  | revision_of(Few)  // It's an earlier message again, but with all of this one's changes.
 
 // A mail is sent at an hour of 10 January, in UTC.
 pub data Mail {
@@ -110,29 +159,37 @@ pub data Mail {
   thread: Thread? = none,
   w1: Run? = none,
   w2: Run? = none,
-  quoted: Run? = none,                  // a reroute of w2
-  attached: (Attachment, Run)? = none,  // a reroute of w1
+  recut_above: Recut? = none,
+  recut_below: Recut? = none,
+  quoted: (Keyword, Run)? = none,                // a change to w2
+  attached: (Attachment, Keyword, Run)? = none,  // a change to w1
   oddity: Oddity? = none,
 }
 
-pub fn Mail.reroutes(self) -> List<(Wire, Run)> {
-  [(Wire.w1, @w1), (Wire.w2, @w2)].filter_map(((wire, run)) => run.map(path => (wire, path)))
+pub fn Mail.asks(self) -> List<Ask> {
+  var asks = List<Ask>()
+  if @recut_above is some(recut) { asks.push(:recut(recut)) }
+  if @w1 is some(run) { asks.push(:reroute(:w1, run)) }
+  if @w2 is some(run) { asks.push(:reroute(:w2, run)) }
+  if @oddity is some(:unknown_names) { asks.append([:unknown_wire, :unknown_peg]) }
+  if @recut_below is some(recut) { asks.push(:recut(recut)) }
+  asks
 }
 
 pub fn Mail.body(self) -> Text {
   var body = "Hello,\n\n"
-  for (wire, run) in @reroutes() { body.add("Reroute {wire.name}: {run.names()}\n") }
-  if @oddity is some(:unknown_names) { body.add("Reroute w9: a b\nReroute w3: a z\n") }
-  body.add("\n> {@quoted.map(run => "Reroute w2: {run.names()}") else "Here's the reroute plan:"}")
-  if @oddity is some(:stray(stray)) { body.add("\n{stray.place.before}{stray.drawn.line()}") }
+  for ask in @asks() { body.add("{ask.line()}\n") }
+  quote = @quoted.map(((keyword, run)) => "{keyword.name} w2: {run.names()}")
+  body.add("\n> {quote else "Here's the reroute plan:"}")
+  if @oddity is some(:stray(stray)) { body.add("\n{stray.place.before}{stray.line()}") }
   body
 }
 
 // A message that's unreadable is sent without its attachment.
 fn Mail.content(self) -> Text {
   if @oddity is some(:unreadable(form)) { return "{form.lead}{@body()}" }
-  (attachment, run) = @attached else return "\n{@body()}"
-  covered(@body(), [attachment.holding("Reroute w1: {run.names()}")])
+  (attachment, keyword, run) = @attached else return "\n{@body()}"
+  covered(@body(), [attachment.holding("{keyword.name} w1: {run.names()}")])
 }
 
 fn Mail.date_header(self) -> Text {
@@ -168,8 +225,11 @@ pub fn messages(mails: [Mail]) -> List<Message> {
       }
       some(:revision_of(place)) if index > 0 => {
         earlier = all[place % index]
-        Mail { w1, w2, quoted, attached, .. } = mail
-        Message { id: earlier.id, mail: Mail { ..earlier.mail, w1, w2, quoted, attached } }
+        Mail { w1, w2, recut_above, recut_below, quoted, attached, .. } = mail
+        Message {
+          id: earlier.id,
+          mail: Mail { ..earlier.mail, w1, w2, recut_above, recut_below, quoted, attached },
+        }
       }
       else => Message { id: index + 1, mail }
     }

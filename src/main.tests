@@ -681,14 +681,22 @@ fn expect_like_model(mails: [Mail]) {
     expect csv.rows(read_file("same/cut-sheet.csv") else "", ',')[1..].map(row => row.join("|"))
       == csv.rows(saved_text("cut-sheet.csv"), ',')[1..].map(row => row[..5].join("|") + "|||")
 
+    // After a recut, the same archive may get other verdicts.
+    if expected.summary.contains("is now cut to") { return }
     _ = run_command("new/board.json notices.mbox --out again")
     expect read_file("again/board.json") == saved_text("board.json")
   })
 }
 
-test "matches a simple model, and a second replay changes nothing" (mails: List<Mail>)
+test "matches a simple model" (mails: List<Mail>) with scenarios { expect_like_model(mails) }
+
+test "matches the model with no recuts, and a second replay changes nothing" (mails: List<Mail>)
     with scenarios {
-  expect_like_model(mails)
+  expect_like_model(mails.map(drawn_mail => Mail {
+    ..drawn_mail,
+    recut_above: none,
+    recut_below: none,
+  }))
 }
 
 test "a message that shows a reroute only passes as empty if it's a reply with a turn" (

@@ -1,7 +1,7 @@
 // A slow and obvious replay, written from SPEC.md, README.md and NOTES.md. It calls none of the
 // program's code, and measures with integers.
 import extra/mime
-import ./drawn { Mail, Message, Peg, Unreadable, Wire, millimetres }
+import ./drawn { Ask, Keyword, Mail, Message, Peg, Unreadable, Wire, millimetres }
 
 // Lengths are in millionths of a micrometre, with each segment rounded down.
 const micrometre = 1_000_000
@@ -29,9 +29,29 @@ fn length_of(pegs: [Peg]) -> Int {
 
 data Complaint { wire: Text = "", length: Text = "", reason: Text }
 
-fn complaint_about(wire: Wire, pegs: [Peg]) -> Complaint? {
-  length = length_of(pegs)
-  (least, most) = (wire.cut - wire.tolerance, wire.cut + wire.tolerance)
+data State { cut: Int, tolerance: Int, pegs: List<Peg> }
+
+fn first_state(wire: Wire) -> State {
+  pegs = wire.path.words().filter_map(name => Peg.from_name(name))
+  State { cut: wire.cut, tolerance: wire.tolerance, pegs }
+}
+
+fn state_after(wire: Wire, before: State, asks: [Ask]) -> State {
+  var state = copy before
+  for ask in asks {
+    if ask is :reroute(named, run) and named == wire { state.pegs = run.pegs() }
+    if ask is :recut(recut) and recut.wire == wire {
+      state.cut = recut.cut.micrometres
+      state.tolerance = recut.tolerance?.micrometres else before.tolerance
+    }
+  }
+
+  state
+}
+
+fn complaint_about(wire: Wire, state: State) -> Complaint? {
+  length = length_of(state.pegs)
+  (least, most) = (state.cut - state.tolerance, state.cut + state.tolerance)
   if least * micrometre <= length <= most * micrometre { return none }
   (shown, limit) = if length < least * micrometre {
     (millimetres(length / micrometre), "under its minimum of {millimetres(least)}")
@@ -54,19 +74,10 @@ fn parents_of(mail: Mail) -> List<Int> {
   }
 }
 
-fn has_unknown_names(mail: Mail) -> Bool { mail.oddity is some(:unknown_names) }
-
-fn faults_in(mail: Mail) -> List<Complaint> {
-  var faults = mail.reroutes().filter_map(((wire, run)) => complaint_about(wire, run.pegs()))
-  if has_unknown_names(mail) {
-    faults.push(Complaint { wire: "w9", reason: "wire w9 isn't on the board" })
-    faults.push(Complaint {
-      wire: "w3",
-      reason: "wire w3 runs through peg z, which isn't on the board",
-    })
-  }
-
-  faults
+fn names_in(asks: [Ask]) -> List<Text> {
+  var names = List<Text>()
+  for ask in asks { names.push_unique(ask.wire_name()) }
+  names
 }
 
 fn describe(form: Unreadable) -> Text {
@@ -81,75 +92,87 @@ fn is_reply(mail: Mail) -> Bool {
   mail.thread is not none and mail.thread is not some(:forwards(_))
 }
 
-// The path in an attachment that's searched.
-fn attached_path(mail: Mail) -> Text? {
-  (attachment, run) = try mail.attached
-  if attachment.form.is_searched { run.names() } else { none }
+// The change in an attachment that's searched.
+fn attached_change(mail: Mail) -> (Keyword, Text)? {
+  (attachment, keyword, run) = try mail.attached
+  if attachment.form.is_searched { (keyword, run.names()) } else { none }
 }
 
-// The lines with a ">" that look like a reroute, and their numbers.
-fn quoted_reroutes(mail: Mail) -> List<(Int, Text)> {
+// The lines with a ">" that look like a change, and their numbers.
+fn quoted_changes(mail: Mail) -> List<(Int, Keyword, Text)> {
   lines = mail.body().lines().map(line => Text(line))
-  var found = List<(Int, Text)>()
-  if lines.find_where(line => line.starts_with(">")) is some(at) and mail.quoted is not none {
-    found.push((at + 1, lines[at]))
+  var found = List<(Int, Keyword, Text)>()
+  if lines.find_where(line => line.starts_with(">")) is some(at)
+      and mail.quoted is some((keyword, _)) {
+    found.push((at + 1, keyword, lines[at]))
   }
 
   if mail.oddity is some(:stray(stray)) and stray.place is :quoted | :quoted_below {
-    found.push((lines.size, stray.drawn.line()))
+    found.push((lines.size, stray.keyword, stray.line()))
   }
 
   found
 }
 
-fn has_own_reroutes(mail: Mail) -> Bool {
-  not mail.reroutes().is_empty() or has_unknown_names(mail)
-}
+fn has_own_reroutes(mail: Mail) -> Bool { not mail.asks().is_empty() }
 
 fn flaw_in_text(mail: Mail) -> Text? {
   if mail.oddity is some(:unreadable(form)) { return describe(form) }
-  some(:stray(stray)) = mail.oddity else return none
   line = mail.body().lines().size
-  match stray.place {
-    :quoted | :quoted_below => none
-    :after_mark => "line {line} isn't in the form Reroute WIRE: PEG PEG ..."
-    :below_ruled | :below_divider | :below_heading => if not is_reply(mail) {
-      "line {line} has a reroute below what looks like an earlier message"
-    } else {
-      none
-    }
+  if mail.oddity is some(:stray(stray)) and stray.place is :after_mark {
+    return "line {line} isn't in the form {stray.keyword.form}"
   }
+
+  if mail.recut_above is some(recut) and mail.recut_below?.wire == recut.wire {
+    return "wire {recut.wire.name} is recut twice"
+  }
+
+  if mail.oddity is some(:stray(stray))
+      and stray.place is :below_ruled | :below_divider | :below_heading
+      and not is_reply(mail) {
+    return "line {line} has a {stray.keyword.name} below what looks like an earlier message"
+  }
+
+  none
 }
 
 // Why a message is rejected for a reroute that isn't its own.
 fn passed_on_reroute(mail: Mail) -> Text? {
   if is_reply(mail) or flaw_in_text(mail) is not none { return none }
-  if quoted_reroutes(mail).first() is some((line, _))
+  if quoted_changes(mail).first() is some((line, keyword, _))
       and (mail.thread is some(:forwards(_)) or not has_own_reroutes(mail)) {
-    return "line {line} has a quoted reroute, but the message isn't a reply"
+    return "line {line} has a quoted {keyword.name}, but the message isn't a reply"
   }
 
-  attached_path(mail).map(_ => "an attachment has a reroute")
+  attached_change(mail).map(((keyword, _)) => "an attachment has a {keyword.name}")
 }
 
 // Why a message can't be used, whatever its reroutes are.
 fn flaw_in(mail: Mail) -> Text? {
   if (flaw_in_text(mail) else passed_on_reroute(mail)) is some(reason) { return reason }
-  if hour_of(mail) is not none or mail.reroutes().is_empty() { return none }
+  if hour_of(mail) is not none or not has_own_reroutes(mail) { return none }
   "the message has no date with a known time zone"
 }
 
 fn passes_on_same(a: Mail, b: Mail) -> Bool {
-  quoted_reroutes(a) == quoted_reroutes(b) and attached_path(a) == attached_path(b)
+  a.asks() == b.asks()
+    and quoted_changes(a) == quoted_changes(b)
+    and attached_change(a) == attached_change(b)
+}
+
+// What's compared word for word in a text that has a mistake.
+fn unquoted_changes(mail: Mail) -> (List<Ask>, Text?) {
+  some(:stray(stray)) = mail.oddity else return (mail.asks(), none)
+  (mail.asks(), if stray.place is :quoted | :quoted_below { none } else { stray.line() })
 }
 
 // Whether two messages with one id are the same notice.
 fn are_copies(a: Message, b: Message) -> Bool {
   hour_of(a.mail) == hour_of(b.mail)
     and parents_of(a.mail) == parents_of(b.mail)
-    and a.mail.reroutes() == b.mail.reroutes()
-    and has_unknown_names(a.mail) == has_unknown_names(b.mail)
+    and Set.of(a.mail.asks()) == Set.of(b.mail.asks())
     and flaw_in(a.mail) == flaw_in(b.mail)
+    and (flaw_in_text(a.mail) is none or unquoted_changes(a.mail) == unquoted_changes(b.mail))
     and (passed_on_reroute(a.mail) is none or passes_on_same(a.mail, b.mail))
     and (a.mail.oddity is not some(:unreadable(_))
       or (a.via_list == b.via_list and a.mail.body() == b.mail.body()))
@@ -157,7 +180,7 @@ fn are_copies(a: Message, b: Message) -> Bool {
 
 // Whether a line that isn't one of its own reroutes looks like one, wherever it is.
 fn shows_other_reroute(mail: Mail) -> Bool {
-  mail.quoted is not none or mail.oddity is some(:stray(_)) or attached_path(mail) is not none
+  mail.quoted is not none or mail.oddity is some(:stray(_)) or attached_change(mail) is not none
 }
 
 data Notice { number: Int, id: Int?, mail: Mail, flaw: Text?, shows_reroute: Bool }
@@ -198,11 +221,44 @@ fn notices_in(messages: [Message]) -> List<Notice> {
 pub data Expected { summary: Text, cut_sheet: List<Text>, rejected: List<Text> }
 
 type Replay {
-  paths: List<List<Peg>>,
+  states: Map<Wire, State>,
   altered_by: Map<Wire, Int> = Map(),
   summary: Text = "",
   rejected: List<Text> = [],
   labels: List<Text> = [],
+}
+
+fn Replay.faults(self, asks: [Ask]) -> List<Complaint> {
+  names_in(asks).filter_map(name => {
+    wire = Wire.from_name(name)
+      else return Complaint { wire: name, reason: "wire {name} isn't on the board" }
+    if wire is :w3 and asks.has(:unknown_peg) {
+      return Complaint {
+        wire: name,
+        reason: "wire w3 runs through peg z, which isn't on the board",
+      }
+    }
+
+    complaint_about(wire, state_after(wire, @states[wire], asks))
+  })
+}
+
+// Returns the lines for the summary.
+fn Replay.apply(edit self, number: Int, asks: [Ask]) -> List<Text> {
+  var lines = List<Text>()
+  for wire in names_in(asks).filter_map(name => Wire.from_name(name)) {
+    state = state_after(wire, @states[wire], asks)
+    if asks.any(ask => ask is :recut(recut) and recut.wire == wire) {
+      lines.push(
+        "wire {wire.name} is now cut to {millimetres(state.cut)} +/- {millimetres(state.tolerance)}"
+      )
+    }
+
+    if state != @states[wire] { @altered_by[wire] = number }
+    @states[wire] = state
+  }
+
+  lines
 }
 
 fn Replay.judge(edit self, notice: Notice, broken_thread: Text?) {
@@ -215,14 +271,7 @@ fn Replay.judge(edit self, notice: Notice, broken_thread: Text?) {
   } else if (broken_thread else flaw) is some(reason) {
     [Complaint { reason }]
   } else {
-    faults_in(mail)
-  }
-
-  if complaints.is_empty() {
-    for (wire, run) in mail.reroutes() {
-      if @paths[Int(wire)] != run.pegs() { @altered_by[wire] = number }
-      @paths[Int(wire)] = run.pegs()
-    }
+    @faults(mail.asks())
   }
 
   label = if is_empty {
@@ -235,6 +284,10 @@ fn Replay.judge(edit self, notice: Notice, broken_thread: Text?) {
 
   @labels.push(label)
   @summary.add("{label.pad_end(13)}#{number} ECN\n")
+  if complaints.is_empty() {
+    for line in @apply(number, mail.asks()) { @summary.add("               {line}\n") }
+  }
+
   sent = hour_of(mail).map(hour => "2027-01-10T0{hour}:00:00.000Z") else ""
   about = "{number}|{id.map(own => "{own}@shop") else ""}|{sent}|Ann|ECN"
   for complaint in complaints {
@@ -243,33 +296,35 @@ fn Replay.judge(edit self, notice: Notice, broken_thread: Text?) {
   }
 }
 
+fn Replay.row(self, wire: Wire) -> Text {
+  (state, first) = (@states[wire], first_state(wire))
+  routed = (length_of(state.pegs) + micrometre / 2) / micrometre
+  sizes = [state.cut, state.tolerance, routed].map(millimetres).join("|")
+  row = "{wire.name}|{sizes}|{state.pegs.map(peg => peg.name).join(" ")}"
+  if state == first { return "{row}|||" }
+  change = if state.pegs == first.pegs {
+    "recut"
+  } else if (state.cut, state.tolerance) == (first.cut, first.tolerance) {
+    "rerouted"
+  } else {
+    "both"
+  }
+
+  "{row}|{change}|{millimetres(first.cut)}|#{@altered_by[wire]} ECN"
+}
+
 fn Replay.expected(self) -> Expected {
   counts =
     ["applied", "REJECTED", "no reroutes"].map(label => @labels.count(given => given == label))
   Expected {
     summary: "{@summary}{counts[0]} applied, {counts[1]} rejected, {counts[2]} with no reroutes\n",
-    cut_sheet: Wire.all.map(wire => {
-      pegs = @paths[Int(wire)]
-      routed = (length_of(pegs) + micrometre / 2) / micrometre
-      sizes = [wire.cut, wire.tolerance, routed].map(millimetres).join("|")
-      path = pegs.map(peg => peg.name).join(" ")
-      mark = if path == wire.path {
-        "||"
-      } else {
-        "rerouted|{millimetres(wire.cut)}|#{@altered_by[wire]} ECN"
-      }
-
-      "{wire.name}|{sizes}|{path}|{mark}"
-    }),
+    cut_sheet: Wire.all.map(wire => @row(wire)),
     rejected: @rejected,
   }
 }
 
 pub fn expected(messages: [Message]) -> Expected {
-  var replay = Replay {
-    paths: Wire.all.map(wire => wire.path.words().filter_map(name => Peg.from_name(name))),
-  }
-
+  var replay = Replay { states: Map.of(Wire.all, wire => (wire, first_state(wire))) }
   notices = notices_in(messages)
   var waiting = copy notices, done = List<Int?>()
   loop {
