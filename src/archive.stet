@@ -2,7 +2,7 @@
 import system
 import extra/mbox
 import extra/mime
-import ./notice { Content, Flaw, Notice, SortedChanges, sorted_changes }
+import ./notice { Content, Flaw, Notice, SortedRequest, sorted }
 
 // Some servers write a $ for each flag that isn't set.
 const flag_letters = ascii_set("ADFT$ ")
@@ -40,7 +40,7 @@ fn is_copy(first: Notice, second: Notice) -> Bool {
 }
 
 // What a notice has in common with its copies, in a form that can be looked up.
-data Gist { id: Text?, sent: Moment?, parent_ids: List<Text>, changes: SortedChanges?, flaw: Flaw? }
+data Gist { id: Text?, sent: Moment?, parent_ids: List<Text>, request: SortedRequest?, flaw: Flaw? }
 
 fn gist_of(notice: Notice) -> Gist {
   claim describes(result, notice)
@@ -49,7 +49,7 @@ fn gist_of(notice: Notice) -> Gist {
     id: notice.id,
     sent: notice.sent,
     parent_ids: notice.parent_ids,
-    changes: if notice.content is :changes(changes) { sorted_changes(changes) } else { none },
+    request: if notice.content is :request(request) { sorted(request) } else { none },
     flaw: if notice.content is :unusable(flaw) { flaw } else { none },
   }
 }
@@ -254,12 +254,13 @@ spec fn describes(gist: Gist, notice: Notice) -> Bool {
     and gist.sent == notice.sent
     and gist.parent_ids == notice.parent_ids
     and match notice.content {
-      :no_reroutes | :skipped_reroutes => gist.flaw is none and gist.changes is none
+      :no_reroutes | :skipped_reroutes => gist.flaw is none and gist.request is none
       :unusable(flaw) => gist.flaw == flaw
-      :changes(changes) => gist.flaw is none
-        and gist.changes is some(sorted)
-        and (every wire, change in changes { sorted.has((wire, change)) })
-        and every (wire, change) in sorted { changes.get(wire) == change }
+      :request(request) => gist.flaw is none
+        and gist.request is some(kept)
+        and kept.resubmits == request.resubmits
+        and (every wire, change in request.changes { kept.changes.has((wire, change)) })
+        and every (wire, change) in kept.changes { request.changes.get(wire) == change }
     }
 }
 

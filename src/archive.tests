@@ -26,7 +26,7 @@ test "another notice with the same id is unusable, and can't be a reply's parent
     email("a", 1, "Reroute W1: A B", "In-Reply-To: <z>\n"),
   )
   notices = notices_in(email("a", 1, "Reroute W1: A B") + other)
-  expect notices[0].content is :changes(_)
+  expect notices[0].content is :request(_)
   expect notices[1].content == :unusable(:reused_id(1)) and notices[1].id is none
 }
 
@@ -169,4 +169,13 @@ test "recuts that can't be used are compared word for word, up to the end of the
   length = each("504", "505")
   expect numbered_ids(email("a", 1, "{before} 504") + email("a", 1, "{before} {length}\nA footer"))
     == if length == "504" { ["1 a"] } else { ["1 a", "2 -"] }
+}
+
+test "a notice that resubmits is never a copy of one that doesn't" {
+  rest = each("Thanks", "Recut W1: 504", "*Recut W1:* 504")
+  zone = each("+0000", "IST")
+  lead = each(Text(""), email("a", 1, "It has the id first.", "In-Reply-To: <z>\n"))
+  resubmitting = email("a", 1, "Resubmit:\n{rest}")
+  all = resubmitting + email("a", 1, "Hello,\n{rest}") + resubmitting
+  expect notices_in(lead + all.replace("+0000", zone)).size - notices_in(lead).size == 2
 }

@@ -621,6 +621,167 @@ test "the cut sheet marks how a wire ends, and names the last notice that really
   })
 }
 
+test "a reply puts a rejected notice right with a recut" with scenarios {
+  with_tool(() => {
+    stdout = """
+      REJECTED     #1 ECN 102
+                     wire POWER is 500.000 mm, under its minimum of 695.000
+      no reroutes  #2 Re: ECN 102
+      applied      #3 Re: ECN 102
+                     resubmits #1
+                     wire POWER is now cut to 504.000 +/- 5.000
+                     wire GROUND is now cut to 800.000 +/- 5.000
+      REJECTED     #4 ECN 103
+                     wire POWER is 700.000 mm, over its maximum of 509.000
+                     wire GROUND is 900.000 mm, over its maximum of 805.000
+      1 applied, 2 rejected, 1 with no reroutes
+
+      """
+    expect run_on_two_wires([
+      mail(
+        1,
+        1,
+        "ECN 102",
+        plain(
+          "The bracket moved.\n\nReroute POWER: J1 J2\nReroute GROUND: J1 P2 P1\nRecut GROUND: 800"
+        ),
+      ),
+      mail(
+        2,
+        2,
+        "Re: ECN 102",
+        plain("POWER is too long for that. Please fix it and\nresubmit.\n\n> Reroute POWER: J1 J2"),
+        answers: [1],
+      ),
+      mail(3, 3, "Re: ECN 102", plain("Resubmit:\nRecut POWER: 504\n\nThanks, Ann"), answers: [2]),
+      mail(4, 4, "ECN 103", plain("Reroute POWER: J1 P2 J2\nReroute GROUND: J1 P1 P2")),
+    ]) == CommandResult { exit_code: 1, stdout }
+    expect saved_rows("cut-sheet.csv") == [
+      "POWER|504.000|5.000|500.000|J1 J2|both|700.000|#3 Re: ECN 102",
+      "GROUND|800.000|5.000|800.000|J1 P2 P1|both|700.000|#3 Re: ECN 102",
+    ]
+    expect saved_rows("rejected.csv").size == 3
+  })
+}
+
+test "a reply's own changes replace those that it takes over, down a chain of resubmits"
+    with scenarios {
+  with_tool(() => {
+    stdout = """
+      REJECTED     #1 ECN 1
+                     wire GROUND runs through peg P9, which isn't on the board
+                     wire POWER is 500.000 mm, under its minimum of 510.000
+      REJECTED     #2 Re: ECN 1
+                     wire POWER is 700.000 mm, over its maximum of 509.000
+      REJECTED     #3 Re: ECN 1
+                     resubmits #1
+                     wire POWER is 500.000 mm, under its minimum of 510.000
+      REJECTED     #4 Re: ECN 1
+                     resubmits #3
+                     wire POWER is 500.000 mm, under its minimum of 503.000
+      applied      #5 Re: ECN 1
+                     resubmits #4
+                     wire POWER is now cut to 505.000 +/- 5.000
+      1 applied, 4 rejected, 0 with no reroutes
+
+      """
+    expect run_on_two_wires([
+      mail(
+        1,
+        1,
+        "ECN 1",
+        plain("Reroute GROUND: J1 P9 J2\nReroute POWER: J1 J2\nRecut POWER: 520 +/- 10"),
+      ),
+      mail(2, 2, "Re: ECN 1", plain("Recut POWER: 504"), answers: [1]),
+      mail(3, 3, "Re: ECN 1", plain("Reroute GROUND: J1 P2 J2\nRESUBMIT:\nThanks"), answers: [1]),
+      mail(4, 4, "Re: ECN 1", plain("Resubmit:\nRecut POWER: 508"), answers: [3]),
+      mail(5, 5, "Re: ECN 1", plain("Resubmit:\nRecut POWER: 505"), answers: [4]),
+    ]) == CommandResult { exit_code: 1, stdout }
+    expect saved_rows("rejected.csv").size == 5
+  })
+}
+
+test "a resubmit is judged at its own turn" with scenarios {
+  with_tool(() => {
+    stdout = """
+      REJECTED     #1 ECN 1
+                     wire POWER is 500.000 mm, under its minimum of 695.000
+      REJECTED     #4 Re: ECN 1
+                     resubmits #1
+                     wire POWER is 500.000 mm, under its minimum of 695.000
+      applied      #3 ECN 2
+                     wire POWER is now cut to 500.000 +/- 5.000
+      applied      #2 Re: ECN 1
+                     resubmits #1
+      2 applied, 2 rejected, 0 with no reroutes
+
+      """
+    expect run_on_two_wires([
+      mail(1, 1, "ECN 1", plain("Reroute POWER: J1 J2")),
+      mail(2, 4, "Re: ECN 1", plain("Resubmit:"), answers: [1]),
+      mail(3, 3, "ECN 2", plain("Recut POWER: 500\nReroute POWER: P1 P2")),
+      mail(4, 2, "Re: ECN 1", plain("Resubmit:"), answers: [1]),
+    ]) == CommandResult { exit_code: 1, stdout }
+  })
+}
+
+test "a resubmit with no usable notice above it is rejected" with scenarios {
+  with_tool(() => {
+    stdout = """
+      REJECTED     #1 ECN 1
+                     it has no usable notice to resubmit
+      REJECTED     #2 ECN 2
+                     line 1 isn't in the form Reroute WIRE: PEG PEG ...
+      REJECTED     #3 Re: ECN 2
+                     it has no usable notice to resubmit
+      no reroutes  #4 Lunch
+      REJECTED     #5 Re: Lunch
+                     it has no usable notice to resubmit
+      applied      #6 ECN 3
+      REJECTED     #8 Re: ECN 3
+                     the message has no date with a known time zone
+      REJECTED     #7 Re: ECN 3
+                     it has no usable notice to resubmit
+      REJECTED     #9 Re: ECN 4
+                     it answers <99@shop.example>, which isn't in the archive
+      1 applied, 7 rejected, 1 with no reroutes
+
+      """
+    expect run_on_two_wires([
+      mail(1, 1, "ECN 1", plain("Resubmit:\nRecut POWER: 702")),
+      mail(2, 2, "ECN 2", plain("*Reroute POWER:* J1 P2 J2")),
+      mail(3, 3, "Re: ECN 2", plain("Resubmit:\nRecut POWER: 702"), answers: [2]),
+      mail(4, 4, "Lunch", plain("At noon?")),
+      mail(5, 5, "Re: Lunch", plain("Resubmit:"), answers: [4]),
+      mail(6, 6, "ECN 3", plain("Reroute GROUND: J1 P2 J2")),
+      mail(7, 7, "Re: ECN 3", plain("Resubmit:"), answers: [6, 4]),
+      mail(8, none, "Re: ECN 3", plain("Resubmit:"), answers: [6]),
+      mail(9, 9, "Re: ECN 4", plain("Resubmit:"), answers: [99]),
+    ]) == CommandResult { exit_code: 1, stdout }
+  })
+}
+
+test "a resubmit passes over a forward and a parent that's named twice, but not two parents"
+    with scenarios {
+  (subject, parents, middle_parents, is_taken) = each(
+    ("Re: ECN", "<2> <2>", "<1> <1>", true),
+    ("Fwd: ECN", "<2>", "<1>", false),
+    ("Re: ECN", "<2> <1>", "<1>", false),
+    ("Re: ECN", "<2>", "<1> <0>", false),
+  )
+  with_tool(() => {
+    result = run_on_two_wires([
+      email("0", 3, "Hello"),
+      email("1", 4, "Reroute POWER: J1 J2"),
+      as_forward(email("2", 5, "Can we recut it?", "In-Reply-To: {middle_parents}\n")),
+      email("3", 6, "Resubmit:\nRecut POWER: 500", "In-Reply-To: {parents}\n")
+        .replace("ECN", subject),
+    ])
+    expect result.stdout.contains(if is_taken { "resubmits #2" } else { "no usable notice" })
+    expect saved_path("POWER") == if is_taken { "J1 J2" } else { "J1 P1 J2" }
+  })
+}
+
 test "an archive that can't be read stops the run, and nothing is written" with scenarios {
   with_tool(() => {
     result = run_command("board.json {each("board.json", "missing")} --out new")

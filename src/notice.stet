@@ -3,15 +3,16 @@ import sha256
 import unicode
 import zone
 import extra/mime
-import ./board { Change, Changes }
+import ./board { Change }
 import ./message_parts { as_typed, attached_texts, is_whole_but_for_emails, own_parts }
-import ./notice_text { Kind, shows, shows_change }
+import ./notice_text { Kind, Request, shows, shows_change }
 import ./thread { Role, own_id, parent_ids, role_of }
 
 pub data Notice {
   number: Int,  // its place in the archive, from 1
   id: Text?,
   parent_ids: List<Text>,
+  role: Role,
   sent: Moment?,
   sender: Text,
   subject: Text,
@@ -19,7 +20,7 @@ pub data Notice {
 }
 
 pub type Content =
-  | changes(Changes)
+  | request(Request)
   | no_reroutes
   | skipped_reroutes  // It's a reply with none of its own, but it quotes or attaches some.
   | unusable(Flaw)
@@ -28,21 +29,26 @@ pub type Content =
 pub type Flaw =
   | damaged(Text, words: Digest)
   | not_plain_text(words: Digest)
-  | no_date(SortedChanges)
+  | no_date(SortedRequest)
   | mistake(notice_text.Mistake, wording: List<Text>)
   | attached(Kind, wording: List<Text>)
   | reused_id(first_number: Int)
 
 pub type Digest = [u8; 32]
 
-// Changes in the order of their wires' names.
-pub type SortedChanges = List<(Text, Change)>
+// A request with its changes in the order of their wires' names.
+pub data SortedRequest { changes: List<(Text, Change)>, resubmits: Bool = false }
 
-pub fn sorted_changes(changes: Changes) -> SortedChanges {
-  claim every wire, change in changes { result.has((wire, change)) }
-  claim every (wire, change) in result { changes.get(wire) == change }
+pub fn sorted(request: Request) -> SortedRequest {
+  claim every wire, change in request.changes { result.changes.has((wire, change)) }
+  claim every (wire, change) in result.changes { request.changes.get(wire) == change }
+  claim result.resubmits == request.resubmits
 
-  changes.map((wire, change) => (copy wire, copy change)).sorted_by(((wire, _)) => wire[..])
+  changes = request.changes.map((wire, change) => (copy wire, copy change))
+  SortedRequest {
+    changes: changes.sorted_by(((wire, _)) => wire[..]),
+    resubmits: request.resubmits,
+  }
 }
 
 // There's no telling where the reroutes are in a body that can't be read, so all of its words
@@ -136,7 +142,7 @@ fn content_of(
     } else if sent is none {
       result is :unusable(:no_date(_))
     } else {
-      result is :changes(changes) and identical(changes, written)
+      result is :request(request) and identical(request, written)
     }
   } else {
     result is :unusable(_)
@@ -158,7 +164,7 @@ fn content_of(
   }
 
   text = body_text(message) catch flaw { return :unusable(flaw) }
-  changes = notice_text.parse(text, role) catch mistake {
+  request = notice_text.parse(text, role) catch mistake {
     wording = if mistake is :quoted(_, _) {
       whole_wording(text, message)
     } else {
@@ -172,12 +178,12 @@ fn content_of(
     return :unusable(:attached(kind, whole_wording(text, message)))
   }
 
-  if changes.is_empty() {
+  if request.is_empty() {
     has_skipped = role is :reply and (shows_change(text) or kind_attached(message) is not none)
     return if has_skipped { :skipped_reroutes } else { :no_reroutes }
   }
 
-  if sent is none { :unusable(:no_date(sorted_changes(changes))) } else { :changes(changes) }
+  if sent is none { :unusable(:no_date(sorted(request))) } else { :request(request) }
 }
 
 // A message that can't be used is still a Notice, since it has to be listed and may have replies.
@@ -186,14 +192,15 @@ pub fn Notice.parse(number: Int, email: [u8]) -> Notice {
   claim if mime.parse(email, mime.Limits {}) returns (message, problems) {
     result.id == own_id(message.headers)
       and result.parent_ids == parent_ids(message.headers)
+      and result.role == role_of(message.headers, result.parent_ids)
       and result.sent == sent_at(message.headers)
       and identical(
         result.content,
         content_of(
           message,
-          own_problems(email, message, problems, role_of(message.headers, result.parent_ids)),
+          own_problems(email, message, problems, result.role),
           result.sent,
-          role_of(message.headers, result.parent_ids),
+          result.role,
         ),
       )
   }
@@ -207,6 +214,7 @@ pub fn Notice.parse(number: Int, email: [u8]) -> Notice {
     number,
     id: own_id(headers),
     parent_ids: parents,
+    role,
     sent,
     sender: headers.get_text("from") else "",
     subject: headers.get_text("subject") else "",

@@ -10,6 +10,8 @@ fn dated_content(rest: Str) -> Content {
   Notice.parse(1, "Date: Mon, 4 Jan 2027 09:00:00 +0000\n{rest}").content
 }
 
+fn rerouting(paths: [(Str, Str)]) -> Content { :request(Request { changes: reroutes(paths) }) }
+
 test "a multipart reply is read from its plain text" {
   email = """
     From: =?utf-8?Q?Zo=C3=AB?= <zoe@shop.example>
@@ -35,10 +37,11 @@ test "a multipart reply is read from its plain text" {
     number: 7,
     id: "2@shop.example",
     parent_ids: ["1@shop.example"],
+    role: :reply,
     sent: time.parse("2027-01-04T08:00:00Z"),
     sender: "Zoë <zoe@shop.example>",
     subject: "Re: ECN 1",
-    content: :changes(reroutes([("W1", "A Ä")])),
+    content: rerouting([("W1", "A Ä")]),
   }
 }
 
@@ -93,7 +96,8 @@ test "each id is read as it was meant, whatever form it and the others are in" (
 test "a notice that can't be placed in time is unusable" {
   header =
     each("Subject: ECN 1", "Date: soon", "Date: 4 Jan 2027 09:00", "Date: 4 Jan 2027 09:00 IST")
-  expect with_header(header).content == :unusable(:no_date([("W1", Change { path: route("A B") })]))
+  expect with_header(header).content
+    == :unusable(:no_date(SortedRequest { changes: [("W1", Change { path: route("A B") })] }))
 }
 
 expect dated_content("\nThanks!") == :no_reroutes
@@ -105,13 +109,13 @@ expect dated_content("Content-Type: text/html\n\n<p>Reroute W1: A B")
   is :unusable(:not_plain_text(_))
 
 expect dated_content("Content-Transfer-Encoding: base64\n\nUmVyb3V0ZSBXMTogQSBC")
-  == :changes(reroutes([("W1", "A B")]))
+  == rerouting([("W1", "A B")])
 
 test "the text on both sides of a picture is read, and a path doesn't run on past it" {
   rest = "Content-Type: multipart/mixed; boundary=cut\n\n--cut\n\nReroute W1: A B\n"
     + "--cut\nContent-Type: image/png\n\nReroute W3: A D\n"
     + "--cut\n\nAnd also:\nReroute W2: A C\n--cut--\n"
-  expect dated_content(rest) == :changes(reroutes([("W1", "A B"), ("W2", "A C")]))
+  expect dated_content(rest) == rerouting([("W1", "A B"), ("W2", "A C")])
 }
 
 table Typed | line: Str {
@@ -200,11 +204,10 @@ test "a stray space in flowed text doesn't hide a path's end or an earlier messa
     "From: Ann \nSent: Monday \n\nReroute W2: A C",
   )
   rest = "In-Reply-To: <a>\nContent-Type: text/plain; format=flowed\n\nReroute W1: A \nB \n{ending}"
-  expect dated_content(rest.replace("\n", each("\n", "\r\n")))
-    == :changes(reroutes([("W1", "A B")]))
+  expect dated_content(rest.replace("\n", each("\n", "\r\n"))) == rerouting([("W1", "A B")])
 }
 
-expect dated_content("\nHello, \nReroute W1: A B") == :changes(reroutes([("W1", "A B")]))
+expect dated_content("\nHello, \nReroute W1: A B") == rerouting([("W1", "A B")])
 
 // A part of a message that says something, in a form that isn't read.
 table Unread | header: Str {
@@ -316,7 +319,7 @@ test "text that has a file name is the message's own if there's no other" {
   named = "Content-Type: text/plain; name=body.txt\n\nReroute W1: A B"
   drawing = file("application/pdf", "drawing.pdf", "%PDF-1.4")
   expect dated_content(each(named, multipart("mixed", [named, drawing])))
-    == :changes(reroutes([("W1", "A B")]))
+    == rerouting([("W1", "A B")])
 }
 
 test "an attached email is searched, though it's malformed or very deep" {
@@ -343,7 +346,7 @@ test "a malformed email that's attached only makes a difference if it has a rero
 
   (without, with_reroute) = (both[0], both[1])
 
-  expect dated_content(without) == :changes(reroutes([("W1", "A B")]))
+  expect dated_content(without) == rerouting([("W1", "A B")])
   expect dated_content(with_reroute) is :unusable(:attached(:reroute, _))
 
   // It's no excuse for the message's own damage, and a reply is held to account for both.

@@ -5,8 +5,9 @@
 //     C
 //     Recut W2: 503.5 mm +/- 2 mm
 //
-// Mail programs wrap long lines, so a path runs on to a blank line, a quote, a signature or the
-// next change. Whatever is in doubt fails, since half of a notice must never be applied.
+// Mail programs wrap long lines, so a path runs on to a blank line, a quote, a signature,
+// "Resubmit:" or the next change. Whatever is in doubt fails, since half of a notice must never be
+// applied.
 import unicode
 import ./board { Change, Changes, Recut, Route }
 import ./geometry { Extent, Millimetres }
@@ -17,6 +18,11 @@ pub table Kind | hyphenated: Str | stem: Str {
   reroute      | "re-route"      | "route"
   recut        | "re-cut"        | "cut"
 }
+
+// What a message asks for itself, and whether it has a line that takes over an earlier notice.
+pub data Request { changes: Changes, resubmits: Bool = false }
+
+pub fn Request.is_empty(self) -> Bool { @changes.is_empty() and not @resubmits }
 
 pub type Mistake =
   | malformed(Kind, line_number: Int)
@@ -141,7 +147,11 @@ fn recut_in(line: Str, words: [Text]) -> Recut? {
   Recut { cut, tolerance: try extent_in(tolerance) }
 }
 
-fn ends_path(line: Str) -> Bool { line.is_empty() or line == "--" or line.starts_with(">") }
+fn is_resubmit(line: Str) -> Bool { line.equals_no_case_ascii("resubmit:") }
+
+fn ends_path(line: Str) -> Bool {
+  line.is_empty() or line == "--" or line.starts_with(">") or is_resubmit(line)
+}
 
 // Outlook draws this in any language.
 const outlook_divider = "________________________________"
@@ -333,14 +343,14 @@ fn changes_in(lines: [Str]) -> Changes {
   changes
 }
 
-pub fn parse(text: Str, role: Role) -> Changes {
+pub fn parse(text: Str, role: Role) -> Request {
   // No line that looks like a change is left out, unless it's quoted or in the earlier message that
   // a reply repeats.
   claim if succeeds {
     every at, line in lines_of(text) {
       if not line.starts_with(">")
           and not (role is :reply and is_in_earlier_message(at, lines_of(text))) {
-        is_kept(line, result)
+        is_kept(line, result.changes)
       }
     }
   }
@@ -356,14 +366,18 @@ pub fn parse(text: Str, role: Role) -> Changes {
   }
 
   // Each change above any earlier message is kept exactly as it's written, and there are no others.
-  claim if succeeds { are_written_in(own_lines(lines_of(text)), result) }
+  claim if succeeds { are_written_in(own_lines(lines_of(text)), result.changes) }
+  claim if succeeds {
+    result.resubmits == any line in own_lines(lines_of(text)) { is_resubmit(line) }
+  }
 
   // A text is only refused for a mistake that it really has.
   claim if fails mistake { has_mistake(lines_of(text), mistake, role) }
 
   lines = lines_of(text)
   own_count = own_line_count(lines)
-  changes = changes_in(lines[..own_count])
+  own = lines[..own_count]
+  request = Request { changes: changes_in(own), resubmits: own.any(is_resubmit) }
 
   // Nobody can tell a forward from a notice that has a heading or a ruled line of its own.
   if role is not :reply
@@ -372,14 +386,14 @@ pub fn parse(text: Str, role: Role) -> Changes {
     fail Mistake.below_earlier_message(kind, own_count + at + 1)
   }
 
-  may_quote = role is :reply or (role is :fresh and not changes.is_empty())
+  may_quote = role is :reply or (role is :fresh and not request.is_empty())
   if not may_quote
       and lines.find_where(is_quoted_change) is some(at)
       and kind_shown(lines[at]) is some(kind) {
     fail Mistake.quoted(kind, at + 1)
   }
 
-  changes
+  request
 }
 
 // Whether any line looks like this kind of change, even in a quote or an earlier message.
@@ -400,6 +414,7 @@ fn wording_of(lines: [Str]) -> List<Text> {
     words = words_of(line)
     if starts_earlier_message(lines[at..]) { is_in_path = false }
     if ends_path(line) {
+      if is_resubmit(line) { kept.append(words) }
       is_in_path = false
     } else if is_meant_as(:reroute, line, words) {
       kept.append(words)
@@ -417,8 +432,11 @@ fn wording_of(lines: [Str]) -> List<Text> {
 
 // The rest of this file defines the terms that the claims use.
 
-// A quote, a blank line or a signature's dashes. None of its words is ever part of a change.
-spec fn is_skipped_line(line: Str) -> Bool { line.starts_with(">") or line == "" or line == "--" }
+// A quote, a blank line, a signature's dashes or "Resubmit:". None of its words is ever part of a
+// change.
+spec fn is_skipped_line(line: Str) -> Bool {
+  line.starts_with(">") or line == "" or line == "--" or is_resubmit(line)
+}
 
 // Whether a change of this kind starts on this line.
 spec fn is_first_line(kind: Kind, line: Str) -> Bool {
@@ -432,7 +450,7 @@ spec fn names_wire(kind: Kind, line: Str, wire: Text) -> Bool {
 // The words that these lines add to a path that has wrapped onto them.
 spec fn wrapped_pegs(lines: [Str]) -> [Text] {
   line = lines.first() else return []
-  if is_skipped_line(line) or is_request_line(line) {
+  if is_skipped_line(line) or starts_change(line) {
     []
   } else {
     words_of(line) + wrapped_pegs(lines[1..])
@@ -544,11 +562,12 @@ spec fn has_mistake(lines: [Str], mistake: Mistake, role: Role) -> Bool {
       and looks_like(kind, line)
       and (every earlier in lines[..number - 1] { not is_quoted_change(earlier) })
       and (role is :forward
-        or (role is :fresh and every above in own { not is_request_line(above) }))
+        or (role is :fresh
+          and every above in own { not starts_change(above) and not is_resubmit(above) }))
     else => has_own_mistake(own, mistake)
   }
 }
 
-spec fn is_request_line(line: Str) -> Bool {
+spec fn starts_change(line: Str) -> Bool {
   is_first_line(:reroute, line) or is_first_line(:recut, line)
 }

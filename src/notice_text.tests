@@ -1,7 +1,7 @@
 import ./samples { reroutes, route }
 import ./written { RerouteLine }
 
-fn parse_new(text: Str) -> Changes { parse(text, :fresh) }
+fn parse_new(text: Str) -> Changes { parse(text, :fresh).changes }
 
 expect parse_new("") == reroutes([])
 expect parse_new("Thanks, I'll reroute it tomorrow.\nHere's the reroute plan:\n") == reroutes([])
@@ -31,7 +31,7 @@ test "a reply doesn't repeat the reroutes that it quotes" {
     "{"_".repeat(32)}\nVon: Ann\nGesendet: Montag\n\nReroute W1: A B",
     "Begin forwarded message:\n\nFrom: Ann\nSubject: ECN 1\n\nReroute W1: A B",
   )
-  expect parse("Reroute W2: A M\n\n{quote}", :reply) == reroutes([("W2", "A M")])
+  expect parse("Reroute W2: A M\n\n{quote}", :reply).changes == reroutes([("W2", "A M")])
 }
 
 test "a From: line starts an earlier message only if another of its fields comes next" {
@@ -42,7 +42,7 @@ test "a From: line starts an earlier message only if another of its fields comes
     ("To: the left edge", false),
     ("\nDate: Monday", false),
   )
-  expect parse("From: Ann\n{next}\n\nReroute W1: A B", :reply)
+  expect parse("From: Ann\n{next}\n\nReroute W1: A B", :reply).changes
     == reroutes(if is_field { [] } else { [("W1", "A B")] })
 }
 
@@ -143,7 +143,7 @@ test "reroutes are read back as they were written" (all: List<Written>) {
     expected.push((wire, Change { path: Route.of(written.pegs.map(((_, peg)) => Text(peg.name))) }))
   }
 
-  expect parse(text, each(Role.fresh, Role.reply)).into_list() == expected
+  expect parse(text, each(Role.fresh, Role.reply)).changes.into_list() == expected
 }
 
 fn recut_of(wire: Str, recut: Recut) -> Changes { Map.of_pairs([(Text(wire), Change { recut })]) }
@@ -253,5 +253,28 @@ test "a recut in a quote or an earlier message is only skipped by a reply" (draw
   )
   text = "{above}{drawn.as_recut()}"
   expect parse(text, each(Role.fresh, Role.forward)) fails given and given == mistake
-  expect parse(text, :reply) == reroutes([])
+  expect parse(text, :reply).changes == reroutes([])
 }
+
+test "a line that's just Resubmit: ends the path above it" {
+  line = each("Resubmit:", "\u{a0} RESUBMIT:\t", "resubmit:\nResubmit:")
+  expect parse("Reroute W1: A\nB\n{line}\nThanks", :reply)
+    == Request { changes: reroutes([("W1", "A B")]), resubmits: true }
+}
+
+test "any other spelling is prose, and so is one in a quote or an earlier message" {
+  text = each(
+    "Resubmit",
+    "Resubmit :",
+    "Re-submit:",
+    "*Resubmit:*",
+    "Resubmit: yes",
+    "Please resubmit:",
+    "> Resubmit:",
+    "{outlook_divider}\nResubmit:",
+  )
+  expect parse(text, each(Role.all)).is_empty()
+}
+
+expect parse("Resubmit:\n> Reroute W1: A B", :fresh).resubmits
+expect parse("Resubmit:\n> Reroute W1: A B", :forward) fails :quoted(:reroute, 2)

@@ -4,6 +4,7 @@ fn notices_of(posts: [(Int?, List<Int>)]) -> List<Notice> {
     number: index + 1,
     id: "{index}",
     parent_ids: posts[index].1.map(parent => "{parent}"),
+    role: if posts[index].1.is_empty() { :fresh } else { :reply },
     sent: posts[index].0.map(day => Moment.epoch() + 24h * day),
     sender: "",
     subject: "",

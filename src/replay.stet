@@ -1,11 +1,14 @@
 // Replays notices onto a board, and says what became of each.
-import ./board { Board, Changes, Fault, Wire, changed }
+import ./board { Board, Change, Changes, Fault, Wire, changed }
 import ./geometry { Extent }
 import ./notice { Flaw, Notice }
 import ./order { replay_order }
 
 // `index` is the notice's place in the list that was replayed.
-pub data Verdict { index: Size, outcome: Outcome }
+pub data Verdict { index: Size, outcome: Outcome, takeover: Takeover? = none }
+
+// A reply took over the notice at the index `from`. `changes` has both that one's and its own.
+pub data Takeover { from: Size, changes: Changes }
 
 pub type Outcome = applied(Effects) | no_reroutes | rejected(Rejection)
 
@@ -20,16 +23,22 @@ pub data NewCut { wire: Text, cut: Extent, tolerance: Extent }
 pub type Rejection =
   | faults(List<Fault>)
   | unusable(Flaw)
+  | nothing_to_resubmit
   | missing_parent(Text)
   | broken_thread  // It answers a notice that couldn't have a turn either.
+
+// The changes that a verdict is about, whether they're the notice's own or taken over.
+pub spec fn judged_on(verdict: Verdict, notices: [Notice]) -> Changes? {
+  :request(request) = (try notices.get(verdict.index)).content else return none
+  if request.resubmits { verdict.takeover?.changes } else { request.changes }
+}
 
 // What the applied notices make of a wire that starts as `first`.
 pub spec fn wire_after(name: Text, first: Wire, verdicts: [Verdict], notices: [Notice]) -> Wire {
   verdict = verdicts.last() else return first
   wire = wire_after(name, first, verdicts[..verdicts.size - 1], notices)
   if verdict.outcome is :applied(_)
-      and notices.get(verdict.index) is some(notice)
-      and notice.content is :changes(changes)
+      and judged_on(verdict, notices) is some(changes)
       and changes.get(name) is some(change) {
     return changed(wire, change)
   }
@@ -52,17 +61,62 @@ pub spec fn is_replayed(
 }
 
 // What has to become of a notice that has its turn on this board.
-pub spec fn is_due(outcome: Outcome, notice: Notice, board: Board) -> Bool {
+pub spec fn is_due(verdict: Verdict, notices: [Notice], board: Board) -> Bool {
+  outcome = verdict.outcome
+  notice = notices.get(verdict.index) else return false
   match notice.content {
     :no_reroutes | :skipped_reroutes => outcome is :no_reroutes
     :unusable(flaw) => outcome is :rejected(:unusable(given)) and given == flaw
-    :changes(changes) => if board.allows_all(changes) {
-      outcome is :applied(_)
+    :request(_) => if judged_on(verdict, notices) is some(changes) {
+      is_due_for(outcome, changes, board)
     } else {
-      outcome is :rejected(:faults(faults))
-        and not faults.is_empty()
-        and board.has_faults(faults, changes)
+      outcome is :rejected(:nothing_to_resubmit)
     }
+  }
+}
+
+pub spec fn is_due_for(outcome: Outcome, changes: Changes, board: Board) -> Bool {
+  if board.allows_all(changes) { return outcome is :applied(_) }
+  outcome is :rejected(:faults(faults))
+    and not faults.is_empty()
+    and board.has_faults(faults, changes)
+}
+
+// The turn of the nearest message, from this id up its thread, that isn't shown as "no reroutes".
+// It's none if that one can't be resubmitted, or a message on the way answers several.
+pub spec fn source_at(id: Text, verdicts: [Verdict], notices: [Notice]) -> Int? {
+  verdict = try verdicts.last()
+  earlier = verdicts[..verdicts.size - 1]
+  notice = try notices.get(verdict.index)
+  if notice.id != id { return source_at(id, earlier, notices) }
+  if verdict.outcome is :no_reroutes { return source_at(try only_parent(notice), earlier, notices) }
+  if verdict.outcome is :applied(_) | :rejected(:faults(_)) { earlier.size } else { none }
+}
+
+// Whether a message takes over just what it has to, in the turn that follows `earlier`.
+pub spec fn is_due_takeover(verdict: Verdict, earlier: [Verdict], notices: [Notice]) -> Bool {
+  notice = notices.get(verdict.index) else return false
+  if notice.content is :request(request)
+      and request.resubmits
+      and notice.role is :reply
+      and only_parent(notice) is some(parent)
+      and source_at(parent, earlier, notices) is some(turn) {
+    earlier.get(turn) is some(source)
+      and judged_on(source, notices) is some(taken)
+      and verdict.takeover is some(takeover)
+      and takeover.from == source.index
+      and is_amended(takeover.changes, taken, request.changes)
+  } else {
+    verdict.takeover is none
+  }
+}
+
+// Whether `all` has each reroute and recut of `own`, and those of `taken` that they don't replace.
+pub spec fn is_amended(all: Changes, taken: Changes, own: Changes) -> Bool {
+  every name: Text {
+    all.has(name) == (own.has(name) or taken.has(name))
+      and all.get(name)?.path == (own.get(name)?.path else taken.get(name)?.path)
+      and all.get(name)?.recut == (own.get(name)?.recut else taken.get(name)?.recut)
   }
 }
 
@@ -73,8 +127,8 @@ pub spec fn is_due_after(
   first: Board,
   notices: [Notice],
 ) -> Bool {
-  notices.get(verdict.index) is some(notice) and any board: Board {
-    is_replayed(board, first, earlier, notices) and is_due(verdict.outcome, notice, board)
+  is_due_takeover(verdict, earlier, notices) and any board: Board {
+    is_replayed(board, first, earlier, notices) and is_due(verdict, notices, board)
   }
 }
 
@@ -107,9 +161,48 @@ fn effects_of(changes: Changes, board: Board) -> Effects {
   effects
 }
 
-fn take_turn(edit board: Board, notice: Notice) -> Outcome {
-  claim is_due(result, notice, old board)
-  claim if result is :applied(_) and notice.content is :changes(changes) {
+// A header may name one parent twice.
+pub fn only_parent(notice: Notice) -> read Text? {
+  claim every id: Text {
+    (result == id)
+      == (notice.parent_ids.has(id) and every other in notice.parent_ids { other == id })
+  }
+
+  first = try notice.parent_ids.first()
+  if notice.parent_ids.all(id => id == first) { first } else { none }
+}
+
+// A wire that's in both keeps its place, since what's taken over counts as written first.
+fn amended(taken: Changes, own: Changes) -> Changes {
+  claim is_amended(result, taken, own)
+
+  var all = copy taken
+  for name, change in own {
+    edit kept = all.get_or_insert(name, Change {})
+    if change.path is not none { kept.path = change.path }
+    if change.recut is not none { kept.recut = change.recut }
+  }
+
+  all
+}
+
+// Returns none for a message that resubmits and has nothing to take over, or that asks for nothing.
+fn changes_of(notice: Notice, takeover: Takeover?) -> read Changes? {
+  :request(request) = notice.content else return none
+  if not request.resubmits { return request.changes }
+  if takeover is some(taken) { taken.changes } else { none }
+}
+
+// What a message takes over, if `source` is the verdict that it would resubmit.
+fn takeover_of(source: Verdict, notice: Notice, notices: [Notice]) -> Takeover? {
+  :request(request) = notice.content else return none
+  if not request.resubmits or notice.role is not :reply { return none }
+  taken = try changes_of(notices[source.index], source.takeover)
+  Takeover { from: source.index, changes: amended(taken, request.changes) }
+}
+
+fn take_turn(edit board: Board, notice: Notice, takeover: Takeover?) -> Outcome {
+  claim if result is :applied(_) and changes_of(notice, takeover) is some(changes) {
     board.is_changed(old board, changes)
   } else {
     identical(board, old board)
@@ -118,7 +211,8 @@ fn take_turn(edit board: Board, notice: Notice) -> Outcome {
   match notice.content {
     :no_reroutes | :skipped_reroutes => :no_reroutes
     :unusable(flaw) => :rejected(:unusable(flaw))
-    :changes(changes) => {
+    :request(_) => {
+      changes = changes_of(notice, takeover) else return :rejected(:nothing_to_resubmit)
       effects = effects_of(changes, board)
       faults = board.apply(changes)
       if faults.is_empty() { :applied(effects) } else { :rejected(:faults(faults)) }
@@ -165,6 +259,9 @@ pub fn replay(edit board: Board, notices: [Notice]) -> List<Verdict> {
 
   turns = replay_order(notices)
   var verdicts = List<Verdict>()
+
+  // For each id that has had its turn, the turn that a reply to it would take over.
+  var sources = Map<Text, Size?>()
   for turn, index in turns {
     invariant verdicts.size == turn
     invariant every at in 0..turn { verdicts[at].index == turns[at] }
@@ -178,7 +275,23 @@ pub fn replay(edit board: Board, notices: [Notice]) -> List<Verdict> {
 
     invariant is_replayed(board, old board, verdicts, notices)
 
-    verdicts.push(Verdict { index, outcome: take_turn(edit board, notices[index]) })
+    invariant every id: Text {
+      (sources.get(id) else none) == source_at(id, verdicts, notices)
+    }
+
+    notice = notices[index]
+    above = if only_parent(notice) is some(parent) { sources.get(parent) else none } else { none }
+    takeover = if above is some(at) { takeover_of(verdicts[at], notice, notices) } else { none }
+    outcome = take_turn(edit board, notice, takeover)
+    if notice.id is some(id) {
+      sources[id] = match outcome {
+        :applied(_) | :rejected(:faults(_)) => turn
+        :no_reroutes => above
+        :rejected(_) => none
+      }
+    }
+
+    verdicts.push(Verdict { index, outcome, takeover })
   }
 
   replayed = Set.of(turns)

@@ -1,3 +1,4 @@
+import ./notice_text { Request }
 import ./samples { reroutes, route, sample_board }
 
 // A notice's id is its number.
@@ -6,10 +7,15 @@ fn notice_of(number: Int, day: Int, parent: Int?, paths: [(Str, Str)]) -> Notice
     number,
     id: "{number}",
     parent_ids: if parent is some(id) { ["{id}"] } else { [] },
+    role: if parent is none { :fresh } else { :reply },
     sent: Moment.epoch() + 24h * day,
     sender: "",
     subject: "",
-    content: if paths.is_empty() { :no_reroutes } else { :changes(reroutes(paths)) },
+    content: if paths.is_empty() {
+      :no_reroutes
+    } else {
+      :request(Request { changes: reroutes(paths) })
+    },
   }
 }
 

@@ -129,6 +129,7 @@ fn complaints(verdict: Verdict) -> List<Complaint> {
       Complaint { wire: fault.wire, length: length_at_fault(fault), reason: describe(fault) }
     })
     :unusable(flaw) => [Complaint { reason: describe_flaw(flaw) }]
+    :nothing_to_resubmit => [Complaint { reason: "it has no usable notice to resubmit" }]
     :missing_parent(id) => [Complaint { reason: "it answers <{id}>, which isn't in the archive" }]
     :broken_thread => [
       Complaint { reason: "its thread lacks an earlier notice or runs in a circle" },
@@ -155,12 +156,16 @@ pub fn rejections(verdicts: [Verdict], notices: [Notice]) -> Text {
 }
 
 // The lines below a message's own in the summary.
-fn details(verdict: Verdict) -> List<Text> {
+fn details(verdict: Verdict, notices: [Notice]) -> List<Text> {
+  var lines = List<Text>()
+  if verdict.takeover is some(takeover) { lines.push("resubmits #{notices[takeover.from].number}") }
   if verdict.outcome is :applied(effects) {
-    effects.new_cuts.map(new => "wire {new.wire} is now cut to {new.cut} +/- {new.tolerance}")
-  } else {
-    complaints(verdict).map(complaint => complaint.reason)
+    for new in effects.new_cuts {
+      lines.push("wire {new.wire} is now cut to {new.cut} +/- {new.tolerance}")
+    }
   }
+
+  lines + complaints(verdict).map(complaint => complaint.reason)
 }
 
 // Messages with no reroutes are shown too, in case one of them was meant to have some.
@@ -175,7 +180,7 @@ pub fn summary(verdicts: [Verdict], notices: [Notice]) -> Text {
     }
 
     text.add(screen_line("{label.pad_end(11)}  {title(notice)}"))
-    for detail in details(verdict) { text.add(screen_line(" ".repeat(15) + detail)) }
+    for detail in details(verdict, notices) { text.add(screen_line(" ".repeat(15) + detail)) }
   }
 
   applied = verdicts.count(verdict => verdict.outcome is :applied(_))

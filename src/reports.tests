@@ -26,6 +26,7 @@ fn sample_notice(subject: Str) -> Notice {
     number: 4,
     id: "a@shop",
     parent_ids: [],
+    role: :fresh,
     sent: Moment.epoch(),
     sender: "Ann",
     subject,
