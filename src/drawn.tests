@@ -159,6 +159,7 @@ pub data Mail {
   thread: Thread? = none,
   w1: Run? = none,
   w2: Run? = none,
+  resubmits: Bool = false,
   recut_above: Recut? = none,
   recut_below: Recut? = none,
   quoted: (Keyword, Run)? = none,                // a change to w2
@@ -179,6 +180,7 @@ pub fn Mail.asks(self) -> List<Ask> {
 pub fn Mail.body(self) -> Text {
   var body = "Hello,\n\n"
   for ask in @asks() { body.add("{ask.line()}\n") }
+  if @resubmits { body.add("Resubmit:\nThanks\n") }
   quote = @quoted.map(((keyword, run)) => "{keyword.name} w2: {run.names()}")
   body.add("\n> {quote else "Here's the reroute plan:"}")
   if @oddity is some(:stray(stray)) { body.add("\n{stray.place.before}{stray.line()}") }
@@ -209,6 +211,29 @@ fn Thread.header(self) -> Text {
   }
 }
 
+// Few mails that are drawn whole can be used, so these make long threads in which most can.
+pub type Step =
+  | notice(w1: Run?, w2: Run?, Recut?)
+  | resubmit(w1: Run?, Recut?)
+  | recut(Recut)  // It resubmits too.
+  | prose
+  | any_mail(Mail)
+
+// Each answers the one before, unless it has a place for its parent.
+pub fn thread_of(steps: [(Step, Few, Few?)]) -> List<Mail> {
+  List.filled_by(min(steps.size, 7), index => {
+    (step, hour, parent) = steps[index]
+    thread: Thread? = Few.of(index).map(last => Thread.answers(min(last, parent else last)))
+    match step {
+      :notice(w1, w2, recut) => Mail { hour, thread, w1, w2, recut_below: recut }
+      :resubmit(w1, recut) => Mail { hour, thread, resubmits: true, w1, recut_above: recut }
+      :recut(recut) => Mail { hour, thread, resubmits: true, recut_below: recut }
+      :prose => Mail { hour, thread }
+      :any_mail(mail) => mail
+    }
+  })
+}
+
 // A mailing list adds a header and a footer, and changes the line endings.
 pub data Message { id: Int?, mail: Mail, via_list: Bool = false }
 
@@ -225,10 +250,19 @@ pub fn messages(mails: [Mail]) -> List<Message> {
       }
       some(:revision_of(place)) if index > 0 => {
         earlier = all[place % index]
-        Mail { w1, w2, recut_above, recut_below, quoted, attached, .. } = mail
+        Mail { w1, w2, resubmits, recut_above, recut_below, quoted, attached, .. } = mail
         Message {
           id: earlier.id,
-          mail: Mail { ..earlier.mail, w1, w2, recut_above, recut_below, quoted, attached },
+          mail: Mail {
+            ..earlier.mail,
+            w1,
+            w2,
+            resubmits,
+            recut_above,
+            recut_below,
+            quoted,
+            attached,
+          },
         }
       }
       else => Message { id: index + 1, mail }

@@ -4,7 +4,7 @@ import server/scenarios {
 }
 import csv
 import ./board { Wire }
-import ./drawn { Mail, Peg, Place, Run }
+import ./drawn { Few, Mail, Peg, Place, Recut, Run, Step }
 import ./enclosed { Attachment }
 import ./model
 import ./samples {
@@ -858,6 +858,15 @@ test "matches the model with no recuts, and a second replay changes nothing" (ma
     recut_above: none,
     recut_below: none,
   }))
+}
+
+test "matches the model on a thread of resubmits" (
+  first: (Run?, Run, Recut?),
+  steps: List<(Step, Few, Few?)>,
+) with scenarios {
+  expect_like_model(
+    drawn.thread_of([(Step.notice(first.0, first.1, first.2), Few(1), none)] + steps)
+  )
 }
 
 test "a message that shows a reroute only passes as empty if it's a reply with a turn" (

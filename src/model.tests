@@ -114,7 +114,7 @@ fn quoted_changes(mail: Mail) -> List<(Int, Keyword, Text)> {
   found
 }
 
-fn has_own_reroutes(mail: Mail) -> Bool { not mail.asks().is_empty() }
+fn has_own_reroutes(mail: Mail) -> Bool { mail.resubmits or not mail.asks().is_empty() }
 
 fn flaw_in_text(mail: Mail) -> Text? {
   if mail.oddity is some(:unreadable(form)) { return describe(form) }
@@ -171,6 +171,7 @@ fn are_copies(a: Message, b: Message) -> Bool {
   hour_of(a.mail) == hour_of(b.mail)
     and parents_of(a.mail) == parents_of(b.mail)
     and Set.of(a.mail.asks()) == Set.of(b.mail.asks())
+    and a.mail.resubmits == b.mail.resubmits
     and flaw_in(a.mail) == flaw_in(b.mail)
     and (flaw_in_text(a.mail) is none or unquoted_changes(a.mail) == unquoted_changes(b.mail))
     and (passed_on_reroute(a.mail) is none or passes_on_same(a.mail, b.mail))
@@ -220,9 +221,13 @@ fn notices_in(messages: [Message]) -> List<Notice> {
 // What a run prints, and the rows of its sheets, with "|" between the cells.
 pub data Expected { summary: Text, cut_sheet: List<Text>, rejected: List<Text> }
 
+// `asks` has what it took over first.
+data Judged { notice: Notice, asks: List<Ask>, is_empty: Bool, is_usable: Bool }
+
 type Replay {
   states: Map<Wire, State>,
   altered_by: Map<Wire, Int> = Map(),
+  judged: List<Judged> = [],
   summary: Text = "",
   rejected: List<Text> = [],
   labels: List<Text> = [],
@@ -261,17 +266,38 @@ fn Replay.apply(edit self, number: Int, asks: [Ask]) -> List<Text> {
   lines
 }
 
+// Goes up the thread to the notice that this mail would take over.
+fn Replay.notice_above(self, mail: Mail) -> Judged? {
+  [id] = Set.of(parents_of(mail)).keys() else return none
+  parent = try @judged.first_where(judged => judged.notice.id == id)
+  if parent.is_empty { return @notice_above(parent.notice.mail) }
+  if parent.is_usable { parent } else { none }
+}
+
 fn Replay.judge(edit self, notice: Notice, broken_thread: Text?) {
   Notice { number, id, mail, flaw, shows_reroute } = notice
   is_empty = not has_own_reroutes(mail)
     and flaw is none
     and not (shows_reroute and broken_thread is not none)
+  var refusal = broken_thread else flaw
+  taken = if mail.resubmits and is_reply(mail) and refusal is none {
+    @notice_above(mail)
+  } else {
+    none
+  }
+
+  if mail.resubmits and taken is none and refusal is none {
+    refusal = "it has no usable notice to resubmit"
+  }
+
+  asks = (taken?.asks else []) + mail.asks()
+  @judged.push(Judged { notice, asks, is_empty, is_usable: refusal is none })
   complaints: List<Complaint> = if is_empty {
     []
-  } else if (broken_thread else flaw) is some(reason) {
+  } else if refusal is some(reason) {
     [Complaint { reason }]
   } else {
-    @faults(mail.asks())
+    @faults(asks)
   }
 
   label = if is_empty {
@@ -284,8 +310,12 @@ fn Replay.judge(edit self, notice: Notice, broken_thread: Text?) {
 
   @labels.push(label)
   @summary.add("{label.pad_end(13)}#{number} ECN\n")
+  if taken is some(earlier) {
+    @summary.add("               resubmits #{earlier.notice.number}\n")
+  }
+
   if complaints.is_empty() {
-    for line in @apply(number, mail.asks()) { @summary.add("               {line}\n") }
+    for line in @apply(number, asks) { @summary.add("               {line}\n") }
   }
 
   sent = hour_of(mail).map(hour => "2027-01-10T0{hour}:00:00.000Z") else ""
