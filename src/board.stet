@@ -179,6 +179,7 @@ fn Board.faults(self, changes: Changes) -> List<Fault> {
 
   var faults = List<Fault>()
   for name, change in changes {
+    invariant every fault in faults { @is_true_fault(fault, changes) }
     invariant every other, other_change in changes {
       faults.count(fault => fault.wire == other)
         == if _rest.has(other) or @allows(other, other_change) { 0 } else { 1 }
@@ -221,7 +222,19 @@ pub fn Board.apply(edit self, changes: Changes) -> List<Fault> {
 
   faults = @faults(changes)
   if faults.is_empty() {
-    for name, change in changes { @wires[name] = @wires[name].after(change) }
+    for name, change in changes {
+      invariant identical(@pegs, old @pegs), @wires.keys() == (old @wires).keys()
+      invariant every _, wire in @wires { fits(wire, @pegs) }
+      invariant every other: Text {
+        if changes.get(other) is some(made) and not _rest.has(other) {
+          (old @wires).get(other) is some(wire) and @wires.get(other) == changed(wire, made)
+        } else {
+          @wires.get(other) == (old @wires).get(other)
+        }
+      }
+
+      @wires[name] = @wires[name].after(change)
+    }
   }
 
   faults

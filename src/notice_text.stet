@@ -106,6 +106,9 @@ fn looks_like(kind: Kind, line: Str) -> Bool {
 
 // A reason only says "recut" if no reroute is at fault.
 fn kind_shown(line: Str) -> Kind? {
+  claim (result == :reroute) == looks_like(:reroute, line)
+  claim (result is not none) == (looks_like(:reroute, line) or looks_like(:recut, line))
+
   if looks_like(:reroute, line) {
     :reroute
   } else if looks_like(:recut, line) {
@@ -329,7 +332,30 @@ fn changes_in(lines: [Str]) -> Changes {
 
   var changes: Changes = Map()
   drafts = find_drafts(lines)
-  for draft in drafts {
+  for at, draft in drafts {
+    invariant every done in drafts[..at] {
+      if done.recut is some(recut) {
+        changes.get(done.wire)?.recut == recut
+      } else {
+        changes.get(done.wire)?.path == done.pegs
+      }
+    }
+
+    invariant every _, change in changes { change.path is not none or change.recut is not none }
+    invariant every wire, change in changes {
+      if change.path is some(path) {
+        any done in drafts[..at] {
+          done.wire == wire and done.recut is none and done.pegs == path
+        }
+      }
+    }
+
+    invariant every wire, change in changes {
+      if change.recut is some(recut) {
+        any done in drafts[..at] { done.wire == wire and done.recut == recut }
+      }
+    }
+
     edit change = changes.get_or_insert(draft.wire, Change {})
     if draft.recut is some(recut) {
       if change.recut is not none { fail Mistake.repeated_wire(:recut, draft.wire) }
@@ -348,9 +374,13 @@ pub fn parse(text: Str, role: Role) -> Request {
   // a reply repeats.
   claim if succeeds {
     every at, line in lines_of(text) {
-      if not line.starts_with(">")
+      if is_unquoted_change(line)
           and not (role is :reply and is_in_earlier_message(at, lines_of(text))) {
-        is_kept(line, result.changes)
+        every kind: Kind {
+          if looks_like(kind, line) {
+            wire_named(words_of(line)) is some(wire) and has_change(kind, wire, result.changes)
+          }
+        }
       }
     }
   }
@@ -378,6 +408,20 @@ pub fn parse(text: Str, role: Role) -> Request {
   own_count = own_line_count(lines)
   own = lines[..own_count]
   request = Request { changes: changes_in(own), resubmits: own.any(is_resubmit) }
+  prove every at, line in own {
+    every kind: Kind {
+      if not line.starts_with(">") and looks_like(kind, line) {
+        wire_named(words_of(line)) is some(wire) and has_change(kind, wire, request.changes)
+      }
+    }
+  } by {
+    prove if is_resubmit(line) { line.lower_ascii() == "resubmit:" }
+    prove if looks_like(kind, line) { not is_resubmit(line) }
+    prove is_read_at(at, own, request.changes)
+    prove not is_malformed(kind, line)
+    prove if not line.starts_with(">") and looks_like(kind, line) { is_first_line(kind, line) }
+    prove not (is_first_line(:reroute, line) and is_first_line(:recut, line))
+  }
 
   // Nobody can tell a forward from a notice that has a heading or a ruled line of its own.
   if role is not :reply
@@ -494,12 +538,9 @@ spec fn is_in_earlier_message(at: Int, lines: [Str]) -> Bool {
 
 spec fn own_lines(lines: [Str]) -> [Str] { lines[..own_line_count(lines)] }
 
-// Whether the wire that a line names has each kind of change that the line looks like.
-spec fn is_kept(line: Str, changes: Changes) -> Bool {
-  (not looks_like(:reroute, line)
-      or (wire_named(words_of(line)) is some(wire) and changes.get(wire)?.path is not none))
-    and (not looks_like(:recut, line)
-      or (wire_named(words_of(line)) is some(wire) and changes.get(wire)?.recut is not none))
+spec fn has_change(kind: Kind, wire: Text, changes: Changes) -> Bool {
+  change = changes.get(wire) else return false
+  if kind is :reroute { change.path is not none } else { change.recut is not none }
 }
 
 // Whether each part of a wire's change is written in these lines.

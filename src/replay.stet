@@ -85,6 +85,10 @@ pub spec fn is_due_for(outcome: Outcome, changes: Changes, board: Board) -> Bool
 // The turn of the nearest message, from this id up its thread, that isn't shown as "no reroutes".
 // It's none if that one can't be resubmitted, or a message on the way answers several.
 pub spec fn source_at(id: Text, verdicts: [Verdict], notices: [Notice]) -> Int? {
+  claim if result is some(turn) {
+    0 <= turn < verdicts.size and verdicts[turn].outcome is :applied(_) | :rejected(:faults(_))
+  }
+
   verdict = try verdicts.last()
   earlier = verdicts[..verdicts.size - 1]
   notice = try notices.get(verdict.index)
@@ -178,6 +182,16 @@ fn amended(taken: Changes, own: Changes) -> Changes {
 
   var all = copy taken
   for name, change in own {
+    invariant every other: Text {
+      if own.get(other) is some(made) and not _rest.has(other) {
+        all.get(other) is some(both)
+          and both.path == (made.path else taken.get(other)?.path)
+          and both.recut == (made.recut else taken.get(other)?.recut)
+      } else {
+        all.get(other) == taken.get(other)
+      }
+    }
+
     edit kept = all.get_or_insert(name, Change {})
     if change.path is not none { kept.path = change.path }
     if change.recut is not none { kept.recut = change.recut }
@@ -257,6 +271,15 @@ pub fn replay(edit board: Board, notices: [Notice]) -> List<Verdict> {
   // Only the applied notices change the board, and they do so in turn.
   claim is_replayed(board, old board, result, notices)
 
+  // A cut or tolerance only changes by an applied notice's recut of that wire.
+  claim every name, wire in (old board).wires {
+    board.wires.get(name) is some(now)
+      and ((now.cut == wire.cut and now.tolerance == wire.tolerance)
+        or any verdict in result { is_applied_recut(verdict, name, notices) })
+  } by {
+    cut_changes_by_recut(name, wire, result, notices)
+  }
+
   turns = replay_order(notices)
   var verdicts = List<Verdict>()
 
@@ -317,4 +340,20 @@ pub fn replay(edit board: Board, notices: [Notice]) -> List<Verdict> {
   }
 
   verdicts
+}
+
+pub spec fn is_applied_recut(verdict: Verdict, name: Text, notices: [Notice]) -> Bool {
+  verdict.outcome is :applied(_)
+    and judged_on(verdict, notices) is some(changes)
+    and changes.get(name)?.recut is not none
+}
+
+proof fn cut_changes_by_recut(name: Text, first: Wire, verdicts: [Verdict], notices: [Notice]) {
+  claim (wire_after(name, first, verdicts, notices).cut == first.cut
+      and wire_after(name, first, verdicts, notices).tolerance == first.tolerance)
+    or any verdict in verdicts { is_applied_recut(verdict, name, notices) }
+
+  if not verdicts.is_empty() {
+    cut_changes_by_recut(name, first, verdicts[..verdicts.size - 1], notices)
+  }
 }
