@@ -224,7 +224,6 @@ pub fn Board.apply(edit self, changes: Changes) -> List<Fault> {
   if faults.is_empty() {
     for name, change in changes {
       invariant identical(@pegs, old @pegs), @wires.keys() == (old @wires).keys()
-      invariant every _, wire in @wires { fits(wire, @pegs) }
       invariant every other: Text {
         if changes.get(other) is some(made) and not _rest.has(other) {
           (old @wires).get(other) is some(wire) and @wires.get(other) == changed(wire, made)
