@@ -7,8 +7,9 @@ import ./order { replay_order }
 // `index` is the notice's place in the list that was replayed.
 pub data Verdict { index: Size, outcome: Outcome, takeover: Takeover? = none }
 
-// A reply took over the notice at the index `from`. `changes` has both that one's and its own.
-pub data Takeover { from: Size, changes: Changes }
+// A reply took over the notice at the index `from`. `changes` has both that one's and its own. They
+// aren't really kept, since a long chain of resubmits would fill the memory with them.
+pub data Takeover { from: Size, changes: ProofOnly<Changes> }
 
 pub type Outcome = applied(Effects) | no_reroutes | rejected(Rejection)
 
@@ -30,7 +31,8 @@ pub type Rejection =
 // The changes that a verdict is about, whether they're the notice's own or taken over.
 pub spec fn judged_on(verdict: Verdict, notices: [Notice]) -> Changes? {
   :request(request) = (try notices.get(verdict.index)).content else return none
-  if request.resubmits { verdict.takeover?.changes } else { request.changes }
+  if not request.resubmits { return request.changes }
+  if verdict.takeover is some(takeover) { takeover.changes } else { none }
 }
 
 // What the applied notices make of a wire that starts as `first`.
@@ -200,23 +202,40 @@ fn amended(taken: Changes, own: Changes) -> Changes {
   all
 }
 
-// Returns none for a message that resubmits and has nothing to take over, or that asks for nothing.
-fn changes_of(notice: Notice, takeover: Takeover?) -> read Changes? {
-  :request(request) = notice.content else return none
-  if not request.resubmits { return request.changes }
-  if takeover is some(taken) { taken.changes } else { none }
-}
+// A notice that can be resubmitted, with all that it was judged on.
+type Source { index: Size, changes: Frozen<Changes> }
 
-// What a message takes over, if `source` is the verdict that it would resubmit.
-fn takeover_of(source: Verdict, notice: Notice, notices: [Notice]) -> Takeover? {
+// Returns none for a message that isn't a reply with a "Resubmit:" line.
+fn resubmit(source: Source, notice: Notice) -> Changes? {
   :request(request) = notice.content else return none
   if not request.resubmits or notice.role is not :reply { return none }
-  taken = try changes_of(notices[source.index], source.takeover)
-  Takeover { from: source.index, changes: amended(taken, request.changes) }
+  amended(source.changes, request.changes)
 }
 
-fn take_turn(edit board: Board, notice: Notice, takeover: Takeover?) -> Outcome {
-  claim if result is :applied(_) and changes_of(notice, takeover) is some(changes) {
+// Returns none for a message that resubmits and has nothing to take over, or that asks for nothing.
+fn changes_of(notice: Notice, resubmitted: Changes?) -> read Changes? {
+  :request(request) = notice.content else return none
+  if not request.resubmits { return request.changes }
+  if resubmitted is some(changes) { changes } else { none }
+}
+
+// For each id, the turn of the last message that answers it and no other.
+fn last_replies(turns: [Size], notices: [Notice]) -> Map<Text, Size> {
+  require every index in turns { index < notices.size }
+  claim every turn, index in turns {
+    if only_parent(notices[index]) is some(id) { result.get(id) is some(last) and last >= turn }
+  }
+
+  var last_reply = Map<Text, Size>()
+  for turn, index in turns {
+    if only_parent(notices[index]) is some(id) { last_reply[id] = turn }
+  }
+
+  last_reply
+}
+
+fn take_turn(edit board: Board, notice: Notice, resubmitted: Changes?) -> Outcome {
+  claim if result is :applied(_) and changes_of(notice, resubmitted) is some(changes) {
     board.is_changed(old board, changes)
   } else {
     identical(board, old board)
@@ -226,7 +245,7 @@ fn take_turn(edit board: Board, notice: Notice, takeover: Takeover?) -> Outcome 
     :no_reroutes | :skipped_reroutes => :no_reroutes
     :unusable(flaw) => :rejected(:unusable(flaw))
     :request(_) => {
-      changes = changes_of(notice, takeover) else return :rejected(:nothing_to_resubmit)
+      changes = changes_of(notice, resubmitted) else return :rejected(:nothing_to_resubmit)
       effects = effects_of(changes, board)
       faults = board.apply(changes)
       if faults.is_empty() { :applied(effects) } else { :rejected(:faults(faults)) }
@@ -283,8 +302,9 @@ pub fn replay(edit board: Board, notices: [Notice]) -> List<Verdict> {
   turns = replay_order(notices)
   var verdicts = List<Verdict>()
 
-  // For each id that has had its turn, the turn that a reply to it would take over.
-  var sources = Map<Text, Size?>()
+  // What a reply to each id would take over. It's only held until the last reply has had its turn.
+  var sources = Map<Text, Source?>()
+  last_reply = last_replies(turns, notices)
   for turn, index in turns {
     invariant verdicts.size == turn
     invariant every at in 0..turn { verdicts[at].index == turns[at] }
@@ -298,19 +318,33 @@ pub fn replay(edit board: Board, notices: [Notice]) -> List<Verdict> {
 
     invariant is_replayed(board, old board, verdicts, notices)
 
-    invariant every id: Text {
-      (sources.get(id) else none) == source_at(id, verdicts, notices)
+    invariant every id, last in last_reply {
+      if last >= turn {
+        is_source_at(sources.get(id) else none, id, verdicts, notices)
+      }
     }
 
     notice = notices[index]
-    above = if only_parent(notice) is some(parent) { sources.get(parent) else none } else { none }
-    takeover = if above is some(at) { takeover_of(verdicts[at], notice, notices) } else { none }
-    outcome = take_turn(edit board, notice, takeover)
-    if notice.id is some(id) {
-      sources[id] = match outcome {
-        :applied(_) | :rejected(:faults(_)) => turn
-        :no_reroutes => above
-        :rejected(_) => none
+    var above: Source? = none
+    if only_parent(notice) is some(parent) {
+      above = sources.get(parent) else none
+      if last_reply[parent] == turn { sources.swap_remove(parent) }
+    }
+
+    var resubmitted: Changes? = none, takeover: Takeover? = none
+    if above is some(source) and resubmit(source, notice) is some(changes) {
+      takeover = Takeover { from: source.index, changes: proof_only(changes) }
+      resubmitted = changes
+    }
+
+    outcome = take_turn(edit board, notice, resubmitted)
+    if notice.id is some(id) and last_reply.has(id) {
+      sources[id] = if outcome is :no_reroutes {
+        above
+      } else if changes_of(notice, resubmitted) is some(changes) {
+        Source { index, changes: Frozen.of(copy changes) }
+      } else {
+        none
       }
     }
 
@@ -340,6 +374,17 @@ pub fn replay(edit board: Board, notices: [Notice]) -> List<Verdict> {
   }
 
   verdicts
+}
+
+// The rest of this file is for the proof of `replay`.
+
+spec fn is_source_at(source: Source?, id: Text, verdicts: [Verdict], notices: [Notice]) -> Bool {
+  turn = source_at(id, verdicts, notices) else return source is none
+  source is some(held)
+    and verdicts.get(turn) is some(verdict)
+    and held.index == verdict.index
+    and judged_on(verdict, notices) is some(changes)
+    and identical(changes, held.changes)
 }
 
 pub spec fn is_applied_recut(verdict: Verdict, name: Text, notices: [Notice]) -> Bool {
