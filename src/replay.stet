@@ -304,7 +304,8 @@ pub fn replay(edit board: Board, notices: [Notice]) -> List<Verdict> {
 
   // What a reply to each id would take over. It's only held until the last reply has had its turn.
   var sources = Map<Text, Source?>()
-  last_reply = last_replies(turns, notices)
+  any_resubmits = notices.any(notice => notice.content is :request(request) and request.resubmits)
+  last_reply = if any_resubmits { last_replies(turns, notices) } else { Map() }
   for turn, index in turns {
     invariant verdicts.size == turn
     invariant every at in 0..turn { verdicts[at].index == turns[at] }
@@ -326,7 +327,7 @@ pub fn replay(edit board: Board, notices: [Notice]) -> List<Verdict> {
 
     notice = notices[index]
     var above: Source? = none
-    if only_parent(notice) is some(parent) {
+    if any_resubmits and only_parent(notice) is some(parent) {
       above = sources.get(parent) else none
       if last_reply[parent] == turn { sources.swap_remove(parent) }
     }
