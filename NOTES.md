@@ -74,8 +74,8 @@ A notice's text
   "re-route" in any case, with no letter or digit touching it; after a space, one name; and a colon.
   Either no letter comes before them, or a letter or digit comes after them, so "Here's the reroute
   plan:" is prose. Spaces and marks around the parts make no difference.
-- In that rule, letters and digits may be in any script, and all else but spaces is a mark. A name is
-  anything without a space, even "+" or "W1,W2".
+- In that rule, letters and digits may be in any script, and all else but spaces is a mark. A name
+  is anything without a space, even "+" or "W1,W2".
 - Names are case-sensitive, and a notice can only use those with no spaces or commas.
 - A notice is also rejected if it reroutes or recuts a wire twice, has no date with a known time
   zone, is only in HTML, or is damaged.
@@ -102,15 +102,17 @@ Recuts
 - A recut needs a space after its colon, as a reroute does, and nothing may follow its last number
   or "mm", which is in lower case. A number has no sign or comma, and a point needs a digit on each
   side.
-- A line can't hold both a reroute and a recut. If it starts as a good reroute, the recut is at fault.
+- A line can't hold both a reroute and a recut. If it starts as a good reroute, the recut is at
+  fault.
 - A reason that gives a line says "recut" if only a recut is at fault on that line. The reason for
   an attachment says so if no attachment has a reroute.
-- A recut to the cut and tolerance that a wire already has is shown in the summary, but doesn't alter
-  the wire, so the cut sheet doesn't name that notice. Nor does a reroute to the path that it has.
+- A recut to the cut and tolerance that a wire already has is shown in the summary, but doesn't
+  alter the wire, so the cut sheet doesn't name that notice. Nor does a reroute to the path that it
+  has.
 
 Resubmitting
-- `Resubmit:` may have spaces around it, and may come twice. It's prose in a quote, an attachment or
-  an earlier message.
+- `Resubmit:` may have spaces around it, and may come twice. It does nothing in a quote, an
+  attachment or an earlier message, but where reroutes there are compared word for word, so is it.
 - A notice that was applied can be resubmitted too, and any notice by several replies.
 - A recut that's taken over with no tolerance keeps the one that the wire has at the reply's turn.
 - A wire whose reroute or recut is replaced keeps its place in the order.

@@ -1,8 +1,8 @@
 # replay-notices
 
 Replays an archive of emailed change notices onto a routed harness board, by date, with each reply
-after the notice that it answers. A notice that would put any wire outside its cut tolerance is
-rejected whole.
+after the notice that it answers. A notice may reroute wires and recut them. One that would leave
+any wire outside its cut tolerance is rejected whole.
 
     stet release -o out/replay-notices
     out/replay-notices example/board.json example/notices.mbox --out results
@@ -22,6 +22,16 @@ no reroutes  #4 Re: ECN 102: bundle through P3
 - `cut-sheet.csv`, with each wire's cut length, tolerance, routed length and path
 - `rejected.csv`, with each rejected notice, the wires and lengths at fault, and the reason
 
+The cut sheet's last three columns are blank for a wire that ends exactly as it began:
+
+- `change` is `recut` if its cut or tolerance differs, `rerouted` if its path does, or `both`
+- `old_cut_mm` is its cut on the board that you gave
+- `notice` is the last applied notice that really altered it, as in `#2 Re: ECN 102`
+
+**After a recut, replaying the same archive onto the new board can give different verdicts,** since
+the earlier notices are then judged by the new cuts. Keep the board that the archive began with, and
+replay onto that.
+
 The exit code is 0 if nothing was rejected, 1 if something was (the results are still written), 2 if
 the arguments, the board or the archive can't be used, and 3 if output couldn't be written.
 
@@ -35,8 +45,8 @@ All numbers are millimetres, with up to three decimal places. This wire may be 4
 }
 ```
 
-## A notice
-The archive is an mbox file. A notice's plain text has a line for each wire, with its whole new path:
+## A notice The archive is an mbox file. A notice's plain text has a line for each wire, with its
+whole new path:
 
 ```
 The new bracket sits close to P1.
@@ -48,7 +58,7 @@ Thanks, Ann
 ```
 
 A path may wrap over several lines, so leave a blank line before any more prose. Quoted text is
-skipped, so a reply changes only the wires that it names itself.
+skipped, so a reply changes only the wires that it names itself, unless it resubmits.
 
 A line that looks like a reroute but isn't in that form, such as `*Reroute POWER:* J1 P2 J2` or
 `Re-route POWER: J1 P2 J2`, gets the whole notice rejected. So does a reroute below what looks like
@@ -69,10 +79,53 @@ that isn't a reply is rejected whole if a line looks like a reroute in either of
 A reply may quote or attach what it likes. But if its thread lacks an earlier notice, any line that
 looks like a reroute gets it rejected, since that may be the only sign of the loss.
 
+### Recuts
+A recut gives a wire a new cut, and may give it a new tolerance. It's one line, and ends any path
+above it.
+
+```
+Recut POWER: 504
+Recut GROUND: 503.5 mm +/- 2 mm
+```
+
+"±" means "+/-", and "mm" and the spaces around both are optional. A number has up to three decimal
+places, and is at most 1,000,000,000. A notice's recuts and reroutes are judged together, on the
+board as earlier notices left it.
+
+All that this page says of a line that looks like a reroute goes for "recut" and "re-cut" too.
+
+### Resubmitting
+To put a rejected notice right, reply with a line that's just `Resubmit:`, and the correction:
+
+```
+Resubmit:
+Recut POWER: 504
+```
+
+The reply takes over the reroutes and recuts of the nearest message above it in its thread that
+isn't shown as `no reroutes`, including any that this one took over. Its own reroute of a wire
+replaces that wire's reroute, and its own recut replaces that wire's recut, tolerance included. It's
+judged at its own turn, and the earlier notice keeps its verdict.
+
+```
+REJECTED     #1 ECN 102
+               wire POWER is 500.000 mm, under its minimum of 695.000
+applied      #2 Re: ECN 102
+               resubmits #1
+               wire POWER is now cut to 504.000 +/- 5.000
+```
+
+It's rejected with `it has no usable notice to resubmit` if:
+
+- it isn't a reply, or there's no such earlier message
+- it, or a message that's passed over, answers several
+- the earlier one was rejected for anything but unknown names and bad lengths
+
 NOTES.md has the finer rules.
 
 ### Limits
-- Any other misspelling, such as `Rerout POWER: J1 P2 J2`, is read as prose.
+- Any other misspelling, such as `Rerout POWER: J1 P2 J2`, is read as prose. So is any other
+  spelling of `Resubmit:`, and the reply is then judged alone.
 - A reply's own reroutes are skipped if they're below an earlier message, so write them above it.
 - Earlier text with no ">" is read as the reply's own, unless it follows one of those dividers or
   headings.
@@ -89,13 +142,18 @@ The board
 - Every wire on a board is within its cut tolerance, where its length is the sum of its straight
   segments. That sum is in floating point, in micrometres, and is compared with no allowance.
 - When a readable notice has its turn, it's applied exactly if all its wires and pegs exist and
-  every length fits. Then all its reroutes are made, and nothing else changes. Any other turn leaves
-  the board exactly as it was.
-- The final board is the first one with the applied notices made in turn. Each wire has the path
-  from the last of them that names it, or else its first path, and no peg, cut or tolerance changes.
-- A notice whose reroutes don't fit is rejected with each bad wire named once, and no good one. Each
-  reason is true: the wire or peg is missing, or the length is the wire's own on its new path, and
-  is beyond that wire's limit. A board that starts out wrong has just its bad wires named too.
+  every length fits, once its reroutes and recuts are made on the board as earlier turns left it.
+  Then they're all made, and nothing else changes. Any other turn leaves the board exactly as it
+  was.
+- The final board is the first one with the applied notices made in turn, and no peg changes. A cut
+  or tolerance only changes by an applied notice's recut of that wire, its own or taken over.
+- A notice whose changes don't fit is rejected with each bad wire named once, and no good one. Each
+  reason is true: the wire or peg is missing, or the length is the one that the wire would have had,
+  and is beyond the limit that would have applied. A board that starts out wrong has just its bad
+  wires named too.
+- A message that was found to resubmit takes over just the notice that "Resubmitting" says, and is
+  judged on that one's changes with its own in their place. If there's no such notice, it's
+  rejected. No other message takes over anything at its turn.
 
 Order
 - A reply is never applied before the parents that were found in its header have been judged.
@@ -105,20 +163,22 @@ Order
   reroutes and was found to quote or attach none. A parent is only reported missing if no notice has
   its id.
 
-From a notice's text to the files
+From a notice's text to the files, where a change is a reroute or a recut
 - If a text is accepted, its reroutes are exactly those written above any earlier message, each with
-  all of its pegs in order, even if the path wraps. No wire or peg comes from a line that starts
-  with ">".
-- Each line of it that was found to look like a reroute has its wire among them. The only exceptions
-  are lines that start with ">", and a reply's earlier message.
-- A text is only refused for a mistake that was found in it: a garbled reroute, too few pegs, a
-  repeated wire, a reroute below an earlier message when it isn't a reply, or a quoted one. That's
-  the first that's quoted, in a forward or in a new message with no reroutes of its own.
-- A forward is never accepted if a quoted line of its text was found to look like a reroute.
-- A dated message whose text is read and accepted has just those reroutes, unless it isn't a reply
-  and a reroute was found in an attachment, which gets it rejected. No other message has any.
+  all of its pegs in order, even if the path wraps. So are its recuts, each with the numbers that
+  were read from its line. None of that comes from a line that starts with ">". It resubmits exactly
+  if a line above any earlier message was found to be `Resubmit:`.
+- Each line of it that was found to look like a reroute has its wire rerouted, and likewise for a
+  recut. The only exceptions are lines that start with ">", and a reply's earlier message.
+- A text is only refused for a mistake that was found in it: a garbled change, too few pegs, a wire
+  that's rerouted or recut twice, a change below an earlier message when it isn't a reply, or a
+  quoted one. That's the first that's quoted, in a forward or in a new message with no changes or
+  `Resubmit:` of its own.
+- A forward is never accepted if a quoted line of its text was found to look like a change.
+- A dated message whose text is read and accepted has just those changes, unless it isn't a reply
+  and a change was found in an attachment, which gets it rejected. No other message has any.
 - If any line of a message's text, or of the text that was found in its attachments, was found to
-  look like a reroute, it only passes as "no reroutes" if it's a reply that gets its turn.
+  look like a change, it only passes as "no reroutes" if it's a reply that gets its turn.
 - The archive is read to its end. Each message that's found in it is read as a notice, unless it was
   taken for deleted, a draft or a mail server's own.
 - Each of those goes to the replay unchanged, with three exceptions. It's rejected if an earlier,
@@ -128,21 +188,27 @@ From a notice's text to the files
 - The three files are made from one replay of the notices that were read onto the board that was
   read. A replay only ends with exit code 0 if it rejected nothing. The JSON that's made for a board
   holds exactly its pegs and wires.
+- The cut sheet is given the board that was read and the one that's saved. The mark that's worked
+  out for a wire says just which of its path and its cut or tolerance differ. Writing it in the
+  wire's row is only tested.
 
 ## What's only tested
 - Reading the mail: where a message starts and ends, whether it's deleted, its date, ids and text,
   and whether it's a reply, a forward, damaged or not in plain text.
 - Telling a message's own text from its attachments, and finding the plain text in those. So it's
-  only tested that no path comes from an attachment.
+  only tested that no path, cut or tolerance comes from an attachment.
 - Joining the lines that a mail program wrapped, splitting a text into lines and words, and telling
-  which lines start a reroute, look like one or start an earlier message, and which wire a line
-  names. The proofs above take those as given.
+  which lines start a change, look like one, say `Resubmit:` or start an earlier message. So are
+  which wire a line names, and a recut's numbers. The proofs above take those as given.
 - That every copy is dropped, and that two messages that can't be used are told apart.
 - The reason that's given for a message that can't be used.
-- The rows of the CSV files and the summary, and how their lengths are rounded.
+- The rows of the CSV files and the summary, and how their lengths are rounded. That includes the
+  order of a notice's wires, the new cuts in the summary, and the notice that the cut sheet names.
 - Saving: that the files appear together or not at all after a crash, and never overwrite anything.
 
 Whole runs are compared with a simple model, on the summary and every cell of both sheets. It has
-lengths within a micrometre of a limit, time zones, replies to two notices, forwards, quotes, nested
-attachments, copies, reused ids, and undated, deleted and damaged mail. A run of 200,000 notices on
-20,000 wires is tested too, and takes about a second and 150 MB.
+lengths within a micrometre of a limit, recuts, threads of resubmits, time zones, replies to two
+notices, forwards, quotes, nested attachments, copies, reused ids, and undated, deleted and damaged
+mail. A run of 200,000 notices on 20,000 wires is tested too, and takes about a second and 160 MB.
+So is a thread of 200,000 remarks and resubmits. Each resubmit is judged on all that it takes over,
+so a chain of 3,000 that each add a wire takes 1.5 s, and one of 20,000 takes a minute and a half.
