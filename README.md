@@ -29,8 +29,8 @@ The cut sheet's last three columns are blank for a wire that ends exactly as it 
 - `notice` is the last applied notice that really altered it, as in `#2 Re: ECN 102`
 
 **After a recut, replaying the same archive onto the new board can give different verdicts,** since
-the earlier notices are then judged by the new cuts. Keep the board that the archive began with, and
-replay onto that.
+the earlier notices are then judged by the new cuts and paths. Even a recut that was rejected may
+fit the second time. Keep the board that the archive began with, and replay onto that.
 
 The exit code is 0 if nothing was rejected, 1 if something was (the results are still written), 2 if
 the arguments, the board or the archive can't be used, and 3 if output couldn't be written.

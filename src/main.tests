@@ -782,6 +782,15 @@ test "a resubmit passes over a forward and a parent that's named twice, but not 
   })
 }
 
+test "a recut that was rejected may fit the new board, since a later notice moved its wire"
+    with scenarios {
+  with_tool(() => {
+    emails = [email("1", 4, "Recut SENSE: 504 +/- 1"), email("2", 5, "Reroute SENSE: J1 P3 J2")]
+    expect run_on_example(emails).stdout.starts_with("REJECTED     #1")
+    expect run_command("new/board.json notices.mbox --out again").exit_code == 0
+  })
+}
+
 test "an archive that can't be read stops the run, and nothing is written" with scenarios {
   with_tool(() => {
     result = run_command("board.json {each("board.json", "missing")} --out new")
@@ -842,9 +851,10 @@ fn expect_like_model(mails: [Mail]) {
     expect csv.rows(read_file("same/cut-sheet.csv") else "", ',')[1..].map(row => row.join("|"))
       == csv.rows(saved_text("cut-sheet.csv"), ',')[1..].map(row => row[..5].join("|") + "|||")
 
-    // After a recut, the same archive may get other verdicts.
-    if expected.summary.contains("is now cut to") { return }
-    _ = run_command("new/board.json notices.mbox --out again")
+    // Only an archive that has a recut may get other verdicts the second time.
+    second_summary = model.second_summary(messages)
+    expect run_command("new/board.json notices.mbox --out again").stdout == second_summary
+    if "{expected.summary}{second_summary}".contains("is now cut to") { return }
     expect read_file("again/board.json") == saved_text("board.json")
   })
 }

@@ -343,18 +343,22 @@ fn Replay.row(self, wire: Wire) -> Text {
   "{row}|{change}|{millimetres(first.cut)}|#{@altered_by[wire]} ECN"
 }
 
-fn Replay.expected(self) -> Expected {
+fn Replay.full_summary(self) -> Text {
   counts =
     ["applied", "REJECTED", "no reroutes"].map(label => @labels.count(given => given == label))
+  "{@summary}{counts[0]} applied, {counts[1]} rejected, {counts[2]} with no reroutes\n"
+}
+
+fn Replay.expected(self) -> Expected {
   Expected {
-    summary: "{@summary}{counts[0]} applied, {counts[1]} rejected, {counts[2]} with no reroutes\n",
+    summary: @full_summary(),
     cut_sheet: Wire.all.map(wire => @row(wire)),
     rejected: @rejected,
   }
 }
 
-pub fn expected(messages: [Message]) -> Expected {
-  var replay = Replay { states: Map.of(Wire.all, wire => (wire, first_state(wire))) }
+fn replayed(messages: [Message], take states: Map<Wire, State>) -> Replay {
+  var replay = Replay { states }
   notices = notices_in(messages)
   var waiting = copy notices, done = List<Int?>()
   loop {
@@ -377,5 +381,16 @@ pub fn expected(messages: [Message]) -> Expected {
     )
   }
 
-  replay.expected()
+  replay
+}
+
+fn first_replay(messages: [Message]) -> Replay {
+  replayed(messages, Map.of(Wire.all, wire => (wire, first_state(wire))))
+}
+
+pub fn expected(messages: [Message]) -> Expected { first_replay(messages).expected() }
+
+// What's printed when the same archive is replayed onto the new board.
+pub fn second_summary(messages: [Message]) -> Text {
+  replayed(messages, first_replay(messages).states).full_summary()
 }
