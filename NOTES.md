@@ -1,13 +1,19 @@
 # Notes
 
+## Open question
+What should `--until` do with a reply that's dated by the cut-off, if it answers a notice that's
+dated after it? That happens when a sender's clock is wrong. The ticket would replay the reply, but
+rule 3 forbids applying it, so it's held with that notice. "The cut-off" below has the details.
+
 ## Rules that must always hold
 1. Every wire on the board that comes out is within the tolerance of its cut on the new cut sheet,
    where its length is the sum of the straight segments between consecutive pegs on its path.
 2. A rejected notice changes no cut, tolerance or path, even of the other wires that it touched.
-3. A reply is never applied before the notice that it answers.
+3. A reply is never applied before the notice that it answers, so never while that one is held.
 4. Otherwise, notices are replayed by date, and none is replayed twice.
-5. A good notice is applied in full. A path only changes by an applied notice's reroute, and a cut
-   or tolerance by its recut, whether that's its own or taken over. No peg ever changes.
+5. A good notice is applied in full, unless it's held. A path only changes by an applied notice's
+   reroute, and a cut or tolerance by its recut, whether that's its own or taken over. No peg ever
+   changes.
 6. No notice goes missing: each one that's rejected is listed, with the wire and length at fault.
 7. The board, the cut sheet and the list of rejections come from one run. They appear together or
    not at all, and never overwrite anything.
@@ -16,6 +22,10 @@
    as "no reroutes" if it's a reply that got its turn.
 10. No path, cut or tolerance on the board ever comes from an attachment or a quoted line.
 11. The cut sheet marks exactly the wires that differ from the board that was given.
+12. A message that's dated after the cut-off is held, and a held message changes no path, cut or
+    tolerance. Nothing is held without `--until`.
+13. Every message that the summary shows without `--until` is shown exactly once with it, under the
+    same number.
 
 ## Other rules
 Each rule for a line that starts, or looks like, a reroute covers "recut" and "re-cut" likewise. A
@@ -63,6 +73,16 @@ Order
   The marks are Thunderbird's X-Mozilla-Status, Gmail's labels "Drafts" and "Trash", and an X-Status
   that's the word "deleted" or "draft", or has a D or T and only the flags A, D, F and T.
 - So is a mail server's own message, which has an X-IMAP header.
+
+The cut-off
+- Being held comes before any other verdict or reason in these notes.
+- A message that's dated by the cut-off is held too, if it has readable reroutes and is anywhere
+  below a later-dated message in its thread. That goes for a forward that names a parent as well.
+- Any other message there could never be applied, so it keeps the turn and the verdict that it has
+  without `--until`. So does one that gets no turn, because a notice is missing or its thread is a
+  circle.
+- `--until` also takes a fraction of a second, a lower-case t or z, a space for the T, and an offset
+  that's written as +01 or +0100.
 
 A notice's text
 - In a message that's sent as format=flowed, lines are read and numbered as they were typed, before
