@@ -2,7 +2,7 @@
 import ./board { Board, Change, Changes, Fault, Wire, changed }
 import ./geometry { Extent }
 import ./notice { Flaw, Notice }
-import ./order { replay_order }
+import ./order { is_late, replay_order }
 
 // `index` is the notice's place in the list that was replayed.
 pub data Verdict { index: Size, outcome: Outcome, takeover: Takeover? = none }
@@ -11,7 +11,7 @@ pub data Verdict { index: Size, outcome: Outcome, takeover: Takeover? = none }
 // aren't really kept, since a long chain of resubmits would fill the memory with them.
 pub data Takeover { from: Size, changes: ProofOnly<Changes> }
 
-pub type Outcome = applied(Effects) | no_reroutes | rejected(Rejection)
+pub type Outcome = applied(Effects) | no_reroutes | rejected(Rejection) | held
 
 // What an applied notice did to the board.
 pub data Effects {
@@ -253,14 +253,16 @@ fn take_turn(edit board: Board, notice: Notice, resubmitted: Changes?) -> Outcom
   }
 }
 
-fn outcome_without_turn(notice: Notice, archived_ids: Set<Text>) -> Outcome {
+fn outcome_without_turn(notice: Notice, archived_ids: Set<Text>, until: Moment?) -> Outcome {
+  if is_late(notice, until) { return :held }
   if notice.content is :no_reroutes { return :no_reroutes }
   missing = notice.parent_ids.first_where(id => not archived_ids.has(id))
   :rejected(if missing is some(id) { :missing_parent(id) } else { :broken_thread })
 }
 
 // Returns a verdict for each notice, in the order of their turns. Those that got none come last.
-pub fn replay(edit board: Board, notices: [Notice]) -> List<Verdict> {
+// A message that's held by the cut-off `until` keeps its place in that order.
+pub fn replay(edit board: Board, notices: [Notice], until: Moment? = none) -> List<Verdict> {
   claim every turn, index in replay_order(notices) { result.get(turn)?.index == index }
 
   // No notice goes missing, or has two verdicts.
@@ -300,7 +302,7 @@ pub fn replay(edit board: Board, notices: [Notice]) -> List<Verdict> {
   }
 
   turns = replay_order(notices)
-  var verdicts = List<Verdict>()
+  var verdicts = List<Verdict>(), is_past_cut_off = false
 
   // What a reply to each id would take over. It's only held until the last reply has had its turn.
   var sources = Map<Text, Source?>()
@@ -326,6 +328,15 @@ pub fn replay(edit board: Board, notices: [Notice]) -> List<Verdict> {
     }
 
     notice = notices[index]
+
+    // Turns go by date, so a message that's on time only follows a late one if it's below a late
+    // one in its thread. Its changes can't be made before that one's, so they're held too.
+    if is_late(notice, until) { is_past_cut_off = true }
+    if is_late(notice, until) or (is_past_cut_off and notice.content is :request(_)) {
+      verdicts.push(Verdict { index, outcome: :held })
+      continue
+    }
+
     var above: Source? = none
     if any_resubmits and only_parent(notice) is some(parent) {
       above = sources.get(parent) else none
@@ -370,7 +381,7 @@ pub fn replay(edit board: Board, notices: [Notice]) -> List<Verdict> {
     invariant is_replayed(board, old board, verdicts, notices)
 
     if not replayed.has(index) {
-      verdicts.push(Verdict { index, outcome: outcome_without_turn(notice, archived_ids) })
+      verdicts.push(Verdict { index, outcome: outcome_without_turn(notice, archived_ids, until) })
     }
   }
 

@@ -55,3 +55,34 @@ test "nothing is applied below a missing notice" {
     == [:rejected(:missing_parent("9")), :no_reroutes, :rejected(:broken_thread)]
   expect board == sample_board()
 }
+
+// Each notice's index and outcome, if the cut-off is on this day.
+fn outcomes_until(day: Int, edit board: Board, notices: [Notice]) -> List<(Size, Outcome)> {
+  replay(edit board, notices, Moment.epoch() + 24h * day)
+    .map(verdict => (verdict.index, verdict.outcome))
+}
+
+test "a message that's dated after the cut-off is held, even if its parent is missing" {
+  var board = sample_board()
+  outcomes = outcomes_until(2, edit board, [
+    notice_of(1, 3, none, [("W1", "A D C")]),
+    notice_of(2, 2, none, [("W2", "A C")]),
+    notice_of(3, 4, 9, [("W1", "A D C")]),
+    notice_of(4, 5, none, []),
+  ])
+  expect outcomes
+    == [(1, :applied(Effects { altered: ["W2"] })), (0, :held), (3, :held), (2, :held)]
+  expect board.wires["W1"].path == route("A B C") and board.wires["W2"].path == route("A C")
+}
+
+test "an amendment whose sender's clock was behind is held with the notice above it" {
+  var board = sample_board()
+  outcomes = outcomes_until(4, edit board, [
+    notice_of(1, 5, none, [("W1", "A D C")]),
+    notice_of(2, 1, 1, [("W2", "D C")]),
+    notice_of(3, 2, 1, []),
+    notice_of(4, 3, 3, [("W2", "A C")]),
+  ])
+  expect outcomes == [(0, :held), (1, :held), (2, :no_reroutes), (3, :held)]
+  expect board == sample_board()
+}

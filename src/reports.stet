@@ -177,6 +177,7 @@ pub fn summary(verdicts: [Verdict], notices: [Notice]) -> Text {
       :applied(_) => "applied"
       :rejected(_) => "REJECTED"
       :no_reroutes => "no reroutes"
+      :held => "held"
     }
 
     text.add(screen_line("{label.pad_end(11)}  {title(notice)}"))
