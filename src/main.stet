@@ -4,6 +4,7 @@ import file_trees
 import io
 import json
 import system
+import time
 import ./archive
 import ./board { Board, Faults }
 import ./board_file
@@ -13,13 +14,14 @@ import ./reports
 
 // Replays emailed change notices onto a routed board. Exits with 1 if any notice is rejected.
 data Options {
-  board: cli.File,    // the current board, as JSON
-  archive: cli.File,  // the notices, as an mbox file
-  out: cli.File,      // a new folder for board.json, cut-sheet.csv and rejected.csv
+  board: cli.File,         // the current board, as JSON
+  archive: cli.File,       // the notices, as an mbox file
+  out: cli.File,           // a new folder for board.json, cut-sheet.csv and rejected.csv
+  until: time.Timestamp?,  // hold messages dated after this, such as 2027-01-05T17:00:00+01:00
 }
 
 Options is cli.Cli {
-  board as "BOARD", archive as "ARCHIVE", out as "-o --out FOLDER"
+  board as "BOARD", archive as "ARCHIVE", out as "-o --out FOLDER", until as "--until TIME"
 }
 
 // Each holds the message for the user.
@@ -73,8 +75,9 @@ fn save_results(folder: Path, files: [(Str, Text)]) {
 
 fn run(options: Options) -> u8 {
   // What was read is replayed once, and the three files are made from what that leaves.
-  claim before replay(board, notices) {
+  claim before replay(board, notices, cut_off) {
     replay never called
+      and cut_off == options.until?.moment()
       and (last read_board returned first and identical(board, first))
       and (last read_archive returned archived and identical(notices, archived))
   }
@@ -116,13 +119,14 @@ fn run(options: Options) -> u8 {
   given_board = read_board(options.board.path())
   notices = read_archive(options.archive.path())
   var board = copy given_board
-  verdicts = replay(edit board, notices)
+  until = options.until?.moment()
+  verdicts = replay(edit board, notices, until)
   save_results(options.out.path(), [
     ("board.json", board_file.encode(board)),
     ("cut-sheet.csv", reports.cut_sheet(board, given_board, verdicts, notices)),
     ("rejected.csv", reports.rejections(verdicts, notices)),
   ])
-  io.with_stdout(add => add(reports.summary(verdicts, notices))) catch e {
+  io.with_stdout(add => add(reports.summary(verdicts, notices, until))) catch e {
     fail Failure.write_failed("the results are saved, but the summary was lost: {e}")
   }
 

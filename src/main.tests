@@ -459,10 +459,10 @@ const two_wires = """
     "GROUND": \{"cut": 700, "tolerance": 5, "path": ["J1", "P1", "J2"]}}}
   """
 
-fn run_on_two_wires(emails: [Text]) -> CommandResult {
+fn run_on_two_wires(emails: [Text], until: Str? = none) -> CommandResult {
   write_file("board.json", two_wires)
   write_file("notices.mbox", emails.join(""))
-  run_command(command)
+  run_command(if until is some(given) { "{command} --until {given}" } else { Text(command) })
 }
 
 fn mail(id: Int, day: Int?, subject: Str, content: Str, answers: [Int] = []) -> Text {
@@ -788,6 +788,178 @@ test "a recut that was rejected may fit the new board, since a later notice move
     emails = [email("1", 4, "Recut SENSE: 504 +/- 1"), email("2", 5, "Reroute SENSE: J1 P3 J2")]
     expect run_on_example(emails).stdout.starts_with("REJECTED     #1")
     expect run_command("new/board.json notices.mbox --out again").exit_code == 0
+  })
+}
+
+const cut_off = "2027-01-05T17:00:00+01:00"
+
+fn one_on_time_and_one_late() -> List<Text> {
+  [
+    mail(1, 4, "ECN 101", plain("Reroute POWER: J1 P2 J2")),
+    mail(2, 6, "ECN 102", plain("Reroute GROUND: J1 J2\nRecut GROUND: 502")),
+  ]
+}
+
+test "a notice that's dated after the cut-off is held, and is in none of the files" with scenarios {
+  with_tool(() => {
+    stdout = """
+      applied      #1 ECN 101
+      held         #2 ECN 102
+      1 applied, 0 rejected, 0 with no reroutes, 1 held
+
+      """
+    expect run_on_two_wires(one_on_time_and_one_late(), cut_off) == CommandResult { stdout }
+    expect saved_rows("cut-sheet.csv") == [
+      "POWER|700.000|5.000|700.000|J1 P2 J2|rerouted|700.000|#1 ECN 101",
+      "GROUND|700.000|5.000|700.000|J1 P1 J2|||",
+    ]
+    expect saved_rows("rejected.csv").is_empty()
+    expect saved_path("POWER") == "J1 P2 J2" and saved_path("GROUND") == "J1 P1 J2"
+  })
+}
+
+test "a notice that's dated at the cut-off is applied, and the count says that none is held"
+    with scenarios {
+  until = each(
+    "2027-01-06T04:00:00-05:00",
+    "2027-01-06t09:00:00.5z",
+    "2027-01-06T10:00:00+01",
+    "2027-01-06T10:00:00+0100",
+    "9999-12-31T23:59:59Z",
+  )
+  with_tool(() => {
+    stdout = """
+      applied      #1 ECN 101
+      applied      #2 ECN 102
+                     wire GROUND is now cut to 502.000 +/- 5.000
+      2 applied, 0 rejected, 0 with no reroutes, 0 held
+
+      """
+    expect run_on_two_wires(one_on_time_and_one_late(), until) == CommandResult { stdout }
+  })
+}
+
+test "time zones and seconds count for the cut-off" with scenarios {
+  with_tool(() => {
+    stdout = """
+      applied      #4 ECN 4
+                     wire POWER is now cut to 704.000 +/- 5.000
+      applied      #2 ECN 2
+                     wire POWER is now cut to 702.000 +/- 5.000
+      held         #1 ECN 1
+      held         #3 ECN 3
+      2 applied, 0 rejected, 0 with no reroutes, 2 held
+
+      """
+    emails = [
+      mail(1, 5, "ECN 1", plain("Recut POWER: 701")).replace("09:00 +0000", "08:00:01 -0800"),
+      mail(2, 6, "ECN 2", plain("Recut POWER: 702")).replace("09:00 +0000", "01:00:00 +0900"),
+      mail(3, 5, "ECN 3", plain("Recut POWER: 703")).replace("09:00 +0000", "16:30:00 +0000"),
+      mail(4, 5, "ECN 4", plain("Recut POWER: 704")).replace("09:00 +0000", "15:59:59 +0000"),
+    ]
+    expect run_on_two_wires(emails, cut_off) == CommandResult { stdout }
+  })
+}
+
+test "a late message is held whatever is wrong with it, and its copy is still dropped"
+    with scenarios {
+  with_tool(() => {
+    stdout = """
+      held         #1 ECN 1
+      held         #2 ECN 2
+      held         #3 Re: ECN 0
+      held         #4 Lunch
+      held         #6 ECN 6
+      0 applied, 0 rejected, 0 with no reroutes, 5 held
+
+      """
+    emails = [
+      mail(1, 9, "ECN 1", plain("Reroute POWER: J1 J2")),
+      mail(2, 8, "ECN 2", plain("Reroute POWER J1 P2 J2")),
+      mail(3, 7, "Re: ECN 0", plain("Reroute GROUND: J1 P2 J2"), answers: [99]),
+      mail(4, 6, "Lunch", plain("Who's coming?")),
+      mail(1, 9, "ECN 1", plain("Reroute POWER: J1 J2")),
+      mail(2, 10, "ECN 6", plain("Recut GROUND: 701")),
+    ]
+    expect run_on_two_wires(emails, "2027-01-05T00:00:00Z") == CommandResult { stdout }
+    expect saved_rows("rejected.csv").is_empty()
+  })
+}
+
+test "messages that are on time or undated are judged as usual, and held ones come last"
+    with scenarios {
+  with_tool(() => {
+    stdout = """
+      REJECTED     #4 ECN 103
+                     the message has no date with a known time zone
+      REJECTED     #1 ECN 102
+                     wire POWER is 500.000 mm, under its minimum of 695.000
+      no reroutes  #5 Re: ECN 102
+      REJECTED     #3 Re: ECN 90
+                     it answers <99@shop.example>, which isn't in the archive
+      held         #2 Re: ECN 102
+      0 applied, 3 rejected, 1 with no reroutes, 1 held
+
+      """
+    emails = [
+      mail(1, 2, "ECN 102", plain("Reroute POWER: J1 J2")),
+      mail(2, 6, "Re: ECN 102", plain("Resubmit:\nRecut POWER: 504"), answers: [1]),
+      mail(3, 3, "Re: ECN 90", plain("Reroute GROUND: J1 P2 J2"), answers: [99]),
+      mail(4, none, "ECN 103", plain("Reroute GROUND: J1 P2 J2")),
+      mail(5, 4, "Re: ECN 102", plain("That's too short."), answers: [1]),
+    ]
+    expect run_on_two_wires(emails, cut_off) == CommandResult { exit_code: 1, stdout }
+  })
+}
+
+test "below a late notice, a message that's on time is only held if it could be applied"
+    with scenarios {
+  with_tool(() => {
+    stdout = """
+      REJECTED     #5 ECN 5
+                     message 1 has the same Message-ID, but isn't the same notice
+      applied      #7 ECN 7
+                     wire GROUND is now cut to 702.000 +/- 5.000
+      REJECTED     #4 Re: ECN 1
+                     the message has no date with a known time zone
+      no reroutes  #2 Re: ECN 1
+      held         #1 ECN 1
+      held         #3 Re: ECN 1
+      held         #6 Re: ECN 7
+      1 applied, 2 rejected, 1 with no reroutes, 3 held
+
+      """
+    emails = [
+      mail(1, 6, "ECN 1", plain("Reroute POWER: J1 J2")),
+      mail(2, 2, "Re: ECN 1", plain("> Reroute POWER: J1 J2\nToo short."), answers: [1]),
+      mail(3, 3, "Re: ECN 1", plain("Resubmit:\nRecut POWER: 504"), answers: [2]),
+      mail(4, none, "Re: ECN 1", plain("Recut POWER: 701"), answers: [1]),
+      mail(1, 1, "ECN 5", plain("Recut POWER: 703")),
+      mail(6, 5, "Re: ECN 7", plain("Recut POWER: 704"), answers: [7, 1]),
+      mail(7, 4, "ECN 7", plain("Recut GROUND: 702")),
+    ]
+    expect run_on_two_wires(emails, cut_off) == CommandResult { exit_code: 1, stdout }
+    expect saved_rows("cut-sheet.csv")[0] == "POWER|700.000|5.000|700.000|J1 P1 J2|||"
+  })
+}
+
+test "a cut-off that isn't a whole moment stops the run, and nothing is written" with scenarios {
+  until = each(
+    "2027-01-05T17:00:00",
+    "2027-02-30T17:00:00Z",
+    "2027-02-29T17:00:00Z",
+    "2027-01-05T17:00Z",
+    "2027-01-05T24:00:00Z",
+    "2027-01-05T17:00:00+24:00",
+    "2027-01-05T17:00:00CET",
+    "2027-01-05",
+    "",
+  )
+  with_tool(() => {
+    result = run_on_two_wires(one_on_time_and_one_late(), until)
+    expect result.exit_code == 2 and result.stdout == ""
+    expect result.stderr.lines()[0].contains("--until")
+    expect read_file("new/board.json") is none
   })
 }
 

@@ -168,26 +168,37 @@ fn details(verdict: Verdict, notices: [Notice]) -> List<Text> {
   lines + complaints(verdict).map(complaint => complaint.reason)
 }
 
+// A message's lines in the summary.
+fn entry(verdict: Verdict, notices: [Notice]) -> Text {
+  label = match verdict.outcome {
+    :applied(_) => "applied"
+    :rejected(_) => "REJECTED"
+    :no_reroutes => "no reroutes"
+    :held => "held"
+  }
+
+  var text = screen_line("{label.pad_end(11)}  {title(notices[verdict.index])}")
+  for detail in details(verdict, notices) { text.add(screen_line(" ".repeat(15) + detail)) }
+  text
+}
+
 // Messages with no reroutes are shown too, in case one of them was meant to have some.
-pub fn summary(verdicts: [Verdict], notices: [Notice]) -> Text {
+// Held messages come last, in the archive's order, and are only counted if there's a cut-off.
+pub fn summary(verdicts: [Verdict], notices: [Notice], until: Moment? = none) -> Text {
   var text = ""
   for verdict in verdicts {
-    notice = notices[verdict.index]
-    label = match verdict.outcome {
-      :applied(_) => "applied"
-      :rejected(_) => "REJECTED"
-      :no_reroutes => "no reroutes"
-      :held => "held"
-    }
-
-    text.add(screen_line("{label.pad_end(11)}  {title(notice)}"))
-    for detail in details(verdict, notices) { text.add(screen_line(" ".repeat(15) + detail)) }
+    if verdict.outcome is not :held { text.add(entry(verdict, notices)) }
   }
+
+  held = verdicts.filter(verdict => verdict.outcome is :held).sorted_by(verdict => verdict.index)
+  for verdict in held { text.add(entry(verdict, notices)) }
 
   applied = verdicts.count(verdict => verdict.outcome is :applied(_))
   rejected = verdicts.count(verdict => verdict.outcome is :rejected(_))
-  text
-    + "{applied} applied, {rejected} rejected, {verdicts.size - applied - rejected} with no reroutes\n"
+  no_reroutes = verdicts.count(verdict => verdict.outcome is :no_reroutes)
+  text.add("{applied} applied, {rejected} rejected, {no_reroutes} with no reroutes")
+  if until is not none { text.add(", {held.size} held") }
+  text + "\n"
 }
 
 // A sender chooses the subject, and mustn't be able to forge a line or drive the terminal with it.
