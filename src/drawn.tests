@@ -201,6 +201,9 @@ fn Mail.date_header(self) -> Text {
   "Date: {minutes / 60 / 24} Jan 2027 {time} {@zone.written}\n"
 }
 
+// The option that stops at an hour of the day on which the mails are sent.
+pub fn until_option(hour: Few) -> Text { "--until 2027-01-10T{(hour + 5).zero_pad(2)}:30:00+05:30" }
+
 fn Thread.header(self) -> Text {
   match self {
     :answers(id) => "In-Reply-To: <{id}@shop>\n"

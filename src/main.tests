@@ -1006,14 +1006,15 @@ test "two runs into one folder act as if one ran after the other" with scenarios
   with_tool(() => check_concurrent(command, command, busy: ["busy"]))
 }
 
-fn expect_like_model(mails: [Mail]) {
+fn expect_like_model(mails: [Mail], until: Few? = none) {
   messages = drawn.messages(mails)
-  expected = model.expected(messages)
+  expected = model.expected(messages, until)
+  first_command = until.map(hour => "{command} {drawn.until_option(hour)}") else Text(command)
   with_tool(() => {
     write_file("board.json", drawn.board_json())
     write_file("notices.mbox", drawn.mbox(messages))
     exit_code: u8 = if expected.rejected.is_empty() { 0 } else { 1 }
-    expect run_command(command) == CommandResult { exit_code, stdout: expected.summary }
+    expect run_command(first_command) == CommandResult { exit_code, stdout: expected.summary }
     expect saved_rows("cut-sheet.csv") == expected.cut_sheet
     expect saved_rows("rejected.csv") == expected.rejected
 
@@ -1023,9 +1024,10 @@ fn expect_like_model(mails: [Mail]) {
     expect csv.rows(read_file("same/cut-sheet.csv") else "", ',')[1..].map(row => row.join("|"))
       == csv.rows(saved_text("cut-sheet.csv"), ',')[1..].map(row => row[..5].join("|") + "|||")
 
-    // Only an archive that has a recut may get other verdicts the second time.
-    second_summary = model.second_summary(messages)
+    // Only an archive that has a recut or a held message may change the board the second time.
+    second_summary = model.second_summary(messages, until)
     expect run_command("new/board.json notices.mbox --out again").stdout == second_summary
+    if expected.summary.contains("held         #") { return }
     if "{expected.summary}{second_summary}".contains("is now cut to") { return }
     expect read_file("again/board.json") == saved_text("board.json")
   })
@@ -1049,6 +1051,51 @@ test "matches the model on a thread of resubmits" (
   expect_like_model(
     drawn.thread_of([(Step.notice(first.0, first.1, first.2), Few(1), none)] + steps)
   )
+}
+
+test "matches the model with a cut-off" (mails: List<Mail>, until: Few) with scenarios {
+  expect_like_model(mails, until)
+}
+
+test "matches the model on a thread that crosses the cut-off" (
+  steps: List<(Step, Few, Few?)>,
+  until: Few,
+) with scenarios {
+  expect_like_model(drawn.thread_of(steps), until)
+}
+
+// Each message's lines in a summary, with its number.
+fn entries_of(summary: Str) -> List<(Int, Text)> {
+  var entries = List<(Int, Text)>()
+  lines = summary.lines()
+  for line in lines[..lines.size - 1] {
+    if line.starts_with(" ") {
+      entries[entries.size - 1].1.add(line)
+    } else {
+      number = line.cut('#').1?.cut(' ').0.to_int() else panic("a message has no number")
+      entries.push((number, Text(line)))
+    }
+  }
+
+  entries
+}
+
+test "a cut-off shows each message once, and alters nothing about those that it doesn't hold" (
+  steps: List<(Step, Few, Few?)>,
+  others: List<Mail>,
+  until: Few,
+) with scenarios {
+  with_tool(() => {
+    write_file("board.json", drawn.board_json())
+    write_file("notices.mbox", drawn.mbox(drawn.messages(drawn.thread_of(steps) + others)))
+    whole = entries_of(run_command("board.json notices.mbox --out whole").stdout)
+    stopped = entries_of(run_command("{command} {drawn.until_option(until)}").stdout)
+    held = whole
+      .map(entry => (entry.0, "held         #{entry.0} ECN"))
+      .filter(entry => stopped.has(entry))
+      .sorted()
+    expect stopped == whole.filter(entry => not held.any(other => other.0 == entry.0)) + held
+  })
 }
 
 test "a message that shows a reroute only passes as empty if it's a reply with a turn" (

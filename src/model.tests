@@ -231,6 +231,8 @@ type Replay {
   summary: Text = "",
   rejected: List<Text> = [],
   labels: List<Text> = [],
+  until: Int?,  // the hour of the cut-off
+  held: List<Int> = [],
 }
 
 fn Replay.faults(self, asks: [Ask]) -> List<Complaint> {
@@ -346,7 +348,9 @@ fn Replay.row(self, wire: Wire) -> Text {
 fn Replay.full_summary(self) -> Text {
   counts =
     ["applied", "REJECTED", "no reroutes"].map(label => @labels.count(given => given == label))
-  "{@summary}{counts[0]} applied, {counts[1]} rejected, {counts[2]} with no reroutes\n"
+  held = @held.sorted().map(number => "held         #{number} ECN\n").join("")
+  "{@summary}{held}{counts[0]} applied, {counts[1]} rejected, {counts[2]} with no reroutes"
+    + if @until is none { "\n" } else { ", {@held.size} held\n" }
 }
 
 fn Replay.expected(self) -> Expected {
@@ -357,19 +361,36 @@ fn Replay.expected(self) -> Expected {
   }
 }
 
-fn replayed(messages: [Message], take states: Map<Wire, State>) -> Replay {
-  var replay = Replay { states }
+fn is_late(mail: Mail, until: Int?) -> Bool {
+  hour_of(mail) is some(hour) and until is some(last) and hour > last
+}
+
+fn replayed(messages: [Message], take states: Map<Wire, State>, until: Int?) -> Replay {
+  var replay = Replay { states, until }
   notices = notices_in(messages)
-  var waiting = copy notices, done = List<Int?>()
+  var waiting = copy notices, done = List<Int?>(), late_or_below = List<Int?>()
   loop {
     ready = waiting.filter(notice => parents_of(notice.mail).all(id => done.has(id)))
     next = ready.min_by(notice => (hour_of(notice.mail) else 0, notice.number)) else break
-    replay.judge(next, none)
+    is_below_late = parents_of(next.mail).any(id => late_or_below.has(id))
+    if is_late(next.mail, until) or is_below_late { late_or_below.push(next.id) }
+    could_be_applied = has_own_reroutes(next.mail) and next.flaw is none
+    if is_late(next.mail, until) or (is_below_late and could_be_applied) {
+      replay.held.push(next.number)
+    } else {
+      replay.judge(next, none)
+    }
+
     done.push(next.id)
     waiting.retain(notice => notice.number != next.number)
   }
 
   for notice in waiting {
+    if is_late(notice.mail, until) {
+      replay.held.push(notice.number)
+      continue
+    }
+
     missing = parents_of(notice.mail).filter(id => not notices.any(other => other.id == id))
     replay.judge(
       notice,
@@ -384,13 +405,15 @@ fn replayed(messages: [Message], take states: Map<Wire, State>) -> Replay {
   replay
 }
 
-fn first_replay(messages: [Message]) -> Replay {
-  replayed(messages, Map.of(Wire.all, wire => (wire, first_state(wire))))
+fn first_replay(messages: [Message], until: Int?) -> Replay {
+  replayed(messages, Map.of(Wire.all, wire => (wire, first_state(wire))), until)
 }
 
-pub fn expected(messages: [Message]) -> Expected { first_replay(messages).expected() }
+pub fn expected(messages: [Message], until: Int?) -> Expected {
+  first_replay(messages, until).expected()
+}
 
-// What's printed when the same archive is replayed onto the new board.
-pub fn second_summary(messages: [Message]) -> Text {
-  replayed(messages, first_replay(messages).states).full_summary()
+// What's printed when the same archive is replayed onto the new board, with no cut-off.
+pub fn second_summary(messages: [Message], first_until: Int?) -> Text {
+  replayed(messages, first_replay(messages, first_until).states, none).full_summary()
 }
