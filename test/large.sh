@@ -28,3 +28,8 @@ test "$(tail -n 1 out)" = '180000 applied, 20000 rejected, 0 with no reroutes'
 test "$(grep -c 'A D C' new/cut-sheet.csv)" = 18000
 test "$(grep -c 'A B C' new/cut-sheet.csv)" = 2000
 test "$(grep -c 'is 1100.000 mm' new/rejected.csv)" = 20000
+
+# Only the first hundred in the thread are dated after this cut-off, and all the rest are below them.
+"$PROGRAM" --until 3999-01-01T00:00:00Z board.json notices.mbox --out stopped > out
+test "$(tail -n 1 out)" = '0 applied, 0 rejected, 0 with no reroutes, 200000 held'
+test "$(grep -c 'A B C' stopped/cut-sheet.csv)" = 20000
