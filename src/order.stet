@@ -40,6 +40,26 @@ pub spec fn goes_by_date(turns: [Size], notices: [Notice]) -> Bool {
   }
 }
 
+pub spec fn is_dated_after(index: Size, notices: [Notice], until: Moment?) -> Bool {
+  sent = notices.get(index)?.sent else return false
+  cut_off = until else return false
+  not (sent <= cut_off)
+}
+
+pub spec fn answers(reply: Size, parent: Size, notices: [Notice]) -> Bool {
+  reply < notices.size and notices.get(parent)?.id is some(id) and notices[reply].parent_ids.has(id)
+}
+
+// Whether this turn's message is dated after the cut-off, or is below one in its thread that is.
+pub spec fn is_late_or_below(turn: Size, turns: [Size], notices: [Notice], until: Moment?) -> Bool {
+  decreases turn
+
+  index = turns.get(turn) else return false
+  is_dated_after(index, notices, until) or any at in 0..turn {
+    answers(index, turns[at], notices) and is_late_or_below(at, turns, notices, until)
+  }
+}
+
 // A notice with no date is never applied. It goes first, so that it can't hold up its replies.
 fn rank(notice: Notice) -> Int { notice.sent?.micros() else Int.min_value() }
 
@@ -117,6 +137,51 @@ pub fn replay_order(notices: [Notice]) -> List<Size> {
   }
 
   order
+}
+
+// A message that's on time only follows a late one if it was still waiting for a parent.
+proof fn waits_for_a_parent(
+  late: Size,
+  turn: Size,
+  turns: [Size],
+  notices: [Notice],
+  until: Moment?,
+) {
+  require late < turn < turns.size, parents_come_first(turns, notices), goes_by_date(turns, notices)
+  require turns.count_of(turns[turn]) <= 1
+  require is_dated_after(turns[late], notices, until)
+  require not is_dated_after(turns[turn], notices, until)
+  claim any at in late..turn { answers(turns[turn], turns[at], notices) }
+
+  prove turns == turns[..late] + turns[late..]
+  prove turns[late..].has(turns[turn])
+  prove not turns[..late].has(turns[turn])
+  prove not has_priority(turns[late], turns[turn], notices)
+  prove not is_ready(turns[turn], turns[..late], notices)
+}
+
+pub spec fn has_late(turns: [Size], notices: [Notice], until: Moment?) -> Bool {
+  any index in turns { is_dated_after(index, notices, until) }
+}
+
+// From the first late message on, every turn goes to one that's late or is below a late one.
+pub proof fn late_threads_come_last(turn: Size, turns: [Size], notices: [Notice], until: Moment?) {
+  require turn < turns.size, parents_come_first(turns, notices), goes_by_date(turns, notices)
+  require every index in 0..notices.size { turns.count_of(index) <= 1 }
+  decreases turn
+  claim is_late_or_below(turn, turns, notices, until) == has_late(turns[..turn + 1], notices, until)
+
+  prove every at in 0..turn {
+    is_late_or_below(at, turns, notices, until) == has_late(turns[..at + 1], notices, until)
+  } by {
+    late_threads_come_last(at, turns, notices, until)
+  }
+
+  if not is_dated_after(turns[turn], notices, until)
+      and turns[..turn].find_where(index => is_dated_after(index, notices, until)) is some(late) {
+    waits_for_a_parent(late, turn, turns, notices, until)
+    prove every at in late..turn { has_late(turns[..at + 1], notices, until) }
+  }
 }
 
 // The rest of this file is for the proof of `replay_order`.

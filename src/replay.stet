@@ -2,7 +2,7 @@
 import ./board { Board, Change, Changes, Fault, Wire, changed }
 import ./geometry { Extent }
 import ./notice { Flaw, Notice }
-import ./order { is_late, replay_order }
+import ./order { is_dated_after, is_late, is_late_or_below, late_threads_come_last, replay_order }
 
 // `index` is the notice's place in the list that was replayed.
 pub data Verdict { index: Size, outcome: Outcome, takeover: Takeover? = none }
@@ -138,6 +138,18 @@ pub spec fn is_due_after(
   }
 }
 
+// Whether the message that has this turn has to be held.
+pub spec fn is_due_hold(turn: Size, turns: [Size], notices: [Notice], until: Moment?) -> Bool {
+  index = turns.get(turn) else return false
+  is_dated_after(index, notices, until)
+    or (notices.get(index)?.content is some(:request(_))
+      and is_late_or_below(turn, turns, notices, until))
+}
+
+pub spec fn is_held(verdict: Verdict) -> Bool {
+  verdict.outcome is :held and verdict.takeover is none
+}
+
 pub spec fn is_archived(id: Text, notices: [Notice]) -> Bool {
   any notice in notices { notice.id == id }
 }
@@ -271,19 +283,32 @@ pub fn replay(edit board: Board, notices: [Notice], until: Moment? = none) -> Li
 
   // Each gets the right one, on the board as the turns before it left it.
   claim every turn, verdict in result {
-    if turn < replay_order(notices).size {
+    if is_dated_after(verdict.index, notices, until)
+        or is_due_hold(turn, replay_order(notices), notices, until) {
+      is_held(verdict)
+    } else if turn < replay_order(notices).size {
       is_due_after(result[..turn], verdict, old board, notices)
     } else {
       is_due_without_turn(verdict.outcome, notices[verdict.index], notices)
     }
   }
 
-  // A reply is never applied before its parent has been judged.
+  // Nothing is held unless there's a cut-off, and some message is dated after it.
+  claim every verdict in result {
+    if verdict.outcome is :held {
+      until is some(cut_off)
+        and any notice in notices { notice.sent is some(sent) and sent > cut_off }
+    }
+  }
+
+  // A reply is never applied before its parent has been judged, or while that's held.
   claim every turn, verdict in result {
     if verdict.outcome is :applied(_) {
       verdict.index < notices.size and every parent in notices[verdict.index].parent_ids {
         any earlier in result[..turn] {
-          earlier.index < notices.size and notices[earlier.index].id == parent
+          earlier.index < notices.size
+            and notices[earlier.index].id == parent
+            and earlier.outcome is not :held
         }
       }
     }
@@ -311,8 +336,23 @@ pub fn replay(edit board: Board, notices: [Notice], until: Moment? = none) -> Li
   for turn, index in turns {
     invariant verdicts.size == turn
     invariant every at in 0..turn { verdicts[at].index == turns[at] }
+    invariant is_past_cut_off == any at in 0..turn { is_dated_after(turns[at], notices, until) }
     invariant every at in 0..turn {
-      is_due_after(verdicts[..at], verdicts[at], old board, notices)
+      if is_due_hold(at, turns, notices, until) {
+        is_held(verdicts[at])
+      } else {
+        is_due_after(verdicts[..at], verdicts[at], old board, notices)
+      }
+    }
+
+    invariant every at in 0..turn {
+      if verdicts[at].outcome is :held { is_past_cut_off }
+    }
+
+    invariant every at in 0..turn {
+      if verdicts[at].outcome is :applied(_) {
+        every before in 0..at { verdicts[before].outcome is not :held }
+      }
     }
 
     invariant every i in 0..notices.size {
@@ -322,7 +362,7 @@ pub fn replay(edit board: Board, notices: [Notice], until: Moment? = none) -> Li
     invariant is_replayed(board, old board, verdicts, notices)
 
     invariant every id, last in last_reply {
-      if last >= turn {
+      if last >= turn and not is_past_cut_off {
         is_source_at(sources.get(id) else none, id, verdicts, notices)
       }
     }
@@ -331,6 +371,7 @@ pub fn replay(edit board: Board, notices: [Notice], until: Moment? = none) -> Li
 
     // Turns go by date, so a message that's on time only follows a late one if it's below a late
     // one in its thread. Its changes can't be made before that one's, so they're held too.
+    proof late_threads_come_last(turn, turns, notices, until)
     if is_late(notice, until) { is_past_cut_off = true }
     if is_late(notice, until) or (is_past_cut_off and notice.content is :request(_)) {
       verdicts.push(Verdict { index, outcome: :held })
@@ -371,7 +412,11 @@ pub fn replay(edit board: Board, notices: [Notice], until: Moment? = none) -> Li
     invariant judged.is_prefix_of(verdicts)
     invariant every at in judged.size..verdicts.size {
       verdicts[at].index < notices.size
-        and is_due_without_turn(verdicts[at].outcome, notices[verdicts[at].index], notices)
+        and if is_dated_after(verdicts[at].index, notices, until) {
+          is_held(verdicts[at])
+        } else {
+          is_due_without_turn(verdicts[at].outcome, notices[verdicts[at].index], notices)
+        }
     }
 
     invariant every i in 0..notices.size {
