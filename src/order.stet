@@ -154,9 +154,8 @@ proof fn waits_for_a_parent(
   claim any at in late..turn { answers(turns[turn], turns[at], notices) }
 
   prove turns == turns[..late] + turns[late..]
-  prove turns[late..].has(turns[turn])
-  prove not turns[..late].has(turns[turn])
-  prove not has_priority(turns[late], turns[turn], notices)
+
+  // If it had been ready, it would have gone ahead of the late one.
   prove not is_ready(turns[turn], turns[..late], notices)
 }
 
@@ -180,7 +179,6 @@ pub proof fn late_threads_come_last(turn: Size, turns: [Size], notices: [Notice]
   if not is_dated_after(turns[turn], notices, until)
       and turns[..turn].find_where(index => is_dated_after(index, notices, until)) is some(late) {
     waits_for_a_parent(late, turn, turns, notices, until)
-    prove every at in late..turn { has_late(turns[..at + 1], notices, until) }
   }
 }
 
