@@ -35,6 +35,31 @@ fit the second time. Keep the board that the archive began with, and replay onto
 The exit code is 0 if nothing was rejected, 1 if something was (the results are still written), 2 if
 the arguments, the board or the archive can't be used, and 3 if output couldn't be written.
 
+## Stopping at a cut-off
+`--until` holds back the messages that belong to a later release:
+
+    out/replay-notices example/board.json example/notices.mbox --out results --until 2027-01-05T17:00:00+01:00
+
+```
+applied      #2 ECN 101: clear the bracket
+applied      #1 Re: ECN 101: clear the bracket
+held         #3 ECN 102: bundle through P3
+held         #4 Re: ECN 102: bundle through P3
+2 applied, 0 rejected, 0 with no reroutes, 2 held
+```
+
+It takes a date, a time with seconds, and a zone that's an offset or `Z`. A time with no zone, or a
+date that doesn't exist, stops the run with exit code 2, and nothing is written.
+
+A message that's dated after that moment is held, whatever it says and whatever is wrong with it.
+Time zones count. The others, including those with no usable date, are replayed as usual, with one
+exception. **A reply's changes are held, even if it's dated by the cut-off, when a message above it
+in its thread is dated after it,** since a reply is never applied before the notice that it answers.
+
+Held messages come last in the summary, in the archive's order, and the last line counts them even
+if there are none. They change nothing on the board or the cut sheet, aren't in `rejected.csv`, and
+don't affect the exit code. Numbers, copies and reused ids are settled over the whole archive.
+
 ## The board
 All numbers are millimetres, with up to three decimal places. This wire may be 495 to 505 mm long.
 
@@ -45,8 +70,9 @@ All numbers are millimetres, with up to three decimal places. This wire may be 4
 }
 ```
 
-## A notice The archive is an mbox file. A notice's plain text has a line for each wire, with its
-whole new path:
+## A notice
+The archive is an mbox file. A notice's plain text has a line for each wire, with its whole new
+path:
 
 ```
 The new bracket sits close to P1.
@@ -141,27 +167,31 @@ The proofs cover runs that finish. That the tool never crashes or hangs is only 
 The board
 - Every wire on a board is within its cut tolerance, where its length is the sum of its straight
   segments. That sum is in floating point, in micrometres, and is compared with no allowance.
-- When a readable notice has its turn, it's applied exactly if all its wires and pegs exist and
-  every length fits, once its reroutes and recuts are made on the board as earlier turns left it.
-  Then they're all made, and nothing else changes. Any other turn leaves the board exactly as it
-  was.
+- When a readable notice has its turn and isn't held, it's applied exactly if all its wires and pegs
+  exist and every length fits, once its reroutes and recuts are made on the board as earlier turns
+  left it. Then they're all made, and nothing else changes. Any other turn leaves the board exactly
+  as it was.
 - The final board is the first one with the applied notices made in turn, and no peg changes. A cut
   or tolerance only changes by an applied notice's recut of that wire, its own or taken over.
 - A notice whose changes don't fit is rejected with each bad wire named once, and no good one. Each
   reason is true: the wire or peg is missing, or the length is the one that the wire would have had,
   and is beyond the limit that would have applied. A board that starts out wrong has just its bad
   wires named too.
-- A message that was found to resubmit takes over just the notice that "Resubmitting" says, and is
-  judged on that one's changes with its own in their place. If there's no such notice, it's
-  rejected. No other message takes over anything at its turn.
+- Unless it's held, a message that was found to resubmit takes over just the notice that
+  "Resubmitting" says, and is judged on that one's changes with its own in their place. If there's
+  no such notice, it's rejected. No other message takes over anything at its turn.
 
 Order
-- A reply is never applied before the parents that were found in its header have been judged.
+- A reply is never applied before the parents that were found in its header have been judged, or
+  while one of them is held.
 - Each turn goes to the earliest notice whose parents have had theirs. Undated messages go first,
   and the archive's order settles a tie. No notice has two turns, and none that's ready is left out.
-- Every notice gets exactly one verdict. One that gets no turn is rejected, unless it has no
-  reroutes and was found to quote or attach none. A parent is only reported missing if no notice has
-  its id.
+- Every notice gets exactly one verdict. One that gets no turn is rejected, unless it's held, or has
+  no reroutes and was found to quote or attach none. A parent is only reported missing if no notice
+  has its id.
+- A message is held exactly if the date that was read from it is after the cut-off that was read, or
+  it has a turn and readable changes, and is below such a message in its thread. So nothing is held
+  without `--until`. A held message changes no path, cut or tolerance.
 
 From a notice's text to the files, where a change is a reroute or a recut
 - If a text is accepted, its reroutes are exactly those written above any earlier message, each with
@@ -200,15 +230,18 @@ From a notice's text to the files, where a change is a reroute or a recut
 - Joining the lines that a mail program wrapped, splitting a text into lines and words, and telling
   which lines start a change, look like one, say `Resubmit:` or start an earlier message. So are
   which wire a line names, and a recut's numbers. The proofs above take those as given.
+- Reading the time that's given to `--until`.
 - That every copy is dropped, and that two messages that can't be used are told apart.
 - The reason that's given for a message that can't be used.
 - The rows of the CSV files and the summary, and how their lengths are rounded. That includes the
   order of a notice's wires, the new cuts in the summary, and the notice that the cut sheet names.
+  So it's only tested that the summary shows each message once, with the held ones last.
 - Saving: that the files appear together or not at all after a crash, and never overwrite anything.
 
 Whole runs are compared with a simple model, on the summary and every cell of both sheets. It has
-lengths within a micrometre of a limit, recuts, threads of resubmits, time zones, replies to two
-notices, forwards, quotes, nested attachments, copies, reused ids, and undated, deleted and damaged
-mail. A run of 200,000 notices on 20,000 wires is tested too, and takes about a second and 160 MB.
-So is a thread of 200,000 remarks and resubmits. Each resubmit is judged on all that it takes over,
-so a chain of 3,000 that each add a wire takes 1.5 s, and one of 20,000 takes a minute and a half.
+lengths within a micrometre of a limit, recuts, threads of resubmits, time zones, cut-offs, replies
+to two notices, forwards, quotes, nested attachments, copies, reused ids, and undated, deleted and
+damaged mail. Runs with `--until` are compared with runs without it too. A run of 200,000 notices on
+20,000 wires is tested, and takes about a second and 160 MB. So is a thread of 200,000 remarks and
+resubmits. Each resubmit is judged on all that it takes over, so a chain of 3,000 that each add a
+wire takes 1.5 s, and one of 20,000 takes a minute and a half.
