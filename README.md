@@ -162,74 +162,83 @@ NOTES.md has the finer rules.
 - Rounding may refuse a wire that's exactly on its limit, if a segment is over 94 metres.
 
 ## What's proved
-The proofs cover runs that finish. That the tool never crashes or hangs is only tested.
+The proofs take the mail as it was read: each message's date, ids and text, whether it's a reply or
+a forward, and which of its lines look like a change, meaning a reroute or a recut. That reading is
+only tested, so a misread message can still put a wrong path or cut on the board, though never one
+that's out of tolerance. That the tool never crashes or hangs is only tested too.
 
 The board
 - Every wire on a board is within its cut tolerance, where its length is the sum of its straight
   segments. That sum is in floating point, in micrometres, and is compared with no allowance.
-- When a readable notice has its turn and isn't held, it's applied exactly if all its wires and pegs
-  exist and every length fits, once its reroutes and recuts are made on the board as earlier turns
-  left it. Then they're all made, and nothing else changes. Any other turn leaves the board exactly
-  as it was.
+- A readable notice that has its turn and isn't held is applied exactly if all its wires and pegs
+  exist and every length fits. It's judged with all its changes made, on the board as earlier turns
+  left it. If it's applied, nothing else changes. If not, the board stays exactly as it was.
 - The final board is the first one with the applied notices made in turn, and no peg changes. A cut
   or tolerance only changes by an applied notice's recut of that wire, its own or taken over.
 - A notice whose changes don't fit is rejected with each bad wire named once, and no good one. Each
   reason is true: the wire or peg is missing, or the length is the one that the wire would have had,
   and is beyond the limit that would have applied. A board that starts out wrong has just its bad
   wires named too.
-- Unless it's held, a message that was found to resubmit takes over just the notice that
-  "Resubmitting" says, and is judged on that one's changes with its own in their place. If there's
-  no such notice, it's rejected. No other message takes over anything at its turn.
+- A resubmit that has its turn and isn't held takes over just the notice that "Resubmitting" says.
+  It's judged on that one's changes, with its own in their place. If there's no such notice, it's
+  rejected. No other message takes over anything at its turn.
 
 Order
-- A reply is never applied before the parents that were found in its header have been judged, or
-  while one of them is held.
-- Each turn goes to the earliest notice whose parents have had theirs. Undated messages go first,
-  and the archive's order settles a tie. No notice has two turns, and none that's ready is left out.
-- Every notice gets exactly one verdict. One that gets no turn is rejected, unless it's held, or has
-  no reroutes and was found to quote or attach none. A parent is only reported missing if no notice
-  has its id.
-- A message is held exactly if the date that was read from it is after the cut-off that was read, or
-  it has a turn and readable changes, and is below such a message in its thread. So nothing is held
-  without `--until`. A held message changes no path, cut or tolerance.
+- A reply is never applied before its parents have been judged, or while one of them is held.
+- Each turn goes to the earliest message whose parents have had theirs. Undated messages go first,
+  and the archive's order settles a tie. No message has two turns, and none that's ready is left out.
+- Every message in a replay gets exactly one verdict. One that gets no turn is rejected, unless it's
+  held, or is readable and has no changes, even in a quote or an attachment. A parent is only
+  reported missing if no message has its id.
 
-From a notice's text to the files, where a change is a reroute or a recut
-- If a text is accepted, its reroutes are exactly those written above any earlier message, each with
-  all of its pegs in order, even if the path wraps. So are its recuts, each with the numbers that
-  were read from its line. None of that comes from a line that starts with ">". It resubmits exactly
-  if a line above any earlier message was found to be `Resubmit:`.
-- Each line of it that was found to look like a reroute has its wire rerouted, and likewise for a
-  recut. The only exceptions are lines that start with ">", and a reply's earlier message.
-- A text is only refused for a mistake that was found in it: a garbled change, too few pegs, a wire
-  that's rerouted or recut twice, a change below an earlier message when it isn't a reply, or a
-  quoted one. That's the first that's quoted, in a forward or in a new message with no changes or
-  `Resubmit:` of its own.
-- A forward is never accepted if a quoted line of its text was found to look like a change.
-- A dated message whose text is read and accepted has just those changes, unless it isn't a reply
-  and a change was found in an attachment, which gets it rejected. No other message has any.
-- If any line of a message's text, or of the text that was found in its attachments, was found to
-  look like a change, it only passes as "no reroutes" if it's a reply that gets its turn.
+The cut-off
+- A message that's dated after the cut-off is held.
+- So is a dated, readable notice that has changes or resubmits, if it's below such a message in its
+  thread and gets a turn. A garbled or undated reply there is still rejected, and so is a notice
+  whose thread lacks an earlier one or runs in a circle.
+- Nothing else is held, and nothing is without `--until`.
+- A held message changes no path, cut or tolerance.
+
+A message's text
+- If a text is accepted, its reroutes and recuts are exactly those written above any earlier
+  message. Each path has all its pegs in order, even if it wraps. None of that comes from a line that
+  starts with ">". It resubmits exactly if it has a `Resubmit:` line above any earlier message.
+- No line of an accepted text that looks like a change is left out, unless it starts with ">" or is
+  in a reply's earlier message. That only covers the first wire that a line names: a second reroute
+  on the same line is read as more pegs.
+- A text is only refused for one of these mistakes: a garbled change, too few pegs, a wire that's
+  rerouted or recut twice, a change below an earlier message when it isn't a reply, or a quoted
+  change. A quoted change only counts in a forward, or in a new message that has no changes or
+  `Resubmit:` of its own, and the first one is reported.
+- A forward is never accepted if a quoted line of its text looks like a change.
+- A dated, undamaged message whose text is accepted has just the changes in that text. But if it
+  isn't a reply, and a change was found in an attachment, it's unusable and has none. No other
+  message has any of its own.
+- If a line of a message's text looks like a change, or one was found in an attachment, it only
+  passes as "no reroutes" if it's a reply that gets its turn.
+
+From the archive to the files
 - The archive is read to its end. Each message that's found in it is read as a notice, unless it was
   taken for deleted, a draft or a mail server's own.
-- Each of those goes to the replay unchanged, with three exceptions. It's rejected if an earlier,
-  different notice has its id. It may be dropped if it's a copy of an earlier one that gets a
-  verdict. And one with no reroutes counts as quoting or attaching some if any of its copies does.
+- Each of those goes to the replay unchanged, with three exceptions. It's marked for rejection if an
+  earlier, different notice has its id. It may be dropped if it's a copy of an earlier one that gets
+  a verdict. And one with no changes counts as quoting or attaching some if any of its copies does.
   No two notices in a replay have the same id.
 - The three files are made from one replay of the notices that were read onto the board that was
   read. A replay only ends with exit code 0 if it rejected nothing. The JSON that's made for a board
   holds exactly its pegs and wires.
-- The cut sheet is given the board that was read and the one that's saved. The mark that's worked
-  out for a wire says just which of its path and its cut or tolerance differ. Writing it in the
-  wire's row is only tested.
+- The cut sheet is made from the board that you gave and the one that's saved. A wire's `change`
+  says just which of its path and its cut or tolerance differ. Writing that in the wire's row is
+  only tested.
 
 ## What's only tested
 - Reading the mail: where a message starts and ends, whether it's deleted, its date, ids and text,
   and whether it's a reply, a forward, damaged or not in plain text.
-- Telling a message's own text from its attachments, and finding the plain text in those. So it's
-  only tested that no path, cut or tolerance comes from an attachment.
+- Telling a message's own text from its attachments, and searching those. So it's only tested that
+  a change in an attachment is noticed, and that no path, cut or tolerance comes from one.
 - Joining the lines that a mail program wrapped, splitting a text into lines and words, and telling
   which lines start a change, look like one, say `Resubmit:` or start an earlier message. So are
-  which wire a line names, and a recut's numbers. The proofs above take those as given.
+  which wire a line names, and a recut's numbers.
 - Reading the time that's given to `--until`.
 - That every copy is dropped, and that two messages that can't be used are told apart.
 - The reason that's given for a message that can't be used.
