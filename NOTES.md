@@ -1,10 +1,5 @@
 # Notes
 
-## Open question
-What should `--until` do with a reply that's dated by the cut-off, if it answers a notice that's
-dated after it? That happens when a sender's clock is wrong. The ticket would replay the reply, but
-rule 3 forbids applying it, so it's held with that notice. "The cut-off" below has the details.
-
 ## Rules that must always hold
 1. Every wire on the board that comes out is within the tolerance of its cut on the new cut sheet,
    where its length is the sum of the straight segments between consecutive pegs on its path.
