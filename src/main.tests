@@ -963,6 +963,93 @@ test "a cut-off that isn't a whole moment stops the run, and nothing is written"
   })
 }
 
+fn there_and_back() -> Text {
+  mail(1, 1, "ECN 101", plain(reroute_power))
+    + mail(2, 2, "ECN 102", plain("Reroute POWER: J1 P1 J2"))
+}
+
+const unchanged_rows: List<Text> = [
+  "POWER|700.000|5.000|700.000|J1 P1 J2|||",
+  "GROUND|700.000|5.000|700.000|J1 P1 J2|||",
+]
+
+test "a forward from Thunderbird doesn't apply an old notice again" with scenarios {
+  body = "FYI\n\n-------- Forwarded Message --------\nSubject: \tECN 101\n"
+    + "Date: \tFri, 1 Jan 2027 09:00:00 +0000\nFrom: \tAnn <ann@shop.example>\n"
+    + "To: \tecn@shop.example\n\n{reroute_power}"
+  content = "X-Forwarded-Message-Id: <1@shop.example>\n\n{body}"
+  with_tool(() => {
+    stdout = """
+      applied      #1 ECN 101
+      applied      #2 ECN 102
+      REJECTED     #3 Fwd: ECN 101
+                     a forward can't change the board
+      2 applied, 1 rejected, 0 with no reroutes
+
+      """
+    expect run_on_two_wires([there_and_back(), mail(3, 3, "Fwd: ECN 101", content, answers: [1])])
+      == CommandResult { exit_code: 1, stdout }
+    expect saved_path("POWER") == "J1 P1 J2" and saved_rows("cut-sheet.csv") == unchanged_rows
+    expect saved_rows("rejected.csv") == [
+      "3|3@shop.example|2027-01-03T09:00:00.000Z||Fwd: ECN 101|||a forward can't change the board",
+    ]
+  })
+}
+
+test "an automatic reply changes nothing, but a program may send a notice" with scenarios {
+  automatic = "Auto-Submitted: auto-replied\n\n"
+  bounce = "------ This is a copy of the message, including all the headers. ------\n\n"
+    + "From: Ann <ann@shop.example>\nTo: bo@shop.example\nSubject: ECN 101\n\n{reroute_power}"
+  away = "I'm away until Monday.\n\n> Reroute POWER: J1 P1 J2"
+  vacation = "Auto-Submitted: Auto-Replied (vacation)\n\nYour message said:\n\nResubmit:"
+  with_tool(() => {
+    stdout = """
+      applied      #1 ECN 101
+      applied      #2 ECN 102
+      REJECTED     #3 Mail delivery failed
+                     an automatic reply can't change the board
+      no reroutes  #4 Out of office
+      REJECTED     #5 Away
+                     an automatic reply can't change the board
+      applied      #6 ECN 106
+      3 applied, 2 rejected, 1 with no reroutes
+
+      """
+    expect run_on_two_wires([
+      there_and_back(),
+      mail(3, 3, "Mail delivery failed", automatic + bounce),
+      mail(4, 4, "Out of office", automatic + away, answers: [2]),
+      mail(5, 5, "Away", vacation, answers: [1]),
+      mail(6, 6, "ECN 106", "Auto-Submitted: auto-generated\n\n{reroute_ground}"),
+    ]) == CommandResult { exit_code: 1, stdout }
+    expect saved_path("POWER") == "J1 P1 J2" and saved_path("GROUND") == "J1 P2 J2"
+    expect saved_rows("rejected.csv").size == 2
+  })
+}
+
+test "a forward's own changes are rejected, and can't be resubmitted" with scenarios {
+  with_tool(() => {
+    stdout = """
+      REJECTED     #1 Fwd: New bracket
+                     a forward can't change the board
+      REJECTED     #2 Re: Fwd: New bracket
+                     it has no usable notice to resubmit
+      REJECTED     #3 FW: ECN 103
+                     a forward can't change the board
+      no reroutes  #4 Fwd: New bracket
+      0 applied, 3 rejected, 1 with no reroutes
+
+      """
+    expect run_on_two_wires([
+      mail(1, 1, "Fwd: New bracket", plain("Recut POWER: 702\n\n> The bracket has moved.")),
+      mail(2, 2, "Re: Fwd: New bracket", plain("Resubmit:"), answers: [1]),
+      mail(3, 3, "FW: ECN 103", "Auto-Submitted: auto-replied\n\nReroute GROUND: J1 J2"),
+      mail(4, 4, "Fwd: New bracket", plain("FYI\n\n> The bracket has moved.")),
+    ]) == CommandResult { exit_code: 1, stdout }
+    expect saved_rows("cut-sheet.csv") == unchanged_rows
+  })
+}
+
 test "an archive that can't be read stops the run, and nothing is written" with scenarios {
   with_tool(() => {
     result = run_command("board.json {each("board.json", "missing")} --out new")
