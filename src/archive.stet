@@ -2,7 +2,7 @@
 import system
 import extra/mbox
 import extra/mime
-import ./notice { Content, Flaw, Notice, SortedRequest, sorted }
+import ./notice { Content, Flaw, Notice, SortedRequest, may_change_board, sorted }
 
 // Some servers write a $ for each flag that isn't set.
 const flag_letters = ascii_set("ADFT$ ")
@@ -144,6 +144,12 @@ pub fn read_notices<E>(
         (notice.content is :skipped_reroutes)
           == any Notice.parse(_, _) returned message { skips_for(notice, message) }
       }
+    }
+  }
+
+  claim if succeeds {
+    every notice in result {
+      if notice.content is :request(_) { may_change_board(notice) }
     }
   }
 

@@ -125,6 +125,15 @@ pub table Undated | header: Str {
   unknown_zone    | "Date: 10 Jan 2027 09:00 IST\n"
 }
 
+// Who wrote a message. Only the last is an automatic reply.
+pub table Author | header: Str {
+  unstated       | ""
+  person         | "Auto-Submitted: no\n"
+  program        | "Auto-Submitted: auto-generated\n"
+  notifier       | "Auto-Submitted: auto-notified\n"
+  responder      | "Auto-Submitted: auto-replied\n"
+}
+
 // The ids that the header of a reply or a forward has.
 pub type Thread =
   | answers(Few)
@@ -157,6 +166,7 @@ pub data Mail {
   hour: Few = 1,
   zone: Zone = :utc,
   thread: Thread? = none,
+  author: Author = :unstated,
   w1: Run? = none,
   w2: Run? = none,
   resubmits: Bool = false,
@@ -278,7 +288,7 @@ pub fn messages(mails: [Mail]) -> List<Message> {
 }
 
 fn Message.text(self) -> Text {
-  var text = "From: Ann\nSubject: ECN\n{@mail.date_header()}"
+  var text = "From: Ann\nSubject: ECN\n{@mail.date_header()}{@mail.author.header}"
   if @id is some(id) { text.add("Message-ID: <{id}@shop>\n") }
   if @mail.thread is some(thread) { text.add(thread.header()) }
   if @mail.oddity is some(:deleted) { text.add("X-Status: D\n") }

@@ -8,7 +8,7 @@ import time
 import ./archive
 import ./board { Board, Faults }
 import ./board_file
-import ./notice { Notice }
+import ./notice { Notice, may_change_board }
 import ./replay { is_replayed, replay }
 import ./reports
 
@@ -107,6 +107,18 @@ fn run(options: Options) -> u8 {
       and last reports.rejections returned rejections
       and files
         == [("board.json", board), ("cut-sheet.csv", cut_sheet), ("rejected.csv", rejections)]
+  }
+
+  // No forward or automatic reply is applied, or has its changes taken over.
+  claim before save_results(_, _) {
+    last read_archive returned notices
+      and last replay returned verdicts
+      and every verdict in verdicts {
+        if verdict.outcome is :applied(_) or verdict.takeover is not none {
+          may_change_board(notices[verdict.index])
+            and may_change_board(notices[verdict.takeover?.from else verdict.index])
+        }
+      }
   }
 
   // The exit code says whether anything was rejected.

@@ -150,8 +150,10 @@ fn passed_on_reroute(mail: Mail) -> Text? {
 // Why a message can't be used, whatever its reroutes are.
 fn flaw_in(mail: Mail) -> Text? {
   if (flaw_in_text(mail) else passed_on_reroute(mail)) is some(reason) { return reason }
-  if hour_of(mail) is not none or not has_own_reroutes(mail) { return none }
-  "the message has no date with a known time zone"
+  if not has_own_reroutes(mail) { return none }
+  if mail.thread is some(:forwards(_)) { return "a forward can't change the board" }
+  if mail.author is :responder { return "an automatic reply can't change the board" }
+  if hour_of(mail) is none { "the message has no date with a known time zone" } else { none }
 }
 
 fn passes_on_same(a: Mail, b: Mail) -> Bool {

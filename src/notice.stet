@@ -6,17 +6,24 @@ import extra/mime
 import ./board { Change }
 import ./message_parts { as_typed, attached_texts, is_whole_but_for_emails, own_parts }
 import ./notice_text { Kind, Request, shows, shows_change }
-import ./thread { Role, own_id, parent_ids, role_of }
+import ./thread { Role, is_automatic_reply, own_id, parent_ids, role_of }
 
 pub data Notice {
   number: Int,  // its place in the archive, from 1
   id: Text?,
   parent_ids: List<Text>,
   role: Role,
+  is_automatic: Bool = false,  // It's a bounce, or a reply that a program wrote.
   sent: Moment?,
   sender: Text,
   subject: Text,
   content: Content,
+}
+
+// A forward or an automatic reply may repeat an old notice, with nothing to say whose words those
+// are.
+pub spec fn may_change_board(notice: Notice) -> Bool {
+  notice.role is not :forward and not notice.is_automatic
 }
 
 pub type Content =
@@ -189,10 +196,12 @@ fn content_of(
 // A message that can't be used is still a Notice, since it has to be listed and may have replies.
 pub fn Notice.parse(number: Int, email: [u8]) -> Notice {
   claim result.number == number
+  claim if result.content is :request(_) { may_change_board(result) }
   claim if mime.parse(email, mime.Limits {}) returns (message, problems) {
     result.id == own_id(message.headers)
       and result.parent_ids == parent_ids(message.headers)
       and result.role == role_of(message.headers, result.parent_ids)
+      and result.is_automatic == is_automatic_reply(message.headers)
       and result.sent == sent_at(message.headers)
       and identical(
         result.content,
@@ -215,6 +224,7 @@ pub fn Notice.parse(number: Int, email: [u8]) -> Notice {
     id: own_id(headers),
     parent_ids: parents,
     role,
+    is_automatic: is_automatic_reply(headers),
     sent,
     sender: headers.get_text("from") else "",
     subject: headers.get_text("subject") else "",

@@ -283,6 +283,30 @@ test "a forward never skips its reroutes, and a reply to one does" {
   }
 }
 
+test "a message is an automatic reply exactly if Auto-Submitted's keyword says so" {
+  (keyword, is_automatic) = each(
+    ("auto-replied", true),
+    ("AUTO-Replied", true),
+    ("auto-generated", false),
+    ("auto-replied-to", false),
+    ("no", false),
+  )
+  before = each(
+    "Auto-Submitted:",
+    "auto-submitted:\n\t(auto-replied) ",
+    "Auto-Submitted: auto-generated\nAUTO-SUBMITTED: ",
+  )
+  after = each(
+    "",
+    ";a=b",
+    " ; was=auto-replied",
+    "(away; back soon)",
+    "\n (auto-replied",
+    "\nAuto-Submitted: auto-generated",
+  )
+  expect with_header("{before}{keyword}{after}").is_automatic == is_automatic
+}
+
 test "a notice that may have lost some of its text is unusable" {
   rest = each(
     "Content-Type: multipart/mixed; boundary=cut\n\n--cut\n\nReroute W1: A B",

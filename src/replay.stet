@@ -150,6 +150,10 @@ pub spec fn is_held(verdict: Verdict) -> Bool {
   verdict.outcome is :held and verdict.takeover is none
 }
 
+pub spec fn has_request(index: Size, notices: [Notice]) -> Bool {
+  notices.get(index)?.content is some(:request(_))
+}
+
 pub spec fn is_archived(id: Text, notices: [Notice]) -> Bool {
   any notice in notices { notice.id == id }
 }
@@ -311,6 +315,17 @@ pub fn replay(edit board: Board, notices: [Notice], until: Moment? = none) -> Li
             and earlier.outcome is not :held
         }
       }
+    }
+  }
+
+  // Changes are only applied or taken over from a message that can be used.
+  claim every verdict in result {
+    if verdict.outcome is :applied(_) { has_request(verdict.index, notices) }
+  }
+
+  claim every verdict in result {
+    if verdict.takeover is some(takeover) {
+      has_request(verdict.index, notices) and has_request(takeover.from, notices)
     }
   }
 

@@ -76,6 +76,35 @@ fn is_forward(headers: mime.Headers) -> Bool {
   prefix.equals_no_case_ascii("fwd") or prefix.equals_no_case_ascii("fw")
 }
 
+// Skips the spaces and comments that a field begins with.
+fn after_comments(value: Str) -> Str {
+  var depth = 0
+  for (at, char) in unicode.char_indices(value) {
+    if char == '(' {
+      depth += 1
+    } else if depth > 0 {
+      if char == ')' { depth -= 1 }
+    } else if not char.is_space() {
+      return value[at..]
+    }
+  }
+
+  ""
+}
+
+const ends_keyword = ascii_set(" \t;(")
+
+// As in "auto-replied; owner=ann (vacation)". A program that sends notices of its own has another
+// keyword here (RFC 3834).
+fn says_auto_replied(value: Str) -> Bool {
+  after_comments(value).split_in(ends_keyword).first() is some(keyword)
+    and keyword.equals_no_case_ascii("auto-replied")
+}
+
+pub fn is_automatic_reply(headers: mime.Headers) -> Bool {
+  headers.get_all("auto-submitted").any(value => says_auto_replied(value.utf8_lossy()))
+}
+
 // Only a reply repeats what's already in the archive. A forward passes on what may not be.
 pub type Role = fresh | forward | reply
 
