@@ -21,6 +21,8 @@
     tolerance. Nothing is held without `--until`.
 13. Every message that the summary shows without `--until` is shown exactly once with it, under the
     same number.
+14. No path, cut or tolerance ever comes from a forward, an automatic reply, or a message that's
+    marked as deleted or a draft.
 
 ## Other rules
 Each rule for a line that starts, or looks like, a reroute covers "recut" and "re-cut" likewise. A
@@ -60,6 +62,8 @@ Order
 - What a reply quotes or attaches doesn't make it a different notice. If it gets no turn, it's
   rejected when any of its copies shows a reroute. But if a message is rejected for a quoted or
   attached reroute, those reroutes are compared too.
+- A message that's rejected as a forward is only a copy of another that is, and the same goes for an
+  automatic reply.
 - A message that reuses a Message-ID is listed with no id. A reply to that id answers the first
   message that had it.
 - A message with no Message-ID is never taken for a copy.
@@ -72,7 +76,7 @@ Order
 The cut-off
 - Being held comes before any other verdict or reason in these notes.
 - A message that's dated by the cut-off is held too, if it has readable reroutes and is anywhere
-  below a later-dated message in its thread. That goes for a forward that names a parent as well.
+  below a later-dated message in its thread.
 - Any other message there could never be applied, so it keeps the turn and the verdict that it has
   without `--until`. So does one that gets no turn, because a notice is missing or its thread is a
   circle.
@@ -107,9 +111,11 @@ A notice's text
 - A forward isn't a reply in these rules, though it still waits for any parent that it names. It's a
   message whose subject starts with "Fwd:" or "FW:", after any [tags], or that has an
   X-Forwarded-Message-Id header.
+- An automatic reply only counts as a reply in these rules if it names a parent. Any of a message's
+  Auto-Submitted headers can mark it as one.
 - The first of these is the reason that's given: the thread, a reused id, a text that can't be read
-  or has a mistake, a quoted reroute, an attached one, a missing date, nothing to resubmit, and then
-  names and lengths.
+  or has a mistake, a quoted reroute, an attached one, being a forward, being an automatic reply, a
+  missing date, nothing to resubmit, and then names and lengths.
 - Otherwise, a readable message with no reroutes isn't a rejection, unless it reuses a Message-ID.
   It's only shown in the summary.
 
@@ -131,7 +137,7 @@ Resubmitting
 - A notice that was applied can be resubmitted too, and any notice by several replies.
 - A recut that's taken over with no tolerance keeps the one that the wire has at the reply's turn.
 - A wire whose reroute or recut is replaced keeps its place in the order.
-- A forward can't resubmit. But it can be resubmitted, or passed over on the way to its parent.
+- A forward or an automatic reply that has no reroutes is passed over on the way to its parent.
 - A message that names one parent twice doesn't answer several.
 
 Attachments

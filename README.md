@@ -147,9 +147,22 @@ It's rejected with `it has no usable notice to resubmit` if:
 - it, or a message that's passed over, answers several
 - the earlier one was rejected for anything but unknown names and bad lengths
 
+### Forwards and automatic replies
+A forward or an automatic reply never changes the board, since it may repeat an old notice. If it
+has a reroute, recut or `Resubmit:` line that would count as its own, it's rejected, even if the
+sender typed that line, and it can't be resubmitted. Send the change as a new message or a reply.
+
+- A forward's subject starts with `Fwd:` or `FW:`, after any `[tags]`, or it has an
+  `X-Forwarded-Message-Id` header. The reason is `a forward can't change the board`.
+- An automatic reply, such as a bounce, has the header `Auto-Submitted: auto-replied`, in any case,
+  whatever parameters or comments follow. Other values change nothing, so a program may send
+  notices. The reason is `an automatic reply can't change the board`.
+
 NOTES.md has the finer rules.
 
 ### Limits
+- A forward or an automatic reply that bears neither mark isn't recognised, so it can apply an old
+  notice again.
 - Any other misspelling, such as `Rerout POWER: J1 P2 J2`, is read as prose. So is any other
   spelling of `Resubmit:`, and the reply is then judged alone.
 - A reply's own reroutes are skipped if they're below an earlier message, so write them above it.
@@ -162,10 +175,11 @@ NOTES.md has the finer rules.
 - Rounding may refuse a wire that's exactly on its limit, if a segment is over 94 metres.
 
 ## What's proved
-The proofs take the mail as it was read: each message's date, ids and text, whether it's a reply or
-a forward, and which of its lines look like a change, meaning a reroute or a recut. That reading is
-only tested, so a misread message can still put a wrong path or cut on the board, though never one
-that's out of tolerance. That the tool never crashes or hangs is only tested too.
+The proofs take the mail as it was read: each message's date, ids and text, whether it's a reply, a
+forward or an automatic reply, and which of its lines look like a change, meaning a reroute or a
+recut. That reading is only tested, so a misread message can still put a wrong path or cut on the
+board, though never one that's out of tolerance. That the tool never crashes or hangs is only tested
+too.
 
 The board
 - Every wire on a board is within its cut tolerance, where its length is the sum of its straight
@@ -182,6 +196,7 @@ The board
 - A resubmit that has its turn and isn't held takes over just the notice that "Resubmitting" says.
   It's judged on that one's changes, with its own in their place. If there's no such notice, it's
   rejected. No other message takes over anything at its turn.
+- No forward or automatic reply is ever applied, or has its changes taken over.
 
 Order
 - A reply is never applied before its parents have been judged, or while one of them is held.
@@ -212,8 +227,9 @@ A message's text
   `Resubmit:` of its own, and the first one is reported.
 - A forward is never accepted if a quoted line of its text looks like a change.
 - A dated, undamaged message whose text is accepted has just the changes in that text. But if it
-  isn't a reply, and a change was found in an attachment, it's unusable and has none. No other
-  message has any of its own.
+  isn't a reply, and a change was found in an attachment, it's unusable and has none. So is a
+  forward or an automatic reply whose text has a change or resubmits. No other message has any of
+  its own.
 - If a line of a message's text looks like a change, or one was found in an attachment, it only
   passes as "no reroutes" if it's a reply that gets its turn.
 
@@ -233,7 +249,7 @@ From the archive to the files
 
 ## What's only tested
 - Reading the mail: where a message starts and ends, whether it's deleted, its date, ids and text,
-  and whether it's a reply, a forward, damaged or not in plain text.
+  and whether it's a reply, a forward, an automatic reply, damaged or not in plain text.
 - Telling a message's own text from its attachments, and searching those. So it's only tested that
   a change in an attachment is noticed, and that no path, cut or tolerance comes from one.
 - Joining the lines that a mail program wrapped, splitting a text into lines and words, and telling
@@ -249,8 +265,8 @@ From the archive to the files
 
 Whole runs are compared with a simple model, on the summary and every cell of both sheets. It has
 lengths within a micrometre of a limit, recuts, threads of resubmits, time zones, cut-offs, replies
-to two notices, forwards, quotes, nested attachments, copies, reused ids, and undated, deleted and
-damaged mail. Runs with `--until` are compared with runs without it too. A run of 200,000 notices on
+to two notices, forwards, automatic replies, quotes, nested attachments, copies, reused ids, and
+undated, deleted and damaged mail. Runs with `--until` are compared with runs without it too. A run of 200,000 notices on
 20,000 wires is tested, and takes about a second and 160 MB. So is a thread of 200,000 remarks and
 resubmits. Each resubmit is judged on all that it takes over, so a chain of 3,000 that each add a
 wire takes 1.5 s, and one of 20,000 takes a minute and a half.

@@ -179,3 +179,12 @@ test "a notice that resubmits is never a copy of one that doesn't" {
   all = resubmitting + email("a", 1, "Hello,\n{rest}") + resubmitting
   expect notices_in(lead + all.replace("+0000", zone)).size - notices_in(lead).size == 2
 }
+
+test "a second forward or automatic reply with one id is dropped exactly if its changes are the same" {
+  mark = each("X-Forwarded-Message-Id: <z>\n", "Auto-Submitted: auto-replied\n")
+  length = each("504.0", "505")
+  first = email("a", 1, "Recut W1: 504", mark)
+  expect numbered_ids(first + email("a", 1, "Recut W1: {length}\nA footer", mark))
+    == if length == "505" { ["1 a", "2 -"] } else { ["1 a"] }
+  expect numbered_ids(first + email("a", 1, "Recut W1: 504")) == ["1 a", "2 -"]
+}

@@ -763,11 +763,11 @@ test "a resubmit with no usable notice above it is rejected" with scenarios {
 
 test "a resubmit passes over a forward and a parent that's named twice, but not two parents"
     with scenarios {
-  (subject, parents, middle_parents, is_taken) = each(
-    ("Re: ECN", "<2> <2>", "<1> <1>", true),
-    ("Fwd: ECN", "<2>", "<1>", false),
-    ("Re: ECN", "<2> <1>", "<1>", false),
-    ("Re: ECN", "<2>", "<1> <0>", false),
+  (subject, parents, middle_parents, detail) = each(
+    ("Re: ECN", "<2> <2>", "<1> <1>", "resubmits #2"),
+    ("Fwd: ECN", "<2>", "<1>", "a forward can't change the board"),
+    ("Re: ECN", "<2> <1>", "<1>", "no usable notice"),
+    ("Re: ECN", "<2>", "<1> <0>", "no usable notice"),
   )
   with_tool(() => {
     result = run_on_two_wires([
@@ -777,8 +777,8 @@ test "a resubmit passes over a forward and a parent that's named twice, but not 
       email("3", 6, "Resubmit:\nRecut POWER: 500", "In-Reply-To: {parents}\n")
         .replace("ECN", subject),
     ])
-    expect result.stdout.contains(if is_taken { "resubmits #2" } else { "no usable notice" })
-    expect saved_path("POWER") == if is_taken { "J1 J2" } else { "J1 P1 J2" }
+    expect result.stdout.contains(detail)
+    expect saved_path("POWER") == if detail == "resubmits #2" { "J1 J2" } else { "J1 P1 J2" }
   })
 }
 

@@ -36,6 +36,8 @@ pub type Content =
 pub type Flaw =
   | damaged(Text, words: Digest)
   | not_plain_text(words: Digest)
+  | forward(SortedRequest)
+  | automatic_reply(SortedRequest)
   | no_date(SortedRequest)
   | mistake(notice_text.Mistake, wording: List<Text>)
   | attached(Kind, wording: List<Text>)
@@ -138,7 +140,7 @@ fn content_of(
   role: Role,
 ) -> Content {
   // A message that's whole and dated has just the changes in its text, unless it has attached
-  // others and isn't a reply. No other has any.
+  // others and isn't a reply, or is a forward or an automatic reply. No other has any.
   claim if problems.is_empty()
       and body_text(message) returns text
       and notice_text.parse(text, role) returns written {
@@ -146,6 +148,10 @@ fn content_of(
       result is :unusable(:attached(given, _)) and given == kind
     } else if written.is_empty() {
       result is :no_reroutes | :skipped_reroutes
+    } else if role is :forward {
+      result is :unusable(:forward(_))
+    } else if is_automatic_reply(message.headers) {
+      result is :unusable(:automatic_reply(_))
     } else if sent is none {
       result is :unusable(:no_date(_))
     } else {
@@ -190,6 +196,8 @@ fn content_of(
     return if has_skipped { :skipped_reroutes } else { :no_reroutes }
   }
 
+  if role is :forward { return :unusable(:forward(sorted(request))) }
+  if is_automatic_reply(message.headers) { return :unusable(:automatic_reply(sorted(request))) }
   if sent is none { :unusable(:no_date(sorted(request))) } else { :request(request) }
 }
 

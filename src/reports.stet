@@ -33,6 +33,8 @@ fn describe_flaw(flaw: Flaw) -> Text {
   match flaw {
     :damaged(problem, _) => "the message is damaged: {problem}"
     :not_plain_text(_) => "the message isn't in plain text"
+    :forward(_) => "a forward can't change the board"
+    :automatic_reply(_) => "an automatic reply can't change the board"
     :no_date(_) => "the message has no date with a known time zone"
     :attached(kind, _) => "an attachment has a {kind.name}"
     :reused_id(first) => "message {first} has the same Message-ID, but isn't the same notice"
