@@ -1050,6 +1050,28 @@ test "a forward's own changes are rejected, and can't be resubmitted" with scena
   })
 }
 
+test "a forward is recognised though a tag in its subject has a colon" with scenarios {
+  own_and_quoted = plain("{reroute_power}\n\n> {reroute_ground}")
+  quoted = plain("FYI\n\n> {reroute_ground}")
+  with_tool(() => {
+    stdout = """
+      REJECTED     #1 [ecn:123] Fwd: ECN 104
+                     line 3 has a quoted reroute, but the message isn't a reply
+      REJECTED     #2 [EXTERNAL: use caution] FW: ECN 104
+                     line 3 has a quoted reroute, but the message isn't a reply
+      applied      #3 [ecn:124] Re: Fwd: ECN 104
+      1 applied, 2 rejected, 0 with no reroutes
+
+      """
+    expect run_on_two_wires([
+      mail(1, 1, "[ecn:123] Fwd: ECN 104", own_and_quoted),
+      mail(2, 2, "[EXTERNAL: use caution] FW: ECN 104", quoted, answers: [1]),
+      mail(3, 3, "[ecn:124] Re: Fwd: ECN 104", own_and_quoted, answers: [1]),
+    ]) == CommandResult { exit_code: 1, stdout }
+    expect saved_path("POWER") == "J1 P2 J2" and saved_path("GROUND") == "J1 P1 J2"
+  })
+}
+
 test "an archive that can't be read stops the run, and nothing is written" with scenarios {
   with_tool(() => {
     result = run_command("board.json {each("board.json", "missing")} --out new")
