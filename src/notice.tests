@@ -283,6 +283,40 @@ test "a forward never skips its reroutes, and a reply to one does" {
   }
 }
 
+table TagPiece | chars: Str {
+  word         | "ecn"
+  colon        | ":"
+  space        | " "
+  reply        | "Re: "
+  accented     | "Ä"
+  round        | "("
+  inner_tag    | "[spam: 5]"
+}
+
+table Subject | chars: Str          | is_forward: Bool {
+  forward     | "Fwd: ECN 1"        | true
+  outlook     | "fw : Re: [a:b]"    | true
+  netscape    | "[Fwd: ECN 1]"      | true
+  reply       | "Re: Fwd: ECN 1"    | false
+  tagged      | "Re: [a:b] FW: ECN" | false
+  prose       | "Main FW: ECN 1"    | false
+  renamed     | "ECN [was: Fwd: 1]" | false
+  tag_inside  | "ECN [rev:2] FW: 1" | false
+  blank       | ""                  | false
+}
+
+test "whatever tags a subject begins with, what follows them says whether it's a forward" (
+  tags: List<(List<TagPiece>, Bool)>,
+) {
+  subject = each(Subject.all)
+  written = tags.map(((pieces, has_space)) => {
+    "[{pieces.map(piece => piece.chars).join("")}]{if has_space { " " } else { "" }}"
+  })
+
+  expect (with_header("Subject: {written.join("")}{subject.chars}").role is :forward)
+    == subject.is_forward
+}
+
 test "a message is an automatic reply exactly if Auto-Submitted's keyword says so" {
   (keyword, is_automatic) = each(
     ("auto-replied", true),
