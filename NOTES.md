@@ -108,9 +108,9 @@ A notice's text
   is given instead, but a missing date, an unknown name or a bad length isn't.
 - A line that starts with ">" and looks like a reroute gets a forward rejected, and any other
   message that isn't a reply and has no reroutes of its own. The reason gives the first such line.
-- A forward isn't a reply in these rules, though it still waits for any parent that it names. It's a
-  message whose subject starts with "Fwd:" or "FW:", after any [tags], or that has an
-  X-Forwarded-Message-Id header.
+- A forward isn't a reply in these rules, though it still waits for any parent that it names. The
+  [tags] before its "Fwd:" or "FW:" may hold anything, even colons and other tags. A subject such as
+  "[Fwd: ECN 1]" marks one too.
 - An automatic reply only counts as a reply in these rules if it names a parent. Any of a message's
   Auto-Submitted headers can mark it as one.
 - The first of these is the reason that's given: the thread, a reused id, a text that can't be read

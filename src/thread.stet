@@ -67,13 +67,38 @@ pub fn parent_ids(headers: mime.Headers) -> List<Text> {
   if parent is some(id) { [id] } else { [] }
 }
 
-// A forward often names a parent, just as a reply does. Its subject may begin with a list's [tag].
+// Whether the first colon is that of "Fwd:" or "FW:".
+fn says_forward(text: Str) -> Bool {
+  (lead, some(_)) = text.cut(':') else return false
+  prefix = (lead.cut_last(']').1 else lead).trim().trim_prefix("[")
+  prefix.equals_no_case_ascii("fwd") or prefix.equals_no_case_ascii("fw")
+}
+
+// The [tag] that a subject begins with, which may hold others.
+fn first_tag(subject: Str) -> Str? {
+  if not subject.starts_with("[") { return none }
+  var depth = 0
+  for (at, char) in unicode.char_indices(subject) {
+    if char == '[' { depth += 1 }
+    if char == ']' { depth -= 1 }
+    if depth == 0 { return subject[..=at] }
+  }
+
+  none
+}
+
+// A forward often names a parent, just as a reply does. Its subject may begin with a list's tags,
+// or be one itself, as in "[Fwd: ECN 1]".
 fn is_forward(headers: mime.Headers) -> Bool {
   if headers.get("x-forwarded-message-id") is not none { return true }
   subject = headers.get_text("subject") else return false
-  (lead, some(_)) = subject.cut(':') else return false
-  prefix = (lead.cut_last(']').1 else lead).trim().trim_prefix("[")
-  prefix.equals_no_case_ascii("fwd") or prefix.equals_no_case_ascii("fw")
+  var rest = subject.trim()
+  while first_tag(rest) is some(tag) {
+    if says_forward(tag) { return true }
+    rest = rest[tag.size..].trim()
+  }
+
+  says_forward(rest)
 }
 
 // Skips the spaces and comments that a field begins with.
