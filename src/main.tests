@@ -1072,6 +1072,22 @@ test "a forward is recognised though a tag in its subject has a colon" with scen
   })
 }
 
+test "a draft or a trashed message is left out though its labels are encoded" with scenarios {
+  with_tool(() => {
+    expect run_on_two_wires([
+      email("1", 1, reroute_power, "X-Gmail-Labels: =?UTF-8?Q?Drafts,=C3=84nderungen?=\n"),
+      email("2", 2, "Recut POWER: 702", "X-Gmail-Labels: =?UTF-8?B?w4RuZGVydW5nZW4sVHJhc2g=?=\n"),
+      email("3", 3, reroute_ground, "X-Gmail-Labels: =?UTF-8?Q?Inbox,=C3=84nderungen?=\n"),
+    ])
+      == CommandResult {
+        stdout: "applied      #1 ECN 3\n1 applied, 0 rejected, 0 with no reroutes\n",
+      }
+
+    expect saved_rows("cut-sheet.csv")
+      == [unchanged_rows[0], "GROUND|700.000|5.000|700.000|J1 P2 J2|rerouted|700.000|#1 ECN 3"]
+  })
+}
+
 test "an archive that can't be read stops the run, and nothing is written" with scenarios {
   with_tool(() => {
     result = run_command("board.json {each("board.json", "missing")} --out new")
