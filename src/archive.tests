@@ -1,3 +1,4 @@
+import ./encoded { Encoding }
 import ./samples { covered, email, mime_email, text_file }
 
 fn notices_in(file: [u8]) -> List<Notice> {
@@ -140,6 +141,27 @@ test "a message is left out exactly if its header marks it as deleted or a draft
   header = marks.map(mark => "{mark.field}\n").join("")
   expect notices_in(email("a", 1, in_body.field, header)).is_empty()
     == marks.any(mark => mark.hides)
+}
+
+table Label | written: Str | hides: Bool {
+  inbox     | "Inbox"      | false
+  accented  | "Änderungen" | false
+  below     | "ECN/Drafts" | false
+  longer    | "Trash bin"  | false
+  drafts    | "Drafts"     | true
+  trash     | "Trash"      | true
+}
+
+test "a message is left out exactly if a label says so, however its labels are encoded" (
+  labels: List<Label>,
+  encoding: Encoding,
+) {
+  comma = each(",", ",\n ")
+  plainly = labels.map(label => label.written).join(comma)
+  one_by_one = labels.map(label => encoding.of(label.written)).join(comma)
+  value = each(plainly, one_by_one, encoding.of(plainly))
+  expect notices_in(email("a", 1, "Reroute W1: A B", "X-Gmail-Labels: {value}\n")).is_empty()
+    == labels.any(label => label.hides)
 }
 
 test "the message in which a mail server keeps its own data isn't part of the archive" {
