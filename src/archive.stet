@@ -10,12 +10,13 @@ const flag_letters = ascii_set("ADFT$ ")
 fn marks_deleted_or_draft(field: mime.Field) -> Bool {
   name = field.name.lower_ascii()
   if not name.starts_with("x-") { return false }
-  value = field.unfolded_value().utf8_lossy()
   if name == "x-gmail-labels" {
-    return value.split(',').any(label => label.trim() is "Drafts" | "Trash")
+    labels = mime.decode_header_text(field.unfolded_value())
+    return labels.split(',').any(label => label.trim() is "Drafts" | "Trash")
   }
 
   // A sender may put a word here, and the D of APPROVED isn't a flag.
+  value = field.unfolded_value().utf8_lossy()
   if name == "x-status" and not value.bytes.all(byte => flag_letters.has(byte)) {
     return value.lower_ascii() is "deleted" | "draft"
   }

@@ -10,14 +10,17 @@ table Charset | label: Str {
 
 type Scheme = q | b
 
-// A new word begins at each character whose bit is set in `breaks`, and on a new line if it's folded.
+// A new word begins at each character whose bit is set in `breaks`, and on a new line if it's
+// folded.
 pub data Encoding { charset: Charset, scheme: Scheme, breaks: u64, is_folded: Bool }
 
 fn Encoding.word(self, text: Str) -> Text {
   bytes = if @charset is :utf8 { copy text.bytes } else { text.chars.map(char => u8(Int(char))) }
   payload = match @scheme {
     :b => codec.base64(bytes)
-    :q => bytes.map(byte => if byte.is_letter() { "{Char(byte)}" } else { "={byte.hex(2)}" }).join("")
+    :q => bytes
+      .map(byte => if byte.is_letter() { "{Char(byte)}" } else { "={byte.hex(2)}" })
+      .join("")
   }
 
   "=?{@charset.label}?{@scheme.name}?{payload}?="
