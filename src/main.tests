@@ -1088,6 +1088,57 @@ test "a draft or a trashed message is left out though its labels are encoded" wi
   })
 }
 
+test "encoded ids make a thread and a copy, as plain ones do" with scenarios {
+  long_id =
+    "DB9PR08MB6796A1B2C3D4E5F60718293A4B5C6D7E8F9@DB9PR08MB6796.eurprd08.prod.mail.shop.example"
+  answers = "In-Reply-To: =?utf-8?q?=3CDB9PR08MB6796A1B2C3D4E5F60718293A4B5C6D7E8F9=40DB9?=\n"
+    + " =?utf-8?q?PR08MB6796=2Eeurprd08=2Eprod=2Email=2Eshop=2Eexample=3E?=\n"
+  with_tool(() => {
+    stdout = """
+      applied      #2 ECN 101
+      applied      #1 ECN 1@shop
+      applied      #3 ECN 3@shop
+      3 applied, 0 rejected, 0 with no reroutes
+
+      """
+    expect run_on_two_wires([
+      email("1@shop", 1, "Reroute POWER: J1 P1 J2", answers),
+      email("101", 2, reroute_power).replace("<101>", "<{long_id}>"),
+      email("3@shop", 3, reroute_ground, "References: =?utf-8?q?=3C1=40shop=3E?=\n"),
+      email("3@shop", 3, reroute_ground, "References: <1@shop>\n")
+        .replace("<3@shop>", "=?utf-8?q?=3C3=40shop=3E?="),
+    ]) == CommandResult { stdout }
+    expect saved_path("POWER") == "J1 P1 J2" and saved_path("GROUND") == "J1 P2 J2"
+  })
+}
+
+test "an encoded id counts for the cut-off, and is shown plainly" with scenarios {
+  with_tool(() => {
+    stdout = """
+      REJECTED     #3 ECN 3
+                     it answers <99@shop.example>, which isn't in the archive
+      held         #1 ECN 1@shop.example
+      held         #2 ECN 2
+      0 applied, 1 rejected, 0 with no reroutes, 2 held
+
+      """
+    emails = [
+      email("1@shop.example", 6, reroute_power),
+      email(
+        "2",
+        2,
+        "Reroute POWER: J1 P1 J2",
+        "In-Reply-To: =?UTF-8?B?PDFAc2hvcC5leGFtcGxlPg==?=\n",
+      ),
+      email("3", 3, reroute_ground, "In-Reply-To: =?utf-8?q?=3C99=40shop=2Eexample=3E?=\n")
+        .replace("<3>", "=?utf-8?q?=3C3=40shop=3E?="),
+    ]
+    expect run_on_two_wires(emails, cut_off) == CommandResult { exit_code: 1, stdout }
+    expect saved_rows("cut-sheet.csv") == unchanged_rows
+    expect saved_rows("rejected.csv")[0].starts_with("3|3@shop|")
+  })
+}
+
 test "an archive that can't be read stops the run, and nothing is written" with scenarios {
   with_tool(() => {
     result = run_command("board.json {each("board.json", "missing")} --out new")
