@@ -1,5 +1,6 @@
 // Draws a board and an archive for whole runs. It calls none of the program's code.
 import ./enclosed { Attachment }
+import ./encoded { Encoding }
 import ./samples { covered }
 import ./written { RerouteLine }
 
@@ -157,7 +158,7 @@ pub type Oddity =
   | deleted
   | no_id
   | takes_id(Few)
-  // It's an earlier message again, with its date in this one's zone.
+  // It's an earlier message again, with its date in this one's zone and its ids in its encoding.
   | copy_of(Few, via_list: Bool)
   | revision_of(Few)  // It's an earlier message again, but with all of this one's changes.
 
@@ -167,6 +168,7 @@ pub data Mail {
   zone: Zone = :utc,
   thread: Thread? = none,
   author: Author = :unstated,
+  encoding: Encoding? = none,  // of its ids
   w1: Run? = none,
   w2: Run? = none,
   resubmits: Bool = false,
@@ -214,13 +216,20 @@ fn Mail.date_header(self) -> Text {
 // The option that stops at an hour of the day on which the mails are sent.
 pub fn until_option(hour: Few) -> Text { "--until 2027-01-10T{(hour + 5).zero_pad(2)}:30:00+05:30" }
 
-fn Thread.header(self) -> Text {
-  match self {
-    :answers(id) => "In-Reply-To: <{id}@shop>\n"
-    :answers_both(id, other) => "In-Reply-To: <{id}@shop> <{other}@shop>\n"
-    :refers_to(older, id) => "References: <{older}@shop>\n <{id}@shop>\n"
-    :answers_despite(reference, id) => "References: <{reference}@shop>\nIn-Reply-To: <{id}@shop>\n"
-    :forwards(id) => "References: <{id}@shop>\nX-Forwarded-Message-Id: <{id}@shop>\n"
+fn Mail.id_field(self, name: Str, ids: Str) -> Text {
+  "{name}: {@encoding.map(encoding => encoding.of(ids)) else Text(ids)}\n"
+}
+
+fn Mail.thread_header(self) -> Text {
+  thread = @thread else return ""
+  match thread {
+    :answers(id) => @id_field("In-Reply-To", "<{id}@shop>")
+    :answers_both(id, other) => @id_field("In-Reply-To", "<{id}@shop> <{other}@shop>")
+    :refers_to(older, id) => @id_field("References", "<{older}@shop>\n <{id}@shop>")
+    :answers_despite(reference, id) =>
+      @id_field("References", "<{reference}@shop>") + @id_field("In-Reply-To", "<{id}@shop>")
+    :forwards(id) =>
+      @id_field("References", "<{id}@shop>") + @id_field("X-Forwarded-Message-Id", "<{id}@shop>")
   }
 }
 
@@ -259,7 +268,8 @@ pub fn messages(mails: [Mail]) -> List<Message> {
       some(:takes_id(id)) => Message { id, mail }
       some(:copy_of(place, via_list)) if index > 0 => {
         earlier = all[place % index]
-        Message { id: earlier.id, mail: Mail { ..earlier.mail, zone: mail.zone }, via_list }
+        Mail { zone, encoding, .. } = mail
+        Message { id: earlier.id, mail: Mail { ..earlier.mail, zone, encoding }, via_list }
       }
       some(:revision_of(place)) if index > 0 => {
         earlier = all[place % index]
@@ -289,8 +299,8 @@ pub fn messages(mails: [Mail]) -> List<Message> {
 
 fn Message.text(self) -> Text {
   var text = "From: Ann\nSubject: ECN\n{@mail.date_header()}{@mail.author.header}"
-  if @id is some(id) { text.add("Message-ID: <{id}@shop>\n") }
-  if @mail.thread is some(thread) { text.add(thread.header()) }
+  if @id is some(id) { text.add(@mail.id_field("Message-ID", "<{id}@shop>")) }
+  text.add(@mail.thread_header())
   if @mail.oddity is some(:deleted) { text.add("X-Status: D\n") }
   text.add("{@mail.content()}\n")
   if @via_list {

@@ -1,5 +1,6 @@
 import time
 import unicode
+import ./encoded { Encoding }
 import ./enclosed { Attachment }
 import ./samples { attached_email, covered, file, multipart, plain, reroutes, route }
 import ./written { RerouteLine }
@@ -91,6 +92,24 @@ test "each id is read as it was meant, whatever form it and the others are in" (
   expect with_header("{references}\nTo: bo").parent_ids == [newest.id.chars]
   expect with_header("In-Reply-To: {field}\nReferences: <0@shop>").parent_ids
     == thread.map(written => Text(written.id.chars))
+}
+
+test "encoding a field of ids makes no difference, whatever is in it" (
+  ids: List<WrittenId>,
+  encoding: Encoding,
+) {
+  name = each("Message-ID", "In-Reply-To", "References")
+  value = ids.map(written => written.text()).join("") + each("", "<Ä@shop>", " your note ")
+  expect with_header("{name}: {encoding.of(value)}\nTo: bo")
+    == with_header("{name}: {value}\nTo: bo")
+}
+
+test "an id may be encoded inside its brackets, or have been put in brackets as it came" (
+  id: Id,
+  encoding: Encoding,
+) {
+  inside = encoding.of(each(Text(id.chars), "<{id.chars}>"))
+  expect with_header("In-Reply-To: <{inside}>").parent_ids == [id.chars]
 }
 
 test "a notice that can't be placed in time is unusable" {
