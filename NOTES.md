@@ -23,7 +23,7 @@
     same number.
 14. No path, cut or tolerance ever comes from a forward, an automatic reply, or a message that's
     marked as deleted or a draft.
-15. Encoding a message's labels never changes an answer.
+15. Encoding a message's ids or labels never changes an answer.
 
 ## Other rules
 Each rule for a line that starts, or looks like, a reroute covers "recut" and "re-cut" likewise. A

@@ -265,8 +265,8 @@ From the archive to the files
 
 Whole runs are compared with a simple model, on the summary and every cell of both sheets. It has
 lengths within a micrometre of a limit, recuts, threads of resubmits, time zones, cut-offs, replies
-to two notices, forwards, automatic replies, quotes, nested attachments, copies, reused ids, and
-undated, deleted and damaged mail. Runs with `--until` are compared with runs without it too. A run of 200,000 notices on
+to two notices, forwards, automatic replies, quotes, nested attachments, copies, reused and
+encoded ids, and undated, deleted and damaged mail. Runs with `--until` are compared with runs without it too. A run of 200,000 notices on
 20,000 wires is tested, and takes about a second and 160 MB. So is a thread of 200,000 remarks and
 resubmits. Each resubmit is judged on all that it takes over, so a chain of 3,000 that each add a
 wire takes 1.5 s, and one of 20,000 takes a minute and a half.

@@ -35,22 +35,23 @@ fn looks_like_id(word: Str) -> Bool {
 
 // Some programs leave the angle brackets off an id, and a reply repeats it that way among others
 // that have them. But in a field with prose, as in "<1@shop>; from ann@shop", only brackets count.
-fn ids_of(value: [u8]) -> List<Text> {
-  if words_of(value.utf8_lossy()) is some(words) and words.all(word => looks_like_id(word)) {
+fn ids_of(value: Str) -> List<Text> {
+  if words_of(value) is some(words) and words.all(word => looks_like_id(word)) {
     return words.flat_map(word => mime.parse_message_ids("<{word.trim_chars(brackets)}>"))
   }
 
   mime.parse_message_ids(value)
 }
 
+// Mail's standard doesn't allow encoded words in these fields, but some scripts use them.
 fn ids_in(headers: mime.Headers, field: Str) -> List<Text> {
-  headers.get_all(field).flat_map(value => ids_of(value))
+  headers.get_all(field).flat_map(value => ids_of(mime.decode_header_text(value)))
 }
 
 // A field that has no id in it stands for one as a whole.
 fn whole_field(headers: mime.Headers, field: Str) -> Text? {
-  value = try headers.get(field)
-  if value.is_empty() { none } else { value.utf8_lossy() }
+  value = try headers.get_text(field)
+  if value.is_blank() { none } else { Text(value.trim()) }
 }
 
 pub fn own_id(headers: mime.Headers) -> Text? {
