@@ -1139,6 +1139,33 @@ test "an encoded id counts for the cut-off, and is shown plainly" with scenarios
   })
 }
 
+test "a change isn't lost below prose that starts like a uuencoded file" with scenarios {
+  prose = "The sleeve has to\n{each("start", "begin")} 300 mm from J1."
+  capitals = "MIND THE NEW BRACKET, AND KEEP THE SLEEVES CLEAR OF IT AT P1."
+  with_tool(() => {
+    stdout = """
+      applied      #1 ECN 1
+                     wire GROUND is now cut to 702.000 +/- 5.000
+      REJECTED     #2 ECN 2
+                     wire POWER is 500.000 mm, under its minimum of 695.000
+      1 applied, 1 rejected, 0 with no reroutes
+
+      """
+    expect run_on_two_wires([
+      email(
+        "1",
+        1,
+        "{reroute_power}\n\n{prose}\n\n{reroute_ground}\nRecut GROUND: 702\n\n{capitals}",
+      ),
+      email("2", 2, "{prose}\n\nReroute POWER: J1 J2\n\n{capitals}"),
+    ]) == CommandResult { exit_code: 1, stdout }
+    expect saved_rows("cut-sheet.csv") == [
+      "POWER|700.000|5.000|700.000|J1 P2 J2|rerouted|700.000|#1 ECN 1",
+      "GROUND|702.000|5.000|700.000|J1 P2 J2|both|700.000|#1 ECN 1",
+    ]
+  })
+}
+
 test "an archive that can't be read stops the run, and nothing is written" with scenarios {
   with_tool(() => {
     result = run_command("board.json {each("board.json", "missing")} --out new")
