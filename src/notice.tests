@@ -1,3 +1,4 @@
+import codec
 import time
 import unicode
 import ./encoded { Encoding }
@@ -471,3 +472,69 @@ test "an attached recut counts as a reroute does, and is only named if there's n
 }
 
 expect Notice.parse(1, "Subject: ECN 1\n\nRecut W1: 5").content is :unusable(:no_date(_))
+
+// Lines that matter to a notice, and prose that could be taken for part of an encoded file.
+table Line   | chars: Str {
+  begin      | "begin 300 mm from J1."
+  begin_long | "begin 1250 along the board"
+  capitals   | "MIND THE NEW BRACKET, AND KEEP THE SLEEVES CLEAR OF IT AT P1."
+  end        | "end"
+  blank      | ""
+  prose      | "Grüße = regards"
+  reroute    | "Reroute W1: A B"
+  shouted    | "REROUTE W2: A C"
+  recut      | "RECUT W1: 504"
+  garbled    | "MAYBE REROUTE W3: A D, AND KEEP THE SLEEVE CLEAR OF IT AT P1."
+  resubmit   | "RESUBMIT:"
+  quote      | "> RECUT W2: 504"
+  divider    | "________________________________"
+}
+
+// Nothing is taken for a file in text that's sent in Base64.
+fn in_base64(text: Str) -> Text { "Content-Transfer-Encoding: base64\n\n{codec.base64(text)}" }
+
+test "all of a plain text is read, just as if it were sent in Base64" (
+  above: List<Line>,
+  between: List<Line>,
+  below: List<Line>,
+) {
+  lines = above + [Line.begin] + between + [each(Line.capitals, Line.end)] + below
+  text = lines.map(line => line.chars).join(each("\n", "\r\n"))
+  html = "Content-Type: text/html\n\nHello"
+  expect dated_content(plain(text)) == dated_content(in_base64(text))
+  expect dated_content("In-Reply-To: <a>\n{multipart("alternative", [plain(text), html])}")
+    == dated_content("In-Reply-To: <a>\n{in_base64(text)}")
+  expect dated_content(covered("FYI", [attached_email(plain(text))]))
+    == dated_content(covered("FYI", [attached_email(in_base64(text))]))
+}
+
+test "a change is read even between lines that are just like a uuencoded file's" {
+  line = each(Line.shouted, :recut, :garbled, :resubmit, :quote, :divider)
+  text = "begin 644 ecn.pdf\n{line.chars}\n{Line.capitals.chars}\n`\nend\n{Line.reroute.chars}"
+  expect dated_content(plain(text)) == dated_content(in_base64(text))
+}
+
+// This is "Reroute W2: A C" and then spaces, which fill one line.
+const uuencoded = "M4F5R;W5T92!7,CH@02!#" + "(\"`@".repeat(10)
+
+test "a real uuencoded file is an attachment, even if it's cut short" {
+  (name, ending) = each(
+    ("ecn.txt", "`\nend\n"),
+    ("ECN 104.txt", ""),
+    ("board.pdf", "\nend\n"),
+    ("board.pdf", ""),
+    ("board", "`\nend\n"),
+    ("board", " \nend\n"),
+  )
+  block = "begin 644 {name}\n{uuencoded}\n{ending}".replace("\n", each("\n", "\r\n"))
+  expect dated_content("\n{block}") is :unusable(:not_plain_text(_))
+
+  // It ends the path above it, and the prose below it is still read.
+  below = "{Line.begin.chars}\nReroute W3: A D\n\n{Line.capitals.chars}"
+  content = dated_content("\nReroute W1: A B\n{block}{below}")
+  if name.ends_with(".txt") {
+    expect content is :unusable(:attached(:reroute, _))
+  } else {
+    expect content == rerouting([("W1", "A B"), ("W3", "A D")])
+  }
+}
