@@ -24,6 +24,8 @@
 14. No path, cut or tolerance ever comes from a forward, an automatic reply, or a message that's
     marked as deleted or a draft.
 15. Encoding a message's ids or labels never changes an answer.
+16. A reroute or recut in a message's plain text never goes missing without a word, except as
+    README.md's limits say.
 
 ## Other rules
 Each rule for a line that starts, or looks like, a reroute covers "recut" and "re-cut" likewise. A
@@ -145,6 +147,10 @@ Attachments
 - A plain-text file is one that's sent as text/plain. A file of no stated type
   (application/octet-stream) counts as one if its name ends in .txt, and as an email if in .eml.
 - Text that has a file name is an attachment, unless it's the only text that the message shows.
+- A uuencoded file in the text is an attachment if its name has an extension, or it ends as an
+  encoder ends one, with a line that's a ` or a space and then "end". Anything else that starts with
+  "begin" is text. So is such a file, if a line in it as it stands starts or looks like a reroute,
+  says `Resubmit:` or starts an earlier message.
 - An attachment is searched as far as it can be decoded. An attached email that can't be taken
   apart, because it's malformed or over 100 emails deep, is searched as it stands, header and all.
 - A malformed email that's attached doesn't make a message damaged, unless the message is a reply or

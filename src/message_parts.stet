@@ -15,10 +15,62 @@ pub fn as_typed(part: mime.Part, take text: Text) -> Text {
 
 fn is_plain_text(part: mime.Part) -> Bool { part.headers.content_type() == "text/plain" }
 
+// mime finds a uuencoded file wherever a line such as "begin 300 mm from J1." has certain capitals
+// below it. A real one has a name with an extension, or the last two lines that an encoder writes.
+// Even then it's read as text if it has a line that matters to a notice.
+fn is_uuencoded_file(block: mime.Part) -> Bool {
+  text = block.body.utf8_lossy()
+  has_extension = block.headers.file_name()?.cut_last('.').1 is some(extension)
+    and extension.bytes.any(byte => byte.is_letter())
+    and not extension.has(' ')
+  is_closed = text.last_bytes(16).lines() is [.., "`" | " ", "end"]
+  (has_extension or is_closed) and not notice_text.has_line_that_matters(text)
+}
+
+// Cuts a text into the pieces around its uuencoded files.
+fn around_files(part: mime.Part) -> List<mime.Part> {
+  files =
+    part.attachments().filter(file => file.start >= part.body_start and is_uuencoded_file(file))
+  if files.is_empty() { return [part] }
+  starts = [part.body_start] + files.map(file => file.end)
+  ends = files.map(file => file.start) + [part.end]
+  var pieces = List<mime.Part>()
+  for at, start in starts {
+    body = part.body[start - part.body_start..ends[at] - part.body_start]
+    if body.trim().is_empty() { continue }
+    pieces.push(mime.Part { ..part, body, start, body_start: start, end: ends[at] })
+  }
+
+  pieces
+}
+
+// The same tree, with too little left of each text for mime to find a file in it.
+fn outline(part: mime.Part) -> mime.Part {
+  if not part.is_multipart {
+    return mime.Part { ..part, body: part.body.trim().first_items(1) }
+  }
+
+  mime.Part { ..part, parts: part.parts.map(inner => outline(inner)) }
+}
+
+// The parts that begin at these offsets, in order.
+fn parts_at(starts: Set<Size>, part: mime.Part) -> List<mime.Part> {
+  from part
+
+  if part.is_multipart { return part.parts.flat_map(inner => parts_at(starts, inner)) }
+  if starts.has(part.start) { around_files(part) } else { [] }
+}
+
+// The parts that a mail program shows as the message's text.
+fn shown_parts(message: mime.Part) -> List<mime.Part> {
+  if not message.body.contains("begin") { return message.body_parts("text/plain") }
+  parts_at(Set.of(outline(message).body_parts("text/plain").map(part => part.start)), message)
+}
+
 // A text file that comes first is shown as if it were the message's text. It's only taken for that
 // if the message has no other.
 pub fn own_parts(message: mime.Part) -> List<mime.Part> {
-  shown = message.body_parts("text/plain")
+  shown = shown_parts(message)
   unnamed = shown.filter(part => part.headers.file_name() is none or not is_plain_text(part))
   if unnamed.is_empty() { shown } else { unnamed }
 }
@@ -64,7 +116,7 @@ fn texts_in(part: mime.Part, depth: Int) -> List<Text> {
 }
 
 fn texts_in_email(email: mime.Part, depth: Int) -> List<Text> {
-  (email.body_parts("text/plain") + email.attachments()).flat_map(part => texts_in(part, depth))
+  (shown_parts(email) + email.attachments()).flat_map(part => texts_in(part, depth))
 }
 
 // The attached plain-text files, and the plain text of each attached email, with its own

@@ -445,6 +445,12 @@ pub fn shows(kind: Kind, text: Str) -> Bool { lines_of(text).any(line => looks_l
 
 pub fn shows_change(text: Str) -> Bool { lines_of(text).any(line => kind_shown(line) is not none) }
 
+// Whether any line is meant as a change, looks like one, resubmits or starts an earlier message.
+pub fn has_line_that_matters(text: Str) -> Bool {
+  lines = lines_of(text)
+  shows_change(text) or not wording_of(lines).is_empty() or own_line_count(lines) < lines.size
+}
+
 // The words of all that's meant as a change, even in a text that `parse` refuses.
 pub fn wording(text: Str) -> List<Text> { wording_of(lines_of(text)) }
 
