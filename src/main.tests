@@ -1166,6 +1166,16 @@ test "a change isn't lost below prose that starts like a uuencoded file" with sc
   })
 }
 
+test "a label that has Drafts between commas doesn't hide a notice" with scenarios {
+  labels = each(`Inbox,"ECN, Drafts, 2026"`, "=?UTF-8?Q?=22=C3=84,_Trash,_2026=22?=")
+  with_tool(() => {
+    expect run_on_two_wires([email("1", 4, reroute_power, "X-Gmail-Labels: {labels}\n")])
+      == CommandResult {
+        stdout: "applied      #1 ECN 1\n1 applied, 0 rejected, 0 with no reroutes\n",
+      }
+  })
+}
+
 test "an archive that can't be read stops the run, and nothing is written" with scenarios {
   with_tool(() => {
     result = run_command("board.json {each("board.json", "missing")} --out new")
