@@ -143,13 +143,16 @@ test "a message is left out exactly if its header marks it as deleted or a draft
     == marks.any(mark => mark.hides)
 }
 
-table Label | written: Str | hides: Bool {
-  inbox     | "Inbox"      | false
-  accented  | "Änderungen" | false
-  below     | "ECN/Drafts" | false
-  longer    | "Trash bin"  | false
-  drafts    | "Drafts"     | true
-  trash     | "Trash"      | true
+table Label | written: Str             | hides: Bool {
+  inbox     | "Inbox"                  | false
+  accented  | "Änderungen"             | false
+  below     | "ECN/Drafts"             | false
+  longer    | "Trash bin"              | false
+  drafts    | "Drafts"                 | true
+  trash     | "Trash"                  | true
+  commas    | `"ECN, Drafts, 2026"`    | false
+  quotes    | `"5"" clip, Trash, old"` | false
+  inches    | `5" clip`                | false
 }
 
 test "a message is left out exactly if a label says so, however its labels are encoded" (
@@ -163,6 +166,9 @@ test "a message is left out exactly if a label says so, however its labels are e
   expect notices_in(email("a", 1, "Reroute W1: A B", "X-Gmail-Labels: {value}\n")).is_empty()
     == labels.any(label => label.hides)
 }
+
+expect notices_in(email("a", 1, "Reroute W1: A B", "X-Gmail-Labels: \"ECN,Drafts,Sent\n"))
+  .is_empty()
 
 test "the message in which a mail server keeps its own data isn't part of the archive" {
   own_data =
