@@ -75,6 +75,7 @@ Order
   The marks are Thunderbird's X-Mozilla-Status, Gmail's labels "Drafts" and "Trash", and an X-Status
   that's the word "deleted" or "draft", or has a D or T and only the flags A, D, F and T.
 - So is a mail server's own message, which has an X-IMAP header.
+- A Gmail label that's in quotes, such as "ECN, Drafts, 2026", is one label.
 
 The cut-off
 - Being held comes before any other verdict or reason in these notes.

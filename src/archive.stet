@@ -7,12 +7,28 @@ import ./notice { Content, Flaw, Notice, SortedRequest, may_change_board, sorted
 // Some servers write a $ for each flag that isn't set.
 const flag_letters = ascii_set("ADFT$ ")
 
+// A label that has a comma is in quotes. A quote that's never closed counts for nothing.
+fn has_hiding_label(labels: Str) -> Bool {
+  var is_in_quotes = false, is_found_in_quotes = false
+  for untrimmed in labels.split(',') {
+    piece = untrimmed.trim()
+    if piece is "Drafts" | "Trash" {
+      if not is_in_quotes { return true }
+      is_found_in_quotes = true
+    } else if (is_in_quotes or piece.starts_with("\"")) and piece.count("\"") % 2 == 1 {
+      is_in_quotes = not is_in_quotes
+      is_found_in_quotes = false
+    }
+  }
+
+  is_found_in_quotes
+}
+
 fn marks_deleted_or_draft(field: mime.Field) -> Bool {
   name = field.name.lower_ascii()
   if not name.starts_with("x-") { return false }
   if name == "x-gmail-labels" {
-    labels = mime.decode_header_text(field.unfolded_value())
-    return labels.split(',').any(label => label.trim() is "Drafts" | "Trash")
+    return has_hiding_label(mime.decode_header_text(field.unfolded_value()))
   }
 
   // A sender may put a word here, and the D of APPROVED isn't a flag.
