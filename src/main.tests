@@ -1176,6 +1176,16 @@ test "a label that has Drafts between commas doesn't hide a notice" with scenari
   })
 }
 
+test "a reroute isn't lost because a later plain version of the text lacks it" with scenarios {
+  later = each(plain("Hello"), "Content-Disposition: inline; filename=old.txt\n\n{reroute_ground}")
+  with_tool(() => {
+    expect_rejected(
+      mime_email("1", 4, multipart("alternative", [plain(reroute_power), later])),
+      "the message is damaged: its plain-text versions have different changes",
+    )
+  })
+}
+
 test "an archive that can't be read stops the run, and nothing is written" with scenarios {
   with_tool(() => {
     result = run_command("board.json {each("board.json", "missing")} --out new")
