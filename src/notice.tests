@@ -538,3 +538,29 @@ test "a real uuencoded file is an attachment, even if it's cut short" {
     expect content == rerouting([("W1", "A B"), ("W3", "A D")])
   }
 }
+
+type Versions = List<Line> where 1 <= it.size <= 4
+
+test "the last plain version is read, unless an earlier one has other changes" (
+  versions: Versions,
+  has_footer: Bool,
+) {
+  thread = each("", "In-Reply-To: <a>\n")
+  html: List<Text> = ["Content-Type: text/html\n\nReroute W9: A B"]
+  parts = versions.map(line => plain("Hello,\n\n{line.chars}"))
+  all = multipart("alternative", parts + html)
+  whole = if has_footer { multipart("mixed", [all, plain("A list's footer")]) } else { all }
+  last = versions.size - 1
+  changes = versions.filter(line => line is :reroute | :shouted | :recut | :garbled | :quote)
+  if changes.any(line => line != versions[last])
+      or (versions.has(:resubmit) and versions[last] is not :resubmit) {
+    expect dated_content(thread + whole) is :unusable(:damaged(_, _))
+  } else {
+    footer = if has_footer { "\n\nA list's footer" } else { "" }
+    expect dated_content(thread + whole) == dated_content(thread + parts[last] + footer)
+  }
+
+  // In an attached email, they're all searched.
+  expect (dated_content(covered("FYI", [attached_email(whole)])) is :no_reroutes)
+    == changes.is_empty()
+}
