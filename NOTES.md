@@ -104,6 +104,9 @@ A notice's text
   zone, is only in HTML, or is damaged.
 - A message whose plain text is missing or blank is rejected if it holds anything else, such as rich
   text, an encrypted body or an attachment.
+- Of several plain-text versions (multipart/alternative), the last is read. The message counts as
+  damaged if an earlier one has reroutes, quoted or not, that aren't word for word the same. In an
+  attached email, they're all searched.
 - Lines that start with ">" are skipped. So is an earlier message, which runs to the end from
   "-----Original Message-----", a line of 32 underscores, or a "From:" line that's followed by
   "Sent:", "Date:" or "Subject:".

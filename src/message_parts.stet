@@ -53,7 +53,7 @@ fn outline(part: mime.Part) -> mime.Part {
   mime.Part { ..part, parts: part.parts.map(inner => outline(inner)) }
 }
 
-// The parts that begin at these offsets, in order.
+// The parts that begin at these offsets, in order and without their uuencoded files.
 fn parts_at(starts: Set<Size>, part: mime.Part) -> List<mime.Part> {
   from part
 
@@ -61,10 +61,25 @@ fn parts_at(starts: Set<Size>, part: mime.Part) -> List<mime.Part> {
   if starts.has(part.start) { around_files(part) } else { [] }
 }
 
-// The parts that a mail program shows as the message's text.
+// The parts that make up the message's text, with any prose that mime would take for a file.
 fn shown_parts(message: mime.Part) -> List<mime.Part> {
   if not message.body.contains("begin") { return message.body_parts("text/plain") }
   parts_at(Set.of(outline(message).body_parts("text/plain").map(part => part.start)), message)
+}
+
+fn plain_starts(part: mime.Part) -> List<Size> {
+  if part.is_multipart { return part.parts.flat_map(inner => plain_starts(inner)) }
+  if is_plain_text(part) { [part.start] } else { [] }
+}
+
+// The plain texts that are neither shown nor attached, because a later version stands in for them.
+pub fn other_versions(message: mime.Part) -> List<Text> {
+  starts = plain_starts(message)
+  if starts.size < 2 { return [] }
+  tree = outline(message)
+  listed = Set.of((tree.body_parts("text/plain") + tree.attachments()).map(part => part.start))
+  parts_at(Set.of(starts).difference(listed), message)
+    .map(part => as_typed(part, part.text_lossy()))
 }
 
 // A text file that comes first is shown as if it were the message's text. It's only taken for that
@@ -117,6 +132,7 @@ fn texts_in(part: mime.Part, depth: Int) -> List<Text> {
 
 fn texts_in_email(email: mime.Part, depth: Int) -> List<Text> {
   (shown_parts(email) + email.attachments()).flat_map(part => texts_in(part, depth))
+    + other_versions(email)
 }
 
 // The attached plain-text files, and the plain text of each attached email, with its own

@@ -4,7 +4,9 @@ import unicode
 import zone
 import extra/mime
 import ./board { Change }
-import ./message_parts { as_typed, attached_texts, is_whole_but_for_emails, own_parts }
+import ./message_parts {
+  as_typed, attached_texts, is_whole_but_for_emails, other_versions, own_parts,
+}
 import ./notice_text { Kind, Request, shows, shows_change }
 import ./thread { Role, is_automatic_reply, own_id, parent_ids, role_of }
 
@@ -84,6 +86,19 @@ fn holds_anything(part: mime.Part) -> Bool {
   not is_blank(part.text_lossy())
 }
 
+// The words of a text's changes, with those in quotes and without.
+fn wordings(text: Str) -> (List<Text>, List<Text>) {
+  (notice_text.wording_with_quotes(text), notice_text.wording(text))
+}
+
+// Whether another version of a message's text has changes, and they aren't those that are read.
+fn has_other_changes(message: mime.Part, text: Str) -> Bool {
+  others = other_versions(message).map(version => wordings(version))
+  if others.is_empty() { return false }
+  own = wordings(text)
+  others.any(other => not other.0.is_empty() and other != own)
+}
+
 fn body_text(message: mime.Part) -> Text {
   text = own_parts(message)
     .map(part => {
@@ -100,6 +115,10 @@ fn body_text(message: mime.Part) -> Text {
   // All that it says is then in a form that isn't read, as when it's encrypted or in rich text.
   if is_blank(text) and holds_anything(message) {
     fail Flaw.not_plain_text(digest_of(message.body))
+  }
+
+  if has_other_changes(message, text) {
+    fail Flaw.damaged("its plain-text versions have different changes", digest_of(message.body))
   }
 
   text
