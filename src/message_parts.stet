@@ -44,13 +44,15 @@ fn around_files(part: mime.Part) -> List<mime.Part> {
   pieces
 }
 
-// The same tree, with too little left of each text for mime to find a file in it.
+// The same tree, with too little left of each text for mime to find a file in it. A part that's
+// nothing but files stays as it is, so that it doesn't pass for a version of the text.
 fn outline(part: mime.Part) -> mime.Part {
-  if not part.is_multipart {
-    return mime.Part { ..part, body: part.body.trim().first_items(1) }
+  if part.is_multipart {
+    return mime.Part { ..part, parts: part.parts.map(inner => outline(inner)) }
   }
 
-  mime.Part { ..part, parts: part.parts.map(inner => outline(inner)) }
+  if around_files(part).is_empty() { return part }
+  mime.Part { ..part, body: part.body.trim().first_items(1) }
 }
 
 // The parts that begin at these offsets, in order and without their uuencoded files.

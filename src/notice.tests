@@ -529,6 +529,10 @@ test "a real uuencoded file is an attachment, even if it's cut short" {
   block = "begin 644 {name}\n{uuencoded}\n{ending}".replace("\n", each("\n", "\r\n"))
   expect dated_content("\n{block}") is :unusable(:not_plain_text(_))
 
+  // It's no plain version of some HTML.
+  versions = multipart("alternative", [plain(block), "Content-Type: text/html\n\nReroute W1: A B"])
+  expect dated_content(covered("FYI", [versions])) is :unusable(:not_plain_text(_))
+
   // It ends the path above it, and the prose below it is still read.
   below = "{Line.begin.chars}\nReroute W3: A D\n\n{Line.capitals.chars}"
   content = dated_content("\nReroute W1: A B\n{block}{below}")
