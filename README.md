@@ -55,6 +55,7 @@ A message that's dated after that moment is held, whatever it says and whatever 
 Time zones count. The others, including those with no usable date, are replayed as usual, with one
 exception. **A reply's changes are held, even if it's dated by the cut-off, when a message above it
 in its thread is dated after it,** since a reply is never applied before the notice that it answers.
+A message there that has no readable changes, or can't be used, keeps its usual verdict.
 
 Held messages come last in the summary, in the archive's order, and the last line counts them even
 if there are none. They change nothing on the board or the cut sheet, aren't in `rejected.csv`, and
@@ -165,6 +166,9 @@ NOTES.md has the finer rules.
   notice again.
 - Any other misspelling, such as `Rerout POWER: J1 P2 J2`, is read as prose. So is any other
   spelling of `Resubmit:`, and the reply is then judged alone.
+- A line that only ends a sentence, as `Please reroute POWER:` does, is prose, even if a path comes
+  on the next line.
+- A message that's marked as deleted, a draft or a mail server's own is left out without a word.
 - A reply's own reroutes are skipped if they're below an earlier message, so write them above it.
 - Earlier text with no ">" is read as the reply's own, unless it follows one of those dividers or
   headings.
@@ -249,9 +253,12 @@ From the archive to the files
 
 ## What's only tested
 - Reading the mail: where a message starts and ends, whether it's deleted, its date, ids and text,
-  and whether it's a reply, a forward, an automatic reply, damaged or not in plain text.
+  and whether it's a reply, a forward, an automatic reply, damaged or not in plain text. So it's
+  only tested that encoding its ids or labels makes no difference, and that no deleted message or
+  draft is applied.
 - Telling a message's own text from its attachments, and searching those. So it's only tested that
-  a change in an attachment is noticed, and that no path, cut or tolerance comes from one.
+  a change in an attachment is noticed, and that no path, cut or tolerance comes from one. The same
+  goes for telling prose from a uuencoded file, and for comparing a text's plain versions.
 - Joining the lines that a mail program wrapped, splitting a text into lines and words, and telling
   which lines start a change, look like one, say `Resubmit:` or start an earlier message. So are
   which wire a line names, and a recut's numbers.
@@ -265,8 +272,8 @@ From the archive to the files
 
 Whole runs are compared with a simple model, on the summary and every cell of both sheets. It has
 lengths within a micrometre of a limit, recuts, threads of resubmits, time zones, cut-offs, replies
-to two notices, forwards, automatic replies, quotes, nested attachments, copies, reused and
-encoded ids, and undated, deleted and damaged mail. Runs with `--until` are compared with runs without it too. A run of 200,000 notices on
-20,000 wires is tested, and takes about a second and 160 MB. So is a thread of 200,000 remarks and
-resubmits. Each resubmit is judged on all that it takes over, so a chain of 3,000 that each add a
-wire takes 1.5 s, and one of 20,000 takes a minute and a half.
+to two notices, forwards, automatic replies, quotes, nested attachments, copies, reused and encoded
+ids, and undated, deleted and damaged mail. Runs with `--until` are compared with runs without it
+too. A run of 200,000 notices on 20,000 wires is tested, and takes about a second and 160 MB. So is
+a thread of 200,000 remarks and resubmits. Each resubmit is judged on all that it takes over, so a
+chain of 3,000 that each add a wire takes 1.5 s, and one of 20,000 takes a minute and a half.
