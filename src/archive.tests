@@ -1,4 +1,4 @@
-import ./encoded { Encoding }
+import ./generators/header_encodings { Encoding }
 import ./samples { covered, email, mime_email, text_file }
 
 fn notices_in(file: [u8]) -> List<Notice> {

@@ -4,14 +4,14 @@ import server/scenarios {
 }
 import csv
 import ./board { Wire }
-import ./drawn { Few, Mail, Peg, Place, Recut, Run, Step }
-import ./enclosed { Attachment }
+import ./generators/archives { Few, Mail, Peg, Place, Recut, Run, Step }
+import ./generators/attachments { Attachment }
 import ./model
 import ./samples {
   attached_email, covered, email, file, mime_email, multipart, plain, route, sample_board,
   text_file,
 }
-import ./written { RerouteLine }
+import ./generators/reroute_lines { RerouteLine }
 
 const example_board: [u8] = embed "../example/board.json"
 const example_archive: [u8] = embed "../example/notices.mbox"
@@ -1230,12 +1230,12 @@ test "two runs into one folder act as if one ran after the other" with scenarios
 }
 
 fn expect_like_model(mails: [Mail], until: Few? = none) {
-  messages = drawn.messages(mails)
+  messages = archives.messages(mails)
   expected = model.expected(messages, until)
-  first_command = until.map(hour => "{command} {drawn.until_option(hour)}") else Text(command)
+  first_command = until.map(hour => "{command} {archives.until_option(hour)}") else Text(command)
   with_tool(() => {
-    write_file("board.json", drawn.board_json())
-    write_file("notices.mbox", drawn.mbox(messages))
+    write_file("board.json", archives.board_json())
+    write_file("notices.mbox", archives.mbox(messages))
     exit_code: u8 = if expected.rejected.is_empty() { 0 } else { 1 }
     expect run_command(first_command) == CommandResult { exit_code, stdout: expected.summary }
     expect saved_rows("cut-sheet.csv") == expected.cut_sheet
@@ -1272,7 +1272,7 @@ test "matches the model on a thread of resubmits" (
   steps: List<(Step, Few, Few?)>,
 ) with scenarios {
   expect_like_model(
-    drawn.thread_of([(Step.notice(first.0, first.1, first.2), Few(1), none)] + steps)
+    archives.thread_of([(Step.notice(first.0, first.1, first.2), Few(1), none)] + steps)
   )
 }
 
@@ -1284,7 +1284,7 @@ test "matches the model on a thread that crosses the cut-off" (
   steps: List<(Step, Few, Few?)>,
   until: Few,
 ) with scenarios {
-  expect_like_model(drawn.thread_of(steps), until)
+  expect_like_model(archives.thread_of(steps), until)
 }
 
 // Each message's lines in a summary, with its number.
@@ -1309,10 +1309,10 @@ test "a cut-off shows each message once, and alters nothing about those that it 
   until: Few,
 ) with scenarios {
   with_tool(() => {
-    write_file("board.json", drawn.board_json())
-    write_file("notices.mbox", drawn.mbox(drawn.messages(drawn.thread_of(steps) + others)))
+    write_file("board.json", archives.board_json())
+    write_file("notices.mbox", archives.mbox(archives.messages(archives.thread_of(steps) + others)))
     whole = entries_of(run_command("board.json notices.mbox --out whole").stdout)
-    stopped = entries_of(run_command("{command} {drawn.until_option(until)}").stdout)
+    stopped = entries_of(run_command("{command} {archives.until_option(until)}").stdout)
     held = whole
       .map(entry => (entry.0, "held         #{entry.0} ECN"))
       .filter(entry => stopped.has(entry))

@@ -1,7 +1,7 @@
 // A slow and obvious replay, written from SPEC.md, README.md and NOTES.md. It calls none of the
 // program's code, and measures with integers.
 import extra/mime
-import ./drawn { Ask, Keyword, Mail, Message, Peg, Unreadable, Wire, millimetres }
+import ./generators/archives { Ask, Keyword, Mail, Message, Peg, Unreadable, Wire, millimetres }
 
 // Lengths are in millionths of a micrometre, with each segment rounded down.
 const micrometre = 1_000_000

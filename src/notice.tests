@@ -1,10 +1,10 @@
 import codec
 import time
 import unicode
-import ./encoded { Encoding }
-import ./enclosed { Attachment }
+import ./generators/header_encodings { Encoding }
+import ./generators/attachments { Attachment }
 import ./samples { attached_email, covered, file, multipart, plain, reroutes, route }
-import ./written { RerouteLine }
+import ./generators/reroute_lines { RerouteLine }
 
 fn with_header(header: Str) -> Notice { Notice.parse(1, "{header}\n\nReroute W1: A B\n") }
 

@@ -1,5 +1,5 @@
 import ./samples { reroutes, route }
-import ./written { RerouteLine }
+import ./generators/reroute_lines { RerouteLine }
 
 fn parse_new(text: Str) -> Changes { parse(text, :fresh).changes }
 

@@ -1,8 +1,8 @@
 // Draws a board and an archive for whole runs. It calls none of the program's code.
-import ./enclosed { Attachment }
-import ./encoded { Encoding }
-import ./samples { covered }
-import ./written { RerouteLine }
+import ./attachments { Attachment }
+import ./header_encodings { Encoding }
+import ../samples { covered }
+import ./reroute_lines { RerouteLine }
 
 // In micrometres. From A, the last three are just over 500 mm, and just under or over 300 mm.
 pub table Peg | x: Int  | y: Int {
