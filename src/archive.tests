@@ -1,5 +1,5 @@
 import ./generators/header_encodings { Encoding }
-import ./samples { covered, email, mime_email, text_file }
+import ./sample_mail { covered, email, mime_email, text_file }
 
 fn notices_in(file: [u8]) -> List<Notice> {
   var chunks = file.chunks(7).map(chunk => copy chunk).reversed()
@@ -24,7 +24,7 @@ test "another notice with the same id is unusable, and can't be a reply's parent
   other = each(
     email("a", 1, "Reroute W1: A C"),
     email("a", 2, "Reroute W1: A B"),
-    email("a", 1, "Reroute W1: A B", "In-Reply-To: <z>\n"),
+    email("a", 1, "Reroute W1: A B", answers: "z"),
   )
   notices = notices_in(email("a", 1, "Reroute W1: A B") + other)
   expect notices[0].content is :request(_)
@@ -38,7 +38,7 @@ test "a copy of a notice that reused an id is dropped too" {
   third = each(
     email("a", 1, "Reroute W1: A C\nReroute W2: A M"),
     email("a", 2, "Reroute W1: A C\nReroute W2: A D"),
-    email("a", 1, "Reroute W1: A C\nReroute W2: A D", "In-Reply-To: <z>\n"),
+    email("a", 1, "Reroute W1: A C\nReroute W2: A D", answers: "z"),
   )
   expect numbered_ids(first + second + again + third + second) == ["1 a", "2 -", "4 -"]
 }
@@ -185,11 +185,11 @@ test "a second notice with one id is dropped exactly if its recuts are the same"
     ("Recut W2: 504", false),
     ("", false),
   )
-  zone = each("+0000", "IST")  // The second leaves them with no date.
+  time = each("09:00 +0000", "09:00 IST")  // The second leaves them with no date.
   lead = each(Text(""), email("a", 1, "It has the id first."))
-  both = email("a", 1, "Reroute W1: A C\nRecut W1: 504") + email("a", 1, "Reroute W1: A C\n{recut}")
-  expect notices_in(lead + both.replace("+0000", zone)).size - notices_in(lead).size
-    == if is_same { 1 } else { 2 }
+  both = email("a", 1, "Reroute W1: A C\nRecut W1: 504", time: time)
+    + email("a", 1, "Reroute W1: A C\n{recut}", time: time)
+  expect notices_in(lead + both).size - notices_in(lead).size == if is_same { 1 } else { 2 }
 }
 
 test "recuts that can't be used are compared word for word, up to the end of their line" {
@@ -201,11 +201,11 @@ test "recuts that can't be used are compared word for word, up to the end of the
 
 test "a notice that resubmits is never a copy of one that doesn't" {
   rest = each("Thanks", "Recut W1: 504", "*Recut W1:* 504")
-  zone = each("+0000", "IST")
-  lead = each(Text(""), email("a", 1, "It has the id first.", "In-Reply-To: <z>\n"))
-  resubmitting = email("a", 1, "Resubmit:\n{rest}")
-  all = resubmitting + email("a", 1, "Hello,\n{rest}") + resubmitting
-  expect notices_in(lead + all.replace("+0000", zone)).size - notices_in(lead).size == 2
+  time = each("09:00 +0000", "09:00 IST")
+  lead = each(Text(""), email("a", 1, "It has the id first.", answers: "z"))
+  resubmitting = email("a", 1, "Resubmit:\n{rest}", time: time)
+  all = resubmitting + email("a", 1, "Hello,\n{rest}", time: time) + resubmitting
+  expect notices_in(lead + all).size - notices_in(lead).size == 2
 }
 
 test "a second forward or automatic reply with one id is dropped exactly if its changes are the same" {

@@ -7,10 +7,10 @@ import ./board { Wire }
 import ./generators/archives { Few, Mail, Peg, Place, Recut, Run, Step }
 import ./generators/attachments { Attachment }
 import ./model
-import ./samples {
-  attached_email, covered, email, file, mime_email, multipart, plain, route, sample_board,
-  text_file,
+import ./sample_mail {
+  attached_email, covered, email, file, mime_email, multipart, plain, text_file,
 }
+import ./samples { route, sample_board }
 import ./generators/reroute_lines { RerouteLine }
 
 const example_board: [u8] = embed "../example/board.json"
@@ -172,7 +172,7 @@ test "a reply skips an earlier message, and any message skips quoted lines" with
       """
     expect run_on_example([
       email("1", 4, "Reroute POWER: J1 P2 J2"),
-      email("2", 5, reply, "In-Reply-To: <1>\n"),
+      email("2", 5, reply, answers: "1"),
       email("3", 6, with_footer),
     ]) == CommandResult { stdout }
   })
@@ -189,14 +189,14 @@ test "a notice that was taken for a forward can be sent again in a reply" with s
       1 applied, 1 rejected, 0 with no reroutes
 
       """
-    expect run_on_example([email("1", 4, first), email("2", 5, again, "In-Reply-To: <1>\n")])
+    expect run_on_example([email("1", 4, first), email("2", 5, again, answers: "1")])
       == CommandResult { exit_code: 1, stdout }
     expect saved_path("POWER") == "J1 P2 J2"
   })
 }
 
 test "a reply waits for a parent whose id has no angle brackets" with scenarios {
-  parent = email("2@shop", 6, "Reroute POWER: J1 P2 J2", "In-Reply-To: <1@shop>\n")
+  parent = email("2@shop", 6, "Reroute POWER: J1 P2 J2", answers: "1@shop", written_id: "2@shop")
   thread = "In-Reply-To: 2@shop\nReferences: <1@shop> 2@shop\n"
   with_tool(() => {
     stdout = """
@@ -208,7 +208,7 @@ test "a reply waits for a parent whose id has no angle brackets" with scenarios 
       """
     expect run_on_example([
       email("1@shop", 4, "Who can clear the bracket?"),
-      parent.replace("<2@shop>", "2@shop"),
+      parent,
       email("3@shop", 5, "Reroute POWER: J1 P1 J2", thread),
     ]) == CommandResult { stdout }
     expect saved_path("POWER") == "J1 P1 J2"
@@ -239,7 +239,7 @@ test "a notice that has no plain text is rejected, and isn't taken for an empty 
 test "a forwarded notice is rejected, though its header names the original" with scenarios {
   body = "For the board.\n\n---------- Forwarded message ---------\nFrom: Bo\nDate: Monday\n\n"
     + "Reroute POWER: J1 P2 J2"
-  forward = email("2", 5, body, "References: <1>\nIn-Reply-To: <1>\n")
+  forward = email("2", 5, body, "References: <1>\n", subject: "Fwd: ECN 2", answers: "1")
   with_tool(() => {
     stdout = """
       REJECTED     #1 Fwd: ECN 2
@@ -247,8 +247,7 @@ test "a forwarded notice is rejected, though its header names the original" with
       0 applied, 1 rejected, 0 with no reroutes
 
       """
-    expect run_on_example([forward.replace("Subject:", "Subject: Fwd:")])
-      == CommandResult { exit_code: 1, stdout }
+    expect run_on_example([forward]) == CommandResult { exit_code: 1, stdout }
   })
 }
 
@@ -320,19 +319,12 @@ test "other attachments make no difference, and nor do a reply's" with scenarios
       """
     expect run_on_example([
       mime_email("1", 4, covered(reroute_power, harmless)),
-      mime_email("2", 5, covered("Approved.", [notice]), "In-Reply-To: <1>\n"),
-      mime_email(
-        "3",
-        6,
-        covered("{reroute_ground}\n\n> {reroute_power}", [notice]),
-        "In-Reply-To: <1>\n",
-      ),
-      email("4", 7, "Thanks.\n\n> {reroute_ground}", "In-Reply-To: <3>\n"),
+      mime_email("2", 5, covered("Approved.", [notice]), answers: "1"),
+      mime_email("3", 6, covered("{reroute_ground}\n\n> {reroute_power}", [notice]), answers: "1"),
+      email("4", 7, "Thanks.\n\n> {reroute_ground}", answers: "3"),
     ]) == CommandResult { stdout }
   })
 }
-
-fn as_forward(message: Str) -> Text { message.replace("Subject: ECN", "Subject: Fwd: ECN") }
 
 test "a quoted reroute gets a forward rejected, and any other new message that has none of its own"
     with scenarios {
@@ -351,13 +343,17 @@ test "a quoted reroute gets a forward rejected, and any other new message that h
 
       """
     expect run_on_example([
-      as_forward(email("1", 4, "Please do this one too.\n\n{quoted}")),
-      as_forward(
-        email("2", 5, "{reroute_ground}\n\n{quoted}\n> {reroute_ground}", "In-Reply-To: <1>\n")
+      email("1", 4, "Please do this one too.\n\n{quoted}", subject: "Fwd: ECN 1"),
+      email(
+        "2",
+        5,
+        "{reroute_ground}\n\n{quoted}\n> {reroute_ground}",
+        subject: "Fwd: ECN 2",
+        answers: "1",
       ),
       email("3", 6, "Is this done?\n>> {reroute_power}"),
       email("4", 7, "{reroute_ground}\n\nIt matches last week's:\n> {reroute_power}"),
-      as_forward(email("5", 8, "> Here's the reroute plan:\n> none yet")),
+      email("5", 8, "> Here's the reroute plan:\n> none yet", subject: "Fwd: ECN 5"),
     ]) == CommandResult { exit_code: 1, stdout }
     expect saved_path("POWER") == "J1 P1 J2" and saved_path("GROUND") == "J1 P2 J2"
   })
@@ -389,10 +385,13 @@ test "a mistake is given before a quote, a quote before an attachment, and a cop
 
       """
     expect run_on_example([
-      as_forward(
-        mime_email("1", 4, covered("> {reroute_power}\n\n*Reroute GROUND:* J1 P2 J2", notice))
+      mime_email(
+        "1",
+        4,
+        covered("> {reroute_power}\n\n*Reroute GROUND:* J1 P2 J2", notice),
+        subject: "Fwd: ECN 1",
       ),
-      as_forward(mime_email("2", 5, covered("FYI\n> {reroute_power}", notice))),
+      mime_email("2", 5, covered("FYI\n> {reroute_power}", notice), subject: "Fwd: ECN 2"),
       too_short,
       too_short,
     ]) == CommandResult { exit_code: 1, stdout }
@@ -418,11 +417,11 @@ test "a message that shows the reroutes of a missing notice is rejected" with sc
 
       """
     expect run_on_example([
-      email("1", 4, "Approved.\n\n> {reroute_power}", "In-Reply-To: <104>\n"),
-      email("2", 5, "Thanks", "In-Reply-To: <104>\n"),
-      email("3", 6, earlier, "In-Reply-To: <2>\n"),
-      mime_email("4", 7, attaching, "In-Reply-To: <105>\n"),
-      as_forward(email("5", 8, quoted, "References: <106>\n")),
+      email("1", 4, "Approved.\n\n> {reroute_power}", answers: "104"),
+      email("2", 5, "Thanks", answers: "104"),
+      email("3", 6, earlier, answers: "2"),
+      mime_email("4", 7, attaching, answers: "105"),
+      email("5", 8, quoted, "References: <106>\n", subject: "Fwd: ECN 5"),
     ]) == CommandResult { exit_code: 1, stdout }
     expect saved_rows("rejected.csv").size == 4
     expect saved_text("board.json") == board_file.encode(board_file.decode(example_board))
@@ -431,8 +430,8 @@ test "a message that shows the reroutes of a missing notice is rejected" with sc
 
 test "a reply is listed once and shows the loss, though one of its copies has no attachment"
     with scenarios {
-  whole = mime_email("2", 5, covered("Approved.", [text_file(reroute_power)]), "In-Reply-To: <1>\n")
-  stripped = email("2", 5, "Approved.", "In-Reply-To: <1>\n")
+  whole = mime_email("2", 5, covered("Approved.", [text_file(reroute_power)]), answers: "1")
+  stripped = email("2", 5, "Approved.", answers: "1")
   copies = each(whole + stripped, stripped + whole)
   (parent, exit_code, stdout) = each(
     (
@@ -465,13 +464,6 @@ fn run_on_two_wires(emails: [Text], until: Str? = none) -> CommandResult {
   run_command(if until is some(given) { "{command} --until {given}" } else { Text(command) })
 }
 
-fn mail(id: Int, day: Int?, subject: Str, content: Str, answers: [Int] = []) -> Text {
-  date = day.map(number => "Date: {number} Jan 2027 09:00 +0000\n") else ""
-  parents = answers.map(parent => " <{parent}@shop.example>").join("")
-  "From ann@shop.example Mon Jan  4 09:00:00 2027\n{date}Subject: {subject}\n"
-    + "Message-ID: <{id}@shop.example>\nIn-Reply-To:{parents}\n{content}\n\n"
-}
-
 test "a recut may be written in several ways, and keeps a tolerance that it doesn't give"
     with scenarios {
   with_tool(() => {
@@ -489,15 +481,10 @@ test "a recut may be written in several ways, and keeps a tolerance that it does
 
       """
     expect run_on_two_wires([
-      mail(
-        1,
-        1,
-        "ECN 1",
-        plain("Reroute POWER: J1\nJ2\nRECUT POWER: 502.5 mm +/- 2.5 mm\nThanks, Ann"),
-      ),
-      mail(2, 2, "ECN 2", plain("recut GROUND: 700.125mm±0.125\nRecut POWER: 497.5")),
-      mail(3, 3, "ECN 3", plain("Recut POWER: 497.499")),
-      mail(4, 4, "ECN 4", plain("Recut GROUND: 900 +/-0\nReroute GROUND: J1, P1, P2")),
+      email("1", 1, "Reroute POWER: J1\nJ2\nRECUT POWER: 502.5 mm +/- 2.5 mm\nThanks, Ann"),
+      mime_email("2", 2, plain("recut GROUND: 700.125mm±0.125\nRecut POWER: 497.5")),
+      email("3", 3, "Recut POWER: 497.499"),
+      email("4", 4, "Recut GROUND: 900 +/-0\nReroute GROUND: J1, P1, P2"),
     ]) == CommandResult { exit_code: 1, stdout }
     expect board_file.decode(saved_text("board.json")).wires.values() == [
       Wire { cut: 497.5, tolerance: 2.5, path: route("J1 J2") },
@@ -522,15 +509,10 @@ test "a notice is judged whole, by the cuts that earlier notices left" with scen
 
       """
     expect run_on_two_wires([
-      mail(
-        1,
-        1,
-        "ECN 1",
-        plain("Recut POWER: 500\nReroute POWER: J1 J2\nRecut GROUND: 710\nRecut SENSE: 500"),
-      ),
-      mail(2, 6, "ECN 3", plain("Reroute POWER: J2 J1")),
-      mail(3, 2, "ECN 2", plain("Reroute POWER: J1 J2")),
-      mail(4, 5, "ECN 4", plain("Recut POWER: 600 +/- 100")),
+      email("1", 1, "Recut POWER: 500\nReroute POWER: J1 J2\nRecut GROUND: 710\nRecut SENSE: 500"),
+      email("2", 6, "Reroute POWER: J2 J1", subject: "ECN 3"),
+      email("3", 2, "Reroute POWER: J1 J2", subject: "ECN 2"),
+      email("4", 5, "Recut POWER: 600 +/- 100"),
     ]) == CommandResult { exit_code: 1, stdout }
   })
 }
@@ -556,13 +538,13 @@ test "a recut that's garbled or repeated gets the notice rejected" with scenario
 
       """
     expect run_on_two_wires([
-      mail(1, 1, "ECN 1", plain("Reroute GROUND: J1 P2 J2\n\n*Recut POWER:* 702")),
-      mail(2, 2, "ECN 2", plain("Recut POWER: 702,5")),
-      mail(3, 3, "ECN 3", plain("Recut POWER: 702.0001")),
-      mail(4, 4, "ECN 4", plain("Hello,\nPlease re-cut POWER: 702")),
-      mail(5, 5, "ECN 5", plain("Recut POWER: 70.2 cm")),
-      mail(6, 6, "ECN 6", plain("Recut POWER: 702\nRecut POWER: 702")),
-      mail(7, 7, "ECN 7", plain("Here's the recut plan:\n\nRecut POWER: 702")),
+      email("1", 1, "Reroute GROUND: J1 P2 J2\n\n*Recut POWER:* 702"),
+      email("2", 2, "Recut POWER: 702,5"),
+      email("3", 3, "Recut POWER: 702.0001"),
+      email("4", 4, "Hello,\nPlease re-cut POWER: 702"),
+      email("5", 5, "Recut POWER: 70.2 cm"),
+      email("6", 6, "Recut POWER: 702\nRecut POWER: 702"),
+      email("7", 7, "Here's the recut plan:\n\nRecut POWER: 702"),
     ]) == CommandResult { exit_code: 1, stdout }
   })
 }
@@ -582,19 +564,30 @@ test "a recut counts as a reroute does in quotes, attachments and copies" with s
       REJECTED     #5 ECN 4
                      line 3 has a recut below what looks like an earlier message
       REJECTED     #8 Re: ECN 5
-                     it answers <99@shop.example>, which isn't in the archive
+                     it answers <99>, which isn't in the archive
       1 applied, 5 rejected, 1 with no reroutes
 
       """
     expect run_on_two_wires([
-      mail(1, 1, "ECN 1", plain("Recut POWER: 702")),
-      mail(2, 2, "Re: ECN 1", plain("Approved.\n\n> Resubmit:\n> Recut POWER: 702"), answers: [1]),
-      mail(3, 3, "Fwd: ECN 2", plain("FYI\n\n> Recut GROUND: 702")),
-      mail(4, 4, "ECN 3", covered("See the file.", [text_file("Recut GROUND: 702")])),
-      mail(5, 5, "ECN 4", plain("-----Original Message-----\n\nRecut GROUND: 702")),
-      mail(1, 1, "ECN 1", plain("Recut POWER: 703")),
-      mail(1, 1, "ECN 1", plain("Recut POWER: 702")),
-      mail(8, 8, "Re: ECN 5", plain("Approved.\n\n> Recut GROUND: 702"), answers: [99]),
+      email("1", 1, "Recut POWER: 702"),
+      email(
+        "2",
+        2,
+        "Approved.\n\n> Resubmit:\n> Recut POWER: 702",
+        subject: "Re: ECN 1",
+        answers: "1",
+      ),
+      email("3", 3, "FYI\n\n> Recut GROUND: 702", subject: "Fwd: ECN 2"),
+      mime_email(
+        "4",
+        4,
+        covered("See the file.", [text_file("Recut GROUND: 702")]),
+        subject: "ECN 3",
+      ),
+      email("5", 5, "-----Original Message-----\n\nRecut GROUND: 702", subject: "ECN 4"),
+      email("1", 1, "Recut POWER: 703"),
+      email("1", 1, "Recut POWER: 702"),
+      email("8", 8, "Approved.\n\n> Recut GROUND: 702", subject: "Re: ECN 5", answers: "99"),
     ]) == CommandResult { exit_code: 1, stdout }
   })
 }
@@ -638,23 +631,27 @@ test "a reply puts a rejected notice right with a recut" with scenarios {
 
       """
     expect run_on_two_wires([
-      mail(
+      email(
+        "1",
         1,
-        1,
-        "ECN 102",
-        plain(
-          "The bracket moved.\n\nReroute POWER: J1 J2\nReroute GROUND: J1 P2 P1\nRecut GROUND: 800"
-        ),
+        "The bracket moved.\n\nReroute POWER: J1 J2\nReroute GROUND: J1 P2 P1\nRecut GROUND: 800",
+        subject: "ECN 102",
       ),
-      mail(
+      email(
+        "2",
         2,
-        2,
-        "Re: ECN 102",
-        plain("POWER is too long for that. Please fix it and\nresubmit.\n\n> Reroute POWER: J1 J2"),
-        answers: [1],
+        "POWER is too long for that. Please fix it and\nresubmit.\n\n> Reroute POWER: J1 J2",
+        subject: "Re: ECN 102",
+        answers: "1",
       ),
-      mail(3, 3, "Re: ECN 102", plain("Resubmit:\nRecut POWER: 504\n\nThanks, Ann"), answers: [2]),
-      mail(4, 4, "ECN 103", plain("Reroute POWER: J1 P2 J2\nReroute GROUND: J1 P1 P2")),
+      email(
+        "3",
+        3,
+        "Resubmit:\nRecut POWER: 504\n\nThanks, Ann",
+        subject: "Re: ECN 102",
+        answers: "2",
+      ),
+      email("4", 4, "Reroute POWER: J1 P2 J2\nReroute GROUND: J1 P1 P2", subject: "ECN 103"),
     ]) == CommandResult { exit_code: 1, stdout }
     expect saved_rows("cut-sheet.csv") == [
       "POWER|504.000|5.000|500.000|J1 J2|both|700.000|#3 Re: ECN 102",
@@ -686,16 +683,17 @@ test "a reply's own changes replace those that it takes over, down a chain of re
 
       """
     expect run_on_two_wires([
-      mail(
-        1,
-        1,
-        "ECN 1",
-        plain("Reroute GROUND: J1 P9 J2\nReroute POWER: J1 J2\nRecut POWER: 520 +/- 10"),
+      email("1", 1, "Reroute GROUND: J1 P9 J2\nReroute POWER: J1 J2\nRecut POWER: 520 +/- 10"),
+      email("2", 2, "Recut POWER: 504", subject: "Re: ECN 1", answers: "1"),
+      email(
+        "3",
+        3,
+        "Reroute GROUND: J1 P2 J2\nRESUBMIT:\nThanks",
+        subject: "Re: ECN 1",
+        answers: "1",
       ),
-      mail(2, 2, "Re: ECN 1", plain("Recut POWER: 504"), answers: [1]),
-      mail(3, 3, "Re: ECN 1", plain("Reroute GROUND: J1 P2 J2\nRESUBMIT:\nThanks"), answers: [1]),
-      mail(4, 4, "Re: ECN 1", plain("Resubmit:\nRecut POWER: 508"), answers: [3]),
-      mail(5, 5, "Re: ECN 1", plain("Resubmit:\nRecut POWER: 505"), answers: [4]),
+      email("4", 4, "Resubmit:\nRecut POWER: 508", subject: "Re: ECN 1", answers: "3"),
+      email("5", 5, "Resubmit:\nRecut POWER: 505", subject: "Re: ECN 1", answers: "4"),
     ]) == CommandResult { exit_code: 1, stdout }
     expect saved_rows("rejected.csv").size == 5
   })
@@ -717,10 +715,10 @@ test "a resubmit is judged at its own turn" with scenarios {
 
       """
     expect run_on_two_wires([
-      mail(1, 1, "ECN 1", plain("Reroute POWER: J1 J2")),
-      mail(2, 4, "Re: ECN 1", plain("Resubmit:"), answers: [1]),
-      mail(3, 3, "ECN 2", plain("Recut POWER: 500\nReroute POWER: P1 P2")),
-      mail(4, 2, "Re: ECN 1", plain("Resubmit:"), answers: [1]),
+      email("1", 1, "Reroute POWER: J1 J2"),
+      email("2", 4, "Resubmit:", subject: "Re: ECN 1", answers: "1"),
+      email("3", 3, "Recut POWER: 500\nReroute POWER: P1 P2", subject: "ECN 2"),
+      email("4", 2, "Resubmit:", subject: "Re: ECN 1", answers: "1"),
     ]) == CommandResult { exit_code: 1, stdout }
   })
 }
@@ -743,20 +741,20 @@ test "a resubmit with no usable notice above it is rejected" with scenarios {
       REJECTED     #7 Re: ECN 3
                      it has no usable notice to resubmit
       REJECTED     #9 Re: ECN 4
-                     it answers <99@shop.example>, which isn't in the archive
+                     it answers <99>, which isn't in the archive
       1 applied, 7 rejected, 1 with no reroutes
 
       """
     expect run_on_two_wires([
-      mail(1, 1, "ECN 1", plain("Resubmit:\nRecut POWER: 702")),
-      mail(2, 2, "ECN 2", plain("*Reroute POWER:* J1 P2 J2")),
-      mail(3, 3, "Re: ECN 2", plain("Resubmit:\nRecut POWER: 702"), answers: [2]),
-      mail(4, 4, "Lunch", plain("At noon?")),
-      mail(5, 5, "Re: Lunch", plain("Resubmit:"), answers: [4]),
-      mail(6, 6, "ECN 3", plain("Reroute GROUND: J1 P2 J2")),
-      mail(7, 7, "Re: ECN 3", plain("Resubmit:"), answers: [6, 4]),
-      mail(8, none, "Re: ECN 3", plain("Resubmit:"), answers: [6]),
-      mail(9, 9, "Re: ECN 4", plain("Resubmit:"), answers: [99]),
+      email("1", 1, "Resubmit:\nRecut POWER: 702"),
+      email("2", 2, "*Reroute POWER:* J1 P2 J2"),
+      email("3", 3, "Resubmit:\nRecut POWER: 702", subject: "Re: ECN 2", answers: "2"),
+      email("4", 4, "At noon?", subject: "Lunch"),
+      email("5", 5, "Resubmit:", subject: "Re: Lunch", answers: "4"),
+      email("6", 6, "Reroute GROUND: J1 P2 J2", subject: "ECN 3"),
+      email("7", 7, "Resubmit:", subject: "Re: ECN 3", answers: "6 4"),
+      email("8", none, "Resubmit:", subject: "Re: ECN 3", answers: "6"),
+      email("9", 9, "Resubmit:", subject: "Re: ECN 4", answers: "99"),
     ]) == CommandResult { exit_code: 1, stdout }
   })
 }
@@ -773,9 +771,14 @@ test "a resubmit passes over a forward and a parent that's named twice, but not 
     result = run_on_two_wires([
       email("0", 3, "Hello"),
       email("1", 4, "Reroute POWER: J1 J2"),
-      as_forward(email("2", 5, "Can we recut it?", "In-Reply-To: {middle_parents}\n")),
-      email("3", 6, "Resubmit:\nRecut POWER: 500", "In-Reply-To: {parents}\n")
-        .replace("ECN", subject),
+      email("2", 5, "Can we recut it?", "In-Reply-To: {middle_parents}\n", subject: "Fwd: ECN 2"),
+      email(
+        "3",
+        6,
+        "Resubmit:\nRecut POWER: 500",
+        "In-Reply-To: {parents}\n",
+        subject: "{subject} 3",
+      ),
     ])
     expect result.stdout.contains(detail)
     expect saved_path("POWER") == if detail == "resubmits #2" { "J1 J2" } else { "J1 P1 J2" }
@@ -795,8 +798,8 @@ const cut_off = "2027-01-05T17:00:00+01:00"
 
 fn one_on_time_and_one_late() -> List<Text> {
   [
-    mail(1, 4, "ECN 101", plain("Reroute POWER: J1 P2 J2")),
-    mail(2, 6, "ECN 102", plain("Reroute GROUND: J1 J2\nRecut GROUND: 502")),
+    email("1", 4, "Reroute POWER: J1 P2 J2", subject: "ECN 101"),
+    email("2", 6, "Reroute GROUND: J1 J2\nRecut GROUND: 502", subject: "ECN 102"),
   ]
 }
 
@@ -852,10 +855,10 @@ test "time zones and seconds count for the cut-off" with scenarios {
 
       """
     emails = [
-      mail(1, 5, "ECN 1", plain("Recut POWER: 701")).replace("09:00 +0000", "08:00:01 -0800"),
-      mail(2, 6, "ECN 2", plain("Recut POWER: 702")).replace("09:00 +0000", "01:00:00 +0900"),
-      mail(3, 5, "ECN 3", plain("Recut POWER: 703")).replace("09:00 +0000", "16:30:00 +0000"),
-      mail(4, 5, "ECN 4", plain("Recut POWER: 704")).replace("09:00 +0000", "15:59:59 +0000"),
+      email("1", 5, "Recut POWER: 701", time: "08:00:01 -0800"),
+      email("2", 6, "Recut POWER: 702", time: "01:00:00 +0900"),
+      email("3", 5, "Recut POWER: 703", time: "16:30:00 +0000"),
+      email("4", 5, "Recut POWER: 704", time: "15:59:59 +0000"),
     ]
     expect run_on_two_wires(emails, cut_off) == CommandResult { stdout }
   })
@@ -874,12 +877,12 @@ test "a late message is held whatever is wrong with it, and its copy is still dr
 
       """
     emails = [
-      mail(1, 9, "ECN 1", plain("Reroute POWER: J1 J2")),
-      mail(2, 8, "ECN 2", plain("Reroute POWER J1 P2 J2")),
-      mail(3, 7, "Re: ECN 0", plain("Reroute GROUND: J1 P2 J2"), answers: [99]),
-      mail(4, 6, "Lunch", plain("Who's coming?")),
-      mail(1, 9, "ECN 1", plain("Reroute POWER: J1 J2")),
-      mail(2, 10, "ECN 6", plain("Recut GROUND: 701")),
+      email("1", 9, "Reroute POWER: J1 J2"),
+      email("2", 8, "Reroute POWER J1 P2 J2"),
+      email("3", 7, "Reroute GROUND: J1 P2 J2", subject: "Re: ECN 0", answers: "99"),
+      email("4", 6, "Who's coming?", subject: "Lunch"),
+      email("1", 9, "Reroute POWER: J1 J2"),
+      email("2", 10, "Recut GROUND: 701", subject: "ECN 6"),
     ]
     expect run_on_two_wires(emails, "2027-01-05T00:00:00Z") == CommandResult { stdout }
     expect saved_rows("rejected.csv").is_empty()
@@ -896,17 +899,17 @@ test "messages that are on time or undated are judged as usual, and held ones co
                      wire POWER is 500.000 mm, under its minimum of 695.000
       no reroutes  #5 Re: ECN 102
       REJECTED     #3 Re: ECN 90
-                     it answers <99@shop.example>, which isn't in the archive
+                     it answers <99>, which isn't in the archive
       held         #2 Re: ECN 102
       0 applied, 3 rejected, 1 with no reroutes, 1 held
 
       """
     emails = [
-      mail(1, 2, "ECN 102", plain("Reroute POWER: J1 J2")),
-      mail(2, 6, "Re: ECN 102", plain("Resubmit:\nRecut POWER: 504"), answers: [1]),
-      mail(3, 3, "Re: ECN 90", plain("Reroute GROUND: J1 P2 J2"), answers: [99]),
-      mail(4, none, "ECN 103", plain("Reroute GROUND: J1 P2 J2")),
-      mail(5, 4, "Re: ECN 102", plain("That's too short."), answers: [1]),
+      email("1", 2, "Reroute POWER: J1 J2", subject: "ECN 102"),
+      email("2", 6, "Resubmit:\nRecut POWER: 504", subject: "Re: ECN 102", answers: "1"),
+      email("3", 3, "Reroute GROUND: J1 P2 J2", subject: "Re: ECN 90", answers: "99"),
+      email("4", none, "Reroute GROUND: J1 P2 J2", subject: "ECN 103"),
+      email("5", 4, "That's too short.", subject: "Re: ECN 102", answers: "1"),
     ]
     expect run_on_two_wires(emails, cut_off) == CommandResult { exit_code: 1, stdout }
   })
@@ -930,13 +933,13 @@ test "below a late notice, a message that's on time is only held if it could be 
 
       """
     emails = [
-      mail(1, 6, "ECN 1", plain("Reroute POWER: J1 J2")),
-      mail(2, 2, "Re: ECN 1", plain("> Reroute POWER: J1 J2\nToo short."), answers: [1]),
-      mail(3, 3, "Re: ECN 1", plain("Resubmit:\nRecut POWER: 504"), answers: [2]),
-      mail(4, none, "Re: ECN 1", plain("Recut POWER: 701"), answers: [1]),
-      mail(1, 1, "ECN 5", plain("Recut POWER: 703")),
-      mail(6, 5, "Re: ECN 7", plain("Recut POWER: 704"), answers: [7, 1]),
-      mail(7, 4, "ECN 7", plain("Recut GROUND: 702")),
+      email("1", 6, "Reroute POWER: J1 J2"),
+      email("2", 2, "> Reroute POWER: J1 J2\nToo short.", subject: "Re: ECN 1", answers: "1"),
+      email("3", 3, "Resubmit:\nRecut POWER: 504", subject: "Re: ECN 1", answers: "2"),
+      email("4", none, "Recut POWER: 701", subject: "Re: ECN 1", answers: "1"),
+      email("1", 1, "Recut POWER: 703", subject: "ECN 5"),
+      email("6", 5, "Recut POWER: 704", subject: "Re: ECN 7", answers: "7 1"),
+      email("7", 4, "Recut GROUND: 702"),
     ]
     expect run_on_two_wires(emails, cut_off) == CommandResult { exit_code: 1, stdout }
     expect saved_rows("cut-sheet.csv")[0] == "POWER|700.000|5.000|700.000|J1 P1 J2|||"
@@ -964,8 +967,8 @@ test "a cut-off that isn't a whole moment stops the run, and nothing is written"
 }
 
 fn there_and_back() -> Text {
-  mail(1, 1, "ECN 101", plain(reroute_power))
-    + mail(2, 2, "ECN 102", plain("Reroute POWER: J1 P1 J2"))
+  email("1", 1, reroute_power, subject: "ECN 101")
+    + email("2", 2, "Reroute POWER: J1 P1 J2", subject: "ECN 102")
 }
 
 const unchanged_rows: List<Text> = [
@@ -977,7 +980,15 @@ test "a forward from Thunderbird doesn't apply an old notice again" with scenari
   body = "FYI\n\n-------- Forwarded Message --------\nSubject: \tECN 101\n"
     + "Date: \tFri, 1 Jan 2027 09:00:00 +0000\nFrom: \tAnn <ann@shop.example>\n"
     + "To: \tecn@shop.example\n\n{reroute_power}"
-  content = "X-Forwarded-Message-Id: <1@shop.example>\n\n{body}"
+  forward = email(
+    "3",
+    3,
+    body,
+    "X-Forwarded-Message-Id: <1>\n",
+    subject: "Fwd: ECN 101",
+    answers: "1",
+    sender: none,
+  )
   with_tool(() => {
     stdout = """
       applied      #1 ECN 101
@@ -987,21 +998,19 @@ test "a forward from Thunderbird doesn't apply an old notice again" with scenari
       2 applied, 1 rejected, 0 with no reroutes
 
       """
-    expect run_on_two_wires([there_and_back(), mail(3, 3, "Fwd: ECN 101", content, answers: [1])])
-      == CommandResult { exit_code: 1, stdout }
+    expect run_on_two_wires([there_and_back(), forward]) == CommandResult { exit_code: 1, stdout }
     expect saved_path("POWER") == "J1 P1 J2" and saved_rows("cut-sheet.csv") == unchanged_rows
-    expect saved_rows("rejected.csv") == [
-      "3|3@shop.example|2027-01-03T09:00:00.000Z||Fwd: ECN 101|||a forward can't change the board",
-    ]
+    expect saved_rows("rejected.csv")
+      == ["3|3|2027-01-03T09:00:00.000Z||Fwd: ECN 101|||a forward can't change the board"]
   })
 }
 
 test "an automatic reply changes nothing, but a program may send a notice" with scenarios {
-  automatic = "Auto-Submitted: auto-replied\n\n"
+  automatic = "Auto-Submitted: auto-replied\n"
   bounce = "------ This is a copy of the message, including all the headers. ------\n\n"
     + "From: Ann <ann@shop.example>\nTo: bo@shop.example\nSubject: ECN 101\n\n{reroute_power}"
   away = "I'm away until Monday.\n\n> Reroute POWER: J1 P1 J2"
-  vacation = "Auto-Submitted: Auto-Replied (vacation)\n\nYour message said:\n\nResubmit:"
+  vacation = "Auto-Submitted: Auto-Replied (vacation)\n"
   with_tool(() => {
     stdout = """
       applied      #1 ECN 101
@@ -1017,10 +1026,10 @@ test "an automatic reply changes nothing, but a program may send a notice" with 
       """
     expect run_on_two_wires([
       there_and_back(),
-      mail(3, 3, "Mail delivery failed", automatic + bounce),
-      mail(4, 4, "Out of office", automatic + away, answers: [2]),
-      mail(5, 5, "Away", vacation, answers: [1]),
-      mail(6, 6, "ECN 106", "Auto-Submitted: auto-generated\n\n{reroute_ground}"),
+      email("3", 3, bounce, automatic, subject: "Mail delivery failed"),
+      email("4", 4, away, automatic, subject: "Out of office", answers: "2"),
+      email("5", 5, "Your message said:\n\nResubmit:", vacation, subject: "Away", answers: "1"),
+      email("6", 6, reroute_ground, "Auto-Submitted: auto-generated\n", subject: "ECN 106"),
     ]) == CommandResult { exit_code: 1, stdout }
     expect saved_path("POWER") == "J1 P1 J2" and saved_path("GROUND") == "J1 P2 J2"
     expect saved_rows("rejected.csv").size == 2
@@ -1041,18 +1050,24 @@ test "a forward's own changes are rejected, and can't be resubmitted" with scena
 
       """
     expect run_on_two_wires([
-      mail(1, 1, "Fwd: New bracket", plain("Recut POWER: 702\n\n> The bracket has moved.")),
-      mail(2, 2, "Re: Fwd: New bracket", plain("Resubmit:"), answers: [1]),
-      mail(3, 3, "FW: ECN 103", "Auto-Submitted: auto-replied\n\nReroute GROUND: J1 J2"),
-      mail(4, 4, "Fwd: New bracket", plain("FYI\n\n> The bracket has moved.")),
+      email("1", 1, "Recut POWER: 702\n\n> The bracket has moved.", subject: "Fwd: New bracket"),
+      email("2", 2, "Resubmit:", subject: "Re: Fwd: New bracket", answers: "1"),
+      email(
+        "3",
+        3,
+        "Reroute GROUND: J1 J2",
+        "Auto-Submitted: auto-replied\n",
+        subject: "FW: ECN 103",
+      ),
+      email("4", 4, "FYI\n\n> The bracket has moved.", subject: "Fwd: New bracket"),
     ]) == CommandResult { exit_code: 1, stdout }
     expect saved_rows("cut-sheet.csv") == unchanged_rows
   })
 }
 
 test "a forward is recognised though a tag in its subject has a colon" with scenarios {
-  own_and_quoted = plain("{reroute_power}\n\n> {reroute_ground}")
-  quoted = plain("FYI\n\n> {reroute_ground}")
+  own_and_quoted = "{reroute_power}\n\n> {reroute_ground}"
+  quoted = "FYI\n\n> {reroute_ground}"
   with_tool(() => {
     stdout = """
       REJECTED     #1 [ecn:123] Fwd: ECN 104
@@ -1064,9 +1079,9 @@ test "a forward is recognised though a tag in its subject has a colon" with scen
 
       """
     expect run_on_two_wires([
-      mail(1, 1, "[ecn:123] Fwd: ECN 104", own_and_quoted),
-      mail(2, 2, "[EXTERNAL: use caution] FW: ECN 104", quoted, answers: [1]),
-      mail(3, 3, "[ecn:124] Re: Fwd: ECN 104", own_and_quoted, answers: [1]),
+      email("1", 1, own_and_quoted, subject: "[ecn:123] Fwd: ECN 104"),
+      email("2", 2, quoted, subject: "[EXTERNAL: use caution] FW: ECN 104", answers: "1"),
+      email("3", 3, own_and_quoted, subject: "[ecn:124] Re: Fwd: ECN 104", answers: "1"),
     ]) == CommandResult { exit_code: 1, stdout }
     expect saved_path("POWER") == "J1 P2 J2" and saved_path("GROUND") == "J1 P1 J2"
   })
@@ -1091,7 +1106,7 @@ test "a draft or a trashed message is left out though its labels are encoded" wi
 test "encoded ids make a thread and a copy, as plain ones do" with scenarios {
   long_id =
     "DB9PR08MB6796A1B2C3D4E5F60718293A4B5C6D7E8F9@DB9PR08MB6796.eurprd08.prod.mail.shop.example"
-  answers = "In-Reply-To: =?utf-8?q?=3CDB9PR08MB6796A1B2C3D4E5F60718293A4B5C6D7E8F9=40DB9?=\n"
+  in_reply_to = "In-Reply-To: =?utf-8?q?=3CDB9PR08MB6796A1B2C3D4E5F60718293A4B5C6D7E8F9=40DB9?=\n"
     + " =?utf-8?q?PR08MB6796=2Eeurprd08=2Eprod=2Email=2Eshop=2Eexample=3E?=\n"
   with_tool(() => {
     stdout = """
@@ -1102,11 +1117,16 @@ test "encoded ids make a thread and a copy, as plain ones do" with scenarios {
 
       """
     expect run_on_two_wires([
-      email("1@shop", 1, "Reroute POWER: J1 P1 J2", answers),
-      email("101", 2, reroute_power).replace("<101>", "<{long_id}>"),
+      email("1@shop", 1, "Reroute POWER: J1 P1 J2", in_reply_to),
+      email("101", 2, reroute_power, written_id: "<{long_id}>"),
       email("3@shop", 3, reroute_ground, "References: =?utf-8?q?=3C1=40shop=3E?=\n"),
-      email("3@shop", 3, reroute_ground, "References: <1@shop>\n")
-        .replace("<3@shop>", "=?utf-8?q?=3C3=40shop=3E?="),
+      email(
+        "3@shop",
+        3,
+        reroute_ground,
+        "References: <1@shop>\n",
+        written_id: "=?utf-8?q?=3C3=40shop=3E?=",
+      ),
     ]) == CommandResult { stdout }
     expect saved_path("POWER") == "J1 P1 J2" and saved_path("GROUND") == "J1 P2 J2"
   })
@@ -1130,8 +1150,13 @@ test "an encoded id counts for the cut-off, and is shown plainly" with scenarios
         "Reroute POWER: J1 P1 J2",
         "In-Reply-To: =?UTF-8?B?PDFAc2hvcC5leGFtcGxlPg==?=\n",
       ),
-      email("3", 3, reroute_ground, "In-Reply-To: =?utf-8?q?=3C99=40shop=2Eexample=3E?=\n")
-        .replace("<3>", "=?utf-8?q?=3C3=40shop=3E?="),
+      email(
+        "3",
+        3,
+        reroute_ground,
+        "In-Reply-To: =?utf-8?q?=3C99=40shop=2Eexample=3E?=\n",
+        written_id: "=?utf-8?q?=3C3=40shop=3E?=",
+      ),
     ]
     expect run_on_two_wires(emails, cut_off) == CommandResult { exit_code: 1, stdout }
     expect saved_rows("cut-sheet.csv") == unchanged_rows

@@ -3,7 +3,8 @@ import time
 import unicode
 import ./generators/header_encodings { Encoding }
 import ./generators/attachments { Attachment }
-import ./samples { attached_email, covered, file, multipart, plain, reroutes, route }
+import ./sample_mail { attached_email, covered, file, multipart, plain }
+import ./samples { reroutes, route }
 import ./generators/reroute_lines { RerouteLine }
 
 fn with_header(header: Str) -> Notice { Notice.parse(1, "{header}\n\nReroute W1: A B\n") }
@@ -249,13 +250,12 @@ table Blank | part: Str {
 type Multipart = mixed | alternative | related | signed | encrypted
 data Wrapper { kind: Multipart, before: Blank?, after: Blank? }
 
-fn wrapped(part: Str, wrappers: [Wrapper]) -> Text {
+// Puts a part inside each wrapper in turn.
+fn nested(part: Str, wrappers: [Wrapper]) -> Text {
   var whole = Text(part)
-  for depth, Wrapper { kind, before, after } in wrappers {
+  for Wrapper { kind, before, after } in wrappers {
     parts = [before?.part, whole[..], after?.part].filter_map(inner => inner)
-    whole = "Content-Type: multipart/{kind.name}; boundary=cut{depth}x\n\n"
-      + parts.map(inner => "--cut{depth}x\n{inner}\n").join("")
-      + "--cut{depth}x--\n"
+    whole = multipart(kind.name, parts.map(inner => Text(inner))) + "\n"
   }
 
   whole
@@ -268,9 +268,9 @@ test "a message whose plain text is blank or missing is only empty if it holds n
   blank: Blank,
   wrappers: Wrappers,
 ) {
-  expect dated_content(wrapped("{unread.header}\n\nReroute W1: A B", wrappers))
+  expect dated_content(nested("{unread.header}\n\nReroute W1: A B", wrappers))
     is :unusable(:not_plain_text(_))
-  expect dated_content(wrapped(blank.part, wrappers)) == :no_reroutes
+  expect dated_content(nested(blank.part, wrappers)) == :no_reroutes
 }
 
 test "only a message with a parent skips an earlier message" {

@@ -1,7 +1,7 @@
 // Draws a board and an archive for whole runs. It calls none of the program's code.
 import ./attachments { Attachment }
 import ./header_encodings { Encoding }
-import ../samples { covered }
+import ../sample_mail { covered }
 import ./reroute_lines { RerouteLine }
 
 // In micrometres. From A, the last three are just over 500 mm, and just under or over 300 mm.

@@ -1,6 +1,6 @@
 // Draws an attachment that holds a line, in any form and inside any emails. It calls none of the
 // program's code.
-import ../samples { attached_email, covered, file, multipart, plain, text_file }
+import ../sample_mail { attached_email, covered, file, multipart, plain, text_file }
 
 pub table Form  | is_searched: Bool {
   text_file     | true
