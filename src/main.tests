@@ -17,26 +17,68 @@ const example_board: [u8] = embed "../example/board.json"
 const example_archive: [u8] = embed "../example/notices.mbox"
 const command = "board.json notices.mbox --out new"
 
-fn with_tool(scene: fn()) {
-  board = board_file.encode(sample_board())
-  notices = email("a", 1, "Reroute W1: A D C")
-  scenarios.run(
-    main,
-    autostart: false,
-    files: [("board.json", board), ("notices.mbox", notices)],
-    scene,
-  )
+const two_wires = """
+  \{"pegs": \{"J1": \{"x": 0, "y": 0}, "P1": \{"x": 400, "y": 0}, "P2": \{"x": 0, "y": 300},
+    "P3": \{"x": 210, "y": 120}, "J2": \{"x": 400, "y": 300}},
+  "wires": \{"POWER": \{"cut": 700, "tolerance": 5, "path": ["J1", "P1", "J2"]},
+    "GROUND": \{"cut": 700, "tolerance": 5, "path": ["J1", "P1", "J2"]}}}
+  """
+
+// The cut sheet's rows for that board, if nothing alters it.
+const unchanged_rows: List<Text> = [
+  "POWER|700.000|5.000|700.000|J1 P1 J2|||",
+  "GROUND|700.000|5.000|700.000|J1 P1 J2|||",
+]
+
+// Both of these fit.
+const reroute_power = "Reroute POWER: J1 P2 J2"
+const reroute_ground = "Reroute GROUND: J1 P2 J2"
+
+const cut_off = "2027-01-05T17:00:00+01:00"
+
+// Runs a scene on a simulated machine that has the tool, and this board as board.json.
+fn with_board(board: [u8], scene: fn()) {
+  scenarios.run(main, autostart: false, files: [("board.json", board)], scene)
+}
+
+// Replays an archive of these messages onto the machine's board.
+fn run_on(emails: [Text], until: Str? = none) -> CommandResult {
+  write_file("notices.mbox", emails.join(""))
+  run_command(if until is some(given) { "{command} --until {given}" } else { Text(command) })
 }
 
 fn saved_text(name: Str) -> Text { read_file("new/{name}") else panic("{name} wasn't saved") }
 
+// The rows below a sheet's heading, with "|" between the cells.
 fn saved_rows(name: Str) -> List<Text> {
   csv.rows(saved_text(name), ',')[1..].map(row => row.join("|"))
 }
 
+fn saved_path(wire: Str) -> Text {
+  board_file.decode(saved_text("board.json")).wires[wire].path.join(" ")
+}
+
+fn is_board_unchanged() -> Bool {
+  given = read_file("board.json") else panic("there's no board")
+  saved_text("board.json") == board_file.encode(board_file.decode(given))
+}
+
+// Expects an archive of one message, which has the id 1 and is sent on the 4th, to be rejected
+// whole.
+fn expect_rejected(message: Text, reason: Str) {
+  expect run_on([message]) == CommandResult {
+    exit_code: 1,
+    stdout: "REJECTED     #1 ECN 1\n               {reason}\n"
+      + "0 applied, 1 rejected, 0 with no reroutes\n",
+  }
+
+  expect saved_rows("rejected.csv")
+    == ["1|1|2027-01-04T09:00:00.000Z|ann@shop.example|ECN 1|||{reason}"]
+  expect is_board_unchanged()
+}
+
 test "the example" with scenarios {
-  with_tool(() => {
-    write_file("board.json", example_board)
+  with_board(example_board, () => {
     write_file("notices.mbox", example_archive)
     stdout = """
       applied      #2 ECN 101: clear the bracket
@@ -61,40 +103,17 @@ test "the example" with scenarios {
   })
 }
 
+fn good_notice() -> Text { email("a", 1, reroute_power) }
+
 test "a run that rejects nothing exits with 0, and leaves its input alone" with scenarios {
-  with_tool(() => {
-    expect run_command(command) == CommandResult {
+  with_board(two_wires, () => {
+    expect run_on([good_notice()]) == CommandResult {
       stdout: "applied      #1 ECN a\n1 applied, 0 rejected, 0 with no reroutes\n",
     }
 
     expect saved_rows("rejected.csv").is_empty()
-    expect read_file("board.json") == board_file.encode(sample_board())
+    expect read_file("board.json") == two_wires
   })
-}
-
-// Replays an archive onto the example's board, where POWER and GROUND start on J1 P1 J2.
-fn run_on_example(emails: [Text]) -> CommandResult {
-  write_file("board.json", example_board)
-  write_file("notices.mbox", emails.join(""))
-  run_command(command)
-}
-
-fn saved_path(wire: Str) -> Text {
-  board_file.decode(saved_text("board.json")).wires[wire].path.join(" ")
-}
-
-fn expect_rejected_whole(body: Str, reason: Str) { expect_rejected(email("1", 4, body), reason) }
-
-fn expect_rejected(message: Text, reason: Str) {
-  expect run_on_example([message]) == CommandResult {
-    exit_code: 1,
-    stdout: "REJECTED     #1 ECN 1\n               {reason}\n"
-      + "0 applied, 1 rejected, 0 with no reroutes\n",
-  }
-
-  expect saved_rows("rejected.csv")
-    == ["1|1|2027-01-04T09:00:00.000Z|ann@shop.example|ECN 1|||{reason}"]
-  expect saved_text("board.json") == board_file.encode(board_file.decode(example_board))
 }
 
 test "a reroute with a mark beside it gets the notice rejected" with scenarios {
@@ -106,8 +125,8 @@ test "a reroute with a mark beside it gets the notice rejected" with scenarios {
     ("Two changes.\n1.Reroute POWER:\nJ1 P2 J2\n\nReroute GROUND: J1 P2 J2", 2),
     ("•_REROUTE_ *POWER*: J1 P2 J2", 1),
   )
-  with_tool(() => {
-    expect_rejected_whole(body, "line {line} isn't in the form Reroute WIRE: PEG PEG ...")
+  with_board(two_wires, () => {
+    expect_rejected(email("1", 4, body), "line {line} isn't in the form Reroute WIRE: PEG PEG ...")
   })
 }
 
@@ -121,8 +140,8 @@ test "prose about reroutes doesn't get a notice rejected" with scenarios {
     We may re-route the rest later.
     > *Reroute GROUND:* J1 P2 J2
     """
-  with_tool(() => {
-    expect run_on_example([email("1", 4, body)]) == CommandResult {
+  with_board(two_wires, () => {
+    expect run_on([email("1", 4, body)]) == CommandResult {
       stdout: "applied      #1 ECN 1\n1 applied, 0 rejected, 0 with no reroutes\n",
     }
 
@@ -141,8 +160,11 @@ test "a reroute below a heading or a ruled line gets the notice rejected" with s
     "{power}\n\n{ruled_line}\n> {ground}\n*Reroute GROUND:* J1 P2 J2\n{ground}",
     "Reroute POWER: J1 J2\n\n{ruled_line}\n\n{ground}",  // POWER would be too short.
   )
-  with_tool(() => {
-    expect_rejected_whole(body, "line 5 has a reroute below what looks like an earlier message")
+  with_board(two_wires, () => {
+    expect_rejected(
+      email("1", 4, body),
+      "line 5 has a reroute below what looks like an earlier message",
+    )
   })
 }
 
@@ -152,8 +174,8 @@ test "a mistake above a ruled line is the reason that's given" with scenarios {
     ("Reroute POWER: J1", "wire POWER needs at least two pegs"),
     ("Reroute POWER: J1 P2 J2\nReroute POWER: J1 P1 J2", "wire POWER is rerouted twice"),
   )
-  with_tool(() => {
-    expect_rejected_whole("{above}\n\n{ruled_line}\nReroute GROUND: J1 P2 J2", reason)
+  with_board(two_wires, () => {
+    expect_rejected(email("1", 4, "{above}\n\n{ruled_line}\nReroute GROUND: J1 P2 J2"), reason)
   })
 }
 
@@ -162,7 +184,7 @@ test "a reply skips an earlier message, and any message skips quoted lines" with
     + "Reroute POWER: J1 P2 J2\n*Reroute GROUND:* J1 P2 J2"
   with_footer = "Reroute GROUND: J1 P2 J2\n\n{ruled_line}\nThis mail is confidential.\n"
     + "> Reroute POWER: J1 P2 J2"
-  with_tool(() => {
+  with_board(two_wires, () => {
     stdout = """
       applied      #1 ECN 1
       no reroutes  #2 ECN 2
@@ -170,7 +192,7 @@ test "a reply skips an earlier message, and any message skips quoted lines" with
       2 applied, 0 rejected, 1 with no reroutes
 
       """
-    expect run_on_example([
+    expect run_on([
       email("1", 4, "Reroute POWER: J1 P2 J2"),
       email("2", 5, reply, answers: "1"),
       email("3", 6, with_footer),
@@ -181,7 +203,7 @@ test "a reply skips an earlier message, and any message skips quoted lines" with
 test "a notice that was taken for a forward can be sent again in a reply" with scenarios {
   first = "From: Ann\nDate: 4 January\n\nReroute POWER: J1 P2 J2"
   again = "Here it is again.\n\nReroute POWER: J1 P2 J2\n\n{ruled_line}\n{first}"
-  with_tool(() => {
+  with_board(two_wires, () => {
     stdout = """
       REJECTED     #1 ECN 1
                      line 4 has a reroute below what looks like an earlier message
@@ -189,7 +211,7 @@ test "a notice that was taken for a forward can be sent again in a reply" with s
       1 applied, 1 rejected, 0 with no reroutes
 
       """
-    expect run_on_example([email("1", 4, first), email("2", 5, again, answers: "1")])
+    expect run_on([email("1", 4, first), email("2", 5, again, answers: "1")])
       == CommandResult { exit_code: 1, stdout }
     expect saved_path("POWER") == "J1 P2 J2"
   })
@@ -198,7 +220,7 @@ test "a notice that was taken for a forward can be sent again in a reply" with s
 test "a reply waits for a parent whose id has no angle brackets" with scenarios {
   parent = email("2@shop", 6, "Reroute POWER: J1 P2 J2", answers: "1@shop", written_id: "2@shop")
   thread = "In-Reply-To: 2@shop\nReferences: <1@shop> 2@shop\n"
-  with_tool(() => {
+  with_board(two_wires, () => {
     stdout = """
       no reroutes  #1 ECN 1@shop
       applied      #2 ECN 2@shop
@@ -206,7 +228,7 @@ test "a reply waits for a parent whose id has no angle brackets" with scenarios 
       2 applied, 0 rejected, 1 with no reroutes
 
       """
-    expect run_on_example([
+    expect run_on([
       email("1@shop", 4, "Who can clear the bracket?"),
       parent,
       email("3@shop", 5, "Reroute POWER: J1 P1 J2", thread),
@@ -226,13 +248,12 @@ test "a notice that has no plain text is rejected, and isn't taken for an empty 
       "--cut\nContent-Type: text/plain\n\n\n--cut\nContent-Type: text/html\n\n<p>{power}\n--cut--",
     ),
   )
-  with_tool(() => {
-    expect run_on_example([email("1", 4, body, "Content-Type: {content_type}\n")])
-      == CommandResult {
-        exit_code: 1,
-        stdout: "REJECTED     #1 ECN 1\n               the message isn't in plain text\n"
-          + "0 applied, 1 rejected, 0 with no reroutes\n",
-      }
+  with_board(two_wires, () => {
+    expect run_on([email("1", 4, body, "Content-Type: {content_type}\n")]) == CommandResult {
+      exit_code: 1,
+      stdout: "REJECTED     #1 ECN 1\n               the message isn't in plain text\n"
+        + "0 applied, 1 rejected, 0 with no reroutes\n",
+    }
   })
 }
 
@@ -240,14 +261,14 @@ test "a forwarded notice is rejected, though its header names the original" with
   body = "For the board.\n\n---------- Forwarded message ---------\nFrom: Bo\nDate: Monday\n\n"
     + "Reroute POWER: J1 P2 J2"
   forward = email("2", 5, body, "References: <1>\n", subject: "Fwd: ECN 2", answers: "1")
-  with_tool(() => {
+  with_board(two_wires, () => {
     stdout = """
       REJECTED     #1 Fwd: ECN 2
                      it answers <1>, which isn't in the archive
       0 applied, 1 rejected, 0 with no reroutes
 
       """
-    expect run_on_example([forward]) == CommandResult { exit_code: 1, stdout }
+    expect run_on([forward]) == CommandResult { exit_code: 1, stdout }
   })
 }
 
@@ -256,21 +277,21 @@ test "a line that the mail program wrapped is read as it was typed" with scenari
     "Reroute GROUND: J1 P2 J2\n\nIt's in the way of both, so please also reroute \nPOWER: J1 P2 J2",
     "Reroute GROUND: J1 P2 J2\n\nWhatever the drawing says, do not \nreroute POWER: J1 P2 J2",
   )
-  with_tool(() => {
+  with_board(two_wires, () => {
     stdout = """
       REJECTED     #1 ECN 1
                      line 3 isn't in the form Reroute WIRE: PEG PEG ...
       0 applied, 1 rejected, 0 with no reroutes
 
       """
-    expect run_on_example([email("1", 4, body, "Content-Type: text/plain; format=flowed\n")])
+    expect run_on([email("1", 4, body, "Content-Type: text/plain; format=flowed\n")])
       == CommandResult { exit_code: 1, stdout }
   })
 }
 
 test "a notice with a status of its sender's own isn't taken for a deleted one" with scenarios {
-  with_tool(() => {
-    expect run_on_example([email("1", 4, "Reroute POWER: J1 P2 J2", "X-Status: APPROVED\n")])
+  with_board(two_wires, () => {
+    expect run_on([email("1", 4, "Reroute POWER: J1 P2 J2", "X-Status: APPROVED\n")])
       == CommandResult {
         stdout: "applied      #1 ECN 1\n1 applied, 0 rejected, 0 with no reroutes\n",
       }
@@ -278,14 +299,11 @@ test "a notice with a status of its sender's own isn't taken for a deleted one" 
 }
 
 test "a draft in an export from Gmail isn't applied" with scenarios {
-  with_tool(() => {
-    expect run_on_example([email("1", 4, "Reroute POWER: J1 P2 J2", "X-Gmail-Labels: Drafts\n")])
+  with_board(two_wires, () => {
+    expect run_on([email("1", 4, "Reroute POWER: J1 P2 J2", "X-Gmail-Labels: Drafts\n")])
       == CommandResult { stdout: "0 applied, 0 rejected, 0 with no reroutes\n" }
   })
 }
-
-const reroute_power = "Reroute POWER: J1 P2 J2"
-const reroute_ground = "Reroute GROUND: J1 P2 J2"
 
 test "a message is rejected whole if an attachment has a reroute" with scenarios {
   notice = attached_email(plain(reroute_power))
@@ -298,7 +316,10 @@ test "a message is rejected whole if an attachment has a reroute" with scenarios
     multipart("digest", [plain("Today's topics"), "\nSubject: ECN 104\n\n{reroute_power}"]),
     covered("Reroute GROUND: J1 J2", [notice]),  // GROUND would be too short.
   )
-  with_tool(() => expect_rejected(mime_email("1", 4, content), "an attachment has a reroute"))
+  with_board(
+    two_wires,
+    () => expect_rejected(mime_email("1", 4, content), "an attachment has a reroute"),
+  )
 }
 
 test "other attachments make no difference, and nor do a reply's" with scenarios {
@@ -308,7 +329,7 @@ test "other attachments make no difference, and nor do a reply's" with scenarios
     text_file(concat(["Gr", [0xf6, 0xdf], "e 22\n"])),  // This isn't UTF-8.
   ]
   notice = attached_email(plain(reroute_power))
-  with_tool(() => {
+  with_board(two_wires, () => {
     stdout = """
       applied      #1 ECN 1
       no reroutes  #2 ECN 2
@@ -317,7 +338,7 @@ test "other attachments make no difference, and nor do a reply's" with scenarios
       2 applied, 0 rejected, 2 with no reroutes
 
       """
-    expect run_on_example([
+    expect run_on([
       mime_email("1", 4, covered(reroute_power, harmless)),
       mime_email("2", 5, covered("Approved.", [notice]), answers: "1"),
       mime_email("3", 6, covered("{reroute_ground}\n\n> {reroute_power}", [notice]), answers: "1"),
@@ -329,7 +350,7 @@ test "other attachments make no difference, and nor do a reply's" with scenarios
 test "a quoted reroute gets a forward rejected, and any other new message that has none of its own"
     with scenarios {
   quoted = "Begin forwarded message:\n\n> From: Ann\n>\n> {reroute_power}"
-  with_tool(() => {
+  with_board(two_wires, () => {
     stdout = """
       REJECTED     #1 Fwd: ECN 1
                      line 7 has a quoted reroute, but the message isn't a reply
@@ -342,7 +363,7 @@ test "a quoted reroute gets a forward rejected, and any other new message that h
       1 applied, 3 rejected, 1 with no reroutes
 
       """
-    expect run_on_example([
+    expect run_on([
       email("1", 4, "Please do this one too.\n\n{quoted}", subject: "Fwd: ECN 1"),
       email(
         "2",
@@ -361,7 +382,7 @@ test "a quoted reroute gets a forward rejected, and any other new message that h
 
 test "a quoted reroute is noticed though the mail program wrapped it" with scenarios {
   body = "FYI\n\n> It's in the way of the bracket, so please reroute \n> POWER: J1 P2 J2"
-  with_tool(() => {
+  with_board(two_wires, () => {
     expect_rejected(
       email("1", 4, body, "Content-Type: text/plain; format=flowed\n"),
       "line 3 has a quoted reroute, but the message isn't a reply",
@@ -373,7 +394,7 @@ test "a mistake is given before a quote, a quote before an attachment, and a cop
     with scenarios {
   notice = [text_file(reroute_power)]
   too_short = mime_email("3", 6, covered("Reroute GROUND: J1 J2", notice))
-  with_tool(() => {
+  with_board(two_wires, () => {
     stdout = """
       REJECTED     #1 Fwd: ECN 1
                      line 3 isn't in the form Reroute WIRE: PEG PEG ...
@@ -384,7 +405,7 @@ test "a mistake is given before a quote, a quote before an attachment, and a cop
       0 applied, 3 rejected, 0 with no reroutes
 
       """
-    expect run_on_example([
+    expect run_on([
       mime_email(
         "1",
         4,
@@ -402,7 +423,7 @@ test "a message that shows the reroutes of a missing notice is rejected" with sc
   earlier = "Noted.\n\n-----Original Message-----\nFrom: Ann\nSent: Monday\n\n{reroute_power}"
   attaching = covered("Approved.", [attached_email(plain(reroute_ground))])
   quoted = "Begin forwarded message:\n\n> From: Ann\n>\n> {reroute_power}"
-  with_tool(() => {
+  with_board(two_wires, () => {
     stdout = """
       REJECTED     #1 ECN 1
                      it answers <104>, which isn't in the archive
@@ -416,7 +437,7 @@ test "a message that shows the reroutes of a missing notice is rejected" with sc
       0 applied, 4 rejected, 1 with no reroutes
 
       """
-    expect run_on_example([
+    expect run_on([
       email("1", 4, "Approved.\n\n> {reroute_power}", answers: "104"),
       email("2", 5, "Thanks", answers: "104"),
       email("3", 6, earlier, answers: "2"),
@@ -424,7 +445,7 @@ test "a message that shows the reroutes of a missing notice is rejected" with sc
       email("5", 8, quoted, "References: <106>\n", subject: "Fwd: ECN 5"),
     ]) == CommandResult { exit_code: 1, stdout }
     expect saved_rows("rejected.csv").size == 4
-    expect saved_text("board.json") == board_file.encode(board_file.decode(example_board))
+    expect is_board_unchanged()
   })
 }
 
@@ -446,27 +467,14 @@ test "a reply is listed once and shows the loss, though one of its copies has no
       "applied      #3 ECN 1\nno reroutes  #1 ECN 2\n1 applied, 0 rejected, 1 with no reroutes\n",
     ),
   )
-  with_tool(() => {
-    expect run_on_example([copies, parent]) == CommandResult { exit_code, stdout }
+  with_board(two_wires, () => {
+    expect run_on([copies, parent]) == CommandResult { exit_code, stdout }
   })
-}
-
-const two_wires = """
-  \{"pegs": \{"J1": \{"x": 0, "y": 0}, "P1": \{"x": 400, "y": 0}, "P2": \{"x": 0, "y": 300},
-    "J2": \{"x": 400, "y": 300}},
-  "wires": \{"POWER": \{"cut": 700, "tolerance": 5, "path": ["J1", "P1", "J2"]},
-    "GROUND": \{"cut": 700, "tolerance": 5, "path": ["J1", "P1", "J2"]}}}
-  """
-
-fn run_on_two_wires(emails: [Text], until: Str? = none) -> CommandResult {
-  write_file("board.json", two_wires)
-  write_file("notices.mbox", emails.join(""))
-  run_command(if until is some(given) { "{command} --until {given}" } else { Text(command) })
 }
 
 test "a recut may be written in several ways, and keeps a tolerance that it doesn't give"
     with scenarios {
-  with_tool(() => {
+  with_board(two_wires, () => {
     stdout = """
       applied      #1 ECN 1
                      wire POWER is now cut to 502.500 +/- 2.500
@@ -480,7 +488,7 @@ test "a recut may be written in several ways, and keeps a tolerance that it does
       3 applied, 1 rejected, 0 with no reroutes
 
       """
-    expect run_on_two_wires([
+    expect run_on([
       email("1", 1, "Reroute POWER: J1\nJ2\nRECUT POWER: 502.5 mm +/- 2.5 mm\nThanks, Ann"),
       mime_email("2", 2, plain("recut GROUND: 700.125mm±0.125\nRecut POWER: 497.5")),
       email("3", 3, "Recut POWER: 497.499"),
@@ -495,7 +503,7 @@ test "a recut may be written in several ways, and keeps a tolerance that it does
 }
 
 test "a notice is judged whole, by the cuts that earlier notices left" with scenarios {
-  with_tool(() => {
+  with_board(two_wires, () => {
     stdout = """
       REJECTED     #1 ECN 1
                      wire GROUND is 700.000 mm, under its minimum of 705.000
@@ -508,7 +516,7 @@ test "a notice is judged whole, by the cuts that earlier notices left" with scen
       2 applied, 2 rejected, 0 with no reroutes
 
       """
-    expect run_on_two_wires([
+    expect run_on([
       email("1", 1, "Recut POWER: 500\nReroute POWER: J1 J2\nRecut GROUND: 710\nRecut SENSE: 500"),
       email("2", 6, "Reroute POWER: J2 J1", subject: "ECN 3"),
       email("3", 2, "Reroute POWER: J1 J2", subject: "ECN 2"),
@@ -518,7 +526,7 @@ test "a notice is judged whole, by the cuts that earlier notices left" with scen
 }
 
 test "a recut that's garbled or repeated gets the notice rejected" with scenarios {
-  with_tool(() => {
+  with_board(two_wires, () => {
     stdout = """
       REJECTED     #1 ECN 1
                      line 3 isn't in the form Recut WIRE: LENGTH +/- TOLERANCE
@@ -537,7 +545,7 @@ test "a recut that's garbled or repeated gets the notice rejected" with scenario
       1 applied, 6 rejected, 0 with no reroutes
 
       """
-    expect run_on_two_wires([
+    expect run_on([
       email("1", 1, "Reroute GROUND: J1 P2 J2\n\n*Recut POWER:* 702"),
       email("2", 2, "Recut POWER: 702,5"),
       email("3", 3, "Recut POWER: 702.0001"),
@@ -550,7 +558,7 @@ test "a recut that's garbled or repeated gets the notice rejected" with scenario
 }
 
 test "a recut counts as a reroute does in quotes, attachments and copies" with scenarios {
-  with_tool(() => {
+  with_board(two_wires, () => {
     stdout = """
       applied      #1 ECN 1
                      wire POWER is now cut to 702.000 +/- 5.000
@@ -568,7 +576,7 @@ test "a recut counts as a reroute does in quotes, attachments and copies" with s
       1 applied, 5 rejected, 1 with no reroutes
 
       """
-    expect run_on_two_wires([
+    expect run_on([
       email("1", 1, "Recut POWER: 702"),
       email(
         "2",
@@ -607,15 +615,15 @@ test "the cut sheet marks how a wire ends, and names the last notice that really
     (reroute_power, "Recut POWER: 1", "700.000|5.000|700.000|J1 P2 J2|rerouted|700.000|#1 ECN 1"),
     ("Recut POWER: 702", "Recut POWER: 700", "700.000|5.000|700.000|J1 P1 J2|||"),
   )
-  with_tool(() => {
-    _ = run_on_two_wires([email("1", 4, first), email("2", 5, second)])
+  with_board(two_wires, () => {
+    _ = run_on([email("1", 4, first), email("2", 5, second)])
     expect saved_rows("cut-sheet.csv")
       == ["POWER|{row}", "GROUND|700.000|5.000|700.000|J1 P1 J2|||"]
   })
 }
 
 test "a reply puts a rejected notice right with a recut" with scenarios {
-  with_tool(() => {
+  with_board(two_wires, () => {
     stdout = """
       REJECTED     #1 ECN 102
                      wire POWER is 500.000 mm, under its minimum of 695.000
@@ -630,7 +638,7 @@ test "a reply puts a rejected notice right with a recut" with scenarios {
       1 applied, 2 rejected, 1 with no reroutes
 
       """
-    expect run_on_two_wires([
+    expect run_on([
       email(
         "1",
         1,
@@ -663,7 +671,7 @@ test "a reply puts a rejected notice right with a recut" with scenarios {
 
 test "a reply's own changes replace those that it takes over, down a chain of resubmits"
     with scenarios {
-  with_tool(() => {
+  with_board(two_wires, () => {
     stdout = """
       REJECTED     #1 ECN 1
                      wire GROUND runs through peg P9, which isn't on the board
@@ -682,7 +690,7 @@ test "a reply's own changes replace those that it takes over, down a chain of re
       1 applied, 4 rejected, 0 with no reroutes
 
       """
-    expect run_on_two_wires([
+    expect run_on([
       email("1", 1, "Reroute GROUND: J1 P9 J2\nReroute POWER: J1 J2\nRecut POWER: 520 +/- 10"),
       email("2", 2, "Recut POWER: 504", subject: "Re: ECN 1", answers: "1"),
       email(
@@ -700,7 +708,7 @@ test "a reply's own changes replace those that it takes over, down a chain of re
 }
 
 test "a resubmit is judged at its own turn" with scenarios {
-  with_tool(() => {
+  with_board(two_wires, () => {
     stdout = """
       REJECTED     #1 ECN 1
                      wire POWER is 500.000 mm, under its minimum of 695.000
@@ -714,7 +722,7 @@ test "a resubmit is judged at its own turn" with scenarios {
       2 applied, 2 rejected, 0 with no reroutes
 
       """
-    expect run_on_two_wires([
+    expect run_on([
       email("1", 1, "Reroute POWER: J1 J2"),
       email("2", 4, "Resubmit:", subject: "Re: ECN 1", answers: "1"),
       email("3", 3, "Recut POWER: 500\nReroute POWER: P1 P2", subject: "ECN 2"),
@@ -724,7 +732,7 @@ test "a resubmit is judged at its own turn" with scenarios {
 }
 
 test "a resubmit with no usable notice above it is rejected" with scenarios {
-  with_tool(() => {
+  with_board(two_wires, () => {
     stdout = """
       REJECTED     #1 ECN 1
                      it has no usable notice to resubmit
@@ -745,7 +753,7 @@ test "a resubmit with no usable notice above it is rejected" with scenarios {
       1 applied, 7 rejected, 1 with no reroutes
 
       """
-    expect run_on_two_wires([
+    expect run_on([
       email("1", 1, "Resubmit:\nRecut POWER: 702"),
       email("2", 2, "*Reroute POWER:* J1 P2 J2"),
       email("3", 3, "Resubmit:\nRecut POWER: 702", subject: "Re: ECN 2", answers: "2"),
@@ -767,8 +775,8 @@ test "a resubmit passes over a forward and a parent that's named twice, but not 
     ("Re: ECN", "<2> <1>", "<1>", "no usable notice"),
     ("Re: ECN", "<2>", "<1> <0>", "no usable notice"),
   )
-  with_tool(() => {
-    result = run_on_two_wires([
+  with_board(two_wires, () => {
+    result = run_on([
       email("0", 3, "Hello"),
       email("1", 4, "Reroute POWER: J1 J2"),
       email("2", 5, "Can we recut it?", "In-Reply-To: {middle_parents}\n", subject: "Fwd: ECN 2"),
@@ -787,14 +795,12 @@ test "a resubmit passes over a forward and a parent that's named twice, but not 
 
 test "a recut that was rejected may fit the new board, since a later notice moved its wire"
     with scenarios {
-  with_tool(() => {
+  with_board(example_board, () => {
     emails = [email("1", 4, "Recut SENSE: 504 +/- 1"), email("2", 5, "Reroute SENSE: J1 P3 J2")]
-    expect run_on_example(emails).stdout.starts_with("REJECTED     #1")
+    expect run_on(emails).stdout.starts_with("REJECTED     #1")
     expect run_command("new/board.json notices.mbox --out again").exit_code == 0
   })
 }
-
-const cut_off = "2027-01-05T17:00:00+01:00"
 
 fn one_on_time_and_one_late() -> List<Text> {
   [
@@ -804,14 +810,14 @@ fn one_on_time_and_one_late() -> List<Text> {
 }
 
 test "a notice that's dated after the cut-off is held, and is in none of the files" with scenarios {
-  with_tool(() => {
+  with_board(two_wires, () => {
     stdout = """
       applied      #1 ECN 101
       held         #2 ECN 102
       1 applied, 0 rejected, 0 with no reroutes, 1 held
 
       """
-    expect run_on_two_wires(one_on_time_and_one_late(), cut_off) == CommandResult { stdout }
+    expect run_on(one_on_time_and_one_late(), cut_off) == CommandResult { stdout }
     expect saved_rows("cut-sheet.csv") == [
       "POWER|700.000|5.000|700.000|J1 P2 J2|rerouted|700.000|#1 ECN 101",
       "GROUND|700.000|5.000|700.000|J1 P1 J2|||",
@@ -830,7 +836,7 @@ test "a notice that's dated at the cut-off is applied, and the count says that n
     "2027-01-06T10:00:00+0100",
     "9999-12-31T23:59:59Z",
   )
-  with_tool(() => {
+  with_board(two_wires, () => {
     stdout = """
       applied      #1 ECN 101
       applied      #2 ECN 102
@@ -838,12 +844,12 @@ test "a notice that's dated at the cut-off is applied, and the count says that n
       2 applied, 0 rejected, 0 with no reroutes, 0 held
 
       """
-    expect run_on_two_wires(one_on_time_and_one_late(), until) == CommandResult { stdout }
+    expect run_on(one_on_time_and_one_late(), until) == CommandResult { stdout }
   })
 }
 
 test "time zones and seconds count for the cut-off" with scenarios {
-  with_tool(() => {
+  with_board(two_wires, () => {
     stdout = """
       applied      #4 ECN 4
                      wire POWER is now cut to 704.000 +/- 5.000
@@ -860,13 +866,13 @@ test "time zones and seconds count for the cut-off" with scenarios {
       email("3", 5, "Recut POWER: 703", time: "16:30:00 +0000"),
       email("4", 5, "Recut POWER: 704", time: "15:59:59 +0000"),
     ]
-    expect run_on_two_wires(emails, cut_off) == CommandResult { stdout }
+    expect run_on(emails, cut_off) == CommandResult { stdout }
   })
 }
 
 test "a late message is held whatever is wrong with it, and its copy is still dropped"
     with scenarios {
-  with_tool(() => {
+  with_board(two_wires, () => {
     stdout = """
       held         #1 ECN 1
       held         #2 ECN 2
@@ -884,14 +890,14 @@ test "a late message is held whatever is wrong with it, and its copy is still dr
       email("1", 9, "Reroute POWER: J1 J2"),
       email("2", 10, "Recut GROUND: 701", subject: "ECN 6"),
     ]
-    expect run_on_two_wires(emails, "2027-01-05T00:00:00Z") == CommandResult { stdout }
+    expect run_on(emails, "2027-01-05T00:00:00Z") == CommandResult { stdout }
     expect saved_rows("rejected.csv").is_empty()
   })
 }
 
 test "messages that are on time or undated are judged as usual, and held ones come last"
     with scenarios {
-  with_tool(() => {
+  with_board(two_wires, () => {
     stdout = """
       REJECTED     #4 ECN 103
                      the message has no date with a known time zone
@@ -911,13 +917,13 @@ test "messages that are on time or undated are judged as usual, and held ones co
       email("4", none, "Reroute GROUND: J1 P2 J2", subject: "ECN 103"),
       email("5", 4, "That's too short.", subject: "Re: ECN 102", answers: "1"),
     ]
-    expect run_on_two_wires(emails, cut_off) == CommandResult { exit_code: 1, stdout }
+    expect run_on(emails, cut_off) == CommandResult { exit_code: 1, stdout }
   })
 }
 
 test "below a late notice, a message that's on time is only held if it could be applied"
     with scenarios {
-  with_tool(() => {
+  with_board(two_wires, () => {
     stdout = """
       REJECTED     #5 ECN 5
                      message 1 has the same Message-ID, but isn't the same notice
@@ -941,7 +947,7 @@ test "below a late notice, a message that's on time is only held if it could be 
       email("6", 5, "Recut POWER: 704", subject: "Re: ECN 7", answers: "7 1"),
       email("7", 4, "Recut GROUND: 702"),
     ]
-    expect run_on_two_wires(emails, cut_off) == CommandResult { exit_code: 1, stdout }
+    expect run_on(emails, cut_off) == CommandResult { exit_code: 1, stdout }
     expect saved_rows("cut-sheet.csv")[0] == "POWER|700.000|5.000|700.000|J1 P1 J2|||"
   })
 }
@@ -958,8 +964,8 @@ test "a cut-off that isn't a whole moment stops the run, and nothing is written"
     "2027-01-05",
     "",
   )
-  with_tool(() => {
-    result = run_on_two_wires(one_on_time_and_one_late(), until)
+  with_board(two_wires, () => {
+    result = run_on(one_on_time_and_one_late(), until)
     expect result.exit_code == 2 and result.stdout == ""
     expect result.stderr.lines()[0].contains("--until")
     expect read_file("new/board.json") is none
@@ -970,11 +976,6 @@ fn there_and_back() -> Text {
   email("1", 1, reroute_power, subject: "ECN 101")
     + email("2", 2, "Reroute POWER: J1 P1 J2", subject: "ECN 102")
 }
-
-const unchanged_rows: List<Text> = [
-  "POWER|700.000|5.000|700.000|J1 P1 J2|||",
-  "GROUND|700.000|5.000|700.000|J1 P1 J2|||",
-]
 
 test "a forward from Thunderbird doesn't apply an old notice again" with scenarios {
   body = "FYI\n\n-------- Forwarded Message --------\nSubject: \tECN 101\n"
@@ -989,7 +990,7 @@ test "a forward from Thunderbird doesn't apply an old notice again" with scenari
     answers: "1",
     sender: none,
   )
-  with_tool(() => {
+  with_board(two_wires, () => {
     stdout = """
       applied      #1 ECN 101
       applied      #2 ECN 102
@@ -998,7 +999,7 @@ test "a forward from Thunderbird doesn't apply an old notice again" with scenari
       2 applied, 1 rejected, 0 with no reroutes
 
       """
-    expect run_on_two_wires([there_and_back(), forward]) == CommandResult { exit_code: 1, stdout }
+    expect run_on([there_and_back(), forward]) == CommandResult { exit_code: 1, stdout }
     expect saved_path("POWER") == "J1 P1 J2" and saved_rows("cut-sheet.csv") == unchanged_rows
     expect saved_rows("rejected.csv")
       == ["3|3|2027-01-03T09:00:00.000Z||Fwd: ECN 101|||a forward can't change the board"]
@@ -1011,7 +1012,7 @@ test "an automatic reply changes nothing, but a program may send a notice" with 
     + "From: Ann <ann@shop.example>\nTo: bo@shop.example\nSubject: ECN 101\n\n{reroute_power}"
   away = "I'm away until Monday.\n\n> Reroute POWER: J1 P1 J2"
   vacation = "Auto-Submitted: Auto-Replied (vacation)\n"
-  with_tool(() => {
+  with_board(two_wires, () => {
     stdout = """
       applied      #1 ECN 101
       applied      #2 ECN 102
@@ -1024,7 +1025,7 @@ test "an automatic reply changes nothing, but a program may send a notice" with 
       3 applied, 2 rejected, 1 with no reroutes
 
       """
-    expect run_on_two_wires([
+    expect run_on([
       there_and_back(),
       email("3", 3, bounce, automatic, subject: "Mail delivery failed"),
       email("4", 4, away, automatic, subject: "Out of office", answers: "2"),
@@ -1037,7 +1038,7 @@ test "an automatic reply changes nothing, but a program may send a notice" with 
 }
 
 test "a forward's own changes are rejected, and can't be resubmitted" with scenarios {
-  with_tool(() => {
+  with_board(two_wires, () => {
     stdout = """
       REJECTED     #1 Fwd: New bracket
                      a forward can't change the board
@@ -1049,7 +1050,7 @@ test "a forward's own changes are rejected, and can't be resubmitted" with scena
       0 applied, 3 rejected, 1 with no reroutes
 
       """
-    expect run_on_two_wires([
+    expect run_on([
       email("1", 1, "Recut POWER: 702\n\n> The bracket has moved.", subject: "Fwd: New bracket"),
       email("2", 2, "Resubmit:", subject: "Re: Fwd: New bracket", answers: "1"),
       email(
@@ -1068,7 +1069,7 @@ test "a forward's own changes are rejected, and can't be resubmitted" with scena
 test "a forward is recognised though a tag in its subject has a colon" with scenarios {
   own_and_quoted = "{reroute_power}\n\n> {reroute_ground}"
   quoted = "FYI\n\n> {reroute_ground}"
-  with_tool(() => {
+  with_board(two_wires, () => {
     stdout = """
       REJECTED     #1 [ecn:123] Fwd: ECN 104
                      line 3 has a quoted reroute, but the message isn't a reply
@@ -1078,7 +1079,7 @@ test "a forward is recognised though a tag in its subject has a colon" with scen
       1 applied, 2 rejected, 0 with no reroutes
 
       """
-    expect run_on_two_wires([
+    expect run_on([
       email("1", 1, own_and_quoted, subject: "[ecn:123] Fwd: ECN 104"),
       email("2", 2, quoted, subject: "[EXTERNAL: use caution] FW: ECN 104", answers: "1"),
       email("3", 3, own_and_quoted, subject: "[ecn:124] Re: Fwd: ECN 104", answers: "1"),
@@ -1088,8 +1089,8 @@ test "a forward is recognised though a tag in its subject has a colon" with scen
 }
 
 test "a draft or a trashed message is left out though its labels are encoded" with scenarios {
-  with_tool(() => {
-    expect run_on_two_wires([
+  with_board(two_wires, () => {
+    expect run_on([
       email("1", 1, reroute_power, "X-Gmail-Labels: =?UTF-8?Q?Drafts,=C3=84nderungen?=\n"),
       email("2", 2, "Recut POWER: 702", "X-Gmail-Labels: =?UTF-8?B?w4RuZGVydW5nZW4sVHJhc2g=?=\n"),
       email("3", 3, reroute_ground, "X-Gmail-Labels: =?UTF-8?Q?Inbox,=C3=84nderungen?=\n"),
@@ -1108,7 +1109,7 @@ test "encoded ids make a thread and a copy, as plain ones do" with scenarios {
     "DB9PR08MB6796A1B2C3D4E5F60718293A4B5C6D7E8F9@DB9PR08MB6796.eurprd08.prod.mail.shop.example"
   in_reply_to = "In-Reply-To: =?utf-8?q?=3CDB9PR08MB6796A1B2C3D4E5F60718293A4B5C6D7E8F9=40DB9?=\n"
     + " =?utf-8?q?PR08MB6796=2Eeurprd08=2Eprod=2Email=2Eshop=2Eexample=3E?=\n"
-  with_tool(() => {
+  with_board(two_wires, () => {
     stdout = """
       applied      #2 ECN 101
       applied      #1 ECN 1@shop
@@ -1116,7 +1117,7 @@ test "encoded ids make a thread and a copy, as plain ones do" with scenarios {
       3 applied, 0 rejected, 0 with no reroutes
 
       """
-    expect run_on_two_wires([
+    expect run_on([
       email("1@shop", 1, "Reroute POWER: J1 P1 J2", in_reply_to),
       email("101", 2, reroute_power, written_id: "<{long_id}>"),
       email("3@shop", 3, reroute_ground, "References: =?utf-8?q?=3C1=40shop=3E?=\n"),
@@ -1133,7 +1134,7 @@ test "encoded ids make a thread and a copy, as plain ones do" with scenarios {
 }
 
 test "an encoded id counts for the cut-off, and is shown plainly" with scenarios {
-  with_tool(() => {
+  with_board(two_wires, () => {
     stdout = """
       REJECTED     #3 ECN 3
                      it answers <99@shop.example>, which isn't in the archive
@@ -1158,7 +1159,7 @@ test "an encoded id counts for the cut-off, and is shown plainly" with scenarios
         written_id: "=?utf-8?q?=3C3=40shop=3E?=",
       ),
     ]
-    expect run_on_two_wires(emails, cut_off) == CommandResult { exit_code: 1, stdout }
+    expect run_on(emails, cut_off) == CommandResult { exit_code: 1, stdout }
     expect saved_rows("cut-sheet.csv") == unchanged_rows
     expect saved_rows("rejected.csv")[0].starts_with("3|3@shop|")
   })
@@ -1167,7 +1168,7 @@ test "an encoded id counts for the cut-off, and is shown plainly" with scenarios
 test "a change isn't lost below prose that starts like a uuencoded file" with scenarios {
   prose = "The sleeve has to\n{each("start", "begin")} 300 mm from J1."
   capitals = "MIND THE NEW BRACKET, AND KEEP THE SLEEVES CLEAR OF IT AT P1."
-  with_tool(() => {
+  with_board(two_wires, () => {
     stdout = """
       applied      #1 ECN 1
                      wire GROUND is now cut to 702.000 +/- 5.000
@@ -1176,7 +1177,7 @@ test "a change isn't lost below prose that starts like a uuencoded file" with sc
       1 applied, 1 rejected, 0 with no reroutes
 
       """
-    expect run_on_two_wires([
+    expect run_on([
       email(
         "1",
         1,
@@ -1193,17 +1194,16 @@ test "a change isn't lost below prose that starts like a uuencoded file" with sc
 
 test "a label that has Drafts between commas doesn't hide a notice" with scenarios {
   labels = each(`Inbox,"ECN, Drafts, 2026"`, "=?UTF-8?Q?=22=C3=84,_Trash,_2026=22?=")
-  with_tool(() => {
-    expect run_on_two_wires([email("1", 4, reroute_power, "X-Gmail-Labels: {labels}\n")])
-      == CommandResult {
-        stdout: "applied      #1 ECN 1\n1 applied, 0 rejected, 0 with no reroutes\n",
-      }
+  with_board(two_wires, () => {
+    expect run_on([email("1", 4, reroute_power, "X-Gmail-Labels: {labels}\n")]) == CommandResult {
+      stdout: "applied      #1 ECN 1\n1 applied, 0 rejected, 0 with no reroutes\n",
+    }
   })
 }
 
 test "a reroute isn't lost because a later plain version of the text lacks it" with scenarios {
   later = each(plain("Hello"), "Content-Disposition: inline; filename=old.txt\n\n{reroute_ground}")
-  with_tool(() => {
+  with_board(two_wires, () => {
     expect_rejected(
       mime_email("1", 4, multipart("alternative", [plain(reroute_power), later])),
       "the message is damaged: its plain-text versions have different changes",
@@ -1212,7 +1212,7 @@ test "a reroute isn't lost because a later plain version of the text lacks it" w
 }
 
 test "an archive that can't be read stops the run, and nothing is written" with scenarios {
-  with_tool(() => {
+  with_board(two_wires, () => {
     result = run_command("board.json {each("board.json", "missing")} --out new")
     expect result.exit_code == 2
     expect result.stderr.starts_with("replay-notices: can't read the archive: ")
@@ -1225,18 +1225,17 @@ test "a bad board stops the run, and nothing is written" with scenarios {
     ("700.000", "800", "is already wrong: wire W1 is 700.000 mm, under its minimum of 750.000"),
     ("700.000", "-1", `is malformed: "wires.*.cut, line 26": must be 0 to 1000000000`),
   )
-  with_tool(() => {
-    write_file("board.json", board_file.encode(sample_board()).replace(good, bad))
-    expect run_command(command)
+  with_board(board_file.encode(sample_board()).replace(good, bad), () => {
+    expect run_on([good_notice()])
       == CommandResult { exit_code: 2, stderr: "replay-notices: the board {message}\n" }
     expect read_file("new/board.json") is none
   })
 }
 
 test "an earlier run's results are never overwritten" with scenarios {
-  with_tool(() => {
+  with_board(two_wires, () => {
     write_file("new/board.json", "earlier")
-    expect run_command(command) == CommandResult {
+    expect run_on([good_notice()]) == CommandResult {
       exit_code: 3,
       stderr: "replay-notices: can't save the results: new: it already exists\n",
     }
@@ -1247,19 +1246,24 @@ test "an earlier run's results are never overwritten" with scenarios {
 }
 
 test "whatever fails, the results appear together or not at all" with scenarios {
-  with_tool(() => check_all_or_nothing(command))
+  with_board(two_wires, () => {
+    write_file("notices.mbox", good_notice())
+    check_all_or_nothing(command)
+  })
 }
 
 test "two runs into one folder act as if one ran after the other" with scenarios {
-  with_tool(() => check_concurrent(command, command, busy: ["busy"]))
+  with_board(two_wires, () => {
+    write_file("notices.mbox", good_notice())
+    check_concurrent(command, command, busy: ["busy"])
+  })
 }
 
 fn expect_like_model(mails: [Mail], until: Few? = none) {
   messages = archives.messages(mails)
   expected = model.expected(messages, until)
   first_command = until.map(hour => "{command} {archives.until_option(hour)}") else Text(command)
-  with_tool(() => {
-    write_file("board.json", archives.board_json())
+  with_board(archives.board_json(), () => {
     write_file("notices.mbox", archives.mbox(messages))
     exit_code: u8 = if expected.rejected.is_empty() { 0 } else { 1 }
     expect run_command(first_command) == CommandResult { exit_code, stdout: expected.summary }
@@ -1333,8 +1337,7 @@ test "a cut-off shows each message once, and alters nothing about those that it 
   others: List<Mail>,
   until: Few,
 ) with scenarios {
-  with_tool(() => {
-    write_file("board.json", archives.board_json())
+  with_board(archives.board_json(), () => {
     write_file("notices.mbox", archives.mbox(archives.messages(archives.thread_of(steps) + others)))
     whole = entries_of(run_command("board.json notices.mbox --out whole").stdout)
     stopped = entries_of(run_command("{command} {archives.until_option(until)}").stdout)
@@ -1364,11 +1367,11 @@ test "a message that shows a reroute only passes as empty if it's a reply with a
     "In-Reply-To: <9>\n",
     "In-Reply-To: <2>\n",
   )
-  with_tool(() => {
-    result = run_on_example([email("1", 4, "Hello"), mime_email("2", 5, content, header)])
+  with_board(two_wires, () => {
+    result = run_on([email("1", 4, "Hello"), mime_email("2", 5, content, header)])
     expect result.exit_code == 1 and result.stdout.contains("REJECTED     #2")
     expect saved_rows("rejected.csv").size == 1
-    expect saved_text("board.json") == board_file.encode(board_file.decode(example_board))
+    expect is_board_unchanged()
   })
 }
 
