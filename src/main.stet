@@ -149,7 +149,7 @@ fn report_error(exit_code: u8, message: Str) -> u8 {
   io.report(exit_code, "replay-notices: {system.unquoted_line(message)}")
 }
 
-fn main() -> u8 {
+pub fn main() -> u8 {
   claim if run called { (result == 0) == (run returned 0) }
 
   options = cli.read<Options>("replay-notices") catch e { return cli.report(e) }

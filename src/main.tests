@@ -1,81 +1,24 @@
-// These tests run the real main on a simulated machine.
+// Whole runs that test the command itself: its inputs, its exit codes and its saving. Those for
+// each rule of the replay are in runs/.
+import csv
 import server/scenarios {
   CommandResult, check_all_or_nothing, check_concurrent, read_file, run_command, write_file,
 }
-import csv
 import ./board { Wire }
 import ./generators/archives { Few, Mail, Peg, Place, Recut, Run, Step }
 import ./generators/attachments { Attachment }
+import ./generators/reroute_lines { RerouteLine }
 import ./model
 import ./sample_mail {
   attached_email, covered, email, file, mime_email, multipart, plain, text_file,
 }
 import ./samples { route, sample_board }
-import ./generators/reroute_lines { RerouteLine }
+import ./runs/helpers {
+  command, example_board, expect_rejected, is_board_unchanged, reroute_ground, reroute_power,
+  run_on, saved_path, saved_rows, saved_text, two_wires, unchanged_rows, with_board,
+}
 
-const example_board: [u8] = embed "../example/board.json"
 const example_archive: [u8] = embed "../example/notices.mbox"
-const command = "board.json notices.mbox --out new"
-
-const two_wires = """
-  \{"pegs": \{"J1": \{"x": 0, "y": 0}, "P1": \{"x": 400, "y": 0}, "P2": \{"x": 0, "y": 300},
-    "P3": \{"x": 210, "y": 120}, "J2": \{"x": 400, "y": 300}},
-  "wires": \{"POWER": \{"cut": 700, "tolerance": 5, "path": ["J1", "P1", "J2"]},
-    "GROUND": \{"cut": 700, "tolerance": 5, "path": ["J1", "P1", "J2"]}}}
-  """
-
-// The cut sheet's rows for that board, if nothing alters it.
-const unchanged_rows: List<Text> = [
-  "POWER|700.000|5.000|700.000|J1 P1 J2|||",
-  "GROUND|700.000|5.000|700.000|J1 P1 J2|||",
-]
-
-// Both of these fit.
-const reroute_power = "Reroute POWER: J1 P2 J2"
-const reroute_ground = "Reroute GROUND: J1 P2 J2"
-
-const cut_off = "2027-01-05T17:00:00+01:00"
-
-// Runs a scene on a simulated machine that has the tool, and this board as board.json.
-fn with_board(board: [u8], scene: fn()) {
-  scenarios.run(main, autostart: false, files: [("board.json", board)], scene)
-}
-
-// Replays an archive of these messages onto the machine's board.
-fn run_on(emails: [Text], until: Str? = none) -> CommandResult {
-  write_file("notices.mbox", emails.join(""))
-  run_command(if until is some(given) { "{command} --until {given}" } else { Text(command) })
-}
-
-fn saved_text(name: Str) -> Text { read_file("new/{name}") else panic("{name} wasn't saved") }
-
-// The rows below a sheet's heading, with "|" between the cells.
-fn saved_rows(name: Str) -> List<Text> {
-  csv.rows(saved_text(name), ',')[1..].map(row => row.join("|"))
-}
-
-fn saved_path(wire: Str) -> Text {
-  board_file.decode(saved_text("board.json")).wires[wire].path.join(" ")
-}
-
-fn is_board_unchanged() -> Bool {
-  given = read_file("board.json") else panic("there's no board")
-  saved_text("board.json") == board_file.encode(board_file.decode(given))
-}
-
-// Expects an archive of one message, which has the id 1 and is sent on the 4th, to be rejected
-// whole.
-fn expect_rejected(message: Text, reason: Str) {
-  expect run_on([message]) == CommandResult {
-    exit_code: 1,
-    stdout: "REJECTED     #1 ECN 1\n               {reason}\n"
-      + "0 applied, 1 rejected, 0 with no reroutes\n",
-  }
-
-  expect saved_rows("rejected.csv")
-    == ["1|1|2027-01-04T09:00:00.000Z|ann@shop.example|ECN 1|||{reason}"]
-  expect is_board_unchanged()
-}
 
 test "the example" with scenarios {
   with_board(example_board, () => {
@@ -622,353 +565,12 @@ test "the cut sheet marks how a wire ends, and names the last notice that really
   })
 }
 
-test "a reply puts a rejected notice right with a recut" with scenarios {
-  with_board(two_wires, () => {
-    stdout = """
-      REJECTED     #1 ECN 102
-                     wire POWER is 500.000 mm, under its minimum of 695.000
-      no reroutes  #2 Re: ECN 102
-      applied      #3 Re: ECN 102
-                     resubmits #1
-                     wire POWER is now cut to 504.000 +/- 5.000
-                     wire GROUND is now cut to 800.000 +/- 5.000
-      REJECTED     #4 ECN 103
-                     wire POWER is 700.000 mm, over its maximum of 509.000
-                     wire GROUND is 900.000 mm, over its maximum of 805.000
-      1 applied, 2 rejected, 1 with no reroutes
-
-      """
-    expect run_on([
-      email(
-        "1",
-        1,
-        "The bracket moved.\n\nReroute POWER: J1 J2\nReroute GROUND: J1 P2 P1\nRecut GROUND: 800",
-        subject: "ECN 102",
-      ),
-      email(
-        "2",
-        2,
-        "POWER is too long for that. Please fix it and\nresubmit.\n\n> Reroute POWER: J1 J2",
-        subject: "Re: ECN 102",
-        answers: "1",
-      ),
-      email(
-        "3",
-        3,
-        "Resubmit:\nRecut POWER: 504\n\nThanks, Ann",
-        subject: "Re: ECN 102",
-        answers: "2",
-      ),
-      email("4", 4, "Reroute POWER: J1 P2 J2\nReroute GROUND: J1 P1 P2", subject: "ECN 103"),
-    ]) == CommandResult { exit_code: 1, stdout }
-    expect saved_rows("cut-sheet.csv") == [
-      "POWER|504.000|5.000|500.000|J1 J2|both|700.000|#3 Re: ECN 102",
-      "GROUND|800.000|5.000|800.000|J1 P2 P1|both|700.000|#3 Re: ECN 102",
-    ]
-    expect saved_rows("rejected.csv").size == 3
-  })
-}
-
-test "a reply's own changes replace those that it takes over, down a chain of resubmits"
-    with scenarios {
-  with_board(two_wires, () => {
-    stdout = """
-      REJECTED     #1 ECN 1
-                     wire GROUND runs through peg P9, which isn't on the board
-                     wire POWER is 500.000 mm, under its minimum of 510.000
-      REJECTED     #2 Re: ECN 1
-                     wire POWER is 700.000 mm, over its maximum of 509.000
-      REJECTED     #3 Re: ECN 1
-                     resubmits #1
-                     wire POWER is 500.000 mm, under its minimum of 510.000
-      REJECTED     #4 Re: ECN 1
-                     resubmits #3
-                     wire POWER is 500.000 mm, under its minimum of 503.000
-      applied      #5 Re: ECN 1
-                     resubmits #4
-                     wire POWER is now cut to 505.000 +/- 5.000
-      1 applied, 4 rejected, 0 with no reroutes
-
-      """
-    expect run_on([
-      email("1", 1, "Reroute GROUND: J1 P9 J2\nReroute POWER: J1 J2\nRecut POWER: 520 +/- 10"),
-      email("2", 2, "Recut POWER: 504", subject: "Re: ECN 1", answers: "1"),
-      email(
-        "3",
-        3,
-        "Reroute GROUND: J1 P2 J2\nRESUBMIT:\nThanks",
-        subject: "Re: ECN 1",
-        answers: "1",
-      ),
-      email("4", 4, "Resubmit:\nRecut POWER: 508", subject: "Re: ECN 1", answers: "3"),
-      email("5", 5, "Resubmit:\nRecut POWER: 505", subject: "Re: ECN 1", answers: "4"),
-    ]) == CommandResult { exit_code: 1, stdout }
-    expect saved_rows("rejected.csv").size == 5
-  })
-}
-
-test "a resubmit is judged at its own turn" with scenarios {
-  with_board(two_wires, () => {
-    stdout = """
-      REJECTED     #1 ECN 1
-                     wire POWER is 500.000 mm, under its minimum of 695.000
-      REJECTED     #4 Re: ECN 1
-                     resubmits #1
-                     wire POWER is 500.000 mm, under its minimum of 695.000
-      applied      #3 ECN 2
-                     wire POWER is now cut to 500.000 +/- 5.000
-      applied      #2 Re: ECN 1
-                     resubmits #1
-      2 applied, 2 rejected, 0 with no reroutes
-
-      """
-    expect run_on([
-      email("1", 1, "Reroute POWER: J1 J2"),
-      email("2", 4, "Resubmit:", subject: "Re: ECN 1", answers: "1"),
-      email("3", 3, "Recut POWER: 500\nReroute POWER: P1 P2", subject: "ECN 2"),
-      email("4", 2, "Resubmit:", subject: "Re: ECN 1", answers: "1"),
-    ]) == CommandResult { exit_code: 1, stdout }
-  })
-}
-
-test "a resubmit with no usable notice above it is rejected" with scenarios {
-  with_board(two_wires, () => {
-    stdout = """
-      REJECTED     #1 ECN 1
-                     it has no usable notice to resubmit
-      REJECTED     #2 ECN 2
-                     line 1 isn't in the form Reroute WIRE: PEG PEG ...
-      REJECTED     #3 Re: ECN 2
-                     it has no usable notice to resubmit
-      no reroutes  #4 Lunch
-      REJECTED     #5 Re: Lunch
-                     it has no usable notice to resubmit
-      applied      #6 ECN 3
-      REJECTED     #8 Re: ECN 3
-                     the message has no date with a known time zone
-      REJECTED     #7 Re: ECN 3
-                     it has no usable notice to resubmit
-      REJECTED     #9 Re: ECN 4
-                     it answers <99>, which isn't in the archive
-      1 applied, 7 rejected, 1 with no reroutes
-
-      """
-    expect run_on([
-      email("1", 1, "Resubmit:\nRecut POWER: 702"),
-      email("2", 2, "*Reroute POWER:* J1 P2 J2"),
-      email("3", 3, "Resubmit:\nRecut POWER: 702", subject: "Re: ECN 2", answers: "2"),
-      email("4", 4, "At noon?", subject: "Lunch"),
-      email("5", 5, "Resubmit:", subject: "Re: Lunch", answers: "4"),
-      email("6", 6, "Reroute GROUND: J1 P2 J2", subject: "ECN 3"),
-      email("7", 7, "Resubmit:", subject: "Re: ECN 3", answers: "6 4"),
-      email("8", none, "Resubmit:", subject: "Re: ECN 3", answers: "6"),
-      email("9", 9, "Resubmit:", subject: "Re: ECN 4", answers: "99"),
-    ]) == CommandResult { exit_code: 1, stdout }
-  })
-}
-
-test "a resubmit passes over a forward and a parent that's named twice, but not two parents"
-    with scenarios {
-  (subject, parents, middle_parents, detail) = each(
-    ("Re: ECN", "<2> <2>", "<1> <1>", "resubmits #2"),
-    ("Fwd: ECN", "<2>", "<1>", "a forward can't change the board"),
-    ("Re: ECN", "<2> <1>", "<1>", "no usable notice"),
-    ("Re: ECN", "<2>", "<1> <0>", "no usable notice"),
-  )
-  with_board(two_wires, () => {
-    result = run_on([
-      email("0", 3, "Hello"),
-      email("1", 4, "Reroute POWER: J1 J2"),
-      email("2", 5, "Can we recut it?", "In-Reply-To: {middle_parents}\n", subject: "Fwd: ECN 2"),
-      email(
-        "3",
-        6,
-        "Resubmit:\nRecut POWER: 500",
-        "In-Reply-To: {parents}\n",
-        subject: "{subject} 3",
-      ),
-    ])
-    expect result.stdout.contains(detail)
-    expect saved_path("POWER") == if detail == "resubmits #2" { "J1 J2" } else { "J1 P1 J2" }
-  })
-}
-
 test "a recut that was rejected may fit the new board, since a later notice moved its wire"
     with scenarios {
   with_board(example_board, () => {
     emails = [email("1", 4, "Recut SENSE: 504 +/- 1"), email("2", 5, "Reroute SENSE: J1 P3 J2")]
     expect run_on(emails).stdout.starts_with("REJECTED     #1")
     expect run_command("new/board.json notices.mbox --out again").exit_code == 0
-  })
-}
-
-fn one_on_time_and_one_late() -> List<Text> {
-  [
-    email("1", 4, "Reroute POWER: J1 P2 J2", subject: "ECN 101"),
-    email("2", 6, "Reroute GROUND: J1 J2\nRecut GROUND: 502", subject: "ECN 102"),
-  ]
-}
-
-test "a notice that's dated after the cut-off is held, and is in none of the files" with scenarios {
-  with_board(two_wires, () => {
-    stdout = """
-      applied      #1 ECN 101
-      held         #2 ECN 102
-      1 applied, 0 rejected, 0 with no reroutes, 1 held
-
-      """
-    expect run_on(one_on_time_and_one_late(), cut_off) == CommandResult { stdout }
-    expect saved_rows("cut-sheet.csv") == [
-      "POWER|700.000|5.000|700.000|J1 P2 J2|rerouted|700.000|#1 ECN 101",
-      "GROUND|700.000|5.000|700.000|J1 P1 J2|||",
-    ]
-    expect saved_rows("rejected.csv").is_empty()
-    expect saved_path("POWER") == "J1 P2 J2" and saved_path("GROUND") == "J1 P1 J2"
-  })
-}
-
-test "a notice that's dated at the cut-off is applied, and the count says that none is held"
-    with scenarios {
-  until = each(
-    "2027-01-06T04:00:00-05:00",
-    "2027-01-06t09:00:00.5z",
-    "2027-01-06T10:00:00+01",
-    "2027-01-06T10:00:00+0100",
-    "9999-12-31T23:59:59Z",
-  )
-  with_board(two_wires, () => {
-    stdout = """
-      applied      #1 ECN 101
-      applied      #2 ECN 102
-                     wire GROUND is now cut to 502.000 +/- 5.000
-      2 applied, 0 rejected, 0 with no reroutes, 0 held
-
-      """
-    expect run_on(one_on_time_and_one_late(), until) == CommandResult { stdout }
-  })
-}
-
-test "time zones and seconds count for the cut-off" with scenarios {
-  with_board(two_wires, () => {
-    stdout = """
-      applied      #4 ECN 4
-                     wire POWER is now cut to 704.000 +/- 5.000
-      applied      #2 ECN 2
-                     wire POWER is now cut to 702.000 +/- 5.000
-      held         #1 ECN 1
-      held         #3 ECN 3
-      2 applied, 0 rejected, 0 with no reroutes, 2 held
-
-      """
-    emails = [
-      email("1", 5, "Recut POWER: 701", time: "08:00:01 -0800"),
-      email("2", 6, "Recut POWER: 702", time: "01:00:00 +0900"),
-      email("3", 5, "Recut POWER: 703", time: "16:30:00 +0000"),
-      email("4", 5, "Recut POWER: 704", time: "15:59:59 +0000"),
-    ]
-    expect run_on(emails, cut_off) == CommandResult { stdout }
-  })
-}
-
-test "a late message is held whatever is wrong with it, and its copy is still dropped"
-    with scenarios {
-  with_board(two_wires, () => {
-    stdout = """
-      held         #1 ECN 1
-      held         #2 ECN 2
-      held         #3 Re: ECN 0
-      held         #4 Lunch
-      held         #6 ECN 6
-      0 applied, 0 rejected, 0 with no reroutes, 5 held
-
-      """
-    emails = [
-      email("1", 9, "Reroute POWER: J1 J2"),
-      email("2", 8, "Reroute POWER J1 P2 J2"),
-      email("3", 7, "Reroute GROUND: J1 P2 J2", subject: "Re: ECN 0", answers: "99"),
-      email("4", 6, "Who's coming?", subject: "Lunch"),
-      email("1", 9, "Reroute POWER: J1 J2"),
-      email("2", 10, "Recut GROUND: 701", subject: "ECN 6"),
-    ]
-    expect run_on(emails, "2027-01-05T00:00:00Z") == CommandResult { stdout }
-    expect saved_rows("rejected.csv").is_empty()
-  })
-}
-
-test "messages that are on time or undated are judged as usual, and held ones come last"
-    with scenarios {
-  with_board(two_wires, () => {
-    stdout = """
-      REJECTED     #4 ECN 103
-                     the message has no date with a known time zone
-      REJECTED     #1 ECN 102
-                     wire POWER is 500.000 mm, under its minimum of 695.000
-      no reroutes  #5 Re: ECN 102
-      REJECTED     #3 Re: ECN 90
-                     it answers <99>, which isn't in the archive
-      held         #2 Re: ECN 102
-      0 applied, 3 rejected, 1 with no reroutes, 1 held
-
-      """
-    emails = [
-      email("1", 2, "Reroute POWER: J1 J2", subject: "ECN 102"),
-      email("2", 6, "Resubmit:\nRecut POWER: 504", subject: "Re: ECN 102", answers: "1"),
-      email("3", 3, "Reroute GROUND: J1 P2 J2", subject: "Re: ECN 90", answers: "99"),
-      email("4", none, "Reroute GROUND: J1 P2 J2", subject: "ECN 103"),
-      email("5", 4, "That's too short.", subject: "Re: ECN 102", answers: "1"),
-    ]
-    expect run_on(emails, cut_off) == CommandResult { exit_code: 1, stdout }
-  })
-}
-
-test "below a late notice, a message that's on time is only held if it could be applied"
-    with scenarios {
-  with_board(two_wires, () => {
-    stdout = """
-      REJECTED     #5 ECN 5
-                     message 1 has the same Message-ID, but isn't the same notice
-      applied      #7 ECN 7
-                     wire GROUND is now cut to 702.000 +/- 5.000
-      REJECTED     #4 Re: ECN 1
-                     the message has no date with a known time zone
-      no reroutes  #2 Re: ECN 1
-      held         #1 ECN 1
-      held         #3 Re: ECN 1
-      held         #6 Re: ECN 7
-      1 applied, 2 rejected, 1 with no reroutes, 3 held
-
-      """
-    emails = [
-      email("1", 6, "Reroute POWER: J1 J2"),
-      email("2", 2, "> Reroute POWER: J1 J2\nToo short.", subject: "Re: ECN 1", answers: "1"),
-      email("3", 3, "Resubmit:\nRecut POWER: 504", subject: "Re: ECN 1", answers: "2"),
-      email("4", none, "Recut POWER: 701", subject: "Re: ECN 1", answers: "1"),
-      email("1", 1, "Recut POWER: 703", subject: "ECN 5"),
-      email("6", 5, "Recut POWER: 704", subject: "Re: ECN 7", answers: "7 1"),
-      email("7", 4, "Recut GROUND: 702"),
-    ]
-    expect run_on(emails, cut_off) == CommandResult { exit_code: 1, stdout }
-    expect saved_rows("cut-sheet.csv")[0] == "POWER|700.000|5.000|700.000|J1 P1 J2|||"
-  })
-}
-
-test "a cut-off that isn't a whole moment stops the run, and nothing is written" with scenarios {
-  until = each(
-    "2027-01-05T17:00:00",
-    "2027-02-30T17:00:00Z",
-    "2027-02-29T17:00:00Z",
-    "2027-01-05T17:00Z",
-    "2027-01-05T24:00:00Z",
-    "2027-01-05T17:00:00+24:00",
-    "2027-01-05T17:00:00CET",
-    "2027-01-05",
-    "",
-  )
-  with_board(two_wires, () => {
-    result = run_on(one_on_time_and_one_late(), until)
-    expect result.exit_code == 2 and result.stdout == ""
-    expect result.stderr.lines()[0].contains("--until")
-    expect read_file("new/board.json") is none
   })
 }
 
@@ -1130,38 +732,6 @@ test "encoded ids make a thread and a copy, as plain ones do" with scenarios {
       ),
     ]) == CommandResult { stdout }
     expect saved_path("POWER") == "J1 P1 J2" and saved_path("GROUND") == "J1 P2 J2"
-  })
-}
-
-test "an encoded id counts for the cut-off, and is shown plainly" with scenarios {
-  with_board(two_wires, () => {
-    stdout = """
-      REJECTED     #3 ECN 3
-                     it answers <99@shop.example>, which isn't in the archive
-      held         #1 ECN 1@shop.example
-      held         #2 ECN 2
-      0 applied, 1 rejected, 0 with no reroutes, 2 held
-
-      """
-    emails = [
-      email("1@shop.example", 6, reroute_power),
-      email(
-        "2",
-        2,
-        "Reroute POWER: J1 P1 J2",
-        "In-Reply-To: =?UTF-8?B?PDFAc2hvcC5leGFtcGxlPg==?=\n",
-      ),
-      email(
-        "3",
-        3,
-        reroute_ground,
-        "In-Reply-To: =?utf-8?q?=3C99=40shop=2Eexample=3E?=\n",
-        written_id: "=?utf-8?q?=3C3=40shop=3E?=",
-      ),
-    ]
-    expect run_on(emails, cut_off) == CommandResult { exit_code: 1, stdout }
-    expect saved_rows("cut-sheet.csv") == unchanged_rows
-    expect saved_rows("rejected.csv")[0].starts_with("3|3@shop|")
   })
 }
 
