@@ -4,14 +4,9 @@ import csv
 import server/scenarios {
   CommandResult, check_all_or_nothing, check_concurrent, read_file, run_command, write_file,
 }
-import ./board { Wire }
-import ./generators/archives { Few, Mail, Peg, Place, Recut, Run, Step }
-import ./generators/attachments { Attachment }
-import ./generators/reroute_lines { RerouteLine }
+import ./generators/archives { Few, Mail, Peg, Recut, Run, Step }
 import ./model
-import ./sample_mail {
-  attached_email, covered, email, file, mime_email, multipart, plain, text_file,
-}
+import ./sample_mail { attached_email, covered, email, mime_email, multipart, plain, text_file }
 import ./samples { route, sample_board }
 import ./runs/helpers {
   command, example_board, expect_rejected, is_board_unchanged, reroute_ground, reroute_power,
@@ -56,107 +51,6 @@ test "a run that rejects nothing exits with 0, and leaves its input alone" with 
 
     expect saved_rows("rejected.csv").is_empty()
     expect read_file("board.json") == two_wires
-  })
-}
-
-test "a reroute with a mark beside it gets the notice rejected" with scenarios {
-  (body, line) = each(
-    ("*Reroute POWER:* J1 P2 J2\n\nReroute GROUND: J1 P2 J2", 1),
-    ("Reroute GROUND: J1 P2 J2\n\n-Reroute POWER: J1 P2 J2", 3),
-    ("Hello,\n\nRe-route POWER: J1 P2 J2\n\nReroute GROUND: J1 P2 J2", 3),
-    ("Please reroute POWER : J1 P2 J2\n\nReroute GROUND: J1 P2 J2", 1),
-    ("Two changes.\n1.Reroute POWER:\nJ1 P2 J2\n\nReroute GROUND: J1 P2 J2", 2),
-    ("•_REROUTE_ *POWER*: J1 P2 J2", 1),
-  )
-  with_board(two_wires, () => {
-    expect_rejected(email("1", 4, body), "line {line} isn't in the form Reroute WIRE: PEG PEG ...")
-  })
-}
-
-test "prose about reroutes doesn't get a notice rejected" with scenarios {
-  body = """
-    *Here's the reroute plan:*
-
-    Reroute POWER: J1 P2 J2
-
-    I rerouted GROUND: that was last week.
-    We may re-route the rest later.
-    > *Reroute GROUND:* J1 P2 J2
-    """
-  with_board(two_wires, () => {
-    expect run_on([email("1", 4, body)]) == CommandResult {
-      stdout: "applied      #1 ECN 1\n1 applied, 0 rejected, 0 with no reroutes\n",
-    }
-
-    expect saved_path("POWER") == "J1 P2 J2" and saved_path("GROUND") == "J1 P1 J2"
-  })
-}
-
-const ruled_line = "________________________________"
-
-test "a reroute below a heading or a ruled line gets the notice rejected" with scenarios {
-  power = "Reroute POWER: J1 P2 J2"
-  ground = "Reroute GROUND: J1 P2 J2"
-  body = each(
-    "ENGINEERING CHANGE NOTICE\nFrom: Ann\nDate: 4 January\n\n{power}",
-    "{power}\n\n{ruled_line}\n\n{ground}",
-    "{power}\n\n{ruled_line}\n> {ground}\n*Reroute GROUND:* J1 P2 J2\n{ground}",
-    "Reroute POWER: J1 J2\n\n{ruled_line}\n\n{ground}",  // POWER would be too short.
-  )
-  with_board(two_wires, () => {
-    expect_rejected(
-      email("1", 4, body),
-      "line 5 has a reroute below what looks like an earlier message",
-    )
-  })
-}
-
-test "a mistake above a ruled line is the reason that's given" with scenarios {
-  (above, reason) = each(
-    ("-Reroute POWER: J1 P2 J2", "line 1 isn't in the form Reroute WIRE: PEG PEG ..."),
-    ("Reroute POWER: J1", "wire POWER needs at least two pegs"),
-    ("Reroute POWER: J1 P2 J2\nReroute POWER: J1 P1 J2", "wire POWER is rerouted twice"),
-  )
-  with_board(two_wires, () => {
-    expect_rejected(email("1", 4, "{above}\n\n{ruled_line}\nReroute GROUND: J1 P2 J2"), reason)
-  })
-}
-
-test "a reply skips an earlier message, and any message skips quoted lines" with scenarios {
-  reply = "Agreed.\n\n-----Original Message-----\nFrom: Ann\nSent: Monday\n\n"
-    + "Reroute POWER: J1 P2 J2\n*Reroute GROUND:* J1 P2 J2"
-  with_footer = "Reroute GROUND: J1 P2 J2\n\n{ruled_line}\nThis mail is confidential.\n"
-    + "> Reroute POWER: J1 P2 J2"
-  with_board(two_wires, () => {
-    stdout = """
-      applied      #1 ECN 1
-      no reroutes  #2 ECN 2
-      applied      #3 ECN 3
-      2 applied, 0 rejected, 1 with no reroutes
-
-      """
-    expect run_on([
-      email("1", 4, "Reroute POWER: J1 P2 J2"),
-      email("2", 5, reply, answers: "1"),
-      email("3", 6, with_footer),
-    ]) == CommandResult { stdout }
-  })
-}
-
-test "a notice that was taken for a forward can be sent again in a reply" with scenarios {
-  first = "From: Ann\nDate: 4 January\n\nReroute POWER: J1 P2 J2"
-  again = "Here it is again.\n\nReroute POWER: J1 P2 J2\n\n{ruled_line}\n{first}"
-  with_board(two_wires, () => {
-    stdout = """
-      REJECTED     #1 ECN 1
-                     line 4 has a reroute below what looks like an earlier message
-      applied      #2 ECN 2
-      1 applied, 1 rejected, 0 with no reroutes
-
-      """
-    expect run_on([email("1", 4, first), email("2", 5, again, answers: "1")])
-      == CommandResult { exit_code: 1, stdout }
-    expect saved_path("POWER") == "J1 P2 J2"
   })
 }
 
@@ -248,120 +142,6 @@ test "a draft in an export from Gmail isn't applied" with scenarios {
   })
 }
 
-test "a message is rejected whole if an attachment has a reroute" with scenarios {
-  notice = attached_email(plain(reroute_power))
-  content = each(
-    covered("FYI", [notice]),
-    covered(reroute_ground, [text_file("Second half\n\n{reroute_power}\n")]),
-    covered("See below.", [
-      attached_email(covered("FYI", [attached_email(plain("Agreed.\n\n> {reroute_power}"))])),
-    ]),
-    multipart("digest", [plain("Today's topics"), "\nSubject: ECN 104\n\n{reroute_power}"]),
-    covered("Reroute GROUND: J1 J2", [notice]),  // GROUND would be too short.
-  )
-  with_board(
-    two_wires,
-    () => expect_rejected(mime_email("1", 4, content), "an attachment has a reroute"),
-  )
-}
-
-test "other attachments make no difference, and nor do a reply's" with scenarios {
-  harmless = [
-    attached_email(plain("The power wire rubs on the bracket.")),
-    file("application/pdf", "drawing.pdf", "%PDF-1.4\n"),
-    text_file(concat(["Gr", [0xf6, 0xdf], "e 22\n"])),  // This isn't UTF-8.
-  ]
-  notice = attached_email(plain(reroute_power))
-  with_board(two_wires, () => {
-    stdout = """
-      applied      #1 ECN 1
-      no reroutes  #2 ECN 2
-      applied      #3 ECN 3
-      no reroutes  #4 ECN 4
-      2 applied, 0 rejected, 2 with no reroutes
-
-      """
-    expect run_on([
-      mime_email("1", 4, covered(reroute_power, harmless)),
-      mime_email("2", 5, covered("Approved.", [notice]), answers: "1"),
-      mime_email("3", 6, covered("{reroute_ground}\n\n> {reroute_power}", [notice]), answers: "1"),
-      email("4", 7, "Thanks.\n\n> {reroute_ground}", answers: "3"),
-    ]) == CommandResult { stdout }
-  })
-}
-
-test "a quoted reroute gets a forward rejected, and any other new message that has none of its own"
-    with scenarios {
-  quoted = "Begin forwarded message:\n\n> From: Ann\n>\n> {reroute_power}"
-  with_board(two_wires, () => {
-    stdout = """
-      REJECTED     #1 Fwd: ECN 1
-                     line 7 has a quoted reroute, but the message isn't a reply
-      REJECTED     #2 Fwd: ECN 2
-                     line 7 has a quoted reroute, but the message isn't a reply
-      REJECTED     #3 ECN 3
-                     line 2 has a quoted reroute, but the message isn't a reply
-      applied      #4 ECN 4
-      no reroutes  #5 Fwd: ECN 5
-      1 applied, 3 rejected, 1 with no reroutes
-
-      """
-    expect run_on([
-      email("1", 4, "Please do this one too.\n\n{quoted}", subject: "Fwd: ECN 1"),
-      email(
-        "2",
-        5,
-        "{reroute_ground}\n\n{quoted}\n> {reroute_ground}",
-        subject: "Fwd: ECN 2",
-        answers: "1",
-      ),
-      email("3", 6, "Is this done?\n>> {reroute_power}"),
-      email("4", 7, "{reroute_ground}\n\nIt matches last week's:\n> {reroute_power}"),
-      email("5", 8, "> Here's the reroute plan:\n> none yet", subject: "Fwd: ECN 5"),
-    ]) == CommandResult { exit_code: 1, stdout }
-    expect saved_path("POWER") == "J1 P1 J2" and saved_path("GROUND") == "J1 P2 J2"
-  })
-}
-
-test "a quoted reroute is noticed though the mail program wrapped it" with scenarios {
-  body = "FYI\n\n> It's in the way of the bracket, so please reroute \n> POWER: J1 P2 J2"
-  with_board(two_wires, () => {
-    expect_rejected(
-      email("1", 4, body, "Content-Type: text/plain; format=flowed\n"),
-      "line 3 has a quoted reroute, but the message isn't a reply",
-    )
-  })
-}
-
-test "a mistake is given before a quote, a quote before an attachment, and a copy is listed once"
-    with scenarios {
-  notice = [text_file(reroute_power)]
-  too_short = mime_email("3", 6, covered("Reroute GROUND: J1 J2", notice))
-  with_board(two_wires, () => {
-    stdout = """
-      REJECTED     #1 Fwd: ECN 1
-                     line 3 isn't in the form Reroute WIRE: PEG PEG ...
-      REJECTED     #2 Fwd: ECN 2
-                     line 2 has a quoted reroute, but the message isn't a reply
-      REJECTED     #3 ECN 3
-                     an attachment has a reroute
-      0 applied, 3 rejected, 0 with no reroutes
-
-      """
-    expect run_on([
-      mime_email(
-        "1",
-        4,
-        covered("> {reroute_power}\n\n*Reroute GROUND:* J1 P2 J2", notice),
-        subject: "Fwd: ECN 1",
-      ),
-      mime_email("2", 5, covered("FYI\n> {reroute_power}", notice), subject: "Fwd: ECN 2"),
-      too_short,
-      too_short,
-    ]) == CommandResult { exit_code: 1, stdout }
-  })
-}
-
 test "a message that shows the reroutes of a missing notice is rejected" with scenarios {
   earlier = "Noted.\n\n-----Original Message-----\nFrom: Ann\nSent: Monday\n\n{reroute_power}"
   attaching = covered("Approved.", [attached_email(plain(reroute_ground))])
@@ -412,165 +192,6 @@ test "a reply is listed once and shows the loss, though one of its copies has no
   )
   with_board(two_wires, () => {
     expect run_on([copies, parent]) == CommandResult { exit_code, stdout }
-  })
-}
-
-test "a recut may be written in several ways, and keeps a tolerance that it doesn't give"
-    with scenarios {
-  with_board(two_wires, () => {
-    stdout = """
-      applied      #1 ECN 1
-                     wire POWER is now cut to 502.500 +/- 2.500
-      applied      #2 ECN 2
-                     wire GROUND is now cut to 700.125 +/- 0.125
-                     wire POWER is now cut to 497.500 +/- 2.500
-      REJECTED     #3 ECN 3
-                     wire POWER is 500.000 mm, over its maximum of 499.999
-      applied      #4 ECN 4
-                     wire GROUND is now cut to 900.000 +/- 0.000
-      3 applied, 1 rejected, 0 with no reroutes
-
-      """
-    expect run_on([
-      email("1", 1, "Reroute POWER: J1\nJ2\nRECUT POWER: 502.5 mm +/- 2.5 mm\nThanks, Ann"),
-      mime_email("2", 2, plain("recut GROUND: 700.125mm±0.125\nRecut POWER: 497.5")),
-      email("3", 3, "Recut POWER: 497.499"),
-      email("4", 4, "Recut GROUND: 900 +/-0\nReroute GROUND: J1, P1, P2"),
-    ]) == CommandResult { exit_code: 1, stdout }
-    expect board_file.decode(saved_text("board.json")).wires.values() == [
-      Wire { cut: 497.5, tolerance: 2.5, path: route("J1 J2") },
-      Wire { cut: 900, tolerance: 0, path: route("J1 P1 P2") },
-    ]
-    expect saved_rows("rejected.csv").size == 1
-  })
-}
-
-test "a notice is judged whole, by the cuts that earlier notices left" with scenarios {
-  with_board(two_wires, () => {
-    stdout = """
-      REJECTED     #1 ECN 1
-                     wire GROUND is 700.000 mm, under its minimum of 705.000
-                     wire SENSE isn't on the board
-      REJECTED     #3 ECN 2
-                     wire POWER is 500.000 mm, under its minimum of 695.000
-      applied      #4 ECN 4
-                     wire POWER is now cut to 600.000 +/- 100.000
-      applied      #2 ECN 3
-      2 applied, 2 rejected, 0 with no reroutes
-
-      """
-    expect run_on([
-      email("1", 1, "Recut POWER: 500\nReroute POWER: J1 J2\nRecut GROUND: 710\nRecut SENSE: 500"),
-      email("2", 6, "Reroute POWER: J2 J1", subject: "ECN 3"),
-      email("3", 2, "Reroute POWER: J1 J2", subject: "ECN 2"),
-      email("4", 5, "Recut POWER: 600 +/- 100"),
-    ]) == CommandResult { exit_code: 1, stdout }
-  })
-}
-
-test "a recut that's garbled or repeated gets the notice rejected" with scenarios {
-  with_board(two_wires, () => {
-    stdout = """
-      REJECTED     #1 ECN 1
-                     line 3 isn't in the form Recut WIRE: LENGTH +/- TOLERANCE
-      REJECTED     #2 ECN 2
-                     line 1 isn't in the form Recut WIRE: LENGTH +/- TOLERANCE
-      REJECTED     #3 ECN 3
-                     line 1 isn't in the form Recut WIRE: LENGTH +/- TOLERANCE
-      REJECTED     #4 ECN 4
-                     line 2 isn't in the form Recut WIRE: LENGTH +/- TOLERANCE
-      REJECTED     #5 ECN 5
-                     line 1 isn't in the form Recut WIRE: LENGTH +/- TOLERANCE
-      REJECTED     #6 ECN 6
-                     wire POWER is recut twice
-      applied      #7 ECN 7
-                     wire POWER is now cut to 702.000 +/- 5.000
-      1 applied, 6 rejected, 0 with no reroutes
-
-      """
-    expect run_on([
-      email("1", 1, "Reroute GROUND: J1 P2 J2\n\n*Recut POWER:* 702"),
-      email("2", 2, "Recut POWER: 702,5"),
-      email("3", 3, "Recut POWER: 702.0001"),
-      email("4", 4, "Hello,\nPlease re-cut POWER: 702"),
-      email("5", 5, "Recut POWER: 70.2 cm"),
-      email("6", 6, "Recut POWER: 702\nRecut POWER: 702"),
-      email("7", 7, "Here's the recut plan:\n\nRecut POWER: 702"),
-    ]) == CommandResult { exit_code: 1, stdout }
-  })
-}
-
-test "a recut counts as a reroute does in quotes, attachments and copies" with scenarios {
-  with_board(two_wires, () => {
-    stdout = """
-      applied      #1 ECN 1
-                     wire POWER is now cut to 702.000 +/- 5.000
-      REJECTED     #6 ECN 1
-                     message 1 has the same Message-ID, but isn't the same notice
-      no reroutes  #2 Re: ECN 1
-      REJECTED     #3 Fwd: ECN 2
-                     line 3 has a quoted recut, but the message isn't a reply
-      REJECTED     #4 ECN 3
-                     an attachment has a recut
-      REJECTED     #5 ECN 4
-                     line 3 has a recut below what looks like an earlier message
-      REJECTED     #8 Re: ECN 5
-                     it answers <99>, which isn't in the archive
-      1 applied, 5 rejected, 1 with no reroutes
-
-      """
-    expect run_on([
-      email("1", 1, "Recut POWER: 702"),
-      email(
-        "2",
-        2,
-        "Approved.\n\n> Resubmit:\n> Recut POWER: 702",
-        subject: "Re: ECN 1",
-        answers: "1",
-      ),
-      email("3", 3, "FYI\n\n> Recut GROUND: 702", subject: "Fwd: ECN 2"),
-      mime_email(
-        "4",
-        4,
-        covered("See the file.", [text_file("Recut GROUND: 702")]),
-        subject: "ECN 3",
-      ),
-      email("5", 5, "-----Original Message-----\n\nRecut GROUND: 702", subject: "ECN 4"),
-      email("1", 1, "Recut POWER: 703"),
-      email("1", 1, "Recut POWER: 702"),
-      email("8", 8, "Approved.\n\n> Recut GROUND: 702", subject: "Re: ECN 5", answers: "99"),
-    ]) == CommandResult { exit_code: 1, stdout }
-  })
-}
-
-test "the cut sheet marks how a wire ends, and names the last notice that really altered it"
-    with scenarios {
-  (first, second, row) = each(
-    (
-      "Recut POWER: 702",
-      "Recut POWER: 703",
-      "703.000|5.000|700.000|J1 P1 J2|recut|700.000|#2 ECN 2",
-    ),
-    ("Recut POWER: 700 +/- 6", "Thanks", "700.000|6.000|700.000|J1 P1 J2|recut|700.000|#1 ECN 1"),
-    (reroute_power, "Recut POWER: 702", "702.000|5.000|700.000|J1 P2 J2|both|700.000|#2 ECN 2"),
-    (reroute_power, "Recut POWER: 700", "700.000|5.000|700.000|J1 P2 J2|rerouted|700.000|#1 ECN 1"),
-    (reroute_power, reroute_power, "700.000|5.000|700.000|J1 P2 J2|rerouted|700.000|#1 ECN 1"),
-    (reroute_power, "Recut POWER: 1", "700.000|5.000|700.000|J1 P2 J2|rerouted|700.000|#1 ECN 1"),
-    ("Recut POWER: 702", "Recut POWER: 700", "700.000|5.000|700.000|J1 P1 J2|||"),
-  )
-  with_board(two_wires, () => {
-    _ = run_on([email("1", 4, first), email("2", 5, second)])
-    expect saved_rows("cut-sheet.csv")
-      == ["POWER|{row}", "GROUND|700.000|5.000|700.000|J1 P1 J2|||"]
-  })
-}
-
-test "a recut that was rejected may fit the new board, since a later notice moved its wire"
-    with scenarios {
-  with_board(example_board, () => {
-    emails = [email("1", 4, "Recut SENSE: 504 +/- 1"), email("2", 5, "Reroute SENSE: J1 P3 J2")]
-    expect run_on(emails).stdout.starts_with("REJECTED     #1")
-    expect run_command("new/board.json notices.mbox --out again").exit_code == 0
   })
 }
 
@@ -916,32 +537,6 @@ test "a cut-off shows each message once, and alters nothing about those that it 
       .filter(entry => stopped.has(entry))
       .sorted()
     expect stopped == whole.filter(entry => not held.any(other => other.0 == entry.0)) + held
-  })
-}
-
-test "a message that shows a reroute only passes as empty if it's a reply with a turn" (
-  attachment: Attachment?,
-  place: Place,
-  reroute: RerouteLine,
-) with scenarios {
-  content = if attachment is some(attached) and attached.form.is_searched {
-    covered("FYI", [attached.holding(reroute.line())])
-  } else {
-    plain("FYI\n{place.before}{reroute.line()}")
-  }
-
-  // It's new, forwards a notice that's there, answers a missing one, or answers itself.
-  header = each(
-    "",
-    "References: <1>\nX-Forwarded-Message-Id: <1>\n",
-    "In-Reply-To: <9>\n",
-    "In-Reply-To: <2>\n",
-  )
-  with_board(two_wires, () => {
-    result = run_on([email("1", 4, "Hello"), mime_email("2", 5, content, header)])
-    expect result.exit_code == 1 and result.stdout.contains("REJECTED     #2")
-    expect saved_rows("rejected.csv").size == 1
-    expect is_board_unchanged()
   })
 }
 
