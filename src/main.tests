@@ -71,6 +71,14 @@ test "a bad board stops the run, and nothing is written" with scenarios {
   })
 }
 
+test "a board that's out of tolerance stops the run, though a notice would mend it" with scenarios {
+  with_board(two_wires.replace(`"POWER": {"cut": 700`, `"POWER": {"cut": 800`), () => {
+    result = run_on([email("1", 1, "Recut POWER: 700")])
+    expect result.exit_code == 2 and result.stdout == "" and result.stderr.contains("POWER")
+    expect read_file("new/board.json") is none
+  })
+}
+
 test "an earlier run's results are never overwritten" with scenarios {
   with_board(two_wires, () => {
     write_file("new/board.json", "earlier")
@@ -81,6 +89,17 @@ test "an earlier run's results are never overwritten" with scenarios {
 
     expect read_file("new/board.json") == "earlier"
     expect read_file("new/cut-sheet.csv") is none
+  })
+}
+
+test "a second run into the same folder leaves the first one's results alone" with scenarios {
+  names = ["board.json", "cut-sheet.csv", "rejected.csv"]
+  with_board(two_wires, () => {
+    _ = run_on([good_notice()])
+    first = names.map(name => saved_text(name))
+    result = run_on([email("b", 2, "Recut POWER: 702\nReroute GROUND: J1")])
+    expect result.exit_code == 3 and result.stdout == "" and result.stderr.contains("exists")
+    expect names.map(name => saved_text(name)) == first
   })
 }
 

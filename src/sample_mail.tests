@@ -6,7 +6,7 @@ import codec
 // spaces between them, and `written_id` is its whole Message-ID, if that isn't just its id in
 // brackets.
 pub fn email(
-  id: Str,
+  id: Str?,
   day: Int?,
   body: Str,
   header: Str = "",
@@ -18,9 +18,16 @@ pub fn email(
 ) -> Text {
   var text = "From ann@shop.example Mon Jan  4 09:00:00 2027\n"
   if sender is some(address) { text.add("From: {address}\n") }
-  text.add(if subject is some(given) { "Subject: {given}\n" } else { "Subject: ECN {id}\n" })
+  text.add(
+    if subject is some(given) { "Subject: {given}\n" } else { "Subject: ECN {id else ""}\n" }
+  )
   if day is some(number) { text.add("Date: {number} Jan 2027 {time}\n") }
-  text.add(if written_id is some(given) { "Message-ID: {given}\n" } else { "Message-ID: <{id}>\n" })
+  if id is some(own) {
+    text.add(
+      if written_id is some(given) { "Message-ID: {given}\n" } else { "Message-ID: <{own}>\n" }
+    )
+  }
+
   if not answers.is_empty() { text.add("In-Reply-To: <{answers.replace(" ", "> <")}>\n") }
   "{text}{header}\n{body}\n\n"
 }

@@ -2,8 +2,8 @@
 import server/scenarios { CommandResult, read_file }
 import ../sample_mail { email }
 import ./helpers {
-  cut_off, reroute_ground, reroute_power, run_on, saved_path, saved_rows, two_wires, unchanged_rows,
-  with_board,
+  cut_off, reroute_ground, reroute_power, run_on, saved_path, saved_reasons, saved_rows, two_wires,
+  unchanged_rows, with_board,
 }
 
 fn one_on_time_and_one_late() -> List<Text> {
@@ -205,5 +205,39 @@ test "a cut-off that isn't a whole moment stops the run, and nothing is written"
     expect result.exit_code == 2 and result.stdout == ""
     expect result.stderr.lines()[0].contains("--until")
     expect read_file("new/board.json") is none
+  })
+}
+
+test "below a late notice, a resubmit is held but an automatic reply is rejected" with scenarios {
+  with_board(two_wires, () => {
+    stdout = """
+      applied      #5 ECN 5
+      no reroutes  #2 Re: ECN 1
+      REJECTED     #4 Away
+                     an automatic reply can't change the board
+      held         #1 ECN 1
+      held         #3 Re: ECN 1
+      1 applied, 1 rejected, 1 with no reroutes, 2 held
+
+      """
+    emails = [
+      email("1", 6, "Reroute POWER: J1 J2"),
+      email("2", 2, "Too short.\n\n> Reroute POWER: J1 J2", subject: "Re: ECN 1", answers: "1"),
+      email("3", 3, "Resubmit:\nRecut POWER: 504", subject: "Re: ECN 1", answers: "2"),
+      email(
+        "4",
+        4,
+        reroute_ground,
+        "Auto-Submitted: auto-replied\n",
+        subject: "Away",
+        answers: "1",
+      ),
+      email("5", 5, reroute_ground),
+    ]
+    expect run_on(emails, cut_off) == CommandResult { exit_code: 1, stdout }
+    expect saved_reasons() == ["#4 an automatic reply can't change the board"]
+    expect saved_rows("cut-sheet.csv")
+      == [unchanged_rows[0], "GROUND|700.000|5.000|700.000|J1 P2 J2|rerouted|700.000|#5 ECN 5"]
+    expect saved_path("POWER") == "J1 P1 J2" and saved_path("GROUND") == "J1 P2 J2"
   })
 }

@@ -45,6 +45,11 @@ pub fn saved_rows(name: Str) -> List<Text> {
   csv.rows(saved_text(name), ',')[1..].map(row => row.join("|"))
 }
 
+// The message's number and the reason in each row of rejected.csv.
+pub fn saved_reasons() -> List<Text> {
+  csv.rows(saved_text("rejected.csv"), ',')[1..].map(row => "#{row[0]} {row[7]}")
+}
+
 pub fn saved_path(wire: Str) -> Text {
   board_file.decode(saved_text("board.json")).wires[wire].path.join(" ")
 }

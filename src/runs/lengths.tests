@@ -1,7 +1,10 @@
 // How a notice is judged by its wires' cuts, and what the cut sheet then says.
 import server/scenarios { CommandResult, run_command }
 import ../sample_mail { email }
-import ./helpers { example_board, reroute_power, run_on, saved_rows, two_wires, with_board }
+import ./helpers {
+  example_board, reroute_power, run_on, saved_path, saved_reasons, saved_rows, two_wires,
+  unchanged_rows, with_board,
+}
 
 test "a notice is judged whole, by the cuts that earlier notices left" with scenarios {
   with_board(two_wires, () => {
@@ -54,5 +57,38 @@ test "the cut sheet marks how a wire ends, and names the last notice that really
     _ = run_on([email("1", 4, first), email("2", 5, second)])
     expect saved_rows("cut-sheet.csv")
       == ["POWER|{row}", "GROUND|700.000|5.000|700.000|J1 P1 J2|||"]
+  })
+}
+
+test "a length at fault is rounded away from its limit, and a routed one to the nearest"
+    with scenarios {
+  with_board(two_wires, () => {
+    stdout = """
+      REJECTED     #1 ECN 1
+                     wire POWER is 503.593 mm, over its maximum of 503.592
+      REJECTED     #2 ECN 2
+                     wire POWER is 503.592 mm, under its minimum of 503.593
+      applied      #3 ECN 3
+                     wire POWER is now cut to 500.000 +/- 3.593
+      REJECTED     #4 ECN 4
+                     wire GROUND needs at least two pegs
+      1 applied, 3 rejected, 0 with no reroutes
+
+      """
+    emails = [
+      email("1", 1, "Reroute POWER: J1 P3 J2\nRecut POWER: 500 +/- 3.592"),
+      email("2", 2, "Reroute POWER: J1 P3 J2\nRecut POWER: 505 +/- 1.407"),
+      email("3", 3, "Reroute POWER: J1 P3 J2\nRecut POWER: 500 +/- 3.593"),
+      email("4", 4, "Reroute GROUND: J1"),
+    ]
+    expect run_on(emails) == CommandResult { exit_code: 1, stdout }
+    expect saved_reasons() == [
+      "#1 wire POWER is 503.593 mm, over its maximum of 503.592",
+      "#2 wire POWER is 503.592 mm, under its minimum of 503.593",
+      "#4 wire GROUND needs at least two pegs",
+    ]
+    expect saved_rows("cut-sheet.csv")
+      == ["POWER|500.000|3.593|503.593|J1 P3 J2|both|700.000|#3 ECN 3", unchanged_rows[1]]
+    expect saved_path("POWER") == "J1 P3 J2" and saved_path("GROUND") == "J1 P1 J2"
   })
 }

@@ -2,7 +2,8 @@
 import server/scenarios { CommandResult }
 import ../sample_mail { email, mime_email, multipart, plain }
 import ./helpers {
-  expect_rejected, reroute_ground, reroute_power, run_on, saved_rows, two_wires, with_board,
+  expect_rejected, reroute_ground, reroute_power, run_on, saved_path, saved_reasons, saved_rows,
+  two_wires, unchanged_rows, with_board,
 }
 
 test "a notice that has no plain text is rejected, and isn't taken for an empty one"
@@ -76,5 +77,93 @@ test "a change isn't lost below prose that starts like a uuencoded file" with sc
       "POWER|700.000|5.000|700.000|J1 P2 J2|rerouted|700.000|#1 ECN 1",
       "GROUND|702.000|5.000|700.000|J1 P2 J2|both|700.000|#1 ECN 1",
     ]
+  })
+}
+
+test "the last plain version is read as it was typed, and HTML never is" with scenarios {
+  greeting = plain("Hello,\n\n{reroute_ground}")
+  html = "Content-Type: text/html\n\n<p>{reroute_power}"
+  flowed = "Content-Type: text/plain; format=flowed\n"
+  with_board(two_wires, () => {
+    stdout = """
+      REJECTED     #1 ECN 1
+                     the message is damaged: its plain-text versions have different changes
+      applied      #2 ECN 2
+      REJECTED     #3 ECN 3
+                     the message isn't in plain text
+      REJECTED     #4 ECN 4
+                     line 3 isn't in the form Reroute WIRE: PEG PEG ...
+      applied      #5 ECN 5
+                     wire POWER is now cut to 702.000 +/- 5.000
+      2 applied, 3 rejected, 0 with no reroutes
+
+      """
+    emails = [
+      mime_email("1", 1, multipart("alternative", [
+        plain(reroute_power),
+        plain("See the notice."),
+      ])),
+      mime_email("2", 2, multipart("alternative", [plain(reroute_ground), greeting, html])),
+      mime_email("3", 3, html),
+      email(
+        "4",
+        4,
+        "Hello,\n\nWhatever the drawing says, do not \nreroute POWER: J1 P2 J2",
+        flowed,
+      ),
+      email("5", 5, "Recut POWER: \n702", flowed),
+    ]
+    expect run_on(emails) == CommandResult { exit_code: 1, stdout }
+    expect saved_reasons() == [
+      "#1 the message is damaged: its plain-text versions have different changes",
+      "#3 the message isn't in plain text",
+      "#4 line 3 isn't in the form Reroute WIRE: PEG PEG ...",
+    ]
+    expect saved_rows("cut-sheet.csv") == [
+      "POWER|702.000|5.000|700.000|J1 P1 J2|recut|700.000|#5 ECN 5",
+      "GROUND|700.000|5.000|700.000|J1 P2 J2|rerouted|700.000|#2 ECN 2",
+    ]
+    expect saved_path("POWER") == "J1 P1 J2" and saved_path("GROUND") == "J1 P2 J2"
+  })
+}
+
+test "a uuencoded file is an attachment, and the text around it is read" with scenarios {
+  drawing = """
+    begin 644 drawing.pdf
+    M)5!$1BTQ+C0*``$"`P0%!@<("0H+#`T.#Q`1$A,4%187&!D:&QP='A\\@(2(C
+    8)"4F)R@I*BLL+2XO,#$R,S0U-C<X.3H[
+    `
+    end
+    """
+
+  // This holds "Reroute GROUND: J1 P2 J2".
+  notice = """
+    begin 644 ecn.txt
+    94F5R;W5T92!'4D]53D0Z($HQ(%`R($HR"@``
+    `
+    end
+    """
+  with_board(two_wires, () => {
+    stdout = """
+      applied      #1 ECN 1
+                     wire POWER is now cut to 702.000 +/- 5.000
+      REJECTED     #2 ECN 2
+                     an attachment has a reroute
+      REJECTED     #3 ECN 3
+                     the message isn't in plain text
+      1 applied, 2 rejected, 0 with no reroutes
+
+      """
+    emails = [
+      email("1", 1, "{reroute_power}\n{drawing}\nRecut POWER: 702"),
+      email("2", 2, "See the file.\n\n{notice}"),
+      email("3", 3, drawing),
+    ]
+    expect run_on(emails) == CommandResult { exit_code: 1, stdout }
+    expect saved_reasons()
+      == ["#2 an attachment has a reroute", "#3 the message isn't in plain text"]
+    expect saved_rows("cut-sheet.csv")
+      == ["POWER|702.000|5.000|700.000|J1 P2 J2|both|700.000|#1 ECN 1", unchanged_rows[1]]
+    expect saved_path("POWER") == "J1 P2 J2" and saved_path("GROUND") == "J1 P1 J2"
   })
 }

@@ -2,8 +2,8 @@
 import server/scenarios { CommandResult }
 import ../sample_mail { attached_email, covered, email, mime_email, plain }
 import ./helpers {
-  is_board_unchanged, reroute_ground, reroute_power, run_on, saved_path, saved_rows, two_wires,
-  with_board,
+  is_board_unchanged, reroute_ground, reroute_power, run_on, saved_path, saved_reasons, saved_rows,
+  two_wires, unchanged_rows, with_board,
 }
 
 test "a reply waits for a parent whose id has no angle brackets" with scenarios {
@@ -82,5 +82,36 @@ test "a message that shows the reroutes of a missing notice is rejected" with sc
     ]) == CommandResult { exit_code: 1, stdout }
     expect saved_rows("rejected.csv").size == 4
     expect is_board_unchanged()
+  })
+}
+
+test "a reply waits for all its parents, and those in a circle get no turn" with scenarios {
+  with_board(two_wires, () => {
+    stdout = """
+      applied      #2 ECN 2
+      applied      #3 ECN 3
+      applied      #1 Re: ECN 2 and 3
+      applied      #4 ECN 4
+      applied      #7 Re: ECN 4
+      REJECTED     #5 Re: ECN 6
+                     its thread lacks an earlier notice or runs in a circle
+      no reroutes  #6 Re: ECN 5
+      5 applied, 1 rejected, 1 with no reroutes
+
+      """
+    emails = [
+      email("1", 1, "Reroute POWER: J1 P1 J2", subject: "Re: ECN 2 and 3", answers: "2 3"),
+      email("2", 2, reroute_power),
+      email("3", 4, reroute_ground),
+      email("4@shop", 4, "Reroute GROUND: J1 P1 J2", subject: "ECN 4"),
+      email("5", 5, reroute_power, subject: "Re: ECN 6", answers: "6"),
+      email("6", 6, "Agreed.", subject: "Re: ECN 5", answers: "5"),
+      email("7", 3, reroute_ground, "References: <9@shop> 4@shop\n", subject: "Re: ECN 4"),
+    ]
+    expect run_on(emails) == CommandResult { exit_code: 1, stdout }
+    expect saved_reasons() == ["#5 its thread lacks an earlier notice or runs in a circle"]
+    expect saved_rows("cut-sheet.csv")
+      == [unchanged_rows[0], "GROUND|700.000|5.000|700.000|J1 P2 J2|rerouted|700.000|#7 Re: ECN 4"]
+    expect saved_path("POWER") == "J1 P1 J2" and saved_path("GROUND") == "J1 P2 J2"
   })
 }
