@@ -1,4 +1,6 @@
-// Reads the notices in an mbox file.
+// Reads the notices in an mbox file. It leaves out hidden mail, such as drafts and deleted
+// messages, drops each copy of a notice, and marks a different notice that reuses an id for
+// rejection.
 import system
 import extra/mbox
 import extra/mime
@@ -47,7 +49,7 @@ fn is_hidden(message: mbox.Message) -> Bool {
     or mime.Headers.parse(message.bytes).fields().any(field => marks_deleted_or_draft(field))
 }
 
-fn is_empty(content: Content) -> Bool { content is :no_reroutes | :skipped_reroutes }
+fn is_empty(content: Content) -> Bool { content is :no_changes | :skipped_changes }
 
 // What a reply quotes or attaches doesn't count, since a mailing list may have removed it.
 fn is_copy(first: Notice, second: Notice) -> Bool {
@@ -84,7 +86,7 @@ type Archive {
 
 fn Archive.add(edit self, take notice: Notice) {
   claim if (old @notices).first_where(first => has_same_id(first, old notice)) is some(first) {
-    if is_same_notice(first, old notice) and (old notice).content is :skipped_reroutes {
+    if is_same_notice(first, old notice) and (old notice).content is :skipped_changes {
       identical(@reusers, old @reusers)
         and @notices.size == (old @notices).size
         and every at, kept in old @notices {
@@ -107,7 +109,7 @@ fn Archive.add(edit self, take notice: Notice) {
     if @index_by_id.get(id) is some(index) {
       if is_copy(@notices[index], notice) {
         // The copy may hold the only sign that a notice is missing.
-        if notice.content is :skipped_reroutes { @notices[index].content = :skipped_reroutes }
+        if notice.content is :skipped_changes { @notices[index].content = :skipped_changes }
       } else if @reusers.add(gist_of(notice)) {
         flaw = Flaw.reused_id(@notices[index].number)
         @notices.push(Notice { ..notice, id: none, content: :unusable(flaw) })
@@ -154,16 +156,17 @@ pub fn read_notices<E>(
     }
   }
 
-  // A notice with no reroutes is marked as skipping some exactly if it or one of its copies does.
+  // A notice with no changes is marked as skipping some exactly if it or one of its copies does.
   claim if succeeds {
     every notice in result {
-      if notice.content is :no_reroutes | :skipped_reroutes {
-        (notice.content is :skipped_reroutes)
+      if notice.content is :no_changes | :skipped_changes {
+        (notice.content is :skipped_changes)
           == any Notice.parse(_, _) returned message { skips_for(notice, message) }
       }
     }
   }
 
+  // No forward or automatic reply comes out with changes that could be applied.
   claim if succeeds {
     every notice in result {
       if notice.content is :request(_) { may_change_board(notice) }
@@ -200,8 +203,8 @@ pub fn read_notices<E>(
     }
 
     invariant every notice in archive.notices {
-      if notice.content is :no_reroutes | :skipped_reroutes {
-        (notice.content is :skipped_reroutes)
+      if notice.content is :no_changes | :skipped_changes {
+        (notice.content is :skipped_changes)
           == any Notice.parse(_, _) returned parsed { skips_for(notice, parsed) }
       }
     }
@@ -239,12 +242,12 @@ spec fn has_same_id(a: Notice, b: Notice) -> Bool { a.id is not none and a.id ==
 
 spec fn is_same_notice(a: Notice, b: Notice) -> Bool {
   has_same_id(a, b) and a.sent == b.sent and a.parent_ids == b.parent_ids and match a.content {
-    :no_reroutes | :skipped_reroutes => b.content is :no_reroutes | :skipped_reroutes
+    :no_changes | :skipped_changes => b.content is :no_changes | :skipped_changes
     else => a.content == b.content
   }
 }
 
-spec fn as_skipping(message: Notice) -> Notice { Notice { ..message, content: :skipped_reroutes } }
+spec fn as_skipping(message: Notice) -> Notice { Notice { ..message, content: :skipped_changes } }
 
 spec fn as_reuser(message: Notice, first: Notice) -> Notice {
   Notice { ..message, id: none, content: :unusable(:reused_id(first.number)) }
@@ -254,7 +257,7 @@ spec fn as_reuser(message: Notice, first: Notice) -> Notice {
 // rejection for having the id of a different notice.
 spec fn stands_for(notice: Notice, message: Notice, notices: [Notice]) -> Bool {
   identical(notice, message)
-    or (message.content is :no_reroutes and identical(notice, as_skipping(message)))
+    or (message.content is :no_changes and identical(notice, as_skipping(message)))
     or any first in notices {
       first.number < message.number
         and has_same_id(first, message)
@@ -264,7 +267,7 @@ spec fn stands_for(notice: Notice, message: Notice, notices: [Notice]) -> Bool {
 }
 
 spec fn skips_for(notice: Notice, message: Notice) -> Bool {
-  message.content is :skipped_reroutes
+  message.content is :skipped_changes
     and (message.number == notice.number or is_same_notice(notice, message))
 }
 
@@ -277,7 +280,7 @@ spec fn describes(gist: Gist, notice: Notice) -> Bool {
     and gist.sent == notice.sent
     and gist.parent_ids == notice.parent_ids
     and match notice.content {
-      :no_reroutes | :skipped_reroutes => gist.flaw is none and gist.request is none
+      :no_changes | :skipped_changes => gist.flaw is none and gist.request is none
       :unusable(flaw) => gist.flaw == flaw
       :request(request) => gist.flaw is none
         and gist.request is some(kept)

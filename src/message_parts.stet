@@ -92,9 +92,9 @@ pub fn own_parts(message: mime.Part) -> List<mime.Part> {
   if unnamed.is_empty() { shown } else { unnamed }
 }
 
-type Kind = text | email | other
+type AttachmentFormat = text | email | other
 
-fn kind_of(part: mime.Part) -> Kind {
+fn format_of(part: mime.Part) -> AttachmentFormat {
   content_type = part.headers.content_type()
 
   // A multipart is only listed as an attachment if it couldn't be taken apart.
@@ -110,7 +110,7 @@ fn kind_of(part: mime.Part) -> Kind {
 // `depth` counts the attached emails that the part is in. An email that's malformed or too deep to
 // be taken apart is read as it stands, so that nothing in it is passed over.
 fn texts_in(part: mime.Part, depth: Int) -> List<Text> {
-  match kind_of(part) {
+  match format_of(part) {
     :other => []
     :text => [as_typed(part, part.text_lossy())]
     :email => {

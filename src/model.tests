@@ -114,7 +114,7 @@ fn quoted_changes(mail: Mail) -> List<(Int, Keyword, Text)> {
   found
 }
 
-fn has_own_reroutes(mail: Mail) -> Bool { mail.resubmits or not mail.asks().is_empty() }
+fn has_own_changes(mail: Mail) -> Bool { mail.resubmits or not mail.asks().is_empty() }
 
 fn flaw_in_text(mail: Mail) -> Text? {
   if mail.oddity is some(:unreadable(form)) { return describe(form) }
@@ -136,21 +136,21 @@ fn flaw_in_text(mail: Mail) -> Text? {
   none
 }
 
-// Why a message is rejected for a reroute that isn't its own.
-fn passed_on_reroute(mail: Mail) -> Text? {
+// Why a message is rejected for a change that isn't its own.
+fn passed_on_change(mail: Mail) -> Text? {
   if is_reply(mail) or flaw_in_text(mail) is not none { return none }
   if quoted_changes(mail).first() is some((line, keyword, _))
-      and (mail.thread is some(:forwards(_)) or not has_own_reroutes(mail)) {
+      and (mail.thread is some(:forwards(_)) or not has_own_changes(mail)) {
     return "line {line} has a quoted {keyword.name}, but the message isn't a reply"
   }
 
   attached_change(mail).map(((keyword, _)) => "an attachment has a {keyword.name}")
 }
 
-// Why a message can't be used, whatever its reroutes are.
+// Why a message can't be used, whatever its changes are.
 fn flaw_in(mail: Mail) -> Text? {
-  if (flaw_in_text(mail) else passed_on_reroute(mail)) is some(reason) { return reason }
-  if not has_own_reroutes(mail) { return none }
+  if (flaw_in_text(mail) else passed_on_change(mail)) is some(reason) { return reason }
+  if not has_own_changes(mail) { return none }
   if mail.thread is some(:forwards(_)) { return "a forward can't change the board" }
   if mail.author is :responder { return "an automatic reply can't change the board" }
   if hour_of(mail) is none { "the message has no date with a known time zone" } else { none }
@@ -176,17 +176,17 @@ fn are_copies(a: Message, b: Message) -> Bool {
     and a.mail.resubmits == b.mail.resubmits
     and flaw_in(a.mail) == flaw_in(b.mail)
     and (flaw_in_text(a.mail) is none or unquoted_changes(a.mail) == unquoted_changes(b.mail))
-    and (passed_on_reroute(a.mail) is none or passes_on_same(a.mail, b.mail))
+    and (passed_on_change(a.mail) is none or passes_on_same(a.mail, b.mail))
     and (a.mail.oddity is not some(:unreadable(_))
       or (a.via_list == b.via_list and a.mail.body() == b.mail.body()))
 }
 
-// Whether a line that isn't one of its own reroutes looks like one, wherever it is.
-fn shows_other_reroute(mail: Mail) -> Bool {
+// Whether a line that isn't one of its own changes looks like one, wherever it is.
+fn shows_other_change(mail: Mail) -> Bool {
   mail.quoted is not none or mail.oddity is some(:stray(_)) or attached_change(mail) is not none
 }
 
-data Notice { number: Int, id: Int?, mail: Mail, flaw: Text?, shows_reroute: Bool }
+data Notice { number: Int, id: Int?, mail: Mail, flaw: Text?, shows_change: Bool }
 
 fn notices_in(messages: [Message]) -> List<Notice> {
   shown = messages.filter(message => message.mail.oddity is not some(:deleted))
@@ -200,11 +200,11 @@ fn notices_in(messages: [Message]) -> List<Notice> {
       id: message.id,
       mail: message.mail,
       flaw: flaw_in(message.mail),
-      shows_reroute: shows_other_reroute(message.mail) or shown.any(other => {
+      shows_change: shows_other_change(message.mail) or shown.any(other => {
         other.id is not none
           and other.id == message.id
           and are_copies(message, other)
-          and shows_other_reroute(other.mail)
+          and shows_other_change(other.mail)
       }),
     }
 
@@ -279,10 +279,9 @@ fn Replay.notice_above(self, mail: Mail) -> Judged? {
 }
 
 fn Replay.judge(edit self, notice: Notice, broken_thread: Text?) {
-  Notice { number, id, mail, flaw, shows_reroute } = notice
-  is_empty = not has_own_reroutes(mail)
-    and flaw is none
-    and not (shows_reroute and broken_thread is not none)
+  Notice { number, id, mail, flaw, shows_change } = notice
+  is_empty =
+    not has_own_changes(mail) and flaw is none and not (shows_change and broken_thread is not none)
   var refusal = broken_thread else flaw
   taken = if mail.resubmits and is_reply(mail) and refusal is none {
     @notice_above(mail)
@@ -376,7 +375,7 @@ fn replayed(messages: [Message], take states: Map<Wire, State>, until: Int?) -> 
     next = ready.min_by(notice => (hour_of(notice.mail) else 0, notice.number)) else break
     is_below_late = parents_of(next.mail).any(id => late_or_below.has(id))
     if is_late(next.mail, until) or is_below_late { late_or_below.push(next.id) }
-    could_be_applied = has_own_reroutes(next.mail) and next.flaw is none
+    could_be_applied = has_own_changes(next.mail) and next.flaw is none
     if is_late(next.mail, until) or (is_below_late and could_be_applied) {
       replay.held.push(next.number)
     } else {

@@ -7,7 +7,7 @@ import ./board { Change }
 import ./message_parts {
   as_typed, attached_texts, is_whole_but_for_emails, other_versions, own_parts,
 }
-import ./notice_text { Kind, Request, shows, shows_change }
+import ./notice_text { ChangeKind, Request, shows, shows_change }
 import ./thread { Role, is_automatic_reply, own_id, parent_ids, role_of }
 
 pub data Notice {
@@ -30,8 +30,8 @@ pub spec fn may_change_board(notice: Notice) -> Bool {
 
 pub type Content =
   | request(Request)
-  | no_reroutes
-  | skipped_reroutes  // It's a reply with none of its own, but it quotes or attaches some.
+  | no_changes
+  | skipped_changes  // It's a reply with none of its own, but it quotes or attaches some.
   | unusable(Flaw)
 
 // Each flaw in a message keeps enough of it to tell a copy from another notice with the same id.
@@ -42,7 +42,7 @@ pub type Flaw =
   | automatic_reply(SortedRequest)
   | no_date(SortedRequest)
   | mistake(notice_text.Mistake, wording: List<Text>)
-  | attached(Kind, wording: List<Text>)
+  | attached(ChangeKind, wording: List<Text>)
   | reused_id(first_number: Int)
 
 pub type Digest = [u8; 32]
@@ -62,7 +62,7 @@ pub fn sorted(request: Request) -> SortedRequest {
   }
 }
 
-// There's no telling where the reroutes are in a body that can't be read, so all of its words
+// There's no telling where the changes are in a body that can't be read, so all of its words
 // count. They aren't kept, since it may hold large attachments.
 fn digest_of(body: [u8]) -> Digest {
   var hash = sha256.Sha256.new()
@@ -132,7 +132,7 @@ fn whole_wording(text: Text, message: mime.Part) -> List<Text> {
 }
 
 // A reason only says "recut" if no reroute is at fault.
-fn kind_attached(message: mime.Part) -> Kind? {
+fn kind_attached(message: mime.Part) -> ChangeKind? {
   texts = attached_texts(message)
   if texts.any(text => shows(:reroute, text)) { return :reroute }
   if texts.any(text => shows(:recut, text)) { :recut } else { none }
@@ -166,7 +166,7 @@ fn content_of(
     if role is not :reply and kind_attached(message) is some(kind) {
       result is :unusable(:attached(given, _)) and given == kind
     } else if written.is_empty() {
-      result is :no_reroutes | :skipped_reroutes
+      result is :no_changes | :skipped_changes
     } else if role is :forward {
       result is :unusable(:forward(_))
     } else if is_automatic_reply(message.headers) {
@@ -181,16 +181,15 @@ fn content_of(
   }
 
   // Whether it's a reply or not, a message only passes for empty if no line looks like a change.
-  claim if result is :no_reroutes | :skipped_reroutes {
+  claim if result is :no_changes | :skipped_changes {
     body_text(message) returns text
-      and (result is :skipped_reroutes)
-        == (shows_change(text) or kind_attached(message) is not none)
+      and (result is :skipped_changes) == (shows_change(text) or kind_attached(message) is not none)
   }
 
-  claim if result is :skipped_reroutes { role is :reply }
+  claim if result is :skipped_changes { role is :reply }
 
   if problems.first() is some(problem) {
-    // With no blank line above them, the first reroutes may have been taken for part of the header.
+    // With no blank line above them, the first changes may have been taken for part of the header.
     strays = notice_text.wording(message.headers.raw.utf8_lossy()).join(" ")
     return :unusable(:damaged("{problem}", digest_of(concat([strays, " ", message.body]))))
   }
@@ -212,7 +211,7 @@ fn content_of(
 
   if request.is_empty() {
     has_skipped = role is :reply and (shows_change(text) or kind_attached(message) is not none)
-    return if has_skipped { :skipped_reroutes } else { :no_reroutes }
+    return if has_skipped { :skipped_changes } else { :no_changes }
   }
 
   if role is :forward { return :unusable(:forward(sorted(request))) }

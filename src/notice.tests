@@ -121,7 +121,7 @@ test "a notice that can't be placed in time is unusable" {
     == :unusable(:no_date(SortedRequest { changes: [("W1", Change { path: route("A B") })] }))
 }
 
-expect dated_content("\nThanks!") == :no_reroutes
+expect dated_content("\nThanks!") == :no_changes
 
 expect dated_content("\nReroute W1 A B")
   == :unusable(:mistake(:malformed(:reroute, 1), ["Reroute", "W1", "A", "B"]))
@@ -206,7 +206,7 @@ test "a wrapped quote is read as it was typed, and each piece counts as a line" 
   above = each("{marks} ", ">>> It said ")
   sent = "{header}\n\n{above}\n{pieces.join("\n")}\n"
   if drawn is none {
-    expect dated_content(sent) == :no_reroutes
+    expect dated_content(sent) == :no_changes
   } else {
     expect dated_content(sent) is :unusable(:mistake(:quoted(:reroute, 2), _))
   }
@@ -270,12 +270,12 @@ test "a message whose plain text is blank or missing is only empty if it holds n
 ) {
   expect dated_content(nested("{unread.header}\n\nReroute W1: A B", wrappers))
     is :unusable(:not_plain_text(_))
-  expect dated_content(nested(blank.part, wrappers)) == :no_reroutes
+  expect dated_content(nested(blank.part, wrappers)) == :no_changes
 }
 
 test "only a message with a parent skips an earlier message" {
   body = "From: Ann\nDate: Monday\n\nReroute W1: A B"
-  expect dated_content("{each("In-Reply-To", "References")}: <a>\n\n{body}") == :skipped_reroutes
+  expect dated_content("{each("In-Reply-To", "References")}: <a>\n\n{body}") == :skipped_changes
   expect dated_content("Subject: Re: ECN 1\n\n{body}")
     == :unusable(:mistake(:below_earlier_message(:reroute, 4), ["Reroute", "W1:", "A", "B"]))
 }
@@ -299,7 +299,7 @@ test "a forward never skips its reroutes, and a reply to one does" {
   if is_forward {
     expect content is :unusable(:mistake(:below_earlier_message(:reroute, 3), _))
   } else {
-    expect content == :skipped_reroutes
+    expect content == :skipped_changes
   }
 }
 
@@ -387,7 +387,7 @@ test "an attachment only counts if it has a reroute, and never gets a reply refu
   if is_found and not is_reply {
     expect content is :unusable(:attached(:reroute, _))
   } else if is_found and not has_own {
-    expect content == :skipped_reroutes
+    expect content == :skipped_changes
   } else {
     expect content == dated_content(thread + text)
   }
@@ -405,7 +405,7 @@ test "an attached email is searched, though it's malformed or very deep" {
   (before, after) = each(("Subject: ECN 1\n", "\nTo: bo\n\nHello"), (encoded.repeat(500), ""))
   expect dated_content(covered("FYI", ["{encoded}{before}Reroute W1: A B{after}"]))
     is :unusable(:attached(:reroute, _))
-  expect dated_content(covered("FYI", ["{encoded}{before}It rubs.{after}"])) == :no_reroutes
+  expect dated_content(covered("FYI", ["{encoded}{before}It rubs.{after}"])) == :no_changes
 }
 
 test "a malformed email that's attached only makes a difference if it has a reroute" {
@@ -450,7 +450,7 @@ test "whichever lines of its attachment are lost, a message gains no reroute fro
     if at < lines.size { _ = lines.remove(at) }
   }
 
-  expect dated_content(covered("FYI", ["{header}\n\n{lines.join("\n")}"])) is :no_reroutes
+  expect dated_content(covered("FYI", ["{header}\n\n{lines.join("\n")}"])) is :no_changes
     | :unusable(:attached(:reroute, _))
 }
 
@@ -462,9 +462,9 @@ test "an attached recut counts as a reroute does, and is only named if there's n
   alone = covered("FYI", [recut])
   if attachment.form.is_searched {
     expect dated_content(alone) is :unusable(:attached(:recut, _))
-    expect dated_content("References: <a>\n{alone}") == :skipped_reroutes
+    expect dated_content("References: <a>\n{alone}") == :skipped_changes
   } else {
-    expect dated_content(alone) == :no_reroutes
+    expect dated_content(alone) == :no_changes
   }
 
   expect dated_content(covered("FYI", [recut, attached_email(plain("Reroute W1: A B"))]))
@@ -565,6 +565,6 @@ test "the last plain version is read, unless an earlier one has other changes" (
   }
 
   // In an attached email, they're all searched.
-  expect (dated_content(covered("FYI", [attached_email(whole)])) is :no_reroutes)
+  expect (dated_content(covered("FYI", [attached_email(whole)])) is :no_changes)
     == changes.is_empty()
 }

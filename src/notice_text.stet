@@ -14,9 +14,9 @@ import ./geometry { Extent, Millimetres }
 import ./thread { Role }
 
 // A case's name is its keyword. Both spellings have the stem in them.
-pub table Kind | hyphenated: Str | stem: Str {
-  reroute      | "re-route"      | "route"
-  recut        | "re-cut"        | "cut"
+pub table ChangeKind | hyphenated: Str | stem: Str {
+  reroute            | "re-route"      | "route"
+  recut              | "re-cut"        | "cut"
 }
 
 // What a message asks for itself, and whether it has a line that takes over an earlier notice.
@@ -25,18 +25,18 @@ pub data Request { changes: Changes, resubmits: Bool = false }
 pub fn Request.is_empty(self) -> Bool { @changes.is_empty() and not @resubmits }
 
 pub type Mistake =
-  | malformed(Kind, line_number: Int)
+  | malformed(ChangeKind, line_number: Int)
   | too_few_pegs(Text)
-  | repeated_wire(Kind, Text)
-  | below_earlier_message(Kind, line_number: Int)
-  | quoted(Kind, line_number: Int)
+  | repeated_wire(ChangeKind, Text)
+  | below_earlier_message(ChangeKind, line_number: Int)
+  | quoted(ChangeKind, line_number: Int)
 
 // A recut, or else a reroute whose path may go on in the next line. `start` is the index of its
 // first line.
 type Draft { start: Size, wire: Text, pegs: List<Text> = [], recut: Recut? = none }
 
 // HTML editors leave no-break spaces in the plain text, so any of Unicode's spaces ends a word.
-fn words_of(line: Str) -> List<Text> {
+fn words_in_line(line: Str) -> List<Text> {
   claim never panics
 
   var spaced = ""
@@ -47,13 +47,13 @@ fn words_of(line: Str) -> List<Text> {
   spaced.words().map(word => Text(word))
 }
 
-fn is_keyword(kind: Kind, word: Str) -> Bool {
+fn is_keyword(kind: ChangeKind, word: Str) -> Bool {
   word.trim_suffix(":").equals_no_case_ascii(kind.name)
 }
 
 // Whether a change begins in the middle of a line, as in "1. Reroute W1: A B". This also takes in a
 // few lines that `looks_like` doesn't, such as one that has lost its wire's name.
-fn hides(kind: Kind, words: [Text]) -> Bool {
+fn hides(kind: ChangeKind, words: [Text]) -> Bool {
   for at in 1..words.size - 2 {
     if is_keyword(kind, words[at]) and words[at + 1].ends_with(":") { return true }
   }
@@ -70,7 +70,7 @@ fn skip(text: Str, is_skipped: fn(Char) -> Bool) -> Str {
 }
 
 // If the text begins with a change's three parts, returns what follows the colon.
-fn after_parts(kind: Kind, lower: Str) -> Str? {
+fn after_parts(kind: ChangeKind, lower: Str) -> Str? {
   after_keyword = try (lower.strip_prefix(kind.name) else lower.strip_prefix(kind.hyphenated))
   (space, rest) = unicode.split_prefix_where(skip(after_keyword, is_mark), char => char.is_space())
   if space.is_empty() { return none }
@@ -86,7 +86,7 @@ fn after_parts(kind: Kind, lower: Str) -> Str? {
 
 // Whether a line has the keyword, one name and a colon in a row, whatever marks are around them. It
 // doesn't count if they only end a sentence, as in "Here's the reroute plan:".
-fn looks_like(kind: Kind, line: Str) -> Bool {
+fn looks_like(kind: ChangeKind, line: Str) -> Bool {
   if not line.has(':') { return false }
   lower = line.lower_ascii()
   if not lower.contains(kind.stem) { return false }
@@ -105,7 +105,7 @@ fn looks_like(kind: Kind, line: Str) -> Bool {
 }
 
 // A reason only says "recut" if no reroute is at fault.
-fn kind_shown(line: Str) -> Kind? {
+fn kind_shown(line: Str) -> ChangeKind? {
   claim (result == :reroute) == looks_like(:reroute, line)
   claim (result is not none) == (looks_like(:reroute, line) or looks_like(:recut, line))
 
@@ -118,11 +118,11 @@ fn kind_shown(line: Str) -> Kind? {
   }
 }
 
-fn starts(kind: Kind, words: [Text]) -> Bool {
+fn starts(kind: ChangeKind, words: [Text]) -> Bool {
   words.first() is some(first) and is_keyword(kind, first)
 }
 
-fn is_meant_as(kind: Kind, line: Str, words: [Text]) -> Bool {
+fn is_meant_as(kind: ChangeKind, line: Str, words: [Text]) -> Bool {
   starts(kind, words) or hides(kind, words) or looks_like(kind, line)
 }
 
@@ -307,7 +307,7 @@ fn find_drafts(lines: [Str]) -> List<Draft> {
       continue
     }
 
-    words = words_of(line)
+    words = words_in_line(line)
     if draft_at(at, line, words) is some(draft) {
       is_in_path = draft.recut is none
       drafts.push(draft)
@@ -376,16 +376,16 @@ pub fn parse(text: Str, role: Role) -> Request {
     every at, line in lines_of(text) {
       if is_unquoted_change(line)
           and not (role is :reply and is_in_earlier_message(at, lines_of(text))) {
-        every kind: Kind {
+        every kind: ChangeKind {
           if looks_like(kind, line) {
-            wire_named(words_of(line)) is some(wire) and has_change(kind, wire, result.changes)
+            wire_named(words_in_line(line)) is some(wire) and has_change(kind, wire, result.changes)
           }
         }
       }
     }
   }
 
-  // Only a reply can pass for having no reroutes when a line looks like a change.
+  // Only a reply can pass for having no changes when a line looks like a change.
   claim if succeeds {
     if result.is_empty() and role is not :reply { not shows_change(text) }
   }
@@ -409,9 +409,9 @@ pub fn parse(text: Str, role: Role) -> Request {
   own = lines[..own_count]
   request = Request { changes: changes_in(own), resubmits: own.any(is_resubmit) }
   prove every at, line in own {
-    every kind: Kind {
+    every kind: ChangeKind {
       if not line.starts_with(">") and looks_like(kind, line) {
-        wire_named(words_of(line)) is some(wire) and has_change(kind, wire, request.changes)
+        wire_named(words_in_line(line)) is some(wire) and has_change(kind, wire, request.changes)
       }
     }
   } by {
@@ -441,7 +441,9 @@ pub fn parse(text: Str, role: Role) -> Request {
 }
 
 // Whether any line looks like this kind of change, even in a quote or an earlier message.
-pub fn shows(kind: Kind, text: Str) -> Bool { lines_of(text).any(line => looks_like(kind, line)) }
+pub fn shows(kind: ChangeKind, text: Str) -> Bool {
+  lines_of(text).any(line => looks_like(kind, line))
+}
 
 pub fn shows_change(text: Str) -> Bool { lines_of(text).any(line => kind_shown(line) is not none) }
 
@@ -461,7 +463,7 @@ pub fn wording_with_quotes(text: Str) -> List<Text> {
 fn wording_of(lines: [Str]) -> List<Text> {
   var kept = List<Text>(), is_in_path = false
   for at, line in lines {
-    words = words_of(line)
+    words = words_in_line(line)
     if starts_earlier_message(lines[at..]) { is_in_path = false }
     if ends_path(line) {
       if is_resubmit(line) { kept.append(words) }
@@ -489,12 +491,12 @@ spec fn is_skipped_line(line: Str) -> Bool {
 }
 
 // Whether a change of this kind starts on this line.
-spec fn is_first_line(kind: Kind, line: Str) -> Bool {
-  not is_skipped_line(line) and starts(kind, words_of(line))
+spec fn is_first_line(kind: ChangeKind, line: Str) -> Bool {
+  not is_skipped_line(line) and starts(kind, words_in_line(line))
 }
 
-spec fn names_wire(kind: Kind, line: Str, wire: Text) -> Bool {
-  is_first_line(kind, line) and wire_named(words_of(line)) == wire
+spec fn names_wire(kind: ChangeKind, line: Str, wire: Text) -> Bool {
+  is_first_line(kind, line) and wire_named(words_in_line(line)) == wire
 }
 
 // The words that these lines add to a path that has wrapped onto them.
@@ -503,14 +505,14 @@ spec fn wrapped_pegs(lines: [Str]) -> [Text] {
   if is_skipped_line(line) or starts_change(line) {
     []
   } else {
-    words_of(line) + wrapped_pegs(lines[1..])
+    words_in_line(line) + wrapped_pegs(lines[1..])
   }
 }
 
 // Whether a reroute of this wire starts on this line, and has exactly these pegs.
 spec fn is_written_at(at: Int, lines: [Str], wire: Text, pegs: [Text]) -> Bool {
   line = lines.get(at) else return false
-  words = words_of(line)
+  words = words_in_line(line)
   names_wire(:reroute, line, wire)
     and words.size >= 2
     and pegs == words[2..] + wrapped_pegs(lines[at + 1..])
@@ -518,7 +520,7 @@ spec fn is_written_at(at: Int, lines: [Str], wire: Text, pegs: [Text]) -> Bool {
 
 spec fn is_recut_at(at: Int, lines: [Str], wire: Text, recut: Recut) -> Bool {
   line = lines.get(at) else return false
-  names_wire(:recut, line, wire) and recut_in(line, words_of(line)) == recut
+  names_wire(:recut, line, wire) and recut_in(line, words_in_line(line)) == recut
 }
 
 spec fn is_drafted(draft: Draft, lines: [Str]) -> Bool {
@@ -529,8 +531,8 @@ spec fn is_drafted(draft: Draft, lines: [Str]) -> Bool {
   }
 }
 
-spec fn is_malformed(kind: Kind, line: Str) -> Bool {
-  words = words_of(line)
+spec fn is_malformed(kind: ChangeKind, line: Str) -> Bool {
+  words = words_in_line(line)
   if is_first_line(kind, line) {
     wire_named(words) is none or (kind is :recut and recut_in(line, words) is none)
   } else {
@@ -544,7 +546,7 @@ spec fn is_in_earlier_message(at: Int, lines: [Str]) -> Bool {
 
 spec fn own_lines(lines: [Str]) -> [Str] { lines[..own_line_count(lines)] }
 
-spec fn has_change(kind: Kind, wire: Text, changes: Changes) -> Bool {
+spec fn has_change(kind: ChangeKind, wire: Text, changes: Changes) -> Bool {
   change = changes.get(wire) else return false
   if kind is :reroute { change.path is not none } else { change.recut is not none }
 }
@@ -568,7 +570,7 @@ spec fn is_written_in(lines: [Str], wire: Text, change: Change) -> Bool {
 spec fn is_read_at(at: Int, lines: [Str], changes: Changes) -> Bool {
   line = lines.get(at) else return false
   if not is_first_line(:reroute, line) and not is_first_line(:recut, line) { return true }
-  wire = wire_named(words_of(line)) else return false
+  wire = wire_named(words_in_line(line)) else return false
   change = changes.get(wire) else return false
   if is_first_line(:reroute, line) {
     change.path is some(path) and is_written_at(at, lines, wire, path)
@@ -587,7 +589,7 @@ spec fn has_own_mistake(own: [Str], mistake: Mistake) -> Bool {
     :malformed(kind, number) => own.get(number - 1) is some(line) and is_malformed(kind, line)
     :too_few_pegs(wire) => any at, line in own {
       names_wire(:reroute, line, wire)
-        and words_of(line).size - 2 + wrapped_pegs(own[at + 1..]).size < 2
+        and words_in_line(line).size - 2 + wrapped_pegs(own[at + 1..]).size < 2
     }
     :repeated_wire(kind, wire) => any at, line in own {
       names_wire(kind, line, wire) and any earlier in own[..at] { names_wire(kind, earlier, wire) }

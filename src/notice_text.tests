@@ -225,14 +225,14 @@ test "a recut ends the path above it, and a wire keeps the place where it was fi
 
 test "a line is only blamed on a recut if no reroute is at fault" {
   (line, kind) = each(
-    ("Recut W1 5", Kind.recut),
-    ("Recut W1:5", Kind.recut),
-    ("Re-cut W1: 5", Kind.recut),
-    ("Recut them all", Kind.recut),
-    ("Please recut : 5 mm", Kind.recut),
-    ("Reroute W1: A B Recut W1: 5", Kind.recut),
-    ("Reroute W1 A B Recut W1: 5", Kind.reroute),
-    ("Recut W1: 5 Reroute W1: A B", Kind.reroute),
+    ("Recut W1 5", ChangeKind.recut),
+    ("Recut W1:5", ChangeKind.recut),
+    ("Re-cut W1: 5", ChangeKind.recut),
+    ("Recut them all", ChangeKind.recut),
+    ("Please recut : 5 mm", ChangeKind.recut),
+    ("Reroute W1: A B Recut W1: 5", ChangeKind.recut),
+    ("Reroute W1 A B Recut W1: 5", ChangeKind.reroute),
+    ("Recut W1: 5 Reroute W1: A B", ChangeKind.reroute),
   )
   expect parse_new(line) fails :malformed(given, 1) and given == kind
 }

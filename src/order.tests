@@ -8,7 +8,7 @@ fn notices_of(posts: [(Int?, List<Int>)]) -> List<Notice> {
     sent: posts[index].0.map(day => Moment.epoch() + 24h * day),
     sender: "",
     subject: "",
-    content: :no_reroutes,
+    content: :no_changes,
   })
 }
 

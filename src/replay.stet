@@ -11,7 +11,7 @@ pub data Verdict { index: Size, outcome: Outcome, takeover: Takeover? = none }
 // aren't really kept, since a long chain of resubmits would fill the memory with them.
 pub data Takeover { from: Size, changes: ProofOnly<Changes> }
 
-pub type Outcome = applied(Effects) | no_reroutes | rejected(Rejection) | held
+pub type Outcome = applied(Effects) | no_changes | rejected(Rejection) | held
 
 // What an applied notice did to the board.
 pub data Effects {
@@ -67,7 +67,7 @@ pub spec fn is_due(verdict: Verdict, notices: [Notice], board: Board) -> Bool {
   outcome = verdict.outcome
   notice = notices.get(verdict.index) else return false
   match notice.content {
-    :no_reroutes | :skipped_reroutes => outcome is :no_reroutes
+    :no_changes | :skipped_changes => outcome is :no_changes
     :unusable(flaw) => outcome is :rejected(:unusable(given)) and given == flaw
     :request(_) => if judged_on(verdict, notices) is some(changes) {
       is_due_for(outcome, changes, board)
@@ -95,7 +95,7 @@ pub spec fn source_at(id: Text, verdicts: [Verdict], notices: [Notice]) -> Int? 
   earlier = verdicts[..verdicts.size - 1]
   notice = try notices.get(verdict.index)
   if notice.id != id { return source_at(id, earlier, notices) }
-  if verdict.outcome is :no_reroutes { return source_at(try only_parent(notice), earlier, notices) }
+  if verdict.outcome is :no_changes { return source_at(try only_parent(notice), earlier, notices) }
   if verdict.outcome is :applied(_) | :rejected(:faults(_)) { earlier.size } else { none }
 }
 
@@ -160,7 +160,7 @@ pub spec fn is_archived(id: Text, notices: [Notice]) -> Bool {
 
 // What has to become of a notice that gets no turn.
 pub spec fn is_due_without_turn(outcome: Outcome, notice: Notice, notices: [Notice]) -> Bool {
-  if notice.content is :no_reroutes { return outcome is :no_reroutes }
+  if notice.content is :no_changes { return outcome is :no_changes }
   match outcome {
     :rejected(:missing_parent(id)) => notice.parent_ids.has(id) and not is_archived(id, notices)
     :rejected(:broken_thread) => every id in notice.parent_ids { is_archived(id, notices) }
@@ -258,7 +258,7 @@ fn take_turn(edit board: Board, notice: Notice, resubmitted: Changes?) -> Outcom
   }
 
   match notice.content {
-    :no_reroutes | :skipped_reroutes => :no_reroutes
+    :no_changes | :skipped_changes => :no_changes
     :unusable(flaw) => :rejected(:unusable(flaw))
     :request(_) => {
       changes = changes_of(notice, resubmitted) else return :rejected(:nothing_to_resubmit)
@@ -271,7 +271,7 @@ fn take_turn(edit board: Board, notice: Notice, resubmitted: Changes?) -> Outcom
 
 fn outcome_without_turn(notice: Notice, archived_ids: Set<Text>, until: Moment?) -> Outcome {
   if is_late(notice, until) { return :held }
-  if notice.content is :no_reroutes { return :no_reroutes }
+  if notice.content is :no_changes { return :no_changes }
   missing = notice.parent_ids.first_where(id => not archived_ids.has(id))
   :rejected(if missing is some(id) { :missing_parent(id) } else { :broken_thread })
 }
@@ -344,7 +344,7 @@ pub fn replay(edit board: Board, notices: [Notice], until: Moment? = none) -> Li
   turns = replay_order(notices)
   var verdicts = List<Verdict>(), is_past_cut_off = false
 
-  // What a reply to each id would take over. It's only held until the last reply has had its turn.
+  // What a reply to each id would take over. It's only kept until the last reply has had its turn.
   var sources = Map<Text, Source?>()
   any_resubmits = notices.any(notice => notice.content is :request(request) and request.resubmits)
   last_reply = if any_resubmits { last_replies(turns, notices) } else { Map() }
@@ -407,7 +407,7 @@ pub fn replay(edit board: Board, notices: [Notice], until: Moment? = none) -> Li
 
     outcome = take_turn(edit board, notice, resubmitted)
     if notice.id is some(id) and last_reply.has(id) {
-      sources[id] = if outcome is :no_reroutes {
+      sources[id] = if outcome is :no_changes {
         above
       } else if changes_of(notice, resubmitted) is some(changes) {
         Source { index, changes: Frozen.of(copy changes) }
@@ -452,11 +452,11 @@ pub fn replay(edit board: Board, notices: [Notice], until: Moment? = none) -> Li
 
 spec fn is_source_at(source: Source?, id: Text, verdicts: [Verdict], notices: [Notice]) -> Bool {
   turn = source_at(id, verdicts, notices) else return source is none
-  source is some(held)
+  source is some(kept)
     and verdicts.get(turn) is some(verdict)
-    and held.index == verdict.index
+    and kept.index == verdict.index
     and judged_on(verdict, notices) is some(changes)
-    and identical(changes, held.changes)
+    and identical(changes, kept.changes)
 }
 
 pub spec fn is_applied_recut(verdict: Verdict, name: Text, notices: [Notice]) -> Bool {

@@ -12,7 +12,7 @@ fn notice_of(number: Int, day: Int, parent: Int?, paths: [(Str, Str)]) -> Notice
     sender: "",
     subject: "",
     content: if paths.is_empty() {
-      :no_reroutes
+      :no_changes
     } else {
       :request(Request { changes: reroutes(paths) })
     },
@@ -28,7 +28,7 @@ test "an amendment wins, though its sender's clock was behind, and prose comes b
   ])
   expect verdicts.map(verdict => (verdict.index, verdict.outcome)) == [
     (2, :applied(Effects { altered: ["W1", "W2"] })),
-    (1, :no_reroutes),
+    (1, :no_changes),
     (0, :applied(Effects { altered: ["W2"] })),
   ]
   expect board.wires["W1"].path == route("A D C") and board.wires["W2"].path == route("D C")
@@ -52,7 +52,7 @@ test "nothing is applied below a missing notice" {
     notice_of(3, 3, 2, [("W2", "A D")]),
   ])
   expect verdicts.map(verdict => verdict.outcome)
-    == [:rejected(:missing_parent("9")), :no_reroutes, :rejected(:broken_thread)]
+    == [:rejected(:missing_parent("9")), :no_changes, :rejected(:broken_thread)]
   expect board == sample_board()
 }
 
@@ -83,6 +83,6 @@ test "an amendment whose sender's clock was behind is held with the notice above
     notice_of(3, 2, 1, []),
     notice_of(4, 3, 3, [("W2", "A C")]),
   ])
-  expect outcomes == [(0, :held), (1, :held), (2, :no_reroutes), (3, :held)]
+  expect outcomes == [(0, :held), (1, :held), (2, :no_changes), (3, :held)]
   expect board == sample_board()
 }

@@ -175,7 +175,7 @@ fn entry(verdict: Verdict, notices: [Notice]) -> Text {
   label = match verdict.outcome {
     :applied(_) => "applied"
     :rejected(_) => "REJECTED"
-    :no_reroutes => "no reroutes"
+    :no_changes => "no reroutes"
     :held => "held"
   }
 
@@ -184,7 +184,7 @@ fn entry(verdict: Verdict, notices: [Notice]) -> Text {
   text
 }
 
-// Messages with no reroutes are shown too, in case one of them was meant to have some.
+// Messages with no changes are shown too, in case one of them was meant to have some.
 // Held messages come last, in the archive's order, and are only counted if there's a cut-off.
 pub fn summary(verdicts: [Verdict], notices: [Notice], until: Moment? = none) -> Text {
   var text = ""
@@ -197,8 +197,8 @@ pub fn summary(verdicts: [Verdict], notices: [Notice], until: Moment? = none) ->
 
   applied = verdicts.count(verdict => verdict.outcome is :applied(_))
   rejected = verdicts.count(verdict => verdict.outcome is :rejected(_))
-  no_reroutes = verdicts.count(verdict => verdict.outcome is :no_reroutes)
-  text.add("{applied} applied, {rejected} rejected, {no_reroutes} with no reroutes")
+  no_changes = verdicts.count(verdict => verdict.outcome is :no_changes)
+  text.add("{applied} applied, {rejected} rejected, {no_changes} with no reroutes")
   if until is not none { text.add(", {held.size} held") }
   text + "\n"
 }

@@ -30,7 +30,7 @@ fn sample_notice(subject: Str) -> Notice {
     sent: Moment.epoch(),
     sender: "Ann",
     subject,
-    content: :no_reroutes,
+    content: :no_changes,
   }
 }
 

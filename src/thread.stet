@@ -1,4 +1,5 @@
-// Reads the header fields that give a message its place in a thread.
+// Reads the header fields that give a message its place in a thread: its id, its parents, and
+// whether it's a reply, a forward or an automatic reply.
 import unicode
 import extra/mime
 
@@ -6,7 +7,7 @@ const brackets = ascii_set("<>")
 
 // Splits a field into words, and leaves out its comments. An id in angle brackets is one word, even
 // if it was folded. Returns none if a comment never ends.
-fn words_of(value: Str) -> List<Text>? {
+fn words_in_field(value: Str) -> List<Text>? {
   var spaced = "", comment_depth = 0, is_in_brackets = false
   for (at, char) in unicode.char_indices(value) {
     if is_in_brackets {
@@ -36,7 +37,7 @@ fn looks_like_id(word: Str) -> Bool {
 // Some programs leave the angle brackets off an id, and a reply repeats it that way among others
 // that have them. But in a field with prose, as in "<1@shop>; from ann@shop", only brackets count.
 fn ids_of(value: Str) -> List<Text> {
-  if words_of(value) is some(words) and words.all(word => looks_like_id(word)) {
+  if words_in_field(value) is some(words) and words.all(word => looks_like_id(word)) {
     return words.flat_map(word => mime.parse_message_ids("<{word.trim_chars(brackets)}>"))
   }
 
