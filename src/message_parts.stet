@@ -1,6 +1,7 @@
 // Tells a message's own text from its attachments, and finds the plain text in those.
 import extra/mime
-import ./notice_text
+import ./flowed
+import ./wording
 
 fn has_setting(part: mime.Part, name: Str, value: Str) -> Bool {
   part.headers.param_lossy("content-type", name) is some(given)
@@ -10,7 +11,7 @@ fn has_setting(part: mime.Part, name: Str, value: Str) -> Bool {
 // Takes a part's decoded text, and joins the lines that the mail program wrapped.
 pub fn as_typed(part: mime.Part, take text: Text) -> Text {
   if not has_setting(part, "format", "flowed") { return text }
-  notice_text.unwrap(text, deletes_space: has_setting(part, "delsp", "yes"))
+  flowed.unwrap(text, deletes_space: has_setting(part, "delsp", "yes"))
 }
 
 fn is_plain_text(part: mime.Part) -> Bool { part.headers.content_type() == "text/plain" }
@@ -24,7 +25,7 @@ fn is_uuencoded_file(block: mime.Part) -> Bool {
     and extension.bytes.any(byte => byte.is_letter())
     and not extension.has(' ')
   is_closed = text.last_bytes(16).lines() is [.., "`" | " ", "end"]
-  (has_extension or is_closed) and not notice_text.has_line_that_matters(text)
+  (has_extension or is_closed) and not wording.has_line_that_matters(text)
 }
 
 // Cuts a text into the pieces around its uuencoded files.

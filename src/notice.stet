@@ -4,11 +4,13 @@ import unicode
 import zone
 import extra/mime
 import ./board { Change }
+import ./change_lines { ChangeKind, any_line_looks_like, any_line_looks_like_change }
 import ./message_parts {
   as_typed, attached_texts, is_whole_but_for_emails, other_versions, own_parts,
 }
-import ./notice_text { ChangeKind, Request, shows, shows_change }
+import ./notice_text { Request }
 import ./thread { Role, is_automatic_reply, own_id, parent_ids, role_of }
+import ./wording
 
 pub data Notice {
   number: Int,  // its place in the archive, from 1
@@ -88,7 +90,7 @@ fn holds_anything(part: mime.Part) -> Bool {
 
 // The words of a text's changes, with those in quotes and without.
 fn wordings(text: Str) -> (List<Text>, List<Text>) {
-  (notice_text.wording_with_quotes(text), notice_text.wording(text))
+  (wording.with_quotes(text), wording.unquoted(text))
 }
 
 // Whether another version of a message's text has changes, and they aren't those that are read.
@@ -126,16 +128,14 @@ fn body_text(message: mime.Part) -> Text {
 
 // The words of all that's meant as a change, even in a quote or an attachment.
 fn whole_wording(text: Text, message: mime.Part) -> List<Text> {
-  ([text] + attached_texts(message)).flat_map(
-    each_text => notice_text.wording_with_quotes(each_text)
-  )
+  ([text] + attached_texts(message)).flat_map(each_text => wording.with_quotes(each_text))
 }
 
 // A reason only says "recut" if no reroute is at fault.
 fn kind_attached(message: mime.Part) -> ChangeKind? {
   texts = attached_texts(message)
-  if texts.any(text => shows(:reroute, text)) { return :reroute }
-  if texts.any(text => shows(:recut, text)) { :recut } else { none }
+  if texts.any(text => any_line_looks_like(:reroute, text)) { return :reroute }
+  if texts.any(text => any_line_looks_like(:recut, text)) { :recut } else { none }
 }
 
 // A malformed email that's attached is searched, and isn't held against a message that isn't a
@@ -183,14 +183,15 @@ fn content_of(
   // Whether it's a reply or not, a message only passes for empty if no line looks like a change.
   claim if result is :no_changes | :skipped_changes {
     body_text(message) returns text
-      and (result is :skipped_changes) == (shows_change(text) or kind_attached(message) is not none)
+      and (result is :skipped_changes)
+        == (any_line_looks_like_change(text) or kind_attached(message) is not none)
   }
 
   claim if result is :skipped_changes { role is :reply }
 
   if problems.first() is some(problem) {
     // With no blank line above them, the first changes may have been taken for part of the header.
-    strays = notice_text.wording(message.headers.raw.utf8_lossy()).join(" ")
+    strays = wording.unquoted(message.headers.raw.utf8_lossy()).join(" ")
     return :unusable(:damaged("{problem}", digest_of(concat([strays, " ", message.body]))))
   }
 
@@ -199,7 +200,7 @@ fn content_of(
     wording = if mistake is :quoted(_, _) {
       whole_wording(text, message)
     } else {
-      notice_text.wording(text)
+      wording.unquoted(text)
     }
 
     return :unusable(:mistake(mistake, wording))
@@ -210,7 +211,8 @@ fn content_of(
   }
 
   if request.is_empty() {
-    has_skipped = role is :reply and (shows_change(text) or kind_attached(message) is not none)
+    has_skipped =
+      role is :reply and (any_line_looks_like_change(text) or kind_attached(message) is not none)
     return if has_skipped { :skipped_changes } else { :no_changes }
   }
 

@@ -8,16 +8,14 @@
 // Mail programs wrap long lines, so a path runs on to a blank line, a quote, a signature,
 // "Resubmit:" or the next change. Whatever is in doubt fails, since half of a notice must never be
 // applied.
-import unicode
 import ./board { Change, Changes, Recut, Route }
-import ./geometry { Extent, Millimetres }
-import ./thread { Role }
-
-// A case's name is its keyword. Both spellings have the stem in them.
-pub table ChangeKind | hyphenated: Str | stem: Str {
-  reroute            | "re-route"      | "route"
-  recut              | "re-cut"        | "cut"
+import ./change_lines {
+  ChangeKind, any_line_looks_like_change, ends_path, is_resubmit, kind_it_looks_like,
+  line_looks_like, must_be_read_as, starts_with_keyword, words_in_line,
 }
+import ./geometry { Extent, Millimetres }
+import ./text_lines { lines_of, own_line_count, starts_earlier_message }
+import ./thread { Role }
 
 // What a message asks for itself, and whether it has a line that takes over an earlier notice.
 pub data Request { changes: Changes, resubmits: Bool = false }
@@ -34,97 +32,6 @@ pub type Mistake =
 // A recut, or else a reroute whose path may go on in the next line. `start` is the index of its
 // first line.
 type Draft { start: Size, wire: Text, pegs: List<Text> = [], recut: Recut? = none }
-
-// HTML editors leave no-break spaces in the plain text, so any of Unicode's spaces ends a word.
-fn words_in_line(line: Str) -> List<Text> {
-  claim never panics
-
-  var spaced = ""
-  for char in line.chars {
-    spaced.push_char(if char.is_space() or char == ',' { ' ' } else { char })
-  }
-
-  spaced.words().map(word => Text(word))
-}
-
-fn is_keyword(kind: ChangeKind, word: Str) -> Bool {
-  word.trim_suffix(":").equals_no_case_ascii(kind.name)
-}
-
-// Whether a change begins in the middle of a line, as in "1. Reroute W1: A B". This also takes in a
-// few lines that `looks_like` doesn't, such as one that has lost its wire's name.
-fn hides(kind: ChangeKind, words: [Text]) -> Bool {
-  for at in 1..words.size - 2 {
-    if is_keyword(kind, words[at]) and words[at + 1].ends_with(":") { return true }
-  }
-
-  false
-}
-
-fn is_letter_or_digit(char: Char) -> Bool { unicode.is_letter(char) or unicode.is_digit(char) }
-
-fn is_mark(char: Char) -> Bool { not is_letter_or_digit(char) and not char.is_space() }
-
-fn skip(text: Str, is_skipped: fn(Char) -> Bool) -> Str {
-  unicode.split_prefix_where(text, is_skipped).1
-}
-
-// If the text begins with a change's three parts, returns what follows the colon.
-fn after_parts(kind: ChangeKind, lower: Str) -> Str? {
-  after_keyword = try (lower.strip_prefix(kind.name) else lower.strip_prefix(kind.hyphenated))
-  (space, rest) = unicode.split_prefix_where(skip(after_keyword, is_mark), char => char.is_space())
-  if space.is_empty() { return none }
-
-  // A name may hold marks and colons, or be nothing else. So any colon will do that comes after the
-  // first character, and before a second name's first letter or digit.
-  name = skip(rest, char => not is_letter_or_digit(char))
-  second_name = skip(skip(name, char => not char.is_space()), char => not is_letter_or_digit(char))
-  end = rest.size - second_name.size
-  after_colon = try rest[..end].trim_prefix(":").cut(':').1
-  rest[end - after_colon.size..]
-}
-
-// Whether a line has the keyword, one name and a colon in a row, whatever marks are around them. It
-// doesn't count if they only end a sentence, as in "Here's the reroute plan:".
-fn looks_like(kind: ChangeKind, line: Str) -> Bool {
-  if not line.has(':') { return false }
-  lower = line.lower_ascii()
-  if not lower.contains(kind.stem) { return false }
-  var previous = ' '
-  for (at, char) in unicode.char_indices(lower) {
-    if not is_letter_or_digit(previous)
-        and after_parts(kind, lower[at..]) is some(after)
-        and (after.chars.any(is_letter_or_digit) or not lower[..at].chars.any(unicode.is_letter)) {
-      return true
-    }
-
-    previous = char
-  }
-
-  false
-}
-
-// A reason only says "recut" if no reroute is at fault.
-fn kind_shown(line: Str) -> ChangeKind? {
-  claim (result == :reroute) == looks_like(:reroute, line)
-  claim (result is not none) == (looks_like(:reroute, line) or looks_like(:recut, line))
-
-  if looks_like(:reroute, line) {
-    :reroute
-  } else if looks_like(:recut, line) {
-    :recut
-  } else {
-    none
-  }
-}
-
-fn starts(kind: ChangeKind, words: [Text]) -> Bool {
-  words.first() is some(first) and is_keyword(kind, first)
-}
-
-fn is_meant_as(kind: ChangeKind, line: Str, words: [Text]) -> Bool {
-  starts(kind, words) or hides(kind, words) or looks_like(kind, line)
-}
 
 fn is_digits(text: Str) -> Bool {
   not text.is_empty() and text.bytes.all(byte => byte.is_digit())
@@ -150,100 +57,29 @@ fn recut_in(line: Str, words: [Text]) -> Recut? {
   Recut { cut, tolerance: try extent_in(tolerance) }
 }
 
-fn is_resubmit(line: Str) -> Bool { line.equals_no_case_ascii("resubmit:") }
-
-fn ends_path(line: Str) -> Bool {
-  line.is_empty() or line == "--" or line.starts_with(">") or is_resubmit(line)
-}
-
-// Outlook draws this in any language.
-const outlook_divider = "________________________________"
-
-// Outlook's replies, and most forwards, repeat the earlier message below its header, with no ">".
-fn starts_earlier_message(lines: [Str]) -> Bool {
-  first = lines.first() else return false
-  if first == "-----Original Message-----" or first == outlook_divider { return true }
-  first.starts_with("From:")
-    and lines.get(1) is some(second)
-    and ["Sent:", "Date:", "Subject:"].any(name => second.starts_with(name))
-}
-
-fn lines_of(text: Str) -> List<Str> {
-  text.trim_prefix("\u{feff}").lines().map(line => unicode.trim(line))
-}
-
-// Splits a line of format=flowed text into its quote marks and the rest.
-fn split_marks(line: Str) -> (Str, Str) { unicode.split_prefix_where(line, char => char == '>') }
-
-// Joins the lines that a mail program broke, in format=flowed (RFC 3676). It ends each with a
-// space, which is part of the text unless `deletes_space` is set.
-pub fn unwrap(text: Str, deletes_space: Bool) -> Text {
-  sent = text.split('\n').map(line => line.trim_suffix("\r"))
-  trimmed = sent.map(line => unicode.trim(line))
-
-  // Some programs leave a space after a divider or a heading.
-  stands_alone = List.filled_by(sent.size, at => {
-    sent[at] == "-- "
-      or unicode.trim(split_marks(sent[at]).1).is_empty()
-      or starts_earlier_message(trimmed[at..])
-  })
-
-  var whole = "", first_piece = 0
-  for at, piece in sent {
-    (marks, stuffed) = split_marks(piece)
-    line = stuffed.trim_prefix(" ")
-    if at == first_piece { whole.add(marks) }
-    if at + 1 < sent.size
-        and line.ends_with(" ")
-        and not stands_alone[at]
-        and not stands_alone[at + 1]
-        and split_marks(sent[at + 1]).0 == marks {
-      whole.add(if deletes_space { line.trim_suffix(" ") } else { line })
-      continue
-    }
-
-    whole.add(line)
-
-    // Each piece of a quote counts in the line numbers, so it leaves an empty quote in its place.
-    if not marks.is_empty() { whole.add("\n>".repeat(at - first_piece)) }
-    if at + 1 < sent.size { whole.add("\n") }
-    first_piece = at + 1
-  }
-
-  whole
-}
-
-// Counts the lines above any earlier message.
-fn own_line_count(lines: [Str]) -> Size {
-  claim result == lines.size or (result < lines.size and starts_earlier_message(lines[result..]))
-  claim every at in 0..result { not starts_earlier_message(lines[at..]) }
-
-  for at in 0..lines.size {
-    if starts_earlier_message(lines[at..]) { return at }
-  }
-
-  lines.size
-}
-
 fn is_unquoted_change(line: Str) -> Bool {
-  not line.starts_with(">") and kind_shown(line) is not none
+  not line.starts_with(">") and kind_it_looks_like(line) is not none
 }
 
-fn is_quoted_change(line: Str) -> Bool { line.starts_with(">") and kind_shown(line) is not none }
+fn is_quoted_change(line: Str) -> Bool {
+  line.starts_with(">") and kind_it_looks_like(line) is not none
+}
 
 fn wire_named(words: [Text]) -> Str? { words.get(1)?.strip_suffix(":") }
 
 // Returns the change that starts on a line, or none if the line is prose or more of a path.
 fn draft_at(at: Size, line: Str, words: [Text]) -> Draft? {
   var draft: Draft? = none
-  if is_meant_as(:reroute, line, words) {
-    if not starts(:reroute, words) { fail Mistake.malformed(:reroute, at + 1) }
+  if must_be_read_as(:reroute, line, words) {
+    if not starts_with_keyword(:reroute, words) { fail Mistake.malformed(:reroute, at + 1) }
+
     wire = wire_named(words) else fail Mistake.malformed(:reroute, at + 1)
     draft = Draft { start: at, wire, pegs: copy words[2..] }
   }
 
-  if is_meant_as(:recut, line, words) {
-    if not starts(:recut, words) { fail Mistake.malformed(:recut, at + 1) }
+  if must_be_read_as(:recut, line, words) {
+    if not starts_with_keyword(:recut, words) { fail Mistake.malformed(:recut, at + 1) }
+
     wire = wire_named(words) else fail Mistake.malformed(:recut, at + 1)
     recut = recut_in(line, words) else fail Mistake.malformed(:recut, at + 1)
     draft = Draft { start: at, wire, recut }
@@ -377,7 +213,7 @@ pub fn parse(text: Str, role: Role) -> Request {
       if is_unquoted_change(line)
           and not (role is :reply and is_in_earlier_message(at, lines_of(text))) {
         every kind: ChangeKind {
-          if looks_like(kind, line) {
+          if line_looks_like(kind, line) {
             wire_named(words_in_line(line)) is some(wire) and has_change(kind, wire, result.changes)
           }
         }
@@ -387,7 +223,7 @@ pub fn parse(text: Str, role: Role) -> Request {
 
   // Only a reply can pass for having no changes when a line looks like a change.
   claim if succeeds {
-    if result.is_empty() and role is not :reply { not shows_change(text) }
+    if result.is_empty() and role is not :reply { not any_line_looks_like_change(text) }
   }
 
   // A forward is never accepted without the changes that it quotes.
@@ -397,6 +233,7 @@ pub fn parse(text: Str, role: Role) -> Request {
 
   // Each change above any earlier message is kept exactly as it's written, and there are no others.
   claim if succeeds { are_written_in(own_lines(lines_of(text)), result.changes) }
+
   claim if succeeds {
     result.resubmits == any line in own_lines(lines_of(text)) { is_resubmit(line) }
   }
@@ -410,76 +247,35 @@ pub fn parse(text: Str, role: Role) -> Request {
   request = Request { changes: changes_in(own), resubmits: own.any(is_resubmit) }
   prove every at, line in own {
     every kind: ChangeKind {
-      if not line.starts_with(">") and looks_like(kind, line) {
+      if not line.starts_with(">") and line_looks_like(kind, line) {
         wire_named(words_in_line(line)) is some(wire) and has_change(kind, wire, request.changes)
       }
     }
   } by {
     prove if is_resubmit(line) { line.lower_ascii() == "resubmit:" }
-    prove if looks_like(kind, line) { not is_resubmit(line) }
+    prove if line_looks_like(kind, line) { not is_resubmit(line) }
     prove is_read_at(at, own, request.changes)
     prove not is_malformed(kind, line)
-    prove if not line.starts_with(">") and looks_like(kind, line) { is_first_line(kind, line) }
+    prove if not line.starts_with(">") and line_looks_like(kind, line) { is_first_line(kind, line) }
+
     prove not (is_first_line(:reroute, line) and is_first_line(:recut, line))
   }
 
   // Nobody can tell a forward from a notice that has a heading or a ruled line of its own.
   if role is not :reply
       and lines[own_count..].find_where(is_unquoted_change) is some(at)
-      and kind_shown(lines[own_count + at]) is some(kind) {
+      and kind_it_looks_like(lines[own_count + at]) is some(kind) {
     fail Mistake.below_earlier_message(kind, own_count + at + 1)
   }
 
   may_quote = role is :reply or (role is :fresh and not request.is_empty())
   if not may_quote
       and lines.find_where(is_quoted_change) is some(at)
-      and kind_shown(lines[at]) is some(kind) {
+      and kind_it_looks_like(lines[at]) is some(kind) {
     fail Mistake.quoted(kind, at + 1)
   }
 
   request
-}
-
-// Whether any line looks like this kind of change, even in a quote or an earlier message.
-pub fn shows(kind: ChangeKind, text: Str) -> Bool {
-  lines_of(text).any(line => looks_like(kind, line))
-}
-
-pub fn shows_change(text: Str) -> Bool { lines_of(text).any(line => kind_shown(line) is not none) }
-
-// Whether any line is meant as a change, looks like one, resubmits or starts an earlier message.
-pub fn has_line_that_matters(text: Str) -> Bool {
-  lines = lines_of(text)
-  shows_change(text) or not wording_of(lines).is_empty() or own_line_count(lines) < lines.size
-}
-
-// The words of all that's meant as a change, even in a text that `parse` refuses.
-pub fn wording(text: Str) -> List<Text> { wording_of(lines_of(text)) }
-
-pub fn wording_with_quotes(text: Str) -> List<Text> {
-  wording_of(lines_of(text).map(line => skip(line, char => char == '>' or char.is_space())))
-}
-
-fn wording_of(lines: [Str]) -> List<Text> {
-  var kept = List<Text>(), is_in_path = false
-  for at, line in lines {
-    words = words_in_line(line)
-    if starts_earlier_message(lines[at..]) { is_in_path = false }
-    if ends_path(line) {
-      if is_resubmit(line) { kept.append(words) }
-      is_in_path = false
-    } else if is_meant_as(:reroute, line, words) {
-      kept.append(words)
-      is_in_path = true
-    } else if is_meant_as(:recut, line, words) {
-      kept.append(words)
-      is_in_path = false
-    } else if is_in_path {
-      kept.append(words)
-    }
-  }
-
-  kept
 }
 
 // The rest of this file defines the terms that the claims use.
@@ -492,7 +288,7 @@ spec fn is_skipped_line(line: Str) -> Bool {
 
 // Whether a change of this kind starts on this line.
 spec fn is_first_line(kind: ChangeKind, line: Str) -> Bool {
-  not is_skipped_line(line) and starts(kind, words_in_line(line))
+  not is_skipped_line(line) and starts_with_keyword(kind, words_in_line(line))
 }
 
 spec fn names_wire(kind: ChangeKind, line: Str, wire: Text) -> Bool {
@@ -536,7 +332,7 @@ spec fn is_malformed(kind: ChangeKind, line: Str) -> Bool {
   if is_first_line(kind, line) {
     wire_named(words) is none or (kind is :recut and recut_in(line, words) is none)
   } else {
-    not is_skipped_line(line) and is_meant_as(kind, line, words)
+    not is_skipped_line(line) and must_be_read_as(kind, line, words)
   }
 }
 
@@ -544,7 +340,7 @@ spec fn is_in_earlier_message(at: Int, lines: [Str]) -> Bool {
   any start in 0..lines.size { start <= at and starts_earlier_message(lines[start..]) }
 }
 
-spec fn own_lines(lines: [Str]) -> [Str] { lines[..own_line_count(lines)] }
+spec fn own_lines(lines: [Str]) -> [Str] { lines[..text_lines.own_line_count(lines)] }
 
 spec fn has_change(kind: ChangeKind, wire: Text, changes: Changes) -> Bool {
   change = changes.get(wire) else return false
@@ -605,10 +401,10 @@ spec fn has_mistake(lines: [Str], mistake: Mistake, role: Role) -> Bool {
       and number > own.size
       and lines.get(number - 1) is some(line)
       and not line.starts_with(">")
-      and looks_like(kind, line)
+      and line_looks_like(kind, line)
     :quoted(kind, number) => lines.get(number - 1) is some(line)
       and line.starts_with(">")
-      and looks_like(kind, line)
+      and line_looks_like(kind, line)
       and (every earlier in lines[..number - 1] { not is_quoted_change(earlier) })
       and (role is :forward
         or (role is :fresh

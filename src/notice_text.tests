@@ -1,5 +1,7 @@
-import ./samples { reroutes, route }
+import ./change_lines { ChangeKind }
 import ./generators/reroute_lines { RerouteLine }
+import ./samples { reroutes, route }
+import ./text_lines { outlook_divider }
 
 fn parse_new(text: Str) -> Changes { parse(text, :fresh).changes }
 
