@@ -109,7 +109,7 @@ pub fn must_be_read_as(kind: ChangeKind, line: Str, words: [Text]) -> Bool {
 
 pub fn is_resubmit(line: Str) -> Bool { line.equals_no_case_ascii("resubmit:") }
 
-pub fn ends_path(line: Str) -> Bool {
+fn ends_path(line: Str) -> Bool {
   line.is_empty() or line == "--" or line.starts_with(">") or is_resubmit(line)
 }
 
@@ -120,4 +120,38 @@ pub fn any_line_looks_like(kind: ChangeKind, text: Str) -> Bool {
 
 pub fn any_line_looks_like_change(text: Str) -> Bool {
   lines_of(text).any(line => kind_it_looks_like(line) is not none)
+}
+
+// What a line adds to the changes in a text, with its words.
+pub type Piece =
+  | first_line(ChangeKind, words: List<Text>)  // It must be read as this kind of change.
+  | more_pegs(words: List<Text>)
+  | resubmit
+  | nothing
+
+// Goes down a text a line at a time, and follows each path onto the lines that it wraps to.
+pub type Walk { pub readonly is_in_path: Bool }
+
+pub fn Walk.new() -> Walk { Walk { is_in_path: false } }
+
+pub fn Walk.end_path(edit self) { @is_in_path = false }
+
+pub fn Walk.step(edit self, line: Str) -> Piece {
+  if ends_path(line) {
+    @end_path()
+    return if is_resubmit(line) { :resubmit } else { :nothing }
+  }
+
+  words = words_in_line(line)
+  if must_be_read_as(:reroute, line, words) {
+    @is_in_path = true
+    :first_line(:reroute, words)
+  } else if must_be_read_as(:recut, line, words) {
+    @end_path()
+    :first_line(:recut, words)
+  } else if @is_in_path {
+    :more_pegs(words)
+  } else {
+    :nothing
+  }
 }

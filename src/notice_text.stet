@@ -10,8 +10,8 @@
 // applied.
 import ./board { Change, Changes, Recut, Route }
 import ./change_lines {
-  ChangeKind, any_line_looks_like_change, ends_path, is_resubmit, kind_it_looks_like,
-  line_looks_like, must_be_read_as, starts_with_keyword, words_in_line,
+  ChangeKind, Walk, any_line_looks_like_change, is_resubmit, kind_it_looks_like, line_looks_like,
+  must_be_read_as, starts_with_keyword, words_in_line,
 }
 import ./geometry { Extent, Millimetres }
 import ./text_lines { lines_of, own_line_count, starts_earlier_message }
@@ -67,25 +67,18 @@ fn is_quoted_change(line: Str) -> Bool {
 
 fn wire_named(words: [Text]) -> Str? { words.get(1)?.strip_suffix(":") }
 
-// Returns the change that starts on a line, or none if the line is prose or more of a path.
-fn draft_at(at: Size, line: Str, words: [Text]) -> Draft? {
-  var draft: Draft? = none
-  if must_be_read_as(:reroute, line, words) {
-    if not starts_with_keyword(:reroute, words) { fail Mistake.malformed(:reroute, at + 1) }
-
-    wire = wire_named(words) else fail Mistake.malformed(:reroute, at + 1)
-    draft = Draft { start: at, wire, pegs: copy words[2..] }
-  }
-
-  if must_be_read_as(:recut, line, words) {
-    if not starts_with_keyword(:recut, words) { fail Mistake.malformed(:recut, at + 1) }
-
-    wire = wire_named(words) else fail Mistake.malformed(:recut, at + 1)
+// Reads a line that must be read as this kind of change.
+fn draft_at(at: Size, kind: ChangeKind, line: Str, words: [Text]) -> Draft {
+  if not starts_with_keyword(kind, words) { fail Mistake.malformed(kind, at + 1) }
+  wire = wire_named(words) else fail Mistake.malformed(kind, at + 1)
+  if kind is :recut {
     recut = recut_in(line, words) else fail Mistake.malformed(:recut, at + 1)
-    draft = Draft { start: at, wire, recut }
+    return Draft { start: at, wire, recut }
   }
 
-  draft
+  // A line can't hold both.
+  if must_be_read_as(:recut, line, words) { fail Mistake.malformed(:recut, at + 1) }
+  Draft { start: at, wire, pegs: copy words[2..] }
 }
 
 fn find_drafts(lines: [Str]) -> List<Draft> {
@@ -119,7 +112,7 @@ fn find_drafts(lines: [Str]) -> List<Draft> {
     }
   }
 
-  var drafts = List<Draft>(), is_in_path = false
+  var drafts = List<Draft>(), walk = Walk()
   for at, line in lines {
     invariant every done in lines[..at] {
       not is_malformed(:reroute, done) and not is_malformed(:recut, done)
@@ -130,7 +123,7 @@ fn find_drafts(lines: [Str]) -> List<Draft> {
     }
 
     invariant every i, draft in drafts {
-      if is_in_path and i == drafts.size - 1 {
+      if walk.is_in_path and i == drafts.size - 1 {
         draft.recut is none
           and is_written_at(draft.start, lines, draft.wire, draft.pegs + wrapped_pegs(lines[at..]))
       } else {
@@ -138,17 +131,10 @@ fn find_drafts(lines: [Str]) -> List<Draft> {
       }
     }
 
-    if ends_path(line) {
-      is_in_path = false
-      continue
-    }
-
-    words = words_in_line(line)
-    if draft_at(at, line, words) is some(draft) {
-      is_in_path = draft.recut is none
-      drafts.push(draft)
-    } else if is_in_path {
-      drafts[drafts.size - 1].pegs.append(words)
+    match take walk.step(line) {
+      :first_line(kind, words) => drafts.push(draft_at(at, kind, line, words))
+      :more_pegs(words) => drafts[drafts.size - 1].pegs.append(words)
+      :resubmit | :nothing => {}
     }
   }
 

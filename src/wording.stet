@@ -1,8 +1,6 @@
 // Gathers the words of a text's changes without parsing them, so that two texts can be compared
 // even if they have mistakes.
-import ./change_lines {
-  any_line_looks_like_change, ends_path, is_resubmit, must_be_read_as, skip, words_in_line,
-}
+import ./change_lines { Walk, any_line_looks_like_change, skip, words_in_line }
 import ./text_lines { lines_of, own_line_count, starts_earlier_message }
 
 // Whether any line is meant as a change, looks like one, resubmits or starts an earlier message.
@@ -13,29 +11,22 @@ pub fn has_line_that_matters(text: Str) -> Bool {
     or own_line_count(lines) < lines.size
 }
 
-// The words of all that's meant as a change, even in a text that `parse` refuses.
+// The words of each line that must be read as a change, goes on with a path or says "Resubmit:".
 pub fn unquoted(text: Str) -> List<Text> { wording_of(lines_of(text)) }
 
+// The same, but a quoted line counts too.
 pub fn with_quotes(text: Str) -> List<Text> {
   wording_of(lines_of(text).map(line => skip(line, char => char == '>' or char.is_space())))
 }
 
 fn wording_of(lines: [Str]) -> List<Text> {
-  var kept = List<Text>(), is_in_path = false
+  var kept = List<Text>(), walk = Walk()
   for at, line in lines {
-    words = words_in_line(line)
-    if starts_earlier_message(lines[at..]) { is_in_path = false }
-    if ends_path(line) {
-      if is_resubmit(line) { kept.append(words) }
-      is_in_path = false
-    } else if must_be_read_as(:reroute, line, words) {
-      kept.append(words)
-      is_in_path = true
-    } else if must_be_read_as(:recut, line, words) {
-      kept.append(words)
-      is_in_path = false
-    } else if is_in_path {
-      kept.append(words)
+    if starts_earlier_message(lines[at..]) { walk.end_path() }
+    match take walk.step(line) {
+      :first_line(_, words) | :more_pegs(words) => kept.append(words)
+      :resubmit => kept.append(words_in_line(line))
+      :nothing => {}
     }
   }
 
