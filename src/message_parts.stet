@@ -1,7 +1,7 @@
 // Tells a message's own text from its attachments, and finds the plain text in those.
 import extra/mime
 import ./flowed
-import ./wording
+import ./text_parts { is_plain_text }
 
 fn has_setting(part: mime.Part, name: Str, value: Str) -> Bool {
   part.headers.param_lossy("content-type", name) is some(given)
@@ -14,81 +14,15 @@ pub fn as_typed(part: mime.Part, take text: Text) -> Text {
   flowed.unwrap(text, deletes_space: has_setting(part, "delsp", "yes"))
 }
 
-fn is_plain_text(part: mime.Part) -> Bool { part.headers.content_type() == "text/plain" }
-
-// mime finds a uuencoded file wherever a line such as "begin 300 mm from J1." has certain capitals
-// below it. A real one has a name with an extension, or the last two lines that an encoder writes.
-// Even then it's read as text if it has a line that matters to a notice.
-fn is_uuencoded_file(block: mime.Part) -> Bool {
-  text = block.body.utf8_lossy()
-  has_extension = block.headers.file_name()?.cut_last('.').1 is some(extension)
-    and extension.bytes.any(byte => byte.is_letter())
-    and not extension.has(' ')
-  is_closed = text.last_bytes(16).lines() is [.., "`" | " ", "end"]
-  (has_extension or is_closed) and not wording.has_line_that_matters(text)
-}
-
-// Cuts a text into the pieces around its uuencoded files.
-fn around_files(part: mime.Part) -> List<mime.Part> {
-  files =
-    part.attachments().filter(file => file.start >= part.body_start and is_uuencoded_file(file))
-  if files.is_empty() { return [part] }
-  starts = [part.body_start] + files.map(file => file.end)
-  ends = files.map(file => file.start) + [part.end]
-  var pieces = List<mime.Part>()
-  for at, start in starts {
-    body = part.body[start - part.body_start..ends[at] - part.body_start]
-    if body.trim().is_empty() { continue }
-    pieces.push(mime.Part { ..part, body, start, body_start: start, end: ends[at] })
-  }
-
-  pieces
-}
-
-// The same tree, with too little left of each text for mime to find a file in it. A part that's
-// nothing but files stays as it is, so that it doesn't pass for a version of the text.
-fn outline(part: mime.Part) -> mime.Part {
-  if part.is_multipart {
-    return mime.Part { ..part, parts: part.parts.map(inner => outline(inner)) }
-  }
-
-  if around_files(part).is_empty() { return part }
-  mime.Part { ..part, body: part.body.trim().first_items(1) }
-}
-
-// The parts that begin at these offsets, in order and without their uuencoded files.
-fn parts_at(starts: Set<Size>, part: mime.Part) -> List<mime.Part> {
-  from part
-
-  if part.is_multipart { return part.parts.flat_map(inner => parts_at(starts, inner)) }
-  if starts.has(part.start) { around_files(part) } else { [] }
-}
-
-// The parts that make up the message's text, with any prose that mime would take for a file.
-fn shown_parts(message: mime.Part) -> List<mime.Part> {
-  if not message.body.contains("begin") { return message.body_parts("text/plain") }
-  parts_at(Set.of(outline(message).body_parts("text/plain").map(part => part.start)), message)
-}
-
-fn plain_starts(part: mime.Part) -> List<Size> {
-  if part.is_multipart { return part.parts.flat_map(inner => plain_starts(inner)) }
-  if is_plain_text(part) { [part.start] } else { [] }
-}
-
-// The plain texts that are neither shown nor attached, because a later version stands in for them.
+// The text of each plain version that a later one stands in for.
 pub fn other_versions(message: mime.Part) -> List<Text> {
-  starts = plain_starts(message)
-  if starts.size < 2 { return [] }
-  tree = outline(message)
-  listed = Set.of((tree.body_parts("text/plain") + tree.attachments()).map(part => part.start))
-  parts_at(Set.of(starts).difference(listed), message)
-    .map(part => as_typed(part, part.text_lossy()))
+  text_parts.superseded(message).map(part => as_typed(part, part.text_lossy()))
 }
 
-// A text file that comes first is shown as if it were the message's text. It's only taken for that
-// if the message has no other.
+// The parts that make up the message's own text. A text file that comes first is shown as if it
+// were one of them. It's only taken for that if the message has no other.
 pub fn own_parts(message: mime.Part) -> List<mime.Part> {
-  shown = shown_parts(message)
+  shown = text_parts.shown(message)
   unnamed = shown.filter(part => part.headers.file_name() is none or not is_plain_text(part))
   if unnamed.is_empty() { shown } else { unnamed }
 }
@@ -134,7 +68,7 @@ fn texts_in(part: mime.Part, depth: Int) -> List<Text> {
 }
 
 fn texts_in_email(email: mime.Part, depth: Int) -> List<Text> {
-  (shown_parts(email) + email.attachments()).flat_map(part => texts_in(part, depth))
+  (text_parts.shown(email) + email.attachments()).flat_map(part => texts_in(part, depth))
     + other_versions(email)
 }
 

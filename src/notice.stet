@@ -9,6 +9,7 @@ import ./message_parts {
   as_typed, attached_texts, is_whole_but_for_emails, other_versions, own_parts,
 }
 import ./notice_text { Request }
+import ./text_parts { is_plain_text }
 import ./thread { Role, is_automatic_reply, own_id, parent_ids, role_of }
 import ./wording
 
@@ -104,9 +105,7 @@ fn has_other_changes(message: mime.Part, text: Str) -> Bool {
 fn body_text(message: mime.Part) -> Text {
   text = own_parts(message)
     .map(part => {
-      if part.headers.content_type() != "text/plain" {
-        fail Flaw.not_plain_text(digest_of(message.body))
-      }
+      if not is_plain_text(part) { fail Flaw.not_plain_text(digest_of(message.body)) }
 
       as_typed(part, part.text_strict()) catch e {
         fail Flaw.damaged("{e}", digest_of(message.body))

@@ -1,15 +1,7 @@
 // Gathers the words of a text's changes without parsing them, so that two texts can be compared
 // even if they have mistakes.
-import ./change_lines { Walk, any_line_looks_like_change, skip, words_in_line }
-import ./text_lines { lines_of, own_line_count, starts_earlier_message }
-
-// Whether any line is meant as a change, looks like one, resubmits or starts an earlier message.
-pub fn has_line_that_matters(text: Str) -> Bool {
-  lines = lines_of(text)
-  any_line_looks_like_change(text)
-    or not wording_of(lines).is_empty()
-    or own_line_count(lines) < lines.size
-}
+import ./change_lines { Walk, skip, words_in_line }
+import ./text_lines { lines_of, starts_earlier_message }
 
 // The words of each line that must be read as a change, goes on with a path or says "Resubmit:".
 pub fn unquoted(text: Str) -> List<Text> { wording_of(lines_of(text)) }
