@@ -10,7 +10,7 @@ import ./message_parts {
 }
 import ./notice_text { Request }
 import ./text_parts { is_plain_text }
-import ./thread { Role, is_automatic_reply, own_id, parent_ids, role_of }
+import ./thread { Role, own_id, parent_ids, role_of }
 import ./wording
 
 pub data Notice {
@@ -18,7 +18,6 @@ pub data Notice {
   id: Text?,
   parent_ids: List<Text>,
   role: Role,
-  is_automatic: Bool = false,  // It's a bounce, or a reply that a program wrote.
   sent: Moment?,
   sender: Text,
   subject: Text,
@@ -27,9 +26,7 @@ pub data Notice {
 
 // A forward or an automatic reply may repeat an old notice, with nothing to say whose words those
 // are.
-pub spec fn may_change_board(notice: Notice) -> Bool {
-  notice.role is not :forward and not notice.is_automatic
-}
+pub spec fn may_change_board(notice: Notice) -> Bool { notice.role is :fresh | :reply }
 
 pub type Content =
   | request(Request)
@@ -146,7 +143,7 @@ fn own_problems(
   role: Role,
 ) -> List<mime.RecoverableError> {
   is_excused = not problems.is_empty()
-    and role is not :reply
+    and not role.is_reply
     and is_whole_but_for_emails(email, message, problems)
   if is_excused { [] } else { copy problems }
 }
@@ -162,13 +159,13 @@ fn content_of(
   claim if problems.is_empty()
       and body_text(message) returns text
       and notice_text.parse(text, role) returns written {
-    if role is not :reply and kind_attached(message) is some(kind) {
+    if not role.is_reply and kind_attached(message) is some(kind) {
       result is :unusable(:attached(given, _)) and given == kind
     } else if written.is_empty() {
       result is :no_changes | :skipped_changes
     } else if role is :forward {
       result is :unusable(:forward(_))
-    } else if is_automatic_reply(message.headers) {
+    } else if role.is_automatic {
       result is :unusable(:automatic_reply(_))
     } else if sent is none {
       result is :unusable(:no_date(_))
@@ -186,7 +183,7 @@ fn content_of(
         == (any_line_looks_like_change(text) or kind_attached(message) is not none)
   }
 
-  claim if result is :skipped_changes { role is :reply }
+  claim if result is :skipped_changes { role.is_reply }
 
   if problems.first() is some(problem) {
     // With no blank line above them, the first changes may have been taken for part of the header.
@@ -205,18 +202,18 @@ fn content_of(
     return :unusable(:mistake(mistake, wording))
   }
 
-  if role is not :reply and kind_attached(message) is some(kind) {
+  if not role.is_reply and kind_attached(message) is some(kind) {
     return :unusable(:attached(kind, whole_wording(text, message)))
   }
 
   if request.is_empty() {
     has_skipped =
-      role is :reply and (any_line_looks_like_change(text) or kind_attached(message) is not none)
+      role.is_reply and (any_line_looks_like_change(text) or kind_attached(message) is not none)
     return if has_skipped { :skipped_changes } else { :no_changes }
   }
 
   if role is :forward { return :unusable(:forward(sorted(request))) }
-  if is_automatic_reply(message.headers) { return :unusable(:automatic_reply(sorted(request))) }
+  if role.is_automatic { return :unusable(:automatic_reply(sorted(request))) }
   if sent is none { :unusable(:no_date(sorted(request))) } else { :request(request) }
 }
 
@@ -228,7 +225,6 @@ pub fn Notice.parse(number: Int, email: [u8]) -> Notice {
     result.id == own_id(message.headers)
       and result.parent_ids == parent_ids(message.headers)
       and result.role == role_of(message.headers, result.parent_ids)
-      and result.is_automatic == is_automatic_reply(message.headers)
       and result.sent == sent_at(message.headers)
       and identical(
         result.content,
@@ -251,7 +247,6 @@ pub fn Notice.parse(number: Int, email: [u8]) -> Notice {
     id: own_id(headers),
     parent_ids: parents,
     role,
-    is_automatic: is_automatic_reply(headers),
     sent,
     sender: headers.get_text("from") else "",
     subject: headers.get_text("subject") else "",

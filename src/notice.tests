@@ -358,7 +358,16 @@ test "a message is an automatic reply exactly if Auto-Submitted's keyword says s
     "\n (auto-replied",
     "\nAuto-Submitted: auto-generated",
   )
-  expect with_header("{before}{keyword}{after}").is_automatic == is_automatic
+  expect with_header("{before}{keyword}{after}").role.is_automatic == is_automatic
+}
+
+test "an automatic reply only counts as a reply if it names a parent, and may be a forward" {
+  (header, role) = each(
+    ("In-Reply-To: <a>", Role.automatic_reply),
+    ("Subject: Re: ECN 1", Role.automatic_without_parent),
+    ("In-Reply-To: <a>\nSubject: Fwd: ECN 1", Role.forward),
+  )
+  expect with_header("Auto-Submitted: auto-replied\n{header}").role == role
 }
 
 test "a notice that may have lost some of its text is unusable" {

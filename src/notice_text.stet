@@ -197,7 +197,7 @@ pub fn parse(text: Str, role: Role) -> Request {
   claim if succeeds {
     every at, line in lines_of(text) {
       if is_unquoted_change(line)
-          and not (role is :reply and is_in_earlier_message(at, lines_of(text))) {
+          and not (role.is_reply and is_in_earlier_message(at, lines_of(text))) {
         every kind: ChangeKind {
           if line_looks_like(kind, line) {
             wire_named(words_in_line(line)) is some(wire) and has_change(kind, wire, result.changes)
@@ -209,7 +209,7 @@ pub fn parse(text: Str, role: Role) -> Request {
 
   // Only a reply can pass for having no changes when a line looks like a change.
   claim if succeeds {
-    if result.is_empty() and role is not :reply { not any_line_looks_like_change(text) }
+    if result.is_empty() and not role.is_reply { not any_line_looks_like_change(text) }
   }
 
   // A forward is never accepted without the changes that it quotes.
@@ -248,13 +248,13 @@ pub fn parse(text: Str, role: Role) -> Request {
   }
 
   // Nobody can tell a forward from a notice that has a heading or a ruled line of its own.
-  if role is not :reply
+  if not role.is_reply
       and lines[own_count..].find_where(is_unquoted_change) is some(at)
       and kind_it_looks_like(lines[own_count + at]) is some(kind) {
     fail Mistake.below_earlier_message(kind, own_count + at + 1)
   }
 
-  may_quote = role is :reply or (role is :fresh and not request.is_empty())
+  may_quote = role.is_reply or (role is not :forward and not request.is_empty())
   if not may_quote
       and lines.find_where(is_quoted_change) is some(at)
       and kind_it_looks_like(lines[at]) is some(kind) {
@@ -383,7 +383,7 @@ spec fn has_own_mistake(own: [Str], mistake: Mistake) -> Bool {
 spec fn has_mistake(lines: [Str], mistake: Mistake, role: Role) -> Bool {
   own = own_lines(lines)
   match mistake {
-    :below_earlier_message(kind, number) => role is not :reply
+    :below_earlier_message(kind, number) => not role.is_reply
       and number > own.size
       and lines.get(number - 1) is some(line)
       and not line.starts_with(">")
@@ -393,7 +393,7 @@ spec fn has_mistake(lines: [Str], mistake: Mistake, role: Role) -> Bool {
       and line_looks_like(kind, line)
       and (every earlier in lines[..number - 1] { not is_quoted_change(earlier) })
       and (role is :forward
-        or (role is :fresh
+        or (not role.is_reply
           and every above in own { not starts_change(above) and not is_resubmit(above) }))
     else => has_own_mistake(own, mistake)
   }

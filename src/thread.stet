@@ -128,13 +128,30 @@ fn says_auto_replied(value: Str) -> Bool {
     and keyword.equals_no_case_ascii("auto-replied")
 }
 
-pub fn is_automatic_reply(headers: mime.Headers) -> Bool {
+fn is_automatic_reply(headers: mime.Headers) -> Bool {
   headers.get_all("auto-submitted").any(value => says_auto_replied(value.utf8_lossy()))
 }
 
-// Only a reply repeats what's already in the archive. A forward passes on what may not be.
-pub type Role = fresh | forward | reply
+// Only a reply repeats what's already in the archive. A forward passes on what may not be, even if
+// it names a parent. An automatic reply, such as a bounce, only counts as a reply if it names one.
+pub table Role             | is_reply: Bool | is_automatic: Bool {
+  fresh                    | false          | false
+  reply                    | true           | false
+  forward                  | false          | false
+  automatic_reply          | true           | true
+  automatic_without_parent | false          | true
+}
 
+// A message that has the marks of both a forward and an automatic reply is a forward.
 pub fn role_of(headers: mime.Headers, parents: [Text]) -> Role {
-  if is_forward(headers) { :forward } else if parents.is_empty() { :fresh } else { :reply }
+  claim (result is :forward) == is_forward(headers)
+  claim (result is :fresh | :reply) == not (is_forward(headers) or is_automatic_reply(headers))
+  claim result.is_reply == not (is_forward(headers) or parents.is_empty())
+
+  if is_forward(headers) { return :forward }
+  if is_automatic_reply(headers) {
+    return if parents.is_empty() { :automatic_without_parent } else { :automatic_reply }
+  }
+
+  if parents.is_empty() { :fresh } else { :reply }
 }
