@@ -4,7 +4,8 @@
 import system
 import extra/mbox
 import extra/mime
-import ./notice { Content, Flaw, Notice, SortedRequest, may_change_board, sorted }
+import ./copies { Fingerprint, SortedRequest, sorted }
+import ./notice { Content, Flaw, Notice, may_change_board }
 
 // Some servers write a $ for each flag that isn't set.
 const flag_letters = ascii_set("ADFT$ ")
@@ -55,11 +56,19 @@ fn is_empty(content: Content) -> Bool { content is :no_changes | :skipped_change
 fn is_copy(first: Notice, second: Notice) -> Bool {
   first.sent == second.sent
     and first.parent_ids == second.parent_ids
+    and first.fingerprint == second.fingerprint
     and (first.content == second.content or (is_empty(first.content) and is_empty(second.content)))
 }
 
 // What a notice has in common with its copies, in a form that can be looked up.
-data Gist { id: Text?, sent: Moment?, parent_ids: List<Text>, request: SortedRequest?, flaw: Flaw? }
+data Gist {
+  id: Text?,
+  sent: Moment?,
+  parent_ids: List<Text>,
+  request: SortedRequest?,
+  flaw: Flaw?,
+  fingerprint: Fingerprint?,
+}
 
 fn gist_of(notice: Notice) -> Gist {
   claim describes(result, notice)
@@ -70,6 +79,7 @@ fn gist_of(notice: Notice) -> Gist {
     parent_ids: notice.parent_ids,
     request: if notice.content is :request(request) { sorted(request) } else { none },
     flaw: if notice.content is :unusable(flaw) { flaw } else { none },
+    fingerprint: notice.fingerprint,
   }
 }
 
@@ -241,10 +251,14 @@ pub fn read_notices<E>(
 spec fn has_same_id(a: Notice, b: Notice) -> Bool { a.id is not none and a.id == b.id }
 
 spec fn is_same_notice(a: Notice, b: Notice) -> Bool {
-  has_same_id(a, b) and a.sent == b.sent and a.parent_ids == b.parent_ids and match a.content {
-    :no_changes | :skipped_changes => b.content is :no_changes | :skipped_changes
-    else => a.content == b.content
-  }
+  has_same_id(a, b)
+    and a.sent == b.sent
+    and a.parent_ids == b.parent_ids
+    and a.fingerprint == b.fingerprint
+    and match a.content {
+      :no_changes | :skipped_changes => b.content is :no_changes | :skipped_changes
+      else => a.content == b.content
+    }
 }
 
 spec fn as_skipping(message: Notice) -> Notice { Notice { ..message, content: :skipped_changes } }
@@ -279,6 +293,7 @@ spec fn describes(gist: Gist, notice: Notice) -> Bool {
   gist.id == notice.id
     and gist.sent == notice.sent
     and gist.parent_ids == notice.parent_ids
+    and gist.fingerprint == notice.fingerprint
     and match notice.content {
       :no_changes | :skipped_changes => gist.flaw is none and gist.request is none
       :unusable(flaw) => gist.flaw == flaw

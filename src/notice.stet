@@ -1,10 +1,9 @@
 // Reads one email as a change notice.
-import sha256
 import unicode
 import zone
 import extra/mime
-import ./board { Change }
 import ./change_lines { ChangeKind, any_line_looks_like, any_line_looks_like_change }
+import ./copies { Fingerprint, fingerprint_of }
 import ./message_parts {
   as_typed, attached_texts, is_whole_but_for_emails, other_versions, own_parts,
 }
@@ -22,6 +21,7 @@ pub data Notice {
   sender: Text,
   subject: Text,
   content: Content,
+  fingerprint: Fingerprint? = none,  // It has one if it was read as unusable.
 }
 
 // A forward or an automatic reply may repeat an old notice, with nothing to say whose words those
@@ -34,44 +34,24 @@ pub type Content =
   | skipped_changes  // It's a reply with none of its own, but it quotes or attaches some.
   | unusable(Flaw)
 
-// Each flaw in a message keeps enough of it to tell a copy from another notice with the same id.
+// Why a message can't be used.
 pub type Flaw =
-  | damaged(Text, words: Digest)
-  | not_plain_text(words: Digest)
-  | forward(SortedRequest)
-  | automatic_reply(SortedRequest)
-  | no_date(SortedRequest)
-  | mistake(notice_text.Mistake, wording: List<Text>)
-  | attached(ChangeKind, wording: List<Text>)
+  | broken_structure(Text)  // Its header or its parts are malformed.
+  | damaged(Text)
+  | not_plain_text
+  | mistake(notice_text.Mistake)
+  | attached(ChangeKind)
+  | forward
+  | automatic_reply
+  | no_date
   | reused_id(first_number: Int)
 
-pub type Digest = [u8; 32]
-
-// A request with its changes in the order of their wires' names.
-pub data SortedRequest { changes: List<(Text, Change)>, resubmits: Bool = false }
-
-pub fn sorted(request: Request) -> SortedRequest {
-  claim every wire, change in request.changes { result.changes.has((wire, change)) }
-  claim every (wire, change) in result.changes { request.changes.get(wire) == change }
-  claim result.resubmits == request.resubmits
-
-  changes = request.changes.map((wire, change) => (copy wire, copy change))
-  SortedRequest {
-    changes: changes.sorted_by(((wire, _)) => wire[..]),
-    resubmits: request.resubmits,
-  }
-}
-
-// There's no telling where the changes are in a body that can't be read, so all of its words
-// count. They aren't kept, since it may hold large attachments.
-fn digest_of(body: [u8]) -> Digest {
-  var hash = sha256.Sha256.new()
-  for word in body.words() {
-    hash.add(word)
-    hash.add(" ")
-  }
-
-  hash.digest()
+// What was read of a message, and the first reason why it can't be used. The text and the request
+// are empty if that reason kept them from being read.
+pub data Reading {
+  text: Text = "",
+  request: Request = Request { changes: Map() },
+  flaw: Flaw? = none,
 }
 
 // A time with no known zone could be hours out, which is enough to swap two notices.
@@ -102,29 +82,20 @@ fn has_other_changes(message: mime.Part, text: Str) -> Bool {
 fn body_text(message: mime.Part) -> Text {
   text = own_parts(message)
     .map(part => {
-      if not is_plain_text(part) { fail Flaw.not_plain_text(digest_of(message.body)) }
+      if not is_plain_text(part) { fail Flaw.not_plain_text }
 
-      as_typed(part, part.text_strict()) catch e {
-        fail Flaw.damaged("{e}", digest_of(message.body))
-      }
+      as_typed(part, part.text_strict()) catch e { fail Flaw.damaged("{e}") }
     })
     .join("\n\n")
 
   // All that it says is then in a form that isn't read, as when it's encrypted or in rich text.
-  if is_blank(text) and holds_anything(message) {
-    fail Flaw.not_plain_text(digest_of(message.body))
-  }
+  if is_blank(text) and holds_anything(message) { fail Flaw.not_plain_text }
 
   if has_other_changes(message, text) {
-    fail Flaw.damaged("its plain-text versions have different changes", digest_of(message.body))
+    fail Flaw.damaged("its plain-text versions have different changes")
   }
 
   text
-}
-
-// The words of all that's meant as a change, even in a quote or an attachment.
-fn whole_wording(text: Text, message: mime.Part) -> List<Text> {
-  ([text] + attached_texts(message)).flat_map(each_text => wording.with_quotes(each_text))
 }
 
 // A reason only says "recut" if no reroute is at fault.
@@ -148,73 +119,82 @@ fn own_problems(
   if is_excused { [] } else { copy problems }
 }
 
-fn content_of(
+// Why a message can't be used, though its text is accepted and asks for this.
+fn flaw_beyond_text(request: Request, message: mime.Part, sent: Moment?, role: Role) -> Flaw? {
+  if not role.is_reply and kind_attached(message) is some(kind) { return :attached(kind) }
+  if request.is_empty() { return none }
+  if role is :forward { return :forward }
+  if role.is_automatic { return :automatic_reply }
+  if sent is none { :no_date } else { none }
+}
+
+fn reading_of(
   message: mime.Part,
   problems: [mime.RecoverableError],
   sent: Moment?,
   role: Role,
-) -> Content {
+) -> Reading {
   // A message that's whole and dated has just the changes in its text, unless it has attached
-  // others and isn't a reply, or is a forward or an automatic reply. No other has any.
+  // others and isn't a reply, or is a forward or an automatic reply. No other can be used.
   claim if problems.is_empty()
       and body_text(message) returns text
       and notice_text.parse(text, role) returns written {
-    if not role.is_reply and kind_attached(message) is some(kind) {
-      result is :unusable(:attached(given, _)) and given == kind
-    } else if written.is_empty() {
-      result is :no_changes | :skipped_changes
-    } else if role is :forward {
-      result is :unusable(:forward(_))
-    } else if role.is_automatic {
-      result is :unusable(:automatic_reply(_))
-    } else if sent is none {
-      result is :unusable(:no_date(_))
-    } else {
-      result is :request(request) and identical(request, written)
-    }
+    result.text == text
+      and identical(result.request, written)
+      and if not role.is_reply and kind_attached(message) is some(kind) {
+        result.flaw is some(:attached(given)) and given == kind
+      } else if written.is_empty() {
+        result.flaw is none
+      } else if role is :forward {
+        result.flaw is some(:forward)
+      } else if role.is_automatic {
+        result.flaw is some(:automatic_reply)
+      } else if sent is none {
+        result.flaw is some(:no_date)
+      } else {
+        result.flaw is none
+      }
   } else {
-    result is :unusable(_)
+    result.flaw is not none
   }
 
-  // Whether it's a reply or not, a message only passes for empty if no line looks like a change.
-  claim if result is :no_changes | :skipped_changes {
-    body_text(message) returns text
-      and (result is :skipped_changes)
-        == (any_line_looks_like_change(text) or kind_attached(message) is not none)
+  // Unless it's a reply, a message only passes for empty if no line looks like a change.
+  claim if result.flaw is none and result.request.is_empty() and not role.is_reply {
+    not any_line_looks_like_change(result.text) and kind_attached(message) is none
   }
 
-  claim if result is :skipped_changes { role.is_reply }
-
-  if problems.first() is some(problem) {
-    // With no blank line above them, the first changes may have been taken for part of the header.
-    strays = wording.unquoted(message.headers.raw.utf8_lossy()).join(" ")
-    return :unusable(:damaged("{problem}", digest_of(concat([strays, " ", message.body]))))
-  }
-
-  text = body_text(message) catch flaw { return :unusable(flaw) }
+  if problems.first() is some(problem) { return Reading { flaw: :broken_structure("{problem}") } }
+  text = body_text(message) catch flaw { return Reading { flaw } }
   request = notice_text.parse(text, role) catch mistake {
-    wording = if mistake is :quoted(_, _) {
-      whole_wording(text, message)
-    } else {
-      wording.unquoted(text)
-    }
-
-    return :unusable(:mistake(mistake, wording))
+    return Reading { text, flaw: :mistake(mistake) }
   }
 
-  if not role.is_reply and kind_attached(message) is some(kind) {
-    return :unusable(:attached(kind, whole_wording(text, message)))
+  flaw = flaw_beyond_text(request, message, sent, role)
+  Reading { text, request, flaw }
+}
+
+fn content_of(take reading: Reading, message: mime.Part, role: Role) -> Content {
+  claim match result {
+    :unusable(flaw) => (old reading).flaw == flaw
+    :request(request) => (old reading).flaw is none
+      and not request.is_empty()
+      and identical(request, (old reading).request)
+    :no_changes | :skipped_changes =>
+      (old reading).flaw is none and (old reading).request.is_empty()
   }
 
-  if request.is_empty() {
-    has_skipped =
-      role.is_reply and (any_line_looks_like_change(text) or kind_attached(message) is not none)
-    return if has_skipped { :skipped_changes } else { :no_changes }
+  // Only a reply skips changes, and an empty one does exactly if some line looks like one.
+  claim if result is :no_changes | :skipped_changes {
+    (result is :skipped_changes)
+      == (role.is_reply
+        and (any_line_looks_like_change((old reading).text) or kind_attached(message) is not none))
   }
 
-  if role is :forward { return :unusable(:forward(sorted(request))) }
-  if role.is_automatic { return :unusable(:automatic_reply(sorted(request))) }
-  if sent is none { :unusable(:no_date(sorted(request))) } else { :request(request) }
+  if reading.flaw is some(flaw) { return :unusable(flaw) }
+  if not reading.request.is_empty() { return :request(reading.request) }
+  has_skipped = role.is_reply
+    and (any_line_looks_like_change(reading.text) or kind_attached(message) is not none)
+  if has_skipped { :skipped_changes } else { :no_changes }
 }
 
 // A message that can't be used is still a Notice, since it has to be listed and may have replies.
@@ -229,9 +209,13 @@ pub fn Notice.parse(number: Int, email: [u8]) -> Notice {
       and identical(
         result.content,
         content_of(
+          reading_of(
+            message,
+            own_problems(email, message, problems, result.role),
+            result.sent,
+            result.role,
+          ),
           message,
-          own_problems(email, message, problems, result.role),
-          result.sent,
           result.role,
         ),
       )
@@ -242,6 +226,8 @@ pub fn Notice.parse(number: Int, email: [u8]) -> Notice {
   sent = sent_at(headers)
   parents = parent_ids(headers)
   role = role_of(headers, parents)
+  reading = reading_of(message, own_problems(email, message, problems, role), sent, role)
+  fingerprint = fingerprint_of(reading, message)
   Notice {
     number,
     id: own_id(headers),
@@ -250,6 +236,7 @@ pub fn Notice.parse(number: Int, email: [u8]) -> Notice {
     sent,
     sender: headers.get_text("from") else "",
     subject: headers.get_text("subject") else "",
-    content: content_of(message, own_problems(email, message, problems, role), sent, role),
+    content: content_of(reading, message, role),
+    fingerprint,
   }
 }

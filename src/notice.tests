@@ -3,15 +3,21 @@ import time
 import unicode
 import ./generators/header_encodings { Encoding }
 import ./generators/attachments { Attachment }
+import ./board { Change }
+import ./copies { SortedRequest }
 import ./sample_mail { attached_email, covered, file, multipart, plain }
 import ./samples { reroutes, route }
 import ./generators/reroute_lines { RerouteLine }
 
 fn with_header(header: Str) -> Notice { Notice.parse(1, "{header}\n\nReroute W1: A B\n") }
 
-fn dated_content(rest: Str) -> Content {
-  Notice.parse(1, "Date: Mon, 4 Jan 2027 09:00:00 +0000\n{rest}").content
+// All that's read from a dated message's body, which includes what tells it from its copies.
+fn dated(rest: Str) -> (Content, Fingerprint?) {
+  notice = Notice.parse(1, "Date: Mon, 4 Jan 2027 09:00:00 +0000\n{rest}")
+  (notice.content, notice.fingerprint)
 }
+
+fn dated_content(rest: Str) -> Content { dated(rest).0 }
 
 fn rerouting(paths: [(Str, Str)]) -> Content { :request(Request { changes: reroutes(paths) }) }
 
@@ -117,17 +123,18 @@ test "an id may be encoded inside its brackets, or have been put in brackets as 
 test "a notice that can't be placed in time is unusable" {
   header =
     each("Subject: ECN 1", "Date: soon", "Date: 4 Jan 2027 09:00", "Date: 4 Jan 2027 09:00 IST")
-  expect with_header(header).content
-    == :unusable(:no_date(SortedRequest { changes: [("W1", Change { path: route("A B") })] }))
+  notice = with_header(header)
+  expect notice.content == :unusable(:no_date)
+  expect notice.fingerprint
+    == :request(SortedRequest { changes: [("W1", Change { path: route("A B") })] })
 }
 
 expect dated_content("\nThanks!") == :no_changes
 
-expect dated_content("\nReroute W1 A B")
-  == :unusable(:mistake(:malformed(:reroute, 1), ["Reroute", "W1", "A", "B"]))
+expect dated("\nReroute W1 A B")
+  == (:unusable(:mistake(:malformed(:reroute, 1))), :wording(["Reroute", "W1", "A", "B"]))
 
-expect dated_content("Content-Type: text/html\n\n<p>Reroute W1: A B")
-  is :unusable(:not_plain_text(_))
+expect dated_content("Content-Type: text/html\n\n<p>Reroute W1: A B") is :unusable(:not_plain_text)
 
 expect dated_content("Content-Transfer-Encoding: base64\n\nUmVyb3V0ZSBXMTogQSBC")
   == rerouting([("W1", "A B")])
@@ -189,7 +196,7 @@ test "where a mail program wraps a line makes no difference" (
   // A quote's second piece still counts as a line.
   whole =
     lines.map(((line, _)) => if line.starts_with(">") { "{line}\n>" } else { line }).join("\n")
-  expect dated_content("{header}\n\n{sent}") == dated_content("\n{whole}")
+  expect dated("{header}\n\n{sent}") == dated("\n{whole}")
 }
 
 test "a wrapped quote is read as it was typed, and each piece counts as a line" (
@@ -208,10 +215,10 @@ test "a wrapped quote is read as it was typed, and each piece counts as a line" 
   if drawn is none {
     expect dated_content(sent) == :no_changes
   } else {
-    expect dated_content(sent) is :unusable(:mistake(:quoted(:reroute, 2), _))
+    expect dated_content(sent) is :unusable(:mistake(:quoted(:reroute, 2)))
   }
 
-  expect dated_content("{sent}Reroute W1") is :unusable(:mistake(:malformed(:reroute, number), _))
+  expect dated_content("{sent}Reroute W1") is :unusable(:mistake(:malformed(:reroute, number)))
     and number == pieces.size + 2
 }
 
@@ -269,15 +276,18 @@ test "a message whose plain text is blank or missing is only empty if it holds n
   wrappers: Wrappers,
 ) {
   expect dated_content(nested("{unread.header}\n\nReroute W1: A B", wrappers))
-    is :unusable(:not_plain_text(_))
+    is :unusable(:not_plain_text)
   expect dated_content(nested(blank.part, wrappers)) == :no_changes
 }
 
 test "only a message with a parent skips an earlier message" {
   body = "From: Ann\nDate: Monday\n\nReroute W1: A B"
   expect dated_content("{each("In-Reply-To", "References")}: <a>\n\n{body}") == :skipped_changes
-  expect dated_content("Subject: Re: ECN 1\n\n{body}")
-    == :unusable(:mistake(:below_earlier_message(:reroute, 4), ["Reroute", "W1:", "A", "B"]))
+  expect dated("Subject: Re: ECN 1\n\n{body}")
+    == (
+      :unusable(:mistake(:below_earlier_message(:reroute, 4))),
+      :wording(["Reroute", "W1:", "A", "B"]),
+    )
 }
 
 test "a forward never skips its reroutes, and a reply to one does" {
@@ -297,7 +307,7 @@ test "a forward never skips its reroutes, and a reply to one does" {
   content =
     dated_content("{parent}\nSubject: {tag}{subject}\n\nFrom: Ann\nDate: Monday\nReroute W1: A B")
   if is_forward {
-    expect content is :unusable(:mistake(:below_earlier_message(:reroute, 3), _))
+    expect content is :unusable(:mistake(:below_earlier_message(:reroute, 3)))
   } else {
     expect content == :skipped_changes
   }
@@ -376,7 +386,7 @@ test "a notice that may have lost some of its text is unusable" {
     "Content-Transfer-Encoding: base64\n\nUmVyb3V0ZSBX*TogQSBC",
     "Content-Type: text/plain; charset=martian\n\nReroute W1: A Ä",
   )
-  expect dated_content(rest) is :unusable(:damaged(_, _))
+  expect dated_content(rest) is :unusable(:broken_structure(_) | :damaged(_))
 }
 
 test "an attachment only counts if it has a reroute, and never gets a reply refused" (
@@ -389,16 +399,15 @@ test "an attachment only counts if it has a reroute, and never gets a reply refu
   has_own = each(false, true)
   text = plain(if has_own { "Reroute W1: A B" } else { "FYI" })
   part = attachment.holding(drawn.map(reroute => reroute.line()) else "Here's the reroute plan:")
-  content = dated_content(
-    thread + multipart("mixed", if comes_first { [part, text] } else { [text, part] })
-  )
+  (content, fingerprint) =
+    dated(thread + multipart("mixed", if comes_first { [part, text] } else { [text, part] }))
   is_found = drawn is not none and attachment.form.is_searched
   if is_found and not is_reply {
-    expect content is :unusable(:attached(:reroute, _))
+    expect content is :unusable(:attached(:reroute))
   } else if is_found and not has_own {
     expect content == :skipped_changes
   } else {
-    expect content == dated_content(thread + text)
+    expect (content, fingerprint) == dated(thread + text)
   }
 }
 
@@ -413,7 +422,7 @@ test "an attached email is searched, though it's malformed or very deep" {
   encoded = "Content-Type: message/rfc822\nContent-Transfer-Encoding: quoted-printable\n\n"
   (before, after) = each(("Subject: ECN 1\n", "\nTo: bo\n\nHello"), (encoded.repeat(500), ""))
   expect dated_content(covered("FYI", ["{encoded}{before}Reroute W1: A B{after}"]))
-    is :unusable(:attached(:reroute, _))
+    is :unusable(:attached(:reroute))
   expect dated_content(covered("FYI", ["{encoded}{before}It rubs.{after}"])) == :no_changes
 }
 
@@ -434,18 +443,18 @@ test "a malformed email that's attached only makes a difference if it has a rero
   (without, with_reroute) = (both[0], both[1])
 
   expect dated_content(without) == rerouting([("W1", "A B")])
-  expect dated_content(with_reroute) is :unusable(:attached(:reroute, _))
+  expect dated_content(with_reroute) is :unusable(:attached(:reroute))
 
   // It's no excuse for the message's own damage, and a reply is held to account for both.
-  expect dated_content("A stray line\n{without}") is :unusable(:damaged(_, _))
-  expect dated_content(without.trim_suffix("--")) is :unusable(:damaged(_, _))
-  expect dated_content("In-Reply-To: <a>\n{without}") is :unusable(:damaged(_, _))
+  expect dated_content("A stray line\n{without}") is :unusable(:broken_structure(_))
+  expect dated_content(without.trim_suffix("--")) is :unusable(:broken_structure(_))
+  expect dated_content("In-Reply-To: <a>\n{without}") is :unusable(:broken_structure(_))
 }
 
 test "an attached email with too many parts can't hide the attachment after it" {
   crowded = attached_email(multipart("mixed", List.filled(10_000, Text("\nHello"))))
   expect dated_content(covered("FYI", [crowded, attached_email(plain("Reroute W1: A B"))]))
-    is :unusable(:damaged(_, _))
+    is :unusable(:broken_structure(_))
 }
 
 test "whichever lines of its attachment are lost, a message gains no reroute from it" (
@@ -460,7 +469,7 @@ test "whichever lines of its attachment are lost, a message gains no reroute fro
   }
 
   expect dated_content(covered("FYI", ["{header}\n\n{lines.join("\n")}"])) is :no_changes
-    | :unusable(:attached(:reroute, _))
+    | :unusable(:attached(:reroute))
 }
 
 test "an attached recut counts as a reroute does, and is only named if there's no reroute" (
@@ -470,17 +479,17 @@ test "an attached recut counts as a reroute does, and is only named if there's n
   recut = attachment.holding(drawn.as_recut())
   alone = covered("FYI", [recut])
   if attachment.form.is_searched {
-    expect dated_content(alone) is :unusable(:attached(:recut, _))
+    expect dated_content(alone) is :unusable(:attached(:recut))
     expect dated_content("References: <a>\n{alone}") == :skipped_changes
   } else {
     expect dated_content(alone) == :no_changes
   }
 
   expect dated_content(covered("FYI", [recut, attached_email(plain("Reroute W1: A B"))]))
-    is :unusable(:attached(:reroute, _))
+    is :unusable(:attached(:reroute))
 }
 
-expect Notice.parse(1, "Subject: ECN 1\n\nRecut W1: 5").content is :unusable(:no_date(_))
+expect Notice.parse(1, "Subject: ECN 1\n\nRecut W1: 5").content is :unusable(:no_date)
 
 // Lines that matter to a notice, and prose that could be taken for part of an encoded file.
 table Line   | chars: Str {
@@ -510,17 +519,17 @@ test "all of a plain text is read, just as if it were sent in Base64" (
   lines = above + [Line.begin] + between + [each(Line.capitals, Line.end)] + below
   text = lines.map(line => line.chars).join(each("\n", "\r\n"))
   html = "Content-Type: text/html\n\nHello"
-  expect dated_content(plain(text)) == dated_content(in_base64(text))
-  expect dated_content("In-Reply-To: <a>\n{multipart("alternative", [plain(text), html])}")
-    == dated_content("In-Reply-To: <a>\n{in_base64(text)}")
-  expect dated_content(covered("FYI", [attached_email(plain(text))]))
-    == dated_content(covered("FYI", [attached_email(in_base64(text))]))
+  expect dated(plain(text)) == dated(in_base64(text))
+  expect dated("In-Reply-To: <a>\n{multipart("alternative", [plain(text), html])}")
+    == dated("In-Reply-To: <a>\n{in_base64(text)}")
+  expect dated(covered("FYI", [attached_email(plain(text))]))
+    == dated(covered("FYI", [attached_email(in_base64(text))]))
 }
 
 test "a change is read even between lines that are just like a uuencoded file's" {
   line = each(Line.shouted, :recut, :garbled, :resubmit, :quote, :divider)
   text = "begin 644 ecn.pdf\n{line.chars}\n{Line.capitals.chars}\n`\nend\n{Line.reroute.chars}"
-  expect dated_content(plain(text)) == dated_content(in_base64(text))
+  expect dated(plain(text)) == dated(in_base64(text))
 }
 
 // This is "Reroute W2: A C" and then spaces, which fill one line.
@@ -536,17 +545,17 @@ test "a real uuencoded file is an attachment, even if it's cut short" {
     ("board", " \nend\n"),
   )
   block = "begin 644 {name}\n{uuencoded}\n{ending}".replace("\n", each("\n", "\r\n"))
-  expect dated_content("\n{block}") is :unusable(:not_plain_text(_))
+  expect dated_content("\n{block}") is :unusable(:not_plain_text)
 
   // It's no plain version of some HTML.
   versions = multipart("alternative", [plain(block), "Content-Type: text/html\n\nReroute W1: A B"])
-  expect dated_content(covered("FYI", [versions])) is :unusable(:not_plain_text(_))
+  expect dated_content(covered("FYI", [versions])) is :unusable(:not_plain_text)
 
   // It ends the path above it, and the prose below it is still read.
   below = "{Line.begin.chars}\nReroute W3: A D\n\n{Line.capitals.chars}"
   content = dated_content("\nReroute W1: A B\n{block}{below}")
   if name.ends_with(".txt") {
-    expect content is :unusable(:attached(:reroute, _))
+    expect content is :unusable(:attached(:reroute))
   } else {
     expect content == rerouting([("W1", "A B"), ("W3", "A D")])
   }
@@ -567,10 +576,10 @@ test "the last plain version is read, unless an earlier one has other changes" (
   changes = versions.filter(line => line is :reroute | :shouted | :recut | :garbled | :quote)
   if changes.any(line => line != versions[last])
       or (versions.has(:resubmit) and versions[last] is not :resubmit) {
-    expect dated_content(thread + whole) is :unusable(:damaged(_, _))
+    expect dated_content(thread + whole) is :unusable(:damaged(_))
   } else {
     footer = if has_footer { "\n\nA list's footer" } else { "" }
-    expect dated_content(thread + whole) == dated_content(thread + parts[last] + footer)
+    expect dated(thread + whole) == dated(thread + parts[last] + footer)
   }
 
   // In an attached email, they're all searched.

@@ -31,23 +31,23 @@ pub fn describe(fault: Fault) -> Text {
 
 fn describe_flaw(flaw: Flaw) -> Text {
   match flaw {
-    :damaged(problem, _) => "the message is damaged: {problem}"
-    :not_plain_text(_) => "the message isn't in plain text"
-    :forward(_) => "a forward can't change the board"
-    :automatic_reply(_) => "an automatic reply can't change the board"
-    :no_date(_) => "the message has no date with a known time zone"
-    :attached(kind, _) => "an attachment has a {kind.name}"
+    :broken_structure(problem) | :damaged(problem) => "the message is damaged: {problem}"
+    :not_plain_text => "the message isn't in plain text"
+    :forward => "a forward can't change the board"
+    :automatic_reply => "an automatic reply can't change the board"
+    :no_date => "the message has no date with a known time zone"
+    :attached(kind) => "an attachment has a {kind.name}"
     :reused_id(first) => "message {first} has the same Message-ID, but isn't the same notice"
-    :mistake(:malformed(:reroute, line), _) =>
+    :mistake(:malformed(:reroute, line)) =>
       "line {line} isn't in the form Reroute WIRE: PEG PEG ..."
-    :mistake(:malformed(:recut, line), _) =>
+    :mistake(:malformed(:recut, line)) =>
       "line {line} isn't in the form Recut WIRE: LENGTH +/- TOLERANCE"
-    :mistake(:too_few_pegs(wire), _) => "wire {wire} needs at least two pegs"
-    :mistake(:repeated_wire(:reroute, wire), _) => "wire {wire} is rerouted twice"
-    :mistake(:repeated_wire(:recut, wire), _) => "wire {wire} is recut twice"
-    :mistake(:below_earlier_message(kind, line), _) =>
+    :mistake(:too_few_pegs(wire)) => "wire {wire} needs at least two pegs"
+    :mistake(:repeated_wire(:reroute, wire)) => "wire {wire} is rerouted twice"
+    :mistake(:repeated_wire(:recut, wire)) => "wire {wire} is recut twice"
+    :mistake(:below_earlier_message(kind, line)) =>
       "line {line} has a {kind.name} below what looks like an earlier message"
-    :mistake(:quoted(kind, line), _) =>
+    :mistake(:quoted(kind, line)) =>
       "line {line} has a quoted {kind.name}, but the message isn't a reply"
   }
 }
