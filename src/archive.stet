@@ -4,8 +4,8 @@
 import system
 import extra/mbox
 import extra/mime
-import ./copies { Fingerprint, SortedRequest, sorted }
-import ./notice { Content, Flaw, Notice, may_change_board }
+import ./copies { Gist, describes, gist_of, has_same_id, is_same_notice }
+import ./notice { Flaw, Notice, may_change_board }
 
 // Some servers write a $ for each flag that isn't set.
 const flag_letters = ascii_set("ADFT$ ")
@@ -50,48 +50,21 @@ fn is_hidden(message: mbox.Message) -> Bool {
     or mime.Headers.parse(message.bytes).fields().any(field => marks_deleted_or_draft(field))
 }
 
-fn is_empty(content: Content) -> Bool { content is :no_changes | :skipped_changes }
-
-// What a reply quotes or attaches doesn't count, since a mailing list may have removed it.
-fn is_copy(first: Notice, second: Notice) -> Bool {
-  first.sent == second.sent
-    and first.parent_ids == second.parent_ids
-    and first.fingerprint == second.fingerprint
-    and (first.content == second.content or (is_empty(first.content) and is_empty(second.content)))
-}
-
-// What a notice has in common with its copies, in a form that can be looked up.
-data Gist {
-  id: Text?,
-  sent: Moment?,
-  parent_ids: List<Text>,
-  request: SortedRequest?,
-  flaw: Flaw?,
-  fingerprint: Fingerprint?,
-}
-
-fn gist_of(notice: Notice) -> Gist {
-  claim describes(result, notice)
-
-  Gist {
-    id: notice.id,
-    sent: notice.sent,
-    parent_ids: notice.parent_ids,
-    request: if notice.content is :request(request) { sorted(request) } else { none },
-    flaw: if notice.content is :unusable(flaw) { flaw } else { none },
-    fingerprint: notice.fingerprint,
-  }
-}
-
-// The notices so far. `reusers` has those that were rejected for taking an earlier one's id.
+// The notices so far. `reusers` has the gists of those that were rejected for taking an earlier
+// one's id. That one's gist is then kept in `first_gists`, by its index, since making it again for
+// each of many reusers would be slow if it's long.
 type Archive {
   notices: List<Notice> = [],
   index_by_id: Map<Text, Size> = Map(),
+  first_gists: Map<Size, Gist> = Map(),
   reusers: Set<Gist> = Set(),
 }
   claim every id, index in @index_by_id { @notices.get(index)?.id == id }
   claim every index, notice in @notices {
     if notice.id is some(id) { @index_by_id.get(id) == index }
+  }
+  claim every index, gist in @first_gists {
+    @notices.get(index) is some(first) and describes(gist, first)
   }
 
 fn Archive.add(edit self, take notice: Notice) {
@@ -103,12 +76,21 @@ fn Archive.add(edit self, take notice: Notice) {
           identical(@notices[at], if kept.id == first.id { as_skipping(kept) } else { kept })
         }
     } else if is_same_notice(first, old notice) or (old @reusers).has(gist_of(old notice)) {
-      identical(self, old self)
+      identical(@notices, old @notices) and identical(@reusers, old @reusers)
     } else {
       identical(@notices, old @notices + [as_reuser(old notice, first)])
     }
   } else {
     identical(@notices, old @notices + [old notice])
+  }
+
+  claim every gist in @reusers {
+    (old @reusers).has(gist)
+      or (describes(gist, old notice) and any first in old @notices {
+        has_same_id(first, old notice)
+          and not is_same_notice(first, old notice)
+          and identical(@notices, old @notices + [as_reuser(old notice, first)])
+      })
   }
 
   claim every message: Notice {
@@ -117,10 +99,17 @@ fn Archive.add(edit self, take notice: Notice) {
 
   if notice.id is some(id) {
     if @index_by_id.get(id) is some(index) {
-      if is_copy(@notices[index], notice) {
+      gist = gist_of(notice)
+      first_gist = @first_gists.swap_remove(index) else gist_of(@notices[index])
+      proof copies.copies_have_one_gist(first_gist, @notices[index], gist, notice)
+      if gist == first_gist {
         // The copy may hold the only sign that a notice is missing.
         if notice.content is :skipped_changes { @notices[index].content = :skipped_changes }
-      } else if @reusers.add(gist_of(notice)) {
+        return
+      }
+
+      @first_gists[index] = first_gist
+      if @reusers.add(gist) {
         flaw = Flaw.reused_id(@notices[index].number)
         @notices.push(Notice { ..notice, id: none, content: :unusable(flaw) })
       }
@@ -248,19 +237,6 @@ pub fn read_notices<E>(
 
 // The rest of this file defines the terms that the claims use.
 
-spec fn has_same_id(a: Notice, b: Notice) -> Bool { a.id is not none and a.id == b.id }
-
-spec fn is_same_notice(a: Notice, b: Notice) -> Bool {
-  has_same_id(a, b)
-    and a.sent == b.sent
-    and a.parent_ids == b.parent_ids
-    and a.fingerprint == b.fingerprint
-    and match a.content {
-      :no_changes | :skipped_changes => b.content is :no_changes | :skipped_changes
-      else => a.content == b.content
-    }
-}
-
 spec fn as_skipping(message: Notice) -> Notice { Notice { ..message, content: :skipped_changes } }
 
 spec fn as_reuser(message: Notice, first: Notice) -> Notice {
@@ -287,27 +263,4 @@ spec fn skips_for(notice: Notice, message: Notice) -> Bool {
 
 spec fn is_listed(message: Notice, notices: [Notice]) -> Bool {
   any notice in notices { stands_for(notice, message, notices) }
-}
-
-spec fn describes(gist: Gist, notice: Notice) -> Bool {
-  gist.id == notice.id
-    and gist.sent == notice.sent
-    and gist.parent_ids == notice.parent_ids
-    and gist.fingerprint == notice.fingerprint
-    and match notice.content {
-      :no_changes | :skipped_changes => gist.flaw is none and gist.request is none
-      :unusable(flaw) => gist.flaw == flaw
-      :request(request) => gist.flaw is none
-        and gist.request is some(kept)
-        and kept.resubmits == request.resubmits
-        and (every wire, change in request.changes { kept.changes.has((wire, change)) })
-        and every (wire, change) in kept.changes { request.changes.get(wire) == change }
-    }
-}
-
-proof fn one_gist_is_one_notice(gist: Gist, a: Notice, b: Notice) {
-  require gist.id is not none, describes(gist, a), describes(gist, b)
-
-  about describes(gist, a), describes(gist, b)
-  claim is_same_notice(a, b)
 }
