@@ -9,7 +9,8 @@ import ./archive
 import ./board { Board, Faults }
 import ./board_file
 import ./notice { Notice, may_change_board }
-import ./replay { is_replayed, replay }
+import ./replay { replay }
+import ./replay_terms { is_replayed }
 import ./reports
 
 // Replays emailed change notices onto a routed board. Exits with 1 if any notice is rejected.
