@@ -1,13 +1,14 @@
 // Replays notices onto a board, and says what became of each. The terms that its claims use are in
 // replay_terms.stet.
-import ./board { Board, Change, Changes, Fault }
+import ./board { Board, Changes, Fault }
 import ./geometry { Extent }
 import ./notice { Flaw, Notice }
 import ./order { is_dated_after, is_late, late_threads_come_last, replay_order }
 import ./replay_terms {
-  cut_changes_by_recut, has_request, is_amended, is_applied_recut, is_archived, is_due_after,
-  is_due_hold, is_due_without_turn, is_held, is_replayed, judged_on, source_at,
+  cut_changes_by_recut, has_request, is_applied_recut, is_archived, is_due_after, is_due_hold,
+  is_due_without_turn, is_held, is_replayed,
 }
+import ./resubmits { Resubmission, Sources, changes_of, resubmission_of }
 
 // `index` is the notice's place in the list that was replayed.
 pub data Verdict { index: Size, outcome: Outcome, takeover: Takeover? = none }
@@ -48,75 +49,13 @@ fn effects_of(changes: Changes, board: Board) -> Effects {
   effects
 }
 
-// A header may name one parent twice.
-pub fn only_parent(notice: Notice) -> read Text? {
-  claim every id: Text {
-    (result == id)
-      == (notice.parent_ids.has(id) and every other in notice.parent_ids { other == id })
-  }
-
-  first = try notice.parent_ids.first()
-  if notice.parent_ids.all(id => id == first) { first } else { none }
+fn takeover_of(resubmission: Resubmission?) -> Takeover? {
+  taken = try resubmission
+  Takeover { from: taken.from, changes: proof_only(taken.changes) }
 }
 
-// A wire that's in both keeps its place, since what's taken over counts as written first.
-fn amended(taken: Changes, own: Changes) -> Changes {
-  claim is_amended(result, taken, own)
-
-  var all = copy taken
-  for name, change in own {
-    invariant every other: Text {
-      if own.get(other) is some(made) and not _rest.has(other) {
-        all.get(other) is some(both)
-          and both.path == (made.path else taken.get(other)?.path)
-          and both.recut == (made.recut else taken.get(other)?.recut)
-      } else {
-        all.get(other) == taken.get(other)
-      }
-    }
-
-    edit kept = all.get_or_insert(name, Change {})
-    if change.path is not none { kept.path = change.path }
-    if change.recut is not none { kept.recut = change.recut }
-  }
-
-  all
-}
-
-// A notice that can be resubmitted, with all that it was judged on.
-type Source { index: Size, changes: Frozen<Changes> }
-
-// Returns none for a message that isn't a reply with a "Resubmit:" line.
-fn resubmit(source: Source, notice: Notice) -> Changes? {
-  :request(request) = notice.content else return none
-  if not request.resubmits or notice.role is not :reply { return none }
-  amended(source.changes, request.changes)
-}
-
-// Returns none for a message that resubmits and has nothing to take over, or that asks for nothing.
-fn changes_of(notice: Notice, resubmitted: Changes?) -> read Changes? {
-  :request(request) = notice.content else return none
-  if not request.resubmits { return request.changes }
-  if resubmitted is some(changes) { changes } else { none }
-}
-
-// For each id, the turn of the last message that answers it and no other.
-fn last_replies(turns: [Size], notices: [Notice]) -> Map<Text, Size> {
-  require every index in turns { index < notices.size }
-  claim every turn, index in turns {
-    if only_parent(notices[index]) is some(id) { result.get(id) is some(last) and last >= turn }
-  }
-
-  var last_reply = Map<Text, Size>()
-  for turn, index in turns {
-    if only_parent(notices[index]) is some(id) { last_reply[id] = turn }
-  }
-
-  last_reply
-}
-
-fn take_turn(edit board: Board, notice: Notice, resubmitted: Changes?) -> Outcome {
-  claim if result is :applied(_) and changes_of(notice, resubmitted) is some(changes) {
+fn take_turn(edit board: Board, notice: Notice, resubmission: Resubmission?) -> Outcome {
+  claim if result is :applied(_) and changes_of(notice, resubmission) is some(changes) {
     board.is_changed(old board, changes)
   } else {
     identical(board, old board)
@@ -126,7 +65,7 @@ fn take_turn(edit board: Board, notice: Notice, resubmitted: Changes?) -> Outcom
     :no_changes | :skipped_changes => :no_changes
     :unusable(flaw) => :rejected(:unusable(flaw))
     :request(_) => {
-      changes = changes_of(notice, resubmitted) else return :rejected(:nothing_to_resubmit)
+      changes = changes_of(notice, resubmission) else return :rejected(:nothing_to_resubmit)
       effects = effects_of(changes, board)
       faults = board.apply(changes)
       if faults.is_empty() { :applied(effects) } else { :rejected(:faults(faults)) }
@@ -209,10 +148,7 @@ pub fn replay(edit board: Board, notices: [Notice], until: Moment? = none) -> Li
   turns = replay_order(notices)
   var verdicts = List<Verdict>(), is_past_cut_off = false
 
-  // What a reply to each id would take over. It's only kept until the last reply has had its turn.
-  var sources = Map<Text, Source?>()
-  any_resubmits = notices.any(notice => notice.content is :request(request) and request.resubmits)
-  last_reply = if any_resubmits { last_replies(turns, notices) } else { Map() }
+  var sources = Sources(turns, notices)
   for turn, index in turns {
     invariant verdicts.size == turn
     invariant every at in 0..turn { verdicts[at].index == turns[at] }
@@ -241,11 +177,7 @@ pub fn replay(edit board: Board, notices: [Notice], until: Moment? = none) -> Li
 
     invariant is_replayed(board, old board, verdicts, notices)
 
-    invariant every id, last in last_reply {
-      if last >= turn and not is_past_cut_off {
-        is_source_at(sources.get(id) else none, id, verdicts, notices)
-      }
-    }
+    invariant is_past_cut_off or sources.follows(verdicts, notices)
 
     notice = notices[index]
 
@@ -258,30 +190,11 @@ pub fn replay(edit board: Board, notices: [Notice], until: Moment? = none) -> Li
       continue
     }
 
-    var above: Source? = none
-    if any_resubmits and only_parent(notice) is some(parent) {
-      above = sources.get(parent) else none
-      if last_reply[parent] == turn { sources.swap_remove(parent) }
-    }
-
-    var resubmitted: Changes? = none, takeover: Takeover? = none
-    if above is some(source) and resubmit(source, notice) is some(changes) {
-      takeover = Takeover { from: source.index, changes: proof_only(changes) }
-      resubmitted = changes
-    }
-
-    outcome = take_turn(edit board, notice, resubmitted)
-    if notice.id is some(id) and last_reply.has(id) {
-      sources[id] = if outcome is :no_changes {
-        above
-      } else if changes_of(notice, resubmitted) is some(changes) {
-        Source { index, changes: Frozen.of(copy changes) }
-      } else {
-        none
-      }
-    }
-
-    verdicts.push(Verdict { index, outcome, takeover })
+    above = sources.take_above(turn, notice)
+    resubmission = resubmission_of(notice, above)
+    outcome = take_turn(edit board, notice, resubmission)
+    sources.record(index, notice, above, resubmission)
+    verdicts.push(Verdict { index, outcome, takeover: takeover_of(resubmission) })
   }
 
   replayed = Set.of(turns)
@@ -312,15 +225,4 @@ pub fn replay(edit board: Board, notices: [Notice], until: Moment? = none) -> Li
   }
 
   verdicts
-}
-
-// The rest of this file is for the proof of `replay`.
-
-spec fn is_source_at(source: Source?, id: Text, verdicts: [Verdict], notices: [Notice]) -> Bool {
-  turn = source_at(id, verdicts, notices) else return source is none
-  source is some(kept)
-    and verdicts.get(turn) is some(verdict)
-    and kept.index == verdict.index
-    and judged_on(verdict, notices) is some(changes)
-    and identical(changes, kept.changes)
 }

@@ -2,7 +2,8 @@
 import ./board { Board, Changes, Wire, changed }
 import ./notice { Notice }
 import ./order { is_dated_after, is_late_or_below }
-import ./replay { Outcome, Verdict, only_parent }
+import ./replay { Outcome, Verdict }
+import ./resubmits { only_parent }
 
 // The changes that a verdict is about, whether they're the notice's own or taken over.
 pub spec fn judged_on(verdict: Verdict, notices: [Notice]) -> Changes? {
