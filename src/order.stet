@@ -68,11 +68,6 @@ fn is_earlier(notices: [Notice], a: Size, b: Size) -> Bool {
   (rank(notices[a]), a) < (rank(notices[b]), b)
 }
 
-// Whether a message is dated after the cut-off, if there is one.
-pub fn is_late(notice: Notice, until: Moment?) -> Bool {
-  notice.sent is some(sent) and until is some(cut_off) and sent > cut_off
-}
-
 // Returns indexes into `notices`. Each turn goes to the earliest notice whose parents have all had
 // theirs. A reply is left out if its thread leads back to a missing notice or runs in a circle.
 pub fn replay_order(notices: [Notice]) -> List<Size> {

@@ -1,12 +1,15 @@
 // Replays notices onto a board, and says what became of each. The terms that its claims use are in
 // replay_terms.stet.
 import ./board { Board, Changes, Fault }
+import ./cut_off { CutOff, is_late }
 import ./geometry { Extent }
 import ./notice { Flaw, Notice }
-import ./order { is_dated_after, is_late, late_threads_come_last, replay_order }
+import ./order {
+  goes_by_date, has_late, is_dated_after, late_threads_come_last, parents_come_first, replay_order,
+}
 import ./replay_terms {
   cut_changes_by_recut, has_request, is_applied_recut, is_archived, is_due_after, is_due_hold,
-  is_due_without_turn, is_held, is_replayed,
+  is_due_without_turn, is_held, is_replayed, only_applied_change_wire, wire_after,
 }
 import ./resubmits { Resubmission, Sources, changes_of, resubmission_of }
 
@@ -33,52 +36,6 @@ pub type Rejection =
   | nothing_to_resubmit
   | missing_parent(Text)
   | broken_thread  // It answers a notice that couldn't have a turn either.
-
-// What these changes would do to the board, if they fit.
-fn effects_of(changes: Changes, board: Board) -> Effects {
-  var effects = Effects {}
-  for name, change in changes {
-    wire = board.wires.get(name) else continue
-    after = wire.after(change)
-    if after != wire { effects.altered.push(name) }
-    if change.recut is not none {
-      effects.new_cuts.push(NewCut { wire: name, cut: after.cut, tolerance: after.tolerance })
-    }
-  }
-
-  effects
-}
-
-fn takeover_of(resubmission: Resubmission?) -> Takeover? {
-  taken = try resubmission
-  Takeover { from: taken.from, changes: proof_only(taken.changes) }
-}
-
-fn take_turn(edit board: Board, notice: Notice, resubmission: Resubmission?) -> Outcome {
-  claim if result is :applied(_) and changes_of(notice, resubmission) is some(changes) {
-    board.is_changed(old board, changes)
-  } else {
-    identical(board, old board)
-  }
-
-  match notice.content {
-    :no_changes | :skipped_changes => :no_changes
-    :unusable(flaw) => :rejected(:unusable(flaw))
-    :request(_) => {
-      changes = changes_of(notice, resubmission) else return :rejected(:nothing_to_resubmit)
-      effects = effects_of(changes, board)
-      faults = board.apply(changes)
-      if faults.is_empty() { :applied(effects) } else { :rejected(:faults(faults)) }
-    }
-  }
-}
-
-fn outcome_without_turn(notice: Notice, archived_ids: Set<Text>, until: Moment?) -> Outcome {
-  if is_late(notice, until) { return :held }
-  if notice.content is :no_changes { return :no_changes }
-  missing = notice.parent_ids.first_where(id => not archived_ids.has(id))
-  :rejected(if missing is some(id) { :missing_parent(id) } else { :broken_thread })
-}
 
 // Returns a verdict for each notice, in the order of their turns. Those that got none come last.
 // A message that's held by the cut-off `until` keeps its place in that order.
@@ -134,7 +91,13 @@ pub fn replay(edit board: Board, notices: [Notice], until: Moment? = none) -> Li
   }
 
   // Only the applied notices change the board, and they do so in turn.
-  claim is_replayed(board, old board, result, notices)
+  claim is_replayed(board, old board, result, notices) by {
+    prove every name, wire in (old board).wires {
+      board.wires.get(name) == wire_after(name, wire, result, notices)
+    } by {
+      only_applied_change_wire(name, wire, replay_order(notices).size, result, notices)
+    }
+  }
 
   // A cut or tolerance only changes by an applied notice's recut of that wire.
   claim every name, wire in (old board).wires {
@@ -146,13 +109,51 @@ pub fn replay(edit board: Board, notices: [Notice], until: Moment? = none) -> Li
   }
 
   turns = replay_order(notices)
-  var verdicts = List<Verdict>(), is_past_cut_off = false
+  var verdicts = take_turns(edit board, turns, notices, until)
+  verdicts.append(verdicts_without_turn(turns, notices, until))
+  verdicts
+}
 
-  var sources = Sources(turns, notices)
+// Gives each of these turns a verdict, and makes the changes of the notices that are applied.
+fn take_turns(
+  edit board: Board,
+  turns: [Size],
+  notices: [Notice],
+  until: Moment?,
+) -> List<Verdict> {
+  proved require parents_come_first(turns, notices), goes_by_date(turns, notices)
+  proved require every index in 0..notices.size { turns.count_of(index) <= 1 }
+  claim result.size == turns.size
+  claim every at in 0..turns.size { result[at].index == turns[at] }
+  claim every i in 0..notices.size {
+    result.count(verdict => verdict.index == i) == turns.count_of(i)
+  }
+
+  claim is_replayed(board, old board, result, notices)
+  claim every at in 0..turns.size {
+    if is_due_hold(at, turns, notices, until) {
+      is_held(result[at])
+    } else {
+      is_due_after(result[..at], result[at], old board, notices)
+    }
+  }
+
+  // Nothing is held unless some message is late, and nothing is applied after one is held.
+  claim every at in 0..turns.size {
+    if result[at].outcome is :held { has_late(turns, notices, until) }
+  }
+
+  claim every at in 0..turns.size {
+    if result[at].outcome is :applied(_) {
+      every before in 0..at { result[before].outcome is not :held }
+    }
+  }
+
+  var verdicts = List<Verdict>(), cut_off = CutOff(until), sources = Sources(turns, notices)
   for turn, index in turns {
-    invariant verdicts.size == turn
+    invariant verdicts.size == turn, cut_off.until == until
     invariant every at in 0..turn { verdicts[at].index == turns[at] }
-    invariant is_past_cut_off == any at in 0..turn { is_dated_after(turns[at], notices, until) }
+    invariant cut_off.is_passed == any at in 0..turn { is_dated_after(turns[at], notices, until) }
     invariant every at in 0..turn {
       if is_due_hold(at, turns, notices, until) {
         is_held(verdicts[at])
@@ -162,7 +163,7 @@ pub fn replay(edit board: Board, notices: [Notice], until: Moment? = none) -> Li
     }
 
     invariant every at in 0..turn {
-      if verdicts[at].outcome is :held { is_past_cut_off }
+      if verdicts[at].outcome is :held { cut_off.is_passed }
     }
 
     invariant every at in 0..turn {
@@ -177,15 +178,11 @@ pub fn replay(edit board: Board, notices: [Notice], until: Moment? = none) -> Li
 
     invariant is_replayed(board, old board, verdicts, notices)
 
-    invariant is_past_cut_off or sources.follows(verdicts, notices)
+    invariant cut_off.is_passed or sources.follows(verdicts, notices)
 
     notice = notices[index]
-
-    // Turns go by date, so a message that's on time only follows a late one if it's below a late
-    // one in its thread. Its changes can't be made before that one's, so they're held too.
     proof late_threads_come_last(turn, turns, notices, until)
-    if is_late(notice, until) { is_past_cut_off = true }
-    if is_late(notice, until) or (is_past_cut_off and notice.content is :request(_)) {
+    if cut_off.holds_next(notice) {
       verdicts.push(Verdict { index, outcome: :held })
       continue
     }
@@ -197,27 +194,73 @@ pub fn replay(edit board: Board, notices: [Notice], until: Moment? = none) -> Li
     verdicts.push(Verdict { index, outcome, takeover: takeover_of(resubmission) })
   }
 
+  verdicts
+}
+
+fn take_turn(edit board: Board, notice: Notice, resubmission: Resubmission?) -> Outcome {
+  claim if result is :applied(_) and changes_of(notice, resubmission) is some(changes) {
+    board.is_changed(old board, changes)
+  } else {
+    identical(board, old board)
+  }
+
+  match notice.content {
+    :no_changes | :skipped_changes => :no_changes
+    :unusable(flaw) => :rejected(:unusable(flaw))
+    :request(_) => {
+      changes = changes_of(notice, resubmission) else return :rejected(:nothing_to_resubmit)
+      effects = effects_of(changes, board)
+      faults = board.apply(changes)
+      if faults.is_empty() { :applied(effects) } else { :rejected(:faults(faults)) }
+    }
+  }
+}
+
+// What these changes would do to the board, if they fit.
+fn effects_of(changes: Changes, board: Board) -> Effects {
+  var effects = Effects {}
+  for name, change in changes {
+    wire = board.wires.get(name) else continue
+    after = wire.after(change)
+    if after != wire { effects.altered.push(name) }
+    if change.recut is not none {
+      effects.new_cuts.push(NewCut { wire: name, cut: after.cut, tolerance: after.tolerance })
+    }
+  }
+
+  effects
+}
+
+fn takeover_of(resubmission: Resubmission?) -> Takeover? {
+  taken = try resubmission
+  Takeover { from: taken.from, changes: proof_only(taken.changes) }
+}
+
+// The verdicts of the messages that get no turn, in the archive's order.
+fn verdicts_without_turn(turns: [Size], notices: [Notice], until: Moment?) -> List<Verdict> {
+  claim every i in 0..notices.size {
+    result.count(verdict => verdict.index == i) == if turns.has(i) { 0 } else { 1 }
+  }
+
+  claim every verdict in result {
+    verdict.index < notices.size
+      and verdict.takeover is none
+      and if is_dated_after(verdict.index, notices, until) {
+        is_held(verdict)
+      } else {
+        is_due_without_turn(verdict.outcome, notices[verdict.index], notices)
+      }
+  }
+
   replayed = Set.of(turns)
   archived_ids = Set.of(notices.filter_map(notice => notice.id))
   prove every id: Text { archived_ids.has(id) == is_archived(id, notices) }
-
-  spec judged = verdicts
+  var verdicts = List<Verdict>()
   for index, notice in notices {
-    invariant judged.is_prefix_of(verdicts)
-    invariant every at in judged.size..verdicts.size {
-      verdicts[at].index < notices.size
-        and if is_dated_after(verdicts[at].index, notices, until) {
-          is_held(verdicts[at])
-        } else {
-          is_due_without_turn(verdicts[at].outcome, notices[verdicts[at].index], notices)
-        }
-    }
-
     invariant every i in 0..notices.size {
-      verdicts.count(verdict => verdict.index == i) == if i < index or turns.has(i) { 1 } else { 0 }
+      verdicts.count(verdict => verdict.index == i)
+        == if i < index and not turns.has(i) { 1 } else { 0 }
     }
-
-    invariant is_replayed(board, old board, verdicts, notices)
 
     if not replayed.has(index) {
       verdicts.push(Verdict { index, outcome: outcome_without_turn(notice, archived_ids, until) })
@@ -225,4 +268,11 @@ pub fn replay(edit board: Board, notices: [Notice], until: Moment? = none) -> Li
   }
 
   verdicts
+}
+
+fn outcome_without_turn(notice: Notice, archived_ids: Set<Text>, until: Moment?) -> Outcome {
+  if is_late(notice, until) { return :held }
+  if notice.content is :no_changes { return :no_changes }
+  missing = notice.parent_ids.first_where(id => not archived_ids.has(id))
+  :rejected(if missing is some(id) { :missing_parent(id) } else { :broken_thread })
 }

@@ -160,3 +160,21 @@ pub proof fn cut_changes_by_recut(name: Text, first: Wire, verdicts: [Verdict], 
     cut_changes_by_recut(name, first, verdicts[..verdicts.size - 1], notices)
   }
 }
+
+// Verdicts that apply nothing leave a wire as the first `count` left it.
+pub proof fn only_applied_change_wire(
+  name: Text,
+  first: Wire,
+  count: Int,
+  verdicts: [Verdict],
+  notices: [Notice],
+) {
+  require 0 <= count <= verdicts.size
+  require every at in count..verdicts.size { verdicts[at].outcome is not :applied(_) }
+  claim wire_after(name, first, verdicts, notices)
+    == wire_after(name, first, verdicts[..count], notices)
+
+  if count < verdicts.size {
+    only_applied_change_wire(name, first, count, verdicts[..verdicts.size - 1], notices)
+  }
+}

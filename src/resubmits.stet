@@ -117,7 +117,7 @@ fn last_replies(turns: [Size], notices: [Notice]) -> Map<Text, Size> {
   last_reply
 }
 
-// The rest of this file is for the proof of `replay`.
+// The rest of this file is for the proof of `take_turns`.
 
 // Whether each id that has a reply still to come has the right source, after these verdicts.
 pub spec fn Sources.follows(self, verdicts: [Verdict], notices: [Notice]) -> Bool {
