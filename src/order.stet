@@ -148,8 +148,6 @@ proof fn waits_for_a_parent(
   require not is_dated_after(turns[turn], notices, until)
   claim any at in late..turn { answers(turns[turn], turns[at], notices) }
 
-  prove turns == turns[..late] + turns[late..]
-
   // If it had been ready, it would have gone ahead of the late one.
   prove not is_ready(turns[turn], turns[..late], notices)
 }
