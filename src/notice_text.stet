@@ -68,7 +68,7 @@ fn is_quoted_change(line: Str) -> Bool {
 fn wire_named(words: [Text]) -> Str? { words.get(1)?.strip_suffix(":") }
 
 // Reads a line that must be read as this kind of change.
-fn draft_at(at: Size, kind: ChangeKind, line: Str, words: [Text]) -> Draft {
+fn draft_at(at: Size, kind: ChangeKind, line: Str, take words: List<Text>) -> Draft {
   if not starts_with_keyword(kind, words) { fail Mistake.malformed(kind, at + 1) }
   wire = wire_named(words) else fail Mistake.malformed(kind, at + 1)
   if kind is :recut {
@@ -78,7 +78,7 @@ fn draft_at(at: Size, kind: ChangeKind, line: Str, words: [Text]) -> Draft {
 
   // A line can't hold both.
   if must_be_read_as(:recut, line, words) { fail Mistake.malformed(:recut, at + 1) }
-  Draft { start: at, wire, pegs: copy words[2..] }
+  Draft { start: at, wire, pegs: words.split_off(2) }
 }
 
 fn find_drafts(lines: [Str]) -> List<Draft> {

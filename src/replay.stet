@@ -177,7 +177,6 @@ fn take_turns(
     }
 
     invariant is_replayed(board, old board, verdicts, notices)
-
     invariant cut_off.is_passed or sources.follows(verdicts, notices)
 
     notice = notices[index]

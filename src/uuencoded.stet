@@ -1,6 +1,6 @@
 // Tells a file that's uuencoded in a text from prose that only starts like one, and cuts it out.
 import extra/mime
-import ./change_lines { any_line_looks_like_change }
+import ./change_lines { kind_it_looks_like }
 import ./text_lines { lines_of, own_line_count }
 import ./wording
 
@@ -11,8 +11,8 @@ pub fn may_have_files(message: mime.Part) -> Bool { message.body.contains("begin
 // message.
 fn has_line_that_matters(text: Str) -> Bool {
   lines = lines_of(text)
-  any_line_looks_like_change(text)
-    or not wording.unquoted(text).is_empty()
+  lines.any(line => kind_it_looks_like(line) is not none)
+    or not wording.of_lines(lines).is_empty()
     or own_line_count(lines) < lines.size
 }
 

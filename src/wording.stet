@@ -4,14 +4,14 @@ import ./change_lines { Walk, skip, words_in_line }
 import ./text_lines { lines_of, starts_earlier_message }
 
 // The words of each line that must be read as a change, goes on with a path or says "Resubmit:".
-pub fn unquoted(text: Str) -> List<Text> { wording_of(lines_of(text)) }
+pub fn unquoted(text: Str) -> List<Text> { of_lines(lines_of(text)) }
 
 // The same, but a quoted line counts too.
 pub fn with_quotes(text: Str) -> List<Text> {
-  wording_of(lines_of(text).map(line => skip(line, char => char == '>' or char.is_space())))
+  of_lines(lines_of(text).map(line => skip(line, char => char == '>' or char.is_space())))
 }
 
-fn wording_of(lines: [Str]) -> List<Text> {
+pub fn of_lines(lines: [Str]) -> List<Text> {
   var kept = List<Text>(), walk = Walk()
   for at, line in lines {
     if starts_earlier_message(lines[at..]) { walk.end_path() }
