@@ -83,7 +83,6 @@ fn body_text(message: mime.Part) -> Text {
   text = own_parts(message)
     .map(part => {
       if not is_plain_text(part) { fail Flaw.not_plain_text }
-
       as_typed(part, part.text_strict()) catch e { fail Flaw.damaged("{e}") }
     })
     .join("\n\n")
@@ -206,19 +205,15 @@ pub fn Notice.parse(number: Int, email: [u8]) -> Notice {
       and result.parent_ids == parent_ids(message.headers)
       and result.role == role_of(message.headers, result.parent_ids)
       and result.sent == sent_at(message.headers)
-      and identical(
-        result.content,
-        content_of(
-          reading_of(
-            message,
-            own_problems(email, message, problems, result.role),
-            result.sent,
-            result.role,
-          ),
-          message,
-          result.role,
-        ),
-      )
+      and if reading_of(
+        message,
+        own_problems(email, message, problems, result.role),
+        result.sent,
+        result.role,
+      ) returns reading {
+        identical(result.content, content_of(reading, message, result.role))
+          and result.fingerprint == fingerprint_of(reading, message)
+      }
   }
 
   (message, problems) = mime.parse(email, mime.Limits {})
