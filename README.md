@@ -1,11 +1,23 @@
 # replay-notices
 
-Replays an archive of emailed change notices onto a routed harness board, by date, with each reply
-after the notice that it answers. A notice may reroute wires and recut them. One that would leave
-any wire outside its cut tolerance is rejected whole.
+This tool is for a wiring shop that builds cable harnesses on a routed board. Each wire runs through
+fixed pegs, and is cut to a length with a tolerance. Engineers email change notices that reroute
+wires through other pegs or recut them, and replies often amend earlier notices.
+
+A production engineer runs the tool before new cut sheets go out. It replays the archived notices
+onto the current board by date, with each reply after the notice that it answers. A notice that
+would leave any wire outside its cut tolerance is rejected whole. The tool then writes the updated
+board, a cut sheet and a list of the rejected notices.
+
+Some mail can be misread without a warning, so read [Limits](#limits) before you rely on a sheet.
+
+## Running it
+From the top of this project, build the tool, and then run it on the example's board and archive:
 
     stet release -o out/replay-notices
     out/replay-notices example/board.json example/notices.mbox --out results
+
+It prints what became of each message, and exits with 1 because it rejected a notice:
 
 ```
 applied      #2 ECN 101: clear the bracket
@@ -16,17 +28,18 @@ no reroutes  #4 Re: ECN 102: bundle through P3
 2 applied, 1 rejected, 1 with no reroutes
 ```
 
-`#2` is a message's place in the archive. The `--out` folder has to be new or empty, and gets:
+`#2` is a message's place in the archive. A message that asks for no change, whether a reroute or a
+recut, is shown as `no reroutes`. The `--out` folder has to be new or empty, and gets three files:
 
-- `board.json`, the updated board
-- `cut-sheet.csv`, with each wire's cut length, tolerance, routed length and path
-- `rejected.csv`, with each rejected notice, the wires and lengths at fault, and the reason
+- `board.json` is the updated board.
+- `cut-sheet.csv` has each wire's cut length, tolerance, routed length and path.
+- `rejected.csv` has each rejected notice, the wires and lengths at fault, and the reason.
 
-The cut sheet's last three columns are blank for a wire that ends exactly as it began:
+The cut sheet's last three columns are blank for a wire that ends exactly as it began. For any other:
 
-- `change` is `recut` if its cut or tolerance differs, `rerouted` if its path does, or `both`
-- `old_cut_mm` is its cut on the board that you gave
-- `notice` is the last applied notice that really altered it, as in `#2 Re: ECN 102`
+- `change` is `recut` if its cut or tolerance differs, `rerouted` if its path does, or `both`.
+- `old_cut_mm` is its cut on the board that you gave.
+- `notice` is the last applied notice that really altered it, as in `#2 Re: ECN 102`.
 
 **After a recut, replaying the same archive onto the new board can give different verdicts,** since
 the earlier notices are then judged by the new cuts and paths. Even a recut that was rejected may
@@ -38,7 +51,7 @@ the arguments, the board or the archive can't be used, and 3 if output couldn't 
 ## Stopping at a cut-off
 `--until` holds back the messages that belong to a later release:
 
-    out/replay-notices example/board.json example/notices.mbox --out results --until 2027-01-05T17:00:00+01:00
+    out/replay-notices example/board.json example/notices.mbox --out early-results --until 2027-01-05T17:00:00+01:00
 
 ```
 applied      #2 ECN 101: clear the bracket
@@ -55,7 +68,8 @@ A message that's dated after that moment is held, whatever it says and whatever 
 Time zones count. The others, including those with no usable date, are replayed as usual, with one
 exception. **A reply's changes are held, even if it's dated by the cut-off, when a message above it
 in its thread is dated after it,** since a reply is never applied before the notice that it answers.
-A message there that has no readable changes, or can't be used, keeps its usual verdict.
+A message there keeps its usual verdict if it has no readable changes or can't be used, or if its
+thread lacks an earlier notice or runs in a circle.
 
 Held messages come last in the summary, in the archive's order, and the last line counts them even
 if there are none. They change nothing on the board or the cut sheet, aren't in `rejected.csv`, and
@@ -96,10 +110,12 @@ at one of these:
 - a line of exactly 32 underscores
 - a `From:` line that's followed by a `Sent:`, `Date:` or `Subject:` line
 
-Nothing is ever applied from a quote or an attachment. So that a notice there isn't lost, a message
-that isn't a reply is rejected whole if a line looks like a reroute in either of these places:
+Nothing is applied from a line that starts with ">" or from an attachment, though text that has a
+file name can count as the message's own (see [Limits](#limits)). So that a notice there isn't lost,
+a message that isn't a reply is rejected whole if a line looks like a reroute in either of these
+places:
 
-- after a ">", if the message is a forward or has no reroutes of its own
+- after a ">", if the message is a forward or has no changes of its own
 - quoted or not, in an attached plain-text file, or in the plain text of an attached email or its
   own attachments
 
@@ -149,9 +165,10 @@ It's rejected with `it has no usable notice to resubmit` if:
 - the earlier one was rejected for anything but unknown names and bad lengths
 
 ### Forwards and automatic replies
-A forward or an automatic reply never changes the board, since it may repeat an old notice. If it
-has a reroute, recut or `Resubmit:` line that would count as its own, it's rejected, even if the
-sender typed that line, and it can't be resubmitted. Send the change as a new message or a reply.
+A message that's marked as a forward or an automatic reply never changes the board, since it may
+repeat an old notice. If it has a reroute, recut or `Resubmit:` line that would count as its own,
+it's rejected, even if the sender typed that line, and it can't be resubmitted. Send the change as a
+new message or a reply.
 
 - A forward's subject starts with `Fwd:` or `FW:`, after any `[tags]`, or it has an
   `X-Forwarded-Message-Id` header. The reason is `a forward can't change the board`.
@@ -161,29 +178,69 @@ sender typed that line, and it can't be resubmitted. Send the change as a new me
 
 NOTES.md has the finer rules.
 
-### Limits
-- A forward or an automatic reply that bears neither mark isn't recognised, so it can apply an old
-  notice again.
-- Any other misspelling, such as `Rerout POWER: J1 P2 J2`, is read as prose. So is any other
-  spelling of `Resubmit:`, and the reply is then judged alone.
+## Limits
+Most of these can put a wrong path or cut on the sheet without a warning. None of them can leave a
+wire outside the tolerance that the sheet gives it.
+
+A change can be lost, or only part of a notice applied:
+
+- A misspelling other than those above, such as `Rerout POWER: J1 P2 J2`, is read as prose. So is a
+  line that has other words between its parts, such as `- Reroute wire POWER: J1 P2 J2`. So is any
+  other spelling of `Resubmit:`, and the reply is then judged alone.
 - A line that only ends a sentence, as `Please reroute POWER:` does, is prose, even if a path comes
   on the next line.
-- A message that's marked as deleted, a draft or a mail server's own is left out without a word.
-- A reply's own reroutes are skipped if they're below an earlier message, so write them above it.
-- Earlier text with no ">" is read as the reply's own, unless it follows one of those dividers or
-  headings.
-- A reroute isn't noticed if a line break splits its three parts, or it's only in the subject, an
+- A reroute isn't noticed if a line break splits its three parts, or if it's only in the subject, an
   HTML version or an attachment of another kind.
+- A tolerance on the line below its recut is ignored, so the wire keeps the one that it had.
+- A second reroute on one line is read as more pegs of the first. That gets the notice rejected, but
+  a resubmit that corrects the first reroute loses the second.
+- A reply's own changes are skipped if they're below an earlier message, so write them above it.
+  They're skipped too if its mail program sends the rest of its text as a file, such as ATT00001.txt.
+- An archive that's cut short may apply half a notice.
 - An archive's separators and Content-Length are trusted, so a wrong one can merge two messages or
   split one.
+- A message that's marked as deleted or a draft is left out without a word. So is any message that
+  has an X-IMAP header, which is taken for a mail server's own.
+
+A change can be applied that shouldn't be:
+
+- A forward or an automatic reply that bears neither mark isn't recognised, so it can apply an old
+  notice again.
+- Earlier text with no ">" is read as the reply's own, unless it follows one of the dividers or
+  headings that [A notice](#a-notice) lists.
+- A resubmit that answers a reused Message-ID takes over the first message with that id, even if the
+  sender meant the later one.
+- A notice that's dated years ahead overrides every later one, unless `--until` holds it.
+- Gmail labels such as "Bin" and "Spam" hide nothing, since only "Drafts" and "Trash" do.
+- Text that has a file name is applied if it's the message's only text, unless it's sent as
+  `Content-Disposition: attachment`.
+
+A good notice can be rejected, or a bad one listed twice:
+
+- An inline text file beside the HTML version can get a good notice rejected, with the reason that
+  the message isn't in plain text.
+- Two copies of a damaged message can be told apart by how their ids are encoded. The second is then
+  listed as reusing the id.
 - Rounding may refuse a wire that's exactly on its limit, if a segment is over 94 metres.
 
-## What's proved
-The proofs take the mail as it was read: each message's date, ids and text, whether it's a reply, a
-forward or an automatic reply, and which of its lines look like a change, meaning a reroute or a
-recut. That reading is only tested, so a misread message can still put a wrong path or cut on the
-board, though never one that's out of tolerance. That the tool never crashes or hangs is only tested
-too.
+The results have two limits of their own:
+
+- `--out .` fails, so name the folder from outside it. An empty folder is replaced by a new one, and
+  loses its permissions and its group.
+- A name such as DEC1 gets no ' before it in the sheets, so a spreadsheet may turn it into a date.
+
+## What's proved and what's only tested
+A proof holds for every board and archive, while a test only tries some. It's proved that every wire
+on the new board is within its cut tolerance, that a rejected notice leaves the board exactly as it
+was, and that a reply is never applied before the notice that it answers.
+
+Those proofs start from the mail as the tool has read it, and that reading is only tested. So a
+misread message can still put a wrong path or cut on the board, though never one that's out of
+tolerance. What's printed in the summary and the sheets is only tested too, and so is saving them.
+
+### Proved
+The proofs take as given each message's date, ids and text, whether it's a reply, a forward or an
+automatic reply, and which of its lines look like a change, meaning a reroute or a recut.
 
 The board
 - Every wire on a board is within its cut tolerance, where its length is the sum of its straight
@@ -200,7 +257,8 @@ The board
 - A resubmit that has its turn and isn't held takes over just the notice that "Resubmitting" says.
   It's judged on that one's changes, with its own in their place. If there's no such notice, it's
   rejected. No other message takes over anything at its turn.
-- No forward or automatic reply is ever applied, or has its changes taken over.
+- No message that's read as a forward or an automatic reply is ever applied, or has its changes
+  taken over.
 
 Order
 - A reply is never applied before its parents have been judged, or while one of them is held.
@@ -251,7 +309,9 @@ From the archive to the files
   says just which of its path and its cut or tolerance differ. Writing that in the wire's row is
   only tested.
 
-## What's only tested
+### Only tested
+These are tested on examples and on generated input, and only hold within the [limits](#limits).
+
 - Reading the mail: where a message starts and ends, whether it's deleted, its date, ids and text,
   and whether it's a reply, a forward, an automatic reply, damaged or not in plain text. So it's
   only tested that encoding its ids or labels makes no difference, and that no deleted message or
@@ -268,12 +328,21 @@ From the archive to the files
 - The rows of the CSV files and the summary, and how their lengths are rounded. That includes the
   order of a notice's wires, the new cuts in the summary, and the notice that the cut sheet names.
   So it's only tested that the summary shows each message once, with the held ones last.
-- Saving: that the files appear together or not at all after a crash, and never overwrite anything.
+- Saving: that the files appear together or not at all after a crash, and never overwrite a file.
+- That the tool never crashes or hangs.
 
 Whole runs are compared with a simple model, on the summary and every cell of both sheets. It has
 lengths within a micrometre of a limit, recuts, threads of resubmits, time zones, cut-offs, replies
 to two notices, forwards, automatic replies, quotes, nested attachments, copies, reused and encoded
 ids, and undated, deleted and damaged mail. Runs with `--until` are compared with runs without it
-too. A run of 200,000 notices on 20,000 wires is tested, and takes about a second and 160 MB. So is
+too. A run of 200,000 notices on 20,000 wires is tested, and takes a second or two and 160 MB. So is
 a thread of 200,000 remarks and resubmits. Each resubmit is judged on all that it takes over, so a
 chain of 3,000 that each add a wire takes 1.5 s, and one of 20,000 takes a minute and a half.
+
+## Working on it
+`stet prove` checks the proofs, and `stet test --scripts` runs the tests. Each module in src/ opens
+by saying what it does, and src/main.stet is the place to start.
+
+- src/runs/ has the tests of whole runs, with a file for each rule.
+- src/generators/ makes the generated mail, and src/model.tests is the simple model.
+- test/ has the scripts that run the built tool, mostly on very large archives.
