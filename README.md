@@ -35,7 +35,8 @@ recut, is shown as `no reroutes`. The `--out` folder has to be new or empty, and
 - `cut-sheet.csv` has each wire's cut length, tolerance, routed length and path.
 - `rejected.csv` has each rejected notice, the wires and lengths at fault, and the reason.
 
-The cut sheet's last three columns are blank for a wire that ends exactly as it began. For any other:
+The cut sheet's last three columns are blank for a wire that ends exactly as it began. For any
+other:
 
 - `change` is `recut` if its cut or tolerance differs, `rerouted` if its path does, or `both`.
 - `old_cut_mm` is its cut on the board that you gave.
@@ -195,7 +196,8 @@ A change can be lost, or only part of a notice applied:
 - A second reroute on one line is read as more pegs of the first. That gets the notice rejected, but
   a resubmit that corrects the first reroute loses the second.
 - A reply's own changes are skipped if they're below an earlier message, so write them above it.
-  They're skipped too if its mail program sends the rest of its text as a file, such as ATT00001.txt.
+  They're skipped too if its mail program sends the rest of its text as a file, such as
+  ATT00001.txt.
 - An archive that's cut short may apply half a notice.
 - An archive's separators and Content-Length are trusted, so a wrong one can merge two messages or
   split one.
@@ -263,7 +265,8 @@ The board
 Order
 - A reply is never applied before its parents have been judged, or while one of them is held.
 - Each turn goes to the earliest message whose parents have had theirs. Undated messages go first,
-  and the archive's order settles a tie. No message has two turns, and none that's ready is left out.
+  and the archive's order settles a tie. No message has two turns, and none that's ready is left
+  out.
 - Every message in a replay gets exactly one verdict. One that gets no turn is rejected, unless it's
   held, or is readable and has no changes, even in a quote or an attachment. A parent is only
   reported missing if no message has its id.
@@ -278,8 +281,8 @@ The cut-off
 
 A message's text
 - If a text is accepted, its reroutes and recuts are exactly those written above any earlier
-  message. Each path has all its pegs in order, even if it wraps. None of that comes from a line that
-  starts with ">". It resubmits exactly if it has a `Resubmit:` line above any earlier message.
+  message. Each path has all its pegs in order, even if it wraps. None of that comes from a line
+  that starts with ">". It resubmits exactly if it has a `Resubmit:` line above any earlier message.
 - No line of an accepted text that looks like a change is left out, unless it starts with ">" or is
   in a reply's earlier message. That only covers the first wire that a line names: a second reroute
   on the same line is read as more pegs.
